@@ -1,0 +1,151 @@
+"""The Python side of syntax.stet. It reads code with ast, and never runs any of it."""
+import ast
+import builtins
+import importlib.util
+import sys
+import warnings
+
+from stet import (
+    Action, Expression, ImportedName, Interpreter, InvalidSyntax, Origin, Source, Statement, Target,
+)
+
+# Warnings about the user's code, such as a bad escape, aren't this tool's business.
+warnings.simplefilter("ignore")
+
+# ast counts a level of nesting as a third of a call, and Translator needs a few calls for each.
+PARSER_RECURSION_LIMIT = 1000
+TRANSLATOR_RECURSION_LIMIT = 20 * PARSER_RECURSION_LIMIT
+
+SITE_BUILTINS = {"copyright", "credits", "exit", "help", "license", "quit"}
+STARTUP_MODULES = {"abc", "codecs", "encodings", "genericpath", "io", "os", "posixpath", "site", "stat"}
+
+
+def interpreter():
+    return Interpreter(
+        builtins=set(dir(builtins)) | SITE_BUILTINS,
+        preloaded=set(sys.builtin_module_names) | STARTUP_MODULES,
+        standard_library=set(sys.stdlib_module_names),
+    )
+
+
+def parse(contents):
+    try:
+        sys.setrecursionlimit(PARSER_RECURSION_LIMIT)
+        tree = ast.parse(contents)
+        lines = importlib.util.decode_source(contents).split("\n")
+    except SyntaxError as error:
+        raise InvalidSyntax(as_utf8(f"line {error.lineno}: {error.msg}" if error.lineno else error.msg))
+    except ValueError as error:
+        raise InvalidSyntax(as_utf8(str(error)))
+    except (RecursionError, MemoryError):
+        raise InvalidSyntax("it's nested too deeply for Python's parser")
+
+    sys.setrecursionlimit(TRANSLATOR_RECURSION_LIMIT)
+    translator = Translator()
+    body = translator.block(tree.body)
+    return Source(
+        body=body,
+        blocks=translator.blocks,
+        expressions=translator.expressions,
+        lines=[as_utf8(line) for line in lines],
+        definitions=translator.definitions,
+    )
+
+
+def as_utf8(text):
+    """Spells out lone surrogates, which a Python string may hold and a Stet text may not."""
+    return text.encode("utf-8", "backslashreplace").decode("utf-8")
+
+
+class Translator:
+    """Turns one file's tree into statements and expressions, in the order that Python runs them."""
+
+    def __init__(self):
+        self.blocks = []
+        self.expressions = []
+        self.definitions = {}
+
+    def define(self, name, line):
+        self.definitions.setdefault(name, line)
+        return name
+
+    # Statements
+
+    def block(self, nodes):
+        return self.add_block([Statement(node.lineno, action) for node in nodes for action in self.actions(node)])
+
+    def add_block(self, statements):
+        self.blocks.append(statements)
+        return len(self.blocks) - 1
+
+    def actions(self, node):
+        match node:
+            case ast.Import(names):
+                return [self.import_module(alias, node.lineno) for alias in names]
+            case ast.ImportFrom(module, names, level):
+                imported = [
+                    ImportedName(alias.name, self.define(alias.asname or alias.name, node.lineno)) for alias in names
+                ]
+                return [Action.import_names(Origin(level, module or ""), imported)]
+            case ast.Assign(targets, value):
+                return self.assign(targets, self.expression(value))
+            case ast.AugAssign(target, _, value):
+                return self.assign([target], self.other([target, value]))
+            case ast.Delete(targets):
+                return [action for target in targets for action in self.delete(target)]
+            case ast.Expr(value):
+                return [Action.evaluate(self.expression(value))]
+            case _:
+                return []
+
+    def import_module(self, alias, line):
+        self.define(alias.asname or alias.name.partition(".")[0], line)
+        return Action.import_module(alias.name, alias.asname)
+
+    def assign(self, targets, value):
+        """Names and attributes get the value itself, and whatever is unpacked gets an unknown one."""
+        whole, rest = [], []
+        for target in targets:
+            match target:
+                case ast.Name(name):
+                    whole.append(Target.variable(self.define(name, target.lineno)))
+                case ast.Attribute(owner, name):
+                    whole.append(Target.attribute(self.expression(owner), name))
+                case ast.Tuple(parts) | ast.List(parts):
+                    rest += self.assign(parts, self.other([]))
+                case ast.Starred(part):
+                    rest += self.assign([part], self.other([]))
+                case _:
+                    rest.append(Action.evaluate(self.expression(target)))
+        return [Action.assign(whole, value), *rest]
+
+    def delete(self, target):
+        match target:
+            case ast.Name(name):
+                return [Action.delete(name)]
+            case ast.Tuple(parts) | ast.List(parts):
+                return [action for part in parts for action in self.delete(part)]
+            case _:
+                return [Action.evaluate(self.expression(target))]
+
+    # Expressions
+
+    def add(self, expression):
+        self.expressions.append(expression)
+        return len(self.expressions) - 1
+
+    def other(self, nodes):
+        return self.add(Expression.other([self.expression(node) for node in nodes if node is not None]))
+
+    def expression(self, node):
+        match node:
+            case ast.Name(name):
+                return self.add(Expression.variable(name, node.lineno))
+            case ast.Attribute(owner, name):
+                return self.add(Expression.attribute(self.expression(owner), name, node.end_lineno))
+            case ast.Constant():
+                return self.add(Expression.literal)
+            case ast.Dict(keys, values):
+                return self.other([part for pair in zip(keys, values) for part in pair])
+            case _:
+                return self.other([child for child in ast.iter_child_nodes(node) if isinstance(child, ast.expr)])

@@ -1,0 +1,50 @@
+// What loading needs to know of a Python file. syntax.py reads it with Python's ast.
+//
+// Expressions and blocks refer to each other by their positions in the Source, since real code can
+// nest more deeply than a value that comes from Python may.
+
+pub type ExpressionId = Int
+pub type BlockId = Int
+
+pub data Source {
+  body: BlockId,
+  blocks: List<List<Statement>>,
+  expressions: List<Expression>,
+  lines: List<Text>,
+  definitions: Map<Text, Int>,  // The first line that defines each of the module's names.
+}
+
+pub data Statement { line: Int, action: Action }
+
+pub type Action =
+  | evaluate(ExpressionId)
+  | assign(targets: List<Target>, value: ExpressionId)
+  | delete(Text)
+  | import_module(path: Text, alias: Text?)
+  | import_names(origin: Origin, names: List<ImportedName>)
+
+pub type Target = variable(Text) | attribute(owner: ExpressionId, name: Text)
+
+// The module in `from ..path import`, where the level is the number of dots.
+pub data Origin { level: Size, path: Text }
+pub data ImportedName { name: Text, alias: Text }
+
+pub type Expression =
+  | variable(name: Text, line: Int)
+  | attribute(owner: ExpressionId, name: Text, line: Int)
+  | literal
+  | other(parts: List<ExpressionId>)  // Evaluates its parts in order, and gives an unknown value.
+
+// What the interpreter has before any script starts.
+pub data Interpreter {
+  builtins: Set<Text>,
+  preloaded: Set<Text>,  // Modules that a project's file of the same name can't hide.
+  standard_library: Set<Text>,
+}
+
+pub data InvalidSyntax { message: Text }
+
+pub port Python {
+  parse(contents: [u8]) readonly -> Source fails InvalidSyntax
+  interpreter() readonly -> Interpreter
+}
