@@ -1,0 +1,82 @@
+// A project's files, and where Python's import system would find a module among them.
+//
+// A path here is text with slashes that starts at the project's top, which is "".
+import ./syntax { Interpreter, Python, Source }
+
+pub type File =
+  | parsed(Source)
+  | unreadable(reason: Text)
+  | compiled  // An extension module, which has no source.
+
+pub type Project {
+  pub readonly files: Map<Text, File> = Map(),
+  pub readonly folders: Set<Text> = Set(),
+  pub readonly interpreter: Interpreter,
+}
+
+// A plain module has only a file, a namespace package has only folders, and a package has both.
+pub data Location { file: Text?, folders: List<Text> }
+
+pub fn Project.new() -> Project { Project { interpreter: Python.interpreter() } }
+
+pub fn Project.add(edit self, path: Str, take file: File) {
+  @files[path] = file
+
+  var folder = folder_of(path)
+  while not folder.is_empty() {
+    @folders.add(folder)
+    folder = folder_of(folder)
+  }
+}
+
+pub fn Project.add_source(edit self, path: Str, contents: [u8]) {
+  source = Python.parse(contents) catch e { return @add(path, :unreadable(e.message)) }
+  @add(path, :parsed(source))
+}
+
+pub fn Project.is_package(self, folder: Str) -> Bool { @files.has(join(folder, "__init__.py")) }
+
+// Returns none if the name belongs to the standard library or to something that's installed.
+pub fn Project.find_top_level(self, search_path: [Text], name: Str) -> Location? {
+  if @interpreter.preloaded.has(name) { return none }
+
+  // A folder with no initializer only counts if nothing later on Python's own path has the name.
+  location = try @find(search_path, name)
+  if location.file is none and @interpreter.standard_library.has(name) { return none }
+  location
+}
+
+pub fn Project.find(self, folders: [Text], name: Str) -> Location? {
+  var portions = List<Text>()
+  for folder in folders {
+    path = join(folder, name)
+    if @is_package(path) {
+      return Location { file: "{path}/__init__.py", folders: [path] }
+    }
+
+    for file in ["{path}.py", "{path}.so"] {
+      if @files.has(file) { return Location { file, folders: [] } }
+    }
+
+    if @folders.has(path) { portions.push_unique(path) }
+  }
+
+  if portions.is_empty() { none } else { Location { file: none, folders: portions } }
+}
+
+pub fn join(folder: Str, name: Str) -> Text {
+  if folder.is_empty() { name } else { "{folder}/{name}" }
+}
+
+pub fn folder_of(path: Str) -> Str { split_last(path, '/').0 }
+pub fn file_name_of(path: Str) -> Str { split_last(path, '/').1 }
+
+// Splits a module's dotted name into its package, which may be "", and its own name.
+pub fn split_module(name: Str) -> (Str, Str) { split_last(name, '.') }
+
+fn split_last(text: Str, separator: u8) -> (Str, Str) {
+  require separator < 128
+
+  (before, some(after)) = text.cut_last(separator) else return ("", text)
+  (before, after)
+}
