@@ -11,7 +11,7 @@ pub type Names { pub readonly values: Map<Text, Value> = Map() }
 
 // The evidence that a name wasn't defined when it was needed. Only `look_up` can make it, and a
 // failure can't be reported without it.
-pub check Absent { pub name: Text }
+pub type Absent { pub readonly name: Text }
 
 pub type Lookup = found(Value) | absent(Absent)
 

@@ -1,0 +1,88 @@
+import ./samples { broken_at, in_cycle, outcome_of, verdict_of }
+
+test "the same cycle works from one script and breaks from another" {
+  files = """
+    ## one.py
+    import a
+    ## two.py
+    import b
+    ## a.py
+    X = 1
+    from b import Y
+    ## b.py
+    from a import X
+    Y = 2
+    """
+  expect verdict_of(files, "one.py") == "ok"
+  expect verdict_of(files, "two.py") == "cycle: ImportError b.Y at two.py:1 b.py:1 a.py:2"
+}
+
+test "a half-loaded module has the names that it has defined so far" {
+  expect in_cycle(each("", "a.EARLY", "from a import EARLY", "a.__file__", "a.LATE = 2\na.LATE"))
+    == "ok"
+  expect in_cycle(each("x = [a.LATE]", "a.LATE += 1", "m = a; m.LATE", "a.LATE.x = 1"))
+    == broken_at([2])
+  expect in_cycle("x = (1,\n  a.LATE)") == broken_at([3])
+}
+
+test "a name that no cycle hides isn't blamed on one" {
+  expect in_cycle("a.TYPO") == "fails: AttributeError a.TYPO at main.py:1 a.py:2 b.py:2"
+  expect verdict_of("## main.py\ny = x\nx = 1") == "fails: NameError __main__.x at main.py:1"
+  expect verdict_of("## main.py\nx = len\ndel x\nx") == "fails: NameError __main__.x at main.py:3"
+}
+
+test "initializers load first, and each module loads once" {
+  files = """
+    ## main.py
+    import p.q.m, p.q.m, os.path
+    from p.q import m
+    ## p/__init__.py
+    from . import n
+    ## p/n.py
+    import p
+    ## p/q/__init__.py
+    ## p/q/m.py
+    from .. import n
+    """
+  expect outcome_of(files).load_order == ["__main__", "p", "p.n", "p.q", "p.q.m"]
+  expect verdict_of(files) == "ok"
+}
+
+fn in_package(code: Str) -> Text {
+  verdict_of("## main.py\nimport p.a\n## p/__init__.py\n## p/a.py\nimport p.b\n## p/b.py\n{code}")
+}
+
+test "a submodule that's loading can be imported, but isn't yet an attribute of its package" {
+  expect in_package(each("from p import a", "from . import a", "import p.a as a", "import p.a"))
+    == "ok"
+  expect in_package("import p.a\np.a") == "cycle: AttributeError p.a at main.py:1 p/a.py:1 p/b.py:2"
+}
+
+test "an import that can't be resolved fails" {
+  expect in_package("import p.c") == "fails: ModuleNotFoundError p.c at main.py:1 p/a.py:1 p/b.py:1"
+  expect in_package("from .. import c")
+    == "fails: ImportError no parent at main.py:1 p/a.py:1 p/b.py:1"
+  expect verdict_of("## main.py\nimport space.elsewhere\n## space/here.py") == "ok"
+}
+
+test "a script in a package is started after its initializer" {
+  files = "## p/__init__.py\nfrom .a import X\nY = 1\n## p/a.py\nfrom p import Y\n## p/cli.py"
+  expect verdict_of(files, "p/cli.py") == "cycle: ImportError p.Y at p/__init__.py:1 p/a.py:1"
+}
+
+test "a script that's imported by its own name is another module" {
+  files = "## main.py\nfrom a import X\nY = 1\n## a.py\nfrom main import Y\nX = 1"
+  expect verdict_of(files) == "cycle: ImportError a.X at main.py:1 a.py:1 main.py:1"
+  expect outcome_of(files).load_order == ["__main__", "a", "main"]
+}
+
+test "a file that doesn't parse only matters if it's loaded" {
+  expect verdict_of("## main.py\nimport a\n## a.py\ndef (") == "cannot read a.py at main.py:1"
+  expect verdict_of("## main.py\n## a.py\ndef (") == "ok"
+}
+
+test "a chain of imports that's deeper than Python allows ends the rehearsal" {
+  var files = "## main.py\nimport m0\n"
+  for i in 0..1_000 { files.add("## m{i}.py\nimport m{i + 1}\n") }
+  expect verdict_of(files) == "too deep"
+}

@@ -1,0 +1,36 @@
+// What a rehearsal found.
+import ./names { Absent }
+
+pub data Place { file: Text, line: Int }
+
+// One line of the loading stack. The title names the module, class or function that's running.
+pub data Frame { place: Place, title: Text }
+
+pub table ErrorKind | python_name: Str {
+  import_error      | "ImportError"
+  module_not_found  | "ModuleNotFoundError"
+  attribute_error   | "AttributeError"
+  name_error        | "NameError"
+}
+
+pub data HalfLoaded { module: Text, defined_so_far: List<Text>, definition: Place? }
+
+pub type Problem =
+  | too_early(Absent, HalfLoaded)
+  | unfinished_submodule(Absent, package: Text)
+  | undefined(Absent, module: Text)
+  | no_module(Text)
+  | no_parent_package
+
+// Each problem that blames a cycle holds the evidence that a name was absent.
+pub fn Problem.is_cycle(self) -> Bool { self is :too_early(_, _) | :unfinished_submodule(_, _) }
+
+pub data Finding { stack: List<Frame>, error: ErrorKind, problem: Problem }
+
+pub type Verdict =
+  | ok
+  | fails_at(Finding)
+  | cannot_read(stack: List<Frame>, file: Text, reason: Text)
+  | too_deep
+
+pub data Outcome { verdict: Verdict, load_order: List<Text> }

@@ -1,0 +1,76 @@
+// Steps through the loading of one entry script, without running anything.
+part rehearsal/imports, rehearsal/scopes, rehearsal/statements, rehearsal/expressions
+
+import ./launch { Launch }
+import ./modules { Modules, Ticket }
+import ./names { Absent, Names, ScopeId, Value }
+import ./outcome { ErrorKind, Finding, Frame, HalfLoaded, Outcome, Place, Problem, Verdict }
+import ./project { Location, Project, split_module }
+import ./syntax { BlockId, ExpressionId, ImportedName, Origin, Source, Statement, Target }
+
+// Python's own default recursion limit.
+const max_frames = 1000
+
+type Rehearsal {
+  project: read Project,
+  search_path: List<Text>,
+  modules: Modules = Modules.new(),
+  scopes: List<Scope> = [],
+  stack: List<Activation> = [],
+}
+
+// A body that's being run, and the line that it has reached.
+type Activation { scope: ScopeId, line: Int = 1 }
+
+// Why the rehearsal left a body early.
+type Stop = raised(Finding) | gave_up(Verdict)
+
+pub fn rehearse(project: Project, launch: Launch) -> Outcome {
+  var rehearsal = Rehearsal { project, search_path: launch.search_path }
+  var verdict = Verdict.ok
+  rehearsal.start_script(launch) catch stop {
+    verdict = match stop {
+      :raised(finding) => :fails_at(finding)
+      :gave_up(reason) => reason
+    }
+  }
+
+  Outcome { verdict, load_order: rehearsal.modules.order }
+}
+
+// The script runs as __main__, so importing it by its own name loads it as another module.
+fn Rehearsal.start_script(edit self, launch: Launch) fails Stop {
+  package = split_module(launch.module else "").0
+  if not package.is_empty() { _ = @import_module(package) }
+
+  @load("__main__", Location { file: launch.script, folders: [] }, package)
+}
+
+// Runs `body` with a new frame on the stack.
+fn Rehearsal.in_frame(edit self, scope: ScopeId, body: fn(edit Rehearsal) fails Stop) fails Stop {
+  if @stack.size >= max_frames { fail Stop.gave_up(:too_deep) }
+
+  @stack.push(Activation { scope })
+  body(edit self) catch stop {
+    _ = @stack.pop()
+    fail stop
+  }
+
+  _ = @stack.pop()
+}
+
+fn Rehearsal.current_scope(self) -> ScopeId { @stack[@stack.size - 1].scope }
+
+fn Rehearsal.move_to(edit self, line: Int) { @stack[@stack.size - 1].line = line }
+
+fn Rehearsal.frames(self) -> List<Frame> {
+  @stack.map(activation => {
+    scope = @scopes[activation.scope]
+    Frame { place: Place { file: scope.file, line: activation.line }, title: scope.title }
+  })
+}
+
+// Python raises an error here.
+fn Rehearsal.report(edit self, error: ErrorKind, take problem: Problem) fails Stop {
+  fail Stop.raised(Finding { stack: @frames(), error, problem })
+}

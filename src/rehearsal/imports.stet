@@ -1,0 +1,122 @@
+// Python's import system: what's loaded, in which order, and which names an import binds.
+part of rehearsal
+
+// Loads a module's packages and then the module, unless they've been started already.
+fn Rehearsal.import_module(edit self, name: Str) -> Value fails Stop {
+  if @modules.by_name.has(name) { return :module(name) }
+
+  (package, own_name) = split_module(name)
+  if package.is_empty() {
+    location = @project.find_top_level(@search_path, name) else return :outside(name)
+    @load(name, location, package)
+    return :module(name)
+  }
+
+  if not @modules.by_name.has(package) {
+    if @import_module(package) is not :module(_) { return :outside(name) }
+
+    // The package's initializer may have imported it.
+    if @modules.by_name.has(name) { return :module(name) }
+  }
+
+  location = @find_submodule(package, own_name) else return @missing_module(name)
+  @load(name, location, package)
+
+  // A package only gets this attribute once the submodule has finished.
+  @define_in(@modules.started(package).scope, own_name, :module(name))
+  :module(name)
+}
+
+fn Rehearsal.find_submodule(self, package: Str, name: Str) -> Location? {
+  @project.find(@modules.started(package).location.folders, name)
+}
+
+fn Rehearsal.missing_module(edit self, name: Str) -> Value fails Stop {
+  // Other parts of a namespace package may be installed elsewhere.
+  package = split_module(name).0
+  if @modules.started(package).location.file is not none {
+    @report(:module_not_found, :no_module(name))
+  }
+
+  :outside(name)
+}
+
+// This is the only function that runs a module's body.
+fn Rehearsal.load(edit self, name: Str, location: Location, parent: Str) fails Stop {
+  scope = @scopes.size
+  ticket = @modules.start(name, location, scope) else return
+  package = if location.folders.is_empty() { parent } else { name }
+  @scopes.push(Scope { module: name, title: name, file: location.file else "", package })
+
+  @run_module(ticket, scope) catch stop {
+    @modules.finish(take ticket, :failed)
+    fail stop
+  }
+
+  @modules.finish(take ticket, :loaded)
+}
+
+fn Rehearsal.run_module(edit self, ticket: Ticket, scope: ScopeId) fails Stop {
+  project = @project
+  file = copy (@modules.started(ticket.name).location.file else return)
+  match project.files.get(file) else panic("a module's file is in the project") {
+    :parsed(code) => @in_frame(scope, rehearsal => rehearsal.run_block(code, code.body))
+    :unreadable(reason) => fail Stop.gave_up(:cannot_read(@frames(), file, reason))
+    :compiled => @scopes[scope].is_open = true
+  }
+}
+
+// `import a.b.c` binds a, and `import a.b.c as d` binds the last module.
+fn Rehearsal.run_import(edit self, path: Str, alias: Str?) fails Stop {
+  module = @import_module(path)
+  if alias is some(name) { return @define(name, module) }
+
+  top = path.cut('.').0
+  @define(top, @import_module(top))
+}
+
+fn Rehearsal.run_import_from(edit self, origin: Origin, imported: [ImportedName]) fails Stop {
+  source = @import_origin(origin)
+
+  // Python loads all of the submodules before it binds any of the names.
+  if source is :module(package) {
+    for item in imported { @import_if_submodule(package, item.name) }
+  }
+
+  for item in imported { @define(item.alias, @imported_value(source, item.name)) }
+}
+
+fn Rehearsal.import_origin(edit self, origin: Origin) -> Value fails Stop {
+  if absolute_name(@scopes[@module_scope()].package, origin) is some(name) {
+    return @import_module(name)
+  }
+
+  @report(:import_error, :no_parent_package)
+  :unknown
+}
+
+// Returns none if a relative import has more dots than there are packages.
+fn absolute_name(package: Str, origin: Origin) -> Text? {
+  if origin.level == 0 { return origin.path }
+
+  var base = package
+  for _ in 1..origin.level { base = split_module(base).0 }
+  if base.is_empty() { return none }
+  if origin.path.is_empty() { base } else { "{base}.{origin.path}" }
+}
+
+fn Rehearsal.import_if_submodule(edit self, package: Str, name: Str) fails Stop {
+  if @names_of(package).values.has(name) or @find_submodule(package, name) is none { return }
+  _ = @import_module("{package}.{name}")
+}
+
+// Unlike `package.name`, `from package import name` accepts a submodule that's still loading.
+fn Rehearsal.imported_value(edit self, source: Value, name: Str) -> Value fails Stop {
+  :module(module) = source else return @attribute(source, name)
+  submodule = "{module}.{name}"
+  if not @names_of(module).values.has(name) and @modules.by_name.has(submodule) {
+    return :module(submodule)
+  }
+
+  @module_attribute(module, name, :import_error)
+}

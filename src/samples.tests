@@ -1,0 +1,59 @@
+// Helpers for tests that rehearse a small project.
+import ./launch { Launch }
+import ./outcome { Finding, Frame, Outcome }
+import ./project { Project }
+import ./rehearsal { rehearse }
+
+// In `files`, a line such as "## a.py" begins each file.
+pub fn project_of(files: Str) -> Project {
+  var project = Project.new()
+  for file in files.split_text("## ") {
+    (path, contents) = file.cut('\n')
+    if not path.is_empty() { project.add_source(path, contents else "") }
+  }
+
+  project
+}
+
+pub fn outcome_of(files: Str, script: Str = "main.py") -> Outcome {
+  project = project_of(files)
+  rehearse(project, Launch.of(project, script))
+}
+
+// The verdict in one line, such as "cycle: ImportError a.X at main.py:1 a.py:1 b.py:1".
+pub fn verdict_of(files: Str, script: Str = "main.py") -> Text {
+  match outcome_of(files, script).verdict {
+    :ok => "ok"
+    :fails_at(finding) =>
+      "{if finding.problem.is_cycle() { "cycle" } else { "fails" }}: {summary(finding)}"
+    :cannot_read(stack, file, _) => "cannot read {file} at {places(stack)}"
+    :too_deep => "too deep"
+  }
+}
+
+// The verdict for a cycle in which b runs this code, from line 2, while a has EARLY but not LATE.
+pub fn in_cycle(code: Str) -> Text {
+  verdict_of(
+    "## main.py\nimport a\n## a.py\nEARLY = 1\nimport b\nLATE = 1\n## b.py\nimport a\n{code}"
+  )
+}
+
+// What `in_cycle` gives if a.LATE is needed, with these lines of b on the stack.
+pub fn broken_at(lines: [Int]) -> Text {
+  "cycle: AttributeError a.LATE at main.py:1 a.py:2 " + lines.map(line => "b.py:{line}").join(" ")
+}
+
+fn summary(finding: Finding) -> Text {
+  name = match finding.problem {
+    :too_early(absent, half_loaded) => "{half_loaded.module}.{absent.name}"
+    :unfinished_submodule(absent, module) | :undefined(absent, module) => "{module}.{absent.name}"
+    :no_module(module) => module
+    :no_parent_package => "no parent"
+  }
+
+  "{finding.error.python_name} {name} at {places(finding.stack)}"
+}
+
+fn places(stack: [Frame]) -> Text {
+  stack.map(frame => "{frame.place.file}:{frame.place.line}").join(" ")
+}
