@@ -1,1 +1,66 @@
-fn main() {}
+// import-rehearsal FOLDER [SCRIPT...]
+import cli
+import io
+import system
+import ./disk { Checkout }
+import ./launch { Launch, Settings }
+import ./outcome { Verdict }
+import ./rehearsal { rehearse }
+import ./report
+
+// Tells which of a Python project's circular imports really fail, without running any of it.
+data Options {
+  folder: cli.File,         // the project, or one package
+  scripts: List<cli.File>,  // the entry scripts to rehearse
+  path: List<cli.File>,     // another of the project's folders that imports are looked for in
+  direct: Bool,             // start a script that's in a package by its path, and not by python -m
+  order: Bool,              // also print the order in which modules start loading
+}
+
+Options is cli.Cli {
+  folder as "FOLDER", scripts as "SCRIPT", path as "--path DIR"
+}
+
+const exit_failed: u8 = 1
+const exit_trouble: u8 = 2
+
+fn exit_code(verdict: Verdict) -> u8 {
+  claim (result == 0) == (verdict is :ok)
+
+  match verdict {
+    :ok => 0
+    :fails_at(_) => exit_failed
+    :cannot_read(_, _, _) | :too_deep => exit_trouble
+  }
+}
+
+fn run(options: Options) -> u8 {
+  var checkout = Checkout.read(options.folder.path()), scripts = List<Text>()
+  for script in options.scripts { scripts.push(checkout.add_script(script.path())) }
+
+  extra_folders = options.path.map(folder => checkout.path_of(folder.path()))
+  settings = Settings { extra_folders, is_direct: options.direct }
+  project = checkout.project
+
+  var worst: u8 = 0
+  for script in scripts {
+    launch = Launch.of(project, script, settings)
+    outcome = rehearse(project, launch)
+    io.write_stdout(report.describe(project, launch, outcome, options.order))
+    worst = max(worst, exit_code(outcome.verdict))
+  }
+
+  worst
+}
+
+fn main() -> u8 {
+  options = cli.read<Options>("import-rehearsal") catch e { return cli.report(e) }
+  run(options) catch e {
+    message = match e {
+      io.Error(error) => "{error}"
+      disk.OutsideProject(outside) => "{outside.path} isn't in the project"
+    }
+
+    io.report(exit_trouble, "import-rehearsal: {system.unquoted_line(message)}")
+  }
+}

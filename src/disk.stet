@@ -1,0 +1,68 @@
+// Reads a project from a folder. No other module touches files.
+import io
+import ./project { Project, file_name_of, join }
+
+pub type Checkout {
+  pub readonly project: Project,
+  top: Text,  // The absolute path at which the project's own paths start, with a final slash.
+}
+
+pub data OutsideProject { path: Text }
+
+// If the folder is itself a package, the project's paths start above it, so that they have its
+// name.
+pub fn Checkout.read(root: Path) -> Checkout {
+  absolute = io.real_path(root)
+  prefix = if io.exists("{root}/__init__.py") { file_name_of(absolute) } else { "" }
+
+  var project = Project.new()
+  for entry in io.walk(root, below => holds_own_code(root, below)) {
+    path = join(prefix, entry.name)
+    if entry.stat.kind is :link and is_folder(entry.path) {
+      project.add("{path}/__init__.py", :unreadable("links to folders aren't followed"))
+    } else if entry.stat.kind is :file | :link {
+      add_file(edit project, path, entry.path)
+    }
+  }
+
+  Checkout { project, top: absolute.trim_suffix(prefix).trim_suffix("/") + "/" }
+}
+
+// Returns the script's path in the project. It may be beside a package, or have any name.
+pub fn Checkout.add_script(edit self, script: Path) -> Text {
+  path = @path_of(script)
+  if not @project.files.has(path) { @project.add_source(path, io.read(script)) }
+  path
+}
+
+pub fn Checkout.path_of(self, on_disk: Path) -> Text {
+  absolute = io.real_path(on_disk) + "/"
+  path = absolute.strip_prefix(@top) else fail OutsideProject { path: on_disk.display() }
+  path.trim_suffix("/")
+}
+
+fn holds_own_code(root: Path, folder: Str) -> Bool {
+  name = file_name_of(folder)
+  if name.starts_with(".") or name is "__pycache__" | "node_modules" | "site-packages" {
+    return false
+  }
+
+  marker = root.inside("{folder}/pyvenv.cfg") else panic("a walk gives plain names")
+  not io.exists(marker)
+}
+
+// A link that can't be followed isn't known to be a folder.
+fn is_folder(link: Path) -> Bool {
+  (io.stat(link)?.kind == :folder) catch _ { false }
+}
+
+fn add_file(edit project: Project, path: Str, on_disk: Path) {
+  name = file_name_of(path)
+  if name.ends_with(".py") {
+    contents = io.read(on_disk) catch e { return project.add(path, :unreadable("{e.reason}")) }
+    project.add_source(path, contents)
+  } else if name.ends_with(".so") or name.ends_with(".pyd") {
+    // The name may have a tag, as in fast.cpython-311-x86_64-linux-gnu.so.
+    project.add("{path.trim_suffix(name)}{name.cut('.').0}.so", :compiled)
+  }
+}

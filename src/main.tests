@@ -1,0 +1,96 @@
+// These tests run the real main on a simulated machine.
+import server/scenarios { CommandResult, run_command, write_file }
+
+fn with_tools(scene: fn()) {
+  scenarios.run(
+    main,
+    autostart: false,
+    files: [
+      ("tools/deploy.py", "import ops.alerts\n"),
+      ("tools/page.py", "import ops.jobs\n"),
+      ("tools/ops/__init__.py", ""),
+      ("tools/ops/alerts.py", "LEVEL = 2\nfrom . import jobs\n"),
+      ("tools/ops/jobs.py", "import os\nfrom .alerts import LEVEL\nQUEUE = []\n"),
+    ],
+    scene,
+  )
+}
+
+fn break_cycle() {
+  write_file("tools/ops/alerts.py", "LEVEL = 2\nfrom .jobs import QUEUE\n")
+}
+
+test "each script gets success or its stack" with scenarios {
+  with_tools(() => {
+    expect run_command("tools tools/page.py") == CommandResult { stdout: "page.py: ok\n" }
+
+    break_cycle()
+    stdout = """
+      page.py: broken cycle
+        page.py:1        __main__    import ops.jobs
+        ops/jobs.py:2    ops.jobs    from .alerts import LEVEL
+        ops/alerts.py:2  ops.alerts  from .jobs import QUEUE
+        ImportError: ops.jobs is half-loaded, and hasn't defined QUEUE yet.
+        Defined so far: os
+        QUEUE is defined at ops/jobs.py:3.
+      deploy.py: ok
+
+      """
+    expect run_command("tools tools/page.py tools/deploy.py")
+      == CommandResult { exit_code: 1, stdout }
+  })
+}
+
+test "a package can be named by itself, with a script beside it" with scenarios {
+  with_tools(() => {
+    expect run_command("--order tools/ops tools/page.py").stdout
+      == "page.py: ok\n  Load order: __main__, ops, ops.jobs, ops.alerts\n"
+  })
+}
+
+test "a script in a package is started by python -m, unless it's started directly" with scenarios {
+  with_tools(() => {
+    expect run_command("tools tools/ops/alerts.py").stdout
+      == "ops/alerts.py (python -m ops.alerts): ok\n"
+    expect run_command("--direct tools tools/ops/alerts.py").stdout.contains("has no package")
+  })
+}
+
+test "--path adds a folder, and an extension module has any name" with scenarios {
+  with_tools(() => {
+    write_file("tools/lib/util.py", "from ops.fast import anything\n")
+    write_file("tools/ops/fast.cpython-311-x86_64-linux-gnu.so", "")
+    write_file("tools/run", "import util\n")
+    expect run_command("--order --path tools/lib tools tools/run").stdout
+      == "run: ok\n  Load order: __main__, util, ops, ops.fast\n"
+  })
+}
+
+test "a file that doesn't parse is never ok" with scenarios {
+  with_tools(() => {
+    write_file("tools/ops/alerts.py", "def (\n")
+    write_file("tools/deploy.py", "import ops.alerts  # \u{1b}[2J\n")
+    stdout = """
+      deploy.py: can't be rehearsed
+        deploy.py:1  __main__  import ops.alerts  #  [2J
+        Can't read ops/alerts.py: line 1: invalid syntax
+
+      """
+    expect run_command("tools tools/deploy.py") == CommandResult { exit_code: 2, stdout }
+  })
+}
+
+test "wrong arguments are refused" with scenarios {
+  with_tools(() => {
+    write_file("other.py", "")
+    expect run_command("tools other.py")
+      == CommandResult { exit_code: 2, stderr: "import-rehearsal: other.py isn't in the project\n" }
+    expect run_command("nowhere") == CommandResult {
+      exit_code: 2,
+      stderr: "import-rehearsal: \"nowhere\": no such file or folder\n",
+    }
+
+    expect run_command("tools tools/none.py").exit_code == 2
+    expect run_command("").exit_code == 2
+  })
+}

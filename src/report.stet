@@ -1,0 +1,92 @@
+// Puts an outcome into words.
+import ./launch { Launch }
+import ./outcome { Finding, Frame, HalfLoaded, Outcome, Place, Problem, Verdict }
+import ./project { Project }
+
+pub fn describe(project: Project, launch: Launch, outcome: Outcome, shows_order: Bool) -> Text {
+  command = if launch.module is some(module) { " (python -m {module})" } else { "" }
+  var lines: List<Text> = ["{launch.script}{command}: {headline(outcome.verdict)}"]
+  for line in details(project, outcome.verdict) { lines.push("  {line}") }
+  if shows_order { lines.push("  Load order: {outcome.load_order.join(", ")}") }
+
+  lines.map(line => printable(line) + "\n").join("")
+}
+
+fn headline(verdict: Verdict) -> Str {
+  match verdict {
+    :ok => "ok"
+    :fails_at(finding) if finding.problem.is_cycle() => "broken cycle"
+    :fails_at(_) => "fails, but not because of a cycle"
+    :cannot_read(_, _, _) | :too_deep => "can't be rehearsed"
+  }
+}
+
+fn details(project: Project, verdict: Verdict) -> List<Text> {
+  match verdict {
+    :ok => []
+    :fails_at(finding) => finding_lines(project, finding)
+    :cannot_read(stack, file, reason) =>
+      stack_lines(project, stack) + ["Can't read {file}: {reason}"]
+    :too_deep => ["Its imports and calls are nested more deeply than Python allows."]
+  }
+}
+
+fn finding_lines(project: Project, finding: Finding) -> List<Text> {
+  var lines = stack_lines(project, finding.stack)
+  lines.push("{finding.error.python_name}: {explanation(finding.problem)}")
+  if finding.problem is :too_early(absent, half_loaded) {
+    lines.append(half_loaded_lines(absent.name, half_loaded))
+  }
+
+  lines
+}
+
+fn explanation(problem: Problem) -> Text {
+  match problem {
+    :too_early(absent, half_loaded) =>
+      "{half_loaded.module} is half-loaded, and hasn't defined {absent.name} yet."
+    :unfinished_submodule(absent, package) =>
+      "{package}.{absent.name} is half-loaded, so {package} has no attribute {absent.name} yet."
+    :undefined(absent, module) => "{module} has no name {absent.name} at this point."
+    :no_module(module) => "there's no module {module}."
+    :no_parent_package => "this relative import has no package to start from."
+  }
+}
+
+fn half_loaded_lines(name: Str, half_loaded: HalfLoaded) -> List<Text> {
+  names = half_loaded.defined_so_far
+  var lines: List<Text> = [
+    "Defined so far: {if names.is_empty() { "nothing" } else { names.join(", ") }}",
+  ]
+  if half_loaded.definition is some(place) { lines.push("{name} is defined at {location(place)}.") }
+  lines
+}
+
+// The outermost frame comes first, as in a traceback.
+fn stack_lines(project: Project, stack: [Frame]) -> List<Text> {
+  place_width = stack.map(frame => location(frame.place).char_count()).max() else return []
+  title_width = stack.map(frame => frame.title.char_count()).max() else return []
+  stack.map(frame => {
+    place = location(frame.place).pad_end(place_width)
+    "{place}  {frame.title.pad_end(title_width)}  {code_at(project, frame.place)}"
+  })
+}
+
+fn location(place: Place) -> Text { "{place.file}:{place.line}" }
+
+fn code_at(project: Project, place: Place) -> Str {
+  from project
+
+  some(:parsed(code)) = project.files.get(place.file) else panic("only parsed files are run")
+  code.lines[place.line - 1].trim()
+}
+
+// Source lines and file names could otherwise send commands to the terminal.
+pub fn printable(line: Str) -> Text {
+  var text = ""
+  for char in line.chars {
+    text.push_char(if char.is_unsafe_to_print() { ' ' } else { char })
+  }
+
+  text
+}
