@@ -1,12 +1,13 @@
 // Steps through the loading of one entry script, without running anything.
 part rehearsal/imports, rehearsal/scopes, rehearsal/statements, rehearsal/expressions
+part rehearsal/classes
 
 import ./launch { Launch }
 import ./modules { Modules, Ticket }
 import ./names { Absent, Names, ScopeId, Value }
 import ./outcome { ErrorKind, Finding, Frame, HalfLoaded, Outcome, Place, Problem, Verdict }
 import ./project { Location, Project, split_module }
-import ./syntax { BlockId, ExpressionId, ImportedName, Origin, Source, Statement, Target }
+import ./syntax { BlockId, Class, ExpressionId, ImportedName, Origin, Source, Statement, Target }
 
 // Python's own default recursion limit.
 const max_frames = 1000

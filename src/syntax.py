@@ -6,7 +6,7 @@ import sys
 import warnings
 
 from stet import (
-    Action, Expression, ImportedName, Interpreter, InvalidSyntax, Origin, Source, Statement, Target,
+    Action, Class, Expression, ImportedName, Interpreter, InvalidSyntax, Origin, Source, Statement, Target,
 )
 
 # Warnings about the user's code, such as a bad escape, aren't this tool's business.
@@ -15,6 +15,9 @@ warnings.simplefilter("ignore")
 # ast counts a level of nesting as a third of a call, and Translator needs a few calls for each.
 PARSER_RECURSION_LIMIT = 1000
 TRANSLATOR_RECURSION_LIMIT = 20 * PARSER_RECURSION_LIMIT
+
+# Translator knows the nodes of this version, so a later parser mustn't give it others.
+GRAMMAR = (3, 11)
 
 SITE_BUILTINS = {"copyright", "credits", "exit", "help", "license", "quit"}
 STARTUP_MODULES = {"abc", "codecs", "encodings", "genericpath", "io", "os", "posixpath", "site", "stat"}
@@ -31,7 +34,7 @@ def interpreter():
 def parse(contents):
     try:
         sys.setrecursionlimit(PARSER_RECURSION_LIMIT)
-        tree = ast.parse(contents)
+        tree = ast.parse(contents, feature_version=GRAMMAR)
         lines = importlib.util.decode_source(contents).split("\n")
     except SyntaxError as error:
         raise InvalidSyntax(as_utf8(f"line {error.lineno}: {error.msg}" if error.lineno else error.msg))
@@ -57,6 +60,14 @@ def as_utf8(text):
     return text.encode("utf-8", "backslashreplace").decode("utf-8")
 
 
+class Scope:
+    """The module, class or function whose body is being translated."""
+
+    def __init__(self, kind):
+        self.kind = kind
+        self.globals = set()
+
+
 class Translator:
     """Turns one file's tree into statements and expressions, in the order that Python runs them."""
 
@@ -64,9 +75,13 @@ class Translator:
         self.blocks = []
         self.expressions = []
         self.definitions = {}
+        self.scopes = [Scope("module")]
+        self.evaluates_annotations = True
 
     def define(self, name, line):
-        self.definitions.setdefault(name, line)
+        scope = self.scopes[-1]
+        if scope.kind == "module" or name in scope.globals:
+            self.definitions.setdefault(name, line)
         return name
 
     # Statements
@@ -83,6 +98,8 @@ class Translator:
             case ast.Import(names):
                 return [self.import_module(alias, node.lineno) for alias in names]
             case ast.ImportFrom(module, names, level):
+                if module == "__future__" and any(alias.name == "annotations" for alias in names):
+                    self.evaluates_annotations = False
                 imported = [
                     ImportedName(alias.name, self.define(alias.asname or alias.name, node.lineno)) for alias in names
                 ]
@@ -91,6 +108,18 @@ class Translator:
                 return self.assign(targets, self.expression(value))
             case ast.AugAssign(target, _, value):
                 return self.assign([target], self.other([target, value]))
+            case ast.AnnAssign(target, annotation, value):
+                actions = self.assign([target], self.expression(value)) if value else []
+                if self.evaluates_annotations:
+                    actions.append(Action.evaluate(self.expression(annotation)))
+                return actions
+            case ast.FunctionDef() | ast.AsyncFunctionDef():
+                return self.definition(node, self.function(node))
+            case ast.ClassDef():
+                return self.definition(node, self.class_(node))
+            case ast.Global(names):
+                self.scopes[-1].globals.update(names)
+                return []
             case ast.Delete(targets):
                 return [action for target in targets for action in self.delete(target)]
             case ast.Expr(value):
@@ -128,6 +157,29 @@ class Translator:
             case _:
                 return [Action.evaluate(self.expression(target))]
 
+    # Functions and classes
+
+    def definition(self, node, value):
+        for decorator in reversed(node.decorator_list):
+            value = self.add(Expression.other([self.expression(decorator), value]))
+        return [Action.assign([Target.variable(self.define(node.name, node.lineno))], value)]
+
+    def function(self, node):
+        return self.other([*node.args.defaults, *node.args.kw_defaults, *self.annotations(node)])
+
+    def annotations(self, node):
+        if isinstance(node, ast.Lambda) or not self.evaluates_annotations:
+            return []
+        arguments = node.args
+        parameters = [*arguments.posonlyargs, *arguments.args, arguments.vararg, *arguments.kwonlyargs, arguments.kwarg]
+        return [parameter.annotation for parameter in parameters if parameter] + [node.returns]
+
+    def class_(self, node):
+        bases = [self.expression(base) for base in [*node.bases, *(keyword.value for keyword in node.keywords)]]
+        self.scopes.append(Scope("class"))
+        body = self.block(node.body)
+        return self.add(Expression.class_(Class(node.name, node.lineno, bases, body, self.scopes.pop().globals)))
+
     # Expressions
 
     def add(self, expression):
@@ -143,6 +195,8 @@ class Translator:
                 return self.add(Expression.variable(name, node.lineno))
             case ast.Attribute(owner, name):
                 return self.add(Expression.attribute(self.expression(owner), name, node.end_lineno))
+            case ast.Lambda():
+                return self.function(node)
             case ast.Constant():
                 return self.add(Expression.literal)
             case ast.Dict(keys, values):

@@ -32,8 +32,17 @@ pub data ImportedName { name: Text, alias: Text }
 pub type Expression =
   | variable(name: Text, line: Int)
   | attribute(owner: ExpressionId, name: Text, line: Int)
+  | class(Class)
   | literal
   | other(parts: List<ExpressionId>)  // Evaluates its parts in order, and gives an unknown value.
+
+pub data Class {
+  name: Text,
+  line: Int,
+  bases: List<ExpressionId>,
+  body: BlockId,
+  globals: Set<Text>,
+}
 
 // What the interpreter has before any script starts.
 pub data Interpreter {

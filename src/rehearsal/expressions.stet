@@ -11,6 +11,7 @@ fn Rehearsal.evaluate(edit self, code: Source, expression: ExpressionId) -> Valu
       @move_to(line)
       @attribute(value, name)
     }
+    :class(class) => @define_class(code, class)
     :literal => :unknown
     :other(parts) => {
       for part in parts { _ = @evaluate(code, part) }

@@ -46,7 +46,12 @@ fn Rehearsal.load(edit self, name: Str, location: Location, parent: Str) fails S
   scope = @scopes.size
   ticket = @modules.start(name, location, scope) else return
   package = if location.folders.is_empty() { parent } else { name }
-  @scopes.push(Scope { module: name, title: name, file: location.file else "", package })
+  @scopes.push(Scope {
+    module: name,
+    title: name,
+    file: location.file else "",
+    kind: :module(package),
+  })
 
   @run_module(ticket, scope) catch stop {
     @modules.finish(take ticket, :failed)
@@ -87,9 +92,8 @@ fn Rehearsal.run_import_from(edit self, origin: Origin, imported: [ImportedName]
 }
 
 fn Rehearsal.import_origin(edit self, origin: Origin) -> Value fails Stop {
-  if absolute_name(@scopes[@module_scope()].package, origin) is some(name) {
-    return @import_module(name)
-  }
+  :module(package) = @scopes[@module_scope()].kind else panic("it's a module's scope")
+  if absolute_name(package, origin) is some(name) { return @import_module(name) }
 
   @report(:import_error, :no_parent_package)
   :unknown

@@ -10,10 +10,21 @@ const module_attributes: List<Text> = [
 type Scope {
   module: Text,
   title: Text,
-  file: Text,     // It's empty for a namespace package, which has no code.
-  package: Text,  // Where relative imports start.
+  file: Text,  // It's empty for a namespace package, which has no code.
+  kind: ScopeKind,
   names: Names = Names.new(),
   is_open: Bool = false,  // It may have names that the rehearsal didn't see being defined.
+}
+
+type ScopeKind =
+  | module(package: Text)  // The package is where its relative imports start.
+  | class(parent: ScopeId, globals: Set<Text>)
+
+fn Rehearsal.add_scope(edit self, parent: ScopeId, name: Str, take kind: ScopeKind) -> ScopeId {
+  module = @scopes[parent].module
+  file = @scopes[parent].file
+  @scopes.push(Scope { module, title: "{module}.{name}", file, kind })
+  @scopes.size - 1
 }
 
 fn Rehearsal.module_scope(self) -> ScopeId {
@@ -26,17 +37,29 @@ fn Rehearsal.names_of(self, module: Str) -> read Names {
   @scopes[@modules.started(module).scope].names
 }
 
-fn Rehearsal.define(edit self, name: Str, value: Value) {
-  @define_in(@current_scope(), name, value)
+// The scope that the running code's assignments to this name go to.
+fn Rehearsal.owner_of(self, name: Str) -> ScopeId {
+  scope = @current_scope()
+  if @scopes[scope].kind is :class(_, globals) and globals.has(name) {
+    @module_scope()
+  } else {
+    scope
+  }
 }
+
+fn Rehearsal.define(edit self, name: Str, value: Value) { @define_in(@owner_of(name), name, value) }
 
 fn Rehearsal.define_in(edit self, scope: ScopeId, name: Str, value: Value) {
   @scopes[scope].names.define(name, value)
 }
 
-fn Rehearsal.delete(edit self, name: Str) { @scopes[@current_scope()].names.delete(name) }
+fn Rehearsal.delete(edit self, name: Str) { @scopes[@owner_of(name)].names.delete(name) }
 
 fn Rehearsal.variable(edit self, name: Str) -> Value fails Stop {
+  owner = @scopes[@owner_of(name)]
+  if owner.names.values.get(name) is some(value) { return value }
+  if owner.kind is :class(_, _) and name is "__module__" | "__qualname__" { return :unknown }
+
   scope = @module_scope()
   if @project.interpreter.builtins.has(name) and not @scopes[scope].names.values.has(name) {
     return :outside("builtins.{name}")
