@@ -25,10 +25,10 @@ const exit_failed: u8 = 1
 const exit_trouble: u8 = 2
 
 fn exit_code(verdict: Verdict) -> u8 {
-  claim (result == 0) == (verdict is :ok)
+  claim (result == 0) == (verdict is :ok | :may_break(_))
 
   match verdict {
-    :ok => 0
+    :ok | :may_break(_) => 0
     :fails_at(_) => exit_failed
     :cannot_read(_, _, _) | :too_deep => exit_trouble
   }

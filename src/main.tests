@@ -41,6 +41,16 @@ test "each script gets success or its stack" with scenarios {
   })
 }
 
+test "a risk names what it depends on, and doesn't change the exit code" with scenarios {
+  with_tools(() => {
+    break_cycle()
+    write_file("tools/page.py", "import sys\nif sys.argv[1:]:\n  import ops.jobs\n")
+    result = run_command("tools tools/page.py")
+    expect result.exit_code == 0 and result.stdout.starts_with("page.py: may break\n  page.py:3 ")
+    expect result.stdout.ends_with("  Whether it happens depends on page.py:2: if sys.argv[1:]:\n")
+  })
+}
+
 test "a package can be named by itself, with a script beside it" with scenarios {
   with_tools(() => {
     expect run_command("--order tools/ops tools/page.py").stdout

@@ -4,8 +4,34 @@ pub type ScopeId = Int
 
 pub type Value =
   | unknown
+  | nothing
+  | truth(Bool)
+  | text(Text)
   | module(Text)   // One of the project's, by its dotted name.
   | outside(Text)  // A builtin or something from another library, such as "os.path".
+
+// Returns none if only a real run could tell.
+pub fn Value.is_true(self) -> Bool? {
+  match self {
+    :nothing => false
+    :truth(truth) => truth
+    :text(text) => not text.is_empty()
+    :module(_) => true
+    :unknown | :outside(_) => none
+  }
+}
+
+// Only texts and None are compared, since a number is kept as just its truth.
+pub fn Value.equals(self, other: Value) -> Bool? {
+  if self is :text(a) and other is :text(b) { return a == b }
+  are_known = @is_true() is not none and other.is_true() is not none
+  if are_known and (self is :nothing or other is :nothing) { self == other } else { none }
+}
+
+// What's known of a value that may be either of these.
+pub fn Value.either(self, other: Value) -> Value {
+  if self == other { self } else { :unknown }
+}
 
 pub type Names { pub readonly values: Map<Text, Value> = Map() }
 
@@ -30,6 +56,15 @@ pub fn Names.define(edit self, name: Str, take value: Value) {
   }
 
   @values[name] = value
+}
+
+// For code that may not run. The name counts as defined, so that it can't be blamed later.
+pub fn Names.maybe_define(edit self, name: Str, value: Value) {
+  claim every other: Text {
+    @values.has(other) == (other == name or (old @values).has(other))
+  }
+
+  @define(name, if @values.get(name) is some(earlier) { earlier.either(value) } else { value })
 }
 
 pub fn Names.delete(edit self, name: Str) {

@@ -27,8 +27,12 @@ pub fn Problem.is_cycle(self) -> Bool { self is :too_early(_, _) | :unfinished_s
 
 pub data Finding { stack: List<Frame>, error: ErrorKind, problem: Problem }
 
+// A cycle that breaks only if the code at `depends_on` goes a certain way.
+pub data Risk { finding: Finding, depends_on: Place }
+
 pub type Verdict =
   | ok
+  | may_break(Risk)
   | fails_at(Finding)
   | cannot_read(stack: List<Frame>, file: Text, reason: Text)
   | too_deep

@@ -1,13 +1,15 @@
 // Steps through the loading of one entry script, without running anything.
 part rehearsal/imports, rehearsal/scopes, rehearsal/statements, rehearsal/expressions
-part rehearsal/classes
+part rehearsal/classes, rehearsal/doubt
 
 import ./launch { Launch }
 import ./modules { Modules, Ticket }
 import ./names { Absent, Names, ScopeId, Value }
-import ./outcome { ErrorKind, Finding, Frame, HalfLoaded, Outcome, Place, Problem, Verdict }
+import ./outcome { ErrorKind, Finding, Frame, HalfLoaded, Outcome, Place, Problem, Risk, Verdict }
 import ./project { Location, Project, split_module }
-import ./syntax { BlockId, Class, ExpressionId, ImportedName, Origin, Source, Statement, Target }
+import ./syntax {
+  BlockId, Choice, Class, ExpressionId, ImportedName, Loop, Origin, Source, Statement, Target,
+}
 
 // Python's own default recursion limit.
 const max_frames = 1000
@@ -18,6 +20,9 @@ type Rehearsal {
   modules: Modules = Modules.new(),
   scopes: List<Scope> = [],
   stack: List<Activation> = [],
+  doubt: Doubt? = none,
+  doubt_count: Int = 0,
+  risks: List<Risk> = [],
 }
 
 // A body that's being run, and the line that it has reached.
@@ -36,6 +41,7 @@ pub fn rehearse(project: Project, launch: Launch) -> Outcome {
     }
   }
 
+  if verdict is :ok and rehearsal.risks.first() is some(risk) { verdict = :may_break(risk) }
   Outcome { verdict, load_order: rehearsal.modules.order }
 }
 
@@ -64,14 +70,25 @@ fn Rehearsal.current_scope(self) -> ScopeId { @stack[@stack.size - 1].scope }
 
 fn Rehearsal.move_to(edit self, line: Int) { @stack[@stack.size - 1].line = line }
 
+fn Rehearsal.place_of(self, activation: Activation) -> Place {
+  Place { file: @scopes[activation.scope].file, line: activation.line }
+}
+
+fn Rehearsal.here(self) -> Place { @place_of(@stack[@stack.size - 1]) }
+
 fn Rehearsal.frames(self) -> List<Frame> {
-  @stack.map(activation => {
-    scope = @scopes[activation.scope]
-    Frame { place: Place { file: scope.file, line: activation.line }, title: scope.title }
+  @stack.map(activation => Frame {
+    place: @place_of(activation),
+    title: @scopes[activation.scope].title,
   })
 }
 
-// Python raises an error here.
+// Python raises an error if it gets here. Where it may not, the rehearsal notes that and carries
+// on.
 fn Rehearsal.report(edit self, error: ErrorKind, take problem: Problem) fails Stop {
-  fail Stop.raised(Finding { stack: @frames(), error, problem })
+  claim fails == (old @doubt is none)
+
+  finding = Finding { stack: @frames(), error, problem }
+  doubt = @doubt else fail Stop.raised(finding)
+  if finding.problem.is_cycle() { @risks.push(Risk { finding, depends_on: doubt.place }) }
 }

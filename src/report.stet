@@ -15,6 +15,7 @@ pub fn describe(project: Project, launch: Launch, outcome: Outcome, shows_order:
 fn headline(verdict: Verdict) -> Str {
   match verdict {
     :ok => "ok"
+    :may_break(_) => "may break"
     :fails_at(finding) if finding.problem.is_cycle() => "broken cycle"
     :fails_at(_) => "fails, but not because of a cycle"
     :cannot_read(_, _, _) | :too_deep => "can't be rehearsed"
@@ -24,6 +25,9 @@ fn headline(verdict: Verdict) -> Str {
 fn details(project: Project, verdict: Verdict) -> List<Text> {
   match verdict {
     :ok => []
+    :may_break(risk) => finding_lines(project, risk.finding) + [
+      "Whether it happens depends on {location(risk.depends_on)}: {code_at(project, risk.depends_on)}",
+    ]
     :fails_at(finding) => finding_lines(project, finding)
     :cannot_read(stack, file, reason) =>
       stack_lines(project, stack) + ["Can't read {file}: {reason}"]

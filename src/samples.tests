@@ -24,6 +24,7 @@ pub fn outcome_of(files: Str, script: Str = "main.py") -> Outcome {
 pub fn verdict_of(files: Str, script: Str = "main.py") -> Text {
   match outcome_of(files, script).verdict {
     :ok => "ok"
+    :may_break(risk) => "may: {summary(risk.finding)}"
     :fails_at(finding) =>
       "{if finding.problem.is_cycle() { "cycle" } else { "fails" }}: {summary(finding)}"
     :cannot_read(stack, file, _) => "cannot read {file} at {places(stack)}"
@@ -42,6 +43,9 @@ pub fn in_cycle(code: Str) -> Text {
 pub fn broken_at(lines: [Int]) -> Text {
   "cycle: AttributeError a.LATE at main.py:1 a.py:2 " + lines.map(line => "b.py:{line}").join(" ")
 }
+
+// The same, if it only may be needed.
+pub fn at_risk(lines: [Int]) -> Text { broken_at(lines).replace("cycle:", "may:") }
 
 fn summary(finding: Finding) -> Text {
   name = match finding.problem {

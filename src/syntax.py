@@ -6,7 +6,8 @@ import sys
 import warnings
 
 from stet import (
-    Action, Class, Expression, ImportedName, Interpreter, InvalidSyntax, Origin, Source, Statement, Target,
+    Action, Choice, Class, Expression, ImportedName, Interpreter, InvalidSyntax, Loop, Origin, Source,
+    Statement, Target,
 )
 
 # Warnings about the user's code, such as a bad escape, aren't this tool's business.
@@ -66,6 +67,7 @@ class Scope:
     def __init__(self, kind):
         self.kind = kind
         self.globals = set()
+        self.assigned = []
 
 
 class Translator:
@@ -80,16 +82,17 @@ class Translator:
 
     def define(self, name, line):
         scope = self.scopes[-1]
+        scope.assigned.append(name)
         if scope.kind == "module" or name in scope.globals:
             self.definitions.setdefault(name, line)
         return name
 
     # Statements
 
-    def block(self, nodes):
-        return self.add_block([Statement(node.lineno, action) for node in nodes for action in self.actions(node)])
-
-    def add_block(self, statements):
+    def block(self, nodes, first=(), line=None):
+        """The `first` actions come before the nodes, and belong to the given line."""
+        statements = [Statement(line, action) for action in first]
+        statements += [Statement(node.lineno, action) for node in nodes for action in self.actions(node)]
         self.blocks.append(statements)
         return len(self.blocks) - 1
 
@@ -117,6 +120,20 @@ class Translator:
                 return self.definition(node, self.function(node))
             case ast.ClassDef():
                 return self.definition(node, self.class_(node))
+            case ast.If(test, body, otherwise):
+                return [Action.branch(self.expression(test), self.block(body), self.block(otherwise))]
+            case ast.Assert(test, message):
+                on_failure = self.block([], [Action.evaluate(self.other([message]))], node.lineno)
+                return [Action.branch(self.expression(test), self.block([]), on_failure)]
+            case ast.Match(subject, cases):
+                return [Action.evaluate(self.expression(subject)), *[self.match_case(case) for case in cases]]
+            case ast.While(test):
+                return [Action.while_loop(self.expression(test), self.loop(node, []))]
+            case ast.For(target, items) | ast.AsyncFor(target, items):
+                whole, unpacking = self.targets([target])
+                return [Action.for_loop(self.expression(items), whole, self.loop(node, unpacking))]
+            case ast.Break() | ast.Continue():
+                return [Action.leave_loop]
             case ast.Global(names):
                 self.scopes[-1].globals.update(names)
                 return []
@@ -131,8 +148,31 @@ class Translator:
         self.define(alias.asname or alias.name.partition(".")[0], line)
         return Action.import_module(alias.name, alias.asname)
 
+    def loop(self, node, first):
+        assigned = self.scopes[-1].assigned
+        start = len(assigned)
+        body = self.block(node.body, first, node.lineno)
+        return Loop(body=body, assigned=set(assigned[start:]), otherwise=self.block(node.orelse))
+
+    def match_case(self, case):
+        """Nothing is known of which case matches, so each is a branch with an unknown test."""
+        line = case.pattern.lineno
+        first = []
+        for part in ast.walk(case.pattern):
+            match part:
+                case ast.MatchValue(value) | ast.MatchClass(value):
+                    first.append(Action.evaluate(self.expression(value)))
+                case ast.MatchAs(name=str(name)) | ast.MatchStar(str(name)) | ast.MatchMapping(rest=str(name)):
+                    first.append(Action.assign([Target.variable(self.define(name, line))], self.other([])))
+        first.append(Action.evaluate(self.other([case.guard])))
+        return Action.branch(self.other([]), self.block(case.body, first, line), self.block([]))
+
     def assign(self, targets, value):
-        """Names and attributes get the value itself, and whatever is unpacked gets an unknown one."""
+        whole, unpacking = self.targets(targets)
+        return [Action.assign(whole, value), *unpacking]
+
+    def targets(self, targets):
+        """Returns the targets that get the value itself, and actions that give the rest unknown ones."""
         whole, rest = [], []
         for target in targets:
             match target:
@@ -146,7 +186,7 @@ class Translator:
                     rest += self.assign([part], self.other([]))
                 case _:
                     rest.append(Action.evaluate(self.expression(target)))
-        return [Action.assign(whole, value), *rest]
+        return whole, rest
 
     def delete(self, target):
         match target:
@@ -189,6 +229,12 @@ class Translator:
     def other(self, nodes):
         return self.add(Expression.other([self.expression(node) for node in nodes if node is not None]))
 
+    def equality(self, left, right):
+        return self.add(Expression.equality(self.expression(left), self.expression(right)))
+
+    def choice(self, test, then, otherwise):
+        return self.add(Expression.choice(Choice(test, then, otherwise)))
+
     def expression(self, node):
         match node:
             case ast.Name(name):
@@ -197,8 +243,32 @@ class Translator:
                 return self.add(Expression.attribute(self.expression(owner), name, node.end_lineno))
             case ast.Lambda():
                 return self.function(node)
-            case ast.Constant():
-                return self.add(Expression.literal)
+            case ast.Constant(None):
+                return self.add(Expression.nothing)
+            case ast.Constant(str(text)):
+                return self.add(Expression.text(as_utf8(text)))
+            case ast.Constant(value):
+                return self.add(Expression.truth(bool(value)))
+            case ast.List(items) | ast.Tuple(items) if not any(isinstance(item, ast.Starred) for item in items):
+                return self.add(Expression.sequence([self.expression(item) for item in items]))
+            case ast.UnaryOp(ast.Not(), operand):
+                return self.add(Expression.negation(self.expression(operand)))
+            case ast.Compare(left, [ast.Eq() | ast.Is()], [right]):
+                return self.equality(left, right)
+            case ast.Compare(left, [ast.NotEq() | ast.IsNot()], [right]):
+                return self.add(Expression.negation(self.equality(left, right)))
+            case ast.Compare(left, _, [right, *rest]) if rest:
+                return self.choice(self.other([left, right]), self.other(rest), None)
+            case ast.IfExp(test, then, otherwise):
+                return self.choice(self.expression(test), self.expression(then), self.expression(otherwise))
+            case ast.BoolOp(operator, operands):
+                *tests, value = [self.expression(operand) for operand in operands]
+                for test in reversed(tests):
+                    sides = (value, None) if isinstance(operator, ast.And) else (None, value)
+                    value = self.choice(test, *sides)
+                return value
+            case ast.NamedExpr(ast.Name(name), value):
+                return self.add(Expression.binding(self.define(name, node.lineno), self.expression(value)))
             case ast.Dict(keys, values):
                 return self.other([part for pair in zip(keys, values) for part in pair])
             case _:

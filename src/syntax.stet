@@ -22,6 +22,12 @@ pub type Action =
   | delete(Text)
   | import_module(path: Text, alias: Text?)
   | import_names(origin: Origin, names: List<ImportedName>)
+  | branch(test: ExpressionId, then: BlockId, otherwise: BlockId)
+  | while_loop(test: ExpressionId, Loop)
+  | for_loop(items: ExpressionId, targets: List<Target>, Loop)
+  | leave_loop  // Either break or continue.
+
+pub data Loop { body: BlockId, otherwise: BlockId, assigned: Set<Text> }
 
 pub type Target = variable(Text) | attribute(owner: ExpressionId, name: Text)
 
@@ -33,8 +39,18 @@ pub type Expression =
   | variable(name: Text, line: Int)
   | attribute(owner: ExpressionId, name: Text, line: Int)
   | class(Class)
-  | literal
+  | text(Text)
+  | truth(Bool)  // Any other literal, of which only its truth is kept.
+  | nothing
+  | sequence(List<ExpressionId>)
+  | negation(ExpressionId)
+  | equality(ExpressionId, ExpressionId)
+  | choice(Choice)
+  | binding(name: Text, value: ExpressionId)
   | other(parts: List<ExpressionId>)  // Evaluates its parts in order, and gives an unknown value.
+
+// `a if test else b`. A side that's none gives the test's own value, as in `and` and `or`.
+pub data Choice { test: ExpressionId, then: ExpressionId?, otherwise: ExpressionId? }
 
 pub data Class {
   name: Text,

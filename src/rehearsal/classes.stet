@@ -7,6 +7,6 @@ fn Rehearsal.define_class(edit self, code: Source, class: Class) -> Value fails 
   @move_to(class.line)
   parent = @current_scope()
   scope = @add_scope(parent, class.name, :class(parent, class.globals))
-  @in_frame(scope, rehearsal => rehearsal.run_block(code, class.body))
+  @in_frame(scope, rehearsal => { _ = rehearsal.run_block(code, class.body) })
   :unknown
 }

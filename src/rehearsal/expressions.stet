@@ -12,18 +12,50 @@ fn Rehearsal.evaluate(edit self, code: Source, expression: ExpressionId) -> Valu
       @attribute(value, name)
     }
     :class(class) => @define_class(code, class)
-    :literal => :unknown
-    :other(parts) => {
-      for part in parts { _ = @evaluate(code, part) }
+    :text(text) => :text(text)
+    :truth(truth) => :truth(truth)
+    :nothing => :nothing
+    :negation(operand) => as_value(@evaluate(code, operand).is_true().map(truth => not truth))
+    :equality(left, right) => as_value(@evaluate(code, left).equals(@evaluate(code, right)))
+    :choice(choice) => @choose(code, choice)
+    :binding(name, bound) => {
+      value = @evaluate(code, bound)
+      @define(name, value)
+      value
+    }
+    :sequence(parts) | :other(parts) => {
+      _ = @evaluate_all(code, parts)
       :unknown
     }
   }
 }
 
+fn Rehearsal.evaluate_all(edit self, code: Source, expressions: [ExpressionId]) -> List<Value>
+    fails Stop {
+  expressions.map(expression => @evaluate(code, expression))
+}
+
+fn as_value(truth: Bool?) -> Value {
+  if truth is some(known) { :truth(known) } else { :unknown }
+}
+
+fn Rehearsal.choose(edit self, code: Source, choice: Choice) -> Value fails Stop {
+  test = @evaluate(code, choice.test)
+  if test.is_true() is some(is_true) {
+    side = (if is_true { choice.then } else { choice.otherwise }) else return test
+    return @evaluate(code, side)
+  }
+
+  then = if choice.then is some(side) { @maybe_evaluate(code, side) } else { test }
+  otherwise = if choice.otherwise is some(side) { @maybe_evaluate(code, side) } else { test }
+  then.either(otherwise)
+}
+
 fn Rehearsal.attribute(edit self, owner: Value, name: Str) -> Value fails Stop {
   match owner {
     :module(module) => @module_attribute(module, name, :attribute_error)
+    :outside("typing" | "typing_extensions") if name == "TYPE_CHECKING" => :truth(false)
     :outside(path) => :outside("{path}.{name}")
-    :unknown => :unknown
+    :unknown | :nothing | :truth(_) | :text(_) => :unknown
   }
 }

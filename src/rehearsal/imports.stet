@@ -51,6 +51,7 @@ fn Rehearsal.load(edit self, name: Str, location: Location, parent: Str) fails S
     title: name,
     file: location.file else "",
     kind: :module(package),
+    made_in_doubt: @doubt?.number,
   })
 
   @run_module(ticket, scope) catch stop {
@@ -65,7 +66,7 @@ fn Rehearsal.run_module(edit self, ticket: Ticket, scope: ScopeId) fails Stop {
   project = @project
   file = copy (@modules.started(ticket.name).location.file else return)
   match project.files.get(file) else panic("a module's file is in the project") {
-    :parsed(code) => @in_frame(scope, rehearsal => rehearsal.run_block(code, code.body))
+    :parsed(code) => @in_frame(scope, rehearsal => { _ = rehearsal.run_block(code, code.body) })
     :unreadable(reason) => fail Stop.gave_up(:cannot_read(@frames(), file, reason))
     :compiled => @scopes[scope].is_open = true
   }

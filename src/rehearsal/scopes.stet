@@ -12,6 +12,7 @@ type Scope {
   title: Text,
   file: Text,  // It's empty for a namespace package, which has no code.
   kind: ScopeKind,
+  made_in_doubt: Int?,
   names: Names = Names.new(),
   is_open: Bool = false,  // It may have names that the rehearsal didn't see being defined.
 }
@@ -23,7 +24,14 @@ type ScopeKind =
 fn Rehearsal.add_scope(edit self, parent: ScopeId, name: Str, take kind: ScopeKind) -> ScopeId {
   module = @scopes[parent].module
   file = @scopes[parent].file
-  @scopes.push(Scope { module, title: "{module}.{name}", file, kind })
+  @scopes.push(Scope {
+    module,
+    title: "{module}.{name}",
+    file,
+    kind,
+    made_in_doubt: @doubt?.number,
+  })
+
   @scopes.size - 1
 }
 
@@ -50,10 +58,23 @@ fn Rehearsal.owner_of(self, name: Str) -> ScopeId {
 fn Rehearsal.define(edit self, name: Str, value: Value) { @define_in(@owner_of(name), name, value) }
 
 fn Rehearsal.define_in(edit self, scope: ScopeId, name: Str, value: Value) {
-  @scopes[scope].names.define(name, value)
+  if @is_certain_for(scope) {
+    @scopes[scope].names.define(name, value)
+  } else {
+    @scopes[scope].names.maybe_define(name, value)
+  }
 }
 
-fn Rehearsal.delete(edit self, name: Str) { @scopes[@owner_of(name)].names.delete(name) }
+fn Rehearsal.delete(edit self, name: Str) {
+  scope = @owner_of(name)
+  if @is_certain_for(scope) { @scopes[scope].names.delete(name) }
+}
+
+// Drops what's known of a variable's value, if it's defined.
+fn Rehearsal.forget(edit self, name: Str) {
+  edit names = @scopes[@owner_of(name)].names
+  if names.values.has(name) { names.define(name, :unknown) }
+}
 
 fn Rehearsal.variable(edit self, name: Str) -> Value fails Stop {
   owner = @scopes[@owner_of(name)]
@@ -61,7 +82,8 @@ fn Rehearsal.variable(edit self, name: Str) -> Value fails Stop {
   if owner.kind is :class(_, _) and name is "__module__" | "__qualname__" { return :unknown }
 
   scope = @module_scope()
-  if @project.interpreter.builtins.has(name) and not @scopes[scope].names.values.has(name) {
+  is_global = @scopes[scope].names.values.has(name) or module_attributes.has(name)
+  if @project.interpreter.builtins.has(name) and not is_global {
     return :outside("builtins.{name}")
   }
 
@@ -80,6 +102,7 @@ fn Rehearsal.global(edit self, scope: ScopeId, name: Str, error: ErrorKind) -> V
     :absent(absent) => absent
   }
 
+  if name == "__name__" { return :text(@scopes[scope].module) }
   if not module_attributes.has(name) and not @scopes[scope].is_open {
     @report(error, @diagnose(scope, absent))
   }

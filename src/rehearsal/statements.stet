@@ -1,10 +1,42 @@
 part of rehearsal
 
-fn Rehearsal.run_block(edit self, code: Source, block: BlockId) fails Stop {
-  for statement in code.blocks[block] { @run(code, statement) }
+// How a statement or a block may end, apart from going on to what follows it.
+type Flow { never_goes_on: Bool = false, may_leave_loop: Bool = false }
+
+fn Flow.may_leave(self) -> Bool { @may_leave_loop }
+
+// The flow of code that does one thing or the other.
+fn Flow.either(self, other: Flow) -> Flow {
+  Flow {
+    never_goes_on: @never_goes_on and other.never_goes_on,
+    may_leave_loop: @may_leave_loop or other.may_leave_loop,
+  }
 }
 
-fn Rehearsal.run(edit self, code: Source, statement: Statement) fails Stop {
+fn Flow.followed_by(self, next: Flow) -> Flow {
+  Flow { ..@either(next), never_goes_on: next.never_goes_on }
+}
+
+fn Rehearsal.run_block(edit self, code: Source, block: BlockId) -> Flow fails Stop {
+  @run_statements(code, code.blocks[block])
+}
+
+fn Rehearsal.run_statements(edit self, code: Source, statements: [Statement]) -> Flow fails Stop {
+  for at, statement in statements {
+    flow = @run(code, statement)
+    if flow.never_goes_on { return flow }
+    if flow.may_leave() {
+      @move_to(statement.line)
+      return flow.followed_by(
+        @doubtfully(rehearsal => rehearsal.run_statements(code, statements[at + 1..]))
+      )
+    }
+  }
+
+  Flow {}
+}
+
+fn Rehearsal.run(edit self, code: Source, statement: Statement) -> Flow fails Stop {
   @move_to(statement.line)
   match statement.action {
     :evaluate(expression) => _ = @evaluate(code, expression)
@@ -15,7 +47,74 @@ fn Rehearsal.run(edit self, code: Source, statement: Statement) fails Stop {
     :delete(name) => @delete(name)
     :import_module(path, alias) => @run_import(path, alias)
     :import_names(origin, imported) => @run_import_from(origin, imported)
+    :branch(test, then, otherwise) => return match @evaluate(code, test).is_true() {
+      some(is_true) => @run_block(code, if is_true { then } else { otherwise })
+      none =>
+        @maybe_run(code, then, statement.line).either(@maybe_run(code, otherwise, statement.line))
+    }
+    :while_loop(test, loop_parts) => return @run_while(code, test, loop_parts, statement.line)
+    :for_loop(items, targets, loop_parts) =>
+      return @run_for(code, items, targets, loop_parts, statement.line)
+    :leave_loop => return Flow { never_goes_on: true, may_leave_loop: true }
   }
+
+  Flow {}
+}
+
+fn Rehearsal.run_while(edit self, code: Source, test: ExpressionId, parts: Loop, line: Int) -> Flow
+    fails Stop {
+  first_pass = match @evaluate(code, test).is_true() {
+    some(false) => return @run_block(code, parts.otherwise)
+    some(true) => @run_block(code, parts.body)
+    none => Flow {}
+  }
+
+  @finish_loop(code, [], parts, line, first_pass)
+}
+
+// A loop over a list that's written out is followed item by item, until it may be left.
+fn Rehearsal.run_for(
+  edit self,
+  code: Source,
+  items: ExpressionId,
+  targets: [Target],
+  parts: Loop,
+  line: Int,
+) -> Flow fails Stop {
+  :sequence(listed) = code.expressions[items] else {
+    _ = @evaluate(code, items)
+    return @finish_loop(code, targets, parts, line, Flow {})
+  }
+
+  for value in @evaluate_all(code, listed) {
+    for target in targets { @assign(code, target, value) }
+    pass = @run_block(code, parts.body)
+    if pass.may_leave() { return @finish_loop(code, targets, parts, line, pass) }
+  }
+
+  @run_block(code, parts.otherwise)
+}
+
+// One doubtful pass stands for all that may remain, so it knows nothing of what the loop assigns.
+fn Rehearsal.finish_loop(
+  edit self,
+  code: Source,
+  targets: [Target],
+  parts: Loop,
+  line: Int,
+  last_pass: Flow,
+) -> Flow fails Stop {
+  for name in parts.assigned { @forget(name) }
+
+  @move_to(line)
+  passes = last_pass.either(@doubtfully(rehearsal => {
+    for target in targets { rehearsal.assign(code, target, :unknown) }
+    rehearsal.run_block(code, parts.body)
+  }))
+
+  Flow { ..passes, never_goes_on: false, may_leave_loop: false }.either(
+    @maybe_run(code, parts.otherwise, line)
+  )
 }
 
 fn Rehearsal.assign(edit self, code: Source, target: Target, value: Value) fails Stop {

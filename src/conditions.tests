@@ -1,0 +1,67 @@
+import ./samples { at_risk, broken_at, in_cycle, verdict_of }
+
+test "a branch that's known not to run is skipped" {
+  expect in_cycle(
+    each(
+      "from typing import TYPE_CHECKING\nif TYPE_CHECKING: a.LATE",
+      "import typing as t\nif t.TYPE_CHECKING: a.LATE",
+      "if __name__ == '__main__': a.LATE",
+      "DEBUG = False\nif DEBUG: a.LATE",
+      "x = None\nx is not None and a.LATE",
+      "1 or a.LATE",
+      "a.LATE if '' else 2",
+      "while 0: a.LATE",
+      "for x in []: a.LATE",
+      "assert a.EARLY, a.LATE",
+    )
+  ) == "ok"
+}
+
+test "a branch that's known to run is rehearsed" {
+  expect in_cycle(
+    each(
+      "if __name__ != '__main__': a.LATE",
+      "if a.LATE: pass",
+      "(x := 1) and x and a.LATE",
+      "while True: a.LATE",
+      "for m in (None, a): m and m.LATE",
+    )
+  ) == broken_at([2])
+  expect verdict_of("## main.py\nif __name__ == '__main__': x")
+    == "fails: NameError __main__.x at main.py:1"
+}
+
+test "code that only may run is a risk, and never a broken cycle" {
+  expect in_cycle(
+    each(
+      "if input(): a.LATE",
+      "input() or a.LATE",
+      "1 < 0 < a.LATE",
+      "if 1 == 2: a.LATE",
+      "while input(): a.LATE",
+      "for x in input(): a.LATE",
+    )
+  ) == at_risk([2])
+  expect in_cycle("match input():\n  case [x, *y]: x, y, a.LATE") == at_risk([3])
+  expect in_cycle("for x in [1]:\n  if input(): continue\n  a.LATE") == at_risk([4])
+  expect in_cycle("if input(): unicode") == "ok"
+}
+
+test "a certain failure is reported over an earlier risk" {
+  expect in_cycle("if input(): a.LATE\na.LATE") == broken_at([3])
+  expect in_cycle("for x in input():\n  break\na.LATE") == broken_at([4])
+}
+
+test "a name that may be defined isn't missing" {
+  expect in_cycle(each("if input(): a.LATE = 1\na.LATE", "x = 1\nif input(): del x\nx")) == "ok"
+}
+
+test "a value that may have changed is no longer relied on" {
+  expect in_cycle("x = True\nif input(): x = False\nif x: a.LATE") == at_risk([4])
+  expect in_cycle("x = False\nfor _ in input():\n  if x: a.LATE = 1\n  x = True\na.LATE") == "ok"
+}
+
+test "a module that only may be imported is only a risk" {
+  files = "## main.py\nif input(): import a\n## a.py\nimport b\nX = 1\n## b.py\nfrom a import X"
+  expect verdict_of(files) == "may: ImportError a.X at main.py:1 a.py:1 b.py:1"
+}

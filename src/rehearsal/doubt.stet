@@ -1,0 +1,43 @@
+// Code that may or may not run, such as a branch whose test only a real run could decide.
+//
+// Such code is rehearsed as if it ran, so the names that it defines count as defined. But a name
+// that it lacks is only a risk, and the values that it overwrites become unknown.
+part of rehearsal
+
+// Each stretch of doubtful code has its own number.
+type Doubt { number: Int, place: Place }
+
+fn Rehearsal.doubtfully(edit self, body: fn(edit Rehearsal) -> Flow fails Stop) -> Flow fails Stop {
+  outer = @doubt
+  @doubt_count += 1
+  @doubt = Doubt { number: @doubt_count, place: @here() }
+
+  flow = body(edit self) catch stop {
+    @doubt = outer
+    fail stop
+  }
+
+  @doubt = outer
+  flow
+}
+
+// Runs a block that belongs to the statement on this line.
+fn Rehearsal.maybe_run(edit self, code: Source, block: BlockId, line: Int) -> Flow fails Stop {
+  @move_to(line)
+  @doubtfully(rehearsal => rehearsal.run_block(code, block))
+}
+
+fn Rehearsal.maybe_evaluate(edit self, code: Source, expression: ExpressionId) -> Value fails Stop {
+  var value = Value.unknown
+  _ = @doubtfully(rehearsal => {
+    value = rehearsal.evaluate(code, expression)
+    Flow {}
+  })
+
+  value
+}
+
+// Whether the running code is sure to run, given that this scope exists at all.
+fn Rehearsal.is_certain_for(self, scope: ScopeId) -> Bool {
+  @scopes[scope].made_in_doubt == @doubt?.number
+}
