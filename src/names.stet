@@ -1,6 +1,7 @@
 // The names that a module, a class or a call has defined so far, and what's known of their values.
 
 pub type ScopeId = Int
+pub type ClosureId = Int
 
 pub type Value =
   | unknown
@@ -9,6 +10,7 @@ pub type Value =
   | text(Text)
   | module(Text)   // One of the project's, by its dotted name.
   | outside(Text)  // A builtin or something from another library, such as "os.path".
+  | function(ClosureId)
 
 // Returns none if only a real run could tell.
 pub fn Value.is_true(self) -> Bool? {
@@ -16,7 +18,7 @@ pub fn Value.is_true(self) -> Bool? {
     :nothing => false
     :truth(truth) => truth
     :text(text) => not text.is_empty()
-    :module(_) => true
+    :module(_) | :function(_) => true
     :unknown | :outside(_) => none
   }
 }
@@ -26,6 +28,11 @@ pub fn Value.equals(self, other: Value) -> Bool? {
   if self is :text(a) and other is :text(b) { return a == b }
   are_known = @is_true() is not none and other.is_true() is not none
   if are_known and (self is :nothing or other is :nothing) { self == other } else { none }
+}
+
+// Drops a literal, for places where code that isn't followed could have replaced it.
+pub fn Value.unless_literal(self) -> Value {
+  if self is :nothing | :truth(_) | :text(_) { :unknown } else { self }
 }
 
 // What's known of a value that may be either of these.

@@ -1,14 +1,15 @@
 // Steps through the loading of one entry script, without running anything.
 part rehearsal/imports, rehearsal/scopes, rehearsal/statements, rehearsal/expressions
-part rehearsal/classes, rehearsal/doubt
+part rehearsal/calls, rehearsal/classes, rehearsal/doubt
 
 import ./launch { Launch }
 import ./modules { Modules, Ticket }
-import ./names { Absent, Names, ScopeId, Value }
+import ./names { Absent, ClosureId, Names, ScopeId, Value }
 import ./outcome { ErrorKind, Finding, Frame, HalfLoaded, Outcome, Place, Problem, Risk, Verdict }
 import ./project { Location, Project, split_module }
 import ./syntax {
-  BlockId, Choice, Class, ExpressionId, ImportedName, Loop, Origin, Source, Statement, Target,
+  BlockId, Call, Choice, Class, ExpressionId, Function, Passing, ImportedName, Loop, Origin, Source,
+  Statement, Target,
 }
 
 // Python's own default recursion limit.
@@ -19,7 +20,10 @@ type Rehearsal {
   search_path: List<Text>,
   modules: Modules = Modules.new(),
   scopes: List<Scope> = [],
+  closures: List<Closure> = [],
   stack: List<Activation> = [],
+  times_followed: Map<(Text, BlockId), Int> = Map(),
+  global_setters: List<ClosureId> = [],
   doubt: Doubt? = none,
   doubt_count: Int = 0,
   risks: List<Risk> = [],
@@ -64,6 +68,11 @@ fn Rehearsal.in_frame(edit self, scope: ScopeId, body: fn(edit Rehearsal) fails 
   }
 
   _ = @stack.pop()
+}
+
+fn Rehearsal.code_of(self, scope: ScopeId) -> read Source {
+  some(:parsed(code)) = @project.files.get(@scopes[scope].file) else panic("its code has been run")
+  code
 }
 
 fn Rehearsal.current_scope(self) -> ScopeId { @stack[@stack.size - 1].scope }

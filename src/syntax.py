@@ -6,8 +6,8 @@ import sys
 import warnings
 
 from stet import (
-    Action, Choice, Class, Expression, ImportedName, Interpreter, InvalidSyntax, Loop, Origin, Source,
-    Statement, Target,
+    Action, Argument, Call, Choice, Class, Expression, Function, ImportedName, Interpreter,
+    InvalidSyntax, Loop, Origin, Parameter, Passing, Source, Statement, Target,
 )
 
 # Warnings about the user's code, such as a bad escape, aren't this tool's business.
@@ -53,6 +53,7 @@ def parse(contents):
         expressions=translator.expressions,
         lines=[as_utf8(line) for line in lines],
         definitions=translator.definitions,
+        shared_names=translator.shared_names,
     )
 
 
@@ -67,7 +68,9 @@ class Scope:
     def __init__(self, kind):
         self.kind = kind
         self.globals = set()
+        self.nonlocals = set()
         self.assigned = []
+        self.yields = False
 
 
 class Translator:
@@ -77,11 +80,12 @@ class Translator:
         self.blocks = []
         self.expressions = []
         self.definitions = {}
+        self.shared_names = set()
         self.scopes = [Scope("module")]
         self.evaluates_annotations = True
 
-    def define(self, name, line):
-        scope = self.scopes[-1]
+    def define(self, name, line, scope=None):
+        scope = scope or self.scopes[-1]
         scope.assigned.append(name)
         if scope.kind == "module" or name in scope.globals:
             self.definitions.setdefault(name, line)
@@ -113,11 +117,14 @@ class Translator:
                 return self.assign([target], self.other([target, value]))
             case ast.AnnAssign(target, annotation, value):
                 actions = self.assign([target], self.expression(value)) if value else []
-                if self.evaluates_annotations:
+                if self.scopes[-1].kind == "function":
+                    if isinstance(target, ast.Name):
+                        self.define(target.id, node.lineno)
+                elif self.evaluates_annotations:
                     actions.append(Action.evaluate(self.expression(annotation)))
                 return actions
             case ast.FunctionDef() | ast.AsyncFunctionDef():
-                return self.definition(node, self.function(node))
+                return self.definition(node, self.function(node, node.name, node.body))
             case ast.ClassDef():
                 return self.definition(node, self.class_(node))
             case ast.If(test, body, otherwise):
@@ -136,7 +143,14 @@ class Translator:
                 return [Action.leave_loop]
             case ast.Global(names):
                 self.scopes[-1].globals.update(names)
+                self.shared_names.update(names)
                 return []
+            case ast.Nonlocal(names):
+                self.scopes[-1].nonlocals.update(names)
+                self.shared_names.update(names)
+                return []
+            case ast.Return(value):
+                return [Action.give_back(self.expression(value or ast.Constant(None)))]
             case ast.Delete(targets):
                 return [action for target in targets for action in self.delete(target)]
             case ast.Expr(value):
@@ -201,18 +215,70 @@ class Translator:
 
     def definition(self, node, value):
         for decorator in reversed(node.decorator_list):
-            value = self.add(Expression.other([self.expression(decorator), value]))
+            value = self.call_with(self.expression(decorator), value, decorator.lineno)
         return [Action.assign([Target.variable(self.define(node.name, node.lineno))], value)]
 
-    def function(self, node):
-        return self.other([*node.args.defaults, *node.args.kw_defaults, *self.annotations(node)])
+    def function(self, node, name, body):
+        signature = node.args
+        positional = [*signature.posonlyargs, *signature.args]
+        defaults = [None] * (len(positional) - len(signature.defaults)) + signature.defaults + signature.kw_defaults
+        parameters = [
+            Parameter(parameter.arg, parameter in positional, default and self.expression(default))
+            for parameter, default in zip(positional + signature.kwonlyargs, defaults)
+        ]
 
-    def annotations(self, node):
-        if isinstance(node, ast.Lambda) or not self.evaluates_annotations:
-            return []
-        arguments = node.args
-        parameters = [*arguments.posonlyargs, *arguments.args, arguments.vararg, *arguments.kwonlyargs, arguments.kwarg]
-        return [parameter.annotation for parameter in parameters if parameter] + [node.returns]
+        declared = [each for each in [*positional, signature.vararg, *signature.kwonlyargs, signature.kwarg] if each]
+        annotations = [each.annotation for each in declared] + [getattr(node, "returns", None)]
+        evaluated = [self.expression(each) for each in annotations if each and self.evaluates_annotations]
+
+        self.scopes.append(Scope("function"))
+        self.scopes[-1].assigned += [each.arg for each in declared]
+        return self.finish_function(name, parameters, evaluated, body, isinstance(node, ast.AsyncFunctionDef))
+
+    def finish_function(self, name, parameters, annotations, nodes, is_lazy):
+        body = self.block(nodes)
+        scope = self.scopes.pop()
+        local_names = set(scope.assigned) - scope.globals - scope.nonlocals
+        function = Function(name, parameters, annotations, body, local_names, scope.globals, is_lazy or scope.yields)
+        return self.add(Expression.function(function))
+
+    def comprehension(self, node, results):
+        """Writes the clauses out as loops in a function, and calls that, as Python's compiler does."""
+        line = node.lineno
+        first_items = node.generators[0].iter
+        is_listed = isinstance(first_items, (ast.List, ast.Tuple)) and all(
+            isinstance(item, ast.Constant) for item in first_items.elts
+        )
+
+        body = [ast.Expr(result, lineno=line) for result in results]
+        for clause in reversed(node.generators):
+            for test in reversed(clause.ifs):
+                body = [ast.If(test, body, [], lineno=line)]
+            items = ast.Name(".0", lineno=line) if clause.iter is first_items and not is_listed else clause.iter
+            body = [ast.For(clause.target, items, body, [], lineno=line)]
+
+        argument = self.expression(first_items)
+        self.scopes.append(Scope("comprehension"))
+        self.scopes[-1].assigned.append(".0")
+        function = self.finish_function("<comprehension>", [], [], body, isinstance(node, ast.GeneratorExp))
+        return self.call_with(function, argument, line)
+
+    def binding(self, name, value, line):
+        """In a comprehension, := defines the name outside it."""
+        scope = next(scope for scope in reversed(self.scopes) if scope.kind != "comprehension")
+        return self.add(Expression.binding(self.define(name, line, scope), self.expression(value)))
+
+    def call_with(self, callee, argument, line):
+        return self.add(Expression.call(Call(callee, [Argument(Passing.by_position, argument)], line)))
+
+    def argument(self, node):
+        match node:
+            case ast.Starred(value) | ast.keyword(None, value):
+                return Argument(Passing.unpacked, self.expression(value))
+            case ast.keyword(name, value):
+                return Argument(Passing.by_name(name), self.expression(value))
+            case _:
+                return Argument(Passing.by_position, self.expression(node))
 
     def class_(self, node):
         bases = [self.expression(base) for base in [*node.bases, *(keyword.value for keyword in node.keywords)]]
@@ -241,8 +307,19 @@ class Translator:
                 return self.add(Expression.variable(name, node.lineno))
             case ast.Attribute(owner, name):
                 return self.add(Expression.attribute(self.expression(owner), name, node.end_lineno))
-            case ast.Lambda():
-                return self.function(node)
+            case ast.Call(callee, positional, keywords):
+                arguments = [self.argument(argument) for argument in [*positional, *keywords]]
+                line = callee.end_lineno if isinstance(callee, ast.Attribute) else node.lineno
+                return self.add(Expression.call(Call(self.expression(callee), arguments, line)))
+            case ast.Lambda(_, value):
+                return self.function(node, "<lambda>", [ast.Return(value, lineno=value.lineno)])
+            case ast.ListComp(item) | ast.SetComp(item) | ast.GeneratorExp(item):
+                return self.comprehension(node, [item])
+            case ast.DictComp(key, value):
+                return self.comprehension(node, [key, value])
+            case ast.Yield(value) | ast.YieldFrom(value):
+                self.scopes[-1].yields = True
+                return self.other([value])
             case ast.Constant(None):
                 return self.add(Expression.nothing)
             case ast.Constant(str(text)):
@@ -268,7 +345,7 @@ class Translator:
                     value = self.choice(test, *sides)
                 return value
             case ast.NamedExpr(ast.Name(name), value):
-                return self.add(Expression.binding(self.define(name, node.lineno), self.expression(value)))
+                return self.binding(name, value, node.lineno)
             case ast.Dict(keys, values):
                 return self.other([part for pair in zip(keys, values) for part in pair])
             case _:

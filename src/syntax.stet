@@ -12,6 +12,7 @@ pub data Source {
   expressions: List<Expression>,
   lines: List<Text>,
   definitions: Map<Text, Int>,  // The first line that defines each of the module's names.
+  shared_names: Set<Text>,      // The names that are declared global or nonlocal anywhere.
 }
 
 pub data Statement { line: Int, action: Action }
@@ -25,7 +26,8 @@ pub type Action =
   | branch(test: ExpressionId, then: BlockId, otherwise: BlockId)
   | while_loop(test: ExpressionId, Loop)
   | for_loop(items: ExpressionId, targets: List<Target>, Loop)
-  | leave_loop  // Either break or continue.
+  | give_back(ExpressionId)  // A return statement.
+  | leave_loop               // Either break or continue.
 
 pub data Loop { body: BlockId, otherwise: BlockId, assigned: Set<Text> }
 
@@ -38,6 +40,8 @@ pub data ImportedName { name: Text, alias: Text }
 pub type Expression =
   | variable(name: Text, line: Int)
   | attribute(owner: ExpressionId, name: Text, line: Int)
+  | call(Call)
+  | function(Function)
   | class(Class)
   | text(Text)
   | truth(Bool)  // Any other literal, of which only its truth is kept.
@@ -51,6 +55,23 @@ pub type Expression =
 
 // `a if test else b`. A side that's none gives the test's own value, as in `and` and `or`.
 pub data Choice { test: ExpressionId, then: ExpressionId?, otherwise: ExpressionId? }
+
+pub data Call { callee: ExpressionId, arguments: List<Argument>, line: Int }
+pub data Argument { passing: Passing, value: ExpressionId }
+pub type Passing = by_position | by_name(Text) | unpacked
+
+// A def or a lambda. A comprehension is a function too, which is called with its first iterable.
+pub data Function {
+  name: Text,
+  parameters: List<Parameter>,  // These leave out *args and **kwargs, which are just locals.
+  annotations: List<ExpressionId>,
+  body: BlockId,
+  locals: Set<Text>,
+  globals: Set<Text>,
+  is_lazy: Bool,  // Calling a generator or a coroutine doesn't run its body.
+}
+
+pub data Parameter { name: Text, is_positional: Bool, default: ExpressionId? }
 
 pub data Class {
   name: Text,

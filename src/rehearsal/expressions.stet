@@ -11,6 +11,8 @@ fn Rehearsal.evaluate(edit self, code: Source, expression: ExpressionId) -> Valu
       @move_to(line)
       @attribute(value, name)
     }
+    :call(call) => @evaluate_call(code, call)
+    :function(function) => @define_function(code, expression, function)
     :class(class) => @define_class(code, class)
     :text(text) => :text(text)
     :truth(truth) => :truth(truth)
@@ -56,6 +58,6 @@ fn Rehearsal.attribute(edit self, owner: Value, name: Str) -> Value fails Stop {
     :module(module) => @module_attribute(module, name, :attribute_error)
     :outside("typing" | "typing_extensions") if name == "TYPE_CHECKING" => :truth(false)
     :outside(path) => :outside("{path}.{name}")
-    :unknown | :nothing | :truth(_) | :text(_) => :unknown
+    :unknown | :nothing | :truth(_) | :text(_) | :function(_) => :unknown
   }
 }

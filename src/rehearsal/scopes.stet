@@ -14,12 +14,14 @@ type Scope {
   kind: ScopeKind,
   made_in_doubt: Int?,
   names: Names = Names.new(),
+  result: Value? = none,  // What a call has returned.
   is_open: Bool = false,  // It may have names that the rehearsal didn't see being defined.
 }
 
 type ScopeKind =
   | module(package: Text)  // The package is where its relative imports start.
   | class(parent: ScopeId, globals: Set<Text>)
+  | call(ClosureId)
 
 fn Rehearsal.add_scope(edit self, parent: ScopeId, name: Str, take kind: ScopeKind) -> ScopeId {
   module = @scopes[parent].module
@@ -48,10 +50,23 @@ fn Rehearsal.names_of(self, module: Str) -> read Names {
 // The scope that the running code's assignments to this name go to.
 fn Rehearsal.owner_of(self, name: Str) -> ScopeId {
   scope = @current_scope()
-  if @scopes[scope].kind is :class(_, globals) and globals.has(name) {
-    @module_scope()
-  } else {
-    scope
+  match @scopes[scope].kind {
+    :class(_, globals) => if globals.has(name) { @module_scope() } else { scope }
+    :module(_) | :call(_) => @enclosing_owner(scope, name)
+  }
+}
+
+// The nearest call that has a local with this name, or else the module. Classes are passed over.
+fn Rehearsal.enclosing_owner(self, scope: ScopeId, name: Str) -> ScopeId {
+  match @scopes[scope].kind {
+    :module(_) => scope
+    :class(parent, _) => @enclosing_owner(parent, name)
+    :call(closure) => {
+      function = @function_of(closure)
+      if function.locals.has(name) { return scope }
+      if function.globals.has(name) { return @module_scope() }
+      @enclosing_owner(@closures[closure].scope, name)
+    }
   }
 }
 
@@ -77,17 +92,26 @@ fn Rehearsal.forget(edit self, name: Str) {
 }
 
 fn Rehearsal.variable(edit self, name: Str) -> Value fails Stop {
-  owner = @scopes[@owner_of(name)]
-  if owner.names.values.get(name) is some(value) { return value }
-  if owner.kind is :class(_, _) and name is "__module__" | "__qualname__" { return :unknown }
+  var owner = @owner_of(name)
+  if @scopes[owner].kind is :class(parent, _) and not @scopes[owner].names.values.has(name) {
+    if name is "__module__" | "__qualname__" { return :unknown }
+    owner = @enclosing_owner(parent, name)
+  }
 
-  scope = @module_scope()
-  is_global = @scopes[scope].names.values.has(name) or module_attributes.has(name)
-  if @project.interpreter.builtins.has(name) and not is_global {
+  if @scopes[owner].names.values.get(name) is some(value) { return @as_known(owner, name, value) }
+  if @scopes[owner].kind is :call(_) { return :unknown }
+  if @project.interpreter.builtins.has(name) and not module_attributes.has(name) {
     return :outside("builtins.{name}")
   }
 
-  @global(scope, name, :name_error)
+  @global(owner, name, :name_error)
+}
+
+// A function that the rehearsal didn't follow may have changed a global or a nonlocal.
+fn Rehearsal.as_known(self, scope: ScopeId, name: Str, value: Value) -> Value {
+  is_shared =
+    @project.files.get(@scopes[scope].file) is some(:parsed(code)) and code.shared_names.has(name)
+  if is_shared { value.unless_literal() } else { value }
 }
 
 fn Rehearsal.module_attribute(edit self, module: Str, name: Str, error: ErrorKind) -> Value
@@ -98,7 +122,7 @@ fn Rehearsal.module_attribute(edit self, module: Str, name: Str, error: ErrorKin
 // Gets a name from a module's scope, or reports that it's absent.
 fn Rehearsal.global(edit self, scope: ScopeId, name: Str, error: ErrorKind) -> Value fails Stop {
   absent = match take @scopes[scope].names.look_up(name) {
-    :found(value) => return value
+    :found(value) => return @as_known(scope, name, value)
     :absent(absent) => absent
   }
 

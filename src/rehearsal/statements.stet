@@ -1,14 +1,15 @@
 part of rehearsal
 
 // How a statement or a block may end, apart from going on to what follows it.
-type Flow { never_goes_on: Bool = false, may_leave_loop: Bool = false }
+type Flow { never_goes_on: Bool = false, may_return: Bool = false, may_leave_loop: Bool = false }
 
-fn Flow.may_leave(self) -> Bool { @may_leave_loop }
+fn Flow.may_leave(self) -> Bool { @may_return or @may_leave_loop }
 
 // The flow of code that does one thing or the other.
 fn Flow.either(self, other: Flow) -> Flow {
   Flow {
     never_goes_on: @never_goes_on and other.never_goes_on,
+    may_return: @may_return or other.may_return,
     may_leave_loop: @may_leave_loop or other.may_leave_loop,
   }
 }
@@ -55,6 +56,10 @@ fn Rehearsal.run(edit self, code: Source, statement: Statement) -> Flow fails St
     :while_loop(test, loop_parts) => return @run_while(code, test, loop_parts, statement.line)
     :for_loop(items, targets, loop_parts) =>
       return @run_for(code, items, targets, loop_parts, statement.line)
+    :give_back(expression) => {
+      @add_result(@current_scope(), @evaluate(code, expression))
+      return Flow { never_goes_on: true, may_return: true }
+    }
     :leave_loop => return Flow { never_goes_on: true, may_leave_loop: true }
   }
 
@@ -104,6 +109,7 @@ fn Rehearsal.finish_loop(
   line: Int,
   last_pass: Flow,
 ) -> Flow fails Stop {
+  if last_pass.never_goes_on and not last_pass.may_leave_loop { return last_pass }
   for name in parts.assigned { @forget(name) }
 
   @move_to(line)
@@ -112,9 +118,7 @@ fn Rehearsal.finish_loop(
     rehearsal.run_block(code, parts.body)
   }))
 
-  Flow { ..passes, never_goes_on: false, may_leave_loop: false }.either(
-    @maybe_run(code, parts.otherwise, line)
-  )
+  Flow { may_return: passes.may_return }.either(@maybe_run(code, parts.otherwise, line))
 }
 
 fn Rehearsal.assign(edit self, code: Source, target: Target, value: Value) fails Stop {

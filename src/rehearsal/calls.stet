@@ -1,0 +1,135 @@
+// Functions. Defining one only evaluates its signature, and its body is rehearsed when it's called.
+part of rehearsal
+
+// Both sides of a doubtful branch are followed, so without a limit the work could double with each
+// level of calls. It's counted afresh for each call that a module's own body makes.
+const max_calls_per_function = 100
+
+// A function that has been defined. `defaults` has an item for each of its parameters.
+type Closure { definition: ExpressionId, scope: ScopeId, defaults: List<Value> }
+
+type Passed { passing: Passing, value: Value }
+
+fn Rehearsal.function_of(self, closure: ClosureId) -> read Function {
+  code = @code_of(@closures[closure].scope)
+  :function(function) =
+    code.expressions[@closures[closure].definition] else panic("it's a function")
+  function
+}
+
+fn Rehearsal.define_function(
+  edit self,
+  code: Source,
+  definition: ExpressionId,
+  function: Function,
+) -> Value fails Stop {
+  defaults = function.parameters.map(parameter => {
+    if parameter.default is some(default) { @evaluate(code, default) } else { Value.unknown }
+  })
+
+  _ = @evaluate_all(code, function.annotations)
+
+  closure = @closures.size
+  @closures.push(Closure { definition, scope: @current_scope(), defaults })
+  if not function.globals.is_empty() { @global_setters.push(closure) }
+  :function(closure)
+}
+
+fn Rehearsal.evaluate_call(edit self, code: Source, call: Call) -> Value fails Stop {
+  callee = @evaluate(code, call.callee)
+  arguments = call.arguments.map(argument => {
+    Passed { passing: argument.passing, value: @evaluate(code, argument.value) }
+  })
+
+  @move_to(call.line)
+  @call(callee, arguments)
+}
+
+fn Rehearsal.call(edit self, callee: Value, arguments: [Passed]) -> Value fails Stop {
+  match callee {
+    :function(closure) => @call_function(closure, arguments)
+    else => @skip_call()
+  }
+}
+
+// Code that isn't followed may call any of the project's functions, and so set their globals.
+fn Rehearsal.skip_call(edit self) -> Value {
+  for closure in replace(edit @global_setters, []) {
+    module = @modules.started(@scopes[@closures[closure].scope].module).scope
+    for name in @function_of(closure).globals.keys() {
+      if not @scopes[module].names.values.has(name) { @scopes[module].names.define(name, :unknown) }
+    }
+  }
+
+  :unknown
+}
+
+fn Rehearsal.call_function(edit self, closure: ClosureId, arguments: [Passed]) -> Value fails Stop {
+  name = @function_of(closure).name
+  scope = @add_scope(@closures[closure].scope, "{name}()", :call(closure))
+  @scopes[scope].names = bind(@function_of(closure), @closures[closure].defaults, arguments)
+
+  if @function_of(closure).is_lazy { :unknown } else { @run_call(closure, scope) }
+}
+
+fn bind(function: Function, defaults: [Value], arguments: [Passed]) -> Names {
+  // Unpacked arguments may fill any parameter, and they move the positions that follow them.
+  unpacked = arguments.find_where(argument => argument.passing is :unpacked)
+  positional =
+    arguments[..unpacked else arguments.size].filter(argument => argument.passing is :by_position)
+
+  var names = Names.new()
+  for at, parameter in function.parameters {
+    value = if parameter.is_positional and at < positional.size {
+      positional[at].value
+    } else if arguments.first_where(argument => argument.passing == :by_name(parameter.name))
+        is some(named) {
+      named.value
+    } else if unpacked is none {
+      defaults[at]
+    } else {
+      Value.unknown
+    }
+
+    names.define(parameter.name, value)
+  }
+
+  names
+}
+
+// This is the only function that runs a function's body.
+fn Rehearsal.run_call(edit self, closure: ClosureId, scope: ScopeId) -> Value fails Stop {
+  project = @project
+  some(:parsed(code)) = project.files.get(@scopes[scope].file) else panic("its code has been run")
+  body = @function_of(closure).body
+  if not @should_follow(closure, (@scopes[scope].file, body)) { return @skip_call() }
+
+  @in_frame(scope, rehearsal => {
+    if not rehearsal.run_block(code, body).never_goes_on { rehearsal.add_result(scope, :nothing) }
+  })
+
+  @scopes[scope].result else :unknown
+}
+
+// Recursion isn't followed, unless another module has started loading in between.
+fn Rehearsal.should_follow(edit self, closure: ClosureId, body: (Text, BlockId)) -> Bool {
+  var is_outermost = true
+  for activation in reverse @stack {
+    match @scopes[activation.scope].kind {
+      :module(_) => break
+      :class(_, _) => {}
+      :call(running) if running == closure => return false
+      :call(_) => is_outermost = false
+    }
+  }
+
+  if is_outermost { @times_followed.clear() }
+  edit times = @times_followed.get_or_insert(body, 0)
+  times += 1
+  times <= max_calls_per_function
+}
+
+fn Rehearsal.add_result(edit self, scope: ScopeId, value: Value) {
+  edit result = @scopes[scope].result
+  result = if result is some(earlier) { earlier.either(value) } else { value }
+}
