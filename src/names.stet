@@ -2,6 +2,18 @@
 
 pub type ScopeId = Int
 pub type ClosureId = Int
+pub type ClassId = Int
+
+// What a method is bound to.
+pub type Receiver = class(ClassId) | instance(ClassId)
+
+pub fn Receiver.class_id(self) -> ClassId {
+  match self {
+    :class(class) | :instance(class) => class
+  }
+}
+
+pub type Descriptor = static_method | class_method | property
 
 pub type Value =
   | unknown
@@ -11,6 +23,10 @@ pub type Value =
   | module(Text)   // One of the project's, by its dotted name.
   | outside(Text)  // A builtin or something from another library, such as "os.path".
   | function(ClosureId)
+  | object(Receiver)
+  | method(ClosureId, Receiver)
+  | descriptor(Descriptor, ClosureId)
+  | super(after: ClassId, Receiver)
 
 // Returns none if only a real run could tell.
 pub fn Value.is_true(self) -> Bool? {
@@ -18,8 +34,8 @@ pub fn Value.is_true(self) -> Bool? {
     :nothing => false
     :truth(truth) => truth
     :text(text) => not text.is_empty()
-    :module(_) | :function(_) => true
-    :unknown | :outside(_) => none
+    :module(_) | :function(_) | :method(_, _) => true
+    :unknown | :outside(_) | :object(_) | :descriptor(_, _) | :super(_, _) => none
   }
 }
 

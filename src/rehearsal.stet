@@ -4,12 +4,12 @@ part rehearsal/calls, rehearsal/classes, rehearsal/doubt
 
 import ./launch { Launch }
 import ./modules { Modules, Ticket }
-import ./names { Absent, ClosureId, Names, ScopeId, Value }
+import ./names { Absent, ClassId, ClosureId, Descriptor, Names, Receiver, ScopeId, Value }
 import ./outcome { ErrorKind, Finding, Frame, HalfLoaded, Outcome, Place, Problem, Risk, Verdict }
 import ./project { Location, Project, split_module }
 import ./syntax {
-  BlockId, Call, Choice, Class, ExpressionId, Function, Passing, ImportedName, Loop, Origin, Source,
-  Statement, Target,
+  Argument, BlockId, Call, Choice, Class, ExpressionId, Function, Passing, ImportedName, Loop,
+  Origin, Source, Statement, Target,
 }
 
 // Python's own default recursion limit.
@@ -21,6 +21,7 @@ type Rehearsal {
   modules: Modules = Modules.new(),
   scopes: List<Scope> = [],
   closures: List<Closure> = [],
+  classes: List<DefinedClass> = [],
   stack: List<Activation> = [],
   times_followed: Map<(Text, BlockId), Int> = Map(),
   global_setters: List<ClosureId> = [],

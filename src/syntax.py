@@ -281,10 +281,10 @@ class Translator:
                 return Argument(Passing.by_position, self.expression(node))
 
     def class_(self, node):
-        bases = [self.expression(base) for base in [*node.bases, *(keyword.value for keyword in node.keywords)]]
+        arguments = [self.argument(argument) for argument in [*node.bases, *node.keywords]]
         self.scopes.append(Scope("class"))
         body = self.block(node.body)
-        return self.add(Expression.class_(Class(node.name, node.lineno, bases, body, self.scopes.pop().globals)))
+        return self.add(Expression.class_(Class(node.name, node.lineno, arguments, body, self.scopes.pop().globals)))
 
     # Expressions
 

@@ -76,7 +76,7 @@ pub data Parameter { name: Text, is_positional: Bool, default: ExpressionId? }
 pub data Class {
   name: Text,
   line: Int,
-  bases: List<ExpressionId>,
+  arguments: List<Argument>,  // Its bases, and keywords such as metaclass.
   body: BlockId,
   globals: Set<Text>,
 }

@@ -10,6 +10,12 @@ type Closure { definition: ExpressionId, scope: ScopeId, defaults: List<Value> }
 
 type Passed { passing: Passing, value: Value }
 
+fn preceded_by(first: Value, arguments: [Passed]) -> List<Passed> {
+  var all: List<Passed> = [Passed { passing: :by_position, value: first }]
+  all.extend(arguments)
+  all
+}
+
 fn Rehearsal.function_of(self, closure: ClosureId) -> read Function {
   code = @code_of(@closures[closure].scope)
   :function(function) =
@@ -35,12 +41,17 @@ fn Rehearsal.define_function(
   :function(closure)
 }
 
+fn Rehearsal.evaluate_arguments(edit self, code: Source, arguments: [Argument]) -> List<Passed>
+    fails Stop {
+  arguments.map(argument => Passed {
+    passing: argument.passing,
+    value: @evaluate(code, argument.value),
+  })
+}
+
 fn Rehearsal.evaluate_call(edit self, code: Source, call: Call) -> Value fails Stop {
   callee = @evaluate(code, call.callee)
-  arguments = call.arguments.map(argument => {
-    Passed { passing: argument.passing, value: @evaluate(code, argument.value) }
-  })
-
+  arguments = @evaluate_arguments(code, call.arguments)
   @move_to(call.line)
   @call(callee, arguments)
 }
@@ -48,8 +59,21 @@ fn Rehearsal.evaluate_call(edit self, code: Source, call: Call) -> Value fails S
 fn Rehearsal.call(edit self, callee: Value, arguments: [Passed]) -> Value fails Stop {
   match callee {
     :function(closure) => @call_function(closure, arguments)
+    :method(closure, receiver) => @call_function(closure, preceded_by(:object(receiver), arguments))
+    :object(:class(class)) => @instantiate(class, arguments)
+    :object(instance) => @call(@member(instance, "__call__"), arguments)
+    :outside(path) => @call_outside(path, arguments)
     else => @skip_call()
   }
+}
+
+fn Rehearsal.call_outside(edit self, path: Str, arguments: [Passed]) -> Value fails Stop {
+  first = arguments.first()?.value else Value.unknown
+  if descriptor_named(path) is some(descriptor) and first is :function(closure) {
+    return :descriptor(descriptor, closure)
+  }
+
+  if path == "builtins.super" { @super(arguments) else :unknown } else { @skip_call() }
 }
 
 // Code that isn't followed may call any of the project's functions, and so set their globals.

@@ -1,12 +1,158 @@
-// A class's body runs as soon as it's reached.
+// Classes: their bodies, the hooks that run as they're defined, and their methods.
+//
+// A missing attribute of a class or an instance is never reported, since those aren't half-loaded.
 part of rehearsal
 
+type DefinedClass {
+  scope: ScopeId,
+  lineage: List<ClassId?>,  // The order of method lookup. A base that's not the project's is none.
+  metaclass: ClassId?,
+}
+
+// These bases have no methods that would hide those of the project's classes.
+const plain_bases: List<Text> = ["builtins.object", "abc.ABC"]
+
+table descriptor_named(path: Str) -> Descriptor? {
+  "builtins.staticmethod" => :static_method
+  "builtins.classmethod"  => :class_method
+  "builtins.property" or "functools.cached_property" => :property
+  else                    => none
+}
+
 fn Rehearsal.define_class(edit self, code: Source, class: Class) -> Value fails Stop {
-  for base in class.bases { _ = @evaluate(code, base) }
+  arguments = @evaluate_arguments(code, class.arguments)
 
   @move_to(class.line)
   parent = @current_scope()
   scope = @add_scope(parent, class.name, :class(parent, class.globals))
   @in_frame(scope, rehearsal => { _ = rehearsal.run_block(code, class.body) })
+
+  id = @classes.size
+  lineage = @lineage(id, arguments)
+  metaclass = @metaclass(arguments, lineage[1..])
+  @classes.push(DefinedClass { scope, lineage, metaclass })
+
+  keywords = arguments.filter(argument => argument.passing is not :by_position)
+  if metaclass is some(meta) {
+    @call_hook(meta, "__new__", :object(:class(meta)), unknown_arguments())
+  }
+
+  if @find_member(id, "__init_subclass__", after: id) is :function(hook) {
+    _ = @call_function(hook, preceded_by(:object(:class(id)), keywords))
+  }
+
+  if metaclass is some(meta) {
+    @call_hook(meta, "__init__", :object(:class(id)), unknown_arguments())
+  }
+
+  :object(:class(id))
+}
+
+fn unknown_arguments() -> List<Passed> { [Passed { passing: :unpacked, value: :unknown }] }
+
+// Goes through the bases depth first, and keeps the last mention of a class that comes up twice.
+// That's Python's order for a chain or a diamond.
+fn Rehearsal.lineage(self, class: ClassId, arguments: [Passed]) -> List<ClassId?> {
+  var lineage: List<ClassId?> = [class]
+  for argument in arguments {
+    if argument.passing is :by_name(_) { continue }
+    if argument.value is :outside(path) and plain_bases.has(path) { continue }
+
+    :object(:class(base)) = argument.value else {
+      lineage.push(none)
+      continue
+    }
+
+    inherited = @classes[base].lineage
+    lineage.retain(earlier => earlier is none or not inherited.has(earlier))
+    lineage.extend(inherited)
+  }
+
+  lineage.dedup()
+  lineage
+}
+
+fn Rehearsal.metaclass(self, arguments: [Passed], ancestors: [ClassId?]) -> ClassId? {
+  if arguments.first_where(argument => argument.passing == :by_name("metaclass")) is some(named) {
+    return if named.value is :object(:class(meta)) { meta } else { none }
+  }
+
+  try ancestors.filter_map(ancestor => @classes[try ancestor].metaclass).first()
+}
+
+// With `after`, the search starts past that class, as it does for super().
+fn Rehearsal.find_member(self, class: ClassId, name: Str, after: ClassId? = none) -> Value {
+  lineage = @classes[class].lineage
+  start = if after is none { 0 } else { (lineage.find(after) else return :unknown) + 1 }
+  for ancestor in lineage[start..] {
+    scope = @classes[ancestor else return :unknown].scope
+    if @scopes[scope].names.values.get(name) is some(value) { return value.unless_literal() }
+  }
+
   :unknown
+}
+
+fn Rehearsal.member(edit self, receiver: Receiver, name: Str, after: ClassId? = none) -> Value
+    fails Stop {
+  is_instance = receiver is :instance(_)
+  found = @find_member(receiver.class_id(), name, after)
+  match found {
+    :function(closure) if name == "__init_subclass__" =>
+      :method(closure, :class(receiver.class_id()))
+    :function(closure) if is_instance and name != "__new__" => :method(closure, receiver)
+    :descriptor(:static_method, closure) => :function(closure)
+    :descriptor(:class_method, closure) => :method(closure, :class(receiver.class_id()))
+    :descriptor(:property, closure) if is_instance => @call(:method(closure, receiver), [])
+    :object(:instance(_)) => :unknown  // It may be a descriptor of the project's own.
+    else => found
+  }
+}
+
+fn Rehearsal.instantiate(edit self, class: ClassId, arguments: [Passed]) -> Value fails Stop {
+  if @classes[class].metaclass is some(meta) and @find_member(meta, "__call__") is :function(hook) {
+    return @call_function(hook, preceded_by(:object(:class(class)), arguments))
+  }
+
+  // A class's own __new__ may return anything, so its __init__ only may run.
+  instance = Value.object(:instance(class))
+  if @find_member(class, "__new__") is :function(hook) {
+    _ = @call_function(hook, preceded_by(:object(:class(class)), arguments))
+    _ = @doubtfully(rehearsal => {
+      rehearsal.call_hook(class, "__init__", instance, arguments)
+      Flow {}
+    })
+
+    return :unknown
+  }
+
+  // The __init__ that @dataclass writes calls __post_init__.
+  has_init = @find_member(class, "__init__") is :function(_)
+  if has_init {
+    @call_hook(class, "__init__", instance, arguments)
+  } else {
+    @call_hook(class, "__post_init__", instance, unknown_arguments())
+  }
+
+  instance
+}
+
+fn Rehearsal.call_hook(edit self, class: ClassId, name: Str, first: Value, arguments: [Passed])
+    fails Stop {
+  _ = @call(@find_member(class, name), preceded_by(first, arguments))
+}
+
+// Without arguments, super() takes the running method's class and its first parameter.
+fn Rehearsal.super(self, arguments: [Passed]) -> Value? {
+  if arguments is [class, object] {
+    :object(:class(after)) = class.value else return none
+    :object(receiver) = object.value else return none
+    return :super(after, receiver)
+  }
+
+  scope = @scopes[@current_scope()]
+  :call(closure) = scope.kind else return none
+  after = try @classes.find_last_where(class => class.scope == @closures[closure].scope)
+  :object(receiver) =
+    try scope.names.values.get((try @function_of(closure).parameters.first()).name) else return none
+  :super(after, receiver)
 }

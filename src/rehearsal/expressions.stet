@@ -58,6 +58,8 @@ fn Rehearsal.attribute(edit self, owner: Value, name: Str) -> Value fails Stop {
     :module(module) => @module_attribute(module, name, :attribute_error)
     :outside("typing" | "typing_extensions") if name == "TYPE_CHECKING" => :truth(false)
     :outside(path) => :outside("{path}.{name}")
-    :unknown | :nothing | :truth(_) | :text(_) | :function(_) => :unknown
+    :object(receiver) => @member(receiver, name)
+    :super(after, receiver) => @member(receiver, name, after)
+    else => :unknown
   }
 }

@@ -1,0 +1,57 @@
+import ./samples { at_risk, broken_at, in_cycle }
+
+test "a method that's called during loading is rehearsed" {
+  expect in_cycle(
+    each(
+      "class C:\n  def __init__(self): a.LATE\nC()",
+      "class C:\n  def __new__(cls): a.LATE\nC()",
+      "class C:\n  def __post_init__(self): a.LATE\nC()",
+      "class C:\n  def __call__(self, m): m.LATE\nC()(a)",
+      "class C:\n  def f(self, m): m.LATE\nC().f(a)",
+      "class C:\n  def f(self, m): m.LATE\nC.f(None, a)",
+      "class C:\n  f = staticmethod(lambda m: m.LATE)\nC().f(a)",
+      "class C:\n  f = classmethod(lambda cls, m: m.LATE)\nC.f(a)",
+      "class C:\n  f = property(lambda self: a.LATE)\nC().f",
+    )
+  ) == broken_at([4, 3])
+}
+
+test "hooks run when a class is defined" {
+  expect in_cycle(
+    each(
+      "class B:\n  def __init_subclass__(cls, m): m.LATE\nclass C(B, m=a): pass",
+      "class M(type):\n  def __new__(meta, *rest): a.LATE\nclass C(metaclass=M): pass",
+      "class M(type):\n  def __init__(cls, *rest): a.LATE\nclass C(metaclass=M): pass",
+    )
+  ) == broken_at([4, 3])
+}
+
+test "a method that isn't the one called never causes a failure" {
+  base = "class B:\n  def f(self): a.LATE\n"
+  expect in_cycle(
+    base + each(
+      "B()",
+      "class C(B):\n  def f(self): pass\nC().f()",
+      "class C(dict, B): pass\nC().f()",
+      "class L(B): pass\nclass R(B):\n  def f(self): pass\nclass C(L, R): pass\nC().f()",
+      "b = B()\nb.f = print\nb.f()",
+      "B().missing",
+      "class C:\n  def __init_subclass__(cls): a.LATE",
+    )
+  ) == "ok"
+}
+
+test "inherited methods and super are followed" {
+  base = "class B:\n  def f(self): a.LATE\nclass C(B):\n"
+  expect in_cycle(base + "  pass\nC().f()") == broken_at([6, 3])
+  expect in_cycle(base + "  def f(self): {each("super()", "super(C, self)")}.f()\nC().f()")
+    == broken_at([6, 5, 3])
+}
+
+test "a method doesn't see its class's names" {
+  expect in_cycle("class C:\n  a = None\n  def f(self): a.LATE\nC().f()") == broken_at([5, 4])
+}
+
+test "a flag on an object isn't relied on" {
+  expect in_cycle("class C:\n  eager = True\nif C.eager: a.LATE") == at_risk([4])
+}
