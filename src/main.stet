@@ -29,7 +29,7 @@ fn exit_code(verdict: Verdict) -> u8 {
 
   match verdict {
     :ok | :may_break(_) => 0
-    :fails_at(_) => exit_failed
+    :fails_at(_) | :raises(_) => exit_failed
     :cannot_read(_, _, _) | :too_deep => exit_trouble
   }
 }

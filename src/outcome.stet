@@ -25,6 +25,17 @@ pub type Problem =
 // Each problem that blames a cycle holds the evidence that a name was absent.
 pub fn Problem.is_cycle(self) -> Bool { self is :too_early(_, _) | :unfinished_submodule(_, _) }
 
+// The module and the name that a cycle hid.
+pub fn Problem.half_loaded_name(self) -> (Text, Text)? {
+  claim (result is not none) == @is_cycle()
+
+  match self {
+    :too_early(absent, half_loaded) => (half_loaded.module, absent.name)
+    :unfinished_submodule(absent, package) => (package, absent.name)
+    :undefined(_, _) | :no_module(_) | :no_parent_package => none
+  }
+}
+
 pub data Finding { stack: List<Frame>, error: ErrorKind, problem: Problem }
 
 // A cycle that breaks only if the code at `depends_on` goes a certain way.
@@ -34,7 +45,13 @@ pub type Verdict =
   | ok
   | may_break(Risk)
   | fails_at(Finding)
+  | raises(stack: List<Frame>)  // An exception of the script's own that nothing catches.
   | cannot_read(stack: List<Frame>, file: Text, reason: Text)
   | too_deep
 
-pub data Outcome { verdict: Verdict, load_order: List<Text> }
+// Something that the user should know of, whatever the verdict.
+pub data Note { place: Place, remark: Remark }
+
+pub type Remark = caught(module: Text, name: Text) | loaded_again(module: Text) | too_many_calls
+
+pub data Outcome { verdict: Verdict, notes: List<Note>, load_order: List<Text> }

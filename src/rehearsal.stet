@@ -1,15 +1,17 @@
 // Steps through the loading of one entry script, without running anything.
 part rehearsal/imports, rehearsal/scopes, rehearsal/statements, rehearsal/expressions
-part rehearsal/calls, rehearsal/classes, rehearsal/doubt
+part rehearsal/calls, rehearsal/classes, rehearsal/doubt, rehearsal/errors
 
 import ./launch { Launch }
 import ./modules { Modules, Ticket }
 import ./names { Absent, ClassId, ClosureId, Descriptor, Names, Receiver, ScopeId, Value }
-import ./outcome { ErrorKind, Finding, Frame, HalfLoaded, Outcome, Place, Problem, Risk, Verdict }
+import ./outcome {
+  ErrorKind, Finding, Frame, HalfLoaded, Note, Outcome, Place, Problem, Remark, Risk, Verdict,
+}
 import ./project { Location, Project, split_module }
 import ./syntax {
-  Argument, BlockId, Call, Choice, Class, ExpressionId, Function, Passing, ImportedName, Loop,
-  Origin, Source, Statement, Target,
+  Argument, BlockId, Call, Choice, Class, ExpressionId, Function, Handler, ImportedName, Loop,
+  Origin, Passing, Source, Statement, Target, Try,
 }
 
 // Python's own default recursion limit.
@@ -27,27 +29,31 @@ type Rehearsal {
   global_setters: List<ClosureId> = [],
   doubt: Doubt? = none,
   doubt_count: Int = 0,
+  lost_track_at: Place? = none,
+  unknown_steps: Int = 0,  // How many steps so far could have raised an error that wasn't seen.
+  failed_loads: Map<Text, Exception> = Map(),
   risks: List<Risk> = [],
+  notes: List<Note> = [],
 }
 
 // A body that's being run, and the line that it has reached.
 type Activation { scope: ScopeId, line: Int = 1 }
 
 // Why the rehearsal left a body early.
-type Stop = raised(Finding) | gave_up(Verdict)
+type Stop = raised(Exception) | gave_up(Verdict)
 
 pub fn rehearse(project: Project, launch: Launch) -> Outcome {
   var rehearsal = Rehearsal { project, search_path: launch.search_path }
   var verdict = Verdict.ok
   rehearsal.start_script(launch) catch stop {
     verdict = match stop {
-      :raised(finding) => :fails_at(finding)
+      :raised(exception) => rehearsal.verdict_for(exception)
       :gave_up(reason) => reason
     }
   }
 
   if verdict is :ok and rehearsal.risks.first() is some(risk) { verdict = :may_break(risk) }
-  Outcome { verdict, load_order: rehearsal.modules.order }
+  Outcome { verdict, notes: rehearsal.notes, load_order: rehearsal.modules.order }
 }
 
 // The script runs as __main__, so importing it by its own name loads it as another module.
@@ -93,12 +99,6 @@ fn Rehearsal.frames(self) -> List<Frame> {
   })
 }
 
-// Python raises an error if it gets here. Where it may not, the rehearsal notes that and carries
-// on.
-fn Rehearsal.report(edit self, error: ErrorKind, take problem: Problem) fails Stop {
-  claim fails == (old @doubt is none)
-
-  finding = Finding { stack: @frames(), error, problem }
-  doubt = @doubt else fail Stop.raised(finding)
-  if finding.problem.is_cycle() { @risks.push(Risk { finding, depends_on: doubt.place }) }
+fn Rehearsal.note(edit self, take remark: Remark) {
+  @notes.push_unique(Note { place: @here(), remark })
 }

@@ -1,12 +1,18 @@
 // Puts an outcome into words.
 import ./launch { Launch }
-import ./outcome { Finding, Frame, HalfLoaded, Outcome, Place, Problem, Verdict }
+import ./outcome { Finding, Frame, HalfLoaded, Outcome, Place, Problem, Remark, Verdict }
 import ./project { Project }
+
+const lost_track = "What follows isn't certain."
 
 pub fn describe(project: Project, launch: Launch, outcome: Outcome, shows_order: Bool) -> Text {
   command = if launch.module is some(module) { " (python -m {module})" } else { "" }
   var lines: List<Text> = ["{launch.script}{command}: {headline(outcome.verdict)}"]
   for line in details(project, outcome.verdict) { lines.push("  {line}") }
+  for note in outcome.notes {
+    lines.push("  Note: {location(note.place)}: {remark(note.remark)}")
+  }
+
   if shows_order { lines.push("  Load order: {outcome.load_order.join(", ")}") }
 
   lines.map(line => printable(line) + "\n").join("")
@@ -17,7 +23,7 @@ fn headline(verdict: Verdict) -> Str {
     :ok => "ok"
     :may_break(_) => "may break"
     :fails_at(finding) if finding.problem.is_cycle() => "broken cycle"
-    :fails_at(_) => "fails, but not because of a cycle"
+    :fails_at(_) | :raises(_) => "fails, but not because of a cycle"
     :cannot_read(_, _, _) | :too_deep => "can't be rehearsed"
   }
 }
@@ -29,6 +35,7 @@ fn details(project: Project, verdict: Verdict) -> List<Text> {
       "Whether it happens depends on {location(risk.depends_on)}: {code_at(project, risk.depends_on)}",
     ]
     :fails_at(finding) => finding_lines(project, finding)
+    :raises(stack) => stack_lines(project, stack) + ["Nothing catches this exception."]
     :cannot_read(stack, file, reason) =>
       stack_lines(project, stack) + ["Can't read {file}: {reason}"]
     :too_deep => ["Its imports and calls are nested more deeply than Python allows."]
@@ -54,6 +61,14 @@ fn explanation(problem: Problem) -> Text {
     :undefined(absent, module) => "{module} has no name {absent.name} at this point."
     :no_module(module) => "there's no module {module}."
     :no_parent_package => "this relative import has no package to start from."
+  }
+}
+
+fn remark(about: Remark) -> Text {
+  match about {
+    :caught(module, name) => "this catches the error from using {module}.{name} too early."
+    :loaded_again(module) => "Python would load {module} a second time. {lost_track}"
+    :too_many_calls => "this function is called too often to follow. {lost_track}"
   }
 }
 

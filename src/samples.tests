@@ -27,6 +27,7 @@ pub fn verdict_of(files: Str, script: Str = "main.py") -> Text {
     :may_break(risk) => "may: {summary(risk.finding)}"
     :fails_at(finding) =>
       "{if finding.problem.is_cycle() { "cycle" } else { "fails" }}: {summary(finding)}"
+    :raises(stack) => "raises at {places(stack)}"
     :cannot_read(stack, file, _) => "cannot read {file} at {places(stack)}"
     :too_deep => "too deep"
   }

@@ -6,8 +6,8 @@ import sys
 import warnings
 
 from stet import (
-    Action, Argument, Call, Choice, Class, Expression, Function, ImportedName, Interpreter,
-    InvalidSyntax, Loop, Origin, Parameter, Passing, Source, Statement, Target,
+    Action, Argument, Call, Choice, Class, Expression, Function, Handler, ImportedName, Interpreter,
+    InvalidSyntax, Loop, Origin, Parameter, Passing, Source, Statement, Target, Try,
 )
 
 # Warnings about the user's code, such as a bad escape, aren't this tool's business.
@@ -139,6 +139,11 @@ class Translator:
             case ast.For(target, items) | ast.AsyncFor(target, items):
                 whole, unpacking = self.targets([target])
                 return [Action.for_loop(self.expression(items), whole, self.loop(node, unpacking))]
+            case ast.Try(body, handlers, otherwise, final) | ast.TryStar(body, handlers, otherwise, final):
+                parts = self.block(body), [self.handler(each) for each in handlers], self.block(otherwise)
+                return [Action.attempt(Try(*parts, self.block(final)))]
+            case ast.Raise(exception):
+                return [Action.raise_(exception and self.expression(exception))]
             case ast.Break() | ast.Continue():
                 return [Action.leave_loop]
             case ast.Global(names):
@@ -167,6 +172,12 @@ class Translator:
         start = len(assigned)
         body = self.block(node.body, first, node.lineno)
         return Loop(body=body, assigned=set(assigned[start:]), otherwise=self.block(node.orelse))
+
+    def handler(self, node):
+        classes = node.type.elts if isinstance(node.type, ast.Tuple) else [node.type]
+        first = self.assign([ast.Name(node.name, lineno=node.lineno)], self.other([])) if node.name else []
+        body = self.block(node.body, first, node.lineno)
+        return Handler([self.expression(each) for each in classes if each], body, node.lineno)
 
     def match_case(self, case):
         """Nothing is known of which case matches, so each is a branch with an unknown test."""

@@ -26,10 +26,17 @@ pub type Action =
   | branch(test: ExpressionId, then: BlockId, otherwise: BlockId)
   | while_loop(test: ExpressionId, Loop)
   | for_loop(items: ExpressionId, targets: List<Target>, Loop)
+  | attempt(Try)
+  | raise(ExpressionId?)
   | give_back(ExpressionId)  // A return statement.
   | leave_loop               // Either break or continue.
 
 pub data Loop { body: BlockId, otherwise: BlockId, assigned: Set<Text> }
+
+pub data Try { body: BlockId, handlers: List<Handler>, otherwise: BlockId, finally: BlockId }
+
+// An except clause. A bare one has no classes, and catches everything.
+pub data Handler { classes: List<ExpressionId>, body: BlockId, line: Int }
 
 pub type Target = variable(Text) | attribute(owner: ExpressionId, name: Text)
 

@@ -68,6 +68,8 @@ fn Rehearsal.call(edit self, callee: Value, arguments: [Passed]) -> Value fails 
 }
 
 fn Rehearsal.call_outside(edit self, path: Str, arguments: [Passed]) -> Value fails Stop {
+  if exit_functions.has(path) { fail @raised(:outside(system_exit)) }
+
   first = arguments.first()?.value else Value.unknown
   if descriptor_named(path) is some(descriptor) and first is :function(closure) {
     return :descriptor(descriptor, closure)
@@ -85,7 +87,7 @@ fn Rehearsal.skip_call(edit self) -> Value {
     }
   }
 
-  :unknown
+  @unknown_step()
 }
 
 fn Rehearsal.call_function(edit self, closure: ClosureId, arguments: [Passed]) -> Value fails Stop {
@@ -150,7 +152,10 @@ fn Rehearsal.should_follow(edit self, closure: ClosureId, body: (Text, BlockId))
   if is_outermost { @times_followed.clear() }
   edit times = @times_followed.get_or_insert(body, 0)
   times += 1
-  times <= max_calls_per_function
+  if times <= max_calls_per_function { return true }
+
+  if @doubt is none { @lose_track(:too_many_calls) }
+  false
 }
 
 fn Rehearsal.add_result(edit self, scope: ScopeId, value: Value) {

@@ -104,6 +104,7 @@ fn Rehearsal.member(edit self, receiver: Receiver, name: Str, after: ClassId? = 
     :descriptor(:class_method, closure) => :method(closure, :class(receiver.class_id()))
     :descriptor(:property, closure) if is_instance => @call(:method(closure, receiver), [])
     :object(:instance(_)) => :unknown  // It may be a descriptor of the project's own.
+    :unknown => @unknown_step()
     else => found
   }
 }

@@ -14,7 +14,11 @@ fn Rehearsal.doubtfully(edit self, body: fn(edit Rehearsal) -> Flow fails Stop) 
 
   flow = body(edit self) catch stop {
     @doubt = outer
-    fail stop
+    if stop is :gave_up(_) { fail stop }
+
+    // An exception ends the doubtful code, and the script only goes on if it wasn't raised.
+    @unknown_steps += 1
+    return Flow {}
   }
 
   @doubt = outer
@@ -40,4 +44,17 @@ fn Rehearsal.maybe_evaluate(edit self, code: Source, expression: ExpressionId) -
 // Whether the running code is sure to run, given that this scope exists at all.
 fn Rehearsal.is_certain_for(self, scope: ScopeId) -> Bool {
   @scopes[scope].made_in_doubt == @doubt?.number
+}
+
+// Modules may have been loaded that the rehearsal doesn't know of, so no later failure is certain.
+fn Rehearsal.lose_track(edit self, take remark: Remark) {
+  @note(remark)
+  @unknown_steps += 1
+  if @lost_track_at is none { @lost_track_at = @here() }
+}
+
+// Counts a step whose result isn't known, and which may raise an error.
+fn Rehearsal.unknown_step(edit self) -> Value {
+  @unknown_steps += 1
+  :unknown
 }

@@ -25,9 +25,13 @@ fn Rehearsal.evaluate(edit self, code: Source, expression: ExpressionId) -> Valu
       @define(name, value)
       value
     }
-    :sequence(parts) | :other(parts) => {
+    :sequence(parts) => {
       _ = @evaluate_all(code, parts)
       :unknown
+    }
+    :other(parts) => {
+      _ = @evaluate_all(code, parts)
+      @unknown_step()
     }
   }
 }
@@ -57,9 +61,12 @@ fn Rehearsal.attribute(edit self, owner: Value, name: Str) -> Value fails Stop {
   match owner {
     :module(module) => @module_attribute(module, name, :attribute_error)
     :outside("typing" | "typing_extensions") if name == "TYPE_CHECKING" => :truth(false)
-    :outside(path) => :outside("{path}.{name}")
+    :outside(path) => {
+      _ = @unknown_step()
+      :outside("{path}.{name}")
+    }
     :object(receiver) => @member(receiver, name)
     :super(after, receiver) => @member(receiver, name, after)
-    else => :unknown
+    else => @unknown_step()
   }
 }

@@ -3,21 +3,20 @@ part of rehearsal
 
 // Loads a module's packages and then the module, unless they've been started already.
 fn Rehearsal.import_module(edit self, name: Str) -> Value fails Stop {
+  if @failed_loads.has(name) { @import_again(name) }
   if @modules.by_name.has(name) { return :module(name) }
 
   (package, own_name) = split_module(name)
   if package.is_empty() {
-    location = @project.find_top_level(@search_path, name) else return :outside(name)
+    location = @project.find_top_level(@search_path, name) else return @outside_module(name)
     @load(name, location, package)
     return :module(name)
   }
 
-  if not @modules.by_name.has(package) {
-    if @import_module(package) is not :module(_) { return :outside(name) }
+  if @import_module(package) is not :module(_) { return :outside(name) }
 
-    // The package's initializer may have imported it.
-    if @modules.by_name.has(name) { return :module(name) }
-  }
+  // The package's initializer may have imported it.
+  if @modules.by_name.has(name) { return @import_module(name) }
 
   location = @find_submodule(package, own_name) else return @missing_module(name)
   @load(name, location, package)
@@ -25,6 +24,25 @@ fn Rehearsal.import_module(edit self, name: Str) -> Value fails Stop {
   // A package only gets this attribute once the submodule has finished.
   @define_in(@modules.started(package).scope, own_name, :module(name))
   :module(name)
+}
+
+// Python would load a module again after a failure, but a rehearsal starts each one only once.
+fn Rehearsal.import_again(edit self, name: Str) {
+  failure = @failed_loads.swap_remove(name) else return
+  @lose_track(:loaded_again(name))
+  @scopes[@modules.started(name).scope].is_open = true
+
+  if failure.cause is :missing(finding)
+      and finding.problem.half_loaded_name() is some((module, needed))
+      and not @names_of(module).values.has(needed) {
+    @add_risk(finding, @here())
+  }
+}
+
+// It may not be installed.
+fn Rehearsal.outside_module(edit self, name: Str) -> Value {
+  _ = @unknown_step()
+  :outside(name)
 }
 
 fn Rehearsal.find_submodule(self, package: Str, name: Str) -> Location? {
@@ -38,7 +56,7 @@ fn Rehearsal.missing_module(edit self, name: Str) -> Value fails Stop {
     @report(:module_not_found, :no_module(name))
   }
 
-  :outside(name)
+  @outside_module(name)
 }
 
 // This is the only function that runs a module's body.
@@ -56,6 +74,7 @@ fn Rehearsal.load(edit self, name: Str, location: Location, parent: Str) fails S
 
   @run_module(ticket, scope) catch stop {
     @modules.finish(take ticket, :failed)
+    if stop is :raised(exception) { @failed_loads[name] = exception }
     fail stop
   }
 

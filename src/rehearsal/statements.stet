@@ -22,11 +22,19 @@ fn Rehearsal.run_block(edit self, code: Source, block: BlockId) -> Flow fails St
   @run_statements(code, code.blocks[block])
 }
 
-fn Rehearsal.run_statements(edit self, code: Source, statements: [Statement]) -> Flow fails Stop {
+// Where a handler guards the statements, an unknown step may skip the rest without ending the
+// script.
+fn Rehearsal.run_statements(
+  edit self,
+  code: Source,
+  statements: [Statement],
+  is_guarded: Bool = false,
+) -> Flow fails Stop {
+  steps = @unknown_steps
   for at, statement in statements {
     flow = @run(code, statement)
     if flow.never_goes_on { return flow }
-    if flow.may_leave() {
+    if flow.may_leave() or (is_guarded and @unknown_steps != steps) {
       @move_to(statement.line)
       return flow.followed_by(
         @doubtfully(rehearsal => rehearsal.run_statements(code, statements[at + 1..]))
@@ -56,6 +64,12 @@ fn Rehearsal.run(edit self, code: Source, statement: Statement) -> Flow fails St
     :while_loop(test, loop_parts) => return @run_while(code, test, loop_parts, statement.line)
     :for_loop(items, targets, loop_parts) =>
       return @run_for(code, items, targets, loop_parts, statement.line)
+    :attempt(attempt) => return @run_try(code, attempt)
+    :raise(exception) => {
+      class = if exception is some(raised) { @exception_class(code, raised) } else { Value.unknown }
+      @move_to(statement.line)
+      fail @raised(class)
+    }
     :give_back(expression) => {
       @add_result(@current_scope(), @evaluate(code, expression))
       return Flow { never_goes_on: true, may_return: true }

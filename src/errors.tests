@@ -1,0 +1,64 @@
+import ./samples { at_risk, broken_at, in_cycle, outcome_of, verdict_of }
+
+test "a missing name that's caught isn't a failure" {
+  handler = each("", "AttributeError", "Exception as e", "(KeyError, AttributeError)")
+  expect in_cycle("try: a.LATE\nexcept {handler}: x = 1\nelse: a.LATE\nx") == "ok"
+  expect in_cycle("try: from a import LATE\nexcept ImportError: LATE = None\nLATE") == "ok"
+  expect in_cycle("try:\n  if input(): a.LATE\nexcept AttributeError: pass") == "ok"
+  expect in_cycle("def f():\n  try: a.LATE\n  finally: return\nf()") == "ok"
+}
+
+test "a handler for something else doesn't help" {
+  handler = each("except ImportError", "except ModuleNotFoundError", "except SystemExit", "finally")
+  expect in_cycle("try: a.LATE\n{handler}: pass") == broken_at([2])
+}
+
+test "a handler that raises or exits doesn't help" {
+  ending = each("raise", "raise e", "raise RuntimeError('no') from e", "import sys; sys.exit(1)")
+  expect in_cycle("try: a.LATE\nexcept Exception as e: {ending}") == broken_at([2])
+  expect in_cycle("try: input() and a.LATE\nexcept Exception as e: {ending}") == at_risk([2])
+}
+
+test "a handler whose class isn't known may help" {
+  expect in_cycle("try: a.LATE\nexcept input(): pass") == at_risk([2])
+}
+
+test "a handler is skipped if nothing can go wrong, and the else and finally run" {
+  expect in_cycle("try: a.EARLY\nexcept: a.LATE") == "ok"
+  expect in_cycle("try: a.EARLY\nexcept: pass\n{each("else", "finally")}: a.LATE") == broken_at([4])
+}
+
+test "a library may be missing, so either side of its import may run" {
+  expect in_cycle("try: import yaml\nexcept ImportError: a.LATE") == at_risk([3])
+  expect in_cycle("try:\n  import winreg\n  a.LATE\nexcept ImportError: pass") == at_risk([4])
+  expect in_cycle("try: import yaml\nexcept ImportError: x = 1\nelse: y = 1\nx, y") == "ok"
+}
+
+test "nothing is needed after an exit, unless the exit may not happen" {
+  expect in_cycle(each("exit()", "raise SystemExit(2)") + "\na.LATE") == "ok"
+  expect in_cycle("if input(): exit()\na.LATE") == broken_at([3])
+}
+
+test "the script's own exception is reported, unless it's caught" {
+  expect verdict_of("## main.py\nimport a\n## a.py\nraise ImportError('gone')")
+    == "raises at main.py:1 a.py:1"
+  expect in_cycle("try: raise KeyError\nexcept LookupError: x = 1\nx") == "ok"
+}
+
+fn with_failed_import(rest_of_a: Str) -> Text {
+  a = "try: import b\nexcept ImportError: pass\n{rest_of_a}"
+  "## main.py\nimport a\n## a.py\n{a}\n## b.py\nfrom a import X\nY = 1"
+}
+
+test "an error is caught across modules, and noted" {
+  outcome = outcome_of(with_failed_import("X = 1"))
+  expect outcome.verdict is :ok and outcome.notes.map(note => note.remark) == [:caught("a", "X")]
+}
+
+test "a module whose load failed isn't started again, and nothing later is certain" {
+  retried = with_failed_import("X = 1\nfrom b import Y")
+  expect verdict_of(retried) == "ok" and outcome_of(retried).load_order == ["__main__", "a", "b"]
+  expect outcome_of(retried).notes.last()?.remark == :loaded_again("b")
+  expect verdict_of(with_failed_import("import b\nX = 1"))
+    == "may: ImportError a.X at main.py:1 a.py:1 b.py:1"
+}

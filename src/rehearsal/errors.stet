@@ -1,0 +1,182 @@
+// Exceptions: those that a missing name causes, those that the code raises, and what catches them.
+part of rehearsal
+
+type Exception { class: Value, cause: Cause }
+type Cause = missing(Finding) | own(stack: List<Frame>)
+
+const system_exit = "builtins.SystemExit"
+const exit_functions: List<Text> = ["sys.exit", "os._exit", "builtins.exit", "builtins.quit"]
+
+fn class_of(error: ErrorKind) -> Value { :outside("builtins.{error.python_name}") }
+
+// Python raises an error if it gets here. Where it may not, the rehearsal notes that and carries
+// on.
+fn Rehearsal.report(edit self, error: ErrorKind, take problem: Problem) fails Stop {
+  claim fails == (old @doubt is none and old @lost_track_at is none)
+
+  finding = Finding { stack: @frames(), error, problem }
+  if (@doubt?.place else @lost_track_at) is some(place) { return @add_risk(finding, place) }
+  fail Stop.raised(Exception { class: class_of(error), cause: :missing(finding) })
+}
+
+fn Rehearsal.add_risk(edit self, take finding: Finding, depends_on: Place) {
+  @unknown_steps += 1
+  if finding.problem.is_cycle() { @risks.push(Risk { finding, depends_on }) }
+}
+
+fn Rehearsal.verdict_for(self, uncaught: Exception) -> Verdict {
+  match uncaught.cause {
+    :missing(finding) => :fails_at(finding)
+    :own(_) if uncaught.class == :outside(system_exit) or @lost_track_at is not none => :ok
+    :own(stack) => :raises(stack)
+  }
+}
+
+fn Rehearsal.raised(self, take class: Value) -> Stop {
+  :raised(Exception { class, cause: :own(@frames()) })
+}
+
+// Returns the class of what a raise statement raises.
+fn Rehearsal.exception_class(edit self, code: Source, exception: ExpressionId) -> Value fails Stop {
+  :call(call) = code.expressions[exception] else return @evaluate(code, exception)
+  class = @evaluate(code, call.callee)
+  _ = @evaluate_arguments(code, call.arguments)
+  if class is :outside(_) | :object(:class(_)) { class } else { :unknown }
+}
+
+// Whether `except handled` catches an exception of this class, or none if that isn't known.
+fn catches(handled: Value, class: Value) -> Bool? {
+  if handled is :outside("builtins.BaseException") { return true }
+  if handled is not :outside(_) | :object(:class(_)) { return none }
+  if class == :outside(system_exit) { return handled == class }
+  if handled == class or handled is :outside("builtins.Exception") { return true }
+  if class == class_of(:module_not_found) and handled == class_of(:import_error) { return true }
+  if ErrorKind.all.any(error => class == class_of(error)) { false } else { none }
+}
+
+fn any_catches(handled: [Value], class: Value) -> Bool? {
+  answers = handled.map(each_class => catches(each_class, class))
+  if answers.has(true) { true } else if answers.has(none) { none } else { false }
+}
+
+fn Rehearsal.run_try(edit self, code: Source, attempt: Try) -> Flow fails Stop {
+  flow = @run_with_handlers(code, attempt) catch :raised(exception) {
+    last = @run_block(code, attempt.finally)
+    if last.never_goes_on { return last }
+    fail Stop.raised(exception)
+  }
+
+  last = @run_block(code, attempt.finally)
+  Flow { ..flow.either(last), never_goes_on: flow.never_goes_on or last.never_goes_on }
+}
+
+fn Rehearsal.run_with_handlers(edit self, code: Source, attempt: Try) -> Flow fails Stop {
+  if attempt.handlers.is_empty() { return @run_block(code, attempt.body) }
+
+  line = @here().line
+  steps = @unknown_steps
+  first_risk = @risks.size
+  body = @run_statements(
+    code,
+    code.blocks[attempt.body],
+    is_guarded: true,
+  ) catch :raised(exception) {
+    return @handle(code, attempt.handlers, exception)
+  }
+
+  if @unknown_steps == steps {
+    if body.never_goes_on { return body }
+    if not body.may_leave() { return @run_block(code, attempt.otherwise) }
+    return body.followed_by(@maybe_run(code, attempt.otherwise, line))
+  }
+
+  // Something unknown may have raised an error, so each handler may run, and so may the else.
+  var risks = @risks.split_off(first_risk), flow = body
+  if not body.never_goes_on {
+    flow = body.followed_by(@maybe_run(code, attempt.otherwise, line))
+  }
+
+  for handler in attempt.handlers { flow = flow.either(@maybe_handle(code, handler, edit risks)) }
+
+  later_risks = @risks.split_off(first_risk)
+  @risks.append(risks + later_risks)
+  flow
+}
+
+fn Rehearsal.handled_classes(edit self, code: Source, handler: Handler) -> List<Value> fails Stop {
+  if handler.classes.is_empty() { return [:outside("builtins.BaseException")] }
+  @evaluate_all(code, handler.classes)
+}
+
+// Rehearses a handler that may run, and drops the risks that it would deal with.
+fn Rehearsal.maybe_handle(edit self, code: Source, handler: Handler, edit risks: List<Risk>) -> Flow
+    fails Stop {
+  @move_to(handler.line)
+  @doubtfully(rehearsal => {
+    handled = rehearsal.handled_classes(code, handler)
+
+    // If the handler raises an error or exits, that leaves this closure, and the risks remain.
+    flow = rehearsal.run_block(code, handler.body)
+    drop_caught(edit risks, handled)
+    flow
+  })
+}
+
+fn drop_caught(edit risks: List<Risk>, handled: [Value]) {
+  risks.retain(risk => any_catches(handled, class_of(risk.finding.error)) != true)
+}
+
+fn Rehearsal.handle(edit self, code: Source, handlers: [Handler], exception: Exception) -> Flow
+    fails Stop {
+  for at, handler in handlers {
+    @move_to(handler.line)
+    match any_catches(@handled_classes(code, handler), exception.class) {
+      some(false) => {}
+      some(true) => return @run_handler(code, handler, exception)
+      none => {
+        @maybe_caught(exception)
+        var flow = Flow {}
+        for candidate in handlers[at..] {
+          flow = flow.either(@maybe_run(code, candidate.body, candidate.line))
+        }
+
+        return flow
+      }
+    }
+  }
+
+  fail Stop.raised(exception)
+}
+
+// A handler that raises an error or exits hasn't dealt with a missing name, which is still the
+// cause.
+fn Rehearsal.run_handler(edit self, code: Source, handler: Handler, caught: Exception) -> Flow
+    fails Stop {
+  flow = @run_block(code, handler.body) catch :raised(next) {
+    class = if next.class is :unknown { caught.class } else { next.class }
+    cause = if caught.cause is :missing(_) and next.cause is :own(_) {
+      caught.cause
+    } else {
+      next.cause
+    }
+
+    fail Stop.raised(Exception { class, cause })
+  }
+
+  @move_to(handler.line)
+  @note_caught(caught)
+  flow
+}
+
+fn Rehearsal.note_caught(edit self, caught: Exception) {
+  if caught.cause is :missing(finding)
+      and finding.problem.half_loaded_name() is some((module, name)) {
+    @note(:caught(module, name))
+  }
+}
+
+// The script only goes on if the exception is caught, so the rehearsal supposes that it is.
+fn Rehearsal.maybe_caught(edit self, exception: Exception) {
+  @unknown_steps += 1
+  if exception.cause is :missing(finding) { @add_risk(finding, @here()) }
+}
