@@ -23,6 +23,8 @@ pub type Value =
   | module(Text)   // One of the project's, by its dotted name.
   | outside(Text)  // A builtin or something from another library, such as "os.path".
   | function(ClosureId)
+  | paused(ClosureId, ScopeId)  // A generator or a coroutine, with its arguments bound.
+  | suppressor(classes: List<Value>)
   | object(Receiver)
   | method(ClosureId, Receiver)
   | descriptor(Descriptor, ClosureId)
@@ -35,7 +37,7 @@ pub fn Value.is_true(self) -> Bool? {
     :truth(truth) => truth
     :text(text) => not text.is_empty()
     :module(_) | :function(_) | :method(_, _) => true
-    :unknown | :outside(_) | :object(_) | :descriptor(_, _) | :super(_, _) => none
+    else => none
   }
 }
 

@@ -1,6 +1,6 @@
 // Steps through the loading of one entry script, without running anything.
 part rehearsal/imports, rehearsal/scopes, rehearsal/statements, rehearsal/expressions
-part rehearsal/calls, rehearsal/classes, rehearsal/doubt, rehearsal/errors
+part rehearsal/calls, rehearsal/classes, rehearsal/doubt, rehearsal/errors, rehearsal/library
 
 import ./launch { Launch }
 import ./modules { Modules, Ticket }

@@ -71,6 +71,8 @@ class Scope:
         self.nonlocals = set()
         self.assigned = []
         self.yields = False
+        self.has_handlers = False
+        self.may_return_true = False
 
 
 class Translator:
@@ -142,6 +144,8 @@ class Translator:
             case ast.Try(body, handlers, otherwise, final) | ast.TryStar(body, handlers, otherwise, final):
                 parts = self.block(body), [self.handler(each) for each in handlers], self.block(otherwise)
                 return [Action.attempt(Try(*parts, self.block(final)))]
+            case ast.With(items, body) | ast.AsyncWith(items, body):
+                return [self.within(items, body, node.lineno)]
             case ast.Raise(exception):
                 return [Action.raise_(exception and self.expression(exception))]
             case ast.Break() | ast.Continue():
@@ -155,6 +159,8 @@ class Translator:
                 self.shared_names.update(names)
                 return []
             case ast.Return(value):
+                if value and not (isinstance(value, ast.Constant) and not value.value):
+                    self.scopes[-1].may_return_true = True
                 return [Action.give_back(self.expression(value or ast.Constant(None)))]
             case ast.Delete(targets):
                 return [action for target in targets for action in self.delete(target)]
@@ -173,7 +179,16 @@ class Translator:
         body = self.block(node.body, first, node.lineno)
         return Loop(body=body, assigned=set(assigned[start:]), otherwise=self.block(node.orelse))
 
+    def within(self, items, nodes, line):
+        item, *rest = items
+        context = self.expression(item.context_expr)
+        whole, unpacking = self.targets([item.optional_vars] if item.optional_vars else [])
+        if rest:
+            return Action.within(context, whole, self.block([], [*unpacking, self.within(rest, nodes, line)], line))
+        return Action.within(context, whole, self.block(nodes, unpacking, line))
+
     def handler(self, node):
+        self.scopes[-1].has_handlers = True
         classes = node.type.elts if isinstance(node.type, ast.Tuple) else [node.type]
         first = self.assign([ast.Name(node.name, lineno=node.lineno)], self.other([])) if node.name else []
         body = self.block(node.body, first, node.lineno)
@@ -249,8 +264,16 @@ class Translator:
     def finish_function(self, name, parameters, annotations, nodes, is_lazy):
         body = self.block(nodes)
         scope = self.scopes.pop()
-        local_names = set(scope.assigned) - scope.globals - scope.nonlocals
-        function = Function(name, parameters, annotations, body, local_names, scope.globals, is_lazy or scope.yields)
+        function = Function(
+            name=name,
+            parameters=parameters,
+            annotations=annotations,
+            body=body,
+            locals=set(scope.assigned) - scope.globals - scope.nonlocals,
+            globals=scope.globals,
+            is_lazy=is_lazy or scope.yields,
+            may_suppress=scope.has_handlers if scope.yields else scope.may_return_true,
+        )
         return self.add(Expression.function(function))
 
     def comprehension(self, node, results):
@@ -328,9 +351,14 @@ class Translator:
                 return self.comprehension(node, [item])
             case ast.DictComp(key, value):
                 return self.comprehension(node, [key, value])
-            case ast.Yield(value) | ast.YieldFrom(value):
+            case ast.Yield(value):
                 self.scopes[-1].yields = True
                 return self.other([value])
+            case ast.YieldFrom(value):
+                self.scopes[-1].yields = True
+                return self.add(Expression.awaited(self.expression(value)))
+            case ast.Await(value):
+                return self.add(Expression.awaited(self.expression(value)))
             case ast.Constant(None):
                 return self.add(Expression.nothing)
             case ast.Constant(str(text)):

@@ -27,6 +27,7 @@ pub type Action =
   | while_loop(test: ExpressionId, Loop)
   | for_loop(items: ExpressionId, targets: List<Target>, Loop)
   | attempt(Try)
+  | within(context: ExpressionId, targets: List<Target>, body: BlockId)
   | raise(ExpressionId?)
   | give_back(ExpressionId)  // A return statement.
   | leave_loop               // Either break or continue.
@@ -48,6 +49,7 @@ pub type Expression =
   | variable(name: Text, line: Int)
   | attribute(owner: ExpressionId, name: Text, line: Int)
   | call(Call)
+  | awaited(ExpressionId)  // By await or yield from.
   | function(Function)
   | class(Class)
   | text(Text)
@@ -75,7 +77,8 @@ pub data Function {
   body: BlockId,
   locals: Set<Text>,
   globals: Set<Text>,
-  is_lazy: Bool,  // Calling a generator or a coroutine doesn't run its body.
+  is_lazy: Bool,       // Calling a generator or a coroutine doesn't run its body.
+  may_suppress: Bool,  // As a context manager or an __exit__, it might swallow an exception.
 }
 
 pub data Parameter { name: Text, is_positional: Bool, default: ExpressionId? }

@@ -63,23 +63,14 @@ fn Rehearsal.call(edit self, callee: Value, arguments: [Passed]) -> Value fails 
     :object(:class(class)) => @instantiate(class, arguments)
     :object(instance) => @call(@member(instance, "__call__"), arguments)
     :outside(path) => @call_outside(path, arguments)
-    else => @skip_call()
+    else => @skip_call(arguments)
   }
-}
-
-fn Rehearsal.call_outside(edit self, path: Str, arguments: [Passed]) -> Value fails Stop {
-  if exit_functions.has(path) { fail @raised(:outside(system_exit)) }
-
-  first = arguments.first()?.value else Value.unknown
-  if descriptor_named(path) is some(descriptor) and first is :function(closure) {
-    return :descriptor(descriptor, closure)
-  }
-
-  if path == "builtins.super" { @super(arguments) else :unknown } else { @skip_call() }
 }
 
 // Code that isn't followed may call any of the project's functions, and so set their globals.
-fn Rehearsal.skip_call(edit self) -> Value {
+fn Rehearsal.skip_call(edit self, arguments: [Passed]) -> Value fails Stop {
+  for argument in arguments { @maybe_resume(argument.value) }
+
   for closure in replace(edit @global_setters, []) {
     module = @modules.started(@scopes[@closures[closure].scope].module).scope
     for name in @function_of(closure).globals.keys() {
@@ -95,7 +86,21 @@ fn Rehearsal.call_function(edit self, closure: ClosureId, arguments: [Passed]) -
   scope = @add_scope(@closures[closure].scope, "{name}()", :call(closure))
   @scopes[scope].names = bind(@function_of(closure), @closures[closure].defaults, arguments)
 
-  if @function_of(closure).is_lazy { :unknown } else { @run_call(closure, scope) }
+  if @function_of(closure).is_lazy { :paused(closure, scope) } else { @run_call(closure, scope) }
+}
+
+// Runs a generator or a coroutine to its end. It has a result if that's been done already.
+fn Rehearsal.resume(edit self, value: Value) -> Value fails Stop {
+  :paused(closure, scope) = value else return @unknown_step()
+  if @scopes[scope].result is some(result) { result } else { @run_call(closure, scope) }
+}
+
+fn Rehearsal.maybe_resume(edit self, value: Value) fails Stop {
+  if value is not :paused(_, _) { return }
+  _ = @doubtfully(rehearsal => {
+    _ = rehearsal.resume(value)
+    Flow {}
+  })
 }
 
 fn bind(function: Function, defaults: [Value], arguments: [Passed]) -> Names {
@@ -128,7 +133,7 @@ fn Rehearsal.run_call(edit self, closure: ClosureId, scope: ScopeId) -> Value fa
   project = @project
   some(:parsed(code)) = project.files.get(@scopes[scope].file) else panic("its code has been run")
   body = @function_of(closure).body
-  if not @should_follow(closure, (@scopes[scope].file, body)) { return @skip_call() }
+  if not @should_follow(closure, (@scopes[scope].file, body)) { return @skip_call([]) }
 
   @in_frame(scope, rehearsal => {
     if not rehearsal.run_block(code, body).never_goes_on { rehearsal.add_result(scope, :nothing) }

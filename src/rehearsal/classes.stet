@@ -12,13 +12,6 @@ type DefinedClass {
 // These bases have no methods that would hide those of the project's classes.
 const plain_bases: List<Text> = ["builtins.object", "abc.ABC"]
 
-table descriptor_named(path: Str) -> Descriptor? {
-  "builtins.staticmethod" => :static_method
-  "builtins.classmethod"  => :class_method
-  "builtins.property" or "functools.cached_property" => :property
-  else                    => none
-}
-
 fn Rehearsal.define_class(edit self, code: Source, class: Class) -> Value fails Stop {
   arguments = @evaluate_arguments(code, class.arguments)
 

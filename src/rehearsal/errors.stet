@@ -5,7 +5,6 @@ type Exception { class: Value, cause: Cause }
 type Cause = missing(Finding) | own(stack: List<Frame>)
 
 const system_exit = "builtins.SystemExit"
-const exit_functions: List<Text> = ["sys.exit", "os._exit", "builtins.exit", "builtins.quit"]
 
 fn class_of(error: ErrorKind) -> Value { :outside("builtins.{error.python_name}") }
 
@@ -179,4 +178,57 @@ fn Rehearsal.note_caught(edit self, caught: Exception) {
 fn Rehearsal.maybe_caught(edit self, exception: Exception) {
   @unknown_steps += 1
   if exception.cause is :missing(finding) { @add_risk(finding, @here()) }
+}
+
+fn Rehearsal.run_with(
+  edit self,
+  code: Source,
+  context: ExpressionId,
+  targets: [Target],
+  body: BlockId,
+) -> Flow fails Stop {
+  line = @here().line
+  manager = @evaluate(code, context)
+  @maybe_resume(manager)
+  entered = @call(@attribute(manager, "__enter__"), [])
+  for target in targets { @assign(code, target, entered) }
+
+  handled = @suppressed_by(manager)
+  steps = @unknown_steps
+  first_risk = @risks.size
+  flow = @run_statements(
+    code,
+    code.blocks[body],
+    is_guarded: not handled.is_empty(),
+  ) catch :raised(exception) {
+    @move_to(line)
+    match any_catches(handled, exception.class) {
+      some(false) => fail Stop.raised(exception)
+      some(true) => @note_caught(exception)
+      none => @maybe_caught(exception)
+    }
+
+    Flow {}
+  }
+
+  var risks = @risks.split_off(first_risk)
+  drop_caught(edit risks, handled)
+  @risks.append(risks)
+
+  @move_to(line)
+  _ = @call(@attribute(manager, "__exit__"), unknown_arguments())
+  may_have_suppressed = not handled.is_empty() and @unknown_steps != steps
+  if may_have_suppressed { flow.either(Flow {}) } else { flow }
+}
+
+// A context manager from outside the project is taken to let errors through.
+fn Rehearsal.suppressed_by(self, manager: Value) -> List<Value> {
+  closure = match manager {
+    :suppressor(classes) => return classes
+    :paused(generator, _) => generator
+    :object(:instance(class)) if @find_member(class, "__exit__") is :function(exit) => exit
+    else => return []
+  }
+
+  if @function_of(closure).may_suppress { [:unknown] } else { [] }
 }

@@ -12,6 +12,7 @@ fn Rehearsal.evaluate(edit self, code: Source, expression: ExpressionId) -> Valu
       @attribute(value, name)
     }
     :call(call) => @evaluate_call(code, call)
+    :awaited(operand) => @resume(@evaluate(code, operand))
     :function(function) => @define_function(code, expression, function)
     :class(class) => @define_class(code, class)
     :text(text) => :text(text)

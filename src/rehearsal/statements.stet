@@ -65,6 +65,7 @@ fn Rehearsal.run(edit self, code: Source, statement: Statement) -> Flow fails St
     :for_loop(items, targets, loop_parts) =>
       return @run_for(code, items, targets, loop_parts, statement.line)
     :attempt(attempt) => return @run_try(code, attempt)
+    :within(context, targets, body) => return @run_with(code, context, targets, body)
     :raise(exception) => {
       class = if exception is some(raised) { @exception_class(code, raised) } else { Value.unknown }
       @move_to(statement.line)
@@ -101,7 +102,7 @@ fn Rehearsal.run_for(
   line: Int,
 ) -> Flow fails Stop {
   :sequence(listed) = code.expressions[items] else {
-    _ = @evaluate(code, items)
+    @maybe_resume(@evaluate(code, items))
     return @finish_loop(code, targets, parts, line, Flow {})
   }
 

@@ -1,0 +1,41 @@
+import ./samples { at_risk, broken_at, in_cycle }
+
+const imports = "import asyncio, contextlib, dataclasses, functools\n"
+
+test "the standard decorators don't hide a call" {
+  decorator = each("functools.cache", "functools.lru_cache(maxsize=2)", "functools.wraps(print)")
+  expect in_cycle(imports + "@{decorator}\ndef f(): a.LATE\nf()") == broken_at([5, 4])
+  expect in_cycle(imports + "@{decorator}\ndef f(): a.LATE") == "ok"
+  expect in_cycle(imports + "@dataclasses.dataclass\nclass C:\n  def f(self): a.LATE\nC().f()")
+    == broken_at([6, 5])
+}
+
+test "a generator or a coroutine is rehearsed when it's run" {
+  expect in_cycle(imports + "def f(): yield a.LATE\nlist(f())") == broken_at([4, 3])
+  expect in_cycle(imports + "async def f(): a.LATE\nasync def g(): await f()\nasyncio.run(g())")
+    == broken_at([5, 4, 3])
+  expect in_cycle("def f(): yield a.LATE\n" + each("next(f())", "for _ in f(): break"))
+    == at_risk([3, 2])
+}
+
+test "a with statement enters its context, and runs its body" {
+  expect in_cycle("with open('x') as f, open('y') as (g, h): f, g, a.LATE") == broken_at([2])
+  expect in_cycle("class C:\n  def __enter__(self): a.LATE\nwith C(): pass") == broken_at([4, 3])
+}
+
+test "suppress catches the errors that it names" {
+  expect in_cycle(
+    imports + "with contextlib.suppress(AttributeError): {each("", "input() and ")}a.LATE"
+  ) == "ok"
+  expect in_cycle(imports + "with contextlib.suppress(KeyError): a.LATE") == broken_at([3])
+}
+
+test "the project's own context manager only lowers the verdict if it could swallow the error" {
+  exit = "class C:\n  def __exit__(self, *error): return "
+  expect in_cycle(exit + "True\nwith C(): a.LATE") == at_risk([4])
+  expect in_cycle(exit + "False\nwith C(): a.LATE") == broken_at([4])
+
+  generator = imports + "@contextlib.contextmanager\ndef c():\n  try: yield\n  "
+  expect in_cycle(generator + "except Exception: pass\nwith c(): a.LATE") == at_risk([7])
+  expect in_cycle(generator + "finally: pass\nwith c(): a.LATE") == broken_at([7])
+}
