@@ -13,7 +13,13 @@ pub table ErrorKind | python_name: Str {
   name_error        | "NameError"
 }
 
-pub data HalfLoaded { module: Text, defined_so_far: List<Text>, definition: Place? }
+pub data HalfLoaded {
+  module: Text,
+  defined_so_far: List<Text>,
+  definition: Place?,
+  // The `import *` that copied its names too early, if that's why one is absent.
+  star: Place? = none,
+}
 
 pub type Problem =
   | too_early(Absent, HalfLoaded)

@@ -34,6 +34,13 @@ pub fn Project.add_source(edit self, path: Str, contents: [u8]) {
   @add(path, :parsed(source))
 }
 
+pub fn Project.source(self, path: Str) -> read Source? {
+  from self
+
+  :parsed(source) = try @files.get(path) else return none
+  source
+}
+
 pub fn Project.is_package(self, folder: Str) -> Bool { @files.has(join(folder, "__init__.py")) }
 
 // Returns none if the name belongs to the standard library or to something that's installed.
@@ -44,6 +51,13 @@ pub fn Project.find_top_level(self, search_path: [Text], name: Str) -> Location?
   location = try @find(search_path, name)
   if location.file is none and @interpreter.standard_library.has(name) { return none }
   location
+}
+
+// Finds a module by its dotted name.
+pub fn Project.locate(self, search_path: [Text], module: Str) -> Location? {
+  (package, name) = split_module(module)
+  if package.is_empty() { return @find_top_level(search_path, name) }
+  @find((try @locate(search_path, package)).folders, name)
 }
 
 pub fn Project.find(self, folders: [Text], name: Str) -> Location? {

@@ -1,6 +1,7 @@
 // Steps through the loading of one entry script, without running anything.
 part rehearsal/imports, rehearsal/scopes, rehearsal/statements, rehearsal/expressions
 part rehearsal/calls, rehearsal/classes, rehearsal/doubt, rehearsal/errors, rehearsal/library
+part rehearsal/stars
 
 import ./launch { Launch }
 import ./modules { Modules, Ticket }
@@ -78,8 +79,7 @@ fn Rehearsal.in_frame(edit self, scope: ScopeId, body: fn(edit Rehearsal) fails 
 }
 
 fn Rehearsal.code_of(self, scope: ScopeId) -> read Source {
-  some(:parsed(code)) = @project.files.get(@scopes[scope].file) else panic("its code has been run")
-  code
+  @project.source(@scopes[scope].file) else panic("its code has been run")
 }
 
 fn Rehearsal.current_scope(self) -> ScopeId { @stack[@stack.size - 1].scope }

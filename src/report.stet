@@ -54,6 +54,7 @@ fn finding_lines(project: Project, finding: Finding) -> List<Text> {
 
 fn explanation(problem: Problem) -> Text {
   match problem {
+    :too_early(absent, HalfLoaded { module, star: some(star), .. }) => "{module} was half-loaded at the import * in {location(star)}, and hadn't defined {absent.name} yet."
     :too_early(absent, half_loaded) =>
       "{half_loaded.module} is half-loaded, and hasn't defined {absent.name} yet."
     :unfinished_submodule(absent, package) =>
@@ -96,7 +97,7 @@ fn location(place: Place) -> Text { "{place.file}:{place.line}" }
 fn code_at(project: Project, place: Place) -> Str {
   from project
 
-  some(:parsed(code)) = project.files.get(place.file) else panic("only parsed files are run")
+  code = project.source(place.file) else panic("only parsed files are run")
   code.lines[place.line - 1].trim()
 }
 

@@ -7,7 +7,7 @@ import warnings
 
 from stet import (
     Action, Argument, Call, Choice, Class, Expression, Function, Handler, ImportedName, Interpreter,
-    InvalidSyntax, Loop, Origin, Parameter, Passing, Source, Statement, Target, Try,
+    InvalidSyntax, Loop, Origin, Parameter, Passing, Source, Star, Statement, Target, Try,
 )
 
 # Warnings about the user's code, such as a bad escape, aren't this tool's business.
@@ -53,8 +53,25 @@ def parse(contents):
         expressions=translator.expressions,
         lines=[as_utf8(line) for line in lines],
         definitions=translator.definitions,
+        stars=translator.stars,
+        exports=exports(tree) if "__all__" in translator.definitions else None,
         shared_names=translator.shared_names,
     )
+
+
+def exports(tree):
+    if sum(isinstance(node, ast.Name) and node.id == "__all__" for node in ast.walk(tree)) != 1:
+        return None
+    for node in tree.body:
+        match node:
+            case ast.Assign([ast.Name("__all__")], value) | ast.AnnAssign(ast.Name("__all__"), _, value):
+                if isinstance(value, (ast.List, ast.Tuple)) and all(map(is_text, value.elts)):
+                    return [as_utf8(item.value) for item in value.elts]
+    return None
+
+
+def is_text(node):
+    return isinstance(node, ast.Constant) and isinstance(node.value, str)
 
 
 def as_utf8(text):
@@ -82,6 +99,7 @@ class Translator:
         self.blocks = []
         self.expressions = []
         self.definitions = {}
+        self.stars = []
         self.shared_names = set()
         self.scopes = [Scope("module")]
         self.evaluates_annotations = True
@@ -106,6 +124,10 @@ class Translator:
         match node:
             case ast.Import(names):
                 return [self.import_module(alias, node.lineno) for alias in names]
+            case ast.ImportFrom(module, [ast.alias("*")], level):
+                origin = Origin(level, module or "")
+                self.stars.append(Star(origin, node.lineno))
+                return [Action.import_all(origin)]
             case ast.ImportFrom(module, names, level):
                 if module == "__future__" and any(alias.name == "annotations" for alias in names):
                     self.evaluates_annotations = False

@@ -12,7 +12,9 @@ pub data Source {
   expressions: List<Expression>,
   lines: List<Text>,
   definitions: Map<Text, Int>,  // The first line that defines each of the module's names.
-  shared_names: Set<Text>,      // The names that are declared global or nonlocal anywhere.
+  stars: List<Star>,
+  exports: List<Text>?,     // Its __all__, if that's written out once and never touched again.
+  shared_names: Set<Text>,  // The names that are declared global or nonlocal anywhere.
 }
 
 pub data Statement { line: Int, action: Action }
@@ -23,6 +25,7 @@ pub type Action =
   | delete(Text)
   | import_module(path: Text, alias: Text?)
   | import_names(origin: Origin, names: List<ImportedName>)
+  | import_all(Origin)
   | branch(test: ExpressionId, then: BlockId, otherwise: BlockId)
   | while_loop(test: ExpressionId, Loop)
   | for_loop(items: ExpressionId, targets: List<Target>, Loop)
@@ -43,6 +46,7 @@ pub type Target = variable(Text) | attribute(owner: ExpressionId, name: Text)
 
 // The module in `from ..path import`, where the level is the number of dots.
 pub data Origin { level: Size, path: Text }
+pub data Star { origin: Origin, line: Int }
 pub data ImportedName { name: Text, alias: Text }
 
 pub type Expression =

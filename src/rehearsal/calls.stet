@@ -131,7 +131,7 @@ fn bind(function: Function, defaults: [Value], arguments: [Passed]) -> Names {
 // This is the only function that runs a function's body.
 fn Rehearsal.run_call(edit self, closure: ClosureId, scope: ScopeId) -> Value fails Stop {
   project = @project
-  some(:parsed(code)) = project.files.get(@scopes[scope].file) else panic("its code has been run")
+  code = project.source(@scopes[scope].file) else panic("its code has been run")
   body = @function_of(closure).body
   if not @should_follow(closure, (@scopes[scope].file, body)) { return @skip_call([]) }
 

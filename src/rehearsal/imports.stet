@@ -30,7 +30,7 @@ fn Rehearsal.import_module(edit self, name: Str) -> Value fails Stop {
 fn Rehearsal.import_again(edit self, name: Str) {
   failure = @failed_loads.swap_remove(name) else return
   @lose_track(:loaded_again(name))
-  @scopes[@modules.started(name).scope].is_open = true
+  @open(@modules.started(name).scope)
 
   if failure.cause is :missing(finding)
       and finding.problem.half_loaded_name() is some((module, needed))
@@ -87,7 +87,7 @@ fn Rehearsal.run_module(edit self, ticket: Ticket, scope: ScopeId) fails Stop {
   match project.files.get(file) else panic("a module's file is in the project") {
     :parsed(code) => @in_frame(scope, rehearsal => { _ = rehearsal.run_block(code, code.body) })
     :unreadable(reason) => fail Stop.gave_up(:cannot_read(@frames(), file, reason))
-    :compiled => @scopes[scope].is_open = true
+    :compiled => {}
   }
 }
 

@@ -14,8 +14,9 @@ type Scope {
   kind: ScopeKind,
   made_in_doubt: Int?,
   names: Names = Names.new(),
-  result: Value? = none,  // What a call has returned.
-  is_open: Bool = false,  // It may have names that the rehearsal didn't see being defined.
+  result: Value? = none,     // What a call has returned.
+  opened_at: Place? = none,  // Since then, it may have names that the rehearsal didn't see.
+  early_stars: List<EarlyStar> = [],
 }
 
 type ScopeKind =
@@ -127,11 +128,24 @@ fn Rehearsal.global(edit self, scope: ScopeId, name: Str, error: ErrorKind) -> V
   }
 
   if name == "__name__" { return :text(@scopes[scope].module) }
-  if not module_attributes.has(name) and not @scopes[scope].is_open {
-    @report(error, @diagnose(scope, absent))
+  if module_attributes.has(name) or @is_compiled(scope) { return :unknown }
+
+  problem = @diagnose(scope, absent)
+  if @scopes[scope].opened_at is some(place) {
+    @add_risk(Finding { stack: @frames(), error, problem }, place)
+  } else {
+    @report(error, problem)
   }
 
   :unknown
+}
+
+fn Rehearsal.is_compiled(self, scope: ScopeId) -> Bool {
+  @project.files.get(@scopes[scope].file) is some(:compiled)
+}
+
+fn Rehearsal.open(edit self, scope: ScopeId) {
+  if @scopes[scope].opened_at is none { @scopes[scope].opened_at = @here() }
 }
 
 // A cycle is to blame only if the name would have been there once its module had finished.
@@ -146,6 +160,10 @@ fn Rehearsal.diagnose(self, scope: ScopeId, take absent: Absent) -> Problem {
     return :too_early(absent, HalfLoaded { module, defined_so_far, definition })
   }
 
+  if @missed_by_star(scope, absent.name) is some(half_loaded) {
+    return :too_early(absent, half_loaded)
+  }
+
   :undefined(absent, module)
 }
 
@@ -156,8 +174,10 @@ fn Rehearsal.is_interrupted(self, module: Str) -> Bool {
   @stack[position..].any(activation => @scopes[activation.scope].module != module)
 }
 
+// The line that will define a name in a module, if the module runs to its end.
 fn Rehearsal.definition(self, scope: ScopeId, name: Str) -> Place? {
+  :module(package) = @scopes[scope].kind else panic("it's a module's scope")
   file = @scopes[scope].file
-  :parsed(code) = try @project.files.get(file) else return none
-  Place { file, line: try code.definitions.get(name) }
+  var seen = Set<Text>()
+  Place { file, line: try @defining_line(file, package, name, edit seen) }
 }

@@ -56,6 +56,7 @@ fn Rehearsal.run(edit self, code: Source, statement: Statement) -> Flow fails St
     :delete(name) => @delete(name)
     :import_module(path, alias) => @run_import(path, alias)
     :import_names(origin, imported) => @run_import_from(origin, imported)
+    :import_all(origin) => @run_import_all(origin)
     :branch(test, then, otherwise) => return match @evaluate(code, test).is_true() {
       some(is_true) => @run_block(code, if is_true { then } else { otherwise })
       none =>

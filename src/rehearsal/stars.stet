@@ -1,0 +1,86 @@
+// `from module import *`, which copies just the names that the module has at that moment.
+part of rehearsal
+
+// An `import *` that was run while its source was half-loaded.
+type EarlyStar { module: Text, place: Place, defined_so_far: List<Text> }
+
+fn Rehearsal.run_import_all(edit self, origin: Origin) fails Stop {
+  scope = @module_scope()
+  :module(module) = @import_origin(origin) else return @open(scope)
+  source = @modules.started(module).scope
+  names = @scopes[source].names
+
+  if @scopes[source].opened_at is not none or @is_compiled(source) { @open(scope) }
+  if @modules.is_loading(module) {
+    // A module that only may be loaded now may really be loaded later, and get more names.
+    if @scopes[scope].made_in_doubt is not none { @open(scope) }
+    star = EarlyStar { module, place: @here(), defined_so_far: names.values.keys() }
+    @scopes[scope].early_stars.push(star)
+  }
+
+  for star in copy @scopes[source].early_stars { @scopes[scope].early_stars.push_unique(star) }
+
+  if not names.values.has("__all__") {
+    for name, value in names.values {
+      if not name.starts_with("_") { @define(name, @as_known(source, name, value)) }
+    }
+  } else if @project.source(@scopes[source].file)?.exports is some(exports) {
+    for name in exports { @import_if_submodule(module, name) }
+    for name in exports {
+      @define(name, @module_attribute(module, name, :attribute_error))
+    }
+  } else {
+    // Nothing is known of what __all__ lists.
+    @open(scope)
+    for name, value in names.values {
+      @scopes[scope].names.maybe_define(name, value.unless_literal())
+    }
+  }
+}
+
+fn Rehearsal.missed_by_star(self, scope: ScopeId, name: Str) -> HalfLoaded? {
+  for star in @scopes[scope].early_stars {
+    source = @modules.started(star.module).scope
+    if star.defined_so_far.has(name) or not @would_export(@scopes[source].file, name) { continue }
+
+    definition = @definition(source, name) else continue
+    return HalfLoaded {
+      module: star.module,
+      defined_so_far: star.defined_so_far,
+      definition,
+      star: star.place,
+    }
+  }
+
+  none
+}
+
+fn Rehearsal.would_export(self, file: Str, name: Str) -> Bool {
+  if @project.source(file)?.exports is some(exports) {
+    exports.has(name)
+  } else {
+    not name.starts_with("_")
+  }
+}
+
+// The line of a file that defines a name, by itself or through a chain of `import *`.
+fn Rehearsal.defining_line(self, file: Str, package: Str, name: Str, edit seen: Set<Text>) -> Int? {
+  if seen.has(file) { return none }
+  seen.add(file)
+
+  code = try @project.source(file)
+  if code.definitions.get(name) is some(line) { return line }
+
+  for star in code.stars {
+    module = absolute_name(package, star.origin) else continue
+    location = @project.locate(@search_path, module) else continue
+    source = location.file else continue
+    its_package = if location.folders.is_empty() { split_module(module).0 } else { module[..] }
+    if @would_export(source, name)
+        and @defining_line(source, its_package, name, edit seen) is not none {
+      return star.line
+    }
+  }
+
+  none
+}
