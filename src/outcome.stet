@@ -58,6 +58,10 @@ pub type Verdict =
 // Something that the user should know of, whatever the verdict.
 pub data Note { place: Place, remark: Remark }
 
-pub type Remark = caught(module: Text, name: Text) | loaded_again(module: Text) | too_many_calls
+pub type Remark =
+  | caught(module: Text, name: Text)
+  | loaded_again(module: Text)
+  | computed_import
+  | too_many_calls
 
 pub data Outcome { verdict: Verdict, notes: List<Note>, load_order: List<Text> }

@@ -1,7 +1,7 @@
 // Steps through the loading of one entry script, without running anything.
 part rehearsal/imports, rehearsal/scopes, rehearsal/statements, rehearsal/expressions
 part rehearsal/calls, rehearsal/classes, rehearsal/doubt, rehearsal/errors, rehearsal/library
-part rehearsal/stars
+part rehearsal/stars, rehearsal/dynamic
 
 import ./launch { Launch }
 import ./modules { Modules, Ticket }
@@ -31,6 +31,7 @@ type Rehearsal {
   doubt: Doubt? = none,
   doubt_count: Int = 0,
   lost_track_at: Place? = none,
+  may_have_more_builtins: Bool = false,
   unknown_steps: Int = 0,  // How many steps so far could have raised an error that wasn't seen.
   failed_loads: Map<Text, Exception> = Map(),
   risks: List<Risk> = [],

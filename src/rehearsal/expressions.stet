@@ -63,8 +63,10 @@ fn Rehearsal.attribute(edit self, owner: Value, name: Str) -> Value fails Stop {
     :module(module) => @module_attribute(module, name, :attribute_error)
     :outside("typing" | "typing_extensions") if name == "TYPE_CHECKING" => :truth(false)
     :outside(path) => {
+      member = "{path}.{name}"
+      if behavior_of(member) is :reaches_modules { @open_running_modules() }
       _ = @unknown_step()
-      :outside("{path}.{name}")
+      :outside(member)
     }
     :object(receiver) => @member(receiver, name)
     :super(after, receiver) => @member(receiver, name, after)

@@ -41,6 +41,7 @@ fn Rehearsal.import_again(edit self, name: Str) {
 
 // It may not be installed.
 fn Rehearsal.outside_module(edit self, name: Str) -> Value {
+  if name is "builtins" | "gettext" { @may_have_more_builtins = true }
   _ = @unknown_step()
   :outside(name)
 }
@@ -50,9 +51,10 @@ fn Rehearsal.find_submodule(self, package: Str, name: Str) -> Location? {
 }
 
 fn Rehearsal.missing_module(edit self, name: Str) -> Value fails Stop {
-  // Other parts of a namespace package may be installed elsewhere.
+  // Other parts of a namespace package may be installed elsewhere, and code may add modules too.
   package = split_module(name).0
-  if @modules.started(package).location.file is not none {
+  parent = @modules.started(package)
+  if parent.location.file is not none and @scopes[parent.scope].opened_at is none {
     @report(:module_not_found, :no_module(name))
   }
 

@@ -9,22 +9,37 @@ type Behavior =
   | makes_decorator
   | consumes  // It runs a generator or a coroutine to its end.
   | suppresses
+  | gets_attribute
+  | tests_attribute
+  | sets_attribute
+  | reaches_names    // It gives access to the names of its argument, or else of its caller.
+  | reaches_modules  // Through it, code can define names in any module.
+  | imports_module
+  | imports_top_level
   | unknown
 
 table behavior_of(path: Str) -> Behavior {
   "sys.exit" or "os._exit" or "builtins.exit" or "builtins.quit" => :exits
-  "builtins.super"        => :finds_super
-  "builtins.staticmethod" => :makes(:static_method)
-  "builtins.classmethod"  => :makes(:class_method)
+  "builtins.super"          => :finds_super
+  "builtins.staticmethod"   => :makes(:static_method)
+  "builtins.classmethod"    => :makes(:class_method)
   "builtins.property" or "functools.cached_property" => :makes(:property)
   "functools.cache" or "functools.lru_cache" or "functools.total_ordering" => :decorates
   "dataclasses.dataclass" or "abc.abstractmethod" or "typing.final" => :decorates
   "contextlib.contextmanager" or "contextlib.asynccontextmanager" => :decorates
-  "functools.wraps"       => :makes_decorator
+  "functools.wraps"         => :makes_decorator
   "builtins.list" or "builtins.tuple" or "builtins.set" or "builtins.dict" => :consumes
   "builtins.sorted" or "builtins.sum" or "asyncio.run" => :consumes
-  "contextlib.suppress"   => :suppresses
-  else                    => :unknown
+  "contextlib.suppress"     => :suppresses
+  "builtins.getattr"        => :gets_attribute
+  "builtins.hasattr"        => :tests_attribute
+  "builtins.setattr"        => :sets_attribute
+  "builtins.globals" or "builtins.locals" or "builtins.vars" or "builtins.exec" => :reaches_names
+  "sys.modules" or "sys.meta_path" or "sys._getframe" or "enum.global_enum" => :reaches_modules
+  "inspect.currentframe" or "inspect.stack" or "inspect.getmodule" => :reaches_modules
+  "importlib.import_module" => :imports_module
+  "builtins.__import__"     => :imports_top_level
+  else                      => :unknown
 }
 
 // Any function that only decorates would do.
@@ -50,7 +65,16 @@ fn Rehearsal.call_outside(edit self, path: Str, arguments: [Passed]) -> Value fa
       _ = @resume(first)
       @skip_call([])
     }
-    :suppresses => :suppressor(arguments.map(argument => argument.value))
-    :decorates | :unknown => @skip_call(arguments)
+    :suppresses => :suppressor(values_of(arguments))
+    :gets_attribute => @call_getattr(arguments)
+    :tests_attribute => @call_hasattr(arguments)
+    :sets_attribute => @call_setattr(arguments)
+    :reaches_names => {
+      @open(if first is :module(module) { @modules.started(module).scope } else { @module_scope() })
+      @unknown_step()
+    }
+    :imports_module => @call_import_module(arguments)
+    :imports_top_level => @call_dunder_import(arguments)
+    :decorates | :reaches_modules | :unknown => @skip_call(arguments)
   }
 }

@@ -110,14 +110,16 @@ fn Rehearsal.variable(edit self, name: Str) -> Value fails Stop {
 
 // A function that the rehearsal didn't follow may have changed a global or a nonlocal.
 fn Rehearsal.as_known(self, scope: ScopeId, name: Str, value: Value) -> Value {
-  is_shared =
-    @project.files.get(@scopes[scope].file) is some(:parsed(code)) and code.shared_names.has(name)
+  is_shared = @project.source(@scopes[scope].file) is some(code) and code.shared_names.has(name)
   if is_shared { value.unless_literal() } else { value }
 }
 
 fn Rehearsal.module_attribute(edit self, module: Str, name: Str, error: ErrorKind) -> Value
     fails Stop {
-  @global(@modules.started(module).scope, name, error)
+  scope = @modules.started(module).scope
+  is_present = @scopes[scope].names.values.has(name) or module_attributes.has(name)
+  if not is_present and @ask_getattr(scope, name) is some(value) { return value }
+  @global(scope, name, error)
 }
 
 // Gets a name from a module's scope, or reports that it's absent.
@@ -127,16 +129,31 @@ fn Rehearsal.global(edit self, scope: ScopeId, name: Str, error: ErrorKind) -> V
     :absent(absent) => absent
   }
 
-  if name == "__name__" { return :text(@scopes[scope].module) }
-  if module_attributes.has(name) or @is_compiled(scope) { return :unknown }
+  if module_attributes.has(name) { return @standard_attribute(scope, name) }
+  if @is_compiled(scope) { return @unknown_step() }
 
   problem = @diagnose(scope, absent)
+  if error is :name_error and @may_have_more_builtins and not problem.is_cycle() {
+    return @unknown_step()
+  }
+
   if @scopes[scope].opened_at is some(place) {
     @add_risk(Finding { stack: @frames(), error, problem }, place)
   } else {
     @report(error, problem)
   }
 
+  :unknown
+}
+
+fn Rehearsal.standard_attribute(edit self, scope: ScopeId, name: Str) -> Value {
+  if name == "__name__" { return :text(@scopes[scope].module) }
+  if name == "__package__" and @scopes[scope].kind is :module(package) and not package.is_empty() {
+    return :text(package)
+  }
+
+  // Code can add names through the one, and submodules through the other.
+  if name is "__dict__" | "__path__" { @open(scope) }
   :unknown
 }
 

@@ -140,12 +140,16 @@ fn Rehearsal.finish_loop(
 fn Rehearsal.assign(edit self, code: Source, target: Target, value: Value) fails Stop {
   match target {
     :variable(name) => @define(name, value)
-    :attribute(owner, name) => match @evaluate(code, owner) {
-      :module(module) => @define_in(@modules.started(module).scope, name, value)
+    :attribute(owner, name) => @set_attribute(@evaluate(code, owner), name, value)
+  }
+}
 
-      // Instances have no state here, so the attribute becomes unknown for the whole class.
-      :object(receiver) => @define_in(@classes[receiver.class_id()].scope, name, :unknown)
-      else => {}
-    }
+fn Rehearsal.set_attribute(edit self, owner: Value, name: Str, value: Value) {
+  match owner {
+    :module(module) => @define_in(@modules.started(module).scope, name, value)
+
+    // Instances have no state here, so the attribute becomes unknown for the whole class.
+    :object(receiver) => @define_in(@classes[receiver.class_id()].scope, name, :unknown)
+    else => {}
   }
 }

@@ -1,0 +1,63 @@
+import ./samples { at_risk, broken_at, in_cycle, outcome_of, verdict_of }
+
+test "getattr needs a name unless it has a default, and hasattr guards one" {
+  expect in_cycle("getattr(a, 'LATE')") == broken_at([2])
+  expect in_cycle(
+    each(
+      "getattr(a, 'LATE', None)",
+      "getattr(a, input())",
+      "if hasattr(a, 'LATE'): a.LATE",
+      "setattr(a, 'LATE', 1)\na.LATE",
+    )
+  ) == "ok"
+}
+
+test "a module whose names are set indirectly is only a risk" {
+  change = each("setattr(a, input(), 1)", "vars(a).update(LATE=1)", "a.__dict__['LATE'] = 1")
+  expect in_cycle("{change}\na.LATE") == at_risk([3])
+}
+
+test "a name that may have been defined indirectly isn't missing" {
+  change = each(
+    "globals()['x'] = 1",
+    "exec('x = 1')",
+    "import sys; sys.modules[__name__].x = 1",
+    "from sys import modules; modules[__name__].x = 1",
+    "import builtins; builtins.x = 1",
+  )
+  expect verdict_of("## main.py\n{change}\nx") == "ok"
+}
+
+test "import_module is followed when the name is known" {
+  package = "## p/__init__.py\n## p/a.py\nimport p.b\nX = 1\n## p/b.py\nfrom p.a import X"
+  call = each("load('p.a')", "load('.a', 'p')", "__import__('p.a')", "for n in ['p.a']: load(n)")
+  expect verdict_of("## main.py\nfrom importlib import import_module as load\n{call}\n{package}")
+    == "cycle: ImportError p.a.X at main.py:2 p/a.py:1 p/b.py:1"
+}
+
+test "after an import of a computed name, nothing is certain" {
+  expect in_cycle("import importlib\nimportlib.import_module(input())\na.LATE") == at_risk([4])
+
+  notes = outcome_of("## main.py\n__import__({each("input()", "''", "'.'")})").notes
+  expect notes.map(note => note.remark) == [:computed_import]
+}
+
+fn with_getattr(name: Str) -> Text {
+  verdict_of("""
+    ## main.py
+    import a
+    ## a.py
+    def __getattr__(name):
+      if name == 'LAZY': return 1
+      raise AttributeError(name)
+    import b
+    LAZY = LATE = 1
+    ## b.py
+    from a import {name}
+    """)
+}
+
+test "a module's __getattr__ is asked for a name that's absent" {
+  expect with_getattr("LAZY") == "ok"
+  expect with_getattr("LATE") == "cycle: ImportError a.LATE at main.py:1 a.py:4 b.py:1"
+}

@@ -1,0 +1,78 @@
+// Names and modules that are chosen while the code runs.
+part of rehearsal
+
+// Code that reaches for sys.modules or a frame usually changes its own module, or the one that's
+// being loaded.
+fn Rehearsal.open_running_modules(edit self) {
+  @open(@module_scope())
+  loading =
+    @stack.last_where(activation => @scopes[activation.scope].kind is :module(_)) else return
+  @open(loading.scope)
+}
+
+// Returns none if the module has no __getattr__, or if that refuses the name.
+fn Rehearsal.ask_getattr(edit self, scope: ScopeId, name: Str) -> Value? fails Stop {
+  hook = try @scopes[scope].names.values.get("__getattr__")
+  @call(hook, preceded_by(:text(name), [])) catch :raised(exception) {
+    if exception.class != class_of(:attribute_error) { fail Stop.raised(exception) }
+    return none
+  }
+}
+
+fn values_of(arguments: [Passed]) -> List<Value> { arguments.map(argument => argument.value) }
+
+fn Rehearsal.call_getattr(edit self, arguments: [Passed]) -> Value fails Stop {
+  match values_of(arguments) {
+    [owner, :text(name)] => @attribute(owner, name)
+    else => @unknown_step()
+  }
+}
+
+// A name that's there may be one that only may be defined, so the answer is never a sure yes.
+fn Rehearsal.call_hasattr(edit self, arguments: [Passed]) -> Value {
+  [:module(module), :text(name)] = values_of(arguments) else return :unknown
+  scope = @modules.started(module).scope
+  names = @scopes[scope].names.values
+  may_have = names.has(name) or names.has("__getattr__") or module_attributes.has(name)
+  is_unseen =
+    @scopes[scope].opened_at is not none or @is_compiled(scope) or @lost_track_at is not none
+  may_run_later = @scopes[@module_scope()].made_in_doubt is not none
+  if may_have or is_unseen or may_run_later { :unknown } else { :truth(false) }
+}
+
+fn Rehearsal.call_setattr(edit self, arguments: [Passed]) -> Value {
+  match values_of(arguments) {
+    [owner, :text(name), value] => @set_attribute(owner, name, value)
+    [:module(module), ..] => @open(@modules.started(module).scope)
+    else => {}
+  }
+
+  @unknown_step()
+}
+
+fn Rehearsal.call_import_module(edit self, arguments: [Passed]) -> Value fails Stop {
+  name: Text? = match values_of(arguments) {
+    [:text(path), :text(package)] => absolute_name(package, origin_of(path))
+    [:text(path), ..] => absolute_name("", origin_of(path))
+    else => none
+  }
+
+  if name is some(known) and not known.is_empty() { return @import_module(known) }
+  @lose_track(:computed_import)
+  :unknown
+}
+
+fn origin_of(dotted: Str) -> Origin {
+  level = dotted.bytes.skip(0, ".")
+  Origin { level, path: dotted[level..] }
+}
+
+fn Rehearsal.call_dunder_import(edit self, arguments: [Passed]) -> Value fails Stop {
+  if values_of(arguments) is [:text(path)] and origin_of(path).level == 0 and not path.is_empty() {
+    _ = @import_module(path)
+    return @import_module(path.cut('.').0)
+  }
+
+  @lose_track(:computed_import)
+  :unknown
+}
