@@ -1,5 +1,6 @@
 // Reads a project from a folder. No other module touches files.
 import io
+import ./launch { is_python_shebang }
 import ./project { Project, file_name_of, join }
 
 pub type Checkout {
@@ -58,11 +59,24 @@ fn is_folder(link: Path) -> Bool {
 
 fn add_file(edit project: Project, path: Str, on_disk: Path) {
   name = file_name_of(path)
-  if name.ends_with(".py") {
+  if name.ends_with(".py") or (not name.has('.') and has_python_shebang(on_disk)) {
     contents = io.read(on_disk) catch e { return project.add(path, :unreadable("{e.reason}")) }
     project.add_source(path, contents)
   } else if name.ends_with(".so") or name.ends_with(".pyd") {
     // The name may have a tag, as in fast.cpython-311-x86_64-linux-gnu.so.
     project.add("{path.trim_suffix(name)}{name.cut('.').0}.so", :compiled)
   }
+}
+
+// Linux reads no more than this of a script's first line.
+const max_shebang_bytes = 256
+
+// A file that has no extension and can't be read isn't known to be Python.
+fn has_python_shebang(on_disk: Path) -> Bool {
+  var start = List<u8>()
+  io.open(on_disk).read_with(max_bytes: max_shebang_bytes, chunk => start.extend(chunk)) catch _ {
+    return false
+  }
+
+  is_python_shebang(start.cut('\n').0)
 }

@@ -1,5 +1,5 @@
 // How an entry script is started, which decides what's loaded before it and where imports look.
-import ./project { Project, file_name_of, folder_of }
+import ./project { File, Project, file_name_of, folder_of }
 
 pub data Launch {
   script: Text,
@@ -24,4 +24,40 @@ pub fn Launch.of(project: Project, script: Str, settings: Settings = Settings {}
 
   module: Text? = if parts.size > 1 { parts.reversed().join(".") } else { none }
   Launch { script, module, search_path }
+}
+
+// The files that look as if they're meant to be run, sorted by path.
+pub fn entry_scripts(project: Project) -> List<Text> {
+  var imported = Set<Text>()
+  for _, file in project.files {
+    if file is :parsed(source) { imported.add_all(source.imported_words) }
+  }
+
+  var scripts = List<Text>()
+  for path, file in project.files {
+    if is_entry_script(project, path, file, imported) { scripts.push(path) }
+  }
+
+  scripts.sorted()
+}
+
+fn is_entry_script(project: Project, path: Str, file: File, imported: Set<Text>) -> Bool {
+  name = file_name_of(path).trim_suffix(".py")
+  if name == "__init__" { return false }
+
+  match file {
+    :compiled => false
+    :unreadable(_) => true  // It may be one, and leaving it out would look like success.
+    :parsed(source) => name == "__main__"
+      or source.has_main_guard
+      or is_python_shebang(source.lines.first() else "")
+      or not (imported.has(name) or is_in_package(project, path))
+  }
+}
+
+pub fn is_python_shebang(line: [u8]) -> Bool { line.starts_with("#!") and line.contains("python") }
+
+fn is_in_package(project: Project, path: Str) -> Bool {
+  folder = folder_of(path)
+  not folder.is_empty() and (project.is_package(folder) or is_in_package(project, folder))
 }

@@ -3,7 +3,7 @@ import cli
 import io
 import system
 import ./disk { Checkout }
-import ./launch { Launch, Settings }
+import ./launch { Launch, Settings, entry_scripts }
 import ./outcome { Verdict }
 import ./rehearsal { rehearse }
 import ./report
@@ -11,7 +11,7 @@ import ./report
 // Tells which of a Python project's circular imports really fail, without running any of it.
 data Options {
   folder: cli.File,         // the project, or one package
-  scripts: List<cli.File>,  // the entry scripts to rehearse
+  scripts: List<cli.File>,  // the entry scripts to rehearse, if not all that are found
   path: List<cli.File>,     // another of the project's folders that imports are looked for in
   direct: Bool,             // start a script that's in a package by its path, and not by python -m
   order: Bool,              // also print the order in which modules start loading
@@ -41,6 +41,13 @@ fn run(options: Options) -> u8 {
   extra_folders = options.path.map(folder => checkout.path_of(folder.path()))
   settings = Settings { extra_folders, is_direct: options.direct }
   project = checkout.project
+  if scripts.is_empty() { scripts = entry_scripts(project) }
+  if scripts.is_empty() {
+    return io.report(
+      exit_trouble,
+      "import-rehearsal: found no entry script, so name one after the folder",
+    )
+  }
 
   var worst: u8 = 0
   for script in scripts {

@@ -41,6 +41,20 @@ test "each script gets success or its stack" with scenarios {
   })
 }
 
+test "with no script named, each one that's found is rehearsed" with scenarios {
+  with_tools(() => {
+    write_file("tools/bin/backup", "#!/usr/bin/python3\nimport ops\n")
+    write_file("tools/bin/restore", "#!/bin/sh\npython3 backup\n")
+    for skipped in [".cache", "env", "node_modules"] { write_file("tools/{skipped}/x.py", "def (") }
+    write_file("tools/env/pyvenv.cfg", "")
+    expect run_command("tools")
+      == CommandResult { stdout: "bin/backup: ok\ndeploy.py: ok\npage.py: ok\n" }
+
+    result = run_command("tools/ops")
+    expect result.exit_code == 2 and result.stderr.contains("found no entry script")
+  })
+}
+
 test "a risk names what it depends on, and doesn't change the exit code" with scenarios {
   with_tools(() => {
     break_cycle()

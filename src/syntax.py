@@ -53,6 +53,8 @@ def parse(contents):
         expressions=translator.expressions,
         lines=[as_utf8(line) for line in lines],
         definitions=translator.definitions,
+        has_main_guard=translator.has_main_guard,
+        imported_words=translator.imported_words,
         stars=translator.stars,
         exports=exports(tree) if "__all__" in translator.definitions else None,
         shared_names=translator.shared_names,
@@ -99,6 +101,8 @@ class Translator:
         self.blocks = []
         self.expressions = []
         self.definitions = {}
+        self.has_main_guard = False
+        self.imported_words = set()
         self.stars = []
         self.shared_names = set()
         self.scopes = [Scope("module")]
@@ -121,6 +125,10 @@ class Translator:
         return len(self.blocks) - 1
 
     def actions(self, node):
+        if isinstance(node, (ast.Import, ast.ImportFrom)):
+            for dotted in [getattr(node, "module", None) or "", *(alias.name for alias in node.names)]:
+                self.imported_words.update(dotted.split("."))
+
         match node:
             case ast.Import(names):
                 return [self.import_module(alias, node.lineno) for alias in names]
@@ -352,6 +360,8 @@ class Translator:
         return self.add(Expression.other([self.expression(node) for node in nodes if node is not None]))
 
     def equality(self, left, right):
+        if self.scopes[-1].kind == "module" and any(is_text(side) and side.value == "__main__" for side in (left, right)):
+            self.has_main_guard = True
         return self.add(Expression.equality(self.expression(left), self.expression(right)))
 
     def choice(self, test, then, otherwise):

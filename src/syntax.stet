@@ -12,6 +12,8 @@ pub data Source {
   expressions: List<Expression>,
   lines: List<Text>,
   definitions: Map<Text, Int>,  // The first line that defines each of the module's names.
+  has_main_guard: Bool,         // It compares something with "__main__".
+  imported_words: Set<Text>,    // Each name in any of its imports, wherever they are.
   stars: List<Star>,
   exports: List<Text>?,     // Its __all__, if that's written out once and never touched again.
   shared_names: Set<Text>,  // The names that are declared global or nonlocal anywhere.

@@ -1,0 +1,33 @@
+import ./samples { project_of }
+
+test "entry scripts are found by a guard, a shebang, their name, or by being imported nowhere" {
+  project = project_of("""
+    ## run.py
+    import helper, p.library
+    from space import part
+    ## helper.py
+    ## space/part.py
+    ## p/__init__.py
+    ## p/__main__.py
+    ## p/library.py
+    ## p/unused.py
+    ## p/data/sample.py
+    ## p/guarded.py
+    if __name__ == '__main__': pass
+    ## p/shebang.py
+    #!/usr/bin/env python3
+    ## p/damaged.py
+    def (
+    """)
+  expect entry_scripts(project)
+    == ["p/__main__.py", "p/damaged.py", "p/guarded.py", "p/shebang.py", "run.py"]
+}
+
+test "imports start beside a script, or above its outermost package" {
+  project =
+    project_of("## bin/run.py\n## lib/p/__init__.py\n## lib/p/q/__init__.py\n## lib/p/q/cli.py")
+  expect Launch.of(project, "bin/run.py", Settings { extra_folders: ["lib"] })
+    == Launch { script: "bin/run.py", module: none, search_path: ["bin", "lib", "", "src"] }
+  expect Launch.of(project, "lib/p/q/cli.py")
+    == Launch { script: "lib/p/q/cli.py", module: "p.q.cli", search_path: ["lib", "", "src"] }
+}
