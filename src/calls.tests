@@ -90,6 +90,12 @@ test "a function defines a global when it's called, or when it may have been" {
   expect with_setter("import b\nsetup()") == "cycle: ImportError a.X at main.py:1 a.py:4 b.py:1"
 }
 
+test "a call that's certain is followed however many doubtful ones came before" {
+  code = "def f(m): m.LATE\ndef g():\n  if input(): {"f(None); ".repeat(200)}\n  f(a)\ng()"
+  expect in_cycle(code) == broken_at([6, 5, 2])
+  expect in_cycle(code.replace("if input(): ", "") + "\na.LATE") == at_risk([7])
+}
+
 test "recursion and calls that multiply come to an end" {
   expect in_cycle("def f(): f()\nf()") == "ok"
 

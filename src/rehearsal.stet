@@ -26,7 +26,7 @@ type Rehearsal {
   closures: List<Closure> = [],
   classes: List<DefinedClass> = [],
   stack: List<Activation> = [],
-  times_followed: Map<(Text, BlockId), Int> = Map(),
+  times_followed: Map<Followed, Int> = Map(),
   global_setters: List<ClosureId> = [],
   doubt: Doubt? = none,
   doubt_count: Int = 0,

@@ -5,6 +5,9 @@ part of rehearsal
 // level of calls. It's counted afresh for each call that a module's own body makes.
 const max_calls_per_function = 100
 
+// Doubtful calls are counted apart, so that they don't use up the calls that are sure to happen.
+type Followed { file: Text, body: BlockId, is_certain: Bool }
+
 // A function that has been defined. `defaults` has an item for each of its parameters.
 type Closure { definition: ExpressionId, scope: ScopeId, defaults: List<Value> }
 
@@ -133,7 +136,13 @@ fn Rehearsal.run_call(edit self, closure: ClosureId, scope: ScopeId) -> Value fa
   project = @project
   code = project.source(@scopes[scope].file) else panic("its code has been run")
   body = @function_of(closure).body
-  if not @should_follow(closure, (@scopes[scope].file, body)) { return @skip_call([]) }
+  if not @should_follow(closure, Followed {
+    file: @scopes[scope].file,
+    body,
+    is_certain: @doubt is none,
+  }) {
+    return @skip_call([])
+  }
 
   @in_frame(scope, rehearsal => {
     if not rehearsal.run_block(code, body).never_goes_on { rehearsal.add_result(scope, :nothing) }
@@ -143,7 +152,7 @@ fn Rehearsal.run_call(edit self, closure: ClosureId, scope: ScopeId) -> Value fa
 }
 
 // Recursion isn't followed, unless another module has started loading in between.
-fn Rehearsal.should_follow(edit self, closure: ClosureId, body: (Text, BlockId)) -> Bool {
+fn Rehearsal.should_follow(edit self, closure: ClosureId, followed: Followed) -> Bool {
   var is_outermost = true
   for activation in reverse @stack {
     match @scopes[activation.scope].kind {
@@ -155,11 +164,11 @@ fn Rehearsal.should_follow(edit self, closure: ClosureId, body: (Text, BlockId))
   }
 
   if is_outermost { @times_followed.clear() }
-  edit times = @times_followed.get_or_insert(body, 0)
+  edit times = @times_followed.get_or_insert(followed, 0)
   times += 1
   if times <= max_calls_per_function { return true }
 
-  if @doubt is none { @lose_track(:too_many_calls) }
+  if followed.is_certain { @lose_track(:too_many_calls) }
   false
 }
 

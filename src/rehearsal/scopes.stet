@@ -138,7 +138,7 @@ fn Rehearsal.global(edit self, scope: ScopeId, name: Str, error: ErrorKind) -> V
   }
 
   if @scopes[scope].opened_at is some(place) {
-    @add_risk(Finding { stack: @frames(), error, problem }, place)
+    @add_risk(Finding { stack: @frames(), error, problem }, @doubt?.place else place)
   } else {
     @report(error, problem)
   }
