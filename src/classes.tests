@@ -1,4 +1,4 @@
-import ./samples { at_risk, broken_at, in_cycle }
+import ./samples { at_risk, broken_at, in_cycle, outcome_of }
 
 test "a method that's called during loading is rehearsed" {
   expect in_cycle(
@@ -54,4 +54,10 @@ test "a method doesn't see its class's names" {
 
 test "a flag on an object isn't relied on" {
   expect in_cycle("class C:\n  eager = True\nif C.eager: a.LATE") == at_risk([4])
+}
+
+test "a method's frame is named after its class" {
+  verdict = outcome_of("## main.py\nclass C:\n  def f(self): x\nC().f()").verdict
+  expect verdict is :fails_at(finding)
+    and finding.stack.map(frame => frame.title) == ["__main__", "__main__.C.f()"]
 }

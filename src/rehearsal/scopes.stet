@@ -27,13 +27,8 @@ type ScopeKind =
 fn Rehearsal.add_scope(edit self, parent: ScopeId, name: Str, take kind: ScopeKind) -> ScopeId {
   module = @scopes[parent].module
   file = @scopes[parent].file
-  @scopes.push(Scope {
-    module,
-    title: "{module}.{name}",
-    file,
-    kind,
-    made_in_doubt: @doubt?.number,
-  })
+  owner = if @scopes[parent].kind is :class(_, _) { @scopes[parent].title } else { module }
+  @scopes.push(Scope { module, title: "{owner}.{name}", file, kind, made_in_doubt: @doubt?.number })
 
   @scopes.size - 1
 }
