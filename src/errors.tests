@@ -23,6 +23,16 @@ test "a handler whose class isn't known may help" {
   expect in_cycle("try: a.LATE\nexcept input(): pass") == at_risk([2])
 }
 
+test "a tuple of classes can be kept in a variable" {
+  code = "ERRORS = (KeyError, AttributeError)\ntry: a.LATE\nexcept ERRORS: pass"
+  expect in_cycle(code) == "ok"
+    and in_cycle(code.replace("AttributeError", "OSError")) == broken_at([3])
+}
+
+test "making an object of a class with no __init__ can't go wrong" {
+  expect in_cycle("class C: pass\ntry:\n  C()\n  a.LATE\nexcept KeyError: pass") == broken_at([5])
+}
+
 test "a handler is skipped if nothing can go wrong, and the else and finally run" {
   expect in_cycle("try: a.EARLY\nexcept: a.LATE") == "ok"
   expect in_cycle("try: a.EARLY\nexcept: pass\n{each("else", "finally")}: a.LATE") == broken_at([4])
@@ -52,6 +62,11 @@ fn with_failed_import(rest_of_a: Str) -> Text {
 
 test "an error is caught across modules, and noted" {
   outcome = outcome_of(with_failed_import("X = 1"))
+  expect outcome.verdict is :ok and outcome.notes.map(note => note.remark) == [:caught("a", "X")]
+}
+
+test "a risk that would be caught is noted too" {
+  outcome = outcome_of(with_failed_import("X = 1").replace("from a", "if input(): from a"))
   expect outcome.verdict is :ok and outcome.notes.map(note => note.remark) == [:caught("a", "X")]
 }
 

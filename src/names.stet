@@ -24,6 +24,7 @@ pub type Value =
   | outside(Text)  // A builtin or something from another library, such as "os.path".
   | function(ClosureId)
   | paused(ClosureId, ScopeId)  // A generator or a coroutine, with its arguments bound.
+  | classes(List<Value>)        // A tuple of what may be exception classes.
   | suppressor(classes: List<Value>)
   | object(Receiver)
   | method(ClosureId, Receiver)

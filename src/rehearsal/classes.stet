@@ -30,7 +30,7 @@ fn Rehearsal.define_class(edit self, code: Source, class: Class) -> Value fails 
     @call_hook(meta, "__new__", :object(:class(meta)), unknown_arguments())
   }
 
-  if @find_member(id, "__init_subclass__", after: id) is :function(hook) {
+  if @find_member(id, "__init_subclass__", after: id) is some(:function(hook)) {
     _ = @call_function(hook, preceded_by(:object(:class(id)), keywords))
   }
 
@@ -73,8 +73,9 @@ fn Rehearsal.metaclass(self, arguments: [Passed], ancestors: [ClassId?]) -> Clas
   try ancestors.filter_map(ancestor => @classes[try ancestor].metaclass).first()
 }
 
-// With `after`, the search starts past that class, as it does for super().
-fn Rehearsal.find_member(self, class: ClassId, name: Str, after: ClassId? = none) -> Value {
+// With `after`, the search starts past that class, as it does for super(). Returns none if
+// no class has the name.
+fn Rehearsal.find_member(self, class: ClassId, name: Str, after: ClassId? = none) -> Value? {
   lineage = @classes[class].lineage
   start = if after is none { 0 } else { (lineage.find(after) else return :unknown) + 1 }
   for ancestor in lineage[start..] {
@@ -82,13 +83,13 @@ fn Rehearsal.find_member(self, class: ClassId, name: Str, after: ClassId? = none
     if @scopes[scope].names.values.get(name) is some(value) { return value.unless_literal() }
   }
 
-  :unknown
+  none
 }
 
 fn Rehearsal.member(edit self, receiver: Receiver, name: Str, after: ClassId? = none) -> Value
     fails Stop {
   is_instance = receiver is :instance(_)
-  found = @find_member(receiver.class_id(), name, after)
+  found = @find_member(receiver.class_id(), name, after) else Value.unknown
   match found {
     :function(closure) if name == "__init_subclass__" =>
       :method(closure, :class(receiver.class_id()))
@@ -103,13 +104,14 @@ fn Rehearsal.member(edit self, receiver: Receiver, name: Str, after: ClassId? = 
 }
 
 fn Rehearsal.instantiate(edit self, class: ClassId, arguments: [Passed]) -> Value fails Stop {
-  if @classes[class].metaclass is some(meta) and @find_member(meta, "__call__") is :function(hook) {
+  if @classes[class].metaclass is some(meta)
+      and @find_member(meta, "__call__") is some(:function(hook)) {
     return @call_function(hook, preceded_by(:object(:class(class)), arguments))
   }
 
   // A class's own __new__ may return anything, so its __init__ only may run.
   instance = Value.object(:instance(class))
-  if @find_member(class, "__new__") is :function(hook) {
+  if @find_member(class, "__new__") is some(:function(hook)) {
     _ = @call_function(hook, preceded_by(:object(:class(class)), arguments))
     _ = @doubtfully(rehearsal => {
       rehearsal.call_hook(class, "__init__", instance, arguments)
@@ -120,7 +122,7 @@ fn Rehearsal.instantiate(edit self, class: ClassId, arguments: [Passed]) -> Valu
   }
 
   // The __init__ that @dataclass writes calls __post_init__.
-  has_init = @find_member(class, "__init__") is :function(_)
+  has_init = @find_member(class, "__init__") is not none
   if has_init {
     @call_hook(class, "__init__", instance, arguments)
   } else {
@@ -132,7 +134,8 @@ fn Rehearsal.instantiate(edit self, class: ClassId, arguments: [Passed]) -> Valu
 
 fn Rehearsal.call_hook(edit self, class: ClassId, name: Str, first: Value, arguments: [Passed])
     fails Stop {
-  _ = @call(@find_member(class, name), preceded_by(first, arguments))
+  hook = @find_member(class, name) else return
+  _ = @call(hook, preceded_by(first, arguments))
 }
 
 // Without arguments, super() takes the running method's class and its first parameter.

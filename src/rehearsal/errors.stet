@@ -45,6 +45,7 @@ fn Rehearsal.exception_class(edit self, code: Source, exception: ExpressionId) -
 
 // Whether `except handled` catches an exception of this class, or none if that isn't known.
 fn catches(handled: Value, class: Value) -> Bool? {
+  if handled is :classes(several) { return any_catches(several, class) }
   if handled is :outside("builtins.BaseException") { return true }
   if handled is not :outside(_) | :object(:class(_)) { return none }
   if class == :outside(system_exit) { return handled == class }
@@ -116,13 +117,20 @@ fn Rehearsal.maybe_handle(edit self, code: Source, handler: Handler, edit risks:
 
     // If the handler raises an error or exits, that leaves this closure, and the risks remain.
     flow = rehearsal.run_block(code, handler.body)
-    drop_caught(edit risks, handled)
+    rehearsal.move_to(handler.line)
+    rehearsal.drop_caught(edit risks, handled)
     flow
   })
 }
 
-fn drop_caught(edit risks: List<Risk>, handled: [Value]) {
-  risks.retain(risk => any_catches(handled, class_of(risk.finding.error)) != true)
+fn Rehearsal.drop_caught(edit self, edit risks: List<Risk>, handled: [Value]) {
+  for risk in replace(edit risks, []) {
+    if any_catches(handled, class_of(risk.finding.error)) == true {
+      @note_caught(:missing(risk.finding))
+    } else {
+      risks.push(risk)
+    }
+  }
 }
 
 fn Rehearsal.handle(edit self, code: Source, handlers: [Handler], exception: Exception) -> Flow
@@ -163,13 +171,12 @@ fn Rehearsal.run_handler(edit self, code: Source, handler: Handler, caught: Exce
   }
 
   @move_to(handler.line)
-  @note_caught(caught)
+  @note_caught(caught.cause)
   flow
 }
 
-fn Rehearsal.note_caught(edit self, caught: Exception) {
-  if caught.cause is :missing(finding)
-      and finding.problem.half_loaded_name() is some((module, name)) {
+fn Rehearsal.note_caught(edit self, cause: Cause) {
+  if cause is :missing(finding) and finding.problem.half_loaded_name() is some((module, name)) {
     @note(:caught(module, name))
   }
 }
@@ -204,7 +211,7 @@ fn Rehearsal.run_with(
     @move_to(line)
     match any_catches(handled, exception.class) {
       some(false) => fail Stop.raised(exception)
-      some(true) => @note_caught(exception)
+      some(true) => @note_caught(exception.cause)
       none => @maybe_caught(exception)
     }
 
@@ -212,10 +219,10 @@ fn Rehearsal.run_with(
   }
 
   var risks = @risks.split_off(first_risk)
-  drop_caught(edit risks, handled)
+  @move_to(line)
+  @drop_caught(edit risks, handled)
   @risks.append(risks)
 
-  @move_to(line)
   _ = @call(@attribute(manager, "__exit__"), unknown_arguments())
   may_have_suppressed = not handled.is_empty() and @unknown_steps != steps
   if may_have_suppressed { flow.either(Flow {}) } else { flow }
@@ -226,7 +233,7 @@ fn Rehearsal.suppressed_by(self, manager: Value) -> List<Value> {
   closure = match manager {
     :suppressor(classes) => return classes
     :paused(generator, _) => generator
-    :object(:instance(class)) if @find_member(class, "__exit__") is :function(exit) => exit
+    :object(:instance(class)) if @find_member(class, "__exit__") is some(:function(exit)) => exit
     else => return []
   }
 

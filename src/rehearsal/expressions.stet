@@ -27,8 +27,12 @@ fn Rehearsal.evaluate(edit self, code: Source, expression: ExpressionId) -> Valu
       value
     }
     :sequence(parts) => {
-      _ = @evaluate_all(code, parts)
-      :unknown
+      items = @evaluate_all(code, parts)
+      if items.all(item => item is :outside(_) | :object(:class(_))) {
+        :classes(items)
+      } else {
+        :unknown
+      }
     }
     :other(parts) => {
       _ = @evaluate_all(code, parts)
