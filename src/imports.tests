@@ -86,3 +86,27 @@ test "a chain of imports that's deeper than Python allows ends the rehearsal" {
   for i in 0..1_000 { files.add("## m{i}.py\nimport m{i + 1}\n") }
   expect verdict_of(files) == "too deep"
 }
+
+test "a plain folder that's named like a library doesn't hide the library's names" {
+  code = each(
+    "import docker\ndocker.from_env()",
+    "from docker import errors",
+    "import docker.types as t",
+  )
+  expect verdict_of("## main.py\n{code}\n## docker/entrypoint.py") == "ok"
+}
+
+test "import as goes through each package, which may have failed" {
+  files = """
+    ## main.py
+    try: import p.q
+    except NameError: pass
+    import p.q.e as e
+    ## p/__init__.py
+    ## p/q/__init__.py
+    from . import e
+    typo
+    ## p/q/e.py
+    """
+  expect verdict_of(files) == "fails: ImportError p.q at main.py:3"
+}

@@ -96,10 +96,18 @@ fn Rehearsal.run_module(edit self, ticket: Ticket, scope: ScopeId) fails Stop {
 // `import a.b.c` binds a, and `import a.b.c as d` binds the last module.
 fn Rehearsal.run_import(edit self, path: Str, alias: Str?) fails Stop {
   module = @import_module(path)
-  if alias is some(name) { return @define(name, module) }
+  (top, rest) = path.cut('.')
+  var value = @import_module(top)
+  name = alias else return @define(top, value)
 
-  top = path.cut('.').0
-  @define(top, @import_module(top))
+  // Python finds the last module by going down from the first.
+  if module is :module(_) and rest is some(parts) {
+    for part in parts.split('.') { value = @imported_value(value, part) }
+  } else {
+    value = module
+  }
+
+  @define(name, value)
 }
 
 fn Rehearsal.run_import_from(edit self, origin: Origin, imported: [ImportedName]) fails Stop {
@@ -140,9 +148,8 @@ fn Rehearsal.import_if_submodule(edit self, package: Str, name: Str) fails Stop 
 fn Rehearsal.imported_value(edit self, source: Value, name: Str) -> Value fails Stop {
   :module(module) = source else return @attribute(source, name)
   submodule = "{module}.{name}"
-  if not @names_of(module).values.has(name) and @modules.by_name.has(submodule) {
-    return :module(submodule)
-  }
+  is_started = @modules.by_name.has(submodule) and not @failed_loads.has(submodule)
+  if is_started and not @names_of(module).values.has(name) { return :module(submodule) }
 
   @module_attribute(module, name, :import_error)
 }

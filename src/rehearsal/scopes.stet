@@ -128,9 +128,11 @@ fn Rehearsal.global(edit self, scope: ScopeId, name: Str, error: ErrorKind) -> V
   if @is_compiled(scope) { return @unknown_step() }
 
   problem = @diagnose(scope, absent)
-  if error is :name_error and @may_have_more_builtins and not problem.is_cycle() {
-    return @unknown_step()
-  }
+
+  // A plain folder may only share its name with a library, or be one part of a namespace package.
+  may_be_elsewhere =
+    @scopes[scope].file.is_empty() or (error is :name_error and @may_have_more_builtins)
+  if may_be_elsewhere and not problem.is_cycle() { return @unknown_step() }
 
   if @scopes[scope].opened_at is some(place) {
     @add_risk(Finding { stack: @frames(), error, problem }, @doubt?.place else place)
