@@ -77,3 +77,24 @@ test "a module whose load failed isn't started again, and nothing later is certa
   expect verdict_of(with_failed_import("import b\nX = 1"))
     == "may: ImportError a.X at main.py:1 a.py:1 b.py:1"
 }
+
+test "a failure isn't certain if an earlier error may have left the same try" {
+  files = """
+    ## main.py
+    import a
+    ## a.py
+    if input():
+      try: import c
+      except ImportError: pass
+    try: import b
+    except ImportError: pass
+    X = 1
+    ## b.py
+    import c
+    import a
+    a.X
+    ## c.py
+    from a import X
+    """
+  expect verdict_of(files) == "may: AttributeError a.X at main.py:1 a.py:4 b.py:3"
+}

@@ -33,6 +33,11 @@ type Rehearsal {
   lost_track_at: Place? = none,
   may_have_more_builtins: Bool = false,
   unknown_steps: Int = 0,  // How many steps so far could have raised an error that wasn't seen.
+  // How many of those steps may have been a failed import or a missing name.
+  possible_errors: Int = 0,
+  guard: Guard? = none,
+  // Modules that a real run may not have loaded, or not to their end.
+  unsure_loads: Set<Text> = Set(),
   failed_loads: Map<Text, Exception> = Map(),
   risks: List<Risk> = [],
   notes: List<Note> = [],

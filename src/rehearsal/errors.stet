@@ -4,6 +4,9 @@ part of rehearsal
 type Exception { class: Value, cause: Cause }
 type Cause = missing(Finding) | own(stack: List<Frame>)
 
+// The outermost try or with that's being run, and that could catch an error.
+type Guard { place: Place, errors_before: Int }
+
 const system_exit = "builtins.SystemExit"
 
 fn class_of(error: ErrorKind) -> Value { :outside("builtins.{error.python_name}") }
@@ -11,15 +14,44 @@ fn class_of(error: ErrorKind) -> Value { :outside("builtins.{error.python_name}"
 // Python raises an error if it gets here. Where it may not, the rehearsal notes that and carries
 // on.
 fn Rehearsal.report(edit self, error: ErrorKind, take problem: Problem) fails Stop {
-  claim fails == (old @doubt is none and old @lost_track_at is none)
+  claim fails == ((old self).uncertainty() is none)
+  claim if fails { old @doubt is none and old @lost_track_at is none }
 
   finding = Finding { stack: @frames(), error, problem }
-  if (@doubt?.place else @lost_track_at) is some(place) { return @add_risk(finding, place) }
+  if @uncertainty() is some(place) { return @add_risk(finding, place) }
   fail Stop.raised(Exception { class: class_of(error), cause: :missing(finding) })
 }
 
-fn Rehearsal.add_risk(edit self, take finding: Finding, depends_on: Place) {
+// The line that may keep a real run from getting here, or that may have changed what it finds.
+fn Rehearsal.uncertainty(self) -> Place? {
+  if (@doubt?.place else @lost_track_at) is some(place) { return place }
+
+  guard = try @guard
+  if @possible_errors > guard.errors_before { guard.place } else { none }
+}
+
+fn Rehearsal.possible_error(edit self) {
   @unknown_steps += 1
+  @possible_errors += 1
+}
+
+fn Rehearsal.run_guarded(edit self, code: Source, block: BlockId) -> Flow fails Stop {
+  outer = @guard
+  if outer is none {
+    @guard = Guard { place: @here(), errors_before: @possible_errors }
+  }
+
+  flow = @run_statements(code, code.blocks[block], is_guarded: true) catch stop {
+    @guard = outer
+    fail stop
+  }
+
+  @guard = outer
+  flow
+}
+
+fn Rehearsal.add_risk(edit self, take finding: Finding, depends_on: Place) {
+  @possible_error()
   if finding.problem.is_cycle() { @risks.push(Risk { finding, depends_on }) }
 }
 
@@ -76,11 +108,7 @@ fn Rehearsal.run_with_handlers(edit self, code: Source, attempt: Try) -> Flow fa
   line = @here().line
   steps = @unknown_steps
   first_risk = @risks.size
-  body = @run_statements(
-    code,
-    code.blocks[attempt.body],
-    is_guarded: true,
-  ) catch :raised(exception) {
+  body = @run_guarded(code, attempt.body) catch :raised(exception) {
     return @handle(code, attempt.handlers, exception)
   }
 
@@ -200,14 +228,15 @@ fn Rehearsal.run_with(
   entered = @call(@attribute(manager, "__enter__"), [])
   for target in targets { @assign(code, target, entered) }
 
+  @move_to(line)
   handled = @suppressed_by(manager)
   steps = @unknown_steps
   first_risk = @risks.size
-  flow = @run_statements(
-    code,
-    code.blocks[body],
-    is_guarded: not handled.is_empty(),
-  ) catch :raised(exception) {
+  flow = (if handled.is_empty() {
+    @run_block(code, body)
+  } else {
+    @run_guarded(code, body)
+  }) catch :raised(exception) {
     @move_to(line)
     match any_catches(handled, exception.class) {
       some(false) => fail Stop.raised(exception)

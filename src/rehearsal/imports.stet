@@ -4,6 +4,7 @@ part of rehearsal
 // Loads a module's packages and then the module, unless they've been started already.
 fn Rehearsal.import_module(edit self, name: Str) -> Value fails Stop {
   if @failed_loads.has(name) { @import_again(name) }
+  if @unsure_loads.has(name) { @possible_error() }
   if @modules.by_name.has(name) { return :module(name) }
 
   (package, own_name) = split_module(name)
@@ -74,6 +75,7 @@ fn Rehearsal.load(edit self, name: Str, location: Location, parent: Str) fails S
     made_in_doubt: @doubt?.number,
   })
 
+  errors_before = @possible_errors
   @run_module(ticket, scope) catch stop {
     @modules.finish(take ticket, :failed)
     if stop is :raised(exception) { @failed_loads[name] = exception }
@@ -81,6 +83,7 @@ fn Rehearsal.load(edit self, name: Str, location: Location, parent: Str) fails S
   }
 
   @modules.finish(take ticket, :loaded)
+  if @doubt is not none or @possible_errors > errors_before { @unsure_loads.add(name) }
 }
 
 fn Rehearsal.run_module(edit self, ticket: Ticket, scope: ScopeId) fails Stop {
