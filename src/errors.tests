@@ -98,3 +98,18 @@ test "a failure isn't certain if an earlier error may have left the same try" {
     """
   expect verdict_of(files) == "may: AttributeError a.X at main.py:1 a.py:4 b.py:3"
 }
+
+test "importing a submodule by from also retries a top package that failed" {
+  files = """
+    ## main.py
+    try: import p
+    except NameError: pass
+    from p.q import e
+    ## p/__init__.py
+    import p.q
+    typo
+    ## p/q/__init__.py
+    ## p/q/e.py
+    """
+  expect outcome_of(files).notes.map(note => note.remark) == [:loaded_again("p")]
+}

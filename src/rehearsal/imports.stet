@@ -145,6 +145,9 @@ fn absolute_name(package: Str, origin: Origin) -> Text? {
 fn Rehearsal.import_if_submodule(edit self, package: Str, name: Str) fails Stop {
   if @names_of(package).values.has(name) or @find_submodule(package, name) is none { return }
   _ = @import_module("{package}.{name}")
+
+  // Python does this by a plain import, which ends with the top package. That matters if it failed.
+  _ = @import_module(package.cut('.').0)
 }
 
 // Unlike `package.name`, `from package import name` accepts a submodule that's still loading.
