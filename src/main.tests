@@ -85,6 +85,8 @@ test "--path adds a folder, and an extension module has any name" with scenarios
     write_file("tools/lib/util.py", "from ops.fast import anything\n")
     write_file("tools/ops/fast.cpython-311-x86_64-linux-gnu.so", "")
     write_file("tools/run", "import util\n")
+    expect run_command("tools tools/run").stdout
+      .contains("util was taken for a library. If it's the one in lib,")
     expect run_command("--order --path tools/lib tools tools/run").stdout
       == "run: ok\n  Load order: __main__, util, ops, ops.fast\n"
   })

@@ -61,6 +61,7 @@ pub data Note { place: Place, remark: Remark }
 pub type Remark =
   | caught(module: Text, name: Text)
   | loaded_again(module: Text)
+  | off_the_path(module: Text, folder: Text)
   | computed_import
   | too_many_calls
 

@@ -11,6 +11,8 @@ pub type File =
 pub type Project {
   pub readonly files: Map<Text, File> = Map(),
   pub readonly folders: Set<Text> = Set(),
+  // The folders that have a module or package of each name.
+  holders: Map<Text, List<Text>> = Map(),
   pub readonly interpreter: Interpreter,
 }
 
@@ -21,6 +23,11 @@ pub fn Project.new() -> Project { Project { interpreter: Python.interpreter() } 
 
 pub fn Project.add(edit self, path: Str, take file: File) {
   @files[path] = file
+
+  if path.strip_suffix(".py") is some(stem) {
+    (holder, name) = split_last(stem.trim_suffix("/__init__"), '/')
+    @holders.get_or_insert(name, []).push(holder)
+  }
 
   var folder = folder_of(path)
   while not folder.is_empty() {
@@ -51,6 +58,14 @@ pub fn Project.find_top_level(self, search_path: [Text], name: Str) -> Location?
   location = try @find(search_path, name)
   if location.file is none and @interpreter.standard_library.has(name) { return none }
   location
+}
+
+// A folder that would have this top-level module, if it were on the search path.
+pub fn Project.possible_home(self, name: Str) -> Str? {
+  from self
+
+  if @interpreter.standard_library.has(name) { return none }
+  try (try @holders.get(name)).first_where(folder => not @is_package(folder))
 }
 
 // Finds a module by its dotted name.

@@ -39,6 +39,7 @@ type Rehearsal {
   // Modules that a real run may not have loaded, or not to their end.
   unsure_loads: Set<Text> = Set(),
   failed_loads: Map<Text, Exception> = Map(),
+  lookalikes: Set<Text> = Set(),  // Outside modules that have been noted as perhaps the project's.
   risks: List<Risk> = [],
   notes: List<Note> = [],
 }

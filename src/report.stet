@@ -69,6 +69,8 @@ fn remark(about: Remark) -> Text {
   match about {
     :caught(module, name) => "this catches the error from using {module}.{name} too early."
     :loaded_again(module) => "Python would load {module} a second time. {lost_track}"
+    :off_the_path(module, folder) =>
+      "{module} was taken for a library. If it's the one in {folder}, name that folder with --path."
     :computed_import => "only a real run can tell what this imports. {lost_track}"
     :too_many_calls => "this function is called too often to follow. {lost_track}"
   }

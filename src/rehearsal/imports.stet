@@ -42,6 +42,10 @@ fn Rehearsal.import_again(edit self, name: Str) {
 
 // It may not be installed.
 fn Rehearsal.outside_module(edit self, name: Str) -> Value {
+  if @project.possible_home(name) is some(folder) and @lookalikes.add(name) {
+    @note(:off_the_path(name, folder))
+  }
+
   if name is "builtins" | "gettext" { @may_have_more_builtins = true }
   _ = @unknown_step()
   :outside(name)
