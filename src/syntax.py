@@ -36,6 +36,9 @@ def parse(contents):
     try:
         sys.setrecursionlimit(PARSER_RECURSION_LIMIT)
         tree = ast.parse(contents, feature_version=GRAMMAR)
+
+        # Some mistakes, such as a return outside a function, are only found by compiling.
+        compile(contents, "<source>", "exec", dont_inherit=True)
         lines = importlib.util.decode_source(contents).split("\n")
     except SyntaxError as error:
         raise InvalidSyntax(as_utf8(f"line {error.lineno}: {error.msg}" if error.lineno else error.msg))

@@ -24,6 +24,10 @@ test "a file's declared encoding and line endings are honored" {
 test "what Python can't parse is refused" {
   expect Python.parse("x = 1\ndef (") fails InvalidSyntax { message: "line 2: invalid syntax" }
   expect Python.parse([0xff, 0xfe]) fails InvalidSyntax { .. }
+  expect Python.parse(each("return", "break", "def f():\n  from a import *")) fails InvalidSyntax {
+    ..,
+  }
+
   expect Python.parse([0]) fails InvalidSyntax { .. }
   expect Python.parse("x = 1" + " + 1".repeat(100_000)) fails InvalidSyntax { .. }
 }
