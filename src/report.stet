@@ -19,6 +19,9 @@ pub fn describe(project: Project, launch: Launch, outcome: Outcome, shows_order:
 }
 
 fn headline(verdict: Verdict) -> Str {
+  claim (result == "broken cycle") == (verdict is :fails_at(finding) and finding.problem.is_cycle())
+  claim (result == "ok") == (verdict is :ok)
+
   match verdict {
     :ok => "ok"
     :may_break(_) => "may break"

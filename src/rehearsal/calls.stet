@@ -32,6 +32,12 @@ fn Rehearsal.define_function(
   definition: ExpressionId,
   function: Function,
 ) -> Value fails Stop {
+  // Whatever its body needs, a function with nothing in its signature to evaluate does no harm.
+  claim if function.annotations.is_empty()
+      and every parameter in function.parameters { parameter.default is none } {
+    succeeds and identical(@modules, old @modules) and identical(@risks, old @risks)
+  }
+
   defaults = function.parameters.map(parameter => {
     if parameter.default is some(default) { @evaluate(code, default) } else { Value.unknown }
   })

@@ -119,6 +119,9 @@ fn Rehearsal.module_attribute(edit self, module: Str, name: Str, error: ErrorKin
 
 // Gets a name from a module's scope, or reports that it's absent.
 fn Rehearsal.global(edit self, scope: ScopeId, name: Str, error: ErrorKind) -> Value fails Stop {
+  // A name that's defined is never blamed, not even as a risk.
+  claim if (old @scopes)[scope].names.values.has(name) { succeeds and identical(self, old self) }
+
   absent = match take @scopes[scope].names.look_up(name) {
     :found(value) => return @as_known(scope, name, value)
     :absent(absent) => absent
@@ -164,6 +167,8 @@ fn Rehearsal.open(edit self, scope: ScopeId) {
 
 // A cycle is to blame only if the name would have been there once its module had finished.
 fn Rehearsal.diagnose(self, scope: ScopeId, take absent: Absent) -> Problem {
+  claim if result.half_loaded_name() is some((_, name)) { name == absent.name }
+
   module = @scopes[scope].module
   if @modules.is_loading("{module}.{absent.name}") { return :unfinished_submodule(absent, module) }
 
