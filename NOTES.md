@@ -16,3 +16,23 @@
 4. The stack that I'm shown is the one that Python would have at the first missing name.
 5. None of my code is run, and none of my files is changed.
 6. A script is never called ok if a file that it has to load couldn't be read or parsed.
+
+## Other rules
+- The rehearsal supposes that a script gets as far as it can: libraries work, and a `raise` or an
+  exit under an unknown condition doesn't happen.
+- Conditions are decided only from literals, variables that hold them, `__name__`, `TYPE_CHECKING`
+  and `hasattr` on a module. Both sides of any other are rehearsed, and what they define counts as
+  defined. So an import under such a condition can hide a cycle that breaks only without it.
+- Inside a `try`, what follows a step that might raise an error is uncertain too.
+- In uncertain code, only cycles are reported, and not other missing names.
+- A failure that's certain is reported over an earlier one that's only possible.
+- A missing name that's caught is a note, unless the handler then raises an exception or exits.
+- A script runs as `__main__`, so importing it by its own name loads another module, as in Python.
+- After `import *` from a library, `globals()`, `exec`, `sys.modules` or the like, a module may have
+  any name, so a cycle through it only "may break". So does any cycle after an import of a computed name.
+- Recursion isn't followed, and one call from a module's body follows each function at most 100
+  times. Skipping a call that's sure to happen because of that limit is noted, and nothing later is certain.
+- A rehearsal ends as "can't be rehearsed" at 1,000 frames, which is Python's recursion limit.
+- Hidden folders, virtual environments, `site-packages` and `node_modules` aren't read. A link is
+  followed only to a file in the project. An extension module is taken to have every name.
+- When no script is named, a file that can't be read or parsed counts as one, unless it's an initializer.

@@ -19,10 +19,10 @@ pub fn Checkout.read(root: Path) -> Checkout {
   var project = Project.new()
   for entry in io.walk(root, below => holds_own_code(root, below)) {
     path = join(prefix, entry.name)
-    if entry.stat.kind is :link and is_folder(entry.path) {
-      project.add("{path}/__init__.py", :unreadable("links to folders aren't followed"))
-    } else if entry.stat.kind is :file | :link {
-      add_file(edit project, path, entry.path)
+    match entry.stat.kind {
+      :file => add_file(edit project, path, entry.path)
+      :link => add_link(edit project, path, entry.path)
+      else => {}
     }
   }
 
@@ -52,9 +52,19 @@ fn holds_own_code(root: Path, folder: Str) -> Bool {
   not io.exists(marker)
 }
 
-// A link that can't be followed isn't known to be a folder.
-fn is_folder(link: Path) -> Bool {
-  (io.stat(link)?.kind == :folder) catch _ { false }
+// A link that's not followed may stand for a module or a package, so importing it isn't a success.
+fn add_link(edit project: Project, path: Str, on_disk: Path) {
+  leads_to_file = (io.stat(on_disk)?.kind == :file) catch io.Error {
+    reason: :denied | :invalid,
+    ..,
+  } {
+    false
+  }
+
+  if leads_to_file { return add_file(edit project, path, on_disk) }
+
+  module = if path.ends_with(".py") { copy path } else { "{path}/__init__.py" }
+  project.add(module, :unreadable("it's a link that doesn't lead to a file in the project"))
 }
 
 fn add_file(edit project: Project, path: Str, on_disk: Path) {

@@ -1,0 +1,4 @@
+from ops.alerts import notify
+
+if __name__ == "__main__":
+    notify("deployed")

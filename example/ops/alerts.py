@@ -1,0 +1,9 @@
+import ops.jobs as jobs
+
+
+class PageOnCall(jobs.Job):
+    pass
+
+
+def notify(message):
+    print(message)

@@ -1,0 +1,6 @@
+from ops import alerts
+
+
+class Job:
+    def run(self):
+        alerts.notify("finished")

@@ -1,0 +1,74 @@
+#!/bin/sh
+# Tries the built program, $PROGRAM, on real files and on large projects. It runs in an empty folder.
+set -eu
+
+# Runs the program, saves what it prints in the file out, and checks its exit code.
+expect_exit() {
+  expected=$1
+  shift
+  code=0
+  "$PROGRAM" "$@" > out 2>&1 || code=$?
+  [ "$code" = "$expected" ] || { echo "$*: exited with $code, not $expected"; tail out; exit 1; }
+}
+
+expect_text() {
+  grep -qF -- "$1" out || { echo "expected '$1', but got:"; tail out; exit 1; }
+}
+
+# The README's example prints what the README says.
+project=$(dirname "$0")/..
+cp -r "$project/example" example
+expect_exit 1 example
+sed -n '/^    deploy.py: /,/^$/s/^    //p' "$project/README.md" | diff - out
+
+# None of the project's code is run, and no file is changed.
+mkdir risky
+printf 'import helper\nopen("%s/risky/ran", "w")\n' "$PWD" > risky/main.py
+printf 'import os\nos.remove("%s/risky/main.py")\n' "$PWD" > risky/helper.py
+ls -lR --full-time risky > before
+expect_exit 0 risky
+ls -lR --full-time risky | diff before -
+
+# A link to a file in the project is followed. Other links are never taken for success, and a pipe
+# doesn't hang the program.
+mkdir links elsewhere
+echo 'X = 1' > links/real.py
+ln -s real.py links/alias.py
+ln -s nowhere.py links/dangling.py
+ln -s ../elsewhere links/folder
+mkfifo links/pipe
+ln -s pipe links/to_pipe
+ln -s loop.py links/loop.py
+ln -s pipe links/to_pipe.py
+echo 'from alias import X' > links/main.py
+expect_exit 0 links links/main.py
+for module in dangling folder loop to_pipe; do
+  echo "import $module" > links/main.py
+  expect_exit 2 links links/main.py
+done
+
+# A cycle through nearly as many modules as Python allows frames, with deep code at its far end.
+mkdir deep
+python3 - <<'PYTHON'
+for i in range(990):
+    open(f"deep/m{i}.py", "w").write(f"try:\n  if True:\n    import m{i + 1}\nfinally: pass\nX = 1\n")
+branches = "".join(f"elif input() == {i}: pass\n" for i in range(500))
+open("deep/m990.py", "w").write(f"import m0\nif input(): pass\n{branches}m0.X{' + 1' * 2000}\n")
+open("deep/main.py", "w").write("import m0\n")
+PYTHON
+expect_exit 1 deep
+expect_text "m0 is half-loaded, and hasn't defined X yet"
+
+# 3,000 modules that import each other, from 50 scripts.
+mkdir -p wide/p
+python3 - <<'PYTHON'
+open("wide/p/__init__.py", "w")
+for i in range(3000):
+    others = [other for other in (i // 2, 2 * i + 1, 2 * i + 2) if other < 3000]
+    imports = "".join(f"from . import m{other}\n" for other in others)
+    open(f"wide/p/m{i}.py", "w").write(f"{imports}class C:\n  def f(self): return m{i // 2}\nC().f()\n")
+for i in range(50):
+    open(f"wide/run{i}.py", "w").write(f"import p.m{i * 60}\n")
+PYTHON
+expect_exit 0 wide
+[ "$(grep -c ': ok$' out)" = 50 ]
