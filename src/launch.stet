@@ -11,9 +11,10 @@ pub data Settings { extra_folders: List<Text> = [], is_direct: Bool = false }
 
 // By default, a script in a package is started by `python -m`, and any other by its path.
 pub fn Launch.of(project: Project, script: Str, settings: Settings = Settings {}) -> Launch {
-  may_be_module = script.ends_with(".py") and not settings.is_direct
-  var folder = folder_of(script), parts: List<Text> = [file_name_of(script).trim_suffix(".py")]
-  while may_be_module and not folder.is_empty() and project.is_package(folder) {
+  stem = file_name_of(script).trim_suffix(".py")
+  may_be_module = script.ends_with(".py") and not stem.has('.') and not settings.is_direct
+  var folder = folder_of(script), parts: List<Text> = [stem]
+  while may_be_module and is_importable_package(project, folder) {
     parts.push(file_name_of(folder))
     folder = folder_of(folder)
   }
@@ -24,6 +25,10 @@ pub fn Launch.of(project: Project, script: Str, settings: Settings = Settings {}
 
   module: Text? = if parts.size > 1 { parts.reversed().join(".") } else { none }
   Launch { script, module, search_path }
+}
+
+fn is_importable_package(project: Project, folder: Str) -> Bool {
+  not folder.is_empty() and not file_name_of(folder).has('.') and project.is_package(folder)
 }
 
 // The files that look as if they're meant to be run, sorted by path.

@@ -31,3 +31,9 @@ test "imports start beside a script, or above its outermost package" {
   expect Launch.of(project, "lib/p/q/cli.py")
     == Launch { script: "lib/p/q/cli.py", module: "p.q.cli", search_path: ["lib", "", "src"] }
 }
+
+test "a script is started by its path if a dot keeps it from having a module's name" {
+  project =
+    project_of("## p/__init__.py\n## p/fix.v2.py\n## ops.old/__init__.py\n## ops.old/cli.py")
+  expect Launch.of(project, each("p/fix.v2.py", "ops.old/cli.py")).module is none
+}

@@ -363,7 +363,8 @@ class Translator:
         return self.add(Expression.other([self.expression(node) for node in nodes if node is not None]))
 
     def equality(self, left, right):
-        if self.scopes[-1].kind == "module" and any(is_text(side) and side.value == "__main__" for side in (left, right)):
+        names_main = any(is_text(side) and side.value == "__main__" for side in (left, right))
+        if names_main and self.scopes[-1].kind == "module":
             self.has_main_guard = True
         return self.add(Expression.equality(self.expression(left), self.expression(right)))
 
