@@ -65,3 +65,20 @@ test "a module that only may be imported is only a risk" {
   files = "## main.py\nif input(): import a\n## a.py\nimport b\nX = 1\n## b.py\nfrom a import X"
   expect verdict_of(files) == "may: ImportError a.X at main.py:1 a.py:1 b.py:1"
 }
+
+test "a module that may really be loaded later may define other names then" {
+  files = """
+    ## main.py
+    import settings
+    if input(): import a
+    settings.ON = True
+    from a import X
+    ## settings.py
+    ON = False
+    ## a.py
+    import settings
+    if settings.ON: X = 1
+    """
+  expect verdict_of(files) == "ok"
+  expect verdict_of(files.replace("if input(): ", "")) == "fails: ImportError a.X at main.py:4"
+}

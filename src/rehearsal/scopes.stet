@@ -131,11 +131,7 @@ fn Rehearsal.global(edit self, scope: ScopeId, name: Str, error: ErrorKind) -> V
   if @is_compiled(scope) { return @unknown_step() }
 
   problem = @diagnose(scope, absent)
-
-  // A plain folder may only share its name with a library, or be one part of a namespace package.
-  may_be_elsewhere =
-    @scopes[scope].file.is_empty() or (error is :name_error and @may_have_more_builtins)
-  if may_be_elsewhere and not problem.is_cycle() { return @unknown_step() }
+  if not problem.is_cycle() and @may_have_unseen(scope, name, error) { return @unknown_step() }
 
   if @scopes[scope].opened_at is some(place) {
     @add_risk(Finding { stack: @frames(), error, problem }, @doubt?.place else place)
@@ -144,6 +140,16 @@ fn Rehearsal.global(edit self, scope: ScopeId, name: Str, error: ErrorKind) -> V
   }
 
   :unknown
+}
+
+// Whether a real run may find a name that the rehearsal lacks.
+fn Rehearsal.may_have_unseen(self, scope: ScopeId, name: Str, error: ErrorKind) -> Bool {
+  // A plain folder may only share its name with a library, or be one part of a namespace package.
+  if @scopes[scope].file.is_empty() { return true }
+  if error is :name_error and @may_have_more_builtins { return true }
+
+  // A module that only may have been loaded may really be loaded later, and take other branches.
+  @scopes[scope].made_in_doubt is not none and @definition(scope, name) is not none
 }
 
 fn Rehearsal.standard_attribute(edit self, scope: ScopeId, name: Str) -> Value {
