@@ -3,76 +3,134 @@
 
 Usage: against_python.py [FIRST_SEED [COUNT]]
 
-Where a project uses nothing from outside, the verdict, the error, the stack and the load order all
-have to be Python's. The other projects import libraries and test the environment, and there a
-script may only be said to fail if it fails in every environment.
+Where a project uses nothing from outside, the verdict, the error, the stack, the blame, the notes of
+caught errors and the load order all have to be Python's. The other projects import libraries and
+test the environment, and there a script may only be said to fail if it fails in every environment.
 """
 import collections
+import concurrent.futures
 import os
 import re
 import subprocess
 import sys
 
-from projects import SCRIPTS, Writer, path_of
+import blame
+from projects import SCRIPTS, Writer
 from real_runs import really_run
 
+EXIT_CODES = {"ok": 0, "may break": 0, "broken cycle": 1, "fails, but not because of a cycle": 1}
 
-def read_report(folder, script, report):
-    """Returns the same three things as really_run."""
-    error = re.search(r"^  (\w+Error): ", report, re.M)
-    stack = re.findall(rf"^  {folder}/(\S+:\d+) ", report, re.M)
-    order = re.search(r"^  Load order: (.*)", report, re.M)[1].split(", ")
-    return error and error[1], stack, [script if module == "__main__" else path_of(module) for module in order]
+# The test fails if it has too few cases of any of these kinds, as a share of all the scripts.
+LEAST_SHARES = {
+    "ok": 0.05,
+    "broken cycle": 0.05,
+    "fails, but not because of a cycle": 0.02,
+    "blames a half-loaded module": 0.05,
+    "blames a submodule": 0.02,
+    "notes a caught error": 0.005,
+}
 
 
-def check(folder, script, has_switches, report):
-    """Returns the kind of case that this was, and fails if the report is wrong."""
-    verdict = report.split("\n")[0].partition(": ")[2]
-    rehearsed = read_report(folder, script, report)
-    assert len(set(rehearsed[2])) == len(rehearsed[2]), "a module started twice"
-    is_failure = verdict not in ("ok", "may break")
+class Report:
+    """What $PROGRAM printed for one script."""
 
-    if has_switches:
-        if is_failure:
-            for switches in [(), ("ON",), ("OFF",), ("ON", "OFF")]:
-                assert really_run(folder, script, switches)[0], f"it works with {switches}"
-        return f"with switches: {verdict}"
+    def __init__(self, text):
+        self.text = text
+        headline, *lines, order = [line.strip() for line in text.strip().split("\n")]
+        self.verdict = headline.partition(": ")[2]
+        self.is_failure = self.verdict not in ("ok", "may break")
+        self.order = order.removeprefix("Load order: ").split(", ")
+        self.caught = set(re.findall(r"this catches the error from using (\S+) too early", text))
+        self.stack, self.explanation = [], []
+        for line in lines:
+            if frame := re.fullmatch(r"(\S+\.py:\d+) +(\S+) +(.*)", line):
+                self.stack.append(frame.groups())
+            elif not line.startswith("Note: "):
+                self.explanation.append(line)
 
-    real = really_run(folder, script)
-    if "a second time" in report:
-        assert len(set(real[2])) < len(real[2]), "Python loads nothing twice"
-        assert not is_failure or real[0], "it works"
-        return "loaded twice"
 
-    assert is_failure == bool(real[0]) and rehearsed == real, f"Python gives {real}"
-    return verdict
+def expect(actual, expected, what):
+    assert actual == expected, f"{what} should be {expected}"
+
+
+def check_error(files, report, error):
+    expect([place for place, _, _ in report.stack], [frame.place() for frame in error.stack], "the stack")
+    for (_, title, code), frame in zip(report.stack, error.stack):
+        assert title == frame.module if frame.is_module_body else title.startswith(f"{frame.module}."), title
+        expect(code, files[frame.file].split("\n")[frame.line - 1].strip(), "the code")
+    expect(report.explanation, blame.explanation(files, error), "the explanation")
+
+
+def check_exactly(files, report, run):
+    """Returns the kinds of case that this was."""
+    if "a second time" in report.text:
+        assert len(set(run.started)) < len(run.started), "Python loads nothing twice"
+        assert not report.is_failure or run.error, "it works"
+        return ["loaded twice"]
+
+    expect(report.verdict, blame.verdict(files, run.error), "the verdict")
+    expect(report.order, run.started, "the load order")
+    expect(report.caught, blame.caught_names(files, run), "the caught names")
+    if run.error:
+        check_error(files, report, run.error)
+    else:
+        expect(report.stack + report.explanation, [], "the details")
+
+    signs = {
+        "is half-loaded, and": "blames a half-loaded module",
+        "is half-loaded, so": "blames a submodule",
+        "was half-loaded": "blames an import *",
+        "this catches": "notes a caught error",
+    }
+    return [report.verdict, *(kind for sign, kind in signs.items() if sign in report.text)]
+
+
+def check_with_switches(folder, script, report):
+    if report.is_failure:
+        for switches in [(), ("ON",), ("OFF",), ("ON", "OFF")]:
+            assert really_run(folder, script, switches).error, f"it works with {switches}"
+    return [f"with switches: {report.verdict}"]
+
+
+def check_project(seed):
+    """Returns the kinds of case that the project's scripts were, and prints each wrong report."""
+    folder, has_switches = f"case{seed}", seed % 3 == 0
+    files = Writer(seed, has_switches).project()
+    for path, text in files.items():
+        os.makedirs(os.path.dirname(f"{folder}/{path}"), exist_ok=True)
+        with open(f"{folder}/{path}", "w") as file:
+            file.write(text)
+
+    command = [os.environ["PROGRAM"], "--order", folder, *(f"{folder}/{script}" for script in SCRIPTS)]
+    result = subprocess.run(command, capture_output=True, text=True)
+    assert not result.stderr, f"{folder}: {result.stderr}"
+    reports = [Report(text) for text in re.split(r"\n(?=\S)", result.stdout)]
+    expect(result.returncode, max(EXIT_CODES[report.verdict] for report in reports), f"{folder}'s exit code")
+
+    kinds = []
+    for script, report in zip(SCRIPTS, reports, strict=True):
+        try:
+            assert len(set(report.order)) == len(report.order), "a module started twice"
+            if has_switches:
+                kinds += check_with_switches(folder, script, report)
+            else:
+                kinds += check_exactly(files, report, really_run(folder, script))
+        except AssertionError as reason:
+            kinds.append("wrong")
+            print(f"{folder}/{report.text}\nWRONG: {reason}\n", flush=True)
+    return kinds
 
 
 def main(first_seed=0, count=600):
-    cases = []
-    for seed in range(first_seed, first_seed + count):
-        folder, has_switches = f"case{seed}", seed % 3 == 0
-        for path, text in Writer(seed, has_switches).project().items():
-            os.makedirs(os.path.dirname(f"{folder}/{path}"), exist_ok=True)
-            with open(f"{folder}/{path}", "w") as file:
-                file.write(text)
-        cases += [(folder, script, has_switches) for script in SCRIPTS]
+    with concurrent.futures.ProcessPoolExecutor(min(4, os.cpu_count())) as pool:
+        checked = pool.map(check_project, range(first_seed, first_seed + count))
+        kinds = collections.Counter(kind for project in checked for kind in project)
 
-    scripts = [f"{folder}/{script}" for folder, script, _ in cases]
-    result = subprocess.run([os.environ["PROGRAM"], "--order", ".", *scripts], capture_output=True, text=True)
-    assert (result.returncode, result.stderr) == (1, ""), result.stderr
-
-    kinds = collections.Counter()
-    for case, report in zip(cases, re.split(r"\n(?=\S)", result.stdout), strict=True):
-        try:
-            kinds[check(*case, report)] += 1
-        except AssertionError as reason:
-            kinds["wrong"] += 1
-            print(f"{report}\nWRONG: {reason}\n")
-
-    print(dict(kinds))
+    print(dict(sorted(kinds.items())))
     assert not kinds["wrong"]
-    assert min(kinds["ok"], kinds["broken cycle"]) >= len(cases) // 20, "the cases are too one-sided"
+    for kind, share in LEAST_SHARES.items():
+        assert kinds[kind] >= share * count * len(SCRIPTS), f"too few cases of {kind}"
 
 
-main(*map(int, sys.argv[1:]))
+if __name__ == "__main__":
+    main(*map(int, sys.argv[1:]))

@@ -44,7 +44,15 @@ class Writer:
             ways.append((f"from {dots}{last} import {name} as {alias}", alias))
         return self.random.choice(ways)
 
+    def mistake(self):
+        """Returns lines that fail whatever the order of loading."""
+        statement, expression = self.reach("TYPO")
+        return self.random.choice([[statement, expression], ["TYPO"], ["import p.nowhere"]])
+
     def use(self, may_call):
+        if self.random.random() < 0.03:
+            return self.mistake()
+
         uses = [
             ("X", []),
             ("X", ["_ = {}"]),
