@@ -24,6 +24,9 @@
   and `hasattr` on a module. Both sides of any other are rehearsed, and what they define counts as
   defined. So an import under such a condition can hide a cycle that breaks only without it.
 - Inside a `try`, what follows a step that might raise an error is uncertain too.
+- A cycle is blamed only if the half-loaded module waits for another module's code, and has a
+  submodule of that name or a line still to come that may define it. A line that's behind it doesn't
+  count, nor one that `TYPE_CHECKING`, a literal or a test of `__name__` alone rules out.
 - In uncertain code, only cycles are reported, and not other missing names.
 - A failure that's certain is reported over an earlier one that's only possible.
 - A missing name that's caught is a note, unless the handler then raises an exception or exits.

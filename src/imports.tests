@@ -1,3 +1,4 @@
+import ./outcome { HalfLoaded }
 import ./samples { broken_at, in_cycle, outcome_of, verdict_of }
 
 test "the same cycle works from one script and breaks from another" {
@@ -29,6 +30,40 @@ test "a name that no cycle hides isn't blamed on one" {
   expect in_cycle("a.TYPO") == "fails: AttributeError a.TYPO at main.py:1 a.py:2 b.py:2"
   expect verdict_of("## main.py\ny = x\nx = 1") == "fails: NameError __main__.x at main.py:1"
   expect verdict_of("## main.py\nx = len\ndel x\nx") == "fails: NameError __main__.x at main.py:3"
+}
+
+// Where a is said to define X, which b needs while a waits for it, or else "no cycle".
+fn blamed_line(code_of_a: Str) -> Text {
+  files = "## main.py\nimport a\n## a.py\n{code_of_a}\n## b.py\nfrom a import X"
+  :fails_at(finding) = outcome_of(files).verdict else return "no failure"
+  :too_early(_, HalfLoaded { definition: some(place), .. }) = finding.problem else return "no cycle"
+  "{place.file}:{place.line}"
+}
+
+test "a cycle isn't blamed for a name that the module would never go on to define" {
+  expect blamed_line(
+    each(
+      "X = 1\ndel X\nimport b",
+      "DEBUG = False\nif DEBUG: X = 1\nimport b",
+      "import typing, b\nif typing.TYPE_CHECKING: from c import X",
+      "import b\nif __name__ == '__main__': X = 1",
+      "import b\nif __name__ != '__main__': pass\nelse: X = 1",
+      "import b\nif False: X = 1",
+    )
+  ) == "no cycle"
+}
+
+test "the definition that's shown is the next that may run" {
+  expect blamed_line("X = 1\ndel X\nimport b\nX = 2\nX = 3") == "a.py:4"
+  expect blamed_line("import b\nif TYPE_CHECKING: X = 1\nelse: X = 2") == "a.py:3"
+  expect blamed_line("X = (\n  __import__('b'))") == "a.py:1"
+  expect blamed_line("for late in (0, 1):\n  if late: X = 1\n  import b") == "a.py:2"
+  expect blamed_line("def f():\n  global X\n  X = 1\nimport b\nf()") == "a.py:3"
+}
+
+test "a script does go on to define what's under its main guard" {
+  files = "## main.py\nimport a\nif __name__ == '__main__': X = 1\n## a.py\nfrom __main__ import X"
+  expect verdict_of(files) == "cycle: ImportError __main__.X at main.py:1 a.py:1"
 }
 
 test "initializers load first, and each module loads once" {

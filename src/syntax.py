@@ -7,7 +7,7 @@ import warnings
 
 from stet import (
     Action, Argument, Call, Choice, Class, Expression, Function, Handler, ImportedName, Interpreter,
-    InvalidSyntax, Loop, Origin, Parameter, Passing, Source, Star, Statement, Target, Try,
+    InvalidSyntax, Loop, Origin, Parameter, Passing, Site, Source, Star, Statement, Target, Try,
 )
 
 # Warnings about the user's code, such as a bad escape, aren't this tool's business.
@@ -79,6 +79,20 @@ def is_text(node):
     return isinstance(node, ast.Constant) and isinstance(node.value, str)
 
 
+def evident_truth(test, is_main):
+    """The truth of a test that the module's own state has no say in, or else None."""
+    match test:
+        case ast.Constant(value):
+            return bool(value)
+        case ast.Name("TYPE_CHECKING") | ast.Attribute(_, "TYPE_CHECKING"):
+            return False
+        case ast.Compare(ast.Name("__name__"), [ast.Eq() | ast.NotEq() as operator], [ast.Constant("__main__")]):
+            return is_main == isinstance(operator, ast.Eq)
+        case ast.UnaryOp(ast.Not(), operand) if (truth := evident_truth(operand, is_main)) is not None:
+            return not truth
+    return None
+
+
 def as_utf8(text):
     """Spells out lone surrogates, which a Python string may hold and a Stet text may not."""
     return text.encode("utf-8", "backslashreplace").decode("utf-8")
@@ -110,12 +124,22 @@ class Translator:
         self.shared_names = set()
         self.scopes = [Scope("module")]
         self.evaluates_annotations = True
+        self.last_chance = 0
+        self.cases_of_main = {True, False}
+
+    def site(self, line):
+        return Site(
+            line=line,
+            last_chance=max(line, self.last_chance) if len(self.scopes) == 1 else None,
+            runs_as_main=True in self.cases_of_main,
+            runs_on_import=False in self.cases_of_main,
+        )
 
     def define(self, name, line, scope=None):
         scope = scope or self.scopes[-1]
         scope.assigned.append(name)
         if scope.kind == "module" or name in scope.globals:
-            self.definitions.setdefault(name, line)
+            self.definitions.setdefault(name, []).append(self.site(line))
         return name
 
     # Statements
@@ -127,7 +151,20 @@ class Translator:
         self.blocks.append(statements)
         return len(self.blocks) - 1
 
+    def side(self, nodes, test, truth):
+        """The block that runs if the test has this truth."""
+        outer = self.cases_of_main
+        self.cases_of_main = {is_main for is_main in outer if evident_truth(test, is_main) in (truth, None)}
+        block = self.block(nodes)
+        self.cases_of_main = outer
+        return block
+
     def actions(self, node):
+        # A loop's last line is the last chance for all that's inside it, since that may run again.
+        if len(self.scopes) == 1:
+            has_header = isinstance(node, (ast.If, ast.Try, ast.TryStar, ast.With, ast.AsyncWith))
+            self.last_chance = max(self.last_chance, node.body[0].lineno if has_header else node.end_lineno)
+
         if isinstance(node, (ast.Import, ast.ImportFrom)):
             for dotted in [getattr(node, "module", None) or "", *(alias.name for alias in node.names)]:
                 self.imported_words.update(dotted.split("."))
@@ -137,7 +174,7 @@ class Translator:
                 return [self.import_module(alias, node.lineno) for alias in names]
             case ast.ImportFrom(module, [ast.alias("*")], level):
                 origin = Origin(level, module or "")
-                self.stars.append(Star(origin, node.lineno))
+                self.stars.append(Star(origin, self.site(node.lineno)))
                 return [Action.import_all(origin)]
             case ast.ImportFrom(module, names, level):
                 if module == "__future__" and any(alias.name == "annotations" for alias in names):
@@ -163,7 +200,7 @@ class Translator:
             case ast.ClassDef():
                 return self.definition(node, self.class_(node))
             case ast.If(test, body, otherwise):
-                return [Action.branch(self.expression(test), self.block(body), self.block(otherwise))]
+                return [Action.branch(self.expression(test), self.side(body, test, True), self.side(otherwise, test, False))]
             case ast.Assert(test, message):
                 on_failure = self.block([], [Action.evaluate(self.other([message]))], node.lineno)
                 return [Action.branch(self.expression(test), self.block([]), on_failure)]

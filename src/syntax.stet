@@ -11,12 +11,26 @@ pub data Source {
   blocks: List<List<Statement>>,
   expressions: List<Expression>,
   lines: List<Text>,
-  definitions: Map<Text, Int>,  // The first line that defines each of the module's names.
-  has_main_guard: Bool,         // It compares something with "__main__".
-  imported_words: Set<Text>,    // Each name in any of its imports, wherever they are.
+  definitions: Map<Text, List<Site>>,  // Where each of the module's names is defined.
+  has_main_guard: Bool,                // It compares something with "__main__".
+  imported_words: Set<Text>,           // Each name in any of its imports, wherever they are.
   stars: List<Star>,
   exports: List<Text>?,     // Its __all__, if that's written out once and never touched again.
   shared_names: Set<Text>,  // The names that are declared global or nonlocal anywhere.
+}
+
+// A line that may define a name in its module.
+pub data Site {
+  line: Int,
+  // It won't run once the module's body is past this line. One in a function may run at any time.
+  last_chance: Int?,
+  runs_as_main: Bool,
+  runs_on_import: Bool,
+}
+
+pub fn Site.is_to_come(self, module: Str, line_reached: Int) -> Bool {
+  if @last_chance is some(last) and last < line_reached { return false }
+  if module == "__main__" { @runs_as_main } else { @runs_on_import }
 }
 
 pub data Statement { line: Int, action: Action }
@@ -48,7 +62,7 @@ pub type Target = variable(Text) | attribute(owner: ExpressionId, name: Text)
 
 // The module in `from ..path import`, where the level is the number of dots.
 pub data Origin { level: Size, path: Text }
-pub data Star { origin: Origin, line: Int }
+pub data Star { origin: Origin, site: Site }
 pub data ImportedName { name: Text, alias: Text }
 
 pub type Expression =

@@ -11,9 +11,10 @@ test "imports keep their dots and aliases" {
   ]
 }
 
-test "each name's first definition is found" {
+test "each name's definitions are found" {
   source = Python.parse("import a.b\nx, (y, *z) = a.b\nx = 2\na.w = 3")
-  expect source.definitions == Map.of_pairs([("a", 1), ("x", 2), ("y", 2), ("z", 2)])
+  expect source.definitions.map((name, sites) => "{name}: {sites.map(site => site.line)}")
+    == ["a: [1]", "x: [2, 3]", "y: [2]", "z: [2]"]
 }
 
 test "a file's declared encoding and line endings are honored" {

@@ -2,11 +2,25 @@
 import re
 
 
-def definition(files, snapshot, name):
-    """The line that will give a half-loaded module the name."""
-    for number, line in enumerate(files[snapshot.file].split("\n"), 1):
-        if re.match(rf"{name} = |(def|class) {name}\b", line) and number >= snapshot.line:
+def file_of(files, module):
+    stem = module.replace(".", "/")
+    return next(path for path in (f"{stem}/__init__.py", f"{stem}.py") if path in files)
+
+
+def definition(files, file, name, start, seen=()):
+    """The line, from `start` on, that will give a module the name: by itself, or else by `import *`.
+
+    The generator indents each definition that isn't run when its module is imported.
+    """
+    lines = list(enumerate(files[file].split("\n"), 1))[start - 1:]
+    for number, line in lines:
+        if re.match(rf"{name} = |(def|class) {name}\b", line):
             return number
+    for number, line in lines:
+        if star := re.match(r"from (\S+) import \*", line):
+            source = file_of(files, star[1])
+            if source not in (file, *seen) and definition(files, source, name, 1, (file, *seen)):
+                return number
     return None
 
 
@@ -30,14 +44,14 @@ def blamed_cycle(files, error):
         return module, [f"{module}.{name} is half-loaded, so {module} has no attribute {name} yet."]
 
     if waits_for_another(module, error.stack):
-        line = definition(files, owner, name)
+        line = definition(files, owner.file, name, owner.line)
         folder = owner.file.removesuffix("__init__.py")
         if line or f"{folder}{name}.py" in files or f"{folder}{name}/__init__.py" in files:
             words = f"{module} is half-loaded, and hasn't defined {name} yet."
             return module, [words, *half_loaded_lines(owner, name, line)]
 
     for place, source in error.early_stars:
-        if name not in source.names and (line := definition(files, source, name)):
+        if name not in source.names and (line := definition(files, source.file, name, source.line)):
             words = f"{source.module} was half-loaded at the import * in {place}, and hadn't defined {name} yet."
             return source.module, [words, *half_loaded_lines(source, name, line)]
     return None

@@ -17,7 +17,7 @@ def indented(lines):
 
 
 class Writer:
-    """Writes one project. Each module defines the same names, in its own order."""
+    """Writes one project. Each module has the same names, in its own order."""
 
     def __init__(self, seed, has_switches):
         self.random = random.Random(seed)
@@ -46,7 +46,7 @@ class Writer:
 
     def mistake(self):
         """Returns lines that fail whatever the order of loading."""
-        statement, expression = self.reach("TYPO")
+        statement, expression = self.reach(self.random.choice(["TYPO", "Y"]))
         return self.random.choice([[statement, expression], ["TYPO"], ["import p.nowhere"]])
 
     def use(self, may_call):
@@ -105,6 +105,16 @@ class Writer:
             header = ["import os", "from contextlib import suppress", "from typing import TYPE_CHECKING"]
         return "\n".join(header + [line for part in parts for line in part]) + "\n"
 
+    def idle_definition(self):
+        """Returns lines that seem to define a name, but that leave an imported module without it."""
+        name = self.random.choice(["X", "X", "X", "Y"])
+        return self.random.choice([
+            ["Y = 1", "del Y"],
+            ["if TYPE_CHECKING:", f"    {name} = 1"],
+            ["if not TYPE_CHECKING:", "    pass", "else:", f"    {name} = 1"],
+            ["if __name__ == '__main__':", f"    {name} = 1"],
+        ])
+
     def module(self, name):
         definitions = [
             lambda: ["X = 1"],
@@ -113,8 +123,12 @@ class Writer:
             lambda: ["class Base:", "    def run(self):", *indented(self.body())],
         ]
         others = [lambda: self.statement(may_call=True)] * self.random.choice([0, 1, 1, 2, 2])
-        if self.random.random() < 0.1:
+        if self.random.random() < 0.3:
+            others.append(self.idle_definition)
+        if self.random.random() < 0.15:
             others.append(lambda: [f"from {self.random.choice(MODULES)} import *"])
+            if self.random.random() < 0.6:
+                definitions[0] = lambda: ["_ = lambda: X"]  # It relies on the star for X.
         return self.file(name if name in PACKAGES else name.rpartition(".")[0], definitions + others)
 
     def project(self):

@@ -149,7 +149,7 @@ fn Rehearsal.may_have_unseen(self, scope: ScopeId, name: Str, error: ErrorKind) 
   if error is :name_error and @may_have_more_builtins { return true }
 
   // A module that only may have been loaded may really be loaded later, and take other branches.
-  @scopes[scope].made_in_doubt is not none and @definition(scope, name) is not none
+  @scopes[scope].made_in_doubt is not none and @definition(scope, name, 1) is not none
 }
 
 fn Rehearsal.standard_attribute(edit self, scope: ScopeId, name: Str) -> Value {
@@ -178,11 +178,12 @@ fn Rehearsal.diagnose(self, scope: ScopeId, take absent: Absent) -> Problem {
   module = @scopes[scope].module
   if @modules.is_loading("{module}.{absent.name}") { return :unfinished_submodule(absent, module) }
 
-  definition = @definition(scope, absent.name)
-  has_submodule = @find_submodule(module, absent.name) is not none
-  if @is_interrupted(module) and (definition is not none or has_submodule) {
-    defined_so_far = @scopes[scope].names.values.keys()
-    return :too_early(absent, HalfLoaded { module, defined_so_far, definition })
+  if @interrupted_at(scope) is some(line) {
+    definition = @definition(scope, absent.name, line)
+    if definition is not none or @find_submodule(module, absent.name) is not none {
+      defined_so_far = @scopes[scope].names.values.keys()
+      return :too_early(absent, HalfLoaded { module, defined_so_far, definition })
+    }
   }
 
   if @missed_by_star(scope, absent.name) is some(half_loaded) {
@@ -192,17 +193,19 @@ fn Rehearsal.diagnose(self, scope: ScopeId, take absent: Absent) -> Problem {
   :undefined(absent, module)
 }
 
-// Whether the module is half-loaded, and waits for another module's code.
-fn Rehearsal.is_interrupted(self, module: Str) -> Bool {
-  scope = @modules.started(module).scope
-  position = @stack.find_where(activation => activation.scope == scope) else return false
-  @stack[position..].any(activation => @scopes[activation.scope].module != module)
+// The line at which a half-loaded module waits for another module's code.
+fn Rehearsal.interrupted_at(self, scope: ScopeId) -> Int? {
+  position = try @stack.find_where(activation => activation.scope == scope)
+  module = @scopes[scope].module
+  is_waiting = @stack[position..].any(activation => @scopes[activation.scope].module != module)
+  if is_waiting { @stack[position].line } else { none }
 }
 
-// The line that will define a name in a module, if the module runs to its end.
-fn Rehearsal.definition(self, scope: ScopeId, name: Str) -> Place? {
+// The line that will define a name in a module, if the module runs on to its end.
+fn Rehearsal.definition(self, scope: ScopeId, name: Str, line_reached: Int) -> Place? {
   :module(package) = @scopes[scope].kind else panic("it's a module's scope")
   file = @scopes[scope].file
+  rest = RestOfModule { module: @scopes[scope].module, file, package, line_reached }
   var seen = Set<Text>()
-  Place { file, line: try @defining_line(file, package, name, edit seen) }
+  Place { file, line: try @defining_line(rest, name, edit seen) }
 }

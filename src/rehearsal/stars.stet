@@ -2,7 +2,10 @@
 part of rehearsal
 
 // An `import *` that was run while its source was half-loaded.
-type EarlyStar { module: Text, place: Place, defined_so_far: List<Text> }
+type EarlyStar { module: Text, place: Place, defined_so_far: List<Text>, line_reached: Int }
+
+// What a module has still to run.
+type RestOfModule { module: Str, file: Str, package: Str, line_reached: Int }
 
 fn Rehearsal.run_import_all(edit self, origin: Origin) fails Stop {
   scope = @module_scope()
@@ -11,10 +14,10 @@ fn Rehearsal.run_import_all(edit self, origin: Origin) fails Stop {
   names = @scopes[source].names
 
   if @scopes[source].opened_at is not none or @is_compiled(source) { @open(scope) }
-  if @modules.is_loading(module) {
+  if @stack.first_where(activation => activation.scope == source)?.line is some(line_reached) {
     // A module that only may be loaded now may really be loaded later, and get more names.
     if @scopes[scope].made_in_doubt is not none { @open(scope) }
-    star = EarlyStar { module, place: @here(), defined_so_far: names.values.keys() }
+    star = EarlyStar { module, place: @here(), defined_so_far: names.values.keys(), line_reached }
     @scopes[scope].early_stars.push(star)
   }
 
@@ -43,7 +46,7 @@ fn Rehearsal.missed_by_star(self, scope: ScopeId, name: Str) -> HalfLoaded? {
     source = @modules.started(star.module).scope
     if star.defined_so_far.has(name) or not @would_export(@scopes[source].file, name) { continue }
 
-    definition = @definition(source, name) else continue
+    definition = @definition(source, name, star.line_reached) else continue
     return HalfLoaded {
       module: star.module,
       defined_so_far: star.defined_so_far,
@@ -63,22 +66,26 @@ fn Rehearsal.would_export(self, file: Str, name: Str) -> Bool {
   }
 }
 
-// The line of a file that defines a name, by itself or through a chain of `import *`.
-fn Rehearsal.defining_line(self, file: Str, package: Str, name: Str, edit seen: Set<Text>) -> Int? {
-  if seen.has(file) { return none }
-  seen.add(file)
+// The line that will define a name, by itself or through a chain of `import *`.
+fn Rehearsal.defining_line(self, rest: RestOfModule, name: Str, edit seen: Set<Text>) -> Int? {
+  if not seen.add(rest.file) { return none }
 
-  code = try @project.source(file)
-  if code.definitions.get(name) is some(line) { return line }
+  code = try @project.source(rest.file)
+  if code.definitions.get(name) is some(sites)
+      and sites.first_where(site => site.is_to_come(rest.module, rest.line_reached)) is some(next) {
+    return next.line
+  }
 
   for star in code.stars {
-    module = absolute_name(package, star.origin) else continue
+    if not star.site.is_to_come(rest.module, rest.line_reached) { continue }
+
+    module = absolute_name(rest.package, star.origin) else continue
     location = @project.locate(@search_path, module) else continue
-    source = location.file else continue
-    its_package = if location.folders.is_empty() { split_module(module).0 } else { module[..] }
-    if @would_export(source, name)
-        and @defining_line(source, its_package, name, edit seen) is not none {
-      return star.line
+    file = location.file else continue
+    package = if location.folders.is_empty() { split_module(module).0 } else { module[..] }
+    source = RestOfModule { module, file, package, line_reached: 1 }
+    if @would_export(file, name) and @defining_line(source, name, edit seen) is not none {
+      return star.site.line
     }
   }
 
