@@ -3,6 +3,9 @@
 - **What if a failed import is caught, and the module is imported again?** Python would load it a
   second time, but the spec says that a module starts loading at most once. The spec wins. The
   report says that it lost track there, and nothing after that point is called broken.
+- **What if `python -m` would try a package twice?** If a name can't be imported from one of the
+  script's own packages while that's loading, Python drops the error and imports the package again,
+  which on rare occasions works. The rehearsal reports the first try, as a broken cycle.
 - **What if the failure depends on something that only a real run knows,** such as an environment
   variable? The spec has only success and failure. Such a script is reported as "may break", with
   its stack, and doesn't change the exit code.

@@ -113,3 +113,18 @@ test "importing a submodule by from also retries a top package that failed" {
     """
   expect outcome_of(files).notes.map(note => note.remark) == [:loaded_again("p")]
 }
+
+test "python -m retries a package whose failure was caught by the package above it" {
+  files = """
+    ## p/__init__.py
+    try: import p.q
+    except ImportError: pass
+    X = 1
+    ## p/q/__init__.py
+    from p import X
+    ## p/q/cli.py
+    """
+  outcome = outcome_of(files, "p/q/cli.py")
+  expect outcome.verdict is :ok
+    and outcome.notes.map(note => note.remark) == [:caught("p", "X"), :loaded_again("p.q")]
+}

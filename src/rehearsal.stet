@@ -20,6 +20,7 @@ const max_frames = 1000
 
 type Rehearsal {
   project: read Project,
+  script: Text,
   search_path: List<Text>,
   modules: Modules = Modules.new(),
   scopes: List<Scope> = [],
@@ -51,7 +52,7 @@ type Activation { scope: ScopeId, line: Int = 1 }
 type Stop = raised(Exception) | gave_up(Verdict)
 
 pub fn rehearse(project: Project, launch: Launch) -> Outcome {
-  var rehearsal = Rehearsal { project, search_path: launch.search_path }
+  var rehearsal = Rehearsal { project, script: launch.script, search_path: launch.search_path }
   var verdict = Verdict.ok
   rehearsal.start_script(launch) catch stop {
     verdict = match stop {
@@ -97,7 +98,10 @@ fn Rehearsal.place_of(self, activation: Activation) -> Place {
   Place { file: @scopes[activation.scope].file, line: activation.line }
 }
 
-fn Rehearsal.here(self) -> Place { @place_of(@stack[@stack.size - 1]) }
+// Nothing is on the stack while `python -m` goes from one of the script's packages to the next.
+fn Rehearsal.here(self) -> Place {
+  if @stack.last() is some(top) { @place_of(top) } else { Place { file: @script, line: 1 } }
+}
 
 fn Rehearsal.frames(self) -> List<Frame> {
   @stack.map(activation => Frame {

@@ -1,11 +1,28 @@
 """Generates small Python projects that are full of cycles."""
+import dataclasses
 import itertools
 import random
 
 MODULES = ["a", "b", "p", "p.c", "p.d", "p.q", "p.q.e"]
 PACKAGES = ["p", "p.q"]
-SCRIPTS = ["one.py", "two.py", "three.py"]
+SCRIPTS_PER_PROJECT = 3
 SWITCHES = ["ON", "OFF"]
+
+
+@dataclasses.dataclass
+class Launch:
+    """How README.md says that a script is started. A folder is "" or ends with a slash."""
+    script: str
+    module: str | None  # Its name for `python -m`.
+    search_path: list
+
+
+@dataclasses.dataclass
+class Project:
+    files: dict
+    extra_folders: list
+    is_direct: bool
+    launches: list
 
 
 def path_of(module):
@@ -131,8 +148,31 @@ class Writer:
                 definitions[0] = lambda: ["_ = lambda: X"]  # It relies on the star for X.
         return self.file(name if name in PACKAGES else name.rpartition(".")[0], definitions + others)
 
+    def script(self, package):
+        return self.file(package, [lambda: self.statement(may_call=True)] * 2)
+
     def project(self):
-        files = {path_of(module): self.module(module) for module in MODULES}
-        for script in SCRIPTS:
-            files[script] = self.file("", [lambda: self.statement(may_call=True)] * 2)
-        return files
+        """Half of the projects have all of their scripts and modules at the top."""
+        root = self.random.choice(["", "", "", "", "src/", "lib/"])
+        files = {root + path_of(module): self.module(module) for module in MODULES}
+        if not root and self.random.random() < 0.75:
+            scripts = {name: self.script("") for name in ["one.py", "two.py", "three.py"]}
+            return Project(files | scripts, [], False, [Launch(script, None, [""]) for script in scripts])
+
+        # Namesakes of a module show which folder is searched first.
+        for folder in self.random.sample(["", "bin/", "src/", "lib/", "extra/", root + "p/"], 3):
+            files.setdefault(folder + "a.py", self.module("a"))
+        extra_folders = ["lib/"] if root == "lib/" else []
+        extra_folders += [folder for folder in ["extra/"] if f"{folder}a.py" in files]
+        self.random.shuffle(extra_folders)
+        is_direct = self.random.random() < 0.3
+
+        launches = []
+        for module in [None, *self.random.sample(["p.run", "p.__main__", "p.q.run", "p.c", "p.q.e"], 2)]:
+            script = root + path_of(module) if module else self.random.choice(["run.py", "bin/run.py"])
+            files.setdefault(script, self.script(module.rpartition(".")[0] if module else ""))
+            if module and not is_direct:
+                launches.append(Launch(script, module, [root, *extra_folders, "", "src/"]))
+            else:
+                launches.append(Launch(script, None, [script[:script.rfind("/") + 1], *extra_folders, "", "src/"]))
+        return Project(files, extra_folders, is_direct, launches)

@@ -7,6 +7,7 @@ import re
 import runpy
 import sys
 import traceback
+import warnings
 
 
 @dataclasses.dataclass
@@ -33,7 +34,7 @@ class Snapshot:
 class Error:
     kind: str
     stack: list
-    name: str  # The name or the module that was missing.
+    name: str | None  # The name or the module that was missing, or None for a relative import's package.
     owner: Snapshot | None  # The module that lacked the name.
     early_stars: list  # A place and a Snapshot for each `import *` of a half-loaded module that fed the owner.
 
@@ -53,7 +54,12 @@ class Watcher:
         self.started = []
         self.errors = {}
         self.early_stars = {}
+        self.first_try = None
         self.plain_import = builtins.__import__
+
+    def run(self, uncaught):
+        caught = [described for error, described in self.errors.items() if error is not uncaught]
+        return Run(list(self.started), caught, uncaught and self.errors[uncaught])
 
     def trace(self, frame, event, argument):
         if not frame.f_code.co_filename.startswith(self.folder):
@@ -64,12 +70,19 @@ class Watcher:
             self.errors[argument[1]] = self.describe(argument[1], frame)
         return self.trace
 
-    def watched_import(self, name, scope=None, local_scope=None, from_list=(), level=0):
-        module = self.plain_import(name, scope, local_scope, from_list, level)
-        if from_list == ("*",):
+    def watched_import(self, name, globals=None, locals=None, fromlist=(), level=0):
+        try:
+            module = self.plain_import(name, globals, locals, fromlist, level)
+        except Exception as error:
+            # `python -m` swallows some of a package's errors, and then imports the package again.
+            # A rehearsal loads each module once, so it's compared with the first try.
+            if error in self.errors and not self.stack(sys._getframe()):
+                self.first_try = self.first_try or self.run(error)
+            raise
+        if fromlist == ("*",):
             stack = self.stack(sys._getframe())
             source = self.snapshot(vars(module), stack)
-            stars = self.early_stars.setdefault(scope["__name__"], [])
+            stars = self.early_stars.setdefault(globals["__name__"], [])
             stars += [(stack[-1].place(), source)] if source.line else []
             stars += self.early_stars.get(source.module, [])
         return module
@@ -103,30 +116,33 @@ class Watcher:
         return Error(type(error).__name__, stack, name, self.snapshot(scope, stack), stars)
 
 
-def run_in_this_process(folder, script, switches):
+def run_in_this_process(folder, launch, switches):
     os.environ.clear()
     os.environ.update({switch: "1" for switch in switches})
     sys.dont_write_bytecode = True
-    sys.path[0] = folder
+    sys.path[:1] = [folder + entry for entry in launch.search_path]
+    warnings.simplefilter("ignore")  # Of a module that's imported and then run as the script.
 
     watcher = Watcher(folder)
     builtins.__import__ = watcher.watched_import
     sys.settrace(watcher.trace)
-    error = None
     try:
-        runpy.run_path(folder + script, run_name="__main__")
+        if launch.module:
+            runpy.run_module(launch.module, run_name="__main__", alter_sys=True)
+        else:
+            runpy.run_path(folder + launch.script, run_name="__main__")
     except Exception as uncaught:
-        error = watcher.errors.pop(uncaught)
-    return Run(watcher.started, list(watcher.errors.values()), error)
+        return watcher.first_try or watcher.run(uncaught)
+    return watcher.first_try or watcher.run(None)
 
 
-def really_run(folder, script, switches=()):
+def really_run(folder, launch, switches=()):
     reading, writing = os.pipe()
     child = os.fork()
     if child == 0:
         try:
             with open(writing, "wb") as pipe:
-                pickle.dump(run_in_this_process(os.path.abspath(folder) + "/", script, switches), pipe)
+                pickle.dump(run_in_this_process(os.path.abspath(folder) + "/", launch, switches), pipe)
         except BaseException:
             traceback.print_exc()
         finally:
