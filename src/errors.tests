@@ -78,6 +78,41 @@ test "a module whose load failed isn't started again, and nothing later is certa
     == "may: ImportError a.X at main.py:1 a.py:1 b.py:1"
 }
 
+fn after_caught_cycle(code: Str) -> Text {
+  cycle = "## a.py\nimport b\nX = 1\n## b.py\nfrom a import X"
+  verdict_of("## main.py\n{code}\n{cycle}\n## c.py")
+}
+
+test "a cycle that was caught may break when its module is imported again" {
+  first = each("import a", "import yaml; import a", "input() and __import__('a')")
+  caught = "try: {first}\nexcept ImportError: pass\n"
+  expect after_caught_cycle(caught.repeat(each(1, 2)) + "import a")
+    == "may: ImportError a.X at main.py:1 a.py:1 b.py:1"
+  expect after_caught_cycle(caught + caught + "import c") == "ok"
+}
+
+test "a submodule that may have failed may break again when it's imported by from" {
+  files = """
+    ## main.py
+    import p
+    ## p/__init__.py
+    try: import yaml, p.m
+    except ImportError: pass
+    from p import m
+    X = 1
+    ## p/m.py
+    from p import X
+    """
+  expect verdict_of(files) == "may: ImportError p.X at main.py:1 p/__init__.py:1 p/m.py:1"
+}
+
+test "a caught cycle doesn't come back once the name has been defined" {
+  files = with_failed_import("X = 1\nimport b").replace("try: import b", "try: import yaml, b")
+  expect verdict_of(files) == "ok"
+  expect verdict_of(files.replace("X = 1\nimport b", "import b\nX = 1"))
+    == "may: ImportError a.X at main.py:1 a.py:1 b.py:1"
+}
+
 test "a failure isn't certain if an earlier error may have left the same try" {
   files = """
     ## main.py

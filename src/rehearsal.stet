@@ -40,6 +40,7 @@ type Rehearsal {
   // Modules that a real run may not have loaded, or not to their end.
   unsure_loads: Set<Text> = Set(),
   failed_loads: Map<Text, Exception> = Map(),
+  caught_cycles: List<CaughtCycle> = [],
   lookalikes: Set<Text> = Set(),  // Outside modules that have been noted as perhaps the project's.
   risks: List<Risk> = [],
   notes: List<Note> = [],

@@ -63,3 +63,21 @@ test "import * from a library may define any name" {
     "## main.py\nimport a\n## a.py\nfrom os import *\nimport b\nX = 1\n## b.py\nfrom a import X"
   expect verdict_of(files) == "may: ImportError a.X at main.py:1 a.py:2 b.py:1"
 }
+
+test "a name that import * missed may be there if a real run loads the module again" {
+  files = """
+    ## main.py
+    import a
+    from b import X
+    ## a.py
+    try: import b
+    except AttributeError: pass
+    X = 1
+    ## b.py
+    from a import *
+    import a
+    if input(): a.X
+    """
+  expect verdict_of(files) == "may: ImportError a.X at main.py:2"
+  expect verdict_of(files.replace("if input(): a.X", "")) == "cycle: ImportError a.X at main.py:2"
+}

@@ -5,7 +5,7 @@ Usage: against_python.py [FIRST_SEED [COUNT]]
 
 Where a project uses nothing from outside, the verdict, the error, the stack, the blame, the notes of
 caught errors and the load order all have to be Python's. The other projects import libraries and
-test the environment, and there a script may only be said to fail if it fails in every environment.
+have unknown conditions, so each script is really run once for each way that those can go.
 """
 import collections
 import concurrent.futures
@@ -15,9 +15,10 @@ import subprocess
 import sys
 
 from blame import Judge
-from projects import SCRIPTS_PER_PROJECT, Writer
-from real_runs import really_run
+from projects import SCRIPTS_PER_PROJECT, Style, Writer
+from real_runs import every_run, really_run
 
+STYLES = [Style.PLAIN, Style.PLAIN, Style.SWITCHED_USES, Style.SWITCHED_IMPORTS]
 EXIT_CODES = {"ok": 0, "may break": 0, "broken cycle": 1, "fails, but not because of a cycle": 1}
 
 # The test fails if it has too few cases of any of these kinds, as a share of all the scripts.
@@ -33,6 +34,9 @@ LEAST_SHARES = {
     "started by --direct": 0.02,
     "has --path": 0.05,
     "has src": 0.05,
+    "with switches: ok, in Python's order": 0.05,
+    "with switches: may break, with a real stack": 0.03,
+    "with switches: broken cycle, with a real stack": 0.05,
 }
 
 
@@ -50,20 +54,34 @@ class Report:
         for line in lines:
             if frame := re.fullmatch(r"(\S+\.py:\d+) +(\S+) +(.*)", line):
                 self.stack.append(frame.groups())
-            elif not line.startswith("Note: "):
+            elif not line.startswith(("Note: ", "Whether it happens depends on ")):
                 self.explanation.append(line)
+        self.places = [place for place, _, _ in self.stack]
 
 
 def expect(actual, expected, what):
     assert actual == expected, f"{what} should be {expected}"
 
 
-def check_error(judge, report, error):
-    expect([place for place, _, _ in report.stack], [frame.place() for frame in error.stack], "the stack")
+def check_stack(judge, report, error):
+    expect(report.places, [frame.place() for frame in error.stack], "the stack")
     for (_, title, code), frame in zip(report.stack, error.stack):
         assert title == frame.module if frame.is_module_body else title.startswith(f"{frame.module}."), title
         expect(code, judge.files[frame.file].split("\n")[frame.line - 1].strip(), "the code")
-    expect(report.explanation, judge.explanation(error), "the explanation")
+
+
+def explains(judge, report, error):
+    """Under unknown conditions, a report also counts the names that only may have been defined."""
+    def agree(line, real_line):
+        if not line.startswith("Defined so far: "):
+            return line == real_line
+        names, real_names = (set(re.findall(r"\w+", text)) - {"nothing"} for text in (line, real_line))
+        return real_names <= names and error.name not in names
+
+    verdict = "broken cycle" if report.verdict == "may break" else report.verdict
+    real_lines = judge.explanation(error)
+    is_alike = verdict == judge.verdict(error) and len(report.explanation) == len(real_lines)
+    return is_alike and all(map(agree, report.explanation, real_lines))
 
 
 def check_exactly(judge, report, run):
@@ -77,7 +95,8 @@ def check_exactly(judge, report, run):
     expect(report.order, run.started, "the load order")
     expect(report.caught, judge.caught_names(run), "the caught names")
     if run.error:
-        check_error(judge, report, run.error)
+        check_stack(judge, report, run.error)
+        expect(report.explanation, judge.explanation(run.error), "the explanation")
     else:
         expect(report.stack + report.explanation, [], "the details")
 
@@ -90,11 +109,41 @@ def check_exactly(judge, report, run):
     return [report.verdict, *(kind for sign, kind in signs.items() if sign in report.text)]
 
 
-def check_with_switches(folder, launch, report):
+def check_with_switches(judge, report, runs):
+    """`runs` has one for each way that the unknown conditions can go."""
     if report.is_failure:
-        for switches in [(), ("ON",), ("OFF",), ("ON", "OFF")]:
-            assert really_run(folder, launch, switches).error, f"it works with {switches}"
-    return [f"with switches: {report.verdict}"]
+        assert all(run.error for run in runs), "it can work"
+
+    # A rehearsal takes both sides of a condition, which can change the order of loading, and it
+    # doesn't load a module twice. NOTES.md promises no more of those runs.
+    in_order = [run for run in runs if run.started == report.order[:len(run.started)]]
+    if report.verdict == "ok":
+        assert all(judge.verdict(run.error) != "broken cycle" for run in in_order), "a cycle can break"
+
+    # It also steps over an error in uncertain code, where a real run jumps to a handler.
+    is_followed = len(in_order) == len(runs) and not any(run.caught() for run in runs)
+    errors = [error for run in runs for error in run.errors]
+    conditional = [error for error in errors if any(map(judge.is_conditional, error.stack))]
+    has_sure_loads = not any(judge.is_conditional(frame) for run in runs for frame in run.importers)
+    if is_followed and has_sure_loads and len(conditional) < len(errors):
+        assert report.is_failure, "it fails whatever the conditions"
+
+    kind = f"with switches: {report.verdict}"
+    if report.verdict == "ok":
+        return [kind, *["with switches: ok, in Python's order"] * (len(in_order) == len(runs))]
+
+    shown = [error for error in errors if [frame.place() for frame in error.stack] == report.places]
+    if shown:
+        check_stack(judge, report, shown[0])
+        assert any(explains(judge, report, error) for error in shown), f"Python gives {judge.explanation(shown[0])}"
+        return [kind, f"{kind}, with a real stack"]
+
+    # An earlier error that isn't reported may keep every run from getting that far.
+    if is_followed:
+        unreported = conditional if report.is_failure else [error for error in conditional if not judge.blamed_cycle(error)]
+        assert unreported, "no run has that stack"
+        assert report.places[-1] not in [error.stack[-1].place() for error in errors], "the stack is wrong"
+    return [kind]
 
 
 def launch_kinds(project, launch):
@@ -109,8 +158,8 @@ def launch_kinds(project, launch):
 
 def check_project(seed):
     """Returns the kinds of case that the project's scripts were, and prints each wrong report."""
-    folder, has_switches = f"case{seed}", seed % 3 == 0
-    project = Writer(seed, has_switches).project()
+    folder, style = f"case{seed}", STYLES[seed % len(STYLES)]
+    project = Writer(seed, style).project()
     for path, text in project.files.items():
         os.makedirs(os.path.dirname(f"{folder}/{path}"), exist_ok=True)
         with open(f"{folder}/{path}", "w") as file:
@@ -129,18 +178,18 @@ def check_project(seed):
         try:
             expect(report.launch, launch.script + (f" (python -m {launch.module})" if launch.module else ""), "the launch")
             assert len(set(report.order)) == len(report.order), "a module started twice"
-            if has_switches:
-                kinds += check_with_switches(folder, launch, report)
+            judge = Judge(project.files, launch.search_path)
+            if style is Style.PLAIN:
+                kinds += check_exactly(judge, report, really_run(folder, launch)) + launch_kinds(project, launch)
             else:
-                kinds += check_exactly(Judge(project.files, launch.search_path), report, really_run(folder, launch))
-                kinds += launch_kinds(project, launch)
+                kinds += check_with_switches(judge, report, list(every_run(folder, launch)))
         except AssertionError as reason:
             kinds.append("wrong")
             print(f"{folder}/{report.text}\nWRONG: {reason}\n", flush=True)
     return kinds
 
 
-def main(first_seed=0, count=1200):
+def main(first_seed=0, count=1600):
     with concurrent.futures.ProcessPoolExecutor(min(4, os.cpu_count())) as pool:
         checked = pool.map(check_project, range(first_seed, first_seed + count))
         kinds = collections.Counter(kind for project in checked for kind in project)

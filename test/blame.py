@@ -1,5 +1,9 @@
 """What a report has to say of an error that Python really raised, going by the state of that run."""
+import ast
+import functools
 import re
+
+from projects import SWITCH
 
 
 def half_loaded_lines(snapshot, name, line):
@@ -10,6 +14,19 @@ def half_loaded_lines(snapshot, name, line):
 def waits_for_another(module, stack):
     bodies = [at for at, frame in enumerate(stack) if frame.is_module_body and frame.module == module]
     return bool(bodies) and any(frame.module != module for frame in stack[bodies[0]:])
+
+
+@functools.lru_cache
+def conditional_lines(text):
+    """The lines of each statement that has an unknown condition in it, or that may catch an error."""
+    lines, found = text.split("\n"), set()
+    for node in ast.walk(ast.parse(text)):
+        if isinstance(node, ast.stmt):
+            numbers = range(node.lineno, node.end_lineno + 1)
+            may_catch = isinstance(node, ast.With) or getattr(node, "handlers", None)
+            if may_catch or any(SWITCH in lines[number - 1] for number in numbers):
+                found.update(numbers)
+    return found
 
 
 class Judge:
@@ -36,6 +53,9 @@ class Judge:
                 if source not in (file, *seen) and self.definition(source, name, 1, (file, *seen)):
                     return number
         return None
+
+    def is_conditional(self, frame):
+        return frame.line in conditional_lines(self.files[frame.file])
 
     def blamed_cycle(self, error):
         """Returns the module that a cycle kept from having the name and the words for that, or None."""
@@ -77,4 +97,4 @@ class Judge:
 
     def caught_names(self, run):
         """Each name, with its module, that a cycle hid and whose error was caught."""
-        return {f"{cycle[0]}.{error.name}" for error in run.caught if (cycle := self.blamed_cycle(error))}
+        return {f"{cycle[0]}.{error.name}" for error in run.caught() if (cycle := self.blamed_cycle(error))}

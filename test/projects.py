@@ -1,12 +1,19 @@
 """Generates small Python projects that are full of cycles."""
 import dataclasses
+import enum
 import itertools
 import random
 
 MODULES = ["a", "b", "p", "p.c", "p.d", "p.q", "p.q.e"]
 PACKAGES = ["p", "p.q"]
 SCRIPTS_PER_PROJECT = 3
-SWITCHES = ["ON", "OFF"]
+SWITCH = "'ON' in os.environ"  # In a real run, this may go either way each time.
+
+
+class Style(enum.Enum):
+    PLAIN = "uses nothing from outside"
+    SWITCHED_USES = "has libraries, and unknown conditions that have no say in what's loaded"
+    SWITCHED_IMPORTS = "has libraries, and unknown conditions anywhere"
 
 
 @dataclasses.dataclass
@@ -36,9 +43,10 @@ def indented(lines):
 class Writer:
     """Writes one project. Each module has the same names, in its own order."""
 
-    def __init__(self, seed, has_switches):
+    def __init__(self, seed, style):
         self.random = random.Random(seed)
-        self.has_switches = has_switches
+        self.style = style
+        self.has_switches = style is not Style.PLAIN
         self.numbers = itertools.count()
         self.package = ""
 
@@ -88,6 +96,22 @@ class Writer:
         statement, expression = self.reach(name)
         return [statement, *(line.format(expression) for line in lines)]
 
+    def switched_use(self):
+        """Imports modules whatever happens, and then uses a name of theirs under a condition."""
+        modules = [self.random.choice(MODULES) for _ in range(2)]
+        aliases = [f"v{next(self.numbers)}" for _ in modules]
+        first, second = (f"{alias}.{self.random.choice(['X', 'Base'])}" for alias in aliases)
+        return [f"import {module} as {alias}" for module, alias in zip(modules, aliases)] + self.random.choice([
+            [f"if {SWITCH}:", f"    {first}"],
+            [f"if {SWITCH}:", f"    {first}", "else:", f"    {second}"],
+            [f"if {SWITCH}:", "    pass", f"elif {SWITCH}:", f"    {first}", second],
+            [f"{SWITCH} and {first}"],
+            [f"{first} if {SWITCH} else {second}"],
+            [f"while {SWITCH}:", f"    {first}", "    break"],
+            [f"for _ in [1] * ({SWITCH}):", f"    {first}"],
+            ["def _():", f"    if {SWITCH}:", "        return", f"    {first}", "_()"],
+        ])
+
     def statement(self, may_call, depth=0):
         if depth == 2 or self.random.random() < 0.6:
             return self.use(may_call)
@@ -96,8 +120,8 @@ class Writer:
             return indented(self.statement(may_call, depth + 1))
 
         tests = ["TYPE_CHECKING", "not TYPE_CHECKING", "__name__ == '__main__'"]
-        if self.has_switches:
-            tests += [f"'{switch}' in os.environ" for switch in SWITCHES] * 3
+        if self.style is Style.SWITCHED_IMPORTS:
+            tests += [SWITCH] * 6
         caught = self.random.choice(["ImportError", "AttributeError", "(NameError, ImportError)", "Exception"])
         forms = [
             lambda: [f"if {self.random.choice(tests)}:", *block()],
@@ -108,6 +132,8 @@ class Writer:
         ]
         if self.has_switches:
             forms.append(lambda: [f"with suppress({caught}):", *block()])
+        if self.style is Style.SWITCHED_USES:
+            forms += [self.switched_use] * 6
         return self.random.choice(forms)()
 
     def body(self):

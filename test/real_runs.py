@@ -42,8 +42,25 @@ class Error:
 @dataclasses.dataclass
 class Run:
     started: list  # The modules, in the order that their bodies started.
-    caught: list
-    error: Error | None
+    importers: list  # Each frame that was on the stack as one of them started.
+    errors: list  # Whether or not they were caught, in order.
+    error: Error | None  # The one that ended the run.
+    answers: list  # How each unknown condition went.
+
+    def caught(self):
+        return [error for error in self.errors if error is not self.error]
+
+
+class Environment:
+    """Stands in for os.environ. Each test of it gets the next of the answers, or else False."""
+
+    def __init__(self, answers):
+        self.unused = iter(answers)
+        self.given = []
+
+    def __contains__(self, _):
+        self.given.append(next(self.unused, False))
+        return self.given[-1]
 
 
 class Watcher:
@@ -52,20 +69,22 @@ class Watcher:
     def __init__(self, folder):
         self.folder = folder
         self.started = []
+        self.importers = []
         self.errors = {}
         self.early_stars = {}
         self.first_try = None
         self.plain_import = builtins.__import__
 
     def run(self, uncaught):
-        caught = [described for error, described in self.errors.items() if error is not uncaught]
-        return Run(list(self.started), caught, uncaught and self.errors[uncaught])
+        errors = list(self.errors.values())
+        return Run(self.started[:], self.importers[:], errors, uncaught and self.errors[uncaught], os.environ.given[:])
 
     def trace(self, frame, event, argument):
         if not frame.f_code.co_filename.startswith(self.folder):
             return None
         if event == "call" and frame.f_code.co_name == "<module>":
             self.started.append(frame.f_globals["__name__"])
+            self.importers += self.stack(frame)[:-1]
         if event == "exception" and isinstance(argument[1], Exception) and argument[1] not in self.errors:
             self.errors[argument[1]] = self.describe(argument[1], frame)
         return self.trace
@@ -116,9 +135,8 @@ class Watcher:
         return Error(type(error).__name__, stack, name, self.snapshot(scope, stack), stars)
 
 
-def run_in_this_process(folder, launch, switches):
-    os.environ.clear()
-    os.environ.update({switch: "1" for switch in switches})
+def run_in_this_process(folder, launch, answers):
+    os.environ = Environment(answers)
     sys.dont_write_bytecode = True
     sys.path[:1] = [folder + entry for entry in launch.search_path]
     warnings.simplefilter("ignore")  # Of a module that's imported and then run as the script.
@@ -136,13 +154,13 @@ def run_in_this_process(folder, launch, switches):
     return watcher.first_try or watcher.run(None)
 
 
-def really_run(folder, launch, switches=()):
+def really_run(folder, launch, answers=()):
     reading, writing = os.pipe()
     child = os.fork()
     if child == 0:
         try:
             with open(writing, "wb") as pipe:
-                pickle.dump(run_in_this_process(os.path.abspath(folder) + "/", launch, switches), pipe)
+                pickle.dump(run_in_this_process(os.path.abspath(folder) + "/", launch, answers), pipe)
         except BaseException:
             traceback.print_exc()
         finally:
@@ -152,3 +170,11 @@ def really_run(folder, launch, switches=()):
         run = pickle.load(pipe)
     os.waitpid(child, 0)
     return run
+
+
+def every_run(folder, launch, fixed=()):
+    """Runs the script once for each way that its unknown conditions can go, after the first few that are fixed."""
+    run = really_run(folder, launch, fixed)
+    yield run
+    for at in range(len(fixed), len(run.answers)):
+        yield from every_run(folder, launch, [*run.answers[:at], True])

@@ -7,6 +7,9 @@ type Cause = missing(Finding) | own(stack: List<Frame>)
 // The outermost try or with that's being run, and that could catch an error.
 type Guard { place: Place, errors_before: Int }
 
+// An error of a cycle's that was or may have been caught, and the modules whose loads it ended.
+type CaughtCycle { finding: Finding, cut_short: Set<Text> }
+
 const system_exit = "builtins.SystemExit"
 
 fn class_of(error: ErrorKind) -> Value { :outside("builtins.{error.python_name}") }
@@ -204,8 +207,15 @@ fn Rehearsal.run_handler(edit self, code: Source, handler: Handler, caught: Exce
 }
 
 fn Rehearsal.note_caught(edit self, cause: Cause) {
-  if cause is :missing(finding) and finding.problem.half_loaded_name() is some((module, name)) {
-    @note(:caught(module, name))
+  :missing(finding) = cause else return
+  (module, name) = finding.problem.half_loaded_name() else return
+  @note(:caught(module, name))
+
+  if @caught_cycles.any(caught => caught.finding == finding) { return }
+  titles = finding.stack.map(frame => frame.title)
+  ended = titles.filter(title => @modules.by_name.has(title) and not @modules.is_loading(title))
+  if not ended.is_empty() {
+    @caught_cycles.push(CaughtCycle { finding, cut_short: Set.of(ended) })
   }
 }
 

@@ -4,6 +4,7 @@ part of rehearsal
 // Loads a module's packages and then the module, unless they've been started already.
 fn Rehearsal.import_module(edit self, name: Str) -> Value fails Stop {
   if @failed_loads.has(name) { @import_again(name) }
+  @risk_caught_cycle(name)
   if @unsure_loads.has(name) { @possible_error() }
   if @modules.by_name.has(name) { return :module(name) }
 
@@ -38,6 +39,21 @@ fn Rehearsal.import_again(edit self, name: Str) {
       and not @names_of(module).values.has(needed) {
     @add_risk(finding, @here())
   }
+}
+
+// Importing a module may bring back a cycle's error, with no handler for it this time.
+fn Rehearsal.risk_caught_cycle(edit self, name: Str) {
+  caught = @caught_cycles.first_where(each_one => @may_break_again(each_one, name)) else return
+  @add_risk(caught.finding, @here())
+}
+
+fn Rehearsal.may_break_again(self, caught: CaughtCycle, name: Str) -> Bool {
+  if not caught.cut_short.has(name) { return false }
+
+  (module, needed) = caught.finding.problem.half_loaded_name() else panic("it's a cycle")
+  caught.cut_short.has(module)
+    or caught.cut_short.has("{module}.{needed}")
+    or not @names_of(module).values.has(needed)
 }
 
 // It may not be installed.
@@ -91,6 +107,9 @@ fn Rehearsal.load(edit self, name: Str, location: Location, parent: Str) fails S
 
   @modules.finish(take ticket, :loaded)
   if @doubt is not none or @possible_errors > errors_before { @unsure_loads.add(name) }
+
+  // A real run may load it later, or again, when its `import *` would bring more names.
+  if @uncertainty() is not none and not @scopes[scope].early_stars.is_empty() { @open(scope) }
 }
 
 fn Rehearsal.run_module(edit self, ticket: Ticket, scope: ScopeId) fails Stop {
@@ -150,8 +169,14 @@ fn absolute_name(package: Str, origin: Origin) -> Text? {
 }
 
 fn Rehearsal.import_if_submodule(edit self, package: Str, name: Str) fails Stop {
-  if @names_of(package).values.has(name) or @find_submodule(package, name) is none { return }
-  _ = @import_module("{package}.{name}")
+  submodule = "{package}.{name}"
+  if @names_of(package).values.get(name) is some(value) {
+    if value == :module(submodule) { @risk_caught_cycle(submodule) }
+    return
+  }
+
+  if @find_submodule(package, name) is none { return }
+  _ = @import_module(submodule)
 
   // Python does this by a plain import, which ends with the top package. That matters if it failed.
   _ = @import_module(package.cut('.').0)
