@@ -11,6 +11,9 @@
   its stack, and doesn't change the exit code.
 - **What if a name is missing and no cycle is to blame,** as with a typo? The script isn't a success,
   so its stack is printed, but it's reported as "fails" and not as a broken cycle.
+- **What if a named script is beside the named package, and imports another file beside it?** The
+  command may only read what its arguments name, so that file is taken for a library, and rule 6
+  doesn't cover it. Naming the folder above the package avoids this.
 
 ## Rules that must always hold
 1. A cycle is called broken only if a name is needed before it's defined.
@@ -40,7 +43,10 @@
   any name, so a cycle through it only "may break". So does any cycle after an import of a computed name.
 - Recursion isn't followed, and one call from a module's body follows each function at most 100
   times. Skipping a call that's sure to happen because of that limit is noted, and nothing later is certain.
+- If the rehearsal has lost track and then meets a `raise` that nothing catches, the script "can't be
+  rehearsed". So does one that can't be parsed itself, whatever its packages do.
 - A rehearsal ends as "can't be rehearsed" at 1,000 frames, which is Python's recursion limit.
-- Hidden folders, virtual environments, `site-packages` and `node_modules` aren't read. A link is
-  followed only to a file in the project. An extension module is taken to have every name.
+- Hidden folders, virtual environments, `site-packages` and `node_modules` aren't read, unless a
+  named script or a `--path` is in one. A link is followed only to a file in the project.
+  An extension module is taken to have every name.
 - When no script is named, a file that can't be read or parsed counts as one, unless it's an initializer.

@@ -11,13 +11,19 @@ pub type Checkout {
 pub data OutsideProject { path: Text }
 
 // If the folder is itself a package, the project's paths start above it, so that they have its
-// name.
-pub fn Checkout.read(root: Path) -> Checkout {
+// name. A folder that would be passed over is read if it has one of the `named` paths.
+pub fn Checkout.read(root: Path, named: [Path]) -> Checkout {
   absolute = io.real_path(root)
   prefix = if io.exists("{root}/__init__.py") { file_name_of(absolute) } else { "" }
+  top = absolute.trim_suffix(prefix).trim_suffix("/") + "/"
+  wanted = named.map(path => io.real_path(path) + "/")
+  entries = io.walk(root, below => {
+    holds_own_code(root, below)
+      or wanted.any(path => path.starts_with("{top}{join(prefix, below)}/"))
+  })
 
   var project = Project.new()
-  for entry in io.walk(root, below => holds_own_code(root, below)) {
+  for entry in entries {
     path = join(prefix, entry.name)
     match entry.stat.kind {
       :file => add_file(edit project, path, entry.path)
@@ -26,7 +32,7 @@ pub fn Checkout.read(root: Path) -> Checkout {
     }
   }
 
-  Checkout { project, top: absolute.trim_suffix(prefix).trim_suffix("/") + "/" }
+  Checkout { project, top }
 }
 
 // Returns the script's path in the project. It may be beside a package, or have any name.

@@ -116,6 +116,30 @@ test "a file that doesn't parse only matters if it's loaded" {
   expect verdict_of("## main.py\n## a.py\ndef (") == "ok"
 }
 
+test "a file that doesn't parse is never ok, whatever surrounds its import" {
+  code = each(
+    "try: import a\nexcept: pass",
+    "def f():\n  try: import a\n  finally: return\nf()",
+    "import contextlib\nwith contextlib.suppress(BaseException): import a",
+    "if input(): import a",
+    "try: import yaml\nexcept ImportError: import a",
+    "__import__(input())\nimport a",
+    "def __getattr__(name): import a\nfrom __main__ import x",
+  )
+  expect outcome_of("## main.py\n{code}\n## a.py\ndef (").verdict is :cannot_read(_, "a.py", _)
+}
+
+test "a script that doesn't parse is never ok, whatever its package does" {
+  initializer = each("", "import __main__", "exit()")
+  files = "## __main__.py\n## p/__init__.py\n{initializer}\n## p/cli.py\ndef ("
+  expect verdict_of(files, "p/cli.py") == "cannot read p/cli.py at "
+}
+
+test "a package that imports __main__ doesn't keep the script from being rehearsed" {
+  files = "## __main__.py\n## p/__init__.py\nimport __main__\n## p/cli.py\nimport a\n## a.py\ndef ("
+  expect verdict_of(files, "p/cli.py") == "cannot read a.py at p/cli.py:1"
+}
+
 test "a chain of imports that's deeper than Python allows ends the rehearsal" {
   var files = "## main.py\nimport m0\n"
   for i in 0..1_000 { files.add("## m{i}.py\nimport m{i + 1}\n") }

@@ -30,12 +30,13 @@ fn exit_code(verdict: Verdict) -> u8 {
   match verdict {
     :ok | :may_break(_) => 0
     :fails_at(_) | :raises(_) => exit_failed
-    :cannot_read(_, _, _) | :too_deep => exit_trouble
+    :cannot_read(_, _, _) | :may_raise(_) | :too_deep => exit_trouble
   }
 }
 
 fn run(options: Options) -> u8 {
-  var checkout = Checkout.read(options.folder.path()), scripts = List<Text>()
+  named = (options.scripts + options.path).map(file => file.path())
+  var checkout = Checkout.read(options.folder.path(), named), scripts = List<Text>()
   for script in options.scripts { scripts.push(checkout.add_script(script.path())) }
 
   extra_folders = options.path.map(folder => checkout.path_of(folder.path()))

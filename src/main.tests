@@ -106,6 +106,36 @@ test "a file that doesn't parse is never ok" with scenarios {
   })
 }
 
+test "a hidden folder is read if a script or --path names it" with scenarios {
+  with_tools(() => {
+    write_file("tools/.ci/bin/run.py", "import helper\n")
+    write_file("tools/.ci/bin/helper.py", "def (\n")
+    write_file("tools/page.py", "import helper\n")
+    result =
+      run_command(each("tools tools/.ci/bin/run.py", "--path tools/.ci/bin tools tools/page.py"))
+    expect result.exit_code == 2 and result.stdout.contains("Can't read .ci/bin/helper.py")
+  })
+}
+
+test "a script isn't ok if an uncertain exception kept the rest from being rehearsed"
+    with scenarios {
+  with_tools(() => {
+    write_file("tools/ops/alerts.py", "def (\n")
+    write_file(
+      "tools/deploy.py",
+      "ON = False\n__import__(input())\nif not ON: raise KeyError\nimport ops.alerts\n",
+    )
+    stdout = """
+      deploy.py: can't be rehearsed
+        deploy.py:3  __main__  if not ON: raise KeyError
+        It may stop at this exception, so the rest wasn't rehearsed.
+        Note: deploy.py:2: only a real run can tell what this imports. What follows isn't certain.
+
+      """
+    expect run_command("tools tools/deploy.py") == CommandResult { exit_code: 2, stdout }
+  })
+}
+
 test "wrong arguments are refused" with scenarios {
   with_tools(() => {
     write_file("other.py", "")

@@ -51,7 +51,8 @@ pub type Verdict =
   | ok
   | may_break(Risk)
   | fails_at(Finding)
-  | raises(stack: List<Frame>)  // An exception of the script's own that nothing catches.
+  | raises(stack: List<Frame>)     // An exception of the script's own that nothing catches.
+  | may_raise(stack: List<Frame>)  // The same, after the rehearsal had lost track.
   | cannot_read(stack: List<Frame>, file: Text, reason: Text)
   | too_deep
 

@@ -68,6 +68,10 @@ pub fn rehearse(project: Project, launch: Launch) -> Outcome {
 
 // The script runs as __main__, so importing it by its own name loads it as another module.
 fn Rehearsal.start_script(edit self, launch: Launch) fails Stop {
+  if @project.files.get(launch.script) is some(:unreadable(reason)) {
+    fail Stop.gave_up(:cannot_read([], launch.script, reason))
+  }
+
   package = split_module(launch.module else "").0
   if not package.is_empty() { _ = @import_module(package) }
 

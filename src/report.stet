@@ -27,7 +27,7 @@ fn headline(verdict: Verdict) -> Str {
     :may_break(_) => "may break"
     :fails_at(finding) if finding.problem.is_cycle() => "broken cycle"
     :fails_at(_) | :raises(_) => "fails, but not because of a cycle"
-    :cannot_read(_, _, _) | :too_deep => "can't be rehearsed"
+    :cannot_read(_, _, _) | :may_raise(_) | :too_deep => "can't be rehearsed"
   }
 }
 
@@ -39,6 +39,8 @@ fn details(project: Project, verdict: Verdict) -> List<Text> {
     ]
     :fails_at(finding) => finding_lines(project, finding)
     :raises(stack) => stack_lines(project, stack) + ["Nothing catches this exception."]
+    :may_raise(stack) =>
+      stack_lines(project, stack) + ["It may stop at this exception, so the rest wasn't rehearsed."]
     :cannot_read(stack, file, reason) =>
       stack_lines(project, stack) + ["Can't read {file}: {reason}"]
     :too_deep => ["Its imports and calls are nested more deeply than Python allows."]

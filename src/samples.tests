@@ -28,6 +28,7 @@ pub fn verdict_of(files: Str, script: Str = "main.py") -> Text {
     :fails_at(finding) =>
       "{if finding.problem.is_cycle() { "cycle" } else { "fails" }}: {summary(finding)}"
     :raises(stack) => "raises at {places(stack)}"
+    :may_raise(stack) => "may raise at {places(stack)}"
     :cannot_read(stack, file, _) => "cannot read {file} at {places(stack)}"
     :too_deep => "too deep"
   }

@@ -61,7 +61,8 @@ fn Rehearsal.add_risk(edit self, take finding: Finding, depends_on: Place) {
 fn Rehearsal.verdict_for(self, uncaught: Exception) -> Verdict {
   match uncaught.cause {
     :missing(finding) => :fails_at(finding)
-    :own(_) if uncaught.class == :outside(system_exit) or @lost_track_at is not none => :ok
+    :own(_) if uncaught.class == :outside(system_exit) => :ok
+    :own(stack) if @lost_track_at is not none => :may_raise(stack)
     :own(stack) => :raises(stack)
   }
 }

@@ -8,6 +8,9 @@ fn Rehearsal.import_module(edit self, name: Str) -> Value fails Stop {
   if @unsure_loads.has(name) { @possible_error() }
   if @modules.by_name.has(name) { return :module(name) }
 
+  // While `python -m` loads the script's packages, this is an empty module, and not a file.
+  if name == "__main__" { return :outside(name) }
+
   (package, own_name) = split_module(name)
   if package.is_empty() {
     location = @project.find_top_level(@search_path, name) else return @outside_module(name)
