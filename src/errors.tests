@@ -72,7 +72,7 @@ test "a risk that would be caught is noted too" {
 
 test "a module whose load failed isn't started again, and nothing later is certain" {
   retried = with_failed_import("X = 1\nfrom b import Y")
-  expect verdict_of(retried) == "ok" and outcome_of(retried).load_order == ["__main__", "a", "b"]
+  expect verdict_of(retried) == "ok" and outcome_of(retried).modules.order == ["__main__", "a", "b"]
   expect outcome_of(retried).notes.last()?.remark == :loaded_again("b")
   expect verdict_of(with_failed_import("import b\nX = 1"))
     == "may: ImportError a.X at main.py:1 a.py:1 b.py:1"

@@ -79,7 +79,7 @@ test "initializers load first, and each module loads once" {
     ## p/q/m.py
     from .. import n
     """
-  expect outcome_of(files).load_order == ["__main__", "p", "p.n", "p.q", "p.q.m"]
+  expect outcome_of(files).modules.order == ["__main__", "p", "p.n", "p.q", "p.q.m"]
   expect verdict_of(files) == "ok"
 }
 
@@ -108,7 +108,7 @@ test "a script in a package is started after its initializer" {
 test "a script that's imported by its own name is another module" {
   files = "## main.py\nfrom a import X\nY = 1\n## a.py\nfrom main import Y\nX = 1"
   expect verdict_of(files) == "cycle: ImportError a.X at main.py:1 a.py:1 main.py:1"
-  expect outcome_of(files).load_order == ["__main__", "a", "main"]
+  expect outcome_of(files).modules.order == ["__main__", "a", "main"]
 }
 
 test "a file that doesn't parse only matters if it's loaded" {

@@ -35,6 +35,11 @@ fn exit_code(verdict: Verdict) -> u8 {
 }
 
 fn run(options: Options) -> u8 {
+  // Whatever comes after it, one script that doesn't pass keeps the exit code from being 0.
+  claim if succeeds and result == 0 {
+    every rehearse returned outcome { outcome.verdict is :ok | :may_break(_) }
+  }
+
   named = (options.scripts + options.path).map(file => file.path())
   var checkout = Checkout.read(options.folder.path(), named), scripts = List<Text>()
   for script in options.scripts { scripts.push(checkout.add_script(script.path())) }

@@ -1,4 +1,5 @@
 // What a rehearsal found.
+import ./modules { Modules }
 import ./names { Absent }
 
 pub data Place { file: Text, line: Int }
@@ -66,4 +67,4 @@ pub type Remark =
   | computed_import
   | too_many_calls
 
-pub data Outcome { verdict: Verdict, notes: List<Note>, load_order: List<Text> }
+pub data Outcome { verdict: Verdict, notes: List<Note>, modules: Modules }

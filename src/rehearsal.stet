@@ -45,14 +45,63 @@ type Rehearsal {
   risks: List<Risk> = [],
   notes: List<Note> = [],
 }
+  // Nothing that catches an error gets past a file that can't be read. The exceptions are just the
+  // methods that can't fail, and so can't load anything.
+  claim every method except [
+    add_result,
+    add_risk,
+    add_scope,
+    call_hasattr,
+    call_setattr,
+    define,
+    define_in,
+    delete,
+    drop_caught,
+    forget,
+    import_again,
+    lose_track,
+    maybe_caught,
+    move_to,
+    note,
+    note_caught,
+    open,
+    open_running_modules,
+    outside_module,
+    possible_error,
+    risk_caught_cycle,
+    set_attribute,
+    should_follow,
+    standard_attribute,
+    unknown_step,
+  ] {
+    if are_readable(old @project, old @modules) {
+      fails :gave_up(_) or are_readable(@project, @modules)
+    }
+  }
+
+spec fn is_readable(project: Project, file: Str) -> Bool {
+  project.files.get(file) is not some(:unreadable(_))
+}
+
+spec fn are_readable(project: Project, modules: Modules) -> Bool {
+  every _, module in modules.by_name {
+    if module.location.file is some(file) { is_readable(project, file) }
+  }
+}
 
 // A body that's being run, and the line that it has reached.
 type Activation { scope: ScopeId, line: Int = 1 }
 
 // Why the rehearsal left a body early.
-type Stop = raised(Exception) | gave_up(Verdict)
+type Stop = raised(Exception) | gave_up(Obstacle)
+type Obstacle = Verdict where it is :cannot_read(_, _, _) | :too_deep
 
 pub fn rehearse(project: Project, launch: Launch) -> Outcome {
+  // A script doesn't pass if it, or any module that has started loading, can't be read or parsed.
+  claim if result.verdict is :ok | :may_break(_) {
+    is_readable(project, launch.script) and are_readable(project, result.modules)
+  }
+
   var rehearsal = Rehearsal { project, script: launch.script, search_path: launch.search_path }
   var verdict = Verdict.ok
   rehearsal.start_script(launch) catch stop {
@@ -63,11 +112,13 @@ pub fn rehearse(project: Project, launch: Launch) -> Outcome {
   }
 
   if verdict is :ok and rehearsal.risks.first() is some(risk) { verdict = :may_break(risk) }
-  Outcome { verdict, notes: rehearsal.notes, load_order: rehearsal.modules.order }
+  Outcome { verdict, notes: rehearsal.notes, modules: rehearsal.modules }
 }
 
 // The script runs as __main__, so importing it by its own name loads it as another module.
 fn Rehearsal.start_script(edit self, launch: Launch) fails Stop {
+  claim if not is_readable(old @project, launch.script) { fails :gave_up(_) }
+
   if @project.files.get(launch.script) is some(:unreadable(reason)) {
     fail Stop.gave_up(:cannot_read([], launch.script, reason))
   }

@@ -13,7 +13,9 @@ pub fn describe(project: Project, launch: Launch, outcome: Outcome, shows_order:
     lines.push("  Note: {location(note.place)}: {remark(note.remark)}")
   }
 
-  if shows_order { lines.push("  Load order: {outcome.load_order.join(", ")}") }
+  if shows_order {
+    lines.push("  Load order: {outcome.modules.order.join(", ")}")
+  }
 
   lines.map(line => printable(line) + "\n").join("")
 }

@@ -27,7 +27,7 @@ fn with_exports(exports: Str, code: Str) -> Text {
 
 test "__all__ chooses the names, and may load submodules" {
   expect verdict_of(with_exports("__all__ = ['m', '_Y']", "m, _Y")) == "ok"
-  expect outcome_of(with_exports("__all__ = ['m']", "")).load_order == ["__main__", "p", "p.m"]
+  expect outcome_of(with_exports("__all__ = ['m']", "")).modules.order == ["__main__", "p", "p.m"]
   expect verdict_of(with_exports("__all__ = ['m']", "X"))
     == "fails: NameError __main__.X at main.py:2"
   expect verdict_of(with_exports("", "_Y")) == "fails: NameError __main__._Y at main.py:2"

@@ -43,6 +43,8 @@ fn Rehearsal.evaluate(edit self, code: Source, expression: ExpressionId) -> Valu
 
 fn Rehearsal.evaluate_all(edit self, code: Source, expressions: [ExpressionId]) -> List<Value>
     fails Stop {
+  claim if expressions.is_empty() { succeeds and identical(self, old self) }
+
   expressions.map(expression => @evaluate(code, expression))
 }
 

@@ -87,7 +87,8 @@ fn Rehearsal.missing_module(edit self, name: Str) -> Value fails Stop {
 
 // This is the only function that runs a module's body.
 fn Rehearsal.load(edit self, name: Str, location: Location, parent: Str) fails Stop {
-  claim if (old @modules.by_name).has(name) { Rehearsal.run_module never called }
+  claim if (old @modules.by_name).has(name) { succeeds and identical(self, old self) }
+  claim if succeeds and (old @modules.by_name).has(name) { Rehearsal.run_module never called }
   claim if not (old @modules.by_name).has(name) { Rehearsal.run_module called }
 
   scope = @scopes.size
