@@ -43,7 +43,33 @@ pub fn Problem.half_loaded_name(self) -> (Text, Text)? {
   }
 }
 
-pub data Finding { stack: List<Frame>, error: ErrorKind, problem: Problem }
+// Whether what's shown bears out the blame for a cycle.
+pub spec fn is_borne_out(problem: Problem, stack: [Frame]) -> Bool {
+  match problem {
+    // The name isn't among those defined so far, and the module is running, under something else.
+    // If an `import *` missed the name, the module may have finished since.
+    :too_early(absent, half_loaded) => not half_loaded.defined_so_far.has(absent.name)
+      and (half_loaded.star is not none
+        or any at in 0..stack.size - 1 { stack[at].title == half_loaded.module })
+    :unfinished_submodule(absent, package) => any frame in stack {
+      frame.title == "{package}.{absent.name}"
+    }
+    :undefined(_, _) | :no_module(_) | :no_parent_package => true
+  }
+}
+
+pub type Finding {
+  pub readonly stack: List<Frame>,
+  pub readonly error: ErrorKind,
+  pub readonly problem: Problem,
+}
+  claim is_borne_out(@problem, @stack)
+
+pub fn Finding.new(take stack: List<Frame>, error: ErrorKind, take problem: Problem) -> Finding {
+  proved require is_borne_out(problem, stack)
+
+  Finding { stack, error, problem }
+}
 
 // A cycle that breaks only if the code at `depends_on` goes a certain way.
 pub data Risk { finding: Finding, depends_on: Place }

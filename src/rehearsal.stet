@@ -7,7 +7,7 @@ import ./launch { Launch }
 import ./modules { Modules, Ticket }
 import ./names { Absent, ClassId, ClosureId, Descriptor, Names, Receiver, ScopeId, Value }
 import ./outcome {
-  ErrorKind, Finding, Frame, HalfLoaded, Note, Outcome, Place, Problem, Remark, Risk, Verdict,
+  ErrorKind, Finding, Frame, HalfLoaded, Note, Outcome, Place, Remark, Risk, Verdict,
 }
 import ./project { Location, Project, split_module }
 import ./syntax {

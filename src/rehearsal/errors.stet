@@ -16,13 +16,12 @@ fn class_of(error: ErrorKind) -> Value { :outside("builtins.{error.python_name}"
 
 // Python raises an error if it gets here. Where it may not, the rehearsal notes that and carries
 // on.
-fn Rehearsal.report(edit self, error: ErrorKind, take problem: Problem) fails Stop {
+fn Rehearsal.report(edit self, take finding: Finding) fails Stop {
   claim fails == ((old self).uncertainty() is none)
   claim if fails { old @doubt is none and old @lost_track_at is none }
 
-  finding = Finding { stack: @frames(), error, problem }
   if @uncertainty() is some(place) { return @add_risk(finding, place) }
-  fail Stop.raised(Exception { class: class_of(error), cause: :missing(finding) })
+  fail Stop.raised(Exception { class: class_of(finding.error), cause: :missing(finding) })
 }
 
 // The line that may keep a real run from getting here, or that may have changed what it finds.

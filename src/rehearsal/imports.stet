@@ -79,7 +79,7 @@ fn Rehearsal.missing_module(edit self, name: Str) -> Value fails Stop {
   package = split_module(name).0
   parent = @modules.started(package)
   if parent.location.file is not none and @scopes[parent.scope].opened_at is none {
-    @report(:module_not_found, :no_module(name))
+    @report(Finding(@frames(), :module_not_found, :no_module(name)))
   }
 
   @outside_module(name)
@@ -158,7 +158,7 @@ fn Rehearsal.import_origin(edit self, origin: Origin) -> Value fails Stop {
   :module(package) = @scopes[@module_scope()].kind else panic("it's a module's scope")
   if absolute_name(package, origin) is some(name) { return @import_module(name) }
 
-  @report(:import_error, :no_parent_package)
+  @report(Finding(@frames(), :import_error, :no_parent_package))
   :unknown
 }
 

@@ -18,6 +18,7 @@ type Scope {
   opened_at: Place? = none,  // Since then, it may have names that the rehearsal didn't see.
   early_stars: List<EarlyStar> = [],
 }
+  claim if @kind is :module(_) { @title == @module }
 
 type ScopeKind =
   | module(package: Text)  // The package is where its relative imports start.
@@ -25,6 +26,8 @@ type ScopeKind =
   | call(ClosureId)
 
 fn Rehearsal.add_scope(edit self, parent: ScopeId, name: Str, take kind: ScopeKind) -> ScopeId {
+  proved require kind is not :module(_)
+
   module = @scopes[parent].module
   file = @scopes[parent].file
   owner = if @scopes[parent].kind is :class(_, _) { @scopes[parent].title } else { module }
@@ -130,13 +133,15 @@ fn Rehearsal.global(edit self, scope: ScopeId, name: Str, error: ErrorKind) -> V
   if module_attributes.has(name) { return @standard_attribute(scope, name) }
   if @is_compiled(scope) { return @unknown_step() }
 
-  problem = @diagnose(scope, absent)
-  if not problem.is_cycle() and @may_have_unseen(scope, name, error) { return @unknown_step() }
+  finding = @diagnose(scope, absent, error)
+  if not finding.problem.is_cycle() and @may_have_unseen(scope, name, error) {
+    return @unknown_step()
+  }
 
   if @scopes[scope].opened_at is some(place) {
-    @add_risk(Finding { stack: @frames(), error, problem }, @doubt?.place else place)
+    @add_risk(finding, @doubt?.place else place)
   } else {
-    @report(error, problem)
+    @report(finding)
   }
 
   :unknown
@@ -172,25 +177,49 @@ fn Rehearsal.open(edit self, scope: ScopeId) {
 }
 
 // A cycle is to blame only if the name would have been there once its module had finished.
-fn Rehearsal.diagnose(self, scope: ScopeId, take absent: Absent) -> Problem {
-  claim if result.half_loaded_name() is some((_, name)) { name == absent.name }
+fn Rehearsal.diagnose(self, scope: ScopeId, take absent: Absent, error: ErrorKind) -> Finding {
+  proved require 0 <= scope < @scopes.size and not @scopes[scope].names.values.has(absent.name)
+  claim result.stack == @frames() and result.error == error
+  claim if result.problem.half_loaded_name() is some((_, name)) { name == absent.name }
 
+  // The module that's blamed is the one that lacks the name, and it's half-loaded.
+  claim if result.problem is :too_early(_, half_loaded) and half_loaded.star is none {
+    half_loaded.module == @scopes[scope].module
+      and half_loaded.defined_so_far == @scopes[scope].names.values.keys()
+      and any activation in @stack { activation.scope == scope }
+  }
+
+  claim if result.problem is :unfinished_submodule(_, package) {
+    package == @scopes[scope].module and @is_running("{package}.{absent.name}")
+  }
+
+  stack = @frames()
   module = @scopes[scope].module
-  if @modules.is_loading("{module}.{absent.name}") { return :unfinished_submodule(absent, module) }
+  if @is_running("{module}.{absent.name}") {
+    return Finding(stack, error, :unfinished_submodule(absent, module))
+  }
 
   if @interrupted_at(scope) is some(line) {
     definition = @definition(scope, absent.name, line)
     if definition is not none or @find_submodule(module, absent.name) is not none {
       defined_so_far = @scopes[scope].names.values.keys()
-      return :too_early(absent, HalfLoaded { module, defined_so_far, definition })
+      half_loaded = HalfLoaded { module, defined_so_far, definition }
+      return Finding(stack, error, :too_early(absent, half_loaded))
     }
   }
 
   if @missed_by_star(scope, absent.name) is some(half_loaded) {
-    return :too_early(absent, half_loaded)
+    return Finding(stack, error, :too_early(absent, half_loaded))
   }
 
-  :undefined(absent, module)
+  Finding(stack, error, :undefined(absent, module))
+}
+
+// Whether a module's own body is on the stack, which is what it is to be half-loaded.
+fn Rehearsal.is_running(self, module: Str) -> Bool {
+  @stack.any(activation => {
+    @scopes[activation.scope].kind is :module(_) and @scopes[activation.scope].module == module
+  })
 }
 
 // The line at which a half-loaded module waits for another module's code.

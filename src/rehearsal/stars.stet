@@ -42,6 +42,10 @@ fn Rehearsal.run_import_all(edit self, origin: Origin) fails Stop {
 }
 
 fn Rehearsal.missed_by_star(self, scope: ScopeId, name: Str) -> HalfLoaded? {
+  claim if result is some(half_loaded) {
+    half_loaded.star is not none and not half_loaded.defined_so_far.has(name)
+  }
+
   for star in @scopes[scope].early_stars {
     source = @modules.started(star.module).scope
     if star.defined_so_far.has(name) or not @would_export(@scopes[source].file, name) { continue }
