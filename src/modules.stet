@@ -14,6 +14,7 @@ pub type Modules {
     every j in 0..i { @order[j] != @order[i] }
   }
   claim every name in @order { @by_name.has(name) }
+  claim every name, _ in @by_name { @order.has(name) }
 
 // The permission to run a module's body. Only `start` gives one out, and it can't be copied.
 pub unique type Ticket { pub readonly name: Text } must finish

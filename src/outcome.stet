@@ -72,7 +72,7 @@ pub fn Finding.new(take stack: List<Frame>, error: ErrorKind, take problem: Prob
 }
 
 // A cycle that breaks only if the code at `depends_on` goes a certain way.
-pub data Risk { finding: Finding, depends_on: Place }
+pub data Risk { finding: Finding, depends_on: Place } where finding.problem.is_cycle()
 
 pub type Verdict =
   | ok

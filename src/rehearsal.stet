@@ -45,6 +45,14 @@ type Rehearsal {
   risks: List<Risk> = [],
   notes: List<Note> = [],
 }
+  // However a step ends, it leaves no frame behind, and moves only the line of the one on top.
+  claim every method { keeps_frames(old @stack, @stack) }
+
+  // A module that has been started is never forgotten, so it can't be started afresh.
+  claim every method {
+    every name in old @modules.order { @modules.order.has(name) }
+  }
+
   // Nothing that catches an error gets past a file that can't be read. The exceptions are just the
   // methods that can't fail, and so can't load anything.
   claim every method except [
@@ -79,6 +87,13 @@ type Rehearsal {
     }
   }
 
+spec fn keeps_frames(before: [Activation], after: [Activation]) -> Bool {
+  after.size == before.size and every at in 0..before.size {
+    after[at].scope == before[at].scope
+      and (after[at].line == before[at].line or at == before.size - 1)
+  }
+}
+
 spec fn is_readable(project: Project, file: Str) -> Bool {
   project.files.get(file) is not some(:unreadable(_))
 }
@@ -102,6 +117,11 @@ pub fn rehearse(project: Project, launch: Launch) -> Outcome {
     is_readable(project, launch.script) and are_readable(project, result.modules)
   }
 
+  // Nor does it pass without being started, unless one of its own packages exits first.
+  claim if result.verdict is :ok | :may_break(_) and launch.module is none {
+    result.modules.order.has("__main__")
+  }
+
   var rehearsal = Rehearsal { project, script: launch.script, search_path: launch.search_path }
   var verdict = Verdict.ok
   rehearsal.start_script(launch) catch stop {
@@ -118,6 +138,7 @@ pub fn rehearse(project: Project, launch: Launch) -> Outcome {
 // The script runs as __main__, so importing it by its own name loads it as another module.
 fn Rehearsal.start_script(edit self, launch: Launch) fails Stop {
   claim if not is_readable(old @project, launch.script) { fails :gave_up(_) }
+  claim if succeeds or launch.module is none { fails :gave_up(_) or @modules.order.has("__main__") }
 
   if @project.files.get(launch.script) is some(:unreadable(reason)) {
     fail Stop.gave_up(:cannot_read([], launch.script, reason))

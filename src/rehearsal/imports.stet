@@ -3,6 +3,15 @@ part of rehearsal
 
 // Loads a module's packages and then the module, unless they've been started already.
 fn Rehearsal.import_module(edit self, name: Str) -> Value fails Stop {
+  // A module of the project's isn't skipped, or taken for a library.
+  claim if succeeds and result is :module(module) { module == name and @modules.order.has(name) }
+  claim if succeeds
+      and name != "__main__"
+      and split_module(name).0.is_empty()
+      and (old @project).find_top_level(old @search_path, name) is not none {
+    result is :module(_)
+  }
+
   if @failed_loads.has(name) { @import_again(name) }
   @risk_caught_cycle(name)
   if @unsure_loads.has(name) { @possible_error() }
@@ -90,6 +99,7 @@ fn Rehearsal.load(edit self, name: Str, location: Location, parent: Str) fails S
   claim if (old @modules.by_name).has(name) { succeeds and identical(self, old self) }
   claim if succeeds and (old @modules.by_name).has(name) { Rehearsal.run_module never called }
   claim if not (old @modules.by_name).has(name) { Rehearsal.run_module called }
+  claim @modules.order.has(name)
 
   scope = @scopes.size
   ticket = @modules.start(name, location, scope) else return
