@@ -22,7 +22,9 @@ test "a function's body isn't needed until it's called" {
     each(
       "def f(): return a.LATE",
       "def f():\n  from a import LATE",
+      "def f(x=a.EARLY, *, y: a.EARLY = 1) -> int: return a.LATE",
       "f = lambda: a.LATE",
+      "f = lambda x=lambda: a.LATE: a.LATE",
       "class C:\n  def __init__(self): a.LATE",
     )
   ) == "ok"

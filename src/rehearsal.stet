@@ -12,7 +12,7 @@ import ./outcome {
 import ./project { Location, Project, split_module }
 import ./syntax {
   Argument, BlockId, Call, Choice, Class, ExpressionId, Function, Handler, ImportedName, Loop,
-  Origin, Passing, Source, Statement, Target, Try,
+  Origin, Parameter, Passing, Source, Statement, Target, Try,
 }
 
 // Python's own default recursion limit.

@@ -84,6 +84,7 @@ class Writer:
             ("X", ["def _(x={}): pass"]),
             ("X", ["def _(x: {}): pass"]),
             ("X", ["def _(): return {}"]),
+            ("X", ["def _(x: int = 1, y=lambda: {0}) -> int: return {0}"]),
             ("X", ["_ = lambda: {}"]),
             ("X", ["_ = [{} for _ in (1, 2)]"]),
             ("X", ["_ = ({} for _ in (1, 2))"]),

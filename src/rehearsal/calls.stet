@@ -38,16 +38,53 @@ fn Rehearsal.define_function(
     succeeds and identical(@modules, old @modules) and identical(@risks, old @risks)
   }
 
-  defaults = function.parameters.map(parameter => {
-    if parameter.default is some(default) { @evaluate(code, default) } else { Value.unknown }
-  })
+  // Any other fails, loads and risks just what its defaults and annotations do.
+  spec signature = (old self).after_signature(code, function.parameters, function.annotations)
+  claim if signature fails stop { fails stop }
+  claim if signature succeeds {
+    succeeds and identical(self, Rehearsal {
+      ..signature,
+      closures: @closures,
+      global_setters: @global_setters,
+    })
+  }
 
-  _ = @evaluate_all(code, function.annotations)
-
+  defaults = @evaluate_signature(code, function.parameters, function.annotations)
   closure = @closures.size
   @closures.push(Closure { definition, scope: @current_scope(), defaults })
   if not function.globals.is_empty() { @global_setters.push(closure) }
   :function(closure)
+}
+
+// Returns a default for each parameter.
+fn Rehearsal.evaluate_signature(
+  edit self,
+  code: Source,
+  parameters: [Parameter],
+  annotations: [ExpressionId],
+) -> List<Value> fails Stop {
+  claim if annotations.is_empty() and every parameter in parameters { parameter.default is none } {
+    succeeds and identical(self, old self)
+  }
+
+  defaults = parameters.map(parameter => {
+    if parameter.default is some(default) { @evaluate(code, default) } else { Value.unknown }
+  })
+
+  _ = @evaluate_all(code, annotations)
+  defaults
+}
+
+// Only claims call this.
+fn Rehearsal.after_signature(
+  self,
+  code: Source,
+  parameters: [Parameter],
+  annotations: [ExpressionId],
+) -> Rehearsal fails Stop {
+  var after = copy self
+  _ = after.evaluate_signature(code, parameters, annotations)
+  after
 }
 
 fn Rehearsal.evaluate_arguments(edit self, code: Source, arguments: [Argument]) -> List<Passed>

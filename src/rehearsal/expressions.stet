@@ -1,6 +1,21 @@
 part of rehearsal
 
 fn Rehearsal.evaluate(edit self, code: Source, expression: ExpressionId) -> Value fails Stop {
+  // An expression runs statements only by a call, a class or an import.
+  claim never uses Rehearsal.run_statements except [
+    Rehearsal.run_call,
+    Rehearsal.define_class,
+    Rehearsal.run_module,
+  ]
+
+  // A def or a lambda isn't called just by being evaluated.
+  claim if code.expressions.get(expression) is some(:function(function))
+      and (old self).after_signature(
+        code, function.parameters, function.annotations,
+      ) returns after {
+    succeeds and identical(@modules, after.modules) and identical(@risks, after.risks)
+  }
+
   match code.expressions[expression] {
     :variable(name, line) => {
       @move_to(line)
