@@ -9,6 +9,7 @@ have unknown conditions, so each script is really run once for each way that tho
 """
 import collections
 import concurrent.futures
+import itertools
 import os
 import re
 import subprocess
@@ -19,6 +20,7 @@ from projects import SCRIPTS_PER_PROJECT, Style, Writer
 from real_runs import every_run, really_run
 
 STYLES = [Style.PLAIN, Style.PLAIN, Style.SWITCHED_USES, Style.SWITCHED_IMPORTS]
+MAX_RUNS = 200  # Each condition may double the runs, and a few scripts would have thousands.
 EXIT_CODES = {"ok": 0, "may break": 0, "broken cycle": 1, "fails, but not because of a cycle": 1}
 
 # The test fails if it has too few cases of any of these kinds, as a share of all the scripts.
@@ -110,7 +112,7 @@ def check_exactly(judge, report, run):
 
 
 def check_with_switches(judge, report, runs):
-    """`runs` has one for each way that the unknown conditions can go."""
+    """`runs` has one for each way that the unknown conditions can go, up to MAX_RUNS."""
     if report.is_failure:
         assert all(run.error for run in runs), "it can work"
 
@@ -121,7 +123,7 @@ def check_with_switches(judge, report, runs):
         assert all(judge.verdict(run.error) != "broken cycle" for run in in_order), "a cycle can break"
 
     # It also steps over an error in uncertain code, where a real run jumps to a handler.
-    is_followed = len(in_order) == len(runs) and not any(run.caught() for run in runs)
+    is_followed = len(in_order) == len(runs) < MAX_RUNS and not any(run.caught() for run in runs)
     errors = [error for run in runs for error in run.errors]
     conditional = [error for error in errors if any(map(judge.is_conditional, error.stack))]
     has_sure_loads = not any(judge.is_conditional(frame) for run in runs for frame in run.importers)
@@ -182,7 +184,7 @@ def check_project(seed):
             if style is Style.PLAIN:
                 kinds += check_exactly(judge, report, really_run(folder, launch)) + launch_kinds(project, launch)
             else:
-                kinds += check_with_switches(judge, report, list(every_run(folder, launch)))
+                kinds += check_with_switches(judge, report, list(itertools.islice(every_run(folder, launch), MAX_RUNS)))
         except AssertionError as reason:
             kinds.append("wrong")
             print(f"{folder}/{report.text}\nWRONG: {reason}\n", flush=True)
