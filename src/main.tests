@@ -1,5 +1,5 @@
 // These tests run the real main on a simulated machine.
-import server/scenarios { CommandResult, run_command, write_file }
+import server/scenarios { CommandResult, main_host, run_command, write_file }
 
 fn with_tools(scene: fn()) {
   scenarios.run(
@@ -103,6 +103,16 @@ test "a file that doesn't parse is never ok" with scenarios {
 
       """
     expect run_command("tools tools/deploy.py") == CommandResult { exit_code: 2, stdout }
+  })
+}
+
+test "no script is ok if a folder can't be listed" with scenarios {
+  with_tools(() => {
+    main_host().edit_disk(disk => disk.denied = ["tools/ops/alerts.py"])
+    expect run_command("tools tools/deploy.py") == CommandResult {
+      exit_code: 2,
+      stderr: "import-rehearsal: \"tools/ops\": access is denied\n",
+    }
   })
 }
 
