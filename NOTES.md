@@ -37,7 +37,7 @@
 - A failure that's certain is reported over an earlier one that's only possible.
 - A missing name that's caught is a note, unless the handler then raises an exception or exits.
 - If a cycle's error may have been caught, importing a module that it cut short "may break" again,
-  unless the name has been defined since. The stack is that of the first try.
+  unless a module that outlived the error has defined the name since. The stack is that of the first try.
 - A script runs as `__main__`, so importing it by its own name loads another module, as in Python.
 - After `import *` from a library, `globals()`, `exec`, `sys.modules` or the like, a module may have
   any name, so a cycle through it only "may break". So does any cycle after an import of a computed name.
