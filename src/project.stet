@@ -37,6 +37,7 @@ pub fn Project.add(edit self, path: Str, take file: File) {
 }
 
 pub fn Project.add_source(edit self, path: Str, contents: [u8]) {
+  claim Python.parse(contents) called
   claim if Python.parse failed _ { @files.get(path) is some(:unreadable(_)) }
 
   source = Python.parse(contents) catch e { return @add(path, :unreadable(e.message)) }

@@ -112,6 +112,12 @@ fn Rehearsal.load(edit self, name: Str, location: Location, parent: Str) fails S
     made_in_doubt: @doubt?.number,
   })
 
+  // Either this module can be read too, or running it gives up.
+  prove @modules.started(name).location == location
+  prove are_readable(@project, @modules)
+    or not are_readable(old @project, old @modules)
+    or (location.file is some(file) and not is_readable(@project, file))
+
   errors_before = @possible_errors
   @run_module(ticket, scope) catch stop {
     @modules.finish(take ticket, :failed)
@@ -127,6 +133,11 @@ fn Rehearsal.load(edit self, name: Str, location: Location, parent: Str) fails S
 }
 
 fn Rehearsal.run_module(edit self, ticket: Ticket, scope: ScopeId) fails Stop {
+  claim if (old @modules).started(ticket.name).location.file is some(file)
+      and not is_readable(old @project, file) {
+    fails :gave_up(_)
+  }
+
   project = @project
   file = copy (@modules.started(ticket.name).location.file else return)
   match project.files.get(file) else panic("a module's file is in the project") {
