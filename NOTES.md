@@ -29,6 +29,8 @@
 - Conditions are decided only from literals, variables that hold them, `__name__`, `TYPE_CHECKING`
   and `hasattr` on a module. Both sides of any other are rehearsed, and what they define counts as
   defined. So an import under such a condition can hide a cycle that breaks only without it.
+- If uncertain code gives a variable a new value, other code knows neither, so a function that has
+  a definition on each side of a condition isn't followed when it's called afterward.
 - Inside a `try`, what follows a step that might raise an error is uncertain too.
 - A cycle is blamed only if the half-loaded module waits for another module's code, and has a
   submodule of that name or a line still to come that may define it. A line that's behind it doesn't

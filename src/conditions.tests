@@ -61,6 +61,13 @@ test "a value that may have changed is no longer relied on" {
   expect in_cycle("x = False\nfor _ in input():\n  if x: a.LATE = 1\n  x = True\na.LATE") == "ok"
 }
 
+test "uncertain code relies on the values that it has set itself, and no other code does" {
+  expect in_cycle("m = None\nif input():\n  import a as m\n  m.LATE") == at_risk([5])
+  expect in_cycle("f = None\nif input():\n  def f(): a.LATE\n  f()") == at_risk([5, 4])
+  after = each("else: m.LATE", "m.LATE", "  if input(): m = None\n  m.LATE")
+  expect in_cycle("m = None\nif input():\n  m = a\n{after}") == "ok"
+}
+
 test "a module that only may be imported is only a risk" {
   files = "## main.py\nif input(): import a\n## a.py\nimport b\nX = 1\n## b.py\nfrom a import X"
   expect verdict_of(files) == "may: ImportError a.X at main.py:1 a.py:1 b.py:1"

@@ -106,6 +106,23 @@ test "a submodule that may have failed may break again when it's imported by fro
   expect verdict_of(files) == "may: ImportError p.X at main.py:1 p/__init__.py:1 p/m.py:1"
 }
 
+test "a package that may have failed may break again when its submodule is imported" {
+  files = """
+    ## main.py
+    try: import yaml, p
+    except ImportError: pass
+    from p.early import Y
+    ## p/__init__.py
+    from . import early, late
+    X = 1
+    ## p/early.py
+    Y = 1
+    ## p/late.py
+    from p import X
+    """
+  expect verdict_of(files) == "may: ImportError p.X at main.py:1 p/__init__.py:1 p/late.py:1"
+}
+
 test "a caught cycle doesn't come back once the name has been defined" {
   files = with_failed_import("X = 1\nimport b").replace("try: import b", "try: import yaml, b")
   expect verdict_of(files) == "ok"

@@ -144,7 +144,9 @@ def check_with_switches(judge, report, runs):
     if is_followed:
         unreported = conditional if report.is_failure else [error for error in conditional if not judge.blamed_cycle(error)]
         assert unreported, "no run has that stack"
-        assert report.places[-1] not in [error.stack[-1].place() for error in errors], "the stack is wrong"
+        place, title, _ = report.stack[-1]
+        ends = [(error.stack[-1].place(), error.stack[-1].module == "__main__") for error in errors]
+        assert (place, title.startswith("__main__")) not in ends, "the stack is wrong"
     return [kind]
 
 

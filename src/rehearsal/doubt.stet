@@ -1,11 +1,14 @@
 // Code that may or may not run, such as a branch whose test only a real run could decide.
 //
 // Such code is rehearsed as if it ran, so the names that it defines count as defined. But a name
-// that it lacks is only a risk, and the values that it overwrites become unknown.
+// that it lacks is only a risk, and the values that it overwrites become unknown outside it.
 part of rehearsal
 
 // Each stretch of doubtful code has its own number.
 type Doubt { number: Int, place: Place }
+
+// A value that doubtful code has given a name. The rest of that stretch can rely on it.
+type DoubtfulValue { value: Value, doubt: Int? }
 
 fn Rehearsal.doubtfully(edit self, body: fn(edit Rehearsal) -> Flow fails Stop) -> Flow fails Stop {
   outer = @doubt

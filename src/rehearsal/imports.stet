@@ -60,7 +60,11 @@ fn Rehearsal.risk_caught_cycle(edit self, name: Str) {
 }
 
 fn Rehearsal.may_break_again(self, caught: CaughtCycle, name: Str) -> Bool {
-  if not caught.cut_short.has(name) { return false }
+  // If a real run hasn't loaded the module yet, it imports its packages too.
+  is_unsure = @unsure_loads.has(name)
+  if not caught.cut_short.any(cut => cut == name or (is_unsure and name.starts_with("{cut}."))) {
+    return false
+  }
 
   (module, needed) = caught.finding.problem.half_loaded_name() else panic("it's a cycle")
   caught.cut_short.has(module)

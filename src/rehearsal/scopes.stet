@@ -17,6 +17,7 @@ type Scope {
   result: Value? = none,     // What a call has returned.
   opened_at: Place? = none,  // Since then, it may have names that the rehearsal didn't see.
   early_stars: List<EarlyStar> = [],
+  latest_in_doubt: Map<Text, DoubtfulValue> = Map(),
 }
   claim if @kind is :module(_) { @title == @module }
 
@@ -76,6 +77,7 @@ fn Rehearsal.define_in(edit self, scope: ScopeId, name: Str, value: Value) {
     @scopes[scope].names.define(name, value)
   } else {
     @scopes[scope].names.maybe_define(name, value)
+    @scopes[scope].latest_in_doubt[name] = DoubtfulValue { value, doubt: @doubt?.number }
   }
 }
 
@@ -86,8 +88,9 @@ fn Rehearsal.delete(edit self, name: Str) {
 
 // Drops what's known of a variable's value, if it's defined.
 fn Rehearsal.forget(edit self, name: Str) {
-  edit names = @scopes[@owner_of(name)].names
-  if names.values.has(name) { names.define(name, :unknown) }
+  edit scope = @scopes[@owner_of(name)]
+  _ = scope.latest_in_doubt.swap_remove(name)
+  if scope.names.values.has(name) { scope.names.define(name, :unknown) }
 }
 
 fn Rehearsal.variable(edit self, name: Str) -> Value fails Stop {
@@ -95,6 +98,10 @@ fn Rehearsal.variable(edit self, name: Str) -> Value fails Stop {
   if @scopes[owner].kind is :class(parent, _) and not @scopes[owner].names.values.has(name) {
     if name is "__module__" | "__qualname__" { return :unknown }
     owner = @enclosing_owner(parent, name)
+  }
+
+  if @scopes[owner].latest_in_doubt.get(name) is some(latest) and latest.doubt == @doubt?.number {
+    return @as_known(owner, name, latest.value)
   }
 
   if @scopes[owner].names.values.get(name) is some(value) { return @as_known(owner, name, value) }

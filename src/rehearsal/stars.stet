@@ -35,6 +35,7 @@ fn Rehearsal.run_import_all(edit self, origin: Origin) fails Stop {
   } else {
     // Nothing is known of what __all__ lists.
     @open(scope)
+    @scopes[scope].latest_in_doubt.clear()
     for name, value in names.values {
       @scopes[scope].names.maybe_define(name, value.unless_literal())
     }
