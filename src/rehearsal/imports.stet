@@ -116,8 +116,10 @@ fn Rehearsal.load(edit self, name: Str, location: Location, parent: Str) fails S
     made_in_doubt: @doubt?.number,
   })
 
-  // Either this module can be read too, or running it gives up.
+  // This is where run_module will look.
   prove @modules.started(name).location == location
+
+  // Either this module can be read too, or running it gives up.
   prove are_readable(@project, @modules)
     or not are_readable(old @project, old @modules)
     or (location.file is some(file) and not is_readable(@project, file))
