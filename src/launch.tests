@@ -37,3 +37,9 @@ test "a script is started by its path if a dot keeps it from having a module's n
     project_of("## p/__init__.py\n## p/fix.v2.py\n## ops.old/__init__.py\n## ops.old/cli.py")
   expect Launch.of(project, each("p/fix.v2.py", "ops.old/cli.py")).module is none
 }
+
+test "a script is found though an import names something else that's called the same" {
+  statement = each("from ops.backup import run", "from ops import backup", "import ops.backup")
+  project = project_of("## backup.py\n{statement}\n## ops/__init__.py\n## ops/backup.py")
+  expect entry_scripts(project) == ["backup.py"]
+}
