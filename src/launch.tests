@@ -1,3 +1,4 @@
+import ./rehearsal { rehearse }
 import ./samples { project_of }
 
 test "entry scripts are found by a guard, a shebang, their name, or by being imported nowhere" {
@@ -42,4 +43,42 @@ test "a script is found though an import names something else that's called the 
   statement = each("from ops.backup import run", "from ops import backup", "import ops.backup")
   project = project_of("## backup.py\n{statement}\n## ops/__init__.py\n## ops/backup.py")
   expect entry_scripts(project) == ["backup.py"]
+}
+
+type Name = backup | deploy | calendar
+
+table Way      | start: Str          | end: Str {
+  top_level    | "import "           | ""
+  its_name     | "from "             | " import X"
+  submodule    | "import ops."       | ""
+  from_package | "from ops import "  | ""
+  from_module  | "from ops."         | " import X"
+  from_library | "from yaml import " | ""
+  in_library   | "import yaml."      | ""
+}
+
+// Each name is a file at the top, in bin and in a package. Those outside it may have an import.
+test "a file outside a package is left out only if another file loads it" (
+  imports: [(Way, Name)?; 6],
+) {
+  var files = "## ops/__init__.py\n", paths = List<Text>()
+  for name in Name.all {
+    files.add("## ops/{name.name}.py\n")
+    paths.extend(["{name.name}.py", "bin/{name.name}.py"])
+  }
+
+  for at, path in paths {
+    files.add("## {path}\n")
+    if imports[at] is some((way, name)) { files.add("{way.start}{name.name}{way.end}\n") }
+  }
+
+  project = project_of(files)
+  var loaded = Set<Text>()
+  for path in paths {
+    for _, module in rehearse(project, Launch.of(project, path)).modules.by_name {
+      if module.location.file is some(file) and file != path { loaded.add(file) }
+    }
+  }
+
+  expect entry_scripts(project) == paths.filter(path => not loaded.has(path)).sorted()
 }
