@@ -32,10 +32,16 @@ fn is_importable_package(project: Project, folder: Str) -> Bool {
 }
 
 // The files that look as if they're meant to be run, sorted by path.
-pub fn entry_scripts(project: Project) -> List<Text> {
+pub fn entry_scripts(project: Project, settings: Settings = Settings {}) -> List<Text> {
   var imported = Set<Text>()
-  for _, file in project.files {
-    if file is :parsed(source) { imported.add_all(source.imported_words) }
+  for path, file in project.files {
+    :parsed(source) = file else continue
+    search_path = Launch.of(project, path, settings).search_path
+    for statement in source.imports {
+      imported.extend(
+        project.files_named(search_path, path, statement).filter(other => other != path)
+      )
+    }
   }
 
   var scripts = List<Text>()
@@ -56,7 +62,7 @@ fn is_entry_script(project: Project, path: Str, file: File, imported: Set<Text>)
     :parsed(source) => name == "__main__"
       or source.has_main_guard
       or is_python_shebang(source.lines.first() else "")
-      or not (imported.has(name) or is_in_package(project, path))
+      or not (imported.has(path) or is_in_package(project, path))
   }
 }
 

@@ -47,7 +47,7 @@ fn run(options: Options) -> u8 {
   extra_folders = options.path.map(folder => checkout.path_of(folder.path()))
   settings = Settings { extra_folders, is_direct: options.direct }
   project = checkout.project
-  if scripts.is_empty() { scripts = entry_scripts(project) }
+  if scripts.is_empty() { scripts = entry_scripts(project, settings) }
   if scripts.is_empty() {
     return io.report(
       exit_trouble,

@@ -1,7 +1,7 @@
 // A project's files, and where Python's import system would find a module among them.
 //
 // A path here is text with slashes that starts at the project's top, which is "".
-import ./syntax { Interpreter, Python, Source }
+import ./syntax { Import, Interpreter, Python, Source }
 
 pub type File =
   | parsed(Source)
@@ -24,16 +24,17 @@ pub fn Project.new() -> Project { Project { interpreter: Python.interpreter() } 
 pub fn Project.add(edit self, path: Str, take file: File) {
   @files[path] = file
 
-  if path.strip_suffix(".py") is some(stem) {
-    (holder, name) = split_last(stem.trim_suffix("/__init__"), '/')
-    @holders.get_or_insert(name, []).push(holder)
-  }
+  if path.strip_suffix(".py") is some(stem) { @add_holder(stem) }
 
   var folder = folder_of(path)
   while not folder.is_empty() {
-    @folders.add(folder)
+    if @folders.add(folder) { @add_holder(folder) }
     folder = folder_of(folder)
   }
+}
+
+fn Project.add_holder(edit self, module_path: Str) {
+  @holders.get_or_insert(file_name_of(module_path), []).push(folder_of(module_path))
 }
 
 pub fn Project.add_source(edit self, path: Str, contents: [u8]) {
@@ -63,12 +64,36 @@ pub fn Project.find_top_level(self, search_path: [Text], name: Str) -> Location?
   location
 }
 
-// A folder that would have this top-level module, if it were on the search path.
-pub fn Project.possible_home(self, name: Str) -> Str? {
-  from self
+// The folders that would have this top-level module, if they were on the search path.
+pub fn Project.possible_homes(self, name: Str) -> List<Text> {
+  if @interpreter.standard_library.has(name) { return [] }
+  (@holders.get(name) else return []).filter(folder => not @is_package(folder))
+}
 
-  if @interpreter.standard_library.has(name) { return none }
-  try (try @holders.get(name)).first_where(folder => not @is_package(folder))
+// The files that an import in `importer` may load by itself.
+pub fn Project.files_named(
+  self,
+  search_path: [Text],
+  importer: Str,
+  statement: Import,
+) -> List<Text> {
+  parts = statement.origin.path.split('.').filter(part => not part.is_empty())
+  var folders = copy search_path, files = List<Text>()
+  if statement.origin.level > 0 {
+    var base = importer
+    for _ in 0..statement.origin.level { base = folder_of(base) }
+    folders = [base]
+  } else if @find_top_level(search_path, parts[0]) is none {
+    folders = @possible_homes(parts[0])  // The script may change sys.path.
+  }
+
+  for part in parts {
+    location = @find(folders, part) else return files
+    if location.file is some(file) { files.push(file) }
+    folders = location.folders
+  }
+
+  files + statement.names.filter_map(name => @find(folders, name)?.file)
 }
 
 // Finds a module by its dotted name.

@@ -6,7 +6,7 @@ import sys
 import warnings
 
 from stet import (
-    Action, Argument, Call, Choice, Class, Expression, Function, Handler, ImportedName, Interpreter,
+    Action, Argument, Call, Choice, Class, Expression, Function, Handler, Import, ImportedName, Interpreter,
     InvalidSyntax, Loop, Origin, Parameter, Passing, Site, Source, Star, Statement, Target, Try,
 )
 
@@ -57,7 +57,7 @@ def parse(contents):
         lines=[as_utf8(line) for line in lines],
         definitions=translator.definitions,
         has_main_guard=translator.has_main_guard,
-        imported_words=translator.imported_words,
+        imports=translator.imports,
         stars=translator.stars,
         exports=exports(tree) if "__all__" in translator.definitions else None,
         shared_names=translator.shared_names,
@@ -119,7 +119,7 @@ class Translator:
         self.expressions = []
         self.definitions = {}
         self.has_main_guard = False
-        self.imported_words = set()
+        self.imports = []
         self.stars = []
         self.shared_names = set()
         self.scopes = [Scope("module")]
@@ -165,9 +165,8 @@ class Translator:
             has_header = isinstance(node, (ast.If, ast.Try, ast.TryStar, ast.With, ast.AsyncWith))
             self.last_chance = max(self.last_chance, node.body[0].lineno if has_header else node.end_lineno)
 
-        if isinstance(node, (ast.Import, ast.ImportFrom)):
-            for dotted in [getattr(node, "module", None) or "", *(alias.name for alias in node.names)]:
-                self.imported_words.update(dotted.split("."))
+        if isinstance(node, ast.ImportFrom):
+            self.imports.append(Import(Origin(node.level, node.module or ""), [alias.name for alias in node.names]))
 
         match node:
             case ast.Import(names):
@@ -240,6 +239,7 @@ class Translator:
                 return []
 
     def import_module(self, alias, line):
+        self.imports.append(Import(Origin(0, alias.name), []))
         self.define(alias.asname or alias.name.partition(".")[0], line)
         return Action.import_module(alias.name, alias.asname)
 

@@ -13,7 +13,7 @@ pub data Source {
   lines: List<Text>,
   definitions: Map<Text, List<Site>>,  // Where each of the module's names is defined.
   has_main_guard: Bool,                // It compares something with "__main__".
-  imported_words: Set<Text>,           // Each name in any of its imports, wherever they are.
+  imports: List<Import>,               // All of them, wherever they are.
   stars: List<Star>,
   exports: List<Text>?,     // Its __all__, if that's written out once and never touched again.
   shared_names: Set<Text>,  // The names that are declared global or nonlocal anywhere.
@@ -62,6 +62,7 @@ pub type Target = variable(Text) | attribute(owner: ExpressionId, name: Text)
 
 // The module in `from ..path import`, where the level is the number of dots.
 pub data Origin { level: Size, path: Text }
+pub data Import { origin: Origin, names: List<Text> }  // A plain `import` has no names.
 pub data Star { origin: Origin, site: Site }
 pub data ImportedName { name: Text, alias: Text }
 
