@@ -92,6 +92,15 @@ test "--path adds a folder, and an extension module has any name" with scenarios
   })
 }
 
+test "a --path that's beside the named package is read" with scenarios {
+  with_tools(() => {
+    write_file("tools/lib/util.py", "def (\n")
+    write_file("tools/page.py", "import util\n")
+    result = run_command("--path tools/lib tools/ops tools/page.py")
+    expect result.exit_code == 2 and result.stdout.contains("Can't read lib/util.py")
+  })
+}
+
 test "a file that doesn't parse is never ok" with scenarios {
   with_tools(() => {
     write_file("tools/ops/alerts.py", "def (\n")
