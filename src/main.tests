@@ -101,6 +101,19 @@ test "a --path that's beside the named package is read" with scenarios {
   })
 }
 
+test "naming the package gives the project's report, wherever --path is" with scenarios {
+  with_tools(() => {
+    folder = each("tools", "tools/lib", "tools/lib/deep", "tools/.lib", "tools/ops/vendor")
+    write_file("{folder}/{each("util", "util/__init__")}.py", "import ops.jobs\n")
+    write_file("tools/page.py", "import util\n")
+    break_cycle()
+
+    whole = run_command("--order --path {folder} tools tools/page.py")
+    expect whole.exit_code == 1
+    expect run_command("--order --path {folder} tools/ops tools/page.py") == whole
+  })
+}
+
 test "a file that doesn't parse is never ok" with scenarios {
   with_tools(() => {
     write_file("tools/ops/alerts.py", "def (\n")
