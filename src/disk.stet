@@ -14,25 +14,35 @@ pub data OutsideProject { path: Text }
 // name. A folder that would be passed over is read if it has one of the `named` paths.
 pub fn Checkout.read(root: Path, named: [Path]) -> Checkout {
   absolute = io.real_path(root)
-  prefix = if io.exists("{root}/__init__.py") { file_name_of(absolute) } else { "" }
-  top = absolute.trim_suffix(prefix).trim_suffix("/") + "/"
+  package = if io.exists("{root}/__init__.py") { file_name_of(absolute) } else { "" }
+  top = absolute.trim_suffix(package).trim_suffix("/") + "/"
+
+  var checkout = Checkout { project: Project.new(), top }
+  _ = checkout.add_folder(root, named)
+  checkout
+}
+
+// Returns the folder's path in the project. It may be beside a package, or above it.
+pub fn Checkout.add_folder(edit self, folder: Path, named: [Path]) -> Text {
+  prefix = @path_of(folder)
   wanted = named.map(path => io.real_path(path) + "/")
-  entries = io.walk(root, below => {
-    holds_own_code(root, below)
-      or wanted.any(path => path.starts_with("{top}{join(prefix, below)}/"))
+  entries = io.walk(folder, below => {
+    holds_own_code(folder, below)
+      or wanted.any(path => path.starts_with("{@top}{join(prefix, below)}/"))
   })
 
-  var project = Project.new()
   for entry in entries {
     path = join(prefix, entry.name)
+    if @project.files.has(path) { continue }
+
     match entry.stat.kind {
-      :file => add_file(edit project, path, entry.path)
-      :link => add_link(edit project, path, entry.path)
+      :file => add_file(edit @project, path, entry.path)
+      :link => add_link(edit @project, path, entry.path)
       else => {}
     }
   }
 
-  Checkout { project, top }
+  prefix
 }
 
 // Returns the script's path in the project. It may be beside a package, or have any name.
@@ -42,7 +52,7 @@ pub fn Checkout.add_script(edit self, script: Path) -> Text {
   path
 }
 
-pub fn Checkout.path_of(self, on_disk: Path) -> Text {
+fn Checkout.path_of(self, on_disk: Path) -> Text {
   absolute = io.real_path(on_disk) + "/"
   path = absolute.strip_prefix(@top) else fail OutsideProject { path: on_disk.display() }
   path.trim_suffix("/")

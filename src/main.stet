@@ -41,10 +41,10 @@ fn run(options: Options) -> u8 {
   }
 
   named = (options.scripts + options.path).map(file => file.path())
-  var checkout = Checkout.read(options.folder.path(), named), scripts = List<Text>()
-  for script in options.scripts { scripts.push(checkout.add_script(script.path())) }
+  var checkout = Checkout.read(options.folder.path(), named)
+  extra_folders = options.path.map(folder => checkout.add_folder(folder.path(), named))
+  var scripts = options.scripts.map(script => checkout.add_script(script.path()))
 
-  extra_folders = options.path.map(folder => checkout.path_of(folder.path()))
   settings = Settings { extra_folders, is_direct: options.direct }
   project = checkout.project
   if scripts.is_empty() { scripts = entry_scripts(project, settings) }
