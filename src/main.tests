@@ -114,6 +114,14 @@ test "naming the package gives the project's report, wherever --path is" with sc
   })
 }
 
+test "a stray initializer at the top doesn't hide the whole project without a word" with scenarios {
+  with_tools(() => {
+    write_file("tools/__init__.py", "")
+    expect run_command("tools tools/page.py").stdout
+      .contains("ops was taken for a library. If it's the one in tools,")
+  })
+}
+
 test "a file that doesn't parse is never ok" with scenarios {
   with_tools(() => {
     write_file("tools/ops/alerts.py", "def (\n")
