@@ -1,5 +1,5 @@
 import ./rehearsal { rehearse }
-import ./samples { project_of }
+import ./samples { outcome_of, project_of }
 
 test "entry scripts are found by a guard, a shebang, their name, or by being imported nowhere" {
   project = project_of("""
@@ -93,4 +93,19 @@ test "a module that's imported relatively, or from off the search path, isn't a 
     ## lib/space/second.py
     """)
   expect entry_scripts(project) == ["run.py"]
+}
+
+test "a module that's beside or above a script is loaded or noted, wherever the initializers are" (
+  is_package: [Bool; 3],
+) {
+  folders = ["a", "a/b", "a/b/c"]
+  module = "{each(folders)}/{each("util", "util/__init__", "util/part")}.py"
+  var files = "## a/b/c/run.py\nimport util\n## {module}\n"
+  for at, folder in folders {
+    if is_package[at] { files.add("## {folder}/__init__.py\n") }
+  }
+
+  outcome = outcome_of(files, "a/b/c/run.py")
+  expect outcome.modules.order.has("util")
+    or outcome.notes.any(note => note.remark is :off_the_path("util", _))
 }
