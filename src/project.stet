@@ -64,10 +64,13 @@ pub fn Project.find_top_level(self, search_path: [Text], name: Str) -> Location?
   location
 }
 
-// The folders that would have this top-level module, if they were on the search path.
-pub fn Project.possible_homes(self, name: Str) -> List<Text> {
+// The folders that would have this top-level module, if they were on the search path. A package is
+// only likely to be put there for a file that's inside it.
+pub fn Project.possible_homes(self, name: Str, importer: Str) -> List<Text> {
   if @interpreter.standard_library.has(name) { return [] }
-  (@holders.get(name) else return []).filter(folder => not @is_package(folder))
+  (@holders.get(name) else return []).filter(
+    folder => not @is_package(folder) or importer.starts_with("{folder}/")
+  )
 }
 
 // The files that an import in `importer` may load by itself.
@@ -84,7 +87,7 @@ pub fn Project.files_named(
     for _ in 0..statement.origin.level { base = folder_of(base) }
     folders = [base]
   } else if @find_top_level(search_path, parts[0]) is none {
-    folders = @possible_homes(parts[0])  // The script may change sys.path.
+    folders = @possible_homes(parts[0], importer)  // The script may change sys.path.
   }
 
   for part in parts {

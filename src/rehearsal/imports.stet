@@ -74,7 +74,7 @@ fn Rehearsal.may_break_again(self, caught: CaughtCycle, name: Str) -> Bool {
 
 // It may not be installed.
 fn Rehearsal.outside_module(edit self, name: Str) -> Value {
-  if @project.possible_homes(name).first() is some(folder) and @lookalikes.add(name) {
+  if @project.possible_homes(name, @script).first() is some(folder) and @lookalikes.add(name) {
     @note(:off_the_path(name, folder))
   }
 
