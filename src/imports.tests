@@ -169,3 +169,8 @@ test "import as goes through each package, which may have failed" {
     """
   expect verdict_of(files) == "fails: ImportError p.q at main.py:3"
 }
+
+test "a file in src doesn't hide the standard library from a script that's outside it" {
+  files = "## main.py\nimport src.logging\n## src/logging.py\nimport logging\nlogging.getLogger()"
+  expect verdict_of(files) == "ok"
+}
