@@ -1,3 +1,4 @@
+import ./project { join }
 import ./rehearsal { rehearse }
 import ./samples { outcome_of, project_of }
 
@@ -108,4 +109,17 @@ test "a module that's beside or above a script is loaded or noted, wherever the 
   outcome = outcome_of(files, "a/b/c/run.py")
   expect outcome.modules.order.has("util")
     or outcome.notes.any(note => note.remark is :off_the_path("util", _))
+}
+
+test "only the script's folder or a --path hides the standard library" {
+  folder = each("", "bin", "src", "lib")
+  script_folder = each("", "bin", "src")
+  extra_folders: List<Text> = each([], ["lib"], ["src"], [""])
+  script = join(script_folder, "run.py")
+  module = join(folder, each("queue.py", "queue/__init__.py"))
+  project = project_of("## {script}\nimport queue\n## {module}")
+
+  outcome = rehearse(project, Launch.of(project, script, Settings { extra_folders }))
+  expect outcome.modules.order.has("queue")
+    == (folder == script_folder or extra_folders.has(folder))
 }
