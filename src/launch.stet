@@ -21,7 +21,6 @@ pub fn Launch.of(project: Project, script: Str, settings: Settings = Settings {}
 
   var search_path: List<Text> = [folder]
   for extra in settings.extra_folders { search_path.push_unique(extra) }
-  for root in ["", "src"] { search_path.push_unique(root) }
 
   module: Text? = if parts.size > 1 { parts.reversed().join(".") } else { none }
   Launch { script, module, search_path }

@@ -29,9 +29,9 @@ test "imports start beside a script, or above its outermost package" {
   project =
     project_of("## bin/run.py\n## lib/p/__init__.py\n## lib/p/q/__init__.py\n## lib/p/q/cli.py")
   expect Launch.of(project, "bin/run.py", Settings { extra_folders: ["lib"] })
-    == Launch { script: "bin/run.py", module: none, search_path: ["bin", "lib", "", "src"] }
+    == Launch { script: "bin/run.py", module: none, search_path: ["bin", "lib"] }
   expect Launch.of(project, "lib/p/q/cli.py")
-    == Launch { script: "lib/p/q/cli.py", module: "p.q.cli", search_path: ["lib", "", "src"] }
+    == Launch { script: "lib/p/q/cli.py", module: "p.q.cli", search_path: ["lib"] }
 }
 
 test "a script is started by its path if a dot keeps it from having a module's name" {

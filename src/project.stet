@@ -19,6 +19,9 @@ pub type Project {
 // A plain module has only a file, a namespace package has only folders, and a package has both.
 pub data Location { file: Text?, folders: List<Text> }
 
+// Imports are also looked for here, after the standard library, as if the project were installed.
+const installed_folders: List<Text> = ["", "src"]
+
 pub fn Project.new() -> Project { Project { interpreter: Python.interpreter() } }
 
 pub fn Project.add(edit self, path: Str, take file: File) {
@@ -58,10 +61,13 @@ pub fn Project.is_package(self, folder: Str) -> Bool { @files.has(join(folder, "
 pub fn Project.find_top_level(self, search_path: [Text], name: Str) -> Location? {
   if @interpreter.preloaded.has(name) { return none }
 
+  if not @interpreter.standard_library.has(name) {
+    return @find(search_path + installed_folders, name)
+  }
+
   // A folder with no initializer only counts if nothing later on Python's own path has the name.
   location = try @find(search_path, name)
-  if location.file is none and @interpreter.standard_library.has(name) { return none }
-  location
+  if location.file is none { none } else { location }
 }
 
 // The folders that would have this top-level module, if they were on the search path. A package is
