@@ -5,7 +5,6 @@ test "a method that's called during loading is rehearsed" {
     each(
       "class C:\n  def __init__(self): a.LATE\nC()",
       "class C:\n  def __new__(cls): a.LATE\nC()",
-      "class C:\n  def __post_init__(self): a.LATE\nC()",
       "class C:\n  def __call__(self, m): m.LATE\nC()(a)",
       "class C:\n  def f(self, m): m.LATE\nC().f(a)",
       "class C:\n  def f(self, m): m.LATE\nC.f(None, a)",
@@ -60,4 +59,12 @@ test "a method's frame is named after its class" {
   verdict = outcome_of("## main.py\nclass C:\n  def f(self): x\nC().f()").verdict
   expect verdict is :fails_at(finding)
     and finding.stack.map(frame => frame.title) == ["__main__", "__main__.C.f()"]
+}
+
+test "a dataclass has an __init__ of its own, and only that calls __post_init__" {
+  base = "from dataclasses import dataclass\nclass B:\n  def __init__(self): "
+  expect in_cycle(base + "a.LATE\n@dataclass\nclass C(B): pass\nC()") == "ok"
+  expect in_cycle(base + "pass\n@dataclass\nclass C(B):\n  def __post_init__(self): a.LATE\nC()")
+    == broken_at([8, 7])
+  expect in_cycle("class C:\n  def __post_init__(self): a.LATE\nC()") == "ok"
 }
