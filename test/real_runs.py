@@ -130,7 +130,7 @@ class Watcher:
         elif imported := re.match(r"cannot import name '(\w+)'", str(error)):
             name, scope = imported[1], vars(sys.modules[error.name])
         else:
-            return Error(type(error).__name__, stack, error.name, None, [])
+            return Error(type(error).__name__, stack, getattr(error, "name", None), None, [])
         stars = list(self.early_stars.get(scope["__name__"], []))
         return Error(type(error).__name__, stack, name, self.snapshot(scope, stack), stars)
 

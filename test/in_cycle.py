@@ -1,0 +1,78 @@
+#!/usr/bin/env python3
+"""Compares $PROGRAM with Python on small pieces of code that run in the middle of one cycle.
+
+Usage: in_cycle.py [SEED [SCALE]]
+
+A failure has to happen in every real run, and "ok" may fail in none. Both have to be the verdict,
+with Python's own stack, wherever the code has no unknown condition.
+"""
+import collections
+import os
+import random
+import re
+import subprocess
+import sys
+
+from against_python import Report, expect
+from projects import SWITCH, Launch
+from real_runs import every_run
+from snippets import FAMILIES
+
+LEAST_CASES = 5  # Each family needs this many that break, and this many that can work.
+
+
+def write_case(folder, code):
+    files = {"main.py": "import a", "a.py": "EARLY = 1\nimport b\nLATE = 1", "b.py": f"import a, os\n{code}"}
+    os.makedirs(folder)
+    for name, text in files.items():
+        with open(f"{folder}/{name}", "w") as file:
+            file.write(text + "\n")
+
+
+def check_case(family, folder, code, report):
+    """Returns how the case went in Python."""
+    runs = list(every_run(family, Launch(f"{folder}/main.py", None, [f"{folder}/"])))
+    breaks = [run for run in runs if run.error]
+    if any(all(error.name != "LATE" for error in run.errors) for run in breaks):
+        return "has another mistake"
+
+    if SWITCH not in code:
+        expect(report.verdict, "broken cycle" if breaks else "ok", "the verdict")
+        if breaks:
+            expect(report.places, [frame.place() for frame in breaks[0].error.stack], "the stack")
+    assert not report.is_failure or len(breaks) == len(runs), "it can work"
+    assert report.verdict != "ok" or not breaks, "it can break"
+    return "breaks" if breaks else "works"
+
+
+def check_family(family, snippets):
+    folders = [f"case{number}" for number in range(len(snippets))]
+    for folder, code in zip(folders, snippets):
+        write_case(f"{family}/{folder}", code)
+
+    scripts = [f"{family}/{folder}/main.py" for folder in folders]
+    result = subprocess.run([os.environ["PROGRAM"], "--order", family, *scripts], capture_output=True, text=True)
+    assert not result.stderr, result.stderr
+
+    kinds = collections.Counter()
+    for folder, code, text in zip(folders, snippets, re.split(r"\n(?=\S)", result.stdout), strict=True):
+        try:
+            kinds[check_case(family, folder, code, Report(text))] += 1
+        except AssertionError as reason:
+            kinds["wrong"] += 1
+            print(f"{code}\n{text}\nWRONG: {reason}\n")
+
+    print(family, dict(sorted(kinds.items())))
+    return not kinds["wrong"] and min(kinds["breaks"], kinds["works"]) >= LEAST_CASES
+
+
+def main(seed=0, scale=1):
+    passed = []
+    for generate, count in FAMILIES.items():
+        chance = random.Random(seed)
+        passed.append(check_family(generate.__name__, sorted({generate(chance) for _ in range(count * scale)})))
+    assert all(passed)
+
+
+if __name__ == "__main__":
+    main(*map(int, sys.argv[1:]))

@@ -1,0 +1,32 @@
+"""Generates code for module b, which runs while module a has EARLY and doesn't yet have LATE."""
+
+SLOT = "SLOT"  # One of these in each snippet needs a.LATE, and the others do nothing.
+
+
+def fill_one_slot(random, lines):
+    parts = "\n".join(lines).split(SLOT)
+    at = random.randrange(1, len(parts))
+    return "None".join(parts[:at]) + "a.LATE" + "None".join(parts[at:])
+
+
+def hierarchy(random):
+    """Classes that override each other's methods, of which the last is used."""
+    members = [
+        ["def __init__(self): SLOT"],
+        ["def __init__(self): SLOT; super().__init__()"],
+        ["def __post_init__(self): SLOT"],
+        ["def run(self): SLOT"],
+        ["def run(self): SLOT; super().run()"],
+    ]
+    decorators = [[], [], ["@dataclass"], ["@dataclass(eq=False)"], ["@dataclass(init=False)"]]
+    lines, count = ["from dataclasses import dataclass"], random.randint(2, 5)
+    for number in range(count):
+        bases = [f"K{random.randrange(number)}"] if number else []
+        body = [line for member in random.sample(members, 2) for line in member]
+        body += [] if bases else ["def run(self): SLOT"]
+        lines += [*random.choice(decorators), f"class K{number}({', '.join(bases)}):", *("    " + line for line in body)]
+    return fill_one_slot(random, [*lines, f"K{count - 1}().run()"])
+
+
+# Each generator, and how many times to call it.
+FAMILIES = {hierarchy: 600}
