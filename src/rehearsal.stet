@@ -81,6 +81,7 @@ type Rehearsal {
     should_follow,
     standard_attribute,
     unknown_step,
+    write_init,
   ] {
     if are_readable(old @project, old @modules) {
       fails :gave_up(_) or are_readable(@project, @modules)

@@ -97,6 +97,7 @@ fn Rehearsal.member(edit self, receiver: Receiver, name: Str, after: ClassId? = 
     :descriptor(:static_method, closure) => :function(closure)
     :descriptor(:class_method, closure) => :method(closure, :class(receiver.class_id()))
     :descriptor(:property, closure) if is_instance => @call(:method(closure, receiver), [])
+    :post_init_caller(none) if is_instance => :post_init_caller(receiver)
     :object(:instance(_)) => :unknown  // It may be a descriptor of the project's own.
     :unknown => @unknown_step()
     else => found
@@ -121,15 +122,17 @@ fn Rehearsal.instantiate(edit self, class: ClassId, arguments: [Passed]) -> Valu
     return :unknown
   }
 
-  // The __init__ that @dataclass writes calls __post_init__.
-  has_init = @find_member(class, "__init__") is not none
-  if has_init {
-    @call_hook(class, "__init__", instance, arguments)
-  } else {
-    @call_hook(class, "__post_init__", instance, unknown_arguments())
-  }
-
+  @call_hook(class, "__init__", instance, arguments)
   instance
+}
+
+// @dataclass writes an __init__ unless the class has its own, and that doesn't call a base's.
+fn Rehearsal.write_init(edit self, class: ClassId) {
+  scope = @classes[class].scope
+  if @scopes[scope].names.values.has("__init__") { return }
+
+  has_post_init = @find_member(class, "__post_init__") is some(:function(_))
+  @define_in(scope, "__init__", if has_post_init { :post_init_caller(none) } else { :unknown })
 }
 
 fn Rehearsal.call_hook(edit self, class: ClassId, name: Str, first: Value, arguments: [Passed])

@@ -7,6 +7,7 @@ type Behavior =
   | makes(Descriptor)
   | decorates  // What it returns acts like the function or class that it's given.
   | makes_decorator
+  | makes_dataclass
   | consumes  // It runs a generator or a coroutine to its end.
   | suppresses
   | gets_attribute
@@ -20,26 +21,27 @@ type Behavior =
 
 table behavior_of(path: Str) -> Behavior {
   "sys.exit" or "os._exit" or "builtins.exit" or "builtins.quit" => :exits
-  "builtins.super"          => :finds_super
-  "builtins.staticmethod"   => :makes(:static_method)
-  "builtins.classmethod"    => :makes(:class_method)
+  "builtins.super"                       => :finds_super
+  "builtins.staticmethod"                => :makes(:static_method)
+  "builtins.classmethod"                 => :makes(:class_method)
   "builtins.property" or "functools.cached_property" => :makes(:property)
   "functools.cache" or "functools.lru_cache" or "functools.total_ordering" => :decorates
-  "dataclasses.dataclass" or "abc.abstractmethod" or "typing.final" => :decorates
+  "abc.abstractmethod" or "typing.final" => :decorates
   "contextlib.contextmanager" or "contextlib.asynccontextmanager" => :decorates
-  "functools.wraps"         => :makes_decorator
+  "functools.wraps"                      => :makes_decorator
+  "dataclasses.dataclass"                => :makes_dataclass
   "builtins.list" or "builtins.tuple" or "builtins.set" or "builtins.dict" => :consumes
   "builtins.sorted" or "builtins.sum" or "asyncio.run" => :consumes
-  "contextlib.suppress"     => :suppresses
-  "builtins.getattr"        => :gets_attribute
-  "builtins.hasattr"        => :tests_attribute
-  "builtins.setattr"        => :sets_attribute
+  "contextlib.suppress"                  => :suppresses
+  "builtins.getattr"                     => :gets_attribute
+  "builtins.hasattr"                     => :tests_attribute
+  "builtins.setattr"                     => :sets_attribute
   "builtins.globals" or "builtins.locals" or "builtins.vars" or "builtins.exec" => :reaches_names
   "sys.modules" or "sys.meta_path" or "sys._getframe" or "enum.global_enum" => :reaches_modules
   "inspect.currentframe" or "inspect.stack" or "inspect.getmodule" => :reaches_modules
-  "importlib.import_module" => :imports_module
-  "builtins.__import__"     => :imports_top_level
-  else                      => :unknown
+  "importlib.import_module"              => :imports_module
+  "builtins.__import__"                  => :imports_top_level
+  else                                   => :unknown
 }
 
 // Any function that only decorates would do.
@@ -61,6 +63,7 @@ fn Rehearsal.call_outside(edit self, path: Str, arguments: [Passed]) -> Value fa
     :decorates if arguments.all(argument => argument.passing is :by_name(_)) =>
       :outside(plain_decorator)
     :makes_decorator => :outside(plain_decorator)
+    :makes_dataclass => @call_dataclass(arguments)
     :consumes => {
       _ = @resume(first)
       @skip_call([])
@@ -76,5 +79,19 @@ fn Rehearsal.call_outside(edit self, path: Str, arguments: [Passed]) -> Value fa
     :imports_module => @call_import_module(arguments)
     :imports_top_level => @call_dunder_import(arguments)
     :decorates | :reaches_modules | :unknown => @skip_call(arguments)
+  }
+}
+
+// It's given a class, or options such as init=False, or both.
+fn Rehearsal.call_dataclass(edit self, arguments: [Passed]) -> Value fails Stop {
+  init = arguments.first_where(argument => argument.passing == :by_name("init"))?.value
+  writes_init = (init else Value.truth(true)).is_true() else return @skip_call(arguments)
+  match values_of(arguments.filter(argument => argument.passing is not :by_name(_))) {
+    [] => :outside(if writes_init { "dataclasses.dataclass" } else { plain_decorator })
+    [:object(:class(class))] => {
+      if writes_init { @write_init(class) }
+      :object(:class(class))
+    }
+    else => @skip_call(arguments)
   }
 }
