@@ -68,3 +68,11 @@ test "a dataclass has an __init__ of its own, and only that calls __post_init__"
     == broken_at([8, 7])
   expect in_cycle("class C:\n  def __post_init__(self): a.LATE\nC()") == "ok"
 }
+
+test "a name that starts with two underscores is private to its class" {
+  code = "class B:\n  def f(self): self.__g()\n  def __g(self): BASE\nclass C(B):\n  def __g(self): OWN\nC().f()"
+  expect in_cycle(code.replace("BASE", "pass").replace("OWN", "a.LATE")) == "ok"
+  expect in_cycle(code.replace("BASE", "a.LATE").replace("OWN", "pass")) == broken_at([7, 3, 4])
+  expect in_cycle("_C__m = a\nclass _C:\n  def f(self, __x): __m.LATE\n_C().f(1)")
+    == broken_at([5, 4])
+}
