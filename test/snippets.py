@@ -17,6 +17,8 @@ def hierarchy(random):
         ["def __post_init__(self): SLOT"],
         ["def run(self): SLOT"],
         ["def run(self): SLOT; super().run()"],
+        ["def run(self): self.__step()", "def __step(self): SLOT"],
+        ["def __init__(self, __then=lambda: SLOT): __then(); self.__step()", "def __step(self): SLOT"],
     ]
     decorators = [[], [], ["@dataclass"], ["@dataclass(eq=False)"], ["@dataclass(init=False)"]]
     lines, count = ["from dataclasses import dataclass"], random.randint(2, 5)
