@@ -20,6 +20,14 @@ TRANSLATOR_RECURSION_LIMIT = 20 * PARSER_RECURSION_LIMIT
 # Translator knows the nodes of this version, so a later parser mustn't give it others.
 GRAMMAR = (3, 11)
 
+# The parts of each kind of node that name a variable or an attribute.
+NAME_FIELDS = {
+    ast.Name: ["id"], ast.Attribute: ["attr"], ast.arg: ["arg"], ast.alias: ["name", "asname"],
+    ast.Global: ["names"], ast.Nonlocal: ["names"], ast.ExceptHandler: ["name"],
+    ast.FunctionDef: ["name"], ast.AsyncFunctionDef: ["name"], ast.ClassDef: ["name"],
+    ast.MatchAs: ["name"], ast.MatchStar: ["name"], ast.MatchMapping: ["rest"],
+}
+
 SITE_BUILTINS = {"copyright", "credits", "exit", "help", "license", "quit"}
 STARTUP_MODULES = {"abc", "codecs", "encodings", "genericpath", "io", "os", "posixpath", "site", "stat"}
 
@@ -48,6 +56,7 @@ def parse(contents):
         raise InvalidSyntax("it's nested too deeply for Python's parser")
 
     sys.setrecursionlimit(TRANSLATOR_RECURSION_LIMIT)
+    respell_private_names(tree)
     translator = Translator()
     body = translator.block(tree.body)
     return Source(
@@ -96,6 +105,24 @@ def evident_truth(test, is_main):
 def as_utf8(text):
     """Spells out lone surrogates, which a Python string may hold and a Stet text may not."""
     return text.encode("utf-8", "backslashreplace").decode("utf-8")
+
+
+def respell_private_names(tree):
+    """Inside a class C, Python's compiler spells __x as _C__x, except as a call's keyword."""
+    pending = [(tree, "")]
+    while pending:
+        node, owner = pending.pop()
+        body = set(node.body) if isinstance(node, ast.ClassDef) else ()
+        pending += [(child, node.name.lstrip("_") if child in body else owner) for child in ast.iter_child_nodes(node)]
+        for field in NAME_FIELDS.get(type(node), []):
+            setattr(node, field, respelled(getattr(node, field), owner))
+
+
+def respelled(name, owner):
+    if isinstance(name, list):
+        return [respelled(each, owner) for each in name]
+    is_private = owner and name and name.startswith("__") and not name.endswith("__")
+    return f"_{owner}{name}" if is_private else name
 
 
 class Scope:
