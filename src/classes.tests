@@ -76,3 +76,17 @@ test "a name that starts with two underscores is private to its class" {
   expect in_cycle("_C__m = a\nclass _C:\n  def f(self, __x): __m.LATE\n_C().f(1)")
     == broken_at([5, 4])
 }
+
+test "methods are looked up in Python's order when two bases share a class" {
+  expect in_cycle("""
+    class Shared:
+      def f(self): pass
+    class Other:
+      def f(self): a.LATE
+    class L(Shared, Other): pass
+    class R(Shared): pass
+    class C(L, R): pass
+    C().f()
+    """)
+    == "ok"
+}
