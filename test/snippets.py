@@ -30,5 +30,16 @@ def hierarchy(random):
     return fill_one_slot(random, [*lines, f"K{count - 1}().run()"])
 
 
+def mixins(random):
+    """Classes with several bases, whose methods may pass the call on."""
+    roots, count = 3, 7
+    lines = [f"class K{number}:\n    def run(self): SLOT" for number in range(roots)]
+    for number in range(roots, count):
+        bases = sorted(random.sample(range(number), random.randint(1, 3)), reverse=True)
+        body = random.choice(["pass", "def run(self): SLOT; super().run()"])
+        lines += [f"class K{number}({', '.join(f'K{base}' for base in bases)}):", f"    {body}"]
+    return fill_one_slot(random, [*lines, f"K{count - 1}().run()"])
+
+
 # Each generator, and how many times to call it.
-FAMILIES = {hierarchy: 600}
+FAMILIES = {hierarchy: 500, mixins: 500}
