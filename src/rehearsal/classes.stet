@@ -43,26 +43,46 @@ fn Rehearsal.define_class(edit self, code: Source, class: Class) -> Value fails 
 
 fn unknown_arguments() -> List<Passed> { [Passed { passing: :unpacked, value: :unknown }] }
 
-// Goes through the bases depth first, and keeps the last mention of a class that comes up twice.
-// That's Python's order for a chain or a diamond.
 fn Rehearsal.lineage(self, class: ClassId, arguments: [Passed]) -> List<ClassId?> {
-  var lineage: List<ClassId?> = [class]
+  var bases = List<ClassId?>(), orders = List<List<ClassId?>>()
   for argument in arguments {
     if argument.passing is :by_name(_) { continue }
     if argument.value is :outside(path) and plain_bases.has(path) { continue }
 
-    :object(:class(base)) = argument.value else {
-      lineage.push(none)
-      continue
-    }
-
-    inherited = @classes[base].lineage
-    lineage.retain(earlier => earlier is none or not inherited.has(earlier))
-    lineage.extend(inherited)
+    base: ClassId? = if argument.value is :object(:class(id)) { id } else { none }
+    bases.push(base)
+    orders.push(if base is some(id) { @classes[id].lineage } else { [none] })
   }
 
+  orders.push(bases)
+  var lineage: List<ClassId?> = [class]
+  lineage.append(merged(orders))
   lineage.dedup()
   lineage
+}
+
+// Python's C3 merge, which keeps each of the orders. A base that's not the project's may be any
+// class, so it's taken as soon as it can be.
+fn merged(take orders: List<List<ClassId?>>) -> List<ClassId?> {
+  var rests = orders, all = List<ClassId?>()
+  loop {
+    rests.retain(rest => not rest.is_empty())
+    if rests.is_empty() { return all }
+
+    // Python refuses a class whose bases have no such order.
+    at = rests.find_where(
+      rest => rest[0] is none or rests.all(other => not other[1..].has(rest[0]))
+    ) else {
+      all.push(none)
+      return all
+    }
+
+    next = rests[at][0]
+    all.push(next)
+    for edit rest in rests {
+      if rest[0] == next { _ = rest.remove(0) }
+    }
+  }
 }
 
 fn Rehearsal.metaclass(self, arguments: [Passed], ancestors: [ClassId?]) -> ClassId? {
