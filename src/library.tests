@@ -39,3 +39,14 @@ test "the project's own context manager only lowers the verdict if it could swal
   expect in_cycle(generator + "except Exception: pass\nwith c(): a.LATE") == at_risk([7])
   expect in_cycle(generator + "finally: pass\nwith c(): a.LATE") == broken_at([7])
 }
+
+test "a function is still followed once a standard decorator has wrapped it" {
+  expect in_cycle(
+    each(
+      "class B:\n  @classmethod\n  def __init_subclass__(cls): a.LATE\n\nclass C(B): pass",
+      "class C:\n  @staticmethod\n  def __new__(cls): a.LATE\n\nC()",
+      "class C:\n  @property\n  def x(self): a.LATE\n  x = x.setter(print)\nC().x",
+      "import functools\n@functools.lru_cache(128)\ndef f(): a.LATE\n\nf()",
+    )
+  ) == broken_at([6, 4])
+}
