@@ -41,5 +41,22 @@ def mixins(random):
     return fill_one_slot(random, [*lines, f"K{count - 1}().run()"])
 
 
+def wrapped(random):
+    """A function under each standard decorator that suits it, which may or may not be used."""
+    accessors = ["", "@x.setter\ndef x(self, value): SLOT", "@x.deleter\ndef x(self): SLOT"]
+    caches = ["@cache", "@lru_cache", *(f"@lru_cache({size})" for size in ["", "8", "None", "maxsize=8", "8, True"])]
+    decorators, definition, use = random.choice([
+        (["", "@classmethod"], "def __init_subclass__(cls): SLOT", "class D(C): pass"),
+        (["", "@staticmethod"], "def __new__(cls): SLOT", "C()"),
+        (["@property"], "\n".join(["def x(self): SLOT", *random.sample(accessors, 2)]), "C().x"),
+        (["@cached_property"], "def x(self): SLOT", "C().x"),
+        (["@staticmethod", "@classmethod"], "def f(*_): SLOT", random.choice(["C.f()", "C().f()"])),
+        (caches, "def f(self): SLOT", "C().f()"),
+    ])
+    body = ["    " + line for line in f"{random.choice(decorators)}\n{definition}".split("\n")]
+    header = ["from functools import cache, cached_property, lru_cache", "class C:"]
+    return fill_one_slot(random, [*header, *body, random.choice([use, use, "C"])])
+
+
 # Each generator, and how many times to call it.
-FAMILIES = {hierarchy: 500, mixins: 500}
+FAMILIES = {hierarchy: 500, mixins: 500, wrapped: 500}
