@@ -29,7 +29,8 @@ pub type Value =
   | object(Receiver)
   | method(ClosureId, Receiver)
   | descriptor(Descriptor, ClosureId)
-  | post_init_caller(Receiver?)  // The __init__ of a dataclass that has a __post_init__.
+  | accessor_adder(getter: ClosureId)  // A property's `setter` or `deleter`.
+  | post_init_caller(Receiver?)        // The __init__ of a dataclass that has a __post_init__.
   | super(after: ClassId, Receiver)
 
 // Returns none if only a real run could tell.

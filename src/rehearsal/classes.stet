@@ -30,7 +30,7 @@ fn Rehearsal.define_class(edit self, code: Source, class: Class) -> Value fails 
     @call_hook(meta, "__new__", :object(:class(meta)), unknown_arguments())
   }
 
-  if @find_member(id, "__init_subclass__", after: id) is some(:function(hook)) {
+  if @find_hook(id, "__init_subclass__", after: id) is some(:function(hook)) {
     _ = @call_function(hook, preceded_by(:object(:class(id)), keywords))
   }
 
@@ -106,6 +106,15 @@ fn Rehearsal.find_member(self, class: ClassId, name: Str, after: ClassId? = none
   none
 }
 
+// Python makes __new__ static and __init_subclass__ a class method, whether or not they say so.
+fn Rehearsal.find_hook(self, class: ClassId, name: Str, after: ClassId? = none) -> Value? {
+  match try @find_member(class, name, after) {
+    :descriptor(:static_method, closure) if name == "__new__" => :function(closure)
+    :descriptor(:class_method, closure) if name == "__init_subclass__" => :function(closure)
+    found => found
+  }
+}
+
 fn Rehearsal.member(edit self, receiver: Receiver, name: Str, after: ClassId? = none) -> Value
     fails Stop {
   is_instance = receiver is :instance(_)
@@ -132,7 +141,7 @@ fn Rehearsal.instantiate(edit self, class: ClassId, arguments: [Passed]) -> Valu
 
   // A class's own __new__ may return anything, so its __init__ only may run.
   instance = Value.object(:instance(class))
-  if @find_member(class, "__new__") is some(:function(hook)) {
+  if @find_hook(class, "__new__") is some(:function(hook)) {
     _ = @call_function(hook, preceded_by(:object(:class(class)), arguments))
     _ = @doubtfully(rehearsal => {
       rehearsal.call_hook(class, "__init__", instance, arguments)
@@ -157,7 +166,7 @@ fn Rehearsal.write_init(edit self, class: ClassId) {
 
 fn Rehearsal.call_hook(edit self, class: ClassId, name: Str, first: Value, arguments: [Passed])
     fails Stop {
-  hook = @find_member(class, name) else return
+  hook = @find_hook(class, name) else return
   _ = @call(hook, preceded_by(first, arguments))
 }
 

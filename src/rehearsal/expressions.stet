@@ -90,6 +90,7 @@ fn Rehearsal.attribute(edit self, owner: Value, name: Str) -> Value fails Stop {
       :outside(member)
     }
     :object(receiver) => @member(receiver, name)
+    :descriptor(:property, getter) if name is "setter" | "deleter" => :accessor_adder(getter)
     :super(after, receiver) => @member(receiver, name, after)
     else => @unknown_step()
   }

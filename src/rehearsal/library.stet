@@ -59,7 +59,8 @@ fn Rehearsal.call_outside(edit self, path: Str, arguments: [Passed]) -> Value fa
     }
     :decorates if first is :function(_) | :object(_) => first
 
-    // It was given options, as in @lru_cache(maxsize=8), or something that isn't known.
+    // It was given options, as in @lru_cache(8) or @lru_cache(maxsize=size).
+    :decorates if first is :truth(_) | :nothing => :outside(plain_decorator)
     :decorates if arguments.all(argument => argument.passing is :by_name(_)) =>
       :outside(plain_decorator)
     :makes_decorator => :outside(plain_decorator)
