@@ -106,3 +106,10 @@ test "recursion and calls that multiply come to an end" {
 
   expect in_cycle(code + "f60()") == "ok"
 }
+
+test "a keyword doesn't fill a parameter that only a position can" {
+  expect in_cycle("def f(m=None, /, **rest): m and m.LATE\nf(m=a)") == "ok"
+
+  // It's only kept, but any library that's given a generator may run it.
+  expect in_cycle("dict(rows=(a.LATE for _ in [1]))") == at_risk([2, 2])
+}
