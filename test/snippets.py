@@ -58,5 +58,18 @@ def wrapped(random):
     return fill_one_slot(random, [*header, *body, random.choice([use, use, "C"])])
 
 
+def signature(random):
+    """A call that may pass module a to the one parameter that's used, in any way."""
+    def value():
+        return random.choice(["a", "None"])
+
+    parameters = [f"{name}={value()}" for name in "xyz"]
+    slash, star = sorted(random.randint(0, 3) for _ in range(2))
+    declared = [*parameters[:slash], *["/"] * bool(slash), *parameters[slash:star], "*_", *parameters[star:], "**__"]
+    arguments = [value() for _ in range(random.randint(0, 2))] + [f"{name}={value()}" for name in random.sample("xyz", 2)]
+    used = random.choice("xyz")
+    return f"def f({', '.join(declared)}): {used} and {used}.LATE\nf({', '.join(arguments)})"
+
+
 # Each generator, and how many times to call it.
-FAMILIES = {hierarchy: 500, mixins: 500, wrapped: 500}
+FAMILIES = {hierarchy: 500, mixins: 500, wrapped: 500, signature: 300}
