@@ -346,7 +346,12 @@ class Translator:
         positional = [*signature.posonlyargs, *signature.args]
         defaults = [None] * (len(positional) - len(signature.defaults)) + signature.defaults + signature.kw_defaults
         parameters = [
-            Parameter(parameter.arg, parameter in positional, default and self.expression(default))
+            Parameter(
+                name=parameter.arg,
+                is_positional=parameter in positional,
+                takes_keyword=parameter not in signature.posonlyargs,
+                default=default and self.expression(default),
+            )
             for parameter, default in zip(positional + signature.kwonlyargs, defaults)
         ]
 

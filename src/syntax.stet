@@ -102,7 +102,7 @@ pub data Function {
   may_suppress: Bool,  // As a context manager or an __exit__, it might swallow an exception.
 }
 
-pub data Parameter { name: Text, is_positional: Bool, default: ExpressionId? }
+pub data Parameter { name: Text, is_positional: Bool, takes_keyword: Bool, default: ExpressionId? }
 
 pub data Class {
   name: Text,

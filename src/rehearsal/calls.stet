@@ -164,8 +164,9 @@ fn bind(function: Function, defaults: [Value], arguments: [Passed]) -> Names {
   for at, parameter in function.parameters {
     value = if parameter.is_positional and at < positional.size {
       positional[at].value
-    } else if arguments.first_where(argument => argument.passing == :by_name(parameter.name))
-        is some(named) {
+    } else if parameter.takes_keyword
+        and arguments.first_where(argument => argument.passing == :by_name(parameter.name))
+          is some(named) {
       named.value
     } else if unpacked is none {
       defaults[at]

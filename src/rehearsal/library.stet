@@ -65,7 +65,7 @@ fn Rehearsal.call_outside(edit self, path: Str, arguments: [Passed]) -> Value fa
       :outside(plain_decorator)
     :makes_decorator => :outside(plain_decorator)
     :makes_dataclass => @call_dataclass(arguments)
-    :consumes => {
+    :consumes if arguments.first()?.passing == :by_position => {
       _ = @resume(first)
       @skip_call([])
     }
@@ -79,7 +79,7 @@ fn Rehearsal.call_outside(edit self, path: Str, arguments: [Passed]) -> Value fa
     }
     :imports_module => @call_import_module(arguments)
     :imports_top_level => @call_dunder_import(arguments)
-    :decorates | :reaches_modules | :unknown => @skip_call(arguments)
+    :consumes | :decorates | :reaches_modules | :unknown => @skip_call(arguments)
   }
 }
 
