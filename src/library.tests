@@ -50,3 +50,13 @@ test "a function is still followed once a standard decorator has wrapped it" {
     )
   ) == broken_at([6, 4])
 }
+
+test "a context manager's methods are called as Python calls them" {
+  both = "class C:\n  def __enter__(self): SYNC\n  async def __aenter__(self): ASYNC\n  async def __aexit__(*_): pass\n"
+  code = imports + both + "async def f():\n  async with C(): pass\nasyncio.run(f())"
+  expect in_cycle(code.replace("ASYNC", "pass").replace("SYNC", "a.LATE")) == "ok"
+  expect in_cycle(code.replace("ASYNC", "a.LATE").replace("SYNC", "pass")) == broken_at([9, 8, 5])
+
+  exit = "class C:\n  def __enter__(_): pass\n  def __exit__(*_): a.LATE\n"
+  expect in_cycle(exit + "with C(): exit()") == broken_at([5, 4])
+}
