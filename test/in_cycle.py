@@ -6,6 +6,7 @@ Usage: in_cycle.py [SEED [SCALE]]
 A failure has to happen in every real run, and "ok" may fail in none. Both have to be the verdict,
 with Python's own stack, wherever the code has no unknown condition.
 """
+import asyncio  # Loaded once here, and not by each real run.
 import collections
 import os
 import random

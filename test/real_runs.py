@@ -62,6 +62,10 @@ class Environment:
         self.given.append(next(self.unused, False))
         return self.given[-1]
 
+    def get(self, _, default=None):
+        """Only libraries call this."""
+        return default
+
 
 class Watcher:
     """Traces the project's code, so as to see each error before any frame has been left."""

@@ -71,5 +71,24 @@ def signature(random):
     return f"def f({', '.join(declared)}): {used} and {used}.LATE\nf({', '.join(arguments)})"
 
 
+def manager(random):
+    """A class that suits both kinds of with, and a body that's left in any way."""
+    return fill_one_slot(random, [
+        "import asyncio",
+        "class C:",
+        "    def __enter__(self): SLOT",
+        "    def __exit__(self, *error): SLOT",
+        "    async def __aenter__(self): SLOT",
+        "    async def __aexit__(self, *error): SLOT",
+        "async def f():",
+        "    try:",
+        f"        {random.choice(['with', 'async with'])} C():",
+        f"            {random.choice(['SLOT', 'return', 'raise KeyError'])}",
+        "    except KeyError:",
+        "        SLOT",
+        "asyncio.run(f())",
+    ])
+
+
 # Each generator, and how many times to call it.
-FAMILIES = {hierarchy: 500, mixins: 500, wrapped: 500, signature: 300}
+FAMILIES = {hierarchy: 500, mixins: 500, wrapped: 500, signature: 300, manager: 300}
