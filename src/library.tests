@@ -59,4 +59,5 @@ test "a context manager's methods are called as Python calls them" {
 
   exit = "class C:\n  def __enter__(_): pass\n  def __exit__(*_): a.LATE\n"
   expect in_cycle(exit + "with C(): exit()") == broken_at([5, 4])
+  expect in_cycle(exit.replace("a.LATE", "exit(1)") + "with C(): a.LATE") == broken_at([5])
 }

@@ -12,7 +12,7 @@ import ./outcome {
 import ./project { Location, Project, split_module }
 import ./syntax {
   Argument, BlockId, Call, Choice, Class, ExpressionId, Function, Handler, ImportedName, Loop,
-  Origin, Parameter, Passing, Source, Statement, Target, Try,
+  Origin, Parameter, Passing, Source, Statement, Target, Try, With,
 }
 
 // Python's own default recursion limit.

@@ -7,7 +7,7 @@ import warnings
 
 from stet import (
     Action, Argument, Call, Choice, Class, Expression, Function, Handler, Import, ImportedName, Interpreter,
-    InvalidSyntax, Loop, Origin, Parameter, Passing, Site, Source, Star, Statement, Target, Try,
+    InvalidSyntax, Loop, Origin, Parameter, Passing, Site, Source, Star, Statement, Target, Try, With,
 )
 
 # Warnings about the user's code, such as a bad escape, aren't this tool's business.
@@ -240,8 +240,8 @@ class Translator:
             case ast.Try(body, handlers, otherwise, final) | ast.TryStar(body, handlers, otherwise, final):
                 parts = self.block(body), [self.handler(each) for each in handlers], self.block(otherwise)
                 return [Action.attempt(Try(*parts, self.block(final)))]
-            case ast.With(items, body) | ast.AsyncWith(items, body):
-                return [self.within(items, body, node.lineno)]
+            case ast.With(items) | ast.AsyncWith(items):
+                return [self.within(node, items)]
             case ast.Raise(exception):
                 return [Action.raise_(exception and self.expression(exception))]
             case ast.Break() | ast.Continue():
@@ -276,13 +276,15 @@ class Translator:
         body = self.block(node.body, first, node.lineno)
         return Loop(body=body, assigned=set(assigned[start:]), otherwise=self.block(node.orelse))
 
-    def within(self, items, nodes, line):
+    def within(self, node, items):
         item, *rest = items
         context = self.expression(item.context_expr)
         whole, unpacking = self.targets([item.optional_vars] if item.optional_vars else [])
         if rest:
-            return Action.within(context, whole, self.block([], [*unpacking, self.within(rest, nodes, line)], line))
-        return Action.within(context, whole, self.block(nodes, unpacking, line))
+            body = self.block([], [*unpacking, self.within(node, rest)], node.lineno)
+        else:
+            body = self.block(node.body, unpacking, node.lineno)
+        return Action.within(With(context, whole, body, isinstance(node, ast.AsyncWith)))
 
     def handler(self, node):
         self.scopes[-1].has_handlers = True

@@ -46,7 +46,7 @@ pub type Action =
   | while_loop(test: ExpressionId, Loop)
   | for_loop(items: ExpressionId, targets: List<Target>, Loop)
   | attempt(Try)
-  | within(context: ExpressionId, targets: List<Target>, body: BlockId)
+  | within(With)
   | raise(ExpressionId?)
   | give_back(ExpressionId)  // A return statement.
   | leave_loop               // Either break or continue.
@@ -54,6 +54,8 @@ pub type Action =
 pub data Loop { body: BlockId, otherwise: BlockId, assigned: Set<Text> }
 
 pub data Try { body: BlockId, handlers: List<Handler>, otherwise: BlockId, finally: BlockId }
+
+pub data With { context: ExpressionId, targets: List<Target>, body: BlockId, is_async: Bool }
 
 // An except clause. A bare one has no classes, and catches everything.
 pub data Handler { classes: List<ExpressionId>, body: BlockId, line: Int }

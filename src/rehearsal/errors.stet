@@ -186,21 +186,16 @@ fn Rehearsal.handle(edit self, code: Source, handlers: [Handler], exception: Exc
   fail Stop.raised(exception)
 }
 
-// A handler that raises an error or exits hasn't dealt with a missing name, which is still the
-// cause.
+// Code that raises an error or exits hasn't dealt with a missing name, which is still the cause.
+fn Exception.replaced_by(self, next: Exception) -> Stop {
+  class = if next.class is :unknown { @class } else { next.class }
+  cause = if @cause is :missing(_) and next.cause is :own(_) { @cause } else { next.cause }
+  :raised(Exception { class, cause })
+}
+
 fn Rehearsal.run_handler(edit self, code: Source, handler: Handler, caught: Exception) -> Flow
     fails Stop {
-  flow = @run_block(code, handler.body) catch :raised(next) {
-    class = if next.class is :unknown { caught.class } else { next.class }
-    cause = if caught.cause is :missing(_) and next.cause is :own(_) {
-      caught.cause
-    } else {
-      next.cause
-    }
-
-    fail Stop.raised(Exception { class, cause })
-  }
-
+  flow = @run_block(code, handler.body) catch :raised(next) { fail caught.replaced_by(next) }
   @move_to(handler.line)
   @note_caught(caught.cause)
   flow
@@ -225,31 +220,37 @@ fn Rehearsal.maybe_caught(edit self, exception: Exception) {
   if exception.cause is :missing(finding) { @add_risk(finding, @here()) }
 }
 
-fn Rehearsal.run_with(
-  edit self,
-  code: Source,
-  context: ExpressionId,
-  targets: [Target],
-  body: BlockId,
-) -> Flow fails Stop {
+fn Rehearsal.run_with(edit self, code: Source, parts: With) -> Flow fails Stop {
   line = @here().line
-  manager = @evaluate(code, context)
+  manager = @evaluate(code, parts.context)
   @maybe_resume(manager)
-  entered = @call(@attribute(manager, "__enter__"), [])
-  for target in targets { @assign(code, target, entered) }
+  (enter, exit) = if parts.is_async {
+    ("__aenter__", "__aexit__")
+  } else {
+    ("__enter__", "__exit__")
+  }
+
+  entered = @call_manager(manager, enter, parts.is_async)
+  for target in parts.targets { @assign(code, target, entered) }
 
   @move_to(line)
-  handled = @suppressed_by(manager)
+  handled = @suppressed_by(manager, exit)
   steps = @unknown_steps
   first_risk = @risks.size
   flow = (if handled.is_empty() {
-    @run_block(code, body)
+    @run_block(code, parts.body)
   } else {
-    @run_guarded(code, body)
+    @run_guarded(code, parts.body)
   }) catch :raised(exception) {
     @move_to(line)
     match any_catches(handled, exception.class) {
-      some(false) => fail Stop.raised(exception)
+      some(false) => {
+        _ = @call_manager(manager, exit, parts.is_async) catch :raised(next) {
+          fail exception.replaced_by(next)
+        }
+
+        fail Stop.raised(exception)
+      }
       some(true) => @note_caught(exception.cause)
       none => @maybe_caught(exception)
     }
@@ -262,17 +263,23 @@ fn Rehearsal.run_with(
   @drop_caught(edit risks, handled)
   @risks.append(risks)
 
-  _ = @call(@attribute(manager, "__exit__"), unknown_arguments())
+  _ = @call_manager(manager, exit, parts.is_async)
   may_have_suppressed = not handled.is_empty() and @unknown_steps != steps
   if may_have_suppressed { flow.either(Flow {}) } else { flow }
 }
 
+fn Rehearsal.call_manager(edit self, manager: Value, method: Str, is_async: Bool) -> Value
+    fails Stop {
+  result = @call(@attribute(manager, method), unknown_arguments())
+  if is_async { @resume(result) } else { result }
+}
+
 // A context manager from outside the project is taken to let errors through.
-fn Rehearsal.suppressed_by(self, manager: Value) -> List<Value> {
+fn Rehearsal.suppressed_by(self, manager: Value, exit: Str) -> List<Value> {
   closure = match manager {
     :suppressor(classes) => return classes
     :paused(generator, _) => generator
-    :object(:instance(class)) if @find_member(class, "__exit__") is some(:function(exit)) => exit
+    :object(:instance(class)) if @find_member(class, exit) is some(:function(method)) => method
     else => return []
   }
 

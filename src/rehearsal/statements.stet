@@ -66,7 +66,7 @@ fn Rehearsal.run(edit self, code: Source, statement: Statement) -> Flow fails St
     :for_loop(items, targets, loop_parts) =>
       return @run_for(code, items, targets, loop_parts, statement.line)
     :attempt(attempt) => return @run_try(code, attempt)
-    :within(context, targets, body) => return @run_with(code, context, targets, body)
+    :within(parts) => return @run_with(code, parts)
     :raise(exception) => {
       class = if exception is some(raised) { @exception_class(code, raised) } else { Value.unknown }
       @move_to(statement.line)
