@@ -180,3 +180,11 @@ test "python -m retries a package whose failure was caught by the package above 
   expect outcome.verdict is :ok
     and outcome.notes.map(note => note.remark) == [:caught("p", "X"), :loaded_again("p.q")]
 }
+
+test "a cycle isn't ok if its handler may raise it again, or a finally exits" {
+  expect in_cycle("try: a.LATE\nexcept AttributeError as e:\n  if e.name != 'yaml': raise")
+    == at_risk([2])
+  expect in_cycle("try: input() and a.LATE\nexcept AttributeError:\n  if input(): exit(1)")
+    == at_risk([2])
+  expect in_cycle("try: a.LATE\nfinally: exit(1)") == broken_at([2])
+}
