@@ -40,7 +40,8 @@ def check_case(family, folder, code, report):
     if SWITCH not in code:
         expect(report.verdict, "broken cycle" if breaks else "ok", "the verdict")
         if breaks:
-            expect(report.places, [frame.place() for frame in breaks[0].error.stack], "the stack")
+            first = next(error for error in breaks[0].errors if error.name == "LATE")
+            expect(report.places, [frame.place() for frame in first.stack], "the stack")
     assert not report.is_failure or len(breaks) == len(runs), "it can work"
     assert report.verdict != "ok" or not breaks, "it can break"
     return "breaks" if breaks else "works"

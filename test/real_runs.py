@@ -89,7 +89,7 @@ class Watcher:
         if event == "call" and frame.f_code.co_name == "<module>":
             self.started.append(frame.f_globals["__name__"])
             self.importers += self.stack(frame)[:-1]
-        if event == "exception" and isinstance(argument[1], Exception) and argument[1] not in self.errors:
+        if event == "exception" and isinstance(argument[1], (Exception, SystemExit)) and argument[1] not in self.errors:
             self.errors[argument[1]] = self.describe(argument[1], frame)
         return self.trace
 
@@ -153,7 +153,7 @@ def run_in_this_process(folder, launch, answers):
             runpy.run_module(launch.module, run_name="__main__", alter_sys=True)
         else:
             runpy.run_path(folder + launch.script, run_name="__main__")
-    except Exception as uncaught:
+    except (Exception, SystemExit) as uncaught:
         return watcher.first_try or watcher.run(uncaught)
     return watcher.first_try or watcher.run(None)
 

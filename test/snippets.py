@@ -1,4 +1,5 @@
 """Generates code for module b, which runs while module a has EARLY and doesn't yet have LATE."""
+from projects import SWITCH
 
 SLOT = "SLOT"  # One of these in each snippet needs a.LATE, and the others do nothing.
 
@@ -90,5 +91,21 @@ def manager(random):
     ])
 
 
+def handler(random):
+    """A use of the late name, and code after it that may deal with the error or end the script."""
+    def guarded(line):
+        return random.choice([line, f"if {SWITCH}: {line}"])
+
+    def ending(*choices):
+        return "    " + guarded(random.choice(["pass", "log()", "give_up()", "raise KeyError", *choices]))
+
+    caught = random.choice(["AttributeError", "Exception", "ImportError"])
+    handling, final = [f"except {caught}:", ending("raise")], ["finally:", ending()]
+    lines = ["try:", "    " + guarded("a.LATE"), *random.choice([handling, handling, final])]
+    if random.random() < 0.3:
+        lines = ["try:", *("    " + line for line in lines), "except AttributeError:", ending("raise")]
+    return "\n".join(["def give_up(): raise SystemExit(1)", "def log(): pass", *lines])
+
+
 # Each generator, and how many times to call it.
-FAMILIES = {hierarchy: 500, mixins: 500, wrapped: 500, signature: 300, manager: 300}
+FAMILIES = {hierarchy: 500, mixins: 500, wrapped: 500, signature: 300, manager: 300, handler: 500}
