@@ -1,6 +1,6 @@
 // What a rehearsal found.
 import ./modules { Modules }
-import ./names { Absent }
+import ./names { Absent, Value }
 
 pub data Place { file: Text, line: Int }
 
@@ -72,7 +72,11 @@ pub fn Finding.new(take stack: List<Frame>, error: ErrorKind, take problem: Prob
 }
 
 // A cycle that breaks only if the code at `depends_on` goes a certain way.
-pub data Risk { finding: Finding, depends_on: Place } where finding.problem.is_cycle()
+pub data Risk {
+  finding: Finding,
+  depends_on: Place,
+  replacements: List<Value> = [],  // The classes that a handler may raise in place of its error.
+} where finding.problem.is_cycle()
 
 pub type Verdict =
   | ok

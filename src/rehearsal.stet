@@ -36,6 +36,7 @@ type Rehearsal {
   unknown_steps: Int = 0,  // How many steps so far could have raised an error that wasn't seen.
   // How many of those steps may have been a failed import or a missing name.
   possible_errors: Int = 0,
+  possible_raises: List<Value> = [],  // The class of each exception that has ended doubtful code.
   guard: Guard? = none,
   // Modules that a real run may not have loaded, or not to their end.
   unsure_loads: Set<Text> = Set(),

@@ -102,7 +102,10 @@ def handler(random):
     caught = random.choice(["AttributeError", "Exception", "ImportError"])
     handling, final = [f"except {caught}:", ending("raise")], ["finally:", ending()]
     lines = ["try:", "    " + guarded("a.LATE"), *random.choice([handling, handling, final])]
-    if random.random() < 0.3:
+
+    # A finally that ends the script under a condition would do so with no cycle too, so nothing
+    # around it may catch the cycle's error.
+    if random.random() < 0.3 and not (final[0] in lines and SWITCH in final[1]):
         lines = ["try:", *("    " + line for line in lines), "except AttributeError:", ending("raise")]
     return "\n".join(["def give_up(): raise SystemExit(1)", "def log(): pass", *lines])
 

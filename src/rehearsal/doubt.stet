@@ -17,10 +17,11 @@ fn Rehearsal.doubtfully(edit self, body: fn(edit Rehearsal) -> Flow fails Stop) 
 
   flow = body(edit self) catch stop {
     @doubt = outer
-    if stop is :gave_up(_) { fail stop }
+    :raised(exception) = stop else fail stop
 
     // An exception ends the doubtful code, and the script only goes on if it wasn't raised.
     @unknown_steps += 1
+    @possible_raises.push(exception.class)
     return Flow {}
   }
 

@@ -52,9 +52,14 @@ fn Rehearsal.run_guarded(edit self, code: Source, block: BlockId) -> Flow fails 
   flow
 }
 
-fn Rehearsal.add_risk(edit self, take finding: Finding, depends_on: Place) {
+fn Rehearsal.add_risk(
+  edit self,
+  take finding: Finding,
+  depends_on: Place,
+  take replacements: List<Value> = [],
+) {
   @possible_error()
-  if finding.problem.is_cycle() { @risks.push(Risk { finding, depends_on }) }
+  if finding.problem.is_cycle() { @risks.push(Risk { finding, depends_on, replacements }) }
 }
 
 fn Rehearsal.verdict_for(self, uncaught: Exception) -> Verdict {
@@ -86,8 +91,16 @@ fn catches(handled: Value, class: Value) -> Bool? {
   if class == :outside(system_exit) { return handled == class }
   if handled == class or handled is :outside("builtins.Exception") { return true }
   if class == class_of(:module_not_found) and handled == class_of(:import_error) { return true }
-  if ErrorKind.all.any(error => class == class_of(error)) { false } else { none }
+  if is_error_kind(class) { return false }
+
+  // No other builtin exception is a kind of those.
+  is_builtin = class is :outside(path)
+    and path.starts_with("builtins.")
+    and path != "builtins.UnboundLocalError"
+  if is_builtin and is_error_kind(handled) { false } else { none }
 }
+
+fn is_error_kind(class: Value) -> Bool { ErrorKind.all.any(error => class == class_of(error)) }
 
 fn any_catches(handled: [Value], class: Value) -> Bool? {
   answers = handled.map(each_class => catches(each_class, class))
@@ -96,7 +109,10 @@ fn any_catches(handled: [Value], class: Value) -> Bool? {
 
 fn Rehearsal.run_try(edit self, code: Source, attempt: Try) -> Flow fails Stop {
   flow = @run_with_handlers(code, attempt) catch :raised(exception) {
-    last = @run_block(code, attempt.finally)
+    last = @run_block(code, attempt.finally) catch :raised(next) {
+      fail exception.replaced_by(next)
+    }
+
     if last.never_goes_on { return last }
     fail Stop.raised(exception)
   }
@@ -139,28 +155,39 @@ fn Rehearsal.handled_classes(edit self, code: Source, handler: Handler) -> List<
   @evaluate_all(code, handler.classes)
 }
 
-// Rehearses a handler that may run, and drops the risks that it would deal with.
+// Rehearses a handler that may run, and drops the risks that it would deal with. If it raises an
+// error or exits, or only may, they remain.
 fn Rehearsal.maybe_handle(edit self, code: Source, handler: Handler, edit risks: List<Risk>) -> Flow
     fails Stop {
   @move_to(handler.line)
-  @doubtfully(rehearsal => {
+  first_raise = @possible_raises.size
+  var handled = List<Value>()
+  flow = @doubtfully(rehearsal => {
     handled = rehearsal.handled_classes(code, handler)
-
-    // If the handler raises an error or exits, that leaves this closure, and the risks remain.
-    flow = rehearsal.run_block(code, handler.body)
-    rehearsal.move_to(handler.line)
-    rehearsal.drop_caught(edit risks, handled)
-    flow
+    rehearsal.run_block(code, handler.body)
   })
+
+  @move_to(handler.line)
+  if @possible_raises.size == first_raise {
+    @drop_caught(edit risks, handled)
+  } else {
+    for edit risk in risks {
+      if is_caught(risk, handled) { risk.replacements.extend(@possible_raises[first_raise..]) }
+    }
+  }
+
+  flow
+}
+
+// As with a bare raise, an exception whose class isn't known is taken for the same one again.
+fn is_caught(risk: Risk, handled: [Value]) -> Bool {
+  any_catches(handled, class_of(risk.finding.error)) == true
+    and risk.replacements.all(class => class is :unknown or any_catches(handled, class) == true)
 }
 
 fn Rehearsal.drop_caught(edit self, edit risks: List<Risk>, handled: [Value]) {
   for risk in replace(edit risks, []) {
-    if any_catches(handled, class_of(risk.finding.error)) == true {
-      @note_caught(:missing(risk.finding))
-    } else {
-      risks.push(risk)
-    }
+    if is_caught(risk, handled) { @note_caught(:missing(risk.finding)) } else { risks.push(risk) }
   }
 }
 
@@ -195,9 +222,15 @@ fn Exception.replaced_by(self, next: Exception) -> Stop {
 
 fn Rehearsal.run_handler(edit self, code: Source, handler: Handler, caught: Exception) -> Flow
     fails Stop {
+  first_raise = @possible_raises.size
   flow = @run_block(code, handler.body) catch :raised(next) { fail caught.replaced_by(next) }
   @move_to(handler.line)
-  @note_caught(caught.cause)
+  if @possible_raises.size == first_raise {
+    @note_caught(caught.cause)
+  } else if caught.cause is :missing(finding) {
+    @add_risk(finding, @here(), copy @possible_raises[first_raise..])
+  }
+
   flow
 }
 
