@@ -188,3 +188,10 @@ test "a cycle isn't ok if its handler may raise it again, or a finally exits" {
     == at_risk([2])
   expect in_cycle("try: a.LATE\nfinally: exit(1)") == broken_at([2])
 }
+
+test "a raise needs its cause, and makes its exception" {
+  expect in_cycle("try: raise KeyError from a.LATE\nexcept KeyError: pass") == broken_at([2])
+  expect in_cycle(
+    "class E(Exception):\n  def __init__(self): a.LATE\ntry: raise E()\nexcept E: pass"
+  ) == broken_at([4, 3])
+}
