@@ -110,5 +110,26 @@ def handler(random):
     return "\n".join(["def give_up(): raise SystemExit(1)", "def log(): pass", *lines])
 
 
+def position(random):
+    """Each place in a statement where an expression is evaluated, around each place in an expression."""
+    expression = random.choice([
+        "{}", "[{}]", "({},)", "{{{}}}", "{{{}: 1}}", "{{1: {}}}", "[*[{}]]", "{{**{{1: {}}}}}", "f'{{{}}}'",
+        "f'{{1:{{{} or 1}}}}'", "(y := {})", "(not {})", "({} == 1)", "({} in [])", "[1][{}:]", "[1][::{}]",
+        "str({})", "dict(k={})", "({} or 1)", "(1 and {})", "(1 if {} else 2)", "(lambda k={}: k)", "[1 for _ in [{}]]",
+    ])
+    statement = random.choice([
+        "{}", "x = {}", "x: int = {}", "x: {} = 1", "x = []; x += [{}]", "x, z = 1, {}", "dict()[str({})] = 1",
+        "del [1][id({}) * 0]", "assert [{}]", "if {}: pass", "while [{}]: break", "for _ in [{}]: pass",
+        "with suppress(type({})): pass", "match {}:\n    case _: pass", "def f(): return {}\nf()",
+        "def f(): yield {}\nlist(f())", "class C(*[{}][:0]): pass", "class C: x = {}",
+        "try: raise KeyError({})\nexcept KeyError: pass",
+        "try: raise KeyError from KeyError({})\nexcept KeyError: pass",
+        "class E(Exception):\n    def __init__(self): {}\ntry: raise E\nexcept E: pass",
+        "class E(Exception):\n    def __init__(self, k): {}\ntry: raise E(1)\nexcept E: pass",
+    ])
+    needed = random.choice(["a.LATE", "a.LATE", "a.EARLY"])
+    return "from contextlib import suppress\n" + statement.format(expression.format(needed))
+
+
 # Each generator, and how many times to call it.
-FAMILIES = {hierarchy: 500, mixins: 500, wrapped: 500, signature: 300, manager: 300, handler: 500}
+FAMILIES = {hierarchy: 500, mixins: 500, wrapped: 500, signature: 300, manager: 300, handler: 500, position: 600}
