@@ -242,8 +242,8 @@ class Translator:
                 return [Action.attempt(Try(*parts, self.block(final)))]
             case ast.With(items) | ast.AsyncWith(items):
                 return [self.within(node, items)]
-            case ast.Raise(exception):
-                return [Action.raise_(exception and self.expression(exception))]
+            case ast.Raise(exception, cause):
+                return [Action.raise_(exception and self.expression(exception), cause and self.expression(cause))]
             case ast.Break() | ast.Continue():
                 return [Action.leave_loop]
             case ast.Global(names):

@@ -47,7 +47,7 @@ pub type Action =
   | for_loop(items: ExpressionId, targets: List<Target>, Loop)
   | attempt(Try)
   | within(With)
-  | raise(ExpressionId?)
+  | raise(exception: ExpressionId?, cause: ExpressionId?)
   | give_back(ExpressionId)  // A return statement.
   | leave_loop               // Either break or continue.
 

@@ -76,11 +76,20 @@ fn Rehearsal.raised(self, take class: Value) -> Stop {
 }
 
 // Returns the class of what a raise statement raises.
-fn Rehearsal.exception_class(edit self, code: Source, exception: ExpressionId) -> Value fails Stop {
-  :call(call) = code.expressions[exception] else return @evaluate(code, exception)
-  class = @evaluate(code, call.callee)
-  _ = @evaluate_arguments(code, call.arguments)
-  if class is :outside(_) | :object(:class(_)) { class } else { :unknown }
+fn Rehearsal.make_exception(edit self, code: Source, exception: ExpressionId) -> Value fails Stop {
+  :call(call) = code.expressions[exception] else {
+    class = @evaluate(code, exception)
+    if class is :object(:class(own)) { _ = @instantiate(own, []) }
+    return class
+  }
+
+  callee = @evaluate(code, call.callee)
+  arguments = @evaluate_arguments(code, call.arguments)
+  if callee is :outside(_) { return callee }
+
+  @move_to(call.line)
+  _ = @call(callee, arguments)
+  if callee is :object(:class(_)) { callee } else { :unknown }
 }
 
 // Whether `except handled` catches an exception of this class, or none if that isn't known.

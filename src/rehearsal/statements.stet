@@ -67,8 +67,9 @@ fn Rehearsal.run(edit self, code: Source, statement: Statement) -> Flow fails St
       return @run_for(code, items, targets, loop_parts, statement.line)
     :attempt(attempt) => return @run_try(code, attempt)
     :within(parts) => return @run_with(code, parts)
-    :raise(exception) => {
-      class = if exception is some(raised) { @exception_class(code, raised) } else { Value.unknown }
+    :raise(exception, cause) => {
+      class = if exception is some(raised) { @make_exception(code, raised) } else { Value.unknown }
+      if cause is some(expression) { _ = @evaluate(code, expression) }
       @move_to(statement.line)
       fail @raised(class)
     }
