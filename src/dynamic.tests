@@ -61,3 +61,12 @@ test "a module's __getattr__ is asked for a name that's absent" {
   expect with_getattr("LAZY") == "ok"
   expect with_getattr("LATE") == "cycle: ImportError a.LATE at main.py:1 a.py:4 b.py:1"
 }
+
+test "a flag that may have been changed indirectly isn't relied on" {
+  change = each(
+    "from local_settings import *",
+    "globals().update(input())",
+    "import b; setattr(b, input(), None)",
+  )
+  expect in_cycle("ON = {each("True", "False")}\n{change}\nif ON: a.LATE") == at_risk([4])
+}
