@@ -4,7 +4,7 @@
 Usage: in_cycle.py [SEED [SCALE]]
 
 A failure has to happen in every real run, and "ok" may fail in none. Both have to be the verdict,
-with Python's own stack, wherever the code has no unknown condition.
+with Python's own stack, wherever the code has no unknown condition, and isn't marked as unseen.
 """
 import asyncio  # Loaded once here, and not by each real run.
 import collections
@@ -17,7 +17,7 @@ import sys
 from against_python import Report, expect
 from projects import SWITCH, Launch
 from real_runs import every_run
-from snippets import FAMILIES
+from snippets import FAMILIES, UNSEEN
 
 LEAST_CASES = 5  # Each family needs this many that break, and this many that can work.
 
@@ -37,7 +37,7 @@ def check_case(family, folder, code, report):
     if any(all(error.name != "LATE" for error in run.errors) for run in breaks):
         return "has another mistake"
 
-    if SWITCH not in code:
+    if SWITCH not in code and UNSEEN not in code:
         expect(report.verdict, "broken cycle" if breaks else "ok", "the verdict")
         if breaks:
             first = next(error for error in breaks[0].errors if error.name == "LATE")

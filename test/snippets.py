@@ -2,6 +2,7 @@
 from projects import SWITCH
 
 SLOT = "SLOT"  # One of these in each snippet needs a.LATE, and the others do nothing.
+UNSEEN = "# It's changed by code that isn't followed."  # So "may break" is a right answer too.
 
 
 def fill_one_slot(random, lines):
@@ -131,5 +132,29 @@ def position(random):
     return "from contextlib import suppress\n" + statement.format(expression.format(needed))
 
 
+def flag(random):
+    """A flag that's given a second value in any way, and then decides whether the late name is used."""
+    first, second = (random.choice(["True", "False", "None", "'text'"]) for _ in range(2))
+    seen = [f"ON = {second}", f"b.ON = {second}", f"setattr(b, 'ON', {second})"]
+    unseen = [
+        f"globals().update(ON={second})",
+        f"names['ON'] = {second}",
+        f"exec({f'ON = {second}'!r})",
+        f"setattr(b, 'on'.upper(), {second})",
+        f"vars(b)['ON'] = {second}",
+        f"b.__dict__['ON'] = {second}",
+        f"import sys; sys.modules[__name__].ON = {second}",
+        f"import string; string.ON = {second}; string.__all__ = ['ON']; from string import *",
+        f"def change(_):\n    global ON\n    ON = {second}\nlist(map(change, [1]))",
+        f"def change(_): b.ON = {second}\nlist(map(change, [1]))",
+    ]
+    change = random.choice(seen + [f"{line}  {UNSEEN}" for line in unseen])
+    setup = "names = globals()" if change.startswith("names") else ""
+    return f"import b\n{setup}\nON = {first}\n{change}\nif {random.choice(['ON', 'b.ON', 'not ON'])}: a.LATE"
+
+
 # Each generator, and how many times to call it.
-FAMILIES = {hierarchy: 500, mixins: 500, wrapped: 500, signature: 300, manager: 300, handler: 500, position: 600}
+FAMILIES = {
+    hierarchy: 500, mixins: 500, wrapped: 500, signature: 300, manager: 300, handler: 500, position: 600,
+    flag: 300,
+}
