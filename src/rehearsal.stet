@@ -29,6 +29,7 @@ type Rehearsal {
   stack: List<Activation> = [],
   times_followed: Map<Followed, Int> = Map(),
   global_setters: List<ClosureId> = [],
+  late_attributes: Set<Text> = Set(),  // Those of each file that has been started.
   doubt: Doubt? = none,
   doubt_count: Int = 0,
   lost_track_at: Place? = none,

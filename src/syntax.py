@@ -70,6 +70,7 @@ def parse(contents):
         stars=translator.stars,
         exports=exports(tree) if "__all__" in translator.definitions else None,
         shared_names=translator.shared_names,
+        late_attributes=translator.late_attributes,
     )
 
 
@@ -149,6 +150,7 @@ class Translator:
         self.imports = []
         self.stars = []
         self.shared_names = set()
+        self.late_attributes = set()
         self.scopes = [Scope("module")]
         self.evaluates_annotations = True
         self.last_chance = 0
@@ -318,6 +320,8 @@ class Translator:
                 case ast.Name(name):
                     whole.append(Target.variable(self.define(name, target.lineno)))
                 case ast.Attribute(owner, name):
+                    if self.scopes[-1].kind == "function" and getattr(owner, "id", None) not in ("self", "cls"):
+                        self.late_attributes.add(name)
                     whole.append(Target.attribute(self.expression(owner), name))
                 case ast.Tuple(parts) | ast.List(parts):
                     rest += self.assign(parts, self.other([]))

@@ -15,8 +15,9 @@ pub data Source {
   has_main_guard: Bool,                // It compares something with "__main__".
   imports: List<Import>,               // All of them, wherever they are.
   stars: List<Star>,
-  exports: List<Text>?,     // Its __all__, if that's written out once and never touched again.
-  shared_names: Set<Text>,  // The names that are declared global or nonlocal anywhere.
+  exports: List<Text>?,        // Its __all__, if that's written out once and never touched again.
+  shared_names: Set<Text>,     // The names that are declared global or nonlocal anywhere.
+  late_attributes: Set<Text>,  // Those that a function assigns to, on anything but self or cls.
 }
 
 // A line that may define a name in its module.

@@ -147,7 +147,10 @@ fn Rehearsal.run_module(edit self, ticket: Ticket, scope: ScopeId) fails Stop {
   project = @project
   file = copy (@modules.started(ticket.name).location.file else return)
   match project.files.get(file) else panic("a module's file is in the project") {
-    :parsed(code) => @in_frame(scope, rehearsal => { _ = rehearsal.run_block(code, code.body) })
+    :parsed(code) => {
+      @late_attributes.add_all(code.late_attributes)
+      @in_frame(scope, rehearsal => { _ = rehearsal.run_block(code, code.body) })
+    }
     :unreadable(reason) => fail Stop.gave_up(:cannot_read(@frames(), file, reason))
     :compiled => {}
   }

@@ -113,10 +113,16 @@ fn Rehearsal.variable(edit self, name: Str) -> Value fails Stop {
   @global(owner, name, :name_error)
 }
 
-// A function that the rehearsal didn't follow may have changed a global or a nonlocal.
 fn Rehearsal.as_known(self, scope: ScopeId, name: Str, value: Value) -> Value {
-  is_shared = @project.source(@scopes[scope].file) is some(code) and code.shared_names.has(name)
-  if is_shared { value.unless_literal() } else { value }
+  if @may_have_changed(scope, name) { value.unless_literal() } else { value }
+}
+
+// Whether code that the rehearsal didn't follow may have given a variable another value.
+fn Rehearsal.may_have_changed(self, scope: ScopeId, name: Str) -> Bool {
+  if name == "TYPE_CHECKING" { return false }
+  if @scopes[scope].opened_at is not none { return true }
+  if @scopes[scope].kind is :module(_) and @late_attributes.has(name) { return true }
+  @project.source(@scopes[scope].file) is some(code) and code.shared_names.has(name)
 }
 
 fn Rehearsal.module_attribute(edit self, module: Str, name: Str, error: ErrorKind) -> Value
