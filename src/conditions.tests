@@ -89,3 +89,11 @@ test "a module that may really be loaded later may define other names then" {
   expect verdict_of(files) == "ok"
   expect verdict_of(files.replace("if input(): ", "")) == "fails: ImportError a.X at main.py:4"
 }
+
+test "a definition that may not run doesn't surely hide a builtin or an inherited method" {
+  expect in_cycle("if input():\n  def open(): a.LATE\nopen()") == at_risk([4, 3])
+
+  base = "class B:\n  def f(self): pass\n"
+  expect in_cycle(base + "class C(B):\n  if input():\n    def f(self): a.LATE\nC().f()")
+    == at_risk([7, 6])
+}
