@@ -153,8 +153,24 @@ def flag(random):
     return f"import b\n{setup}\nON = {first}\n{change}\nif {random.choice(['ON', 'b.ON', 'not ON'])}: a.LATE"
 
 
+def override(random):
+    """A definition, perhaps under a condition, that hides a builtin, a global or an inherited method."""
+    def defined(line, indent=""):
+        return random.choice([f"{indent}{line}", f"{indent}if {SWITCH}:\n{indent}    {line}"])
+
+    method, use = random.choice([("run", "C().run()"), ("run", "C.run(None)"), ("__init__", "C()")])
+    return fill_one_slot(random, random.choice([
+        [defined("def id(_): SLOT"), "id(SLOT)"],
+        [defined("id = lambda _: SLOT"), "def f(): id(1)", "f()"],
+        ["def f(): pass", "class C:", defined("def f(): SLOT", "    "), "    f()"],
+        ["def f(): SLOT", "class C:", "    def f(): SLOT", "    f()"],
+        ["class B:", f"    def {method}(self): pass", "class C(B):", defined(f"def {method}(self): SLOT", "    "), use],
+        ["class C:", defined("def run(self): SLOT", "    "), defined("def other(self): SLOT", "    "), "C()"],
+    ]))
+
+
 # Each generator, and how many times to call it.
 FAMILIES = {
     hierarchy: 500, mixins: 500, wrapped: 500, signature: 300, manager: 300, handler: 500, position: 600,
-    flag: 300,
+    flag: 300, override: 300,
 }
