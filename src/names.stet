@@ -31,6 +31,7 @@ pub type Value =
   | descriptor(Descriptor, ClosureId)
   | accessor_adder(getter: ClosureId)  // A property's `setter` or `deleter`.
   | post_init_caller(Receiver?)        // The __init__ of a dataclass that has a __post_init__.
+  | perhaps(Value)                     // Either this or something that isn't known.
   | super(after: ClassId, Receiver)
 
 // Returns none if only a real run could tell.

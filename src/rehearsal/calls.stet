@@ -108,6 +108,14 @@ fn Rehearsal.call(edit self, callee: Value, arguments: [Passed]) -> Value fails 
     :method(closure, receiver) => @call_function(closure, preceded_by(:object(receiver), arguments))
     :object(:class(class)) => @instantiate(class, arguments)
     :object(instance) => @call(@member(instance, "__call__"), arguments)
+    :perhaps(inner) => {
+      _ = @doubtfully(rehearsal => {
+        _ = rehearsal.call(inner, arguments)
+        Flow {}
+      })
+
+      @skip_call(arguments)
+    }
     :accessor_adder(getter) => :descriptor(:property, getter)
     :post_init_caller(some(receiver)) =>
       @call(@member(receiver, "__post_init__"), unknown_arguments())

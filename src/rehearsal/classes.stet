@@ -126,6 +126,7 @@ fn Rehearsal.member(edit self, receiver: Receiver, name: Str, after: ClassId? = 
     :descriptor(:static_method, closure) => :function(closure)
     :descriptor(:class_method, closure) => :method(closure, :class(receiver.class_id()))
     :descriptor(:property, closure) if is_instance => @call(:method(closure, receiver), [])
+    :perhaps(:function(closure)) if is_instance => :perhaps(:method(closure, receiver))
     :post_init_caller(none) if is_instance => :post_init_caller(receiver)
     :object(:instance(_)) => :unknown  // It may be a descriptor of the project's own.
     :unknown => @unknown_step()

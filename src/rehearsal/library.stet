@@ -85,8 +85,13 @@ fn Rehearsal.call_outside(edit self, path: Str, arguments: [Passed]) -> Value fa
 
 // It's given a class, or options such as init=False, or both.
 fn Rehearsal.call_dataclass(edit self, arguments: [Passed]) -> Value fails Stop {
-  init = arguments.first_where(argument => argument.passing == :by_name("init"))?.value
-  writes_init = (init else Value.truth(true)).is_true() else return @skip_call(arguments)
+  init = arguments.first_where(argument => argument.passing == :by_name("init"))
+  writes_init = if init is some(given) {
+    given.value.is_true() else return @skip_call(arguments)
+  } else {
+    true
+  }
+
   match values_of(arguments.filter(argument => argument.passing is not :by_name(_))) {
     [] => :outside(if writes_init { "dataclasses.dataclass" } else { plain_decorator })
     [:object(:class(class))] => {

@@ -76,8 +76,20 @@ fn Rehearsal.define_in(edit self, scope: ScopeId, name: Str, value: Value) {
   if @is_certain_for(scope) {
     @scopes[scope].names.define(name, value)
   } else {
-    @scopes[scope].names.maybe_define(name, value)
+    @scopes[scope].names.maybe_define(
+      name,
+      if @may_hide(scope, name) { :perhaps(value) } else { value },
+    )
     @scopes[scope].latest_in_doubt[name] = DoubtfulValue { value, doubt: @doubt?.number }
+  }
+}
+
+// Whether the name may mean something else if this scope lacks it.
+fn Rehearsal.may_hide(self, scope: ScopeId, name: Str) -> Bool {
+  match @scopes[scope].kind {
+    :module(_) => @project.interpreter.builtins.has(name)
+    :class(_, _) => true
+    :call(_) => false
   }
 }
 
