@@ -70,3 +70,20 @@ test "a flag that may have been changed indirectly isn't relied on" {
   )
   expect in_cycle("ON = {each("True", "False")}\n{change}\nif ON: a.LATE") == at_risk([4])
 }
+
+// The verdict if b needs a.LATE, which a defines after this code and its import of b.
+fn after_in_a(code: Str) -> Text {
+  verdict_of(
+    "## main.py\nimport a\n## a.py\n{code}\nimport b\nLATE = 1\n## b.py\nfrom a import LATE"
+  )
+}
+
+test "a __getattr__ that may refuse a name doesn't hide a cycle" {
+  hook = "def __getattr__(name):\n  if name in input(): return 1\n  raise AttributeError(name)"
+  expect after_in_a(hook) == "may: ImportError a.LATE at main.py:1 a.py:4 b.py:1"
+}
+
+test "a global that some function could set doesn't hide a cycle" {
+  expect after_in_a("def setup():\n  global LATE\n  LATE = 1\nprint()")
+    == "may: ImportError a.LATE at main.py:1 a.py:5 b.py:1"
+}
