@@ -17,17 +17,24 @@ import sys
 from against_python import Report, expect
 from projects import SWITCH, Launch
 from real_runs import every_run
-from snippets import FAMILIES, UNSEEN
+from snippets import FAMILIES, IN_A, UNSEEN
 
 LEAST_CASES = 5  # Each family needs this many that break, and this many that can work.
 
 
 def write_case(folder, code):
-    files = {"main.py": "import a", "a.py": "EARLY = 1\nimport b\nLATE = 1", "b.py": f"import a, os\n{code}"}
+    in_b, _, in_a = code.partition(IN_A)
+    files = {"main.py": "import a", "a.py": f"EARLY = 1{in_a}\nimport b\nLATE = 1", "b.py": f"import a, os\n{in_b}"}
     os.makedirs(folder)
     for name, text in files.items():
         with open(f"{folder}/{name}", "w") as file:
             file.write(text + "\n")
+
+
+def stack_at_late_name(run):
+    """Where it was needed, which leaves out the frame of a __getattr__ that refused it."""
+    stack = next(error.stack for error in run.errors if error.name == "LATE")
+    return [frame.place() for frame in stack if frame.is_module_body or frame.module != "a"]
 
 
 def check_case(family, folder, code, report):
@@ -40,8 +47,7 @@ def check_case(family, folder, code, report):
     if SWITCH not in code and UNSEEN not in code:
         expect(report.verdict, "broken cycle" if breaks else "ok", "the verdict")
         if breaks:
-            first = next(error for error in breaks[0].errors if error.name == "LATE")
-            expect(report.places, [frame.place() for frame in first.stack], "the stack")
+            expect(report.places, stack_at_late_name(breaks[0]), "the stack")
     assert not report.is_failure or len(breaks) == len(runs), "it can work"
     assert report.verdict != "ok" or not breaks, "it can break"
     return "breaks" if breaks else "works"

@@ -7,6 +7,7 @@ import re
 import runpy
 import sys
 import traceback
+import types
 import warnings
 
 
@@ -129,7 +130,7 @@ class Watcher:
         stack = self.stack(frame)
         if isinstance(error, NameError):
             name, scope = error.name, frame.f_globals
-        elif isinstance(error, AttributeError):
+        elif isinstance(error, AttributeError) and isinstance(error.obj, types.ModuleType):
             name, scope = error.name, vars(error.obj)
         elif imported := re.match(r"cannot import name '(\w+)'", str(error)):
             name, scope = imported[1], vars(sys.modules[error.name])

@@ -3,6 +3,7 @@ from projects import SWITCH
 
 SLOT = "SLOT"  # One of these in each snippet needs a.LATE, and the others do nothing.
 UNSEEN = "# It's changed by code that isn't followed."  # So "may break" is a right answer too.
+IN_A = "# The rest is in a.py, before it imports b."
 
 
 def fill_one_slot(random, lines):
@@ -169,8 +170,27 @@ def override(random):
     ]))
 
 
+def supplier(random):
+    """Code in module a that may or may not supply the late name early."""
+    name = random.choice(["LATE", "OTHER"])
+    setter = f"def change(_):\n    global {name}\n    {name} = 1\n"
+    hook = "def __getattr__(name):\n    if {}: return 1\n    raise AttributeError(name=name)"
+    seen = [hook.format(f"name == '{name}'"), setter, setter + "change(1)"]
+    unseen = [
+        hook.format(f"name in ['{name}']"),
+        hook.format(f"name.startswith('{name}')"),
+        f"import types\ndef __getattr__(name): return getattr(types.SimpleNamespace({name}=1), name)",
+        setter + "list(map(change, [1]))",
+        setter + "str(1)",
+        f"globals()['{name}'] = 1",
+        f"exec('{name} = 1')",
+    ]
+    use = random.choice(["a.LATE", "from a import LATE", "getattr(a, 'LATE')", "from a import *\nLATE"])
+    return f"{use}\n{IN_A}\n" + random.choice(seen + [f"{code}  {UNSEEN}" for code in unseen])
+
+
 # Each generator, and how many times to call it.
 FAMILIES = {
     hierarchy: 500, mixins: 500, wrapped: 500, signature: 300, manager: 300, handler: 500, position: 600,
-    flag: 300, override: 300,
+    flag: 300, override: 300, supplier: 500,
 }
