@@ -79,6 +79,7 @@ type Rehearsal {
     outside_module,
     possible_error,
     risk_caught_cycle,
+    risk_refusal,
     set_attribute,
     should_follow,
     standard_attribute,

@@ -85,11 +85,9 @@ fn Rehearsal.call_outside(edit self, path: Str, arguments: [Passed]) -> Value fa
 
 // It's given a class, or options such as init=False, or both.
 fn Rehearsal.call_dataclass(edit self, arguments: [Passed]) -> Value fails Stop {
-  init = arguments.first_where(argument => argument.passing == :by_name("init"))
-  writes_init = if init is some(given) {
-    given.value.is_true() else return @skip_call(arguments)
-  } else {
-    true
+  var writes_init = true
+  if arguments.first_where(argument => argument.passing == :by_name("init")) is some(init) {
+    writes_init = init.value.is_true() else return @skip_call(arguments)
   }
 
   match values_of(arguments.filter(argument => argument.passing is not :by_name(_))) {

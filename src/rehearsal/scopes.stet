@@ -141,8 +141,22 @@ fn Rehearsal.module_attribute(edit self, module: Str, name: Str, error: ErrorKin
     fails Stop {
   scope = @modules.started(module).scope
   is_present = @scopes[scope].names.values.has(name) or module_attributes.has(name)
-  if not is_present and @ask_getattr(scope, name) is some(value) { return value }
+  steps = @unknown_steps
+  if not is_present and @ask_getattr(scope, name) is some(value) {
+    if @unknown_steps != steps { @risk_refusal(scope, name, error) }
+    return value
+  }
+
   @global(scope, name, error)
+}
+
+// A __getattr__ that may refuse a name is unlikely to know one that its module goes on to define.
+fn Rehearsal.risk_refusal(edit self, scope: ScopeId, name: Str, error: ErrorKind) {
+  :absent(absent) = @scopes[scope].names.look_up(name) else return
+  finding = @diagnose(scope, absent, error)
+  if finding.problem is :too_early(_, HalfLoaded { definition: some(_), .. }) {
+    @add_risk(finding, @here())
+  }
 }
 
 // Gets a name from a module's scope, or reports that it's absent.
