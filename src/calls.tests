@@ -85,8 +85,11 @@ fn with_setter(calls: Str) -> Text {
   verdict_of("## main.py\nimport a\n## a.py\n{setter}\n{calls}\n## b.py\nfrom a import X")
 }
 
-test "a function defines a global when it's called, or when it may have been" {
-  expect with_setter(each("setup()\nimport b", "for f in [setup] * 2: f()\nimport b")) == "ok"
+test "a function defines a global when it's called, and it's a risk if it only may have been" {
+  expect with_setter("setup()\nimport b") == "ok"
+  expect with_setter("for f in [setup] * 2: f()\nimport b")
+    == "may: ImportError a.X at main.py:1 a.py:5 b.py:1"
+  expect with_setter("for f in [setup] * 2: f()\nX") == "ok"
   expect with_setter("import b\nsetup()") == "cycle: ImportError a.X at main.py:1 a.py:4 b.py:1"
 }
 

@@ -132,9 +132,7 @@ fn Rehearsal.skip_call(edit self, arguments: [Passed]) -> Value fails Stop {
 
   for closure in replace(edit @global_setters, []) {
     module = @modules.started(@scopes[@closures[closure].scope].module).scope
-    for name in @function_of(closure).globals.keys() {
-      if not @scopes[module].names.values.has(name) { @scopes[module].names.define(name, :unknown) }
-    }
+    for name in @function_of(closure).globals.keys() { @scopes[module].maybe_set[name] = @here() }
   }
 
   @unknown_step()

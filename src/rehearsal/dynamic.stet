@@ -35,7 +35,7 @@ fn Rehearsal.call_hasattr(edit self, arguments: [Passed]) -> Value {
   names = @scopes[scope].names.values
   may_have = names.has(name) or names.has("__getattr__") or module_attributes.has(name)
   is_unseen =
-    @scopes[scope].opened_at is not none or @is_compiled(scope) or @lost_track_at is not none
+    @unseen_definition(scope, name) is not none or @is_compiled(scope) or @lost_track_at is not none
   may_run_later = @scopes[@module_scope()].made_in_doubt is not none
   if may_have or is_unseen or may_run_later { :unknown } else { :truth(false) }
 }

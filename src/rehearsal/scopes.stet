@@ -14,8 +14,9 @@ type Scope {
   kind: ScopeKind,
   made_in_doubt: Int?,
   names: Names = Names.new(),
-  result: Value? = none,     // What a call has returned.
+  result: Value? = none,  // What a call has returned.
   opened_at: Place? = none,  // Since then, it may have names that the rehearsal didn't see.
+  maybe_set: Map<Text, Place> = Map(),  // Globals that the call at this place may have defined.
   early_stars: List<EarlyStar> = [],
   latest_in_doubt: Map<Text, DoubtfulValue> = Map(),
 }
@@ -177,13 +178,18 @@ fn Rehearsal.global(edit self, scope: ScopeId, name: Str, error: ErrorKind) -> V
     return @unknown_step()
   }
 
-  if @scopes[scope].opened_at is some(place) {
+  if @unseen_definition(scope, name) is some(place) {
     @add_risk(finding, @doubt?.place else place)
   } else {
     @report(finding)
   }
 
   :unknown
+}
+
+// A line that may have defined the name without the rehearsal's seeing it.
+fn Rehearsal.unseen_definition(self, scope: ScopeId, name: Str) -> Place? {
+  @scopes[scope].opened_at else @scopes[scope].maybe_set.get(name)
 }
 
 // Whether a real run may find a name that the rehearsal lacks.

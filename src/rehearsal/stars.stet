@@ -22,6 +22,7 @@ fn Rehearsal.run_import_all(edit self, origin: Origin) fails Stop {
   }
 
   for star in copy @scopes[source].early_stars { @scopes[scope].early_stars.push_unique(star) }
+  for name, place in copy @scopes[source].maybe_set { @scopes[scope].maybe_set[name] = place }
 
   if not names.values.has("__all__") {
     for name, value in names.values {
