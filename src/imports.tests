@@ -174,3 +174,26 @@ test "a file in src doesn't hide the standard library from a script that's outsi
   files = "## main.py\nimport src.logging\n## src/logging.py\nimport logging\nlogging.getLogger()"
   expect verdict_of(files) == "ok"
 }
+
+fn needing_submodule(rest_of_package: Str) -> Text {
+  verdict_of("""
+    ## main.py
+    import p
+    ## p/__init__.py
+    from . import a
+    {rest_of_package}
+    ## p/a.py
+    import p
+    p.m
+    ## p/m.py
+    ## p/other.py
+    import p.m
+    """)
+}
+
+test "a cycle is blamed for a package's submodule only if something would import that" {
+  stack = "AttributeError p.m at main.py:1 p/__init__.py:1 p/a.py:2"
+  expect needing_submodule(each("from .m import *", "import p.m", "from . import other"))
+    == "cycle: {stack}"
+  expect needing_submodule(each("", "if TYPE_CHECKING: import p.m")) == "fails: {stack}"
+}
