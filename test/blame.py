@@ -1,6 +1,7 @@
 """What a report has to say of an error that Python really raised, going by the state of that run."""
 import ast
 import functools
+import importlib.util
 import re
 
 from projects import SWITCH
@@ -29,6 +30,18 @@ def conditional_lines(text):
     return found
 
 
+def live_imports(nodes, is_main):
+    """The import statements that aren't ruled out by a test that the generator writes."""
+    truths = {"TYPE_CHECKING": False, "not TYPE_CHECKING": True, "__name__ == '__main__'": is_main}
+    for node in nodes:
+        if isinstance(node, (ast.Import, ast.ImportFrom)):
+            yield node
+        elif isinstance(node, ast.If) and ast.unparse(node.test) in truths:
+            yield from live_imports(node.body if truths[ast.unparse(node.test)] else node.orelse, is_main)
+        else:
+            yield from live_imports(ast.iter_child_nodes(node), is_main)
+
+
 class Judge:
     def __init__(self, files, search_path):
         self.files = files
@@ -54,6 +67,30 @@ class Judge:
                     return number
         return None
 
+    def imported_by(self, file, module):
+        """The modules that a file's imports name, with their packages."""
+        root = max((folder for folder in self.search_path if file.startswith(folder)), key=len, default="")
+        package = file.removeprefix(root).rpartition("/")[0].replace("/", ".")
+        for node in live_imports(ast.parse(self.files[file]).body, module == "__main__"):
+            start = ""
+            if isinstance(node, ast.ImportFrom):
+                try:
+                    start = importlib.util.resolve_name("." * node.level + (node.module or ""), package) + "."
+                except ImportError:
+                    continue
+            for alias in node.names:
+                parts = (start + alias.name).split(".")
+                yield from (".".join(parts[:end + 1]) for end in range(len(parts)))
+
+    def is_ever_imported(self, module, stack):
+        """Whether a chain of imports leads to the module from a file that's running."""
+        files, modules = [(frame.file, frame.module) for frame in stack], set()
+        for file, name in files:
+            found = set(self.imported_by(file, name)) - modules
+            modules |= found
+            files += [(path, each) for each in found if (path := self.find(self.search_path, each))]
+        return module in modules and bool(self.find(self.search_path, module))
+
     def is_conditional(self, frame):
         return frame.line in conditional_lines(self.files[frame.file])
 
@@ -68,7 +105,7 @@ class Judge:
 
         if waits_for_another(module, error.stack):
             line = self.definition(owner.file, name, owner.line)
-            if line or self.find([owner.file.removesuffix("__init__.py")], name):
+            if line or self.is_ever_imported(f"{module}.{name}", error.stack):
                 words = f"{module} is half-loaded, and hasn't defined {name} yet."
                 return module, [words, *half_loaded_lines(owner, name, line)]
 

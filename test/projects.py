@@ -70,9 +70,10 @@ class Writer:
         return self.random.choice(ways)
 
     def mistake(self):
-        """Returns lines that fail whatever the order of loading."""
+        """Returns lines that fail whatever the order of loading, or work only by luck."""
         statement, expression = self.reach(self.random.choice(["TYPO", "Y"]))
-        return self.random.choice([[statement, expression], ["TYPO"], ["import p.nowhere"]])
+        forgotten = ["import p", f"p.{self.random.choice(['c', 'd', 'q', 'run'])}"]  # Something else may import it.
+        return self.random.choice([[statement, expression], ["TYPO"], ["import p.nowhere"], forgotten])
 
     def use(self, may_call):
         if self.random.random() < 0.03:
