@@ -84,10 +84,11 @@ test "a file outside a package is left out only if another file loads it" (
   expect entry_scripts(project) == paths.filter(path => not loaded.has(path)).sorted()
 }
 
-test "a module that's imported relatively, or from off the search path, isn't a script" {
+test "a module that's imported relatively, or from another folder, isn't a script" {
   project = project_of("""
     ## run.py
-    import util, space.first
+    import util, space.first, installed
+    ## src/installed.py
     ## lib/util.py
     ## lib/space/first.py
     from . import second

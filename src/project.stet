@@ -87,7 +87,7 @@ pub fn Project.files_named(
   statement: Import,
 ) -> List<Text> {
   parts = statement.origin.path.split('.').filter(part => not part.is_empty())
-  var folders = copy search_path, files = List<Text>()
+  var folders = search_path + installed_folders, files = List<Text>()
   if statement.origin.level > 0 {
     var base = importer
     for _ in 0..statement.origin.level { base = folder_of(base) }
@@ -102,7 +102,35 @@ pub fn Project.files_named(
     folders = location.folders
   }
 
-  files + statement.names.filter_map(name => @find(folders, name)?.file)
+  var names = copy statement.names
+  if names == ["*"]
+      and folders is [package]
+      and @source("{package}/__init__.py")?.exports is some(exports) {
+    names = exports
+  }
+
+  files + names.filter_map(name => @find(folders, name)?.file)
+}
+
+// Each file that a chain of imports leads to from these, whatever function or condition they're
+// in. A start's Bool says whether it runs as __main__.
+pub fn Project.files_reached(
+  self,
+  search_path: [Text],
+  take starts: List<(Text, Bool)>,
+) -> Set<Text> {
+  var pending = starts, reached = Set<Text>()
+  while pending.pop() is some((file, is_main)) {
+    source = @source(file) else continue
+    for statement in source.imports {
+      if not statement.site.may_run(is_main) { continue }
+      for next in @files_named(search_path, file, statement) {
+        if reached.add(next) { pending.push((next, false)) }
+      }
+    }
+  }
+
+  reached
 }
 
 // Finds a module by its dotted name.

@@ -195,7 +195,8 @@ class Translator:
             self.last_chance = max(self.last_chance, node.body[0].lineno if has_header else node.end_lineno)
 
         if isinstance(node, ast.ImportFrom):
-            self.imports.append(Import(Origin(node.level, node.module or ""), [alias.name for alias in node.names]))
+            names = [alias.name for alias in node.names]
+            self.imports.append(Import(Origin(node.level, node.module or ""), names, self.site(node.lineno)))
 
         match node:
             case ast.Import(names):
@@ -268,7 +269,7 @@ class Translator:
                 return []
 
     def import_module(self, alias, line):
-        self.imports.append(Import(Origin(0, alias.name), []))
+        self.imports.append(Import(Origin(0, alias.name), [], self.site(line)))
         self.define(alias.asname or alias.name.partition(".")[0], line)
         return Action.import_module(alias.name, alias.asname)
 

@@ -31,7 +31,11 @@ pub data Site {
 
 pub fn Site.is_to_come(self, module: Str, line_reached: Int) -> Bool {
   if @last_chance is some(last) and last < line_reached { return false }
-  if module == "__main__" { @runs_as_main } else { @runs_on_import }
+  @may_run(is_main: module == "__main__")
+}
+
+pub fn Site.may_run(self, is_main: Bool) -> Bool {
+  if is_main { @runs_as_main } else { @runs_on_import }
 }
 
 pub data Statement { line: Int, action: Action }
@@ -65,7 +69,10 @@ pub type Target = variable(Text) | attribute(owner: ExpressionId, name: Text)
 
 // The module in `from ..path import`, where the level is the number of dots.
 pub data Origin { level: Size, path: Text }
-pub data Import { origin: Origin, names: List<Text> }  // A plain `import` has no names.
+
+// A plain `import` has no names.
+pub data Import { origin: Origin, names: List<Text>, site: Site }
+
 pub data Star { origin: Origin, site: Site }
 pub data ImportedName { name: Text, alias: Text }
 

@@ -246,7 +246,7 @@ fn Rehearsal.diagnose(self, scope: ScopeId, take absent: Absent, error: ErrorKin
 
   if @interrupted_at(scope) is some(line) {
     definition = @definition(scope, absent.name, line)
-    if definition is not none or @find_submodule(module, absent.name) is not none {
+    if definition is not none or @may_import_submodule(module, absent.name) {
       defined_so_far = @scopes[scope].names.values.keys()
       half_loaded = HalfLoaded { module, defined_so_far, definition }
       return Finding(stack, error, :too_early(absent, half_loaded))
@@ -258,6 +258,18 @@ fn Rehearsal.diagnose(self, scope: ScopeId, take absent: Absent, error: ErrorKin
   }
 
   Finding(stack, error, :undefined(absent, module))
+}
+
+// A package gets a submodule as an attribute only if something imports it.
+fn Rehearsal.may_import_submodule(self, package: Str, name: Str) -> Bool {
+  location = @find_submodule(package, name) else return false
+  running = @stack.map(activation => {
+    (@scopes[activation.scope].file, @scopes[activation.scope].module == "__main__")
+  })
+
+  @project.files_reached(@search_path, running).any(file => {
+    location.file == file or location.folders.any(folder => file.starts_with("{folder}/"))
+  })
 }
 
 // Whether a module's own body is on the stack, which is what it is to be half-loaded.
