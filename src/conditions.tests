@@ -97,3 +97,21 @@ test "a definition that may not run doesn't surely hide a builtin or an inherite
   expect in_cycle(base + "class C(B):\n  if input():\n    def f(self): a.LATE\nC().f()")
     == at_risk([7, 6])
 }
+
+// The verdict for a script whose cycle works if a is loaded first, and breaks if b is.
+fn entering_cycle(script: Str) -> Text {
+  verdict_of(
+    "## main.py\n{script}\n## a.py\nX = 1\nfrom b import Y\n## b.py\nfrom a import X\nY = 1"
+  )
+}
+
+test "an import that may not happen doesn't hide a cycle that breaks without it" {
+  expect entering_cycle(
+    each(
+      "if input(): import a\nelse: import b",
+      "if input(): import a\nimport b",
+      "for _ in input(): import a\nimport b",
+    )
+  ) == "may: ImportError b.Y at main.py:2 b.py:1 a.py:2"
+  expect entering_cycle("if input(): import a\nelse: import a\nimport b") == "ok"
+}
