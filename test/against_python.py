@@ -116,13 +116,14 @@ def check_with_switches(judge, report, runs):
     if report.is_failure:
         assert all(run.error for run in runs), "it can work"
 
-    # A rehearsal takes both sides of a condition, which can change the order of loading, and it
-    # doesn't load a module twice. NOTES.md promises no more of those runs.
-    in_order = [run for run in runs if run.started == report.order[:len(run.started)]]
+    # A rehearsal doesn't load a module twice, and NOTES.md promises no more of runs that do.
     if report.verdict == "ok":
-        assert all(judge.verdict(run.error) != "broken cycle" for run in in_order), "a cycle can break"
+        loaded_once = [run for run in runs if len(set(run.started)) == len(run.started)]
+        assert all(judge.verdict(run.error) != "broken cycle" for run in loaded_once), "a cycle can break"
 
-    # It also steps over an error in uncertain code, where a real run jumps to a handler.
+    # It takes both sides of a condition, which can change the order of loading. It also steps over
+    # an error in uncertain code, where a real run jumps to a handler.
+    in_order = [run for run in runs if run.started == report.order[:len(run.started)]]
     is_followed = len(in_order) == len(runs) < MAX_RUNS and not any(run.caught() for run in runs)
     errors = [error for run in runs for error in run.errors]
     conditional = [error for error in errors if any(map(judge.is_conditional, error.stack))]
