@@ -1,4 +1,4 @@
-import ./samples { at_risk, broken_at, in_cycle, verdict_of }
+import ./samples { at_risk, broken_at, in_cycle, outcome_of, verdict_of }
 
 test "a branch that's known not to run is skipped" {
   expect in_cycle(
@@ -114,4 +114,21 @@ test "an import that may not happen doesn't hide a cycle that breaks without it"
     )
   ) == "may: ImportError b.Y at main.py:2 b.py:1 a.py:2"
   expect entering_cycle("if input(): import a\nelse: import a\nimport b") == "ok"
+}
+
+test "several imports are left out together, and too many orders are noted" {
+  expect entering_cycle("if input(): import a\nif input(): import a\nimport b")
+    == "may: ImportError b.Y at main.py:3 b.py:1 a.py:2"
+
+  count = each(5, 6)
+  var script = "## main.py\n", modules = ""
+  for i in 0..count {
+    script.add("if input(): import a{i}\n")
+    modules.add("## a{i}.py\nimport b{i}\n## b{i}.py\nimport a{i}\n")
+  }
+
+  for i in 0..count { script.add("import b{i}\n") }
+  outcome = outcome_of(script + modules)
+  expect outcome.verdict is :ok
+    and outcome.notes.any(note => note.remark is :too_many_orders) == (count == 6)
 }

@@ -96,5 +96,6 @@ pub type Remark =
   | off_the_path(module: Text, folder: Text)
   | computed_import
   | too_many_calls
+  | too_many_orders
 
 pub data Outcome { verdict: Verdict, notes: List<Note>, modules: Modules }

@@ -1,7 +1,7 @@
 // Steps through the loading of one entry script, without running anything.
 part rehearsal/imports, rehearsal/scopes, rehearsal/statements, rehearsal/expressions
 part rehearsal/calls, rehearsal/classes, rehearsal/doubt, rehearsal/errors, rehearsal/library
-part rehearsal/stars, rehearsal/dynamic
+part rehearsal/stars, rehearsal/dynamic, rehearsal/orders
 
 import ./launch { Launch }
 import ./modules { Modules, Ticket }
@@ -32,6 +32,9 @@ type Rehearsal {
   late_attributes: Set<Text> = Set(),  // Those of each file that has been started.
   doubt: Doubt? = none,
   doubt_count: Int = 0,
+  omitted: List<Int> = [],  // The stretches of doubtful code that are taken not to run.
+  detours: List<Detour> = [],
+  cycles_closed: Int = 0,  // How often a half-loaded module has been imported from outside it.
   lost_track_at: Place? = none,
   may_have_more_builtins: Bool = false,
   unknown_steps: Int = 0,  // How many steps so far could have raised an error that wasn't seen.
@@ -78,6 +81,7 @@ type Rehearsal {
     open_running_modules,
     outside_module,
     possible_error,
+    revisit,
     risk_caught_cycle,
     risk_refusal,
     set_attribute,
@@ -136,6 +140,14 @@ pub fn rehearse(project: Project, launch: Launch) -> Outcome {
   }
 
   if verdict is :ok and rehearsal.risks.first() is some(risk) { verdict = :may_break(risk) }
+  if verdict is :ok {
+    match try_other_orders(project, launch, rehearsal) {
+      :all_work => {}
+      :risky(risk) => verdict = :may_break(risk)
+      :too_many => rehearsal.note(:too_many_orders)
+    }
+  }
+
   Outcome { verdict, notes: rehearsal.notes, modules: rehearsal.modules }
 }
 

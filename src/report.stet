@@ -79,6 +79,7 @@ fn remark(about: Remark) -> Text {
     :off_the_path(module, folder) =>
       "{module} was taken for a library. If it's the one in {folder}, name that folder with --path."
     :computed_import => "only a real run can tell what this imports. {lost_track}"
+    :too_many_orders => "its conditional imports allow more orders of loading than were rehearsed."
     :too_many_calls => "this function is called too often to follow. {lost_track}"
   }
 }

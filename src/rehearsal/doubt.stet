@@ -11,9 +11,18 @@ type Doubt { number: Int, place: Place }
 type DoubtfulValue { value: Value, doubt: Int? }
 
 fn Rehearsal.doubtfully(edit self, body: fn(edit Rehearsal) -> Flow fails Stop) -> Flow fails Stop {
-  outer = @doubt
   @doubt_count += 1
-  @doubt = Doubt { number: @doubt_count, place: @here() }
+  number = @doubt_count
+  if @omitted.has(number) {
+    @unknown_steps += 1
+    if @lost_track_at is none { @lost_track_at = @here() }
+    return Flow {}
+  }
+
+  outer = @doubt
+  first_scope = @scopes.size
+  cycles_before = @cycles_closed
+  @doubt = Doubt { number, place: @here() }
 
   flow = body(edit self) catch stop {
     @doubt = outer
@@ -22,11 +31,32 @@ fn Rehearsal.doubtfully(edit self, body: fn(edit Rehearsal) -> Flow fails Stop) 
     // An exception ends the doubtful code, and the script only goes on if it wasn't raised.
     @unknown_steps += 1
     @possible_raises.push(exception.class)
-    return Flow {}
+    Flow {}
   }
 
   @doubt = outer
+  if @cycles_closed > cycles_before {
+    @detours.push(Detour { doubt: number, first_scope, end_scope: @scopes.size })
+  }
+
   flow
+}
+
+// Runs both sides of a branch, or just the second if the first is left out.
+fn Rehearsal.run_either(
+  edit self,
+  code: Source,
+  then: BlockId,
+  otherwise: BlockId,
+  line: Int,
+) -> Flow fails Stop {
+  is_omitted = @omitted.has(@doubt_count + 1)
+  first = @maybe_run(code, then, line)
+  if is_omitted {
+    @run_block(code, otherwise)
+  } else {
+    first.either(@maybe_run(code, otherwise, line))
+  }
 }
 
 // Runs a block that belongs to the statement on this line.

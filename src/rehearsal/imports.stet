@@ -15,7 +15,10 @@ fn Rehearsal.import_module(edit self, name: Str) -> Value fails Stop {
   if @failed_loads.has(name) { @import_again(name) }
   @risk_caught_cycle(name)
   if @unsure_loads.has(name) { @possible_error() }
-  if @modules.by_name.has(name) { return :module(name) }
+  if @modules.by_name.has(name) {
+    @revisit(name)
+    return :module(name)
+  }
 
   // While `python -m` loads the script's packages, this is an empty module, and not a file.
   if name == "__main__" { return :outside(name) }
@@ -205,7 +208,11 @@ fn absolute_name(package: Str, origin: Origin) -> Text? {
 fn Rehearsal.import_if_submodule(edit self, package: Str, name: Str) fails Stop {
   submodule = "{package}.{name}"
   if @names_of(package).values.get(name) is some(value) {
-    if value == :module(submodule) { @risk_caught_cycle(submodule) }
+    if value == :module(submodule) {
+      @risk_caught_cycle(submodule)
+      @revisit(submodule)
+    }
+
     return
   }
 

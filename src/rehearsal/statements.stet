@@ -59,8 +59,7 @@ fn Rehearsal.run(edit self, code: Source, statement: Statement) -> Flow fails St
     :import_all(origin) => @run_import_all(origin)
     :branch(test, then, otherwise) => return match @evaluate(code, test).is_true() {
       some(is_true) => @run_block(code, if is_true { then } else { otherwise })
-      none =>
-        @maybe_run(code, then, statement.line).either(@maybe_run(code, otherwise, statement.line))
+      none => @run_either(code, then, otherwise, statement.line)
     }
     :while_loop(test, loop_parts) => return @run_while(code, test, loop_parts, statement.line)
     :for_loop(items, targets, loop_parts) =>
