@@ -132,3 +132,12 @@ test "several imports are left out together, and too many orders are noted" {
   expect outcome.verdict is :ok
     and outcome.notes.any(note => note.remark is :too_many_orders) == (count == 6)
 }
+
+test "loops inside loops come to an end" {
+  var code = "if input():\n"
+  for depth in 1..=15 {
+    code.add("{" ".repeat(depth)}for _ in (0, 1, 2, 3, 4, 5, 6, 7, 8, 9):\n")
+  }
+
+  expect in_cycle(code + " ".repeat(16) + "a.EARLY") == "ok"
+}
