@@ -141,3 +141,32 @@ test "loops inside loops come to an end" {
 
   expect in_cycle(code + " ".repeat(16) + "a.EARLY") == "ok"
 }
+
+table Nest | opening: Str                               | closing: Str {
+  listed   | "for _ in (0, 1, 2, 3, 4, 5, 6, 7, 8, 9):" | "pass"
+  endless  | "while True:"                              | "pass"
+  unknown  | "while input():"                           | "pass"
+  branch   | "if input():"                              | "else: pass"
+  attempt  | "try:"                                     | "finally: pass"
+  context  | "with input():"                            | "pass"
+  function | "def f():"                                 | "f(); f(); f()"
+}
+
+// A class comes after every few, since Python lets only 20 blocks nest in one scope.
+test "any two statements can nest deeply, and what's inside is still reached" {
+  nests = [each(Nest.all), each(Nest.all)]
+  var code = "a.LATE"
+  for depth in 0..60 {
+    nest = nests[depth % 2]
+    (opening, closing) = if depth % 10 == 9 {
+      ("class C:", "pass")
+    } else {
+      (nest.opening, nest.closing)
+    }
+
+    code = "{opening}\n {code.replace("\n", "\n ")}\n{closing}"
+  }
+
+  expect in_cycle("if input():\n {code.replace("\n", "\n ")}")
+    .starts_with("may: AttributeError a.LATE")
+}
