@@ -20,6 +20,9 @@ TRANSLATOR_RECURSION_LIMIT = 20 * PARSER_RECURSION_LIMIT
 # Translator knows the nodes of this version, so a later parser mustn't give it others.
 GRAMMAR = (3, 11)
 
+# The most passes that loops inside each other may make between them, and still be followed one by one.
+MAX_PASSES = 1000
+
 # The parts of each kind of node that name a variable or an attribute.
 NAME_FIELDS = {
     ast.Name: ["id"], ast.Attribute: ["attr"], ast.arg: ["arg"], ast.alias: ["name", "asname"],
@@ -154,6 +157,7 @@ class Translator:
         self.scopes = [Scope("module")]
         self.evaluates_annotations = True
         self.last_chance = 0
+        self.passes = 1
         self.cases_of_main = {True, False}
 
     def site(self, line):
@@ -236,10 +240,11 @@ class Translator:
             case ast.Match(subject, cases):
                 return [Action.evaluate(self.expression(subject)), *[self.match_case(case) for case in cases]]
             case ast.While(test):
-                return [Action.while_loop(self.expression(test), self.loop(node, []))]
+                return [Action.while_loop(self.expression(test), self.loop(node, [], 1))]
             case ast.For(target, items) | ast.AsyncFor(target, items):
                 whole, unpacking = self.targets([target])
-                return [Action.for_loop(self.expression(items), whole, self.loop(node, unpacking))]
+                listed = len(items.elts) if isinstance(items, (ast.List, ast.Tuple)) else 0
+                return [Action.for_loop(self.expression(items), whole, self.loop(node, unpacking, listed))]
             case ast.Try(body, handlers, otherwise, final) | ast.TryStar(body, handlers, otherwise, final):
                 parts = self.block(body), [self.handler(each) for each in handlers], self.block(otherwise)
                 return [Action.attempt(Try(*parts, self.block(final)))]
@@ -273,11 +278,20 @@ class Translator:
         self.define(alias.asname or alias.name.partition(".")[0], line)
         return Action.import_module(alias.name, alias.asname)
 
-    def loop(self, node, first):
-        assigned = self.scopes[-1].assigned
+    def loop(self, node, first, sure_passes):
+        """A doubtful pass may follow the sure ones."""
+        assigned, outer_passes = self.scopes[-1].assigned, self.passes
         start = len(assigned)
+        has_too_many_passes = outer_passes > 1 and outer_passes * (sure_passes + 1) > MAX_PASSES
+        self.passes *= 1 if has_too_many_passes else sure_passes + 1
         body = self.block(node.body, first, node.lineno)
-        return Loop(body=body, assigned=set(assigned[start:]), otherwise=self.block(node.orelse))
+        self.passes = outer_passes
+        return Loop(
+            body=body,
+            assigned=set(assigned[start:]),
+            otherwise=self.block(node.orelse),
+            has_too_many_passes=has_too_many_passes,
+        )
 
     def within(self, node, items):
         item, *rest = items

@@ -56,7 +56,13 @@ pub type Action =
   | give_back(ExpressionId)  // A return statement.
   | leave_loop               // Either break or continue.
 
-pub data Loop { body: BlockId, otherwise: BlockId, assigned: Set<Text> }
+pub data Loop {
+  body: BlockId,
+  otherwise: BlockId,
+  assigned: Set<Text>,
+  // With the loops around it, so that they can't be followed one by one.
+  has_too_many_passes: Bool,
+}
 
 pub data Try { body: BlockId, handlers: List<Handler>, otherwise: BlockId, finally: BlockId }
 

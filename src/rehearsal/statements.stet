@@ -86,8 +86,8 @@ fn Rehearsal.run_while(edit self, code: Source, test: ExpressionId, parts: Loop,
     fails Stop {
   first_pass = match @evaluate(code, test).is_true() {
     some(false) => return @run_block(code, parts.otherwise)
-    some(true) => @run_block(code, parts.body)
-    none => Flow {}
+    some(true) if not parts.has_too_many_passes => @run_block(code, parts.body)
+    else => Flow {}
   }
 
   @finish_loop(code, [], parts, line, first_pass)
@@ -107,7 +107,10 @@ fn Rehearsal.run_for(
     return @finish_loop(code, targets, parts, line, Flow {})
   }
 
-  for value in @evaluate_all(code, listed) {
+  values = @evaluate_all(code, listed)
+  if parts.has_too_many_passes { return @finish_loop(code, targets, parts, line, Flow {}) }
+
+  for value in values {
     for target in targets { @assign(code, target, value) }
     pass = @run_block(code, parts.body)
     if pass.may_leave() { return @finish_loop(code, targets, parts, line, pass) }
