@@ -40,6 +40,9 @@ fn run(options: Options) -> u8 {
     every rehearse returned outcome { outcome.verdict is :ok | :may_break(_) }
   }
 
+  // Nor is it 0 if nothing was rehearsed.
+  claim if succeeds and result == 0 { rehearse called }
+
   named = (options.scripts + options.path).map(file => file.path())
   var checkout = Checkout.read(options.folder.path(), named)
   extra_folders = options.path.map(folder => checkout.add_folder(folder.path(), named))

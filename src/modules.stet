@@ -35,6 +35,7 @@ pub fn Modules.start(edit self, name: Str, location: Location, scope: ScopeId) -
 
 pub fn Modules.finish(edit self, take ticket: Ticket, progress: Progress) {
   claim @order == old @order
+  claim @by_name.get(ticket.name) is some(finished) and finished.progress == progress
 
   Ticket { name } = take ticket
   edit module = @by_name.get(name) else panic("a ticket comes from start")
