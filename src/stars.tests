@@ -81,3 +81,9 @@ test "a name that import * missed may be there if a real run loads the module ag
   expect verdict_of(files) == "may: ImportError a.X at main.py:2"
   expect verdict_of(files.replace("if input(): a.X", "")) == "cycle: ImportError a.X at main.py:2"
 }
+
+test "an __all__ that's added to later may still need a name too early" {
+  a = "__all__ = ['X']\n__all__ += ['Y']\nimport b\nX = Y = 1"
+  expect verdict_of("## main.py\nimport a\n## a.py\n{a}\n## b.py\nfrom a import *")
+    == "may: AttributeError a.X at main.py:1 a.py:3 b.py:1"
+}
