@@ -189,8 +189,22 @@ def supplier(random):
     return f"{use}\n{IN_A}\n" + random.choice(seen + [f"{code}  {UNSEEN}" for code in unseen])
 
 
+def exports(random):
+    """An __all__ in module a that's built in any way, and may list the late name."""
+    first, second = (random.choice(["['EARLY']", "['LATE']", "[]"]) for _ in range(2))
+    built = random.choice([
+        f"__all__ = {first} + {second}",
+        f"__all__ = [*{first}, *{second}]",
+        f"__all__ = sorted({first})",
+        f"__all__ = {first}\n__all__ += {second}",
+        f"__all__ = {first}\n__all__.extend({second})",
+        f"__all__: list = {first}\nif EARLY: __all__ = __all__ + {second}",
+    ])
+    return f"from a import *\n{IN_A}\n" + random.choice([f"__all__ = {first}", f"{built}  {UNSEEN}"])
+
+
 # Each generator, and how many times to call it.
 FAMILIES = {
     hierarchy: 500, mixins: 500, wrapped: 500, signature: 300, manager: 300, handler: 500, position: 600,
-    flag: 300, override: 300, supplier: 500,
+    flag: 300, override: 300, supplier: 500, exports: 300,
 }
