@@ -83,7 +83,8 @@ type Rehearsal {
     possible_error,
     revisit,
     risk_caught_cycle,
-    risk_refusal,
+    risk_if_to_come,
+    risk_listed_names,
     set_attribute,
     should_follow,
     standard_attribute,

@@ -7,7 +7,7 @@ import warnings
 
 from stet import (
     Action, Argument, Call, Choice, Class, Expression, Function, Handler, Import, ImportedName, Interpreter,
-    InvalidSyntax, Loop, Origin, Parameter, Passing, Site, Source, Star, Statement, Target, Try, With,
+    InvalidSyntax, ListedName, Loop, Origin, Parameter, Passing, Site, Source, Star, Statement, Target, Try, With,
 )
 
 # Warnings about the user's code, such as a bad escape, aren't this tool's business.
@@ -72,13 +72,14 @@ def parse(contents):
         imports=translator.imports,
         stars=translator.stars,
         exports=exports(tree) if "__all__" in translator.definitions else None,
+        listed_names=listed_names(tree) if "__all__" in translator.definitions else [],
         shared_names=translator.shared_names,
         late_attributes=translator.late_attributes,
     )
 
 
 def exports(tree):
-    if sum(isinstance(node, ast.Name) and node.id == "__all__" for node in ast.walk(tree)) != 1:
+    if sum(map(is_all, ast.walk(tree))) != 1:
         return None
     for node in tree.body:
         match node:
@@ -86,6 +87,16 @@ def exports(tree):
                 if isinstance(value, (ast.List, ast.Tuple)) and all(map(is_text, value.elts)):
                     return [as_utf8(item.value) for item in value.elts]
     return None
+
+
+def listed_names(tree):
+    simple = [node for node in ast.walk(tree) if isinstance(node, (ast.Assign, ast.AnnAssign, ast.AugAssign, ast.Expr))]
+    parts = [part for node in simple if any(map(is_all, ast.walk(node))) for part in ast.walk(node)]
+    return [ListedName(as_utf8(part.value), part.lineno) for part in parts if is_text(part)]
+
+
+def is_all(node):
+    return isinstance(node, ast.Name) and node.id == "__all__"
 
 
 def is_text(node):

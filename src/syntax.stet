@@ -15,8 +15,9 @@ pub data Source {
   has_main_guard: Bool,                // It compares something with "__main__".
   imports: List<Import>,               // All of them, wherever they are.
   stars: List<Star>,
-  exports: List<Text>?,        // Its __all__, if that's written out once and never touched again.
-  shared_names: Set<Text>,     // The names that are declared global or nonlocal anywhere.
+  exports: List<Text>?,  // Its __all__, if that's written out once and never touched again.
+  listed_names: List<ListedName>,  // Each text in a simple statement that has __all__ in it.
+  shared_names: Set<Text>,  // The names that are declared global or nonlocal anywhere.
   late_attributes: Set<Text>,  // Those that a function assigns to, on anything but self or cls.
 }
 
@@ -37,6 +38,8 @@ pub fn Site.is_to_come(self, module: Str, line_reached: Int) -> Bool {
 pub fn Site.may_run(self, is_main: Bool) -> Bool {
   if is_main { @runs_as_main } else { @runs_on_import }
 }
+
+pub data ListedName { name: Text, line: Int }
 
 pub data Statement { line: Int, action: Action }
 

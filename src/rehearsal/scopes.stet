@@ -144,15 +144,17 @@ fn Rehearsal.module_attribute(edit self, module: Str, name: Str, error: ErrorKin
   is_present = @scopes[scope].names.values.has(name) or module_attributes.has(name)
   steps = @unknown_steps
   if not is_present and @ask_getattr(scope, name) is some(value) {
-    if @unknown_steps != steps { @risk_refusal(scope, name, error) }
+    // A __getattr__ that may refuse a name is unlikely to know one that its module goes on to
+    // define.
+    if @unknown_steps != steps { @risk_if_to_come(scope, name, error) }
     return value
   }
 
   @global(scope, name, error)
 }
 
-// A __getattr__ that may refuse a name is unlikely to know one that its module goes on to define.
-fn Rehearsal.risk_refusal(edit self, scope: ScopeId, name: Str, error: ErrorKind) {
+// For a name that only may be needed, and so only matters if a half-loaded module will define it.
+fn Rehearsal.risk_if_to_come(edit self, scope: ScopeId, name: Str, error: ErrorKind) {
   :absent(absent) = @scopes[scope].names.look_up(name) else return
   finding = @diagnose(scope, absent, error)
   if finding.problem is :too_early(_, HalfLoaded { definition: some(_), .. }) {

@@ -34,12 +34,22 @@ fn Rehearsal.run_import_all(edit self, origin: Origin) fails Stop {
       @define(name, @module_attribute(module, name, :attribute_error))
     }
   } else {
-    // Nothing is known of what __all__ lists.
+    // It isn't known just what __all__ lists.
+    @risk_listed_names(source)
     @open(scope)
     @scopes[scope].latest_in_doubt.clear()
     for name, value in names.values {
       @scopes[scope].names.maybe_define(name, value.unless_literal())
     }
+  }
+}
+
+// A half-loaded module's __all__ probably has the names that were written into it so far.
+fn Rehearsal.risk_listed_names(edit self, source: ScopeId) {
+  project = @project
+  line_reached = @interrupted_at(source) else return
+  for listed in (project.source(@scopes[source].file) else panic("it's running")).listed_names {
+    if listed.line <= line_reached { @risk_if_to_come(source, listed.name, :attribute_error) }
   }
 }
 
