@@ -124,3 +124,15 @@ test "only the script's folder or a --path hides the standard library" {
   expect outcome.modules.order.has("queue")
     == (folder == script_folder or extra_folders.has(folder))
 }
+
+test "a script is found however it tests for __main__" {
+  guard = each(
+    "'__main__' == __name__",
+    "__name__ != '__main__'",
+    "__name__ in ('__main__', '__mp_main__')",
+    "__name__ in \{'__main__'}",
+    "__name__ not in ['__main__']",
+  )
+  expect entry_scripts(project_of("## p/__init__.py\n## p/cli.py\nif {guard}: pass"))
+    == ["p/cli.py"]
+}
