@@ -464,15 +464,15 @@ class Translator:
         return self.add(Expression.other([self.expression(node) for node in nodes if node is not None]))
 
     def equality(self, left, right):
-        names_main = any(is_text(side) and side.value == "__main__" for side in (left, right))
-        if names_main and self.scopes[-1].kind == "module":
-            self.has_main_guard = True
         return self.add(Expression.equality(self.expression(left), self.expression(right)))
 
     def choice(self, test, then, otherwise):
         return self.add(Expression.choice(Choice(test, then, otherwise)))
 
     def expression(self, node):
+        if isinstance(node, ast.Compare) and self.scopes[-1].kind == "module":
+            self.has_main_guard |= any(is_text(part) and part.value == "__main__" for part in ast.walk(node))
+
         match node:
             case ast.Name(name):
                 return self.add(Expression.variable(name, node.lineno))
