@@ -197,3 +197,8 @@ test "a cycle is blamed for a package's submodule only if something would import
     == "cycle: {stack}"
   expect needing_submodule(each("", "if TYPE_CHECKING: import p.m")) == "fails: {stack}"
 }
+
+test "a module has the methods of every module" {
+  expect in_cycle(each("a.__dir__()", "a.__getattribute__('EARLY')", "from a import __repr__"))
+    == "ok"
+}
