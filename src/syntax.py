@@ -38,6 +38,7 @@ STARTUP_MODULES = {"abc", "codecs", "encodings", "genericpath", "io", "os", "pos
 def interpreter():
     return Interpreter(
         builtins=set(dir(builtins)) | SITE_BUILTINS,
+        module_methods={name for name in dir(type(sys)) if callable(getattr(sys, name, None))},
         preloaded=set(sys.builtin_module_names) | STARTUP_MODULES,
         standard_library=set(sys.stdlib_module_names),
     )

@@ -134,6 +134,7 @@ pub data Class {
 // What the interpreter has before any script starts.
 pub data Interpreter {
   builtins: Set<Text>,
+  module_methods: Set<Text>,
   preloaded: Set<Text>,  // Modules that a project's file of the same name can't hide.
   standard_library: Set<Text>,
 }

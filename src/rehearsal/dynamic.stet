@@ -33,7 +33,10 @@ fn Rehearsal.call_hasattr(edit self, arguments: [Passed]) -> Value {
   [:module(module), :text(name)] = values_of(arguments) else return :unknown
   scope = @modules.started(module).scope
   names = @scopes[scope].names.values
-  may_have = names.has(name) or names.has("__getattr__") or module_attributes.has(name)
+  may_have = names.has(name)
+    or names.has("__getattr__")
+    or module_attributes.has(name)
+    or @project.interpreter.module_methods.has(name)
   is_unseen =
     @unseen_definition(scope, name) is not none or @is_compiled(scope) or @lost_track_at is not none
   may_run_later = @scopes[@module_scope()].made_in_doubt is not none

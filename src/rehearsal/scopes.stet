@@ -142,6 +142,8 @@ fn Rehearsal.module_attribute(edit self, module: Str, name: Str, error: ErrorKin
     fails Stop {
   scope = @modules.started(module).scope
   is_present = @scopes[scope].names.values.has(name) or module_attributes.has(name)
+  if not is_present and @project.interpreter.module_methods.has(name) { return @unknown_step() }
+
   steps = @unknown_steps
   if not is_present and @ask_getattr(scope, name) is some(value) {
     // A __getattr__ that may refuse a name is unlikely to know one that its module goes on to
