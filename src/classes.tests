@@ -90,3 +90,8 @@ test "methods are looked up in Python's order when two bases share a class" {
     """)
     == "ok"
 }
+
+test "a __post_init__ that's a dataclass's own __init__ comes to an end" {
+  base = "import dataclasses\n@dataclasses.dataclass\nclass B:\n  def __post_init__(self): pass\n"
+  expect in_cycle(base + "class C(B): __post_init__ = B.__init__\nC()") == "ok"
+}

@@ -117,8 +117,10 @@ fn Rehearsal.call(edit self, callee: Value, arguments: [Passed]) -> Value fails 
       @skip_call(arguments)
     }
     :accessor_adder(getter) => :descriptor(:property, getter)
-    :post_init_caller(some(receiver)) =>
-      @call(@member(receiver, "__post_init__"), unknown_arguments())
+    :post_init_caller(some(receiver)) => {
+      hook = @member(receiver, "__post_init__")
+      if hook is :post_init_caller(_) { @skip_call([]) } else { @call(hook, unknown_arguments()) }
+    }
     :post_init_caller(none) if arguments.first()?.value is some(:object(receiver)) =>
       @call(:post_init_caller(receiver), [])
     :outside(path) => @call_outside(path, arguments)
