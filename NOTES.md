@@ -1,29 +1,9 @@
 # Notes
 ## Open questions about the spec
-- **What if a failed import is caught, and the module is imported again?** Python would load it a
-  second time, but the spec says that a module starts loading at most once. The spec wins. The
-  report says that it lost track there, and nothing after that point is called broken.
-- **What if `python -m` would try a package twice?** If a name can't be imported from one of the
-  script's own packages while that's loading, Python drops the error and imports the package again,
-  which on rare occasions works. The rehearsal reports the first try, as a broken cycle.
-- **What if the failure depends on something that only a real run knows,** such as an environment
-  variable? The spec has only success and failure. Such a script is reported as "may break", with
-  its stack, and doesn't change the exit code.
-- **What if a name is missing and no cycle is to blame,** as with a typo? The script isn't a success,
-  so its stack is printed, but it's reported as "fails" and not as a broken cycle.
-- **What if a named script is beside the named package, and imports another file beside it?** The
-  command may only read what its arguments name, so that file is taken for a library, and rule 6
-  doesn't cover it. Naming the folder above the package, as the project or by `--path`, avoids this.
-- **What if a handler could catch an unseen error that comes before a cycle's,** as when `try: import
-  plugin` guards a module that imports `winreg` and then breaks a cycle? The rehearsal supposes that
-  libraries work, so it's a broken cycle. The alternative is "may break", but then so is nearly every
-  cycle under `try: main()`.
-- **What if a script's folder has a stray `__init__.py`?** It's started by `python -m`, so its
-  neighbors are taken for libraries, and it may be ok with only a note to say so. The alternative is
-  to guess `--direct`, which would fail a package that has a module named like a library.
-- **Should src be searched if the project imports it as a package?** It is, so src/redis.py hides the
-  library redis, and a working script may be said to fail. The alternative is to miss the modules of
-  a project that's installed from src.
+- **What's a script's "own folder" if it's started by `python -m`?** For searching, it's the one
+  above its outermost package, as in Python. So src isn't searched for `python -m src.run` if the project
+  imports src. For the note on unread files, it's the one that holds the script, so a script inside the
+  named package gets no note, though it could import a file beside that package.
 
 ## Rules that must always hold
 1. A cycle is called broken only if a name is needed before it's defined.
@@ -32,10 +12,26 @@
 4. The stack that I'm shown is the one that Python would have at the first missing name.
 5. None of my code is run, and none of my files is changed.
 6. A script is never called ok if a file that it has to load couldn't be read or parsed.
+7. If a script's own folder wasn't read and an import may have come from it, the report says so.
 
 ## Other rules
-- The rehearsal supposes that a script gets as far as it can: libraries work, and a `raise` or an
-  exit under an unknown condition doesn't happen.
+- There's no second load. Where Python would load a module again after a failed import, the report
+  says that it lost track, and nothing after that point is called broken.
+- Where `python -m` would try one of the script's packages twice, the first try is reported.
+- A cycle that breaks only if something that a real run knows goes a certain way "may break". Its stack
+  is shown, and its exit code is 0.
+- A missing name that no cycle is to blame for, such as a typo, "fails, but not because of a cycle".
+- Libraries are supposed to work, even under a handler that would catch their errors. So `try: import
+  plugin` is a broken cycle if plugin imports `winreg` and then breaks one with an error that isn't caught.
+- A script in a folder with a stray `__init__.py` is started by `python -m`. A neighbor that it imports
+  gets a note, and `--direct` is never guessed.
+- If any file has an absolute `import` or `from` of src or something in it, wherever that statement is,
+  src isn't searched unless `--path` names it or it's the script's own folder. Each module that src would
+  have supplied is noted, at its first import.
+- Only what's named is read. If a script's own folder wasn't, the rehearsal's first import that's neither
+  found nor in the standard library is noted, and the verdict stands.
+- The rehearsal supposes that a script gets as far as it can: a `raise` or an exit under an unknown
+  condition doesn't happen.
 - Conditions are decided only from literals, variables that hold them, `__name__`, `TYPE_CHECKING`
   and `hasattr` on a module. Both sides of any other are rehearsed, and what they define counts as
   defined.
