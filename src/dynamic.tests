@@ -87,3 +87,13 @@ test "a global that some function could set doesn't hide a cycle" {
   expect after_in_a("def setup():\n  global LATE\n  LATE = 1\nprint()")
     == "may: ImportError a.LATE at main.py:1 a.py:5 b.py:1"
 }
+
+test "a loop that imports each name into globals() doesn't hide a later cycle" {
+  body = each(
+    "globals()[name] = __import__(name)",
+    "print(name); locals()[name] = importlib.import_module(name)",
+    "setattr(sys.modules[__name__], name, __import__(name))",
+  )
+  expect in_cycle("import importlib, sys\nfor name in ('json', 'csv'): {body}\na.LATE")
+    == broken_at([4])
+}
