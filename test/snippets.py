@@ -154,6 +154,53 @@ def flag(random):
     return f"import b\n{setup}\nON = {first}\n{change}\nif {random.choice(['ON', 'b.ON', 'not ON'])}: a.LATE"
 
 
+def reassigned(random):
+    """A variable that's assigned after its module's names were reached, and may be changed before it's used."""
+    passing = [
+        "pass", "globals()[NAME] = None", "locals()['OTHER'] = 1", "setattr(b, 'other'.upper(), 1)",
+        "def change(job): job.OTHER = 1",
+    ]
+    lasting = [
+        "names = globals()", "vars(b).update(OTHER=1)", "b.__dict__['OTHER'] = 1", "exec('OTHER = 1')",
+        "sys.modules[__name__].OTHER = 1", "def change(job): job.NAME = 1",
+    ]
+    harmless = ["pass", "NAME in globals()", "f'{NAME}'", "os.OTHER = 1", "globals()['OTHER'] = NAME", "import json"]
+    changes = [
+        ("pass", "globals()['NAME'] = 'abc'"),
+        ("pass", "globals()['name'.upper()] = 'abc'"),
+        ("pass", "globals().update(NAME='abc')"),
+        ("pass", "exec('NAME = abc.__name__')"),
+        ("pass", "setattr(b, 'name'.upper(), 'abc')"),
+        ("abc.NAME = 'abc'", "from abc import *"),
+        ("names = globals()", "names['NAME'] = 'abc'"),
+        ("names = vars(b)", "names |= {'NAME': 'abc'}"),
+        ("update = globals().update", "update(NAME='abc')"),
+        ("me = sys.modules[__name__]", "me.NAME = 'abc'"),
+        ("me = sys.modules[__name__]", "setattr(me, 'NAME', 'abc')"),
+        ("def rename(job): job.NAME = 'abc'", "rename([b][0])"),
+        ("def rename(job): job.NAME = 'abc'", "list(map(rename, [b]))"),
+        ("def rename(job): job.NAME = 'abc'\njobs = map(rename, [b, b])", "for _ in jobs: break"),
+        ("names = globals()", f"names['NAME'] = 'abc'\n    if {SWITCH}: NAME = 'csv'"),
+    ]
+    reach = random.choice(passing + lasting)
+    setup, between = random.choice([
+        ("pass", random.choice(harmless)),
+        ("pass", "print(end='')" + ("" if reach in passing else f"  {UNSEEN}")),
+        tuple(f"{line}  {UNSEEN}" for line in random.choice(changes)),
+    ])
+    load = random.choice(["__import__(NAME)", "importlib.import_module(NAME)", "pass"])
+    return "\n".join([
+        "import abc, b, importlib, sys",
+        random.choice(["pass", "from string import *"]),
+        setup,
+        "for NAME in ('json', 'csv'):",
+        f"    {between}",
+        f"    {load}",
+        f"    if NAME == '{random.choice(['csv', 'csv', 'abc'])}': a.LATE",
+        f"    {reach}",
+    ])
+
+
 def override(random):
     """A definition, perhaps under a condition, that hides a builtin, a global or an inherited method."""
     def defined(line, indent=""):
@@ -206,5 +253,5 @@ def exports(random):
 # Each generator, and how many times to call it.
 FAMILIES = {
     hierarchy: 500, mixins: 500, wrapped: 500, signature: 300, manager: 300, handler: 500, position: 600,
-    flag: 300, override: 300, supplier: 500, exports: 300,
+    flag: 300, reassigned: 600, override: 300, supplier: 500, exports: 300,
 }
