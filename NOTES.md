@@ -57,8 +57,11 @@
 - A script runs as `__main__`, so importing it by its own name loads another module, as in Python.
 - After `import *` from a library, `globals()`, `exec`, `sys.modules` or the like, a module may have
   any name, so a cycle through it only "may break". So does any cycle after an import of a computed name.
-- A literal in such a module decides no condition, except `TYPE_CHECKING`. Nor does one that a function
-  declares global, or that a function in a loaded module assigns to as an attribute.
+- A literal decides no condition and names no import once it may have been replaced, except
+  `TYPE_CHECKING`. A library's `import *`, or `setattr` or `globals()[key] =` with an unknown name, may
+  replace those that a module has at that moment. If its names have been reached in another way, or a
+  function in a loaded module assigns to an attribute of that name, a literal lasts until the next call,
+  loop or assignment that isn't followed. One that a function declares global is never relied on.
 - A name that a half-loaded module has still to define "may break" if a function that wasn't followed
   may have set it, if the module's `__getattr__` may refuse it, or if a computed `__all__` may list it.
 - Loops inside each other are followed pass by pass for at most 1,000 passes. An inner one that would

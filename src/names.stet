@@ -52,9 +52,11 @@ pub fn Value.equals(self, other: Value) -> Bool? {
   if are_known and (self is :nothing or other is :nothing) { self == other } else { none }
 }
 
+pub fn Value.is_literal(self) -> Bool { self is :nothing | :truth(_) | :text(_) }
+
 // Drops a literal, for places where code that isn't followed could have replaced it.
 pub fn Value.unless_literal(self) -> Value {
-  if self is :nothing | :truth(_) | :text(_) { :unknown } else { self }
+  if @is_literal() { :unknown } else { self }
 }
 
 // What's known of a value that may be either of these.

@@ -30,6 +30,8 @@ type Rehearsal {
   times_followed: Map<Followed, Int> = Map(),
   global_setters: List<ClosureId> = [],
   late_attributes: Set<Text> = Set(),  // Those of each file that has been started.
+  // The variables that were given a literal since any code that isn't followed could change them.
+  fresh_literals: Map<Text, ScopeId> = Map(),
   doubt: Doubt? = none,
   doubt_count: Int = 0,
   omitted: List<Int> = [],  // The stretches of doubtful code that are taken not to run.
@@ -70,15 +72,19 @@ type Rehearsal {
     define_in,
     delete,
     drop_caught,
+    expire_literals,
+    expose,
+    expose_running_modules,
     forget,
+    forget_literal,
     import_again,
     lose_track,
+    mark_open,
     maybe_caught,
     move_to,
     note,
     note_caught,
     open,
-    open_running_modules,
     outside_module,
     possible_error,
     revisit,

@@ -230,8 +230,11 @@ class Translator:
                 return [Action.import_names(Origin(level, module or ""), imported)]
             case ast.Assign(targets, value):
                 return self.assign(targets, self.expression(value))
-            case ast.AugAssign(target, _, value):
-                return self.assign([target], self.other([target, value]))
+            case ast.AugAssign(target, operator, value):
+                actions = self.assign([target], self.other([target, value]))
+                if isinstance(operator, ast.BitOr):  # On a dict, it may set any item.
+                    actions.append(Action.assign([Target.item(self.other([]), self.other([]))], self.other([])))
+                return actions
             case ast.AnnAssign(target, annotation, value):
                 actions = self.assign([target], self.expression(value)) if value else []
                 if self.scopes[-1].kind == "function":
@@ -354,8 +357,8 @@ class Translator:
                     rest += self.assign(parts, self.other([]))
                 case ast.Starred(part):
                     rest += self.assign([part], self.other([]))
-                case _:
-                    rest.append(Action.evaluate(self.expression(target)))
+                case ast.Subscript(owner, key):
+                    whole.append(Target.item(self.expression(owner), self.expression(key)))
         return whole, rest
 
     def delete(self, target):

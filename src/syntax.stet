@@ -74,7 +74,10 @@ pub data With { context: ExpressionId, targets: List<Target>, body: BlockId, is_
 // An except clause. A bare one has no classes, and catches everything.
 pub data Handler { classes: List<ExpressionId>, body: BlockId, line: Int }
 
-pub type Target = variable(Text) | attribute(owner: ExpressionId, name: Text)
+pub type Target =
+  | variable(Text)
+  | attribute(owner: ExpressionId, name: Text)
+  | item(owner: ExpressionId, key: ExpressionId)
 
 // The module in `from ..path import`, where the level is the number of dots.
 pub data Origin { level: Size, path: Text }

@@ -137,6 +137,7 @@ fn Rehearsal.skip_call(edit self, arguments: [Passed]) -> Value fails Stop {
     for name in @function_of(closure).globals.keys() { @scopes[module].maybe_set[name] = @here() }
   }
 
+  @expire_literals()
   @unknown_step()
 }
 
@@ -150,7 +151,11 @@ fn Rehearsal.call_function(edit self, closure: ClosureId, arguments: [Passed]) -
 
 // Runs a generator or a coroutine to its end. It has a result if that's been done already.
 fn Rehearsal.resume(edit self, value: Value) -> Value fails Stop {
-  :paused(closure, scope) = value else return @unknown_step()
+  :paused(closure, scope) = value else {
+    @expire_literals()
+    return @unknown_step()
+  }
+
   if @scopes[scope].result is some(result) { result } else { @run_call(closure, scope) }
 }
 

@@ -3,11 +3,29 @@ part of rehearsal
 
 // Code that reaches for sys.modules or a frame usually changes its own module, or the one that's
 // being loaded.
-fn Rehearsal.open_running_modules(edit self) {
-  @open(@module_scope())
+fn Rehearsal.expose_running_modules(edit self) {
+  @expose(@module_scope())
   loading =
     @stack.last_where(activation => @scopes[activation.scope].kind is :module(_)) else return
-  @open(loading.scope)
+  @expose(loading.scope)
+}
+
+// `globals()[key] = value` keeps no way to change other names later.
+fn Rehearsal.set_item(edit self, code: Source, owner: ExpressionId, key: ExpressionId) fails Stop {
+  is_global = code.expressions[owner] is :call(call)
+    and call.arguments.is_empty()
+    and code.expressions[call.callee] is :variable(_, _)
+    and @evaluate(code, call.callee) is :outside(path)
+    and behavior_of(path) is :reaches_names
+  if not is_global { _ = @evaluate(code, owner) }
+  name = @evaluate(code, key)
+  _ = @unknown_step()
+  if not is_global { return @expire_literals(name) }
+
+  scope = @module_scope()
+  :text(known) = name else return @open(scope)
+  @mark_open(scope)
+  @forget_literal(scope, known)
 }
 
 // Returns none if the module has no __getattr__, or if that refuses the name.
@@ -47,7 +65,7 @@ fn Rehearsal.call_setattr(edit self, arguments: [Passed]) -> Value {
   match values_of(arguments) {
     [owner, :text(name), value] => @set_attribute(owner, name, value)
     [:module(module), ..] => @open(@modules.started(module).scope)
-    else => {}
+    else => @expire_literals()
   }
 
   @unknown_step()

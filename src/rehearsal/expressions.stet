@@ -85,7 +85,7 @@ fn Rehearsal.attribute(edit self, owner: Value, name: Str) -> Value fails Stop {
     :outside("typing" | "typing_extensions") if name == "TYPE_CHECKING" => :truth(false)
     :outside(path) => {
       member = "{path}.{name}"
-      if behavior_of(member) is :reaches_modules { @open_running_modules() }
+      if behavior_of(member) is :reaches_modules { @expose_running_modules() }
       _ = @unknown_step()
       :outside(member)
     }

@@ -14,6 +14,7 @@ type Behavior =
   | tests_attribute
   | sets_attribute
   | reaches_names    // It gives access to the names of its argument, or else of its caller.
+  | runs_text        // It may change those names at once, too.
   | reaches_modules  // Through it, code can define names in any module.
   | imports_module
   | imports_top_level
@@ -36,7 +37,8 @@ table behavior_of(path: Str) -> Behavior {
   "builtins.getattr"                     => :gets_attribute
   "builtins.hasattr"                     => :tests_attribute
   "builtins.setattr"                     => :sets_attribute
-  "builtins.globals" or "builtins.locals" or "builtins.vars" or "builtins.exec" => :reaches_names
+  "builtins.globals" or "builtins.locals" or "builtins.vars" => :reaches_names
+  "builtins.exec"                        => :runs_text
   "sys.modules" or "sys.meta_path" or "sys._getframe" or "enum.global_enum" => :reaches_modules
   "inspect.currentframe" or "inspect.stack" or "inspect.getmodule" => :reaches_modules
   "importlib.import_module"              => :imports_module
@@ -74,7 +76,14 @@ fn Rehearsal.call_outside(edit self, path: Str, arguments: [Passed]) -> Value fa
     :tests_attribute => @call_hasattr(arguments)
     :sets_attribute => @call_setattr(arguments)
     :reaches_names => {
-      @open(if first is :module(module) { @modules.started(module).scope } else { @module_scope() })
+      @expose(
+        if first is :module(module) { @modules.started(module).scope } else { @module_scope() }
+      )
+      @unknown_step()
+    }
+    :runs_text => {
+      @expose(@module_scope())
+      @expire_literals()
       @unknown_step()
     }
     :imports_module => @call_import_module(arguments)

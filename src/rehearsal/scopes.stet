@@ -16,6 +16,7 @@ type Scope {
   names: Names = Names.new(),
   result: Value? = none,  // What a call has returned.
   opened_at: Place? = none,  // Since then, it may have names that the rehearsal didn't see.
+  is_exposed: Bool = false,  // Code may have kept a way to change its names at any time.
   maybe_set: Map<Text, Place> = Map(),  // Globals that the call at this place may have defined.
   early_stars: List<EarlyStar> = [],
   latest_in_doubt: Map<Text, DoubtfulValue> = Map(),
@@ -77,12 +78,18 @@ fn Rehearsal.define_in(edit self, scope: ScopeId, name: Str, value: Value) {
   if @is_certain_for(scope) {
     @scopes[scope].names.define(name, value)
   } else {
+    // If this doesn't run, the name keeps what it had, which may not have been seen.
+    may_be_unseen = name != "TYPE_CHECKING"
+      and (@scopes[scope].opened_at is not none or @may_have_changed(scope, name))
+    known = if may_be_unseen { value.unless_literal() } else { value }
     @scopes[scope].names.maybe_define(
       name,
-      if @may_hide(scope, name) { :perhaps(value) } else { value },
+      if @may_hide(scope, name) { :perhaps(value) } else { known },
     )
     @scopes[scope].latest_in_doubt[name] = DoubtfulValue { value, doubt: @doubt?.number }
   }
+
+  if value.is_literal() and @scopes[scope].kind is :module(_) { @fresh_literals[name] = scope }
 }
 
 // Whether the name may mean something else if this scope lacks it.
@@ -133,9 +140,33 @@ fn Rehearsal.as_known(self, scope: ScopeId, name: Str, value: Value) -> Value {
 // Whether code that the rehearsal didn't follow may have given a variable another value.
 fn Rehearsal.may_have_changed(self, scope: ScopeId, name: Str) -> Bool {
   if name == "TYPE_CHECKING" { return false }
-  if @scopes[scope].opened_at is not none { return true }
-  if @scopes[scope].kind is :module(_) and @late_attributes.has(name) { return true }
+  is_reachable =
+    @scopes[scope].is_exposed or (@scopes[scope].kind is :module(_) and @late_attributes.has(name))
+  if is_reachable and @fresh_literals.get(name) != scope { return true }
   @project.source(@scopes[scope].file) is some(code) and code.shared_names.has(name)
+}
+
+// Called for code that isn't followed, and that may assign to a name of any module that it can
+// reach.
+fn Rehearsal.expire_literals(edit self, name: Value = :unknown) {
+  if name is :text(known) {
+    _ = @fresh_literals.swap_remove(known)
+  } else {
+    @fresh_literals = Map()
+  }
+}
+
+fn Rehearsal.forget_literal(edit self, scope: ScopeId, name: Str) {
+  if name == "TYPE_CHECKING" { return }
+
+  edit owner = @scopes[scope]
+  if edit owner.latest_in_doubt.get(name) is some(latest) {
+    latest.value = latest.value.unless_literal()
+  }
+
+  if owner.names.values.get(name) is some(value) {
+    owner.names.define(name, value.unless_literal())
+  }
 }
 
 fn Rehearsal.module_attribute(edit self, module: Str, name: Str, error: ErrorKind) -> Value
@@ -213,7 +244,7 @@ fn Rehearsal.standard_attribute(edit self, scope: ScopeId, name: Str) -> Value {
   }
 
   // Code can add names through the one, and submodules through the other.
-  if name is "__dict__" | "__path__" { @open(scope) }
+  if name is "__dict__" | "__path__" { @expose(scope) }
   :unknown
 }
 
@@ -221,7 +252,19 @@ fn Rehearsal.is_compiled(self, scope: ScopeId) -> Bool {
   @project.files.get(@scopes[scope].file) is some(:compiled)
 }
 
+// Any of a module's names may have been set just now.
 fn Rehearsal.open(edit self, scope: ScopeId) {
+  @mark_open(scope)
+  for name in @scopes[scope].names.values.keys() { @forget_literal(scope, name) }
+}
+
+// Any of them may be set from now on, by code that isn't followed.
+fn Rehearsal.expose(edit self, scope: ScopeId) {
+  @mark_open(scope)
+  @scopes[scope].is_exposed = true
+}
+
+fn Rehearsal.mark_open(edit self, scope: ScopeId) {
   if @scopes[scope].opened_at is none { @scopes[scope].opened_at = @here() }
 }
 

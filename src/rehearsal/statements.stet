@@ -130,6 +130,7 @@ fn Rehearsal.finish_loop(
 ) -> Flow fails Stop {
   if last_pass.never_goes_on and not last_pass.may_leave_loop { return last_pass }
   for name in parts.assigned { @forget(name) }
+  @expire_literals()
 
   @move_to(line)
   passes = last_pass.either(@doubtfully(rehearsal => {
@@ -144,6 +145,7 @@ fn Rehearsal.assign(edit self, code: Source, target: Target, value: Value) fails
   match target {
     :variable(name) => @define(name, value)
     :attribute(owner, name) => @set_attribute(@evaluate(code, owner), name, value)
+    :item(owner, key) => @set_item(code, owner, key)
   }
 }
 
@@ -153,6 +155,6 @@ fn Rehearsal.set_attribute(edit self, owner: Value, name: Str, value: Value) {
 
     // Instances have no state here, so the attribute becomes unknown for the whole class.
     :object(receiver) => @define_in(@classes[receiver.class_id()].scope, name, :unknown)
-    else => {}
+    else => @expire_literals(:text(name))
   }
 }
