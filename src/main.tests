@@ -190,3 +190,50 @@ test "wrong arguments are refused" with scenarios {
     expect run_command("").exit_code == 2
   })
 }
+
+// Runs the command in a project that has just these files.
+fn run_in(files: [(Str, Str)], arguments: Str) -> CommandResult {
+  for (path, contents) in files { write_file("work/{path}", contents) }
+  run_command(arguments)
+}
+
+test "src isn't searched if the project imports it as a package" with scenarios {
+  with_tools(() => {
+    files = [
+      ("run.py", "from src.yaml import read\nread(\"a: 1\")\n"),
+      ("src/__init__.py", ""),
+      (
+        "src/yaml.py",
+        "from yaml import safe_load\n\ndef read(text):\n    return safe_load(text)\n",
+      ),
+    ]
+    stdout = """
+      run.py: ok
+        Note: src/yaml.py:1: yaml was taken for a library. If it's the one in src, name that folder with --path.
+
+      """
+    expect run_in(files, "work work/run.py") == CommandResult { stdout }
+  })
+}
+
+test "src is searched if nothing imports it, though it has an initializer" with scenarios {
+  with_tools(() => {
+    files = [
+      ("run.py", "import a\n"),
+      ("src/__init__.py", ""),
+      ("src/a.py", "import b\nX = 1\n"),
+      ("src/b.py", "from a import X\n"),
+    ]
+    stdout = """
+      run.py: broken cycle
+        run.py:1    __main__  import a
+        src/a.py:1  a         import b
+        src/b.py:1  b         from a import X
+        ImportError: a is half-loaded, and hasn't defined X yet.
+        Defined so far: nothing
+        X is defined at src/a.py:2.
+
+      """
+    expect run_in(files, "work work/run.py") == CommandResult { exit_code: 1, stdout }
+  })
+}
