@@ -125,6 +125,49 @@ test "only the script's folder or a --path hides the standard library" {
     == (folder == script_folder or extra_folders.has(folder))
 }
 
+table Mention   | code: Str                         | imports_src: Bool {
+  itself        | "import src"                      | true
+  its_module    | "import os, src.other as o"       | true
+  from_it       | "from src import other"           | true
+  in_a_function | "def f():\n  from src.x import y" | true
+  relative      | "from .src import other"          | false
+  inside        | "from p import src\nimport p.src" | false
+  longer        | "import srcs"                     | false
+}
+
+test "src is searched unless any file imports it, or if it's named or the script is there" {
+  mention = each(Mention.all)
+  script = each("run.py", "bin/run.py", "src/run.py")
+  extra_folders: List<Text> = each([], ["src"])
+  project = project_of("## {script}\nimport util\n## src/util.py\n## p/unused.py\n{mention.code}")
+
+  outcome = rehearse(project, Launch.of(project, script, Settings { extra_folders }))
+  expect outcome.modules.order.has("util")
+    == (not mention.imports_src or extra_folders.has("src") or script == "src/run.py")
+}
+
+test "an import that src would have supplied is noted, and no other" {
+  script = each("import util", "import util.part", "from util import part", "import queue, other")
+  module = each("util.py", "util/__init__.py", "util/part.py")
+  namesake = each("src/queue.py", "lib/util.py", "util/data.py")
+  files = "## main.py\n{script}\n## {namesake}\n## {each("src/__init__", "x")}.py\n## src/{module}"
+
+  is_supplied = outcome_of(files).modules.by_name
+    .any((_, each_one) => { each_one.location.file == "src/{module}" })
+
+  notes = outcome_of(files + "\n## unused.py\nimport src").notes
+  if is_supplied {
+    expect notes.any(note => note.remark is :off_the_path(_, "src"))
+  }
+
+  if not script.contains("util") { expect notes.is_empty() }
+}
+
+test "python -m doesn't search src for a script that's in the package src" {
+  files = "## src/__init__.py\n## src/run.py\nimport src.yaml\n## src/yaml.py\nimport yaml"
+  expect outcome_of(files, "src/run.py").modules.order == ["src", "__main__", "src.yaml"]
+}
+
 test "a script is found however it tests for __main__" {
   guard = each(
     "'__main__' == __name__",
