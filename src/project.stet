@@ -13,18 +13,26 @@ pub type Project {
   pub readonly folders: Set<Text> = Set(),
   // The folders that have a module or package of each name.
   holders: Map<Text, List<Text>> = Map(),
+  imports_src: Bool = false,  // Some file takes src for a package, and not for a place to search.
   pub readonly interpreter: Interpreter,
 }
 
 // A plain module has only a file, a namespace package has only folders, and a package has both.
 pub data Location { file: Text?, folders: List<Text> }
 
-// Imports are also looked for here, after the standard library, as if the project were installed.
-const installed_folders: List<Text> = ["", "src"]
-
 pub fn Project.new() -> Project { Project { interpreter: Python.interpreter() } }
 
+// Imports are also looked for here, after the standard library, as if the project were installed.
+fn Project.installed_folders(self) -> List<Text> {
+  if @imports_src { [""] } else { ["", "src"] }
+}
+
+fn is_from_src(statement: Import) -> Bool {
+  statement.origin.level == 0 and statement.origin.path.cut('.').0 == "src"
+}
+
 pub fn Project.add(edit self, path: Str, take file: File) {
+  if file is :parsed(source) and source.imports.any(is_from_src) { @imports_src = true }
   @files[path] = file
 
   if path.strip_suffix(".py") is some(stem) { @add_holder(stem) }
@@ -62,12 +70,24 @@ pub fn Project.find_top_level(self, search_path: [Text], name: Str) -> Location?
   if @interpreter.preloaded.has(name) { return none }
 
   if not @interpreter.standard_library.has(name) {
-    return @find(search_path + installed_folders, name)
+    return @find(search_path + @installed_folders(), name)
   }
 
   // A folder with no initializer only counts if nothing later on Python's own path has the name.
   location = try @find(search_path, name)
   if location.file is none { none } else { location }
+}
+
+// Where src has a module, if src has been left off the search path.
+pub fn Project.find_in_skipped_src(self, search_path: [Text], module: Str) -> Location? {
+  if not @imports_src or search_path.has("src") or @is_standard(module) { return none }
+  (package, name) = split_module("src.{module}")
+  @find([package.replace(".", "/")], name)
+}
+
+pub fn Project.is_standard(self, module: Str) -> Bool {
+  top = module.cut('.').0
+  @interpreter.standard_library.has(top) or @interpreter.preloaded.has(top)
 }
 
 // The folders that would have this top-level module, if they were on the search path. A package is
@@ -87,7 +107,7 @@ pub fn Project.files_named(
   statement: Import,
 ) -> List<Text> {
   parts = statement.origin.path.split('.').filter(part => not part.is_empty())
-  var folders = search_path + installed_folders, files = List<Text>()
+  var folders = search_path + @installed_folders(), files = List<Text>()
   if statement.origin.level > 0 {
     var base = importer
     for _ in 0..statement.origin.level { base = folder_of(base) }

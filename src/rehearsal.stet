@@ -84,6 +84,8 @@ type Rehearsal {
     move_to,
     note,
     note_caught,
+    note_library,
+    note_other_part,
     open,
     outside_module,
     possible_error,

@@ -25,7 +25,16 @@ fn Rehearsal.import_module(edit self, name: Str) -> Value fails Stop {
 
   (package, own_name) = split_module(name)
   if package.is_empty() {
-    location = @project.find_top_level(@search_path, name) else return @outside_module(name)
+    location = @project.find_top_level(@search_path, name) else {
+      @note_library(name)
+      return @outside_module(name)
+    }
+
+    if location.file is none
+        and @project.find_in_skipped_src(@search_path, name)?.file is not none {
+      @note_library(name)  // A plain folder only shares its name.
+    }
+
     @load(name, location, package)
     return :module(name)
   }
@@ -77,13 +86,25 @@ fn Rehearsal.may_break_again(self, caught: CaughtCycle, name: Str) -> Bool {
 
 // It may not be installed.
 fn Rehearsal.outside_module(edit self, name: Str) -> Value {
-  if @project.possible_homes(name, @script).first() is some(folder) and @lookalikes.add(name) {
-    @note(:off_the_path(name, folder))
-  }
-
   if name is "builtins" | "gettext" { @may_have_more_builtins = true }
   _ = @unknown_step()
   :outside(name)
+}
+
+// Says so if a module that wasn't found may be the project's after all.
+fn Rehearsal.note_library(edit self, name: Str) {
+  homes: List<Text> = if @project.find_in_skipped_src(@search_path, name) is not none {
+    ["src"]
+  } else {
+    @project.possible_homes(name, @script)
+  }
+
+  if homes.first() is some(folder) and @lookalikes.add(name) { @note(:off_the_path(name, folder)) }
+}
+
+// Only a namespace package may have other parts in folders that weren't searched.
+fn Rehearsal.note_other_part(edit self, package: Str, submodule: Str) {
+  if @modules.started(package).location.file is none { @note_library(submodule) }
 }
 
 fn Rehearsal.find_submodule(self, package: Str, name: Str) -> Location? {
@@ -98,6 +119,7 @@ fn Rehearsal.missing_module(edit self, name: Str) -> Value fails Stop {
     @report(Finding(@frames(), :module_not_found, :no_module(name)))
   }
 
+  @note_other_part(package, name)
   @outside_module(name)
 }
 
@@ -216,7 +238,7 @@ fn Rehearsal.import_if_submodule(edit self, package: Str, name: Str) fails Stop 
     return
   }
 
-  if @find_submodule(package, name) is none { return }
+  if @find_submodule(package, name) is none { return @note_other_part(package, submodule) }
   _ = @import_module(submodule)
 
   // Python does this by a plain import, which ends with the top package. That matters if it failed.
