@@ -237,3 +237,21 @@ test "src is searched if nothing imports it, though it has an initializer" with 
     expect run_in(files, "work work/run.py") == CommandResult { exit_code: 1, stdout }
   })
 }
+
+test "a script says so if the files beside it weren't read" with scenarios {
+  with_tools(() => {
+    files = [
+      ("run.py", "import json, ops\nimport common\nimport yaml\n"),
+      ("common.py", "from ops import jobs\n"),
+      ("ops/__init__.py", ""),
+      ("ops/jobs.py", "from ops import alerts\nclass Job: pass\n"),
+      ("ops/alerts.py", "from ops.jobs import Job\n"),
+    ]
+    stdout = """
+      run.py: ok
+        Note: run.py:2: common was taken for a library. Files beside run.py weren't read, so name their folder with --path.
+
+      """
+    expect run_in(files, "work/ops work/run.py") == CommandResult { stdout }
+  })
+}
