@@ -255,3 +255,41 @@ test "a script says so if the files beside it weren't read" with scenarios {
     expect run_in(files, "work/ops work/run.py") == CommandResult { stdout }
   })
 }
+
+test "a script's neighbor is loaded or else noted, whatever is named" with scenarios {
+  with_tools(() => {
+    folder = each("tools", "tools/bin", "tools/.ci/bin", "tools/opsx", "tools/ops/bin")
+    write_file("{folder}/run.py", "import os, ops\nimport common, yaml\n")
+    write_file("{folder}/common.py", "")
+    write_file("tools/lib/other.py", "")
+    named = each("tools", "tools/ops", "tools/ops --path tools/lib", "tools/ops --path {folder}")
+
+    // The script is given twice, since each rehearsal has its own note.
+    stdout = run_command("--order {named} {folder}/run.py {folder}/run.py").stdout
+    script = "{folder}/run.py".trim_prefix("tools/")
+    note = "{script}:2: common was taken for a library. Files beside {script} weren't read"
+    notes = if stdout.contains("ops, common\n") { 0 } else { 2 }
+    expect stdout.count(note) == notes and stdout.count("weren't read") == notes
+  })
+}
+
+test "the note on unread files goes to the first import that may be one of them" with scenarios {
+  with_tools(() => {
+    (code, noted) = each(
+      ("import ops.jobs, later", "ops/jobs.py:1: yaml"),
+      ("import os.path, __main__\nimport yaml.parser", "page.py:2: yaml"),
+      ("if input(): import ops.typo\n__import__('yaml')", "page.py:2: yaml"),
+      ("import space.named\nimport space.unread", "page.py:2: space.unread"),
+      ("from space import named, unread", "page.py:1: space.unread"),
+    )
+    write_file("tools/ops/jobs.py", "import yaml\n")
+    write_file("tools/space/named.py", "")
+    write_file("tools/page.py", code)
+    expect run_command("tools/ops tools/page.py tools/space/named.py").stdout == """
+      page.py: ok
+        Note: {noted} was taken for a library. Files beside page.py weren't read, so name their folder with --path.
+      space/named.py: ok
+
+      """
+  })
+}
