@@ -6,6 +6,7 @@ import ./project { Project, file_name_of, join }
 pub type Checkout {
   pub readonly project: Project,
   top: Text,  // The absolute path at which the project's own paths start, with a final slash.
+  roots: List<Text> = [],  // The folders that have been read, with those inside them.
 }
 
 pub data OutsideProject { path: Text }
@@ -25,6 +26,7 @@ pub fn Checkout.read(root: Path, named: [Path]) -> Checkout {
 // Returns the folder's path in the project. It may be beside a package, or above it.
 pub fn Checkout.add_folder(edit self, folder: Path, named: [Path]) -> Text {
   prefix = @path_of(folder)
+  @roots.push(prefix)
   wanted = named.map(path => io.real_path(path) + "/")
   entries = io.walk(folder, below => {
     holds_own_code(folder, below)
@@ -49,6 +51,7 @@ pub fn Checkout.add_folder(edit self, folder: Path, named: [Path]) -> Text {
 pub fn Checkout.add_script(edit self, script: Path) -> Text {
   path = @path_of(script)
   if not @project.files.has(path) { @project.add_source(path, io.read(script)) }
+  if not @roots.any(root => path.starts_with(join(root, ""))) { @project.mark_alone(path) }
   path
 }
 

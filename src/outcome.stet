@@ -94,6 +94,7 @@ pub type Remark =
   | caught(module: Text, name: Text)
   | loaded_again(module: Text)
   | off_the_path(module: Text, folder: Text)
+  | unread_neighbors(module: Text, script: Text)
   | computed_import
   | too_many_calls
   | too_many_orders

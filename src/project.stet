@@ -13,6 +13,7 @@ pub type Project {
   pub readonly folders: Set<Text> = Set(),
   // The folders that have a module or package of each name.
   holders: Map<Text, List<Text>> = Map(),
+  pub readonly lone_scripts: Set<Text> = Set(),  // The files beside these weren't read.
   imports_src: Bool = false,  // Some file takes src for a package, and not for a place to search.
   pub readonly interpreter: Interpreter,
 }
@@ -55,6 +56,8 @@ pub fn Project.add_source(edit self, path: Str, contents: [u8]) {
   source = Python.parse(contents) catch e { return @add(path, :unreadable(e.message)) }
   @add(path, :parsed(source))
 }
+
+pub fn Project.mark_alone(edit self, script: Str) { @lone_scripts.add(script) }
 
 pub fn Project.source(self, path: Str) -> read Source? {
   from self

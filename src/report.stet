@@ -78,6 +78,7 @@ fn remark(about: Remark) -> Text {
     :loaded_again(module) => "Python would load {module} a second time. {lost_track}"
     :off_the_path(module, folder) =>
       "{module} was taken for a library. If it's the one in {folder}, name that folder with --path."
+    :unread_neighbors(module, script) => "{module} was taken for a library. Files beside {script} weren't read, so name their folder with --path."
     :computed_import => "only a real run can tell what this imports. {lost_track}"
     :too_many_orders => "its conditional imports allow more orders of loading than were rehearsed."
     :too_many_calls => "this function is called too often to follow. {lost_track}"

@@ -100,6 +100,12 @@ fn Rehearsal.note_library(edit self, name: Str) {
   }
 
   if homes.first() is some(folder) and @lookalikes.add(name) { @note(:off_the_path(name, folder)) }
+
+  if @project.lone_scripts.has(@script)
+      and not @project.is_standard(name)
+      and not @notes.any(note => note.remark is :unread_neighbors(_, _)) {
+    @note(:unread_neighbors(name, @script))
+  }
 }
 
 // Only a namespace package may have other parts in folders that weren't searched.
