@@ -293,3 +293,19 @@ test "the note on unread files goes to the first import that may be one of them"
       """
   })
 }
+
+test "a comment that isn't UTF-8 only stops a script that's started by its path" with scenarios {
+  with_tools(() => {
+    write_file("tools/ops/alerts.py", concat(["# caf", [0xe9], "\nLEVEL = 1"]))
+    expect run_command("tools") == CommandResult { stdout: "deploy.py: ok\npage.py: ok\n" }
+    expect run_command("tools tools/ops/alerts.py").exit_code == 0
+
+    stdout = """
+      ops/alerts.py: can't be rehearsed
+        Can't read ops/alerts.py: invalid or missing encoding declaration
+
+      """
+    expect run_command("--direct tools tools/ops/alerts.py")
+      == CommandResult { exit_code: 2, stdout }
+  })
+}
