@@ -74,5 +74,7 @@
 - Hidden folders, virtual environments, `site-packages` and `node_modules` aren't read, unless a
   named script or a `--path` is in one. A link is followed only to a file in the project.
   An extension module is taken to have every name.
+- As in Python, a module's comments may have bytes that aren't UTF-8. A script that's started by its
+  path "can't be rehearsed" if they come before any declaration of its encoding.
 - A private method's frame has the name that Python looks it up by, such as `_Job__setup`.
 - When no script is named, a file that can't be read or parsed counts as one, unless it's an initializer.

@@ -115,6 +115,12 @@ spec fn is_readable(project: Project, file: Str) -> Bool {
   project.files.get(file) is not some(:unreadable(_))
 }
 
+spec fn is_refused(project: Project, launch: Launch) -> Bool {
+  launch.module is none
+    and project.files.get(launch.script) is some(:parsed(source))
+    and source.script_refusal is not none
+}
+
 spec fn are_readable(project: Project, modules: Modules) -> Bool {
   every _, module in modules.by_name {
     if module.location.file is some(file) { is_readable(project, file) }
@@ -131,7 +137,9 @@ type Obstacle = Verdict where it is :cannot_read(_, _, _) | :too_deep
 pub fn rehearse(project: Project, launch: Launch) -> Outcome {
   // A script doesn't pass if it, or any module that has started loading, can't be read or parsed.
   claim if result.verdict is :ok | :may_break(_) {
-    is_readable(project, launch.script) and are_readable(project, result.modules)
+    is_readable(project, launch.script)
+      and not is_refused(project, launch)
+      and are_readable(project, result.modules)
   }
 
   // Nor does it pass without being started, unless one of its own packages exits first.
@@ -163,9 +171,14 @@ pub fn rehearse(project: Project, launch: Launch) -> Outcome {
 // The script runs as __main__, so importing it by its own name loads it as another module.
 fn Rehearsal.start_script(edit self, launch: Launch) fails Stop {
   claim if not is_readable(old @project, launch.script) { fails :gave_up(_) }
+  claim if is_refused(old @project, launch) { fails :gave_up(_) }
   claim if succeeds or launch.module is none { fails :gave_up(_) or @modules.order.has("__main__") }
 
   if @project.files.get(launch.script) is some(:unreadable(reason)) {
+    fail Stop.gave_up(:cannot_read([], launch.script, reason))
+  }
+
+  if launch.module is none and @project.source(launch.script)?.script_refusal is some(reason) {
     fail Stop.gave_up(:cannot_read([], launch.script, reason))
   }
 

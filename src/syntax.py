@@ -2,7 +2,9 @@
 import ast
 import builtins
 import importlib.util
+import io
 import sys
+import tokenize
 import warnings
 
 from stet import (
@@ -51,11 +53,9 @@ def parse(contents):
 
         # Some mistakes, such as a return outside a function, are only found by compiling.
         compile(contents, "<source>", "exec", dont_inherit=True)
-        lines = importlib.util.decode_source(contents).split("\n")
-    except SyntaxError as error:
-        raise InvalidSyntax(as_utf8(f"line {error.lineno}: {error.msg}" if error.lineno else error.msg))
-    except ValueError as error:
-        raise InvalidSyntax(as_utf8(str(error)))
+        lines, undeclared = decode(contents)
+    except (SyntaxError, ValueError) as error:
+        raise InvalidSyntax(message_of(error))
     except (RecursionError, MemoryError):
         raise InvalidSyntax("it's nested too deeply for Python's parser")
 
@@ -68,6 +68,7 @@ def parse(contents):
         blocks=translator.blocks,
         expressions=translator.expressions,
         lines=[as_utf8(line) for line in lines],
+        script_refusal=script_refusal(undeclared),
         definitions=translator.definitions,
         has_main_guard=translator.has_main_guard,
         imports=translator.imports,
@@ -77,6 +78,39 @@ def parse(contents):
         shared_names=translator.shared_names,
         late_attributes=translator.late_attributes,
     )
+
+
+def message_of(error):
+    if not isinstance(error, SyntaxError):
+        return as_utf8(str(error))
+    return as_utf8(f"line {error.lineno}: {error.msg}" if error.lineno else error.msg)
+
+
+def decode(contents):
+    """Returns the lines of a file that compiles, and the bytes that come before any declared encoding.
+
+    The compiler doesn't decode the comments of a UTF-8 file, so they may have any bytes.
+    """
+    raw = contents.splitlines(keepends=True)
+    readable = (line.decode("utf-8", "replace").encode() for line in raw)
+    encoding, head = tokenize.detect_encoding(readable.__next__)
+    if encoding == "utf-8-sig":
+        undeclared = b""
+    elif head and tokenize.cookie_re.match(head[-1].decode()):
+        undeclared = b"".join(raw[:len(head) - 1])
+    else:
+        undeclared = contents
+    text = contents.decode(encoding, "replace" if encoding.startswith("utf-8") else "strict")
+    return io.StringIO(text, newline=None).read().split("\n"), undeclared
+
+
+def script_refusal(undeclared):
+    """A file that's started by its path has to be UTF-8 until it declares an encoding, even in its comments."""
+    try:
+        importlib.util.decode_source(undeclared)
+    except (SyntaxError, ValueError) as error:
+        return message_of(error)
+    return None
 
 
 def exports(tree):

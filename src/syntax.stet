@@ -11,9 +11,10 @@ pub data Source {
   blocks: List<List<Statement>>,
   expressions: List<Expression>,
   lines: List<Text>,
+  script_refusal: Text?,  // Why Python won't start it by its path, though it can be imported.
   definitions: Map<Text, List<Site>>,  // Where each of the module's names is defined.
-  has_main_guard: Bool,                // It compares something with "__main__".
-  imports: List<Import>,               // All of them, wherever they are.
+  has_main_guard: Bool,  // It compares something with "__main__".
+  imports: List<Import>,  // All of them, wherever they are.
   stars: List<Star>,
   exports: List<Text>?,  // Its __all__, if that's written out once and never touched again.
   listed_names: List<ListedName>,  // Each text in a simple statement that has __all__ in it.
