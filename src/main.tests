@@ -309,3 +309,32 @@ test "a comment that isn't UTF-8 only stops a script that's started by its path"
       == CommandResult { exit_code: 2, stdout }
   })
 }
+
+// Rehearses this script in a project where importing a breaks a cycle.
+fn run_beside_cycle(script: Str) -> CommandResult {
+  files = [("run.py", script), ("a.py", "import b\nX = 1\n"), ("b.py", "from a import X\n")]
+  run_in(files, "work work/run.py")
+}
+
+test "a loop goes on to its next item after continue" with scenarios {
+  with_tools(() => {
+    script = """
+      import importlib
+      for name in ["b", "a"]:
+          if name == "b":
+              continue
+          importlib.import_module(name)
+      """
+    stdout = """
+      run.py: broken cycle
+        run.py:5  __main__  importlib.import_module(name)
+        a.py:1    a         import b
+        b.py:1    b         from a import X
+        ImportError: a is half-loaded, and hasn't defined X yet.
+        Defined so far: nothing
+        X is defined at a.py:2.
+
+      """
+    expect run_beside_cycle(script) == CommandResult { exit_code: 1, stdout }
+  })
+}
