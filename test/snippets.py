@@ -1,5 +1,5 @@
 """Generates code for module b, which runs while module a has EARLY and doesn't yet have LATE."""
-from projects import SWITCH
+from projects import SWITCH, indented
 
 SLOT = "SLOT"  # One of these in each snippet needs a.LATE, and the others do nothing.
 UNSEEN = "# It's changed by code that isn't followed."  # So "may break" is a right answer too.
@@ -133,6 +133,28 @@ def position(random):
     return "from contextlib import suppress\n" + statement.format(expression.format(needed))
 
 
+def passes(random):
+    """Loops over literal lists, whose passes may be cut short in any way."""
+    def jump():
+        statement = random.choice(["continue", "continue", "break", "return"])
+        return random.choice([
+            [statement], ["try:", f"    {statement}", "finally:", "    SLOT"],
+            ["try:", "    raise KeyError", "except KeyError:", f"    {statement}"],
+        ])
+
+    def loop(name, inner):
+        def test():
+            return f"if {name} == '{random.choice('pqr')}':" if random.random() < 0.9 else f"if {SWITCH}:"
+
+        parts = [[test(), *indented(jump())], [test(), "    SLOT"], inner]
+        random.shuffle(parts)
+        body = [line for part in parts for line in part]
+        return [f"for {name} in {random.sample('pqr', 3)}:", *indented(body), *random.choice([[], ["else:", "    SLOT"]])]
+
+    body = loop("x", random.choice([[], loop("y", [])]))
+    return fill_one_slot(random, ["def f():", *indented([*body, "if x == 'p': SLOT"]), "f()"])
+
+
 def flag(random):
     """A flag that's given a second value in any way, and then decides whether the late name is used."""
     first, second = (random.choice(["True", "False", "None", "'text'"]) for _ in range(2))
@@ -253,5 +275,5 @@ def exports(random):
 # Each generator, and how many times to call it.
 FAMILIES = {
     hierarchy: 500, mixins: 500, wrapped: 500, signature: 300, manager: 300, handler: 500, position: 600,
-    flag: 300, reassigned: 600, override: 300, supplier: 500, exports: 300,
+    passes: 300, flag: 300, reassigned: 600, override: 300, supplier: 500, exports: 300,
 }
