@@ -301,8 +301,10 @@ class Translator:
                 return [self.within(node, items)]
             case ast.Raise(exception, cause):
                 return [Action.raise_(exception and self.expression(exception), cause and self.expression(cause))]
-            case ast.Break() | ast.Continue():
+            case ast.Break():
                 return [Action.leave_loop]
+            case ast.Continue():
+                return [Action.next_pass]
             case ast.Global(names):
                 self.scopes[-1].globals.update(names)
                 self.shared_names.update(names)

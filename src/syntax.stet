@@ -58,7 +58,8 @@ pub type Action =
   | within(With)
   | raise(exception: ExpressionId?, cause: ExpressionId?)
   | give_back(ExpressionId)  // A return statement.
-  | leave_loop               // Either break or continue.
+  | leave_loop               // A break statement.
+  | next_pass                // A continue statement.
 
 pub data Loop {
   body: BlockId,

@@ -1,16 +1,22 @@
 part of rehearsal
 
 // How a statement or a block may end, apart from going on to what follows it.
-type Flow { never_goes_on: Bool = false, may_return: Bool = false, may_leave_loop: Bool = false }
+type Flow {
+  never_goes_on: Bool = false,
+  may_return: Bool = false,
+  may_break: Bool = false,
+  may_continue: Bool = false,
+}
 
-fn Flow.may_leave(self) -> Bool { @may_return or @may_leave_loop }
+fn Flow.may_leave(self) -> Bool { @may_return or @may_break or @may_continue }
 
 // The flow of code that does one thing or the other.
 fn Flow.either(self, other: Flow) -> Flow {
   Flow {
     never_goes_on: @never_goes_on and other.never_goes_on,
     may_return: @may_return or other.may_return,
-    may_leave_loop: @may_leave_loop or other.may_leave_loop,
+    may_break: @may_break or other.may_break,
+    may_continue: @may_continue or other.may_continue,
   }
 }
 
@@ -76,7 +82,8 @@ fn Rehearsal.run(edit self, code: Source, statement: Statement) -> Flow fails St
       @add_result(@current_scope(), @evaluate(code, expression))
       return Flow { never_goes_on: true, may_return: true }
     }
-    :leave_loop => return Flow { never_goes_on: true, may_leave_loop: true }
+    :leave_loop => return Flow { never_goes_on: true, may_break: true }
+    :next_pass => return Flow { never_goes_on: true, may_continue: true }
   }
 
   Flow {}
@@ -113,7 +120,7 @@ fn Rehearsal.run_for(
   for value in values {
     for target in targets { @assign(code, target, value) }
     pass = @run_block(code, parts.body)
-    if pass.may_leave() { return @finish_loop(code, targets, parts, line, pass) }
+    if pass.may_break or pass.may_return { return @finish_loop(code, targets, parts, line, pass) }
   }
 
   @run_block(code, parts.otherwise)
@@ -128,7 +135,10 @@ fn Rehearsal.finish_loop(
   line: Int,
   last_pass: Flow,
 ) -> Flow fails Stop {
-  if last_pass.never_goes_on and not last_pass.may_leave_loop { return last_pass }
+  if last_pass.never_goes_on and not last_pass.may_continue {
+    return Flow { ..last_pass, never_goes_on: not last_pass.may_break, may_break: false }
+  }
+
   for name in parts.assigned { @forget(name) }
   @expire_literals()
 
