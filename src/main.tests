@@ -338,3 +338,18 @@ test "a loop goes on to its next item after continue" with scenarios {
     expect run_beside_cycle(script) == CommandResult { exit_code: 1, stdout }
   })
 }
+
+test "nothing is imported after code that can only exit" with scenarios {
+  with_tools(() => {
+    both_sides = """
+      import os, sys
+      if os.environ.get("QUIET"):
+          sys.exit(0)
+      else:
+          print("retired")
+          sys.exit(0)
+      """
+    script = each(both_sides, "while True:\n  if input() == 'q': exit()")
+    expect run_beside_cycle("{script}\nimport a\n") == CommandResult { stdout: "run.py: ok\n" }
+  })
+}
