@@ -17,7 +17,7 @@ import sys
 from against_python import Report, expect
 from projects import SWITCH, Launch
 from real_runs import every_run
-from snippets import FAMILIES, IN_A, UNSEEN
+from snippets import ENDS, FAMILIES, IN_A, UNSEEN
 
 LEAST_CASES = 5  # Each family needs this many that break, and this many that can work.
 
@@ -37,9 +37,23 @@ def stack_at_late_name(run):
     return [frame.place() for frame in stack if frame.is_module_body or frame.module != "a"]
 
 
+def check_ending(code, report, runs):
+    """A script is supposed to get as far as it can, so what matters is whether any run needs the name."""
+    breaks = any(run.error and run.error.name == "LATE" for run in runs)
+    if breaks:
+        assert report.verdict != "ok", "it can break"
+        assert report.is_failure or UNSEEN in code, "it breaks unless it exits"
+    else:
+        assert report.verdict == "ok" or (UNSEEN in code and not report.is_failure), "it never gets that far"
+    return "breaks" if breaks else "works"
+
+
 def check_case(family, folder, code, report):
     """Returns how the case went in Python."""
     runs = list(every_run(family, Launch(f"{folder}/main.py", None, [f"{folder}/"])))
+    if ENDS in code:
+        return check_ending(code, report, runs)
+
     breaks = [run for run in runs if run.error]
     if any(all(error.name != "LATE" for error in run.errors) for run in breaks):
         return "has another mistake"

@@ -3,6 +3,7 @@ from projects import SWITCH, indented
 
 SLOT = "SLOT"  # One of these in each snippet needs a.LATE, and the others do nothing.
 UNSEEN = "# It's changed by code that isn't followed."  # So "may break" is a right answer too.
+ENDS = "# It may end before it needs the name."
 IN_A = "# The rest is in a.py, before it imports b."
 
 
@@ -155,6 +156,39 @@ def passes(random):
     return fill_one_slot(random, ["def f():", *indented([*body, "if x == 'p': SLOT"]), "f()"])
 
 
+def dead_end(random):
+    """Statements that may or may not let the script get to the late name, by any path."""
+    def block(depth, jumps):
+        if depth == 0 or random.random() < 0.25:
+            return [random.choice(["pass", "sys.exit()", "sys.exit()", "raise SystemExit", "leave()", *jumps])]
+
+        def inner(jumps=jumps):
+            return indented(block(depth - 1, jumps))
+
+        # Its second pass always exits, so that a real run ends.
+        loop = [f"ticks{depth} = iter([0, 1])", "while True:", f"    if next(ticks{depth}): sys.exit()"]
+        return random.choice([
+            lambda: [f"if {SWITCH}:", *inner()],
+            lambda: [f"if {SWITCH}:", *inner(), "else:", *inner()],
+            lambda: [f"if {SWITCH}:", *inner(), f"elif {SWITCH}:", *inner(), "else:", *inner()],
+            lambda: [f"match {SWITCH}:", *indented(["case True:", *inner(), "case _:", *inner()])],
+            lambda: [*loop, *inner([*jumps, "break", "continue"])],
+            lambda: [f"for _ in [1] * ({SWITCH}):", *inner([*jumps, "break", "continue"]), "else:", *inner()],
+            lambda: [f"sys.exit() if {SWITCH} else {random.choice(['leave()', 'None'])}"],
+            lambda: [f"def f{depth}():", *inner(["return"]), f"f{depth}()"],
+            lambda: ["class C:", *inner([])],
+            lambda: ["with nullcontext():", *inner()],
+            lambda: ["with suppress(SystemExit):", *inner([])],
+            lambda: ["try:", *inner(), "finally:", "    pass"],
+            lambda: ["try:", *inner([]), "except SystemExit:", "    pass"],
+            lambda: [f"try:  {UNSEEN}", *inner([]), "except Exception:", "    pass"],
+            lambda: [*block(depth - 1, jumps), *block(depth - 1, jumps)],
+        ])()
+
+    header = [ENDS, "import sys", "from contextlib import nullcontext, suppress", "def leave(): sys.exit()"]
+    return "\n".join([*header, *block(3, []), "a.LATE"])
+
+
 def flag(random):
     """A flag that's given a second value in any way, and then decides whether the late name is used."""
     first, second = (random.choice(["True", "False", "None", "'text'"]) for _ in range(2))
@@ -275,5 +309,5 @@ def exports(random):
 # Each generator, and how many times to call it.
 FAMILIES = {
     hierarchy: 500, mixins: 500, wrapped: 500, signature: 300, manager: 300, handler: 500, position: 600,
-    passes: 300, flag: 300, reassigned: 600, override: 300, supplier: 500, exports: 300,
+    passes: 300, dead_end: 800, flag: 300, reassigned: 600, override: 300, supplier: 500, exports: 300,
 }
