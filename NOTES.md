@@ -31,7 +31,10 @@
 - Only what's named is read. If a script's own folder wasn't, the rehearsal's first import that's neither
   found nor in the standard library is noted, and the verdict stands.
 - The rehearsal supposes that a script gets as far as it can: a `raise` or an exit under an unknown
-  condition doesn't happen.
+  condition doesn't happen, unless there's no other way. If every side of a branch exits or raises, or a
+  `while True` has no `break` or `return`, the script ends there. It "fails" if it can only raise.
+- If only a handler for an unseen error gets the script past an exit, nothing later is certain. The same
+  holds of a `break` that's written but wasn't reached.
 - Conditions are decided only from literals, variables that hold them, `__name__`, `TYPE_CHECKING`
   and `hasattr` on a module. Both sides of any other are rehearsed, and what they define counts as
   defined.

@@ -195,3 +195,26 @@ test "a raise needs its cause, and makes its exception" {
     "class E(Exception):\n  def __init__(self): a.LATE\ntry: raise E()\nexcept E: pass"
   ) == broken_at([4, 3])
 }
+
+test "code that raises an exception on every side fails, and a cycle that led to it is still blamed" {
+  both = "if input(): raise KeyError\nelse: raise OSError"
+  expect in_cycle("{both}\na.LATE") == "raises at main.py:1 a.py:2 b.py:2"
+  expect in_cycle("{both.replace("raise OSError", "exit()")}\na.LATE") == "ok"
+  expect in_cycle("try: a.LATE\nexcept AttributeError:\n  {both.replace("\n", "\n  ")}")
+    == broken_at([2])
+}
+
+test "an endless loop can still be left by an error that's caught" {
+  expect in_cycle("while True:\n  if input(): raise KeyError\na.LATE") == "ok"
+  expect in_cycle("try:\n  while True: input()\nexcept EOFError: pass\na.LATE") == broken_at([5])
+
+  exiting = "try:\n  while True:\n    if input(): exit()\nexcept EOFError: pass\n"
+  expect in_cycle(exiting + "a.LATE") == at_risk([6])
+  expect in_cycle(exiting + "finally: a.LATE") == broken_at([6])
+}
+
+test "a break that only a later pass comes to still leaves a loop" {
+  steps = "  if a.N == 'c': break\n  a.N = 'c' if a.N == 'b' else 'b'\n"
+  expect in_cycle("a.N = 'a'\nwhile True:\n{steps}a.LATE") == broken_at([6])
+  expect in_cycle("a.N = 'a'\nwhile True:\n{steps}  if input(): exit()\na.LATE") == at_risk([7])
+}

@@ -46,7 +46,7 @@ type Rehearsal {
   guard: Guard? = none,
   // Modules that a real run may not have loaded, or not to their end.
   unsure_loads: Set<Text> = Set(),
-  failed_loads: Map<Text, Exception> = Map(),
+  failed_loads: Map<Text, Cause> = Map(),
   caught_cycles: List<CaughtCycle> = [],
   lookalikes: Set<Text> = Set(),  // Outside modules that have been noted as perhaps the project's.
   risks: List<Risk> = [],
@@ -71,6 +71,7 @@ type Rehearsal {
     define,
     define_in,
     delete,
+    doubt_the_rest,
     drop_caught,
     expire_literals,
     expose,
@@ -131,7 +132,7 @@ spec fn are_readable(project: Project, modules: Modules) -> Bool {
 type Activation { scope: ScopeId, line: Int = 1 }
 
 // Why the rehearsal left a body early.
-type Stop = raised(Exception) | gave_up(Obstacle)
+type Stop = raised(Exception) | dead_end(DeadEnd) | gave_up(Obstacle)
 type Obstacle = Verdict where it is :cannot_read(_, _, _) | :too_deep
 
 pub fn rehearse(project: Project, launch: Launch) -> Outcome {
@@ -151,7 +152,8 @@ pub fn rehearse(project: Project, launch: Launch) -> Outcome {
   var verdict = Verdict.ok
   rehearsal.start_script(launch) catch stop {
     verdict = match stop {
-      :raised(exception) => rehearsal.verdict_for(exception)
+      :raised(exception) | :dead_end(:raises(exception)) => rehearsal.verdict_for(exception)
+      :dead_end(:exits | :endless) => :ok
       :gave_up(reason) => reason
     }
   }

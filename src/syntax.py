@@ -183,6 +183,7 @@ class Scope:
         self.globals = set()
         self.nonlocals = set()
         self.assigned = []
+        self.jumps = set()  # Whether the innermost loop has a "break" or a "return".
         self.yields = False
         self.has_handlers = False
         self.may_return_true = False
@@ -287,7 +288,7 @@ class Translator:
                 on_failure = self.block([], [Action.evaluate(self.other([message]))], node.lineno)
                 return [Action.branch(self.expression(test), self.block([]), on_failure)]
             case ast.Match(subject, cases):
-                return [Action.evaluate(self.expression(subject)), *[self.match_case(case) for case in cases]]
+                return [Action.evaluate(self.expression(subject)), Action.one_of(self.match_cases(cases))]
             case ast.While(test):
                 return [Action.while_loop(self.expression(test), self.loop(node, [], 1))]
             case ast.For(target, items) | ast.AsyncFor(target, items):
@@ -302,6 +303,7 @@ class Translator:
             case ast.Raise(exception, cause):
                 return [Action.raise_(exception and self.expression(exception), cause and self.expression(cause))]
             case ast.Break():
+                self.scopes[-1].jumps.add("break")
                 return [Action.leave_loop]
             case ast.Continue():
                 return [Action.next_pass]
@@ -314,6 +316,7 @@ class Translator:
                 self.shared_names.update(names)
                 return []
             case ast.Return(value):
+                self.scopes[-1].jumps.add("return")
                 if value and not (isinstance(value, ast.Constant) and not value.value):
                     self.scopes[-1].may_return_true = True
                 return [Action.give_back(self.expression(value or ast.Constant(None)))]
@@ -332,16 +335,21 @@ class Translator:
     def loop(self, node, first, sure_passes):
         """A doubtful pass may follow the sure ones."""
         assigned, outer_passes = self.scopes[-1].assigned, self.passes
-        start = len(assigned)
+        start, outer_jumps = len(assigned), self.scopes[-1].jumps
+        self.scopes[-1].jumps = jumps = set()
         has_too_many_passes = outer_passes > 1 and outer_passes * (sure_passes + 1) > MAX_PASSES
         self.passes *= 1 if has_too_many_passes else sure_passes + 1
         body = self.block(node.body, first, node.lineno)
         self.passes = outer_passes
+        outer_jumps |= jumps - {"break"}
+        self.scopes[-1].jumps = outer_jumps
         return Loop(
             body=body,
             assigned=set(assigned[start:]),
             otherwise=self.block(node.orelse),
             has_too_many_passes=has_too_many_passes,
+            is_endless=isinstance(node, ast.While) and all(evident_truth(node.test, is_main) for is_main in (True, False)),
+            has_way_out=bool(jumps),
         )
 
     def within(self, node, items):
@@ -361,8 +369,13 @@ class Translator:
         body = self.block(node.body, first, node.lineno)
         return Handler([self.expression(each) for each in classes if each], body, node.lineno)
 
+    def match_cases(self, cases):
+        """Nothing is known of which case matches. An empty block stands for none of them."""
+        blocks, last = [self.match_case(case) for case in cases], cases[-1]
+        is_complete = isinstance(last.pattern, ast.MatchAs) and not last.pattern.pattern and not last.guard
+        return blocks if is_complete else [*blocks, self.block([])]
+
     def match_case(self, case):
-        """Nothing is known of which case matches, so each is a branch with an unknown test."""
         line = case.pattern.lineno
         first = []
         for part in ast.walk(case.pattern):
@@ -372,7 +385,7 @@ class Translator:
                 case ast.MatchAs(name=str(name)) | ast.MatchStar(str(name)) | ast.MatchMapping(rest=str(name)):
                     first.append(Action.assign([Target.variable(self.define(name, line))], self.other([])))
         first.append(Action.evaluate(self.other([case.guard])))
-        return Action.branch(self.other([]), self.block(case.body, first, line), self.block([]))
+        return self.block(case.body, first, line)
 
     def assign(self, targets, value):
         whole, unpacking = self.targets(targets)

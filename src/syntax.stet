@@ -52,6 +52,7 @@ pub type Action =
   | import_names(origin: Origin, names: List<ImportedName>)
   | import_all(Origin)
   | branch(test: ExpressionId, then: BlockId, otherwise: BlockId)
+  | one_of(List<BlockId>)  // The cases of a match statement.
   | while_loop(test: ExpressionId, Loop)
   | for_loop(items: ExpressionId, targets: List<Target>, Loop)
   | attempt(Try)
@@ -67,6 +68,8 @@ pub data Loop {
   assigned: Set<Text>,
   // With the loops around it, so that they can't be followed one by one.
   has_too_many_passes: Bool,
+  is_endless: Bool,   // As in `while True`.
+  has_way_out: Bool,  // A break or a return is written in it.
 }
 
 pub data Try { body: BlockId, handlers: List<Handler>, otherwise: BlockId, finally: BlockId }

@@ -182,7 +182,7 @@ def dead_end(random):
             lambda: ["try:", *inner(), "finally:", "    pass"],
             lambda: ["try:", *inner([]), "except SystemExit:", "    pass"],
             lambda: [f"try:  {UNSEEN}", *inner([]), "except Exception:", "    pass"],
-            lambda: [*block(depth - 1, jumps), *block(depth - 1, jumps)],
+            lambda: [*block(depth - 1, jumps), *block(depth - 1, [f"{jump}  {UNSEEN}" for jump in jumps])],
         ])()
 
     header = [ENDS, "import sys", "from contextlib import nullcontext, suppress", "def leave(): sys.exit()"]

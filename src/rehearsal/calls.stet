@@ -207,7 +207,9 @@ fn Rehearsal.run_call(edit self, closure: ClosureId, scope: ScopeId) -> Value fa
   }
 
   @in_frame(scope, rehearsal => {
-    if not rehearsal.run_block(code, body).never_goes_on { rehearsal.add_result(scope, :nothing) }
+    // A call that may raise an error may leave its caller with an older value.
+    flow = rehearsal.run_body(code, body)
+    if not flow.never_goes_on or flow.dead_end is not none { rehearsal.add_result(scope, :nothing) }
   })
 
   @scopes[scope].result else :unknown

@@ -18,7 +18,7 @@ fn Rehearsal.define_class(edit self, code: Source, class: Class) -> Value fails 
   @move_to(class.line)
   parent = @current_scope()
   scope = @add_scope(parent, class.name, :class(parent, class.globals))
-  @in_frame(scope, rehearsal => { _ = rehearsal.run_block(code, class.body) })
+  @in_frame(scope, rehearsal => { _ = rehearsal.run_body(code, class.body) })
 
   id = @classes.size
   lineage = @lineage(id, arguments)

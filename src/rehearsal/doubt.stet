@@ -5,7 +5,7 @@
 part of rehearsal
 
 // Each stretch of doubtful code has its own number.
-type Doubt { number: Int, place: Place }
+type Doubt { number: Int, place: Place, may_have_exited: Bool = false }
 
 // A value that doubtful code has given a name. The rest of that stretch can rely on it.
 type DoubtfulValue { value: Value, doubt: Int? }
@@ -24,16 +24,25 @@ fn Rehearsal.doubtfully(edit self, body: fn(edit Rehearsal) -> Flow fails Stop) 
   cycles_before = @cycles_closed
   @doubt = Doubt { number, place: @here() }
 
-  flow = body(edit self) catch stop {
-    @doubt = outer
-    :raised(exception) = stop else fail stop
-
-    // An exception ends the doubtful code, and the script only goes on if it wasn't raised.
-    @unknown_steps += 1
-    @possible_raises.push(exception.class)
-    Flow {}
+  var flow = body(edit self) catch stop {
+    match stop {
+      // An exception ends the doubtful code, and the script only goes on if that wasn't run.
+      :raised(exception) => {
+        @unknown_steps += 1
+        @possible_raises.push(exception.class)
+        Flow.ending(
+          if exception.class == :outside(system_exit) { :exits } else { :raises(exception) }
+        )
+      }
+      :dead_end(end) => Flow.ending(end)
+      :gave_up(_) => {
+        @doubt = outer
+        fail stop
+      }
+    }
   }
 
+  flow.may_have_exited = @doubt?.may_have_exited == true and flow.sure_end() is none
   @doubt = outer
   if @cycles_closed > cycles_before {
     @detours.push(Detour { doubt: number, first_scope, end_scope: @scopes.size })
@@ -65,14 +74,15 @@ fn Rehearsal.maybe_run(edit self, code: Source, block: BlockId, line: Int) -> Fl
   @doubtfully(rehearsal => rehearsal.run_block(code, block))
 }
 
-fn Rehearsal.maybe_evaluate(edit self, code: Source, expression: ExpressionId) -> Value fails Stop {
+fn Rehearsal.maybe_evaluate(edit self, code: Source, expression: ExpressionId) -> (Value, Flow)
+    fails Stop {
   var value = Value.unknown
-  _ = @doubtfully(rehearsal => {
+  flow = @doubtfully(rehearsal => {
     value = rehearsal.evaluate(code, expression)
     Flow {}
   })
 
-  value
+  (value, flow)
 }
 
 // Whether the running code is sure to run, given that this scope exists at all.
@@ -85,6 +95,16 @@ fn Rehearsal.lose_track(edit self, take remark: Remark) {
   @note(remark)
   @unknown_steps += 1
   if @lost_track_at is none { @lost_track_at = @here() }
+}
+
+// Called where the script exits unless something happens that the rehearsal didn't see.
+fn Rehearsal.doubt_the_rest(edit self, line: Int) {
+  @move_to(line)
+  if edit @doubt is some(doubt) {
+    doubt.may_have_exited = true
+  } else if @lost_track_at is none {
+    @lost_track_at = @here()
+  }
 }
 
 // Counts a step whose result isn't known, and which may raise an error.

@@ -31,8 +31,9 @@ fn Rehearsal.set_item(edit self, code: Source, owner: ExpressionId, key: Express
 // Returns none if the module has no __getattr__, or if that refuses the name.
 fn Rehearsal.ask_getattr(edit self, scope: ScopeId, name: Str) -> Value? fails Stop {
   hook = try @scopes[scope].names.values.get("__getattr__")
-  @call(hook, preceded_by(:text(name), [])) catch :raised(exception) {
-    if exception.class != class_of(:attribute_error) { fail Stop.raised(exception) }
+  @call(hook, preceded_by(:text(name), [])) catch stop {
+    (:raised(exception) | :dead_end(:raises(exception))) = stop else fail stop
+    if exception.class != class_of(:attribute_error) { fail stop }
     return none
   }
 }

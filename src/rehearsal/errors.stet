@@ -119,15 +119,15 @@ fn any_catches(handled: [Value], class: Value) -> Bool? {
 fn Rehearsal.run_try(edit self, code: Source, attempt: Try) -> Flow fails Stop {
   flow = @run_with_handlers(code, attempt) catch :raised(exception) {
     last = @run_block(code, attempt.finally) catch :raised(next) {
-      fail exception.replaced_by(next)
+      fail Stop.raised(exception.replaced_by(next))
     }
 
-    if last.never_goes_on { return last }
+    if last.never_goes_on and last.dead_end is none { return last }
     fail Stop.raised(exception)
   }
 
   last = @run_block(code, attempt.finally)
-  Flow { ..flow.either(last), never_goes_on: flow.never_goes_on or last.never_goes_on }
+  if last.never_goes_on { last } else { last.followed_by(flow) }
 }
 
 fn Rehearsal.run_with_handlers(edit self, code: Source, attempt: Try) -> Flow fails Stop {
@@ -152,11 +152,25 @@ fn Rehearsal.run_with_handlers(edit self, code: Source, attempt: Try) -> Flow fa
     flow = body.followed_by(@maybe_run(code, attempt.otherwise, line))
   }
 
-  for handler in attempt.handlers { flow = flow.either(@maybe_handle(code, handler, edit risks)) }
+  var survived = List<Value>()
+  for handler in attempt.handlers {
+    (handled, handling) = @maybe_handle(code, handler, edit risks)
+    if handling.sure_end() is none { survived.append(handled) }
+    flow = flow.either(handling)
+  }
+
+  if needs_unseen_error(body, survived) { flow.may_have_exited = true }
 
   later_risks = @risks.split_off(first_risk)
   @risks.append(risks + later_risks)
   flow
+}
+
+// Whether code that catches these classes can only get past an exit by an error that wasn't seen.
+fn needs_unseen_error(body: Flow, handled: [Value]) -> Bool {
+  body.is_bound_to_exit()
+    and not handled.is_empty()
+    and any_catches(handled, :outside(system_exit)) == false
 }
 
 fn Rehearsal.handled_classes(edit self, code: Source, handler: Handler) -> List<Value> fails Stop {
@@ -165,9 +179,13 @@ fn Rehearsal.handled_classes(edit self, code: Source, handler: Handler) -> List<
 }
 
 // Rehearses a handler that may run, and drops the risks that it would deal with. If it raises an
-// error or exits, or only may, they remain.
-fn Rehearsal.maybe_handle(edit self, code: Source, handler: Handler, edit risks: List<Risk>) -> Flow
-    fails Stop {
+// error or exits, or only may, they remain. Returns the classes that it catches, and its flow.
+fn Rehearsal.maybe_handle(
+  edit self,
+  code: Source,
+  handler: Handler,
+  edit risks: List<Risk>,
+) -> (List<Value>, Flow) fails Stop {
   @move_to(handler.line)
   first_raise = @possible_raises.size
   var handled = List<Value>()
@@ -185,7 +203,7 @@ fn Rehearsal.maybe_handle(edit self, code: Source, handler: Handler, edit risks:
     }
   }
 
-  flow
+  (handled, flow)
 }
 
 // As with a bare raise, an exception whose class isn't known is taken for the same one again.
@@ -223,16 +241,19 @@ fn Rehearsal.handle(edit self, code: Source, handlers: [Handler], exception: Exc
 }
 
 // Code that raises an error or exits hasn't dealt with a missing name, which is still the cause.
-fn Exception.replaced_by(self, next: Exception) -> Stop {
+fn Exception.replaced_by(self, next: Exception) -> Exception {
   class = if next.class is :unknown { @class } else { next.class }
   cause = if @cause is :missing(_) and next.cause is :own(_) { @cause } else { next.cause }
-  :raised(Exception { class, cause })
+  Exception { class, cause }
 }
 
 fn Rehearsal.run_handler(edit self, code: Source, handler: Handler, caught: Exception) -> Flow
     fails Stop {
   first_raise = @possible_raises.size
-  flow = @run_block(code, handler.body) catch :raised(next) { fail caught.replaced_by(next) }
+  flow = @run_block(code, handler.body) catch :raised(next) {
+    fail Stop.raised(caught.replaced_by(next))
+  }
+
   @move_to(handler.line)
   if @possible_raises.size == first_raise {
     @note_caught(caught.cause)
@@ -240,7 +261,11 @@ fn Rehearsal.run_handler(edit self, code: Source, handler: Handler, caught: Exce
     @add_risk(finding, @here(), copy @possible_raises[first_raise..])
   }
 
-  flow
+  if flow.sure_end() is some(:raises(next)) {
+    Flow.ending(:raises(caught.replaced_by(next)))
+  } else {
+    flow
+  }
 }
 
 fn Rehearsal.note_caught(edit self, cause: Cause) {
@@ -288,7 +313,7 @@ fn Rehearsal.run_with(edit self, code: Source, parts: With) -> Flow fails Stop {
     match any_catches(handled, exception.class) {
       some(false) => {
         _ = @call_manager(manager, exit, parts.is_async) catch :raised(next) {
-          fail exception.replaced_by(next)
+          fail Stop.raised(exception.replaced_by(next))
         }
 
         fail Stop.raised(exception)
@@ -307,7 +332,9 @@ fn Rehearsal.run_with(edit self, code: Source, parts: With) -> Flow fails Stop {
 
   _ = @call_manager(manager, exit, parts.is_async)
   may_have_suppressed = not handled.is_empty() and @unknown_steps != steps
-  if may_have_suppressed { flow.either(Flow {}) } else { flow }
+  if not may_have_suppressed { return flow }
+
+  Flow { ..flow.either(Flow {}), may_have_exited: needs_unseen_error(flow, handled) }
 }
 
 fn Rehearsal.call_manager(edit self, manager: Value, method: Str, is_async: Bool) -> Value

@@ -74,8 +74,10 @@ fn Rehearsal.choose(edit self, code: Source, choice: Choice) -> Value fails Stop
     return @evaluate(code, side)
   }
 
-  then = if choice.then is some(side) { @maybe_evaluate(code, side) } else { test }
-  otherwise = if choice.otherwise is some(side) { @maybe_evaluate(code, side) } else { test }
+  (then, first) = choice.then.map(side => @maybe_evaluate(code, side)) else (test, Flow {})
+  (otherwise, second) =
+    choice.otherwise.map(side => @maybe_evaluate(code, side)) else (test, Flow {})
+  if first.either(second).sure_end() is some(end) { fail Stop.dead_end(end) }
   then.either(otherwise)
 }
 

@@ -54,11 +54,11 @@ fn Rehearsal.import_module(edit self, name: Str) -> Value fails Stop {
 
 // Python would load a module again after a failure, but a rehearsal starts each one only once.
 fn Rehearsal.import_again(edit self, name: Str) {
-  failure = @failed_loads.swap_remove(name) else return
+  cause = @failed_loads.swap_remove(name) else return
   @lose_track(:loaded_again(name))
   @open(@modules.started(name).scope)
 
-  if failure.cause is :missing(finding)
+  if cause is :missing(finding)
       and finding.problem.half_loaded_name() is some((module, needed))
       and not @names_of(module).values.has(needed) {
     @add_risk(finding, @here())
@@ -158,7 +158,8 @@ fn Rehearsal.load(edit self, name: Str, location: Location, parent: Str) fails S
   errors_before = @possible_errors
   @run_module(ticket, scope) catch stop {
     @modules.finish(take ticket, :failed)
-    if stop is :raised(exception) { @failed_loads[name] = exception }
+    if stop is :raised(exception) { @failed_loads[name] = exception.cause }
+    if stop is :dead_end(_) { @failed_loads[name] = :own([]) }
     fail stop
   }
 
@@ -180,7 +181,7 @@ fn Rehearsal.run_module(edit self, ticket: Ticket, scope: ScopeId) fails Stop {
   match project.files.get(file) else panic("a module's file is in the project") {
     :parsed(code) => {
       @late_attributes.add_all(code.late_attributes)
-      @in_frame(scope, rehearsal => { _ = rehearsal.run_block(code, code.body) })
+      @in_frame(scope, rehearsal => { _ = rehearsal.run_body(code, code.body) })
     }
     :unreadable(reason) => fail Stop.gave_up(:cannot_read(@frames(), file, reason))
     :compiled => {}

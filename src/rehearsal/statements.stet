@@ -6,14 +6,40 @@ type Flow {
   may_return: Bool = false,
   may_break: Bool = false,
   may_continue: Bool = false,
+  dead_end: DeadEnd? = none,  // If it never goes on, how the ways that aren't those jumps end.
+  // It exits unless something happens that the rehearsal didn't see.
+  may_have_exited: Bool = false,
+}
+
+// How code ends whichever way its doubtful parts go. The first that may happen is taken.
+type DeadEnd = exits | endless | raises(Exception)
+
+fn DeadEnd.or_else(self, other: DeadEnd) -> DeadEnd {
+  if other is :exits or (other is :endless and self is :raises(_)) { other } else { self }
+}
+
+fn Flow.ending(take dead_end: DeadEnd) -> Flow { Flow { never_goes_on: true, dead_end } }
+
+// How it ends, if there's no way past it at all.
+fn Flow.sure_end(self) -> DeadEnd? {
+  if @may_leave() { none } else { @dead_end }
 }
 
 fn Flow.may_leave(self) -> Bool { @may_return or @may_break or @may_continue }
 
+fn Flow.is_bound_to_exit(self) -> Bool { @may_have_exited or @sure_end() is some(:exits) }
+
+fn Flow.may_be_stuck(self) -> Bool { @may_have_exited or (@never_goes_on and not @may_leave()) }
+
 // The flow of code that does one thing or the other.
 fn Flow.either(self, other: Flow) -> Flow {
+  never_goes_on = @never_goes_on and other.never_goes_on
+  dead_end = @dead_end.map(end => end.or_else(other.dead_end else end)) else other.dead_end
   Flow {
-    never_goes_on: @never_goes_on and other.never_goes_on,
+    never_goes_on,
+    dead_end: if never_goes_on { dead_end } else { none },
+    may_have_exited: (@may_have_exited and other.may_be_stuck())
+      or (other.may_have_exited and @may_be_stuck()),
     may_return: @may_return or other.may_return,
     may_break: @may_break or other.may_break,
     may_continue: @may_continue or other.may_continue,
@@ -21,7 +47,19 @@ fn Flow.either(self, other: Flow) -> Flow {
 }
 
 fn Flow.followed_by(self, next: Flow) -> Flow {
-  Flow { ..@either(next), never_goes_on: next.never_goes_on }
+  Flow {
+    ..@either(next),
+    never_goes_on: next.never_goes_on,
+    dead_end: next.dead_end,
+    may_have_exited: @may_have_exited or (next.may_have_exited and not @may_leave()),
+  }
+}
+
+// Runs the body of a module, a class or a function. Its dead end is its caller's too.
+fn Rehearsal.run_body(edit self, code: Source, block: BlockId) -> Flow fails Stop {
+  flow = @run_block(code, block)
+  if flow.sure_end() is some(end) { fail Stop.dead_end(end) }
+  flow
 }
 
 fn Rehearsal.run_block(edit self, code: Source, block: BlockId) -> Flow fails Stop {
@@ -38,7 +76,8 @@ fn Rehearsal.run_statements(
 ) -> Flow fails Stop {
   steps = @unknown_steps
   for at, statement in statements {
-    flow = @run(code, statement)
+    flow = @run(code, statement) catch :dead_end(end) { Flow.ending(end) }
+    if flow.may_have_exited { @doubt_the_rest(statement.line) }
     if flow.never_goes_on { return flow }
     if flow.may_leave() or (is_guarded and @unknown_steps != steps) {
       @move_to(statement.line)
@@ -66,6 +105,11 @@ fn Rehearsal.run(edit self, code: Source, statement: Statement) -> Flow fails St
     :branch(test, then, otherwise) => return match @evaluate(code, test).is_true() {
       some(is_true) => @run_block(code, if is_true { then } else { otherwise })
       none => @run_either(code, then, otherwise, statement.line)
+    }
+    :one_of(blocks) => {
+      var flow = Flow { never_goes_on: true }
+      for block in blocks { flow = flow.either(@maybe_run(code, block, statement.line)) }
+      return flow
     }
     :while_loop(test, loop_parts) => return @run_while(code, test, loop_parts, statement.line)
     :for_loop(items, targets, loop_parts) =>
@@ -143,12 +187,27 @@ fn Rehearsal.finish_loop(
   @expire_literals()
 
   @move_to(line)
+  first_raise = @possible_raises.size
   passes = last_pass.either(@doubtfully(rehearsal => {
     for target in targets { rehearsal.assign(code, target, :unknown) }
     rehearsal.run_block(code, parts.body)
   }))
 
-  Flow { may_return: passes.may_return }.either(@maybe_run(code, parts.otherwise, line))
+  end = if parts.is_endless {
+    _ = @unknown_step()  // It can be interrupted.
+    may_exit = @possible_raises[first_raise..].has(:outside(system_exit))
+    Flow.ending(if may_exit { :exits } else { :endless })
+  } else {
+    @maybe_run(code, parts.otherwise, line)
+  }
+
+  flow = Flow { may_return: passes.may_return }
+  if not parts.has_way_out or (passes.may_return and not passes.may_break) {
+    return flow.followed_by(end)
+  }
+
+  // A later pass may come to a break that these didn't.
+  Flow { ..flow.either(end), may_have_exited: not passes.may_break and end.is_bound_to_exit() }
 }
 
 fn Rehearsal.assign(edit self, code: Source, target: Target, value: Value) fails Stop {
