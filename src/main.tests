@@ -353,3 +353,24 @@ test "nothing is imported after code that can only exit" with scenarios {
     expect run_beside_cycle("{script}\nimport a\n") == CommandResult { stdout: "run.py: ok\n" }
   })
 }
+
+test "a name that another module has deleted is missing" with scenarios {
+  with_tools(() => {
+    files = [
+      ("run.py", "import a\n"),
+      ("a.py", "X = 0\nimport b\nX = 1\n"),
+      ("b.py", "import a\ndel a.X\nfrom a import X\n"),
+    ]
+    stdout = """
+      run.py: broken cycle
+        run.py:1  __main__  import a
+        a.py:2    a         import b
+        b.py:3    b         from a import X
+        ImportError: a is half-loaded, and hasn't defined X yet.
+        Defined so far: nothing
+        X is defined at a.py:3.
+
+      """
+    expect run_in(files, "work work/run.py") == CommandResult { exit_code: 1, stdout }
+  })
+}
