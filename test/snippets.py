@@ -292,6 +292,26 @@ def supplier(random):
     return f"{use}\n{IN_A}\n" + random.choice(seen + [f"{code}  {UNSEEN}" for code in unseen])
 
 
+def deletion(random):
+    """The late name is defined early too, and then may be deleted in any way before it's used."""
+    def perhaps(line):
+        return random.choice([line, line, f"if {SWITCH}: {line}"])
+
+    name = random.choice(["LATE", "LATE", "EARLY"])
+    in_a = random.choice(["pass", "pass", perhaps(f"del {name}")])
+    in_b = random.choice([
+        perhaps(f"del a.{name}"),
+        perhaps(f"m = a; x = 1; del x, [m.{name}]"),
+        perhaps(f"delattr(a, '{name}')"),
+        f"def drop(m): del m.{name}\n{perhaps('drop(a)')}",
+        f"def drop(m): del m.{name}",
+        f"del a.{name}\na.{name} = 2",
+        "class C:\n    x = property(lambda _: a.LATE, None, lambda _: None)\ndel a.LATE, C().x\na.LATE = 2",
+    ])
+    use = random.choice(["a.LATE", "from a import LATE", "getattr(a, 'LATE')", "a.__name__"])
+    return f"{in_b if in_a == 'pass' else ''}\n{use}\n{IN_A}\nimport os\nLATE = 0\n{in_a}"
+
+
 def exports(random):
     """An __all__ in module a that's built in any way, and may list the late name."""
     first, second = (random.choice(["['EARLY']", "['LATE']", "[]"]) for _ in range(2))
@@ -309,5 +329,5 @@ def exports(random):
 # Each generator, and how many times to call it.
 FAMILIES = {
     hierarchy: 500, mixins: 500, wrapped: 500, signature: 300, manager: 300, handler: 500, position: 600,
-    passes: 300, dead_end: 800, flag: 300, reassigned: 600, override: 300, supplier: 500, exports: 300,
+    passes: 300, dead_end: 800, flag: 300, reassigned: 600, override: 300, supplier: 500, deletion: 400, exports: 300,
 }
