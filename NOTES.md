@@ -66,7 +66,7 @@
   function in a loaded module assigns to an attribute of that name, a literal lasts until the next call,
   loop or assignment that isn't followed. One that a function declares global is never relied on.
 - A name that a half-loaded module has still to define "may break" if a function that wasn't followed
-  may have set it, if the module's `__getattr__` may refuse it, or if a computed `__all__` may list it.
+  may have set it, if a `del` only may have removed it, if the module's `__getattr__` may refuse it, or if a computed `__all__` may list it.
 - Loops inside each other are followed pass by pass for at most 1,000 passes. An inner one that would
   go past that is uncertain, and nothing is known of its variable.
 - Recursion isn't followed, and one call from a module's body follows each function at most 100

@@ -70,7 +70,7 @@ type Rehearsal {
     call_setattr,
     define,
     define_in,
-    delete,
+    delete_in,
     doubt_the_rest,
     drop_caught,
     expire_literals,

@@ -414,6 +414,8 @@ class Translator:
         match target:
             case ast.Name(name):
                 return [Action.delete(name)]
+            case ast.Attribute(owner, name):
+                return [Action.delete_attribute(self.expression(owner), name)]
             case ast.Tuple(parts) | ast.List(parts):
                 return [action for part in parts for action in self.delete(part)]
             case _:

@@ -48,6 +48,7 @@ pub type Action =
   | evaluate(ExpressionId)
   | assign(targets: List<Target>, value: ExpressionId)
   | delete(Text)
+  | delete_attribute(owner: ExpressionId, name: Text)
   | import_module(path: Text, alias: Text?)
   | import_names(origin: Origin, names: List<ImportedName>)
   | import_all(Origin)

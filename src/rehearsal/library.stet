@@ -13,6 +13,7 @@ type Behavior =
   | gets_attribute
   | tests_attribute
   | sets_attribute
+  | deletes_attribute
   | reaches_names    // It gives access to the names of its argument, or else of its caller.
   | runs_text        // It may change those names at once, too.
   | reaches_modules  // Through it, code can define names in any module.
@@ -37,6 +38,7 @@ table behavior_of(path: Str) -> Behavior {
   "builtins.getattr"                     => :gets_attribute
   "builtins.hasattr"                     => :tests_attribute
   "builtins.setattr"                     => :sets_attribute
+  "builtins.delattr"                     => :deletes_attribute
   "builtins.globals" or "builtins.locals" or "builtins.vars" => :reaches_names
   "builtins.exec"                        => :runs_text
   "sys.modules" or "sys.meta_path" or "sys._getframe" or "enum.global_enum" => :reaches_modules
@@ -75,6 +77,11 @@ fn Rehearsal.call_outside(edit self, path: Str, arguments: [Passed]) -> Value fa
     :gets_attribute => @call_getattr(arguments)
     :tests_attribute => @call_hasattr(arguments)
     :sets_attribute => @call_setattr(arguments)
+    :deletes_attribute => {
+      [owner, :text(name)] = values_of(arguments) else return @skip_call(arguments)
+      @delete_attribute(owner, name)
+      :nothing
+    }
     :reaches_names => {
       @expose(
         if first is :module(module) { @modules.started(module).scope } else { @module_scope() }

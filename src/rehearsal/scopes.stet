@@ -17,7 +17,7 @@ type Scope {
   result: Value? = none,  // What a call has returned.
   opened_at: Place? = none,  // Since then, it may have names that the rehearsal didn't see.
   is_exposed: Bool = false,  // Code may have kept a way to change its names at any time.
-  maybe_set: Map<Text, Place> = Map(),  // Globals that the call at this place may have defined.
+  maybe_set: Map<Text, Place> = Map(),  // Globals that it may have, by the code at this place.
   early_stars: List<EarlyStar> = [],
   latest_in_doubt: Map<Text, DoubtfulValue> = Map(),
 }
@@ -101,9 +101,17 @@ fn Rehearsal.may_hide(self, scope: ScopeId, name: Str) -> Bool {
   }
 }
 
-fn Rehearsal.delete(edit self, name: Str) {
-  scope = @owner_of(name)
-  if @is_certain_for(scope) { @scopes[scope].names.delete(name) }
+fn Rehearsal.delete_in(edit self, scope: ScopeId, name: Str) {
+  if not @is_certain_for(scope) {
+    // A name that may be left counts as defined, unless a cycle could be blamed for its absence.
+    if @scopes[scope].kind is not :module(_) or not @scopes[scope].names.values.has(name) { return }
+    running = @stack.first_where(activation => activation.scope == scope) else return
+    if @definition(scope, name, running.line) is none { return }
+    @scopes[scope].maybe_set[name] = @doubt?.place else @here()
+  }
+
+  @scopes[scope].names.delete(name)
+  _ = @scopes[scope].latest_in_doubt.swap_remove(name)
 }
 
 // Drops what's known of a variable's value, if it's defined.

@@ -98,7 +98,8 @@ fn Rehearsal.run(edit self, code: Source, statement: Statement) -> Flow fails St
       value = @evaluate(code, expression)
       for target in targets { @assign(code, target, value) }
     }
-    :delete(name) => @delete(name)
+    :delete(name) => @delete_in(@owner_of(name), name)
+    :delete_attribute(owner, name) => @delete_attribute(@evaluate(code, owner), name)
     :import_module(path, alias) => @run_import(path, alias)
     :import_names(origin, imported) => @run_import_from(origin, imported)
     :import_all(origin) => @run_import_all(origin)
@@ -226,4 +227,15 @@ fn Rehearsal.set_attribute(edit self, owner: Value, name: Str, value: Value) {
     :object(receiver) => @define_in(@classes[receiver.class_id()].scope, name, :unknown)
     else => @expire_literals(:text(name))
   }
+}
+
+fn Rehearsal.delete_attribute(edit self, owner: Value, name: Str) fails Stop {
+  :module(module) = owner else {
+    _ = @unknown_step()
+    return
+  }
+
+  scope = @modules.started(module).scope
+  _ = @global(scope, name, :attribute_error)
+  @delete_in(scope, name)
 }
