@@ -374,3 +374,12 @@ test "a name that another module has deleted is missing" with scenarios {
     expect run_in(files, "work work/run.py") == CommandResult { exit_code: 1, stdout }
   })
 }
+
+test "a submodule isn't loaded if its package's __getattr__ answers for it" with scenarios {
+  with_tools(() => {
+    hook = "def __getattr__(name):\n    if name == \"m\":\n        return 1\n    raise AttributeError(name)\n"
+    write_file("work/p/__init__.py", hook)
+    write_file("work/p/m.py", "import a\n")
+    expect run_beside_cycle("from p import m\n") == CommandResult { stdout: "run.py: ok\n" }
+  })
+}
