@@ -17,16 +17,20 @@ import sys
 from against_python import Report, expect
 from projects import SWITCH, Launch
 from real_runs import every_run
-from snippets import ENDS, FAMILIES, IN_A, UNSEEN
+from snippets import ENDS, FAMILIES, IN_A, IN_M, IN_P, UNSEEN
 
 LEAST_CASES = 5  # Each family needs this many that break, and this many that can work.
 
 
 def write_case(folder, code):
+    code, has_package, in_p = code.partition(IN_P)
     in_b, _, in_a = code.partition(IN_A)
     files = {"main.py": "import a", "a.py": f"EARLY = 1{in_a}\nimport b\nLATE = 1", "b.py": f"import a, os\n{in_b}"}
-    os.makedirs(folder)
+    if has_package:
+        in_p, _, in_m = in_p.partition(IN_M)
+        files |= {"p/__init__.py": f"import os{in_p}", "p/m.py": f"import a{in_m}", "p/other.py": "VALUE = 1"}
     for name, text in files.items():
+        os.makedirs(os.path.dirname(f"{folder}/{name}"), exist_ok=True)
         with open(f"{folder}/{name}", "w") as file:
             file.write(text + "\n")
 

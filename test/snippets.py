@@ -5,6 +5,8 @@ SLOT = "SLOT"  # One of these in each snippet needs a.LATE, and the others do no
 UNSEEN = "# It's changed by code that isn't followed."  # So "may break" is a right answer too.
 ENDS = "# It may end before it needs the name."
 IN_A = "# The rest is in a.py, before it imports b."
+IN_P = "# The rest is in p/__init__.py."
+IN_M = "# The rest is in p/m.py."
 
 
 def fill_one_slot(random, lines):
@@ -292,6 +294,35 @@ def supplier(random):
     return f"{use}\n{IN_A}\n" + random.choice(seen + [f"{code}  {UNSEEN}" for code in unseen])
 
 
+def lazy_package(random):
+    """A package whose __getattr__ may answer for a submodule, load it, or refuse it."""
+    name = random.choice("mmn")
+    test = random.choice([
+        f"name == '{name}'", f"name in ('x', '{name}')", f"name not in {{'x', '{name}'}}", "True",
+        f"(name in NAMES  {UNSEEN}\n)",
+    ])
+    answer = random.choice([
+        "return Stub", "print(f'{name} is old', end='', file=io.StringIO()); return Stub",
+        "return import_module('.' + name, __name__)", "return import_module(f'{__name__}.{name}')",
+        "import p.m; return p.m", "from . import other; return other", "raise AttributeError(name)",
+        f"return getattr(types.SimpleNamespace({name}=Stub), name)  {UNSEEN}",
+    ])
+    hook = ["def __getattr__(name):", f"    if name != 'other' and {test}: {answer}", "    raise AttributeError(name)"]
+    use, in_m = random.choice([
+        ("from p import m", "a.LATE"),
+        ("from p import *", "a.LATE"),
+        ("from p import m\nm.VALUE\na.LATE", "VALUE = 1"),
+        ("from p import m\nm.VALUE", "VALUE = 1"),
+        ("from p import m\nm.run()", "def run(): a.LATE"),
+        *[("import p.m", "from p import m\na.LATE")] * ("p.m" not in answer),  # Or it would recurse.
+    ])
+    return "\n".join([
+        use, IN_P, "import io, types", "from importlib import import_module", f"__all__ = ['m']; NAMES = ['{name}']",
+        "class Stub:", "    VALUE = 1", "    def run(): pass",
+        *random.choice([hook, hook, hook, [f"if {SWITCH}:", *indented(hook)]]), IN_M, in_m,
+    ])
+
+
 def deletion(random):
     """The late name is defined early too, and then may be deleted in any way before it's used."""
     def perhaps(line):
@@ -329,5 +360,5 @@ def exports(random):
 # Each generator, and how many times to call it.
 FAMILIES = {
     hierarchy: 500, mixins: 500, wrapped: 500, signature: 300, manager: 300, handler: 500, position: 600,
-    passes: 300, dead_end: 800, flag: 300, reassigned: 600, override: 300, supplier: 500, deletion: 400, exports: 300,
+    passes: 300, dead_end: 800, flag: 300, reassigned: 600, override: 300, supplier: 500, lazy_package: 900, deletion: 400, exports: 300,
 }
