@@ -17,7 +17,8 @@
 ## Other rules
 - There's no second load. Where Python would load a module again after a failed import, the report
   says that it lost track, and nothing after that point is called broken.
-- Where `python -m` would try one of the script's packages twice, the first try is reported.
+- Where `python -m` would try one of the script's packages twice, the first try is reported. So
+  is the first try of a submodule that its package's `__getattr__` fails to load for `from p import m`.
 - A cycle that breaks only if something that a real run knows goes a certain way "may break". Its stack
   is shown, and its exit code is 0.
 - A missing name that no cycle is to blame for, such as a typo, "fails, but not because of a cycle".
@@ -67,6 +68,10 @@
   loop or assignment that isn't followed. One that a function declares global is never relied on.
 - A name that a half-loaded module has still to define "may break" if a function that wasn't followed
   may have set it, if a `del` only may have removed it, if the module's `__getattr__` may refuse it, or if a computed `__all__` may list it.
+- `from p import m` asks p's `__getattr__` before it loads p/m.py. That file only may be loaded if the
+  hook may refuse the name, or passes it to code that isn't followed. For this, `in` is decided if the names are
+  written out, there or in a variable that the file doesn't change. Any module's `__getattr__` can join
+  known texts by `+` or an f-string.
 - Loops inside each other are followed pass by pass for at most 1,000 passes. An inner one that would
   go past that is uncertain, and nothing is known of its variable.
 - Recursion isn't followed, and one call from a module's body follows each function at most 100

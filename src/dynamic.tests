@@ -97,3 +97,27 @@ test "a loop that imports each name into globals() doesn't hide a later cycle" {
   expect in_cycle("import importlib, sys\nfor name in ('json', 'csv'): {body}\na.LATE")
     == broken_at([4])
 }
+
+test "a submodule that's still loading doesn't hide what its package's __getattr__ gives" {
+  files = """
+    ## main.py
+    import p.m
+    ## p/__init__.py
+    import p.other
+    def __getattr__(name):
+      if TEST: return p.other
+      raise AttributeError(name)
+    ## p/other.py
+    X = 1
+    ## p/user.py
+    from p import m
+    m.X
+    ## p/m.py
+    import p.user
+    X = 1
+    """
+  stack = "AttributeError p.m.X at main.py:1 p/m.py:1 p/user.py:2"
+  expect verdict_of(files.replace("TEST", "name == 'm'")) == "ok"
+  expect verdict_of(files.replace("TEST", "name == 'n'")) == "cycle: {stack}"
+  expect verdict_of(files.replace("TEST", "input()")) == "may: {stack}"
+}

@@ -44,9 +44,10 @@ type Rehearsal {
   possible_errors: Int = 0,
   possible_raises: List<Value> = [],  // The class of each exception that has ended doubtful code.
   guard: Guard? = none,
+  asked_name: Text? = none,  // The submodule that a package's __getattr__ is being asked for.
   // Modules that a real run may not have loaded, or not to their end.
   unsure_loads: Set<Text> = Set(),
-  failed_loads: Map<Text, Cause> = Map(),
+  failed_loads: Map<Text, Exception> = Map(),
   caught_cycles: List<CaughtCycle> = [],
   lookalikes: Set<Text> = Set(),  // Outside modules that have been noted as perhaps the project's.
   risks: List<Risk> = [],
@@ -78,6 +79,7 @@ type Rehearsal {
     expose_running_modules,
     forget,
     forget_literal,
+    hand_over,
     import_again,
     lose_track,
     mark_open,

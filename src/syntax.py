@@ -1,6 +1,7 @@
 """The Python side of syntax.stet. It reads code with ast, and never runs any of it."""
 import ast
 import builtins
+import collections
 import importlib.util
 import io
 import sys
@@ -61,7 +62,7 @@ def parse(contents):
 
     sys.setrecursionlimit(TRANSLATOR_RECURSION_LIMIT)
     respell_private_names(tree)
-    translator = Translator()
+    translator = Translator(name_tables(tree) if b"__getattr__" in contents else {})
     body = translator.block(tree.body)
     return Source(
         body=body,
@@ -130,6 +131,31 @@ def listed_names(tree):
     return [ListedName(as_utf8(part.value), part.lineno) for part in parts if is_text(part)]
 
 
+def name_tables(tree):
+    """The texts of each collection that's written out at the top level, and that the file doesn't change."""
+    changes = collections.Counter()
+    for node in ast.walk(tree):
+        match node:
+            case ast.Name(name, ast.Store()) | ast.Subscript(ast.Name(name), _, ast.Store() | ast.Del()):
+                changes[name] += 1
+            case ast.Attribute(ast.Name(name), method) if method not in ("get", "items", "keys", "values"):
+                changes[name] += 1
+
+    tables = {}
+    for node in tree.body:
+        match node:
+            case ast.Assign([ast.Name(name)], value) | ast.AnnAssign(ast.Name(name), _, value) if changes[name] == 1:
+                tables[name] = written_texts(value)
+    return tables
+
+
+def written_texts(collection):
+    match collection:
+        case ast.List(items) | ast.Tuple(items) | ast.Set(items) | ast.Dict(items) if all(map(is_text, items)):
+            return [as_utf8(item.value) for item in items]
+    return None
+
+
 def is_all(node):
     return isinstance(node, ast.Name) and node.id == "__all__"
 
@@ -184,6 +210,7 @@ class Scope:
         self.nonlocals = set()
         self.assigned = []
         self.jumps = set()  # Whether the innermost loop has a "break" or a "return".
+        self.is_getattr = False  # A module's, which is called with a name that's known.
         self.yields = False
         self.has_handlers = False
         self.may_return_true = False
@@ -192,7 +219,8 @@ class Scope:
 class Translator:
     """Turns one file's tree into statements and expressions, in the order that Python runs them."""
 
-    def __init__(self):
+    def __init__(self, name_tables):
+        self.name_tables = name_tables
         self.blocks = []
         self.expressions = []
         self.definitions = {}
@@ -447,6 +475,7 @@ class Translator:
         evaluated = [self.expression(each) for each in annotations if each and self.evaluates_annotations]
 
         self.scopes.append(Scope("function"))
+        self.scopes[-1].is_getattr = name == "__getattr__" and len(self.scopes) == 2
         self.scopes[-1].assigned += [each.arg for each in declared]
         return self.finish_function(name, parameters, evaluated, body, isinstance(node, ast.AsyncFunctionDef))
 
@@ -524,9 +553,28 @@ class Translator:
     def choice(self, test, then, otherwise):
         return self.add(Expression.choice(Choice(test, then, otherwise)))
 
+    def text_operation(self, node):
+        """The usual ways for a module's __getattr__ to test a name, and to make a submodule's from it."""
+        match node:
+            case ast.Compare(item, [ast.In() | ast.NotIn() as operator], [table]):
+                texts = self.name_tables.get(table.id) if isinstance(table, ast.Name) else written_texts(table)
+                if texts:
+                    test = self.add(Expression.membership(self.expression(item), self.expression(table), texts))
+                    return test if isinstance(operator, ast.In) else self.add(Expression.negation(test))
+            case ast.BinOp(left, ast.Add(), right):
+                return self.add(Expression.joined([self.expression(left), self.expression(right)]))
+            case ast.JoinedStr(parts):
+                return self.add(Expression.joined([self.expression(part) for part in parts]))
+            case ast.FormattedValue(value, conversion=-1, format_spec=None):
+                return self.expression(value)
+        return None
+
     def expression(self, node):
         if isinstance(node, ast.Compare) and self.scopes[-1].kind == "module":
             self.has_main_guard |= any(is_text(part) and part.value == "__main__" for part in ast.walk(node))
+
+        if self.scopes[-1].is_getattr and (worked_out := self.text_operation(node)) is not None:
+            return worked_out
 
         match node:
             case ast.Name(name):

@@ -107,6 +107,8 @@ pub type Expression =
   | sequence(List<ExpressionId>)
   | negation(ExpressionId)
   | equality(ExpressionId, ExpressionId)
+  | membership(item: ExpressionId, collection: ExpressionId, written: List<Text>)
+  | joined(parts: List<ExpressionId>)  // By + or in an f-string.
   | choice(Choice)
   | binding(name: Text, value: ExpressionId)
   | other(parts: List<ExpressionId>)  // Evaluates its parts in order, and gives an unknown value.

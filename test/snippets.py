@@ -299,7 +299,7 @@ def lazy_package(random):
     name = random.choice("mmn")
     test = random.choice([
         f"name == '{name}'", f"name in ('x', '{name}')", f"name not in {{'x', '{name}'}}", "True",
-        f"(name in NAMES  {UNSEEN}\n)",
+        "name in TABLE", f"(name in ADDED  {UNSEEN}\n)",
     ])
     answer = random.choice([
         "return Stub", "print(f'{name} is old', end='', file=io.StringIO()); return Stub",
@@ -317,7 +317,8 @@ def lazy_package(random):
         *[("import p.m", "from p import m\na.LATE")] * ("p.m" not in answer),  # Or it would recurse.
     ])
     return "\n".join([
-        use, IN_P, "import io, types", "from importlib import import_module", f"__all__ = ['m']; NAMES = ['{name}']",
+        use, IN_P, "import io, types", "from importlib import import_module", "__all__ = ['m']",
+        f"TABLE = {{'{name}': 1}}; ADDED = ['x']; ADDED.append('{name}')",
         "class Stub:", "    VALUE = 1", "    def run(): pass",
         *random.choice([hook, hook, hook, [f"if {SWITCH}:", *indented(hook)]]), IN_M, in_m,
     ])

@@ -131,6 +131,7 @@ fn Rehearsal.call(edit self, callee: Value, arguments: [Passed]) -> Value fails 
 // Code that isn't followed may call any of the project's functions, and so set their globals.
 fn Rehearsal.skip_call(edit self, arguments: [Passed]) -> Value fails Stop {
   for argument in arguments { @maybe_resume(argument.value) }
+  @hand_over(arguments)
 
   for closure in replace(edit @global_setters, []) {
     module = @modules.started(@scopes[@closures[closure].scope].module).scope
@@ -215,19 +216,26 @@ fn Rehearsal.run_call(edit self, closure: ClosureId, scope: ScopeId) -> Value fa
   @scopes[scope].result else :unknown
 }
 
-// Recursion isn't followed, unless another module has started loading in between.
-fn Rehearsal.should_follow(edit self, closure: ClosureId, followed: Followed) -> Bool {
-  var is_outermost = true
+// The calls that have been started since the innermost module's body was.
+fn Rehearsal.running_calls(self) -> List<ClosureId> {
+  var calls = List<ClosureId>()
   for activation in reverse @stack {
     match @scopes[activation.scope].kind {
       :module(_) => break
       :class(_, _) => {}
-      :call(running) if running == closure => return false
-      :call(_) => is_outermost = false
+      :call(closure) => calls.push(closure)
     }
   }
 
-  if is_outermost { @times_followed.clear() }
+  calls
+}
+
+// Recursion isn't followed, unless another module has started loading in between.
+fn Rehearsal.should_follow(edit self, closure: ClosureId, followed: Followed) -> Bool {
+  running = @running_calls()
+  if running.has(closure) { return false }
+
+  if running.is_empty() { @times_followed.clear() }
   edit times = @times_followed.get_or_insert(followed, 0)
   times += 1
   if times <= max_calls_per_function { return true }

@@ -38,9 +38,39 @@ fn Rehearsal.ask_getattr(edit self, scope: ScopeId, name: Str) -> Value? fails S
   }
 }
 
+type Answer = given(Value) | refused | unsure
+
+// Python asks a package's __getattr__ for a name before it takes that for a submodule's.
+fn Rehearsal.ask_for_submodule(edit self, package: Str, name: Str) -> Answer fails Stop {
+  scope = @modules.started(package).scope
+  hook = @scopes[scope].names.values.get("__getattr__") else return :refused
+
+  // A hook that imports from its own package counts on being refused.
+  if hook is :function(closure) and @running_calls().has(closure) { return :refused }
+
+  (errors, raises) = (@possible_errors, @possible_raises.size)
+  outer = replace(edit @asked_name, name)
+  answer = @ask_getattr(scope, name) catch stop {
+    @asked_name = outer
+    fail stop
+  }
+
+  @asked_name = outer
+  value = answer else return :refused
+  may_refuse = @possible_errors > errors or @possible_raises.size > raises
+  may_lack_hook = @scopes[scope].latest_in_doubt.has("__getattr__")
+  if may_refuse or may_lack_hook { :unsure } else { :given(value) }
+}
+
+// Code that isn't followed may refuse the name that a __getattr__ passes on to it.
+fn Rehearsal.hand_over(edit self, arguments: [Passed]) {
+  if @asked_name is some(name) and values_of(arguments).has(:text(name)) { @possible_error() }
+}
+
 fn values_of(arguments: [Passed]) -> List<Value> { arguments.map(argument => argument.value) }
 
 fn Rehearsal.call_getattr(edit self, arguments: [Passed]) -> Value fails Stop {
+  if arguments is [owner, _] and owner.value is not :module(_) { @hand_over(arguments) }
   match values_of(arguments) {
     [owner, :text(name)] => @attribute(owner, name)
     else => @unknown_step()

@@ -35,6 +35,12 @@ fn Rehearsal.evaluate(edit self, code: Source, expression: ExpressionId) -> Valu
     :nothing => :nothing
     :negation(operand) => as_value(@evaluate(code, operand).is_true().map(truth => not truth))
     :equality(left, right) => as_value(@evaluate(code, left).equals(@evaluate(code, right)))
+    // Another module could add to the collection, so this is only trusted to choose a submodule.
+    :membership(item, collection, written) => match @evaluate_all(code, [item, collection]) {
+      [:text(text), _] if @asked_name is not none => :truth(written.has(text))
+      else => @unknown_step()
+    }
+    :joined(parts) => joined(@evaluate_all(code, parts)) else @unknown_step()
     :choice(choice) => @choose(code, choice)
     :binding(name, bound) => {
       value = @evaluate(code, bound)
@@ -67,6 +73,16 @@ fn as_value(truth: Bool?) -> Value {
   if truth is some(known) { :truth(known) } else { :unknown }
 }
 
+fn joined(parts: [Value]) -> Value? {
+  var whole = ""
+  for part in parts {
+    :text(text) = part else return none
+    whole.add(text)
+  }
+
+  :text(whole)
+}
+
 fn Rehearsal.choose(edit self, code: Source, choice: Choice) -> Value fails Stop {
   test = @evaluate(code, choice.test)
   if test.is_true() is some(is_true) {
@@ -90,6 +106,16 @@ fn Rehearsal.attribute(edit self, owner: Value, name: Str) -> Value fails Stop {
       if behavior_of(member) is :reaches_modules { @expose_running_modules() }
       _ = @unknown_step()
       :outside(member)
+    }
+    :perhaps(:module(module)) => {
+      var value = Value.unknown
+      _ = @doubtfully(rehearsal => {
+        value = rehearsal.module_attribute(module, name, :attribute_error)
+        Flow {}
+      })
+
+      _ = @unknown_step()
+      :perhaps(value)
     }
     :object(receiver) => @member(receiver, name)
     :descriptor(:property, getter) if name is "setter" | "deleter" => :accessor_adder(getter)

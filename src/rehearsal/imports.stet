@@ -54,11 +54,11 @@ fn Rehearsal.import_module(edit self, name: Str) -> Value fails Stop {
 
 // Python would load a module again after a failure, but a rehearsal starts each one only once.
 fn Rehearsal.import_again(edit self, name: Str) {
-  cause = @failed_loads.swap_remove(name) else return
+  failure = @failed_loads.swap_remove(name) else return
   @lose_track(:loaded_again(name))
   @open(@modules.started(name).scope)
 
-  if cause is :missing(finding)
+  if failure.cause is :missing(finding)
       and finding.problem.half_loaded_name() is some((module, needed))
       and not @names_of(module).values.has(needed) {
     @add_risk(finding, @here())
@@ -158,8 +158,12 @@ fn Rehearsal.load(edit self, name: Str, location: Location, parent: Str) fails S
   errors_before = @possible_errors
   @run_module(ticket, scope) catch stop {
     @modules.finish(take ticket, :failed)
-    if stop is :raised(exception) { @failed_loads[name] = exception.cause }
-    if stop is :dead_end(_) { @failed_loads[name] = :own([]) }
+    match stop {
+      :raised(exception) | :dead_end(:raises(exception)) => @failed_loads[name] = exception
+      :dead_end(_) => @failed_loads[name] = Exception { class: :unknown, cause: :own(@frames()) }
+      :gave_up(_) => {}
+    }
+
     fail stop
   }
 
@@ -246,10 +250,36 @@ fn Rehearsal.import_if_submodule(edit self, package: Str, name: Str) fails Stop 
   }
 
   if @find_submodule(package, name) is none { return @note_other_part(package, submodule) }
-  _ = @import_module(submodule)
+  was_started = @modules.by_name.has(submodule)
+  match @ask_for_submodule(package, name) {
+    :given(_) => {}
+    :refused => {
+      // If the hook's own load of it failed, Python tries again. The first try is reported.
+      if not was_started and @failed_loads.get(submodule) is some(failure) {
+        fail Stop.raised(failure)
+      }
+
+      @import_submodule(submodule)
+    }
+    :unsure => {
+      is_new = not @modules.by_name.has(submodule)
+      _ = @doubtfully(rehearsal => {
+        rehearsal.import_submodule(submodule)
+        Flow {}
+      })
+
+      if is_new {
+        @scopes[@modules.started(package).scope].names.define(name, :perhaps(:module(submodule)))
+      }
+    }
+  }
+}
+
+fn Rehearsal.import_submodule(edit self, name: Str) fails Stop {
+  _ = @import_module(name)
 
   // Python does this by a plain import, which ends with the top package. That matters if it failed.
-  _ = @import_module(package.cut('.').0)
+  _ = @import_module(name.cut('.').0)
 }
 
 // Unlike `package.name`, `from package import name` accepts a submodule that's still loading.
@@ -257,7 +287,13 @@ fn Rehearsal.imported_value(edit self, source: Value, name: Str) -> Value fails 
   :module(module) = source else return @attribute(source, name)
   submodule = "{module}.{name}"
   is_started = @modules.by_name.has(submodule) and not @failed_loads.has(submodule)
-  if is_started and not @names_of(module).values.has(name) { return :module(submodule) }
+  if is_started and not @names_of(module).values.has(name) {
+    return match @ask_for_submodule(module, name) {
+      :given(value) => value
+      :refused => :module(submodule)
+      :unsure => :perhaps(:module(submodule))
+    }
+  }
 
   @module_attribute(module, name, :import_error)
 }
