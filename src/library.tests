@@ -61,3 +61,14 @@ test "a context manager's methods are called as Python calls them" {
   expect in_cycle(exit + "with C(): exit()") == broken_at([5, 4])
   expect in_cycle(exit.replace("a.LATE", "exit(1)") + "with C(): a.LATE") == broken_at([5])
 }
+
+test "an error is swallowed by suppress in an ExitStack, a subclass or a generator" {
+  code = each(
+    "with ExitStack() as stack:\n  stack.enter_context(suppress(ERROR))\n\n  a.LATE",
+    "class quiet(suppress): pass\n\nwith quiet(ERROR):\n  a.LATE",
+    "@contextmanager\ndef quiet():\n  with suppress(ERROR): yield\nwith quiet(): a.LATE",
+  )
+  whole = "from contextlib import ExitStack, contextmanager, suppress\n{code}"
+  expect in_cycle(whole.replace("ERROR", "KeyError")) == broken_at([6])
+  expect in_cycle(whole.replace("ERROR", "AttributeError")) == "ok"
+}
