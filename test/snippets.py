@@ -96,6 +96,63 @@ def manager(random):
     ])
 
 
+def swallower(random):
+    """Context managers that are built from each other, and that may swallow the late name's error."""
+    lines = ["from contextlib import ExitStack, contextmanager, nullcontext, suppress"]
+
+    def error():
+        return random.choice(["AttributeError", "KeyError", "KeyError", "KeyError, Exception"])
+
+    def subclass():
+        name, arguments = f"K{len(lines)}", error()
+        body, arguments = random.choice([
+            ("pass", arguments),
+            (f"def __init__(self): super().__init__({arguments})", ""),
+            ("def __init__(self, *errors): super().__init__(*errors)", arguments),
+            (f"def __init__(self): suppress.__init__(self, {arguments})", ""),
+            (f"def __init__(self): self._exceptions = ({arguments},)  {UNSEEN}", ""),
+            ("def __exit__(self, *error): super().__exit__(*error)", arguments),
+            (f"def __exit__(self, *error): return super().__exit__(*error)  {UNSEEN}", arguments),
+        ])
+        lines.extend([f"class {name}(suppress):", f"    {body}", f"class Sub{name}({name}): pass"])
+        lines.extend([f"with {name}({error()}): pass"] if arguments else [])
+        return f"{random.choice(['', 'Sub'])}{name}({arguments})"
+
+    def generator(depth):
+        body = random.choice([
+            lambda: within("yield", depth),
+            lambda: [*within("pass", depth), "yield"],
+            lambda: [f"if {SWITCH}:", *indented(within("yield", depth)), "else: yield"],
+            lambda: ["with suppress(*errors): yield"],
+            lambda: ["def inner():", *indented(within("yield", depth)), "yield from inner()"],
+        ])()
+        name = f"g{len(lines)}"
+        lines.extend(["@contextmanager", f"def {name}(*errors):", *indented(body)])
+        return f"{name}({error()})"
+
+    def context(depth):
+        ways = [lambda: f"suppress({error()})", lambda: "nullcontext()", subclass]
+        return random.choice(ways + [lambda: generator(depth - 1)] * 3 * (depth > 0))()
+
+    def within(line, depth):
+        chosen = context(depth)
+        entry = f"stack.enter_context({chosen})"
+        return random.choice([
+            *[[f"with {chosen}:", f"    {line}"]] * 4,
+            ["with ExitStack() as stack:", *indented([entry, line])],
+            ["with ExitStack() as stack:", *indented([line, entry])],
+            ["with ExitStack() as stack:", *indented([entry.replace("enter_context(suppress", "push(suppress"), line])],
+            ["with ExitStack() as stack:", *indented([f"if {SWITCH}: {entry}", line])],
+            ["with ExitStack() as stack:", *indented([entry, "stack.enter_context(suppress(OSError))", line])],
+            ["with ExitStack() as stack:", *indented([entry, random.choice(["stack.close()", "stack.pop_all()"]), line])],
+            ["stack = ExitStack()", entry, "with stack.pop_all():", f"    {line}"],
+            ["stack = ExitStack()", entry, "with ExitStack():", f"    {line}"],
+        ])
+
+    use = within(random.choice(["a.LATE", "a.LATE", f"if {SWITCH}: a.LATE"]), 2)
+    return "\n".join(lines + use)
+
+
 def handler(random):
     """A use of the late name, and code after it that may deal with the error or end the script."""
     def guarded(line):
@@ -360,6 +417,7 @@ def exports(random):
 
 # Each generator, and how many times to call it.
 FAMILIES = {
-    hierarchy: 500, mixins: 500, wrapped: 500, signature: 300, manager: 300, handler: 500, position: 600,
-    passes: 300, dead_end: 800, flag: 300, reassigned: 600, override: 300, supplier: 500, lazy_package: 900, deletion: 400, exports: 300,
+    hierarchy: 500, mixins: 500, wrapped: 500, signature: 300, manager: 300, swallower: 900, handler: 500,
+    position: 600, passes: 300, dead_end: 800, flag: 300, reassigned: 600, override: 300, supplier: 500,
+    lazy_package: 900, deletion: 400, exports: 300,
 }
