@@ -95,3 +95,9 @@ test "a __post_init__ that's a dataclass's own __init__ comes to an end" {
   base = "import dataclasses\n@dataclasses.dataclass\nclass B:\n  def __post_init__(self): pass\n"
   expect in_cycle(base + "class C(B): __post_init__ = B.__init__\nC()") == "ok"
 }
+
+test "an object that may be either of two is still followed if they're of one class" {
+  class = "class C:\n  def f(self): a.LATE\n"
+  expect in_cycle(class + each("(C() if input() else C()).f()", "(C().f if input() else C().f)()"))
+    == broken_at([4, 3])
+}

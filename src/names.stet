@@ -3,14 +3,19 @@
 pub type ScopeId = Int
 pub type ClosureId = Int
 pub type ClassId = Int
+pub type InstanceId = Int
 
-// What a method is bound to.
-pub type Receiver = class(ClassId) | instance(ClassId)
+// What a method is bound to. An instance has no id if it may be one of several.
+pub type Receiver = class(ClassId) | instance(ClassId, InstanceId?)
 
 pub fn Receiver.class_id(self) -> ClassId {
   match self {
-    :class(class) | :instance(class) => class
+    :class(class) | :instance(class, _) => class
   }
+}
+
+fn Receiver.blurred(self) -> Receiver {
+  if self is :instance(class, _) { :instance(class, none) } else { self }
 }
 
 pub type Descriptor = static_method | class_method | property
@@ -61,7 +66,18 @@ pub fn Value.unless_literal(self) -> Value {
 
 // What's known of a value that may be either of these.
 pub fn Value.either(self, other: Value) -> Value {
-  if self == other { self } else { :unknown }
+  if self == other { return self }
+  if @blurred() == other.blurred() { @blurred() } else { :unknown }
+}
+
+// Drops what tells it from others that act alike.
+fn Value.blurred(self) -> Value {
+  match self {
+    :object(receiver) => :object(receiver.blurred())
+    :method(closure, receiver) => :method(closure, receiver.blurred())
+    :perhaps(inner) => :perhaps(inner.blurred())
+    else => self
+  }
 }
 
 pub type Names { pub readonly values: Map<Text, Value> = Map() }

@@ -26,6 +26,7 @@ type Rehearsal {
   scopes: List<Scope> = [],
   closures: List<Closure> = [],
   classes: List<DefinedClass> = [],
+  instance_count: Int = 0,
   stack: List<Activation> = [],
   times_followed: Map<Followed, Int> = Map(),
   global_setters: List<ClosureId> = [],

@@ -117,7 +117,7 @@ fn Rehearsal.find_hook(self, class: ClassId, name: Str, after: ClassId? = none) 
 
 fn Rehearsal.member(edit self, receiver: Receiver, name: Str, after: ClassId? = none) -> Value
     fails Stop {
-  is_instance = receiver is :instance(_)
+  is_instance = receiver is :instance(_, _)
   found = @find_member(receiver.class_id(), name, after) else Value.unknown
   match found {
     :function(closure) if name == "__init_subclass__" =>
@@ -128,7 +128,7 @@ fn Rehearsal.member(edit self, receiver: Receiver, name: Str, after: ClassId? = 
     :descriptor(:property, closure) if is_instance => @call(:method(closure, receiver), [])
     :perhaps(:function(closure)) if is_instance => :perhaps(:method(closure, receiver))
     :post_init_caller(none) if is_instance => :post_init_caller(receiver)
-    :object(:instance(_)) => :unknown  // It may be a descriptor of the project's own.
+    :object(:instance(_, _)) => :unknown  // It may be a descriptor of the project's own.
     :unknown => @unknown_step()
     else => found
   }
@@ -140,8 +140,10 @@ fn Rehearsal.instantiate(edit self, class: ClassId, arguments: [Passed]) -> Valu
     return @call_function(hook, preceded_by(:object(:class(class)), arguments))
   }
 
+  @instance_count += 1
+  instance = Value.object(:instance(class, @instance_count))
+
   // A class's own __new__ may return anything, so its __init__ only may run.
-  instance = Value.object(:instance(class))
   if @find_hook(class, "__new__") is some(:function(hook)) {
     _ = @call_function(hook, preceded_by(:object(:class(class)), arguments))
     _ = @doubtfully(rehearsal => {

@@ -348,7 +348,7 @@ fn Rehearsal.suppressed_by(self, manager: Value, exit: Str) -> List<Value> {
   closure = match manager {
     :suppressor(classes) => return classes
     :paused(generator, _) => generator
-    :object(:instance(class)) if @find_member(class, exit) is some(:function(method)) => method
+    :object(:instance(class, _)) if @find_member(class, exit) is some(:function(method)) => method
     else => return []
   }
 
