@@ -46,8 +46,9 @@
   a definition on each side of a condition isn't followed when it's called afterward.
   One that only may hide a builtin or a class's member only may be called.
 - In a `try`'s own body, what follows a statement that might raise an error is uncertain too.
-- A library's context manager is taken to let errors through, unless it's `contextlib.suppress` used
-  directly. So is a generator of the project's that has no `except`.
+- A library's context manager is taken to let errors through, unless it's `contextlib.suppress`, a subclass
+  of that, or an `ExitStack`, which swallows what the managers that it has entered do. A generator of the
+  project's may swallow anything if it has an `except`, and otherwise just what the `with` around its `yield` does.
 - A cycle is blamed only if the half-loaded module waits for another module's code, and has a line still
   to come that may define the name, or a submodule of that name that a chain of imports leads to from
   the running files. A line that's behind it doesn't count, nor an `import *` from a library, nor one

@@ -30,7 +30,11 @@ pub type Value =
   | function(ClosureId)
   | paused(ClosureId, ScopeId)  // A generator or a coroutine, with its arguments bound.
   | classes(List<Value>)        // A tuple of what may be exception classes.
+  | maybe_classes(List<Value>)  // Exception classes that only may be caught.
   | suppressor(classes: List<Value>)
+  | exit_stack(Int)
+  | exit_stack_method(stack: Int, name: Text)
+  | suppress_init(Receiver)  // The __init__ that an instance has inherited from suppress.
   | object(Receiver)
   | method(ClosureId, Receiver)
   | descriptor(Descriptor, ClosureId)

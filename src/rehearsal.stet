@@ -1,11 +1,13 @@
 // Steps through the loading of one entry script, without running anything.
 part rehearsal/imports, rehearsal/scopes, rehearsal/statements, rehearsal/expressions
 part rehearsal/calls, rehearsal/classes, rehearsal/doubt, rehearsal/errors, rehearsal/library
-part rehearsal/stars, rehearsal/dynamic, rehearsal/orders
+part rehearsal/stars, rehearsal/dynamic, rehearsal/orders, rehearsal/suppression
 
 import ./launch { Launch }
 import ./modules { Modules, Ticket }
-import ./names { Absent, ClassId, ClosureId, Descriptor, Names, Receiver, ScopeId, Value }
+import ./names {
+  Absent, ClassId, ClosureId, Descriptor, InstanceId, Names, Receiver, ScopeId, Value,
+}
 import ./outcome {
   ErrorKind, Finding, Frame, HalfLoaded, Note, Outcome, Place, Remark, Risk, Verdict,
 }
@@ -27,6 +29,8 @@ type Rehearsal {
   closures: List<Closure> = [],
   classes: List<DefinedClass> = [],
   instance_count: Int = 0,
+  suppress_arguments: Map<InstanceId, List<Value>> = Map(),  // For subclasses of suppress.
+  exit_stacks: List<ExitStack> = [],
   stack: List<Activation> = [],
   times_followed: Map<Followed, Int> = Map(),
   global_setters: List<ClosureId> = [],
@@ -70,11 +74,14 @@ type Rehearsal {
     add_scope,
     call_hasattr,
     call_setattr,
+    call_suppress_init,
     define,
     define_in,
     delete_in,
     doubt_the_rest,
     drop_caught,
+    empty_out,
+    enter_on,
     expire_literals,
     expose,
     expose_running_modules,
@@ -86,6 +93,7 @@ type Rehearsal {
     mark_open,
     maybe_caught,
     move_to,
+    new_exit_stack,
     note,
     note_caught,
     note_library,
@@ -93,6 +101,7 @@ type Rehearsal {
     open,
     outside_module,
     possible_error,
+    reach_yield,
     revisit,
     risk_caught_cycle,
     risk_if_to_come,

@@ -477,14 +477,16 @@ class Translator:
         self.scopes.append(Scope("function"))
         self.scopes[-1].is_getattr = name == "__getattr__" and len(self.scopes) == 2
         self.scopes[-1].assigned += [each.arg for each in declared]
-        return self.finish_function(name, parameters, evaluated, body, isinstance(node, ast.AsyncFunctionDef))
+        rest = signature.vararg and signature.vararg.arg
+        return self.finish_function(name, parameters, rest, evaluated, body, isinstance(node, ast.AsyncFunctionDef))
 
-    def finish_function(self, name, parameters, annotations, nodes, is_lazy):
+    def finish_function(self, name, parameters, rest, annotations, nodes, is_lazy):
         body = self.block(nodes)
         scope = self.scopes.pop()
         function = Function(
             name=name,
             parameters=parameters,
+            rest=rest,
             annotations=annotations,
             body=body,
             locals=set(scope.assigned) - scope.globals - scope.nonlocals,
@@ -512,7 +514,7 @@ class Translator:
         argument = self.expression(first_items)
         self.scopes.append(Scope("comprehension"))
         self.scopes[-1].assigned.append(".0")
-        function = self.finish_function("<comprehension>", [], [], body, isinstance(node, ast.GeneratorExp))
+        function = self.finish_function("<comprehension>", [], None, [], body, isinstance(node, ast.GeneratorExp))
         return self.call_with(function, argument, line)
 
     def binding(self, name, value, line):
@@ -593,10 +595,10 @@ class Translator:
                 return self.comprehension(node, [key, value])
             case ast.Yield(value):
                 self.scopes[-1].yields = True
-                return self.other([value])
+                return self.add(Expression.yielded(self.other([value])))
             case ast.YieldFrom(value):
                 self.scopes[-1].yields = True
-                return self.add(Expression.awaited(self.expression(value)))
+                return self.add(Expression.yielded_from(self.expression(value)))
             case ast.Await(value):
                 return self.add(Expression.awaited(self.expression(value)))
             case ast.Constant(None):

@@ -98,7 +98,9 @@ pub type Expression =
   | variable(name: Text, line: Int)
   | attribute(owner: ExpressionId, name: Text, line: Int)
   | call(Call)
-  | awaited(ExpressionId)  // By await or yield from.
+  | awaited(ExpressionId)
+  | yielded(ExpressionId)
+  | yielded_from(ExpressionId)
   | function(Function)
   | class(Class)
   | text(Text)
@@ -124,6 +126,7 @@ pub type Passing = by_position | by_name(Text) | unpacked
 pub data Function {
   name: Text,
   parameters: List<Parameter>,  // These leave out *args and **kwargs, which are just locals.
+  rest: Text?,                  // The name of its *args.
   annotations: List<ExpressionId>,
   body: BlockId,
   locals: Set<Text>,

@@ -123,6 +123,8 @@ fn Rehearsal.call(edit self, callee: Value, arguments: [Passed]) -> Value fails 
     }
     :post_init_caller(none) if arguments.first()?.value is some(:object(receiver)) =>
       @call(:post_init_caller(receiver), [])
+    :suppress_init(receiver) => @call_suppress_init(preceded_by(:object(receiver), arguments))
+    :exit_stack_method(stack, name) => @call_exit_stack(stack, name, arguments)
     :outside(path) => @call_outside(path, arguments)
     else => @skip_call(arguments)
   }
@@ -189,6 +191,11 @@ fn bind(function: Function, defaults: [Value], arguments: [Passed]) -> Names {
     }
 
     names.define(parameter.name, value)
+  }
+
+  named = function.parameters.count(parameter => parameter.is_positional)
+  if function.rest is some(rest) and unpacked is none and named < positional.size {
+    names.define(rest, as_tuple(values_of(positional[named..])))
   }
 
   names

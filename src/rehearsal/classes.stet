@@ -7,6 +7,7 @@ type DefinedClass {
   scope: ScopeId,
   lineage: List<ClassId?>,  // The order of method lookup. A base that's not the project's is none.
   metaclass: ClassId?,
+  is_suppress: Bool,  // It inherits from contextlib.suppress.
 }
 
 // These bases have no methods that would hide those of the project's classes.
@@ -23,7 +24,9 @@ fn Rehearsal.define_class(edit self, code: Source, class: Class) -> Value fails 
   id = @classes.size
   lineage = @lineage(id, arguments)
   metaclass = @metaclass(arguments, lineage[1..])
-  @classes.push(DefinedClass { scope, lineage, metaclass })
+  is_suppress = values_of(arguments).has(:outside(suppress_class))
+    or lineage[1..].any(ancestor => ancestor is some(own) and @classes[own].is_suppress)
+  @classes.push(DefinedClass { scope, lineage, metaclass, is_suppress })
 
   keywords = arguments.filter(argument => argument.passing is not :by_position)
   if metaclass is some(meta) {
@@ -99,6 +102,10 @@ fn Rehearsal.find_member(self, class: ClassId, name: Str, after: ClassId? = none
   lineage = @classes[class].lineage
   start = if after is none { 0 } else { (lineage.find(after) else return :unknown) + 1 }
   for ancestor in lineage[start..] {
+    if ancestor is none and @classes[class].is_suppress and name == "__init__" {
+      return :outside(suppress_init)
+    }
+
     scope = @classes[ancestor else return :unknown].scope
     if @scopes[scope].names.values.get(name) is some(value) { return value.unless_literal() }
   }
@@ -128,6 +135,7 @@ fn Rehearsal.member(edit self, receiver: Receiver, name: Str, after: ClassId? = 
     :descriptor(:property, closure) if is_instance => @call(:method(closure, receiver), [])
     :perhaps(:function(closure)) if is_instance => :perhaps(:method(closure, receiver))
     :post_init_caller(none) if is_instance => :post_init_caller(receiver)
+    :outside(path) if is_instance and path == suppress_init => :suppress_init(receiver)
     :object(:instance(_, _)) => :unknown  // It may be a descriptor of the project's own.
     :unknown => @unknown_step()
     else => found

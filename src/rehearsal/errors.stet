@@ -37,13 +37,18 @@ fn Rehearsal.possible_error(edit self) {
   @possible_errors += 1
 }
 
-fn Rehearsal.run_guarded(edit self, code: Source, block: BlockId) -> Flow fails Stop {
+fn Rehearsal.run_guarded(
+  edit self,
+  code: Source,
+  statements: [Statement],
+  manager: read Manager? = none,
+) -> Flow fails Stop {
   outer = @guard
   if outer is none {
     @guard = Guard { place: @here(), errors_before: @possible_errors }
   }
 
-  flow = @run_statements(code, code.blocks[block], is_guarded: true) catch stop {
+  flow = @run_statements(code, statements, is_guarded: true, manager: manager) catch stop {
     @guard = outer
     fail stop
   }
@@ -95,6 +100,10 @@ fn Rehearsal.make_exception(edit self, code: Source, exception: ExpressionId) ->
 // Whether `except handled` catches an exception of this class, or none if that isn't known.
 fn catches(handled: Value, class: Value) -> Bool? {
   if handled is :classes(several) { return any_catches(several, class) }
+  if handled is :maybe_classes(several) {
+    return if any_catches(several, class) == false { false } else { none }
+  }
+
   if handled is :outside("builtins.BaseException") { return true }
   if handled is not :outside(_) | :object(:class(_)) { return none }
   if class == :outside(system_exit) { return handled == class }
@@ -136,7 +145,7 @@ fn Rehearsal.run_with_handlers(edit self, code: Source, attempt: Try) -> Flow fa
   line = @here().line
   steps = @unknown_steps
   first_risk = @risks.size
-  body = @run_guarded(code, attempt.body) catch :raised(exception) {
+  body = @run_guarded(code, code.blocks[attempt.body]) catch :raised(exception) {
     return @handle(code, attempt.handlers, exception)
   }
 
@@ -289,30 +298,31 @@ fn Rehearsal.maybe_caught(edit self, exception: Exception) {
 
 fn Rehearsal.run_with(edit self, code: Source, parts: With) -> Flow fails Stop {
   line = @here().line
-  manager = @evaluate(code, parts.context)
-  @maybe_resume(manager)
+  value = @evaluate(code, parts.context)
+  @maybe_resume(value)
   (enter, exit) = if parts.is_async {
     ("__aenter__", "__aexit__")
   } else {
     ("__enter__", "__exit__")
   }
 
-  entered = @call_manager(manager, enter, parts.is_async)
-  for target in parts.targets { @assign(code, target, entered) }
+  entered = @call_manager(value, enter, parts.is_async)
+  for target in parts.targets {
+    @assign(code, target, if value is :exit_stack(_) { value } else { entered })
+  }
 
   @move_to(line)
-  handled = @suppressed_by(manager, exit)
+  manager = Manager { value, exit }
+  scope = @current_scope()
+  @scopes[scope].managers.push(manager)
   steps = @unknown_steps
   first_risk = @risks.size
-  flow = (if handled.is_empty() {
-    @run_block(code, parts.body)
-  } else {
-    @run_guarded(code, parts.body)
-  }) catch :raised(exception) {
+  flow = @run_managed(code, code.blocks[parts.body], manager) catch :raised(exception) {
     @move_to(line)
-    match any_catches(handled, exception.class) {
+    match any_catches(@suppressed_by(manager), exception.class) {
       some(false) => {
-        _ = @call_manager(manager, exit, parts.is_async) catch :raised(next) {
+        _ = @scopes[scope].managers.pop()
+        _ = @call_manager(value, exit, parts.is_async) catch :raised(next) {
           fail Stop.raised(exception.replaced_by(next))
         }
 
@@ -325,32 +335,33 @@ fn Rehearsal.run_with(edit self, code: Source, parts: With) -> Flow fails Stop {
     Flow {}
   }
 
-  var risks = @risks.split_off(first_risk)
+  _ = @scopes[scope].managers.pop()
   @move_to(line)
-  @drop_caught(edit risks, handled)
-  @risks.append(risks)
+  for suppression in @suppressions(manager).reversed() {
+    // Some of the risks that came before it may have been dropped since.
+    var risks = @risks.split_off(suppression.first_risk.clamp(first_risk, @risks.size))
+    @drop_caught(edit risks, suppression.classes)
+    @risks.append(risks)
+  }
 
-  _ = @call_manager(manager, exit, parts.is_async)
-  may_have_suppressed = not handled.is_empty() and @unknown_steps != steps
-  if not may_have_suppressed { return flow }
+  handled = @suppressed_by(manager)
+  _ = @call_manager(value, exit, parts.is_async)
+  if handled.is_empty() or @unknown_steps == steps { return flow }
 
   Flow { ..flow.either(Flow {}), may_have_exited: needs_unseen_error(flow, handled) }
+}
+
+fn Rehearsal.run_managed(edit self, code: Source, statements: [Statement], manager: Manager) -> Flow
+    fails Stop {
+  if @suppressions(manager).is_empty() {
+    @run_statements(code, statements, manager: manager)
+  } else {
+    @run_guarded(code, statements, manager)
+  }
 }
 
 fn Rehearsal.call_manager(edit self, manager: Value, method: Str, is_async: Bool) -> Value
     fails Stop {
   result = @call(@attribute(manager, method), unknown_arguments())
   if is_async { @resume(result) } else { result }
-}
-
-// A context manager from outside the project is taken to let errors through.
-fn Rehearsal.suppressed_by(self, manager: Value, exit: Str) -> List<Value> {
-  closure = match manager {
-    :suppressor(classes) => return classes
-    :paused(generator, _) => generator
-    :object(:instance(class, _)) if @find_member(class, exit) is some(:function(method)) => method
-    else => return []
-  }
-
-  if @function_of(closure).may_suppress { [:unknown] } else { [] }
 }

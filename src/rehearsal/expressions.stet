@@ -28,6 +28,17 @@ fn Rehearsal.evaluate(edit self, code: Source, expression: ExpressionId) -> Valu
     }
     :call(call) => @evaluate_call(code, call)
     :awaited(operand) => @resume(@evaluate(code, operand))
+    :yielded(operand) => {
+      _ = @evaluate(code, operand)
+      @reach_yield()
+      :unknown
+    }
+    :yielded_from(operand) => {
+      delegate = @evaluate(code, operand)
+      value = @resume(delegate)
+      @reach_yield(delegate)
+      value
+    }
     :function(function) => @define_function(code, expression, function)
     :class(class) => @define_class(code, class)
     :text(text) => :text(text)
@@ -47,14 +58,7 @@ fn Rehearsal.evaluate(edit self, code: Source, expression: ExpressionId) -> Valu
       @define(name, value)
       value
     }
-    :sequence(parts) => {
-      items = @evaluate_all(code, parts)
-      if items.all(item => item is :outside(_) | :object(:class(_))) {
-        :classes(items)
-      } else {
-        :unknown
-      }
-    }
+    :sequence(parts) => as_tuple(@evaluate_all(code, parts))
     :other(parts) => {
       _ = @evaluate_all(code, parts)
       @unknown_step()
@@ -71,6 +75,14 @@ fn Rehearsal.evaluate_all(edit self, code: Source, expressions: [ExpressionId]) 
 
 fn as_value(truth: Bool?) -> Value {
   if truth is some(known) { :truth(known) } else { :unknown }
+}
+
+fn as_tuple(take items: List<Value>) -> Value {
+  if items.all(item => item is :outside(_) | :object(:class(_))) {
+    :classes(items)
+  } else {
+    :unknown
+  }
 }
 
 fn joined(parts: [Value]) -> Value? {
@@ -118,6 +130,7 @@ fn Rehearsal.attribute(edit self, owner: Value, name: Str) -> Value fails Stop {
       :perhaps(value)
     }
     :object(receiver) => @member(receiver, name)
+    :exit_stack(stack) => :exit_stack_method(stack, name)
     :descriptor(:property, getter) if name is "setter" | "deleter" => :accessor_adder(getter)
     :super(after, receiver) => @member(receiver, name, after)
     else => @unknown_step()

@@ -10,6 +10,8 @@ type Behavior =
   | makes_dataclass
   | consumes  // It runs a generator or a coroutine to its end.
   | suppresses
+  | sets_suppressed
+  | makes_exit_stack
   | gets_attribute
   | tests_attribute
   | sets_attribute
@@ -35,6 +37,8 @@ table behavior_of(path: Str) -> Behavior {
   "builtins.list" or "builtins.tuple" or "builtins.set" or "builtins.dict" => :consumes
   "builtins.sorted" or "builtins.sum" or "asyncio.run" => :consumes
   "contextlib.suppress"                  => :suppresses
+  "contextlib.suppress.__init__"         => :sets_suppressed
+  "contextlib.ExitStack" or "contextlib.AsyncExitStack" => :makes_exit_stack
   "builtins.getattr"                     => :gets_attribute
   "builtins.hasattr"                     => :tests_attribute
   "builtins.setattr"                     => :sets_attribute
@@ -74,6 +78,8 @@ fn Rehearsal.call_outside(edit self, path: Str, arguments: [Passed]) -> Value fa
       @skip_call([])
     }
     :suppresses => :suppressor(values_of(arguments))
+    :sets_suppressed => @call_suppress_init(arguments)
+    :makes_exit_stack => @new_exit_stack()
     :gets_attribute => @call_getattr(arguments)
     :tests_attribute => @call_hasattr(arguments)
     :sets_attribute => @call_setattr(arguments)

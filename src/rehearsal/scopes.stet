@@ -20,6 +20,8 @@ type Scope {
   maybe_set: Map<Text, Place> = Map(),  // Globals that it may have, by the code at this place.
   early_stars: List<EarlyStar> = [],
   latest_in_doubt: Map<Text, DoubtfulValue> = Map(),
+  managers: List<Manager> = [],  // Those of the with statements that its code is inside.
+  suppressed_at_yield: List<Value>? = none,
 }
   claim if @kind is :module(_) { @title == @module }
 

@@ -73,12 +73,20 @@ fn Rehearsal.run_statements(
   code: Source,
   statements: [Statement],
   is_guarded: Bool = false,
+  manager: read Manager? = none,  // That of the with statement whose body they are.
 ) -> Flow fails Stop {
   steps = @unknown_steps
+  entered = manager.map(within => @suppressions(within).size)
   for at, statement in statements {
     flow = @run(code, statement) catch :dead_end(end) { Flow.ending(end) }
     if flow.may_have_exited { @doubt_the_rest(statement.line) }
     if flow.never_goes_on { return flow }
+
+    // What an ExitStack guards against can change from one statement to the next.
+    if manager is some(within) and @suppressions(within).size != entered and not flow.may_leave() {
+      return @run_managed(code, statements[at + 1..], within)
+    }
+
     if flow.may_leave() or (is_guarded and @unknown_steps != steps) {
       @move_to(statement.line)
       return flow.followed_by(
