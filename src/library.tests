@@ -72,3 +72,10 @@ test "an error is swallowed by suppress in an ExitStack, a subclass or a generat
   expect in_cycle(whole.replace("ERROR", "KeyError")) == broken_at([6])
   expect in_cycle(whole.replace("ERROR", "AttributeError")) == "ok"
 }
+
+test "a cached function's body isn't run again for the same arguments" {
+  cached = imports + "@functools.cache\ndef f(_): ON and a.LATE\nON = False; f('x'); ON = True\n"
+  expect in_cycle(cached + "f('y')") == broken_at([6, 4])
+  expect in_cycle(cached + "f('x')") == "ok"
+  expect in_cycle(cached + "f(input())") == at_risk([6, 4])
+}
