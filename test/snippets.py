@@ -64,6 +64,40 @@ def wrapped(random):
     return fill_one_slot(random, [*header, *body, random.choice([use, use, "C"])])
 
 
+def cached(random):
+    """Calls of a cached function, whose body needs the late name only if the last of them runs it."""
+    sizes = ["", "()", "(None)", "(0)", "(1)", "(maxsize=2)", "(2, True)", f"(len('ab'))  {UNSEEN}"]
+    decorator = random.choice(["@cache", "@cache", f"@lru_cache{random.choice(sizes)}", f"@lru_cache{random.choice(sizes)}"])
+    keys = random.choice([
+        ["", "None"], ["'p'", "'q'", "k='p'"], ["1", "2", "0"], ["True", "False"], ["a", "os", "C"], ["one", "two"],
+        ["'p'", "'p', 'q'"], [f"1.5  {UNSEEN}\n", f"2.5  {UNSEEN}\n"], [f"*['p']  {UNSEEN}\n", "'p'"],
+    ])
+    calls, clear = random.choice([
+        *[([f"f({key})" for key in keys], "f.cache_clear()")] * 4,
+        (["one.method()", "two.method()", "C.method(one)"], "one.method.cache_clear()"),
+        (["one.value", "two.value"], "del one.value"),
+        ([f"Same().method()  {UNSEEN}"], "pass"),
+    ])
+    steps = [random.choice(calls) for _ in range(random.randint(1, 3))]
+    if "value" in calls[0]:
+        steps.insert(0, "one.value")  # Or it couldn't be deleted.
+    steps.insert(random.randint(1, len(steps)), random.choice(["pass", "pass", clear]))
+    at = random.randrange(len(steps))
+    steps[at] = random.choice([steps[at]] * 4 + [f"if {SWITCH}: {steps[at]}"] * ("value" not in calls[0]))
+    return "\n".join([
+        "from functools import cache, cached_property, lru_cache",
+        decorator, "def f(*_, k=None): ON and a.LATE",
+        "class C:",
+        *indented([decorator, "def method(self): ON and a.LATE", "@cached_property", "def value(self): ON and a.LATE"]),
+        "class Same(C):",
+        *indented(["def __eq__(self, other): return True", "def __hash__(self): return 0"]),
+        "one = C(); two = C(); ON = False",
+        *steps,
+        "ON = True",
+        random.choice(calls),
+    ])
+
+
 def signature(random):
     """A call that may pass module a to the one parameter that's used, in any way."""
     def value():
@@ -417,7 +451,7 @@ def exports(random):
 
 # Each generator, and how many times to call it.
 FAMILIES = {
-    hierarchy: 500, mixins: 500, wrapped: 500, signature: 300, manager: 300, swallower: 900, handler: 500,
-    position: 600, passes: 300, dead_end: 800, flag: 300, reassigned: 600, override: 300, supplier: 500,
-    lazy_package: 900, deletion: 400, exports: 300,
+    hierarchy: 500, mixins: 500, wrapped: 500, cached: 900, signature: 300, manager: 300, swallower: 900,
+    handler: 500, position: 600, passes: 300, dead_end: 800, flag: 300, reassigned: 600, override: 300,
+    supplier: 500, lazy_package: 900, deletion: 400, exports: 300,
 }
