@@ -75,6 +75,8 @@
   known texts by `+` or an f-string.
 - Loops inside each other are followed pass by pass for at most 1,000 passes. An inner one that would
   go past that is uncertain, and nothing is known of its variable.
+- A function under `@cache`, `@lru_cache` or `@cached_property` isn't run again for arguments that it
+  surely has. If they only may be the same, or may have been dropped, it only may be run.
 - Recursion isn't followed, and one call from a module's body follows each function at most 100
   times. Skipping a call that's sure to happen because of that limit is noted, and nothing later is certain.
 - If the rehearsal has lost track and then meets a `raise` that nothing catches, the script "can't be

@@ -24,6 +24,7 @@ pub type Value =
   | unknown
   | nothing
   | truth(Bool)
+  | constant(spelling: Text, is_true: Bool)  // True, False or an integer.
   | text(Text)
   | module(Text)   // One of the project's, by its dotted name.
   | outside(Text)  // A builtin or something from another library, such as "os.path".
@@ -39,29 +40,31 @@ pub type Value =
   | method(ClosureId, Receiver)
   | descriptor(Descriptor, ClosureId)
   | accessor_adder(getter: ClosureId)  // A property's `setter` or `deleter`.
-  | post_init_caller(Receiver?)        // The __init__ of a dataclass that has a __post_init__.
-  | perhaps(Value)                     // Either this or something that isn't known.
+  | post_init_caller(Receiver?)  // The __init__ of a dataclass that has a __post_init__.
+  | cache_maker(size: Int?)  // lru_cache with its options. The size is none if it isn't known.
+  | cache_clearer(ClosureId)
+  | perhaps(Value)  // Either this or something that isn't known.
   | super(after: ClassId, Receiver)
 
 // Returns none if only a real run could tell.
 pub fn Value.is_true(self) -> Bool? {
   match self {
     :nothing => false
-    :truth(truth) => truth
+    :truth(truth) | :constant(_, truth) => truth
     :text(text) => not text.is_empty()
     :module(_) | :function(_) | :method(_, _) => true
     else => none
   }
 }
 
-// Only texts and None are compared, since a number is kept as just its truth.
+// Only texts and None are compared, since a number may be kept as just its truth.
 pub fn Value.equals(self, other: Value) -> Bool? {
   if self is :text(a) and other is :text(b) { return a == b }
   are_known = @is_true() is not none and other.is_true() is not none
   if are_known and (self is :nothing or other is :nothing) { self == other } else { none }
 }
 
-pub fn Value.is_literal(self) -> Bool { self is :nothing | :truth(_) | :text(_) }
+pub fn Value.is_literal(self) -> Bool { self is :nothing | :truth(_) | :constant(_, _) | :text(_) }
 
 // Drops a literal, for places where code that isn't followed could have replaced it.
 pub fn Value.unless_literal(self) -> Value {
@@ -79,6 +82,7 @@ fn Value.blurred(self) -> Value {
   match self {
     :object(receiver) => :object(receiver.blurred())
     :method(closure, receiver) => :method(closure, receiver.blurred())
+    :constant(_, truth) => :truth(truth)
     :perhaps(inner) => :perhaps(inner.blurred())
     else => self
   }

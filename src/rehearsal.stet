@@ -1,7 +1,7 @@
 // Steps through the loading of one entry script, without running anything.
 part rehearsal/imports, rehearsal/scopes, rehearsal/statements, rehearsal/expressions
 part rehearsal/calls, rehearsal/classes, rehearsal/doubt, rehearsal/errors, rehearsal/library
-part rehearsal/stars, rehearsal/dynamic, rehearsal/orders, rehearsal/suppression
+part rehearsal/stars, rehearsal/dynamic, rehearsal/orders, rehearsal/suppression, rehearsal/caches
 
 import ./launch { Launch }
 import ./modules { Modules, Ticket }
@@ -75,6 +75,7 @@ type Rehearsal {
     call_hasattr,
     call_setattr,
     call_suppress_init,
+    clear_cache,
     define,
     define_in,
     delete_in,
@@ -89,6 +90,7 @@ type Rehearsal {
     forget_literal,
     hand_over,
     import_again,
+    keep_call,
     lose_track,
     mark_open,
     maybe_caught,
@@ -110,6 +112,8 @@ type Rehearsal {
     should_follow,
     standard_attribute,
     unknown_step,
+    use_again,
+    with_cache,
     write_init,
   ] {
     if are_readable(old @project, old @modules) {

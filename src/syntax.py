@@ -605,6 +605,8 @@ class Translator:
                 return self.add(Expression.nothing)
             case ast.Constant(str(text)):
                 return self.add(Expression.text(as_utf8(text)))
+            case ast.Constant(int(value)) if value.bit_length() < 64:
+                return self.add(Expression.constant(repr(value), bool(value)))
             case ast.Constant(value):
                 return self.add(Expression.truth(bool(value)))
             case ast.List(items) | ast.Tuple(items) if not any(isinstance(item, ast.Starred) for item in items):

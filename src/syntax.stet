@@ -104,7 +104,8 @@ pub type Expression =
   | function(Function)
   | class(Class)
   | text(Text)
-  | truth(Bool)  // Any other literal, of which only its truth is kept.
+  | constant(spelling: Text, is_true: Bool)  // True, False or an integer of up to 63 bits.
+  | truth(Bool)                              // Any other literal, of which only its truth is kept.
   | nothing
   | sequence(List<ExpressionId>)
   | negation(ExpressionId)

@@ -66,10 +66,11 @@ def wrapped(random):
 
 def cached(random):
     """Calls of a cached function, whose body needs the late name only if the last of them runs it."""
-    sizes = ["", "()", "(None)", "(0)", "(1)", "(maxsize=2)", "(2, True)", f"(len('ab'))  {UNSEEN}"]
+    sizes = ["", "()", "(None)", "(0)", "(1)", "(maxsize=2)", "(2, True)", f"(maxsize=len('ab'))  {UNSEEN}"]
     decorator = random.choice(["@cache", "@cache", f"@lru_cache{random.choice(sizes)}", f"@lru_cache{random.choice(sizes)}"])
     keys = random.choice([
-        ["", "None"], ["'p'", "'q'", "k='p'"], ["1", "2", "0"], ["True", "False"], ["a", "os", "C"], ["one", "two"],
+        ["", "None"], ["'p'", "'q'", "k='p'"], ["1", "2", "0"], ["True", "False"], ["a", "Same", "C"], ["one", "two"],
+        ["a", f"os  {UNSEEN}\n"],
         ["'p'", "'p', 'q'"], [f"1.5  {UNSEEN}\n", f"2.5  {UNSEEN}\n"], [f"*['p']  {UNSEEN}\n", "'p'"],
     ])
     calls, clear = random.choice([

@@ -9,7 +9,12 @@ const max_calls_per_function = 100
 type Followed { file: Text, body: BlockId, is_certain: Bool }
 
 // A function that has been defined. `defaults` has an item for each of its parameters.
-type Closure { definition: ExpressionId, scope: ScopeId, defaults: List<Value> }
+type Closure {
+  definition: ExpressionId,
+  scope: ScopeId,
+  defaults: List<Value>,
+  cache: Cache? = none,
+}
 
 type Passed { passing: Passing, value: Value }
 
@@ -123,6 +128,14 @@ fn Rehearsal.call(edit self, callee: Value, arguments: [Passed]) -> Value fails 
     }
     :post_init_caller(none) if arguments.first()?.value is some(:object(receiver)) =>
       @call(:post_init_caller(receiver), [])
+    :cache_maker(size) => @with_cache(arguments.first()?.value else Value.unknown, Cache {
+      size: size else 0,
+      is_exact: size is not none,
+    })
+    :cache_clearer(closure) => {
+      @clear_cache(closure)
+      :nothing
+    }
     :suppress_init(receiver) => @call_suppress_init(preceded_by(:object(receiver), arguments))
     :exit_stack_method(stack, name) => @call_exit_stack(stack, name, arguments)
     :outside(path) => @call_outside(path, arguments)
@@ -145,6 +158,14 @@ fn Rehearsal.skip_call(edit self, arguments: [Passed]) -> Value fails Stop {
 }
 
 fn Rehearsal.call_function(edit self, closure: ClosureId, arguments: [Passed]) -> Value fails Stop {
+  if @closures[closure].cache is none {
+    @call_body(closure, arguments)
+  } else {
+    @call_cached(closure, arguments)
+  }
+}
+
+fn Rehearsal.call_body(edit self, closure: ClosureId, arguments: [Passed]) -> Value fails Stop {
   name = @function_of(closure).name
   scope = @add_scope(@closures[closure].scope, "{name}()", :call(closure))
   @scopes[scope].names = bind(@function_of(closure), @closures[closure].defaults, arguments)

@@ -42,6 +42,7 @@ fn Rehearsal.evaluate(edit self, code: Source, expression: ExpressionId) -> Valu
     :function(function) => @define_function(code, expression, function)
     :class(class) => @define_class(code, class)
     :text(text) => :text(text)
+    :constant(spelling, truth) => :constant(spelling, truth)
     :truth(truth) => :truth(truth)
     :nothing => :nothing
     :negation(operand) => as_value(@evaluate(code, operand).is_true().map(truth => not truth))
@@ -130,6 +131,8 @@ fn Rehearsal.attribute(edit self, owner: Value, name: Str) -> Value fails Stop {
       :perhaps(value)
     }
     :object(receiver) => @member(receiver, name)
+    :function(closure) | :method(closure, _)
+      if name == "cache_clear" and @closures[closure].cache is not none => :cache_clearer(closure)
     :exit_stack(stack) => :exit_stack_method(stack, name)
     :descriptor(:property, getter) if name is "setter" | "deleter" => :accessor_adder(getter)
     :super(after, receiver) => @member(receiver, name, after)

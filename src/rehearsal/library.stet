@@ -6,6 +6,9 @@ type Behavior =
   | finds_super
   | makes(Descriptor)
   | decorates  // What it returns acts like the function or class that it's given.
+  | caches
+  | caches_some
+  | caches_property
   | makes_decorator
   | makes_dataclass
   | consumes  // It runs a generator or a coroutine to its end.
@@ -25,31 +28,33 @@ type Behavior =
 
 table behavior_of(path: Str) -> Behavior {
   "sys.exit" or "os._exit" or "builtins.exit" or "builtins.quit" => :exits
-  "builtins.super"                       => :finds_super
-  "builtins.staticmethod"                => :makes(:static_method)
-  "builtins.classmethod"                 => :makes(:class_method)
-  "builtins.property" or "functools.cached_property" => :makes(:property)
-  "functools.cache" or "functools.lru_cache" or "functools.total_ordering" => :decorates
-  "abc.abstractmethod" or "typing.final" => :decorates
+  "builtins.super"               => :finds_super
+  "builtins.staticmethod"        => :makes(:static_method)
+  "builtins.classmethod"         => :makes(:class_method)
+  "builtins.property"            => :makes(:property)
+  "functools.cached_property"    => :caches_property
+  "functools.cache"              => :caches
+  "functools.lru_cache"          => :caches_some
+  "abc.abstractmethod" or "typing.final" or "functools.total_ordering" => :decorates
   "contextlib.contextmanager" or "contextlib.asynccontextmanager" => :decorates
-  "functools.wraps"                      => :makes_decorator
-  "dataclasses.dataclass"                => :makes_dataclass
+  "functools.wraps"              => :makes_decorator
+  "dataclasses.dataclass"        => :makes_dataclass
   "builtins.list" or "builtins.tuple" or "builtins.set" or "builtins.dict" => :consumes
   "builtins.sorted" or "builtins.sum" or "asyncio.run" => :consumes
-  "contextlib.suppress"                  => :suppresses
-  "contextlib.suppress.__init__"         => :sets_suppressed
+  "contextlib.suppress"          => :suppresses
+  "contextlib.suppress.__init__" => :sets_suppressed
   "contextlib.ExitStack" or "contextlib.AsyncExitStack" => :makes_exit_stack
-  "builtins.getattr"                     => :gets_attribute
-  "builtins.hasattr"                     => :tests_attribute
-  "builtins.setattr"                     => :sets_attribute
-  "builtins.delattr"                     => :deletes_attribute
+  "builtins.getattr"             => :gets_attribute
+  "builtins.hasattr"             => :tests_attribute
+  "builtins.setattr"             => :sets_attribute
+  "builtins.delattr"             => :deletes_attribute
   "builtins.globals" or "builtins.locals" or "builtins.vars" => :reaches_names
-  "builtins.exec"                        => :runs_text
+  "builtins.exec"                => :runs_text
   "sys.modules" or "sys.meta_path" or "sys._getframe" or "enum.global_enum" => :reaches_modules
   "inspect.currentframe" or "inspect.stack" or "inspect.getmodule" => :reaches_modules
-  "importlib.import_module"              => :imports_module
-  "builtins.__import__"                  => :imports_top_level
-  else                                   => :unknown
+  "importlib.import_module"      => :imports_module
+  "builtins.__import__"          => :imports_top_level
+  else                           => :unknown
 }
 
 // Any function that only decorates would do.
@@ -66,11 +71,12 @@ fn Rehearsal.call_outside(edit self, path: Str, arguments: [Passed]) -> Value fa
       :unknown
     }
     :decorates if first is :function(_) | :object(_) => first
-
-    // It was given options, as in @lru_cache(8) or @lru_cache(maxsize=size).
-    :decorates if first is :truth(_) | :nothing => :outside(plain_decorator)
-    :decorates if arguments.all(argument => argument.passing is :by_name(_)) =>
-      :outside(plain_decorator)
+    :caches if first is :function(_) | :object(_) => @with_cache(first, Cache { size: none })
+    :caches_some => @call_lru_cache(arguments)
+    :caches_property => match @with_cache(first, Cache { size: none, is_per_instance: true }) {
+      :function(closure) => :descriptor(:property, closure)
+      else => :unknown
+    }
     :makes_decorator => :outside(plain_decorator)
     :makes_dataclass => @call_dataclass(arguments)
     :consumes if arguments.first()?.passing == :by_position => {
@@ -101,7 +107,7 @@ fn Rehearsal.call_outside(edit self, path: Str, arguments: [Passed]) -> Value fa
     }
     :imports_module => @call_import_module(arguments)
     :imports_top_level => @call_dunder_import(arguments)
-    :consumes | :decorates | :reaches_modules | :unknown => @skip_call(arguments)
+    :caches | :consumes | :decorates | :reaches_modules | :unknown => @skip_call(arguments)
   }
 }
 
@@ -116,6 +122,7 @@ fn Rehearsal.call_dataclass(edit self, arguments: [Passed]) -> Value fails Stop 
     [] => :outside(if writes_init { "dataclasses.dataclass" } else { plain_decorator })
     [:object(:class(class))] => {
       if writes_init { @write_init(class) }
+      @define_in(@classes[class].scope, "__eq__", :unknown)
       :object(:class(class))
     }
     else => @skip_call(arguments)

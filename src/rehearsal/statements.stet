@@ -238,6 +238,12 @@ fn Rehearsal.set_attribute(edit self, owner: Value, name: Str, value: Value) {
 }
 
 fn Rehearsal.delete_attribute(edit self, owner: Value, name: Str) fails Stop {
+  if owner is :object(:instance(class, _))
+      and @find_member(class, name) is some(:descriptor(:property, getter))
+      and @closures[getter].cache is not none {
+    @clear_cache(getter, owner)
+  }
+
   :module(module) = owner else {
     _ = @unknown_step()
     return
