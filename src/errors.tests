@@ -218,3 +218,10 @@ test "a break that only a later pass comes to still leaves a loop" {
   expect in_cycle("a.N = 'a'\nwhile True:\n{steps}a.LATE") == broken_at([6])
   expect in_cycle("a.N = 'a'\nwhile True:\n{steps}  if input(): exit()\na.LATE") == at_risk([7])
 }
+
+test "a handler that exits on every side doesn't help, but one that runs a loop may" {
+  failing = "try: a.LATE\nexcept AttributeError:\n"
+  expect in_cycle(failing + "  if input(): exit(1)\n  else: exit(2)\na.LATE") == broken_at([2])
+  expect in_cycle(failing + "  while True:\n    if input(): exit()") == at_risk([2])
+  expect in_cycle(failing + "  while True: input()") == "ok"
+}

@@ -169,7 +169,7 @@ pub fn rehearse(project: Project, launch: Launch) -> Outcome {
   rehearsal.start_script(launch) catch stop {
     verdict = match stop {
       :raised(exception) | :dead_end(:raises(exception)) => rehearsal.verdict_for(exception)
-      :dead_end(:exits | :endless) => :ok
+      :dead_end(:exits | :endless(_)) => :ok
       :gave_up(reason) => reason
     }
   }

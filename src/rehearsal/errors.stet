@@ -270,10 +270,11 @@ fn Rehearsal.run_handler(edit self, code: Source, handler: Handler, caught: Exce
     @add_risk(finding, @here(), copy @possible_raises[first_raise..])
   }
 
-  if flow.sure_end() is some(:raises(next)) {
-    Flow.ending(:raises(caught.replaced_by(next)))
-  } else {
-    flow
+  match flow.sure_end() {
+    some(:raises(next)) => Flow.ending(:raises(caught.replaced_by(next)))
+    some(:exits) if caught.cause is :missing(_) =>
+      Flow.ending(:raises(Exception { ..caught, class: :outside(system_exit) }))
+    else => flow
   }
 }
 

@@ -11,11 +11,18 @@ type Flow {
   may_have_exited: Bool = false,
 }
 
-// How code ends whichever way its doubtful parts go. The first that may happen is taken.
-type DeadEnd = exits | endless | raises(Exception)
+// How code ends whichever way its doubtful parts go. It raises only if it can do nothing else.
+type DeadEnd = exits | endless(may_exit: Bool) | raises(Exception)
 
-fn DeadEnd.or_else(self, other: DeadEnd) -> DeadEnd {
-  if other is :exits or (other is :endless and self is :raises(_)) { other } else { self }
+fn DeadEnd.may_exit(self) -> Bool { self is :exits | :endless(true) }
+
+fn DeadEnd.either(self, other: DeadEnd) -> DeadEnd {
+  if other is :raises(_) { return self }
+  if self is :raises(_) or self == other {
+    other
+  } else {
+    :endless(@may_exit() or other.may_exit())
+  }
 }
 
 fn Flow.ending(take dead_end: DeadEnd) -> Flow { Flow { never_goes_on: true, dead_end } }
@@ -27,14 +34,16 @@ fn Flow.sure_end(self) -> DeadEnd? {
 
 fn Flow.may_leave(self) -> Bool { @may_return or @may_break or @may_continue }
 
-fn Flow.is_bound_to_exit(self) -> Bool { @may_have_exited or @sure_end() is some(:exits) }
+fn Flow.is_bound_to_exit(self) -> Bool {
+  @may_have_exited or @sure_end() is some(end) and end.may_exit()
+}
 
 fn Flow.may_be_stuck(self) -> Bool { @may_have_exited or (@never_goes_on and not @may_leave()) }
 
 // The flow of code that does one thing or the other.
 fn Flow.either(self, other: Flow) -> Flow {
   never_goes_on = @never_goes_on and other.never_goes_on
-  dead_end = @dead_end.map(end => end.or_else(other.dead_end else end)) else other.dead_end
+  dead_end = @dead_end.map(end => end.either(other.dead_end else end)) else other.dead_end
   Flow {
     never_goes_on,
     dead_end: if never_goes_on { dead_end } else { none },
@@ -205,7 +214,7 @@ fn Rehearsal.finish_loop(
   end = if parts.is_endless {
     _ = @unknown_step()  // It can be interrupted.
     may_exit = @possible_raises[first_raise..].has(:outside(system_exit))
-    Flow.ending(if may_exit { :exits } else { :endless })
+    Flow.ending(:endless(may_exit))
   } else {
     @maybe_run(code, parts.otherwise, line)
   }
