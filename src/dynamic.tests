@@ -121,3 +121,8 @@ test "a submodule that's still loading doesn't hide what its package's __getattr
   expect verdict_of(files.replace("TEST", "name == 'n'")) == "cycle: {stack}"
   expect verdict_of(files.replace("TEST", "input()")) == "may: {stack}"
 }
+
+test "a __getattr__ that keeps doubling a text comes to an end" {
+  expect after_in_a("def __getattr__(name):\n  if input(): {"name = name + name; ".repeat(60)}")
+    .starts_with("may: ")
+}

@@ -86,6 +86,9 @@ fn as_tuple(take items: List<Value>) -> Value {
   }
 }
 
+// A longer text can't name a module on Linux, and code could double one until memory ran out.
+const max_path_bytes = 4096
+
 fn joined(parts: [Value]) -> Value? {
   var whole = ""
   for part in parts {
@@ -93,7 +96,7 @@ fn joined(parts: [Value]) -> Value? {
     whole.add(text)
   }
 
-  :text(whole)
+  if whole.size > max_path_bytes { none } else { :text(whole) }
 }
 
 fn Rehearsal.choose(edit self, code: Source, choice: Choice) -> Value fails Stop {
