@@ -126,3 +126,25 @@ test "a __getattr__ that keeps doubling a text comes to an end" {
   expect after_in_a("def __getattr__(name):\n  if input(): {"name = name + name; ".repeat(60)}")
     .starts_with("may: ")
 }
+
+test "a submodule that only may be loaded can be left out of another order" {
+  files = """
+    ## main.py
+    from p import m
+    m.X
+    import b
+    ## p/__init__.py
+    def __getattr__(name):
+      if input(): return input()
+      raise AttributeError(name)
+    ## p/m.py
+    from a import X
+    ## a.py
+    X = 1
+    from b import Y
+    ## b.py
+    from a import X
+    Y = 1
+    """
+  expect verdict_of(files) == "may: ImportError b.Y at main.py:3 b.py:1 a.py:2"
+}

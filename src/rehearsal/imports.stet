@@ -268,7 +268,8 @@ fn Rehearsal.import_if_submodule(edit self, package: Str, name: Str) fails Stop 
         Flow {}
       })
 
-      if is_new {
+      // It isn't started if this order of loading leaves it out.
+      if is_new and @modules.by_name.has(submodule) {
         @scopes[@modules.started(package).scope].names.define(name, :perhaps(:module(submodule)))
       }
     }
