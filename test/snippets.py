@@ -239,7 +239,8 @@ def passes(random):
 
     def loop(name, inner):
         def test():
-            return f"if {name} == '{random.choice('pqr')}':" if random.random() < 0.9 else f"if {SWITCH}:"
+            unknown = SWITCH if name == "x" else f"x == 'p' and {SWITCH}"  # Each test of it doubles the real runs.
+            return f"if {name} == '{random.choice('pqr')}':" if random.random() < 0.9 else f"if {unknown}:"
 
         parts = [[test(), *indented(jump())], [test(), "    SLOT"], inner]
         random.shuffle(parts)
