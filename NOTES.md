@@ -48,7 +48,8 @@
 - In a `try`'s own body, what follows a statement that might raise an error is uncertain too.
 - A library's context manager is taken to let errors through, unless it's `contextlib.suppress`, a subclass
   of that, or an `ExitStack`, which swallows what the managers that it has entered do. A generator of the
-  project's may swallow anything if it has an `except`, and otherwise just what the `with` around its `yield` does.
+  project's may swallow anything if it has an `except`, and otherwise just what the `with` around its
+  `yield` does. A subclass of `ExitStack`, or one that's kept in an object, lets errors through.
 - A cycle is blamed only if the half-loaded module waits for another module's code, and has a line still
   to come that may define the name, or a submodule of that name that a chain of imports leads to from
   the running files. A line that's behind it doesn't count, nor an `import *` from a library, nor one
@@ -68,15 +69,18 @@
   function in a loaded module assigns to an attribute of that name, a literal lasts until the next call,
   loop or assignment that isn't followed. One that a function declares global is never relied on.
 - A name that a half-loaded module has still to define "may break" if a function that wasn't followed
-  may have set it, if a `del` only may have removed it, if the module's `__getattr__` may refuse it, or if a computed `__all__` may list it.
+  may have set it, if a `del` only may have removed it, if the module's `__getattr__` may refuse it, or
+  if a computed `__all__` may list it.
 - `from p import m` asks p's `__getattr__` before it loads p/m.py. That file only may be loaded if the
-  hook may refuse the name, or passes it to code that isn't followed. For this, `in` is decided if the names are
-  written out, there or in a variable that the file doesn't change. Any module's `__getattr__` can join
-  known texts by `+` or an f-string.
-- Loops inside each other are followed pass by pass for at most 1,000 passes. An inner one that would
+  hook may refuse the name, or passes it to code that isn't followed. For this, `in` is decided if the
+  names are written out, there or in a variable that the file doesn't change. What another file adds to that
+  isn't seen. Any module's `__getattr__` can join known texts by `+` or an f-string, up to 4,096 bytes.
+- A loop over a list that's written out is followed item by item, until a `break` or a `return` may leave it.
+  Loops inside each other are followed pass by pass for at most 1,000 passes. An inner one that would
   go past that is uncertain, and nothing is known of its variable.
 - A function under `@cache`, `@lru_cache` or `@cached_property` isn't run again for arguments that it
-  surely has. If they only may be the same, or may have been dropped, it only may be run.
+  surely has. If they only may be the same, or may have been dropped, it only may be run. A call
+  from code that isn't followed doesn't fill the cache.
 - Recursion isn't followed, and one call from a module's body follows each function at most 100
   times. Skipping a call that's sure to happen because of that limit is noted, and nothing later is certain.
 - If the rehearsal has lost track and then meets a `raise` that nothing catches, the script "can't be
