@@ -8,6 +8,7 @@ with Python's own stack, wherever the code has no unknown condition, and isn't m
 """
 import asyncio  # Loaded once here, and not by each real run.
 import collections
+import concurrent.futures
 import os
 import random
 import re
@@ -93,10 +94,13 @@ def check_family(family, snippets):
 
 
 def main(seed=0, scale=1):
-    passed = []
+    families = {}
     for generate, count in FAMILIES.items():
         chance = random.Random(seed)
-        passed.append(check_family(generate.__name__, sorted({generate(chance) for _ in range(count * scale)})))
+        families[generate.__name__] = sorted({generate(chance) for _ in range(count * scale)})
+
+    with concurrent.futures.ProcessPoolExecutor(min(4, os.cpu_count())) as pool:
+        passed = list(pool.map(check_family, families, families.values()))
     assert all(passed)
 
 
