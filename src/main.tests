@@ -383,3 +383,21 @@ test "a submodule isn't loaded if its package's __getattr__ answers for it" with
     expect run_beside_cycle("from p import m\n") == CommandResult { stdout: "run.py: ok\n" }
   })
 }
+
+test "a cycle is broken after a module has imported libraries into its globals" with scenarios {
+  with_tools(() => {
+    compat = "for name in (\"json\", \"csv\"):\n    globals()[name] = __import__(name)\n"
+    write_file("work/compat.py", compat)
+    stdout = """
+      run.py: broken cycle
+        run.py:2  __main__  import a
+        a.py:1    a         import b
+        b.py:1    b         from a import X
+        ImportError: a is half-loaded, and hasn't defined X yet.
+        Defined so far: nothing
+        X is defined at a.py:2.
+
+      """
+    expect run_beside_cycle("import compat\nimport a\n") == CommandResult { exit_code: 1, stdout }
+  })
+}
