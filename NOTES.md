@@ -1,9 +1,10 @@
 # Notes
 ## Open questions about the spec
-- **What's a script's "own folder" if it's started by `python -m`?** For searching, it's the one
-  above its outermost package, as in Python. So src isn't searched for `python -m src.run` if the project
-  imports src. For the note on unread files, it's the one that holds the script, so a script inside the
-  named package gets no note, though it could import a file beside that package.
+- **Does a command line fail if it has no handler?** `args.func` may have no default, or a dict of handlers
+  may lack the choice, as often happens with no subcommand. Python then raises an error. The rehearsal does
+  too, so what follows isn't run, but like any missing attribute of an object it's no failure.
+- **Which click 8?** Since 8.2, click drops a final `_command`, `_cmd`, `_group` or `_grp` from a function's
+  name, and before that it didn't. Reports use the newer names.
 
 ## Rules that must always hold
 1. A cycle is called broken only if a name is needed before it's defined.
@@ -13,8 +14,15 @@
 5. None of my code is run, and none of my files is changed.
 6. A script is never called ok if a file that it has to load couldn't be read or parsed.
 7. If a script's own folder wasn't read and an import may have come from it, the report says so.
+8. Each command line is rehearsed from a fresh start. What only another subcommand would import or define
+   never hides a cycle or causes a failure.
+9. Rules 1 to 7 hold of each command line's report, where the chosen command's functions count as called.
+10. Without `--commands`, no report depends on the rules for commands below.
 
 ## Other rules
+- For searching, the "own folder" of a script that's started by `python -m` is the one above its outermost
+  package, as in Python. So src isn't searched for `python -m src.run` if the project imports src. For the
+  note on unread files, it's the one that holds the script, so a script inside the named package gets no note.
 - There's no second load. Where Python would load a module again after a failed import, the report
   says that it lost track, and nothing after that point is called broken.
 - Where `python -m` would try one of the script's packages twice, the first try is reported. So
@@ -93,3 +101,33 @@
   path "can't be rehearsed" if they come before any declaration of its encoding.
 - A private method's frame has the name that Python looks it up by, such as `_Job__setup`.
 - When no script is named, a file that can't be read or parsed counts as one, unless it's an initializer.
+
+## Rules for `--commands`
+- A script is rehearsed with no subcommand, and then with each one at every depth, sorted by name and each
+  followed by its own. Each report is whole, and counts toward the exit code. argparse's aliases get none.
+  A script that stops before it reads its command line gets one report.
+- argparse's subcommands are those of the parser that reads the command line. One that's given a list that's
+  written out doesn't read it. Each `dest` holds the chosen name or None, and the innermost `set_defaults` wins.
+- An option or another argument of any chosen parser is unknown, whatever its default. If an option's name
+  can't be worked out, or a parser is passed to code that isn't followed, no literal default is relied on.
+- A missing subcommand that's required, `parser.error` and `parser.exit` are exits, and no failures.
+- A subcommand that only may be added is taken to be there when it's chosen. A default that only may be set,
+  or a click command that only may replace another, only may be called.
+- The choice is followed through `args.func`, `==`, `!=`, `in`, `is None`, `match`, `hasattr`, `getattr`, and a
+  subscript or `get` of a dict that's written out. Any value that equals a subcommand's name or a known
+  value of the result counts as the choice. Once a script has a place for subcommands, `+` and f-strings
+  join known texts.
+- A dict or a list isn't followed once it has been changed, or if it's a module's and a function in a loaded
+  module may change one of that name. If it's passed to code that isn't followed, its handlers only may be called.
+- Calling a click command runs the bodies of the chosen groups and command, outermost first, with unknown
+  arguments. Then it exits, unless `standalone_mode` may be off. One of click's own exceptions is an exit too.
+  With no subcommand, a group's body runs only under `invoke_without_command=True`.
+- Subcommands that can't be listed are noted in the script's first report, and the verdict stands. That's
+  where a name can't be worked out, a group's class is the project's own, or a group or the result of
+  `add_subparsers` is passed to code that isn't followed.
+- A parser or a group that's inside itself gets a report there, but its subcommands aren't listed again.
+- If no script is named, the entries of `[project.scripts]` in the named folder's pyproject.toml come after
+  the scripts, sorted by name. Each one's module is imported under its own name, with no script's folder
+  to search, and its function is called with no arguments. The launcher has no frame, and isn't in the load order.
+- An entry whose function is missing "fails, but not because of a cycle". One that's malformed, or whose module
+  has no file in the project, "can't be rehearsed". So does a pyproject.toml that can't be read or parsed.
