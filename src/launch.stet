@@ -5,9 +5,14 @@ pub data Launch {
   script: Text,
   module: Text?,  // Its dotted name, if it's started by `python -m`.
   search_path: List<Text>,
+  words: List<Text>? = none,  // The subcommands that are chosen, or none if no choice is followed.
 }
 
-pub data Settings { extra_folders: List<Text> = [], is_direct: Bool = false }
+pub data Settings {
+  extra_folders: List<Text> = [],
+  is_direct: Bool = false,
+  follows_commands: Bool = false,
+}
 
 // By default, a script in a package is started by `python -m`, and any other by its path.
 pub fn Launch.of(project: Project, script: Str, settings: Settings = Settings {}) -> Launch {
@@ -23,7 +28,13 @@ pub fn Launch.of(project: Project, script: Str, settings: Settings = Settings {}
   for extra in settings.extra_folders { search_path.push_unique(extra) }
 
   module: Text? = if parts.size > 1 { parts.reversed().join(".") } else { none }
-  Launch { script, module, search_path }
+  Launch { script, module, search_path, words: if settings.follows_commands { [] } else { none } }
+}
+
+pub fn Launch.followed_by(self, word: Str) -> Launch {
+  var words = @words else List<Text>()
+  words.push(word)
+  Launch { ..self, words }
 }
 
 fn is_importable_package(project: Project, folder: Str) -> Bool {

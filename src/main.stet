@@ -5,6 +5,7 @@ import system
 import ./disk { Checkout }
 import ./launch { Launch, Settings, entry_scripts }
 import ./outcome { Verdict }
+import ./project { Project }
 import ./rehearsal { rehearse }
 import ./report
 
@@ -15,6 +16,7 @@ data Options {
   path: List<cli.File>,     // another of the project's folders that imports are looked for in
   direct: Bool,             // start a script that's in a package by its path, and not by python -m
   order: Bool,              // also print the order in which modules start loading
+  commands: Bool,           // rehearse each subcommand apart
 }
 
 Options is cli.Cli {
@@ -34,6 +36,19 @@ fn exit_code(verdict: Verdict) -> u8 {
   }
 }
 
+// Reports on a script, and then on each of its subcommands. Returns their highest exit code.
+fn report_command_lines(project: Project, first: Launch, shows_order: Bool) -> u8 {
+  var pending: List<Launch> = [first], worst: u8 = 0
+  while pending.pop() is some(launch) {
+    outcome = rehearse(project, launch)
+    io.write_stdout(report.describe(project, launch, outcome, shows_order))
+    worst = max(worst, exit_code(outcome.verdict))
+    for word in reverse outcome.subcommands { pending.push(launch.followed_by(word)) }
+  }
+
+  worst
+}
+
 fn run(options: Options) -> u8 {
   // Whatever comes after it, one script that doesn't pass keeps the exit code from being 0.
   claim if succeeds and result == 0 {
@@ -48,7 +63,12 @@ fn run(options: Options) -> u8 {
   extra_folders = options.path.map(folder => checkout.add_folder(folder.path(), named))
   var scripts = options.scripts.map(script => checkout.add_script(script.path()))
 
-  settings = Settings { extra_folders, is_direct: options.direct }
+  settings = Settings {
+    extra_folders,
+    is_direct: options.direct,
+    follows_commands: options.commands,
+  }
+
   project = checkout.project
   if scripts.is_empty() { scripts = entry_scripts(project, settings) }
   if scripts.is_empty() {
@@ -61,9 +81,7 @@ fn run(options: Options) -> u8 {
   var worst: u8 = 0
   for script in scripts {
     launch = Launch.of(project, script, settings)
-    outcome = rehearse(project, launch)
-    io.write_stdout(report.describe(project, launch, outcome, options.order))
-    worst = max(worst, exit_code(outcome.verdict))
+    worst = max(worst, report_command_lines(project, launch, options.order))
   }
 
   worst

@@ -401,3 +401,60 @@ test "a cycle is broken after a module has imported libraries into its globals" 
     expect run_beside_cycle("import compat\nimport a\n") == CommandResult { exit_code: 1, stdout }
   })
 }
+
+// Runs beside a package in which `import ops.jobs` breaks a cycle, unless ops.alerts has come
+// first. In `files`, a line such as "## a.py" begins each file.
+fn run_with_ops(files: Str, arguments: Str, top: Str = "") -> CommandResult {
+  write_file("work/{top}ops/__init__.py", "")
+  write_file("work/{top}ops/jobs.py", "from ops import alerts\nclass Job: pass\n")
+  write_file("work/{top}ops/alerts.py", "from ops import jobs\nclass PageOnCall(jobs.Job): pass\n")
+  for file in files.split_text("## ") {
+    (path, some(contents)) = file.cut('\n') else continue
+    write_file("work/{path}", contents)
+  }
+
+  run_command(arguments)
+}
+
+test "each subcommand gets a whole report of its own" with scenarios {
+  with_tools(() => {
+    files = """
+      ## tool.py
+      import argparse
+      def deploy(args):
+          import ops.alerts
+      def nightly(args):
+          import ops.jobs
+      def usage(args):
+          print("Name a command.")
+      def main(argv=None):
+          parser = argparse.ArgumentParser()
+          parser.set_defaults(func=usage)
+          sub = parser.add_subparsers()
+          sub.add_parser("nightly", aliases=["n"]).set_defaults(func=nightly)
+          sub.add_parser("deploy").set_defaults(func=deploy)
+          args = parser.parse_args(argv)
+          return args.func(args)
+      if __name__ == "__main__":
+          main()
+      """
+    stdout = """
+      tool.py: ok
+        Load order: __main__
+      tool.py deploy: ok
+        Load order: __main__, ops, ops.alerts, ops.jobs
+      tool.py nightly: broken cycle
+        tool.py:17       __main__            main()
+        tool.py:15       __main__.main()     return args.func(args)
+        tool.py:5        __main__.nightly()  import ops.jobs
+        ops/jobs.py:1    ops.jobs            from ops import alerts
+        ops/alerts.py:2  ops.alerts          class PageOnCall(jobs.Job): pass
+        AttributeError: ops.jobs is half-loaded, and hasn't defined Job yet.
+        Defined so far: nothing
+        Job is defined at ops/jobs.py:2.
+        Load order: __main__, ops, ops.jobs, ops.alerts
+
+      """
+    expect run_with_ops(files, "--commands --order work") == CommandResult { exit_code: 1, stdout }
+  })
+}

@@ -4,6 +4,8 @@ pub type ScopeId = Int
 pub type ClosureId = Int
 pub type ClassId = Int
 pub type InstanceId = Int
+pub type ParserId = Int
+pub type NamespaceId = Int
 
 // What a method is bound to. An instance has no id if it may be one of several.
 pub type Receiver = class(ClassId) | instance(ClassId, InstanceId?)
@@ -45,6 +47,10 @@ pub type Value =
   | cache_clearer(ClosureId)
   | perhaps(Value)  // Either this or something that isn't known.
   | super(after: ClassId, Receiver)
+  | parser(ParserId)      // An argparse parser, or one of its groups of arguments.
+  | subparsers(ParserId)  // What that parser's add_subparsers has returned.
+  | parser_method(ParserId, name: Text)
+  | namespace(NamespaceId)  // What parse_args has returned.
 
 // Returns none if only a real run could tell.
 pub fn Value.is_true(self) -> Bool? {
@@ -52,7 +58,7 @@ pub fn Value.is_true(self) -> Bool? {
     :nothing => false
     :truth(truth) | :constant(_, truth) => truth
     :text(text) => not text.is_empty()
-    :module(_) | :function(_) | :method(_, _) => true
+    :module(_) | :function(_) | :method(_, _) | :parser(_) | :subparsers(_) | :namespace(_) => true
     else => none
   }
 }
@@ -62,6 +68,10 @@ pub fn Value.equals(self, other: Value) -> Bool? {
   if self is :text(a) and other is :text(b) { return a == b }
   are_known = @is_true() is not none and other.is_true() is not none
   if are_known and (self is :nothing or other is :nothing) { self == other } else { none }
+}
+
+pub fn Value.as_text(self) -> Text? {
+  if self is :text(text) { text } else { none }
 }
 
 pub fn Value.is_literal(self) -> Bool { self is :nothing | :truth(_) | :constant(_, _) | :text(_) }

@@ -99,4 +99,9 @@ pub type Remark =
   | too_many_calls
   | too_many_orders
 
-pub data Outcome { verdict: Verdict, notes: List<Note>, modules: Modules }
+pub data Outcome {
+  verdict: Verdict,
+  notes: List<Note>,
+  modules: Modules,
+  subcommands: List<Text>,  // The words that could come next on the command line, sorted.
+}

@@ -2,15 +2,19 @@
 part rehearsal/imports, rehearsal/scopes, rehearsal/statements, rehearsal/expressions
 part rehearsal/calls, rehearsal/classes, rehearsal/doubt, rehearsal/errors, rehearsal/library
 part rehearsal/stars, rehearsal/dynamic, rehearsal/orders, rehearsal/suppression, rehearsal/caches
+part rehearsal/argparse
 
 import ./launch { Launch }
+import ./menus { Entry, Menus }
 import ./modules { Modules, Ticket }
 import ./names {
-  Absent, ClassId, ClosureId, Descriptor, InstanceId, Names, Receiver, ScopeId, Value,
+  Absent, ClassId, ClosureId, Descriptor, InstanceId, Names, NamespaceId, ParserId, Receiver,
+  ScopeId, Value,
 }
 import ./outcome {
   ErrorKind, Finding, Frame, HalfLoaded, Note, Outcome, Place, Remark, Risk, Verdict,
 }
+import ./parsers { Namespace, Parser, Subparsers, dest_of }
 import ./project { Location, Project, split_module }
 import ./syntax {
   Argument, BlockId, Call, Choice, Class, ExpressionId, Function, Handler, ImportedName, Loop,
@@ -24,6 +28,7 @@ type Rehearsal {
   project: read Project,
   script: Text,
   search_path: List<Text>,
+  words: List<Text>?,
   modules: Modules = Modules.new(),
   scopes: List<Scope> = [],
   closures: List<Closure> = [],
@@ -55,6 +60,10 @@ type Rehearsal {
   failed_loads: Map<Text, Exception> = Map(),
   caught_cycles: List<CaughtCycle> = [],
   lookalikes: Set<Text> = Set(),  // Outside modules that have been noted as perhaps the project's.
+  menus: Menus = Menus.new(),
+  parsers: List<Parser> = [],
+  namespaces: List<Namespace> = [],
+  are_words_taken: Bool = false,  // They have named subcommands of a parser or a group.
   risks: List<Risk> = [],
   notes: List<Note> = [],
 }
@@ -69,6 +78,7 @@ type Rehearsal {
   // Nothing that catches an error gets past a file that can't be read. The exceptions are just the
   // methods that can't fail, and so can't load anything.
   claim every method except [
+    add_parser,
     add_result,
     add_risk,
     add_scope,
@@ -95,7 +105,9 @@ type Rehearsal {
     mark_open,
     maybe_caught,
     move_to,
+    namespace_attribute,
     new_exit_stack,
+    new_parser,
     note,
     note_caught,
     note_library,
@@ -164,7 +176,13 @@ pub fn rehearse(project: Project, launch: Launch) -> Outcome {
     result.modules.order.has("__main__")
   }
 
-  var rehearsal = Rehearsal { project, script: launch.script, search_path: launch.search_path }
+  var rehearsal = Rehearsal {
+    project,
+    script: launch.script,
+    search_path: launch.search_path,
+    words: launch.words,
+  }
+
   var verdict = Verdict.ok
   rehearsal.start_script(launch) catch stop {
     verdict = match stop {
@@ -183,7 +201,12 @@ pub fn rehearse(project: Project, launch: Launch) -> Outcome {
     }
   }
 
-  Outcome { verdict, notes: rehearsal.notes, modules: rehearsal.modules }
+  Outcome {
+    verdict,
+    notes: rehearsal.notes,
+    modules: rehearsal.modules,
+    subcommands: rehearsal.menus.offered.keys().sorted(),
+  }
 }
 
 // The script runs as __main__, so importing it by its own name loads it as another module.

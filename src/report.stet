@@ -7,7 +7,8 @@ const lost_track = "What follows isn't certain."
 
 pub fn describe(project: Project, launch: Launch, outcome: Outcome, shows_order: Bool) -> Text {
   command = if launch.module is some(module) { " (python -m {module})" } else { "" }
-  var lines: List<Text> = ["{launch.script}{command}: {headline(outcome.verdict)}"]
+  words = (launch.words else []).map(word => " {word}").join("")
+  var lines: List<Text> = ["{launch.script}{words}{command}: {headline(outcome.verdict)}"]
   for line in details(project, outcome.verdict) { lines.push("  {line}") }
   for note in outcome.notes {
     lines.push("  Note: {location(note.place)}: {remark(note.remark)}")

@@ -1,6 +1,6 @@
 // Helpers for tests that rehearse a small project.
-import ./launch { Launch }
-import ./outcome { Finding, Frame, Outcome }
+import ./launch { Launch, Settings }
+import ./outcome { Finding, Frame, Outcome, Verdict }
 import ./project { Project }
 import ./rehearsal { rehearse }
 
@@ -22,7 +22,11 @@ pub fn outcome_of(files: Str, script: Str = "main.py") -> Outcome {
 
 // The verdict in one line, such as "cycle: ImportError a.X at main.py:1 a.py:1 b.py:1".
 pub fn verdict_of(files: Str, script: Str = "main.py") -> Text {
-  match outcome_of(files, script).verdict {
+  in_one_line(outcome_of(files, script).verdict)
+}
+
+fn in_one_line(verdict: Verdict) -> Text {
+  match verdict {
     :ok => "ok"
     :may_break(risk) => "may: {summary(risk.finding)}"
     :fails_at(finding) =>
@@ -48,6 +52,24 @@ pub fn broken_at(lines: [Int]) -> Text {
 
 // The same, if it only may be needed.
 pub fn at_risk(lines: [Int]) -> Text { broken_at(lines).replace("cycle:", "may:") }
+
+// The kind of verdict for each of a script's command lines, as in "ok, db: ok, db up: cycle". In
+// it, `import jobs` breaks a cycle, unless `import alerts` has come first. Other files may follow
+// it.
+pub fn commands_of(script: Str) -> Text {
+  cycle = "## jobs.py\nimport alerts\nJob = 1\n## alerts.py\nimport jobs\njobs.Job\n"
+  project = project_of("{cycle}## main.py\n{script}")
+  command_lines(project, Launch.of(project, "main.py", Settings { follows_commands: true }))
+}
+
+fn command_lines(project: Project, launch: Launch) -> Text {
+  outcome = rehearse(project, launch)
+  words = (launch.words else []).join(" ")
+  var text = if words.is_empty() { "" } else { ", {words}: " }
+  text.add(in_one_line(outcome.verdict).cut(':').0)
+  for word in outcome.subcommands { text.add(command_lines(project, launch.followed_by(word))) }
+  text
+}
 
 fn summary(finding: Finding) -> Text {
   name = match finding.problem {

@@ -24,6 +24,19 @@ fn preceded_by(first: Value, arguments: [Passed]) -> List<Passed> {
   all
 }
 
+fn keyword(arguments: [Passed], name: Str) -> Value? {
+  copy (try arguments.first_where(argument => argument.passing == :by_name(name))).value
+}
+
+// What a library's parameter is given, by position or by name. Unpacked arguments are left out.
+fn argument(arguments: [Passed], position: Int, name: Str) -> Value? {
+  if arguments.get(position) is some(passed) and passed.passing is :by_position {
+    return passed.value
+  }
+
+  keyword(arguments, name)
+}
+
 fn Rehearsal.function_of(self, closure: ClosureId) -> read Function {
   code = @code_of(@closures[closure].scope)
   :function(function) =
@@ -138,6 +151,7 @@ fn Rehearsal.call(edit self, callee: Value, arguments: [Passed]) -> Value fails 
     }
     :suppress_init(receiver) => @call_suppress_init(preceded_by(:object(receiver), arguments))
     :exit_stack_method(stack, name) => @call_exit_stack(stack, name, arguments)
+    :parser_method(parser, name) => @call_parser(parser, name, arguments)
     :outside(path) => @call_outside(path, arguments)
     else => @skip_call(arguments)
   }

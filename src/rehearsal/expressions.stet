@@ -137,6 +137,8 @@ fn Rehearsal.attribute(edit self, owner: Value, name: Str) -> Value fails Stop {
     :function(closure) | :method(closure, _)
       if name == "cache_clear" and @closures[closure].cache is not none => :cache_clearer(closure)
     :exit_stack(stack) => :exit_stack_method(stack, name)
+    :parser(parser) | :subparsers(parser) => :parser_method(parser, name)
+    :namespace(namespace) => @namespace_attribute(namespace, name)
     :descriptor(:property, getter) if name is "setter" | "deleter" => :accessor_adder(getter)
     :super(after, receiver) => @member(receiver, name, after)
     else => @unknown_step()

@@ -24,6 +24,7 @@ type Behavior =
   | reaches_modules  // Through it, code can define names in any module.
   | imports_module
   | imports_top_level
+  | makes_parser
   | unknown
 
 table behavior_of(path: Str) -> Behavior {
@@ -57,12 +58,19 @@ table behavior_of(path: Str) -> Behavior {
   else                           => :unknown
 }
 
+// What's also known when each command line is rehearsed apart.
+table behavior_for_commands(path: Str) -> Behavior {
+  "argparse.ArgumentParser" => :makes_parser
+  else                      => behavior_of(path)
+}
+
 // Any function that only decorates would do.
 const plain_decorator = "typing.final"
 
 fn Rehearsal.call_outside(edit self, path: Str, arguments: [Passed]) -> Value fails Stop {
   first = arguments.first()?.value else Value.unknown
-  match behavior_of(path) {
+  behavior = if @words is none { behavior_of(path) } else { behavior_for_commands(path) }
+  match behavior {
     :exits => fail @raised(:outside(system_exit))
     :finds_super => @super(arguments) else :unknown
     :makes(descriptor) => if first is :function(closure) {
@@ -107,6 +115,10 @@ fn Rehearsal.call_outside(edit self, path: Str, arguments: [Passed]) -> Value fa
     }
     :imports_module => @call_import_module(arguments)
     :imports_top_level => @call_dunder_import(arguments)
+    :makes_parser => {
+      _ = @skip_call([])
+      :parser(@new_parser())
+    }
     :caches | :consumes | :decorates | :reaches_modules | :unknown => @skip_call(arguments)
   }
 }

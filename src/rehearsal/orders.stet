@@ -44,6 +44,7 @@ fn try_other_orders(project: Project, launch: Launch, first: Rehearsal) -> Other
       project,
       script: launch.script,
       search_path: launch.search_path,
+      words: launch.words,
       omitted: omissions[tried],
     }
 

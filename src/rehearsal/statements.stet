@@ -242,6 +242,9 @@ fn Rehearsal.set_attribute(edit self, owner: Value, name: Str, value: Value) {
 
     // Instances have no state here, so the attribute becomes unknown for the whole class.
     :object(receiver) => @define_in(@classes[receiver.class_id()].scope, name, :unknown)
+    :subparsers(parser) => set_on_subparsers(edit @parsers[parser], name, value)
+    :namespace(namespace) =>
+      set_on_namespace(edit @namespaces[namespace], name, value, @doubt?.number)
     else => @expire_literals(:text(name))
   }
 }

@@ -1,0 +1,91 @@
+import ./samples { commands_of, verdict_of }
+
+// Code that follows this begins on line 7.
+const start = """
+  import argparse, os, sys
+  def breaks(*_): import jobs
+  def works(*_): import alerts
+  top = argparse.ArgumentParser()
+  sub = top.add_subparsers(dest='command')
+  a = sub.add_parser('a'); b = sub.add_parser(name='b', aliases=['c'])
+
+  """
+
+const dispatch = "\nargs = top.parse_args()\nargs.func(args)"
+
+test "each command line starts afresh, and runs just its own handler" {
+  script = start + "a.set_defaults(func=works); b.set_defaults(func=breaks)" + dispatch
+  expect commands_of(script) == "ok, a: ok, b: cycle"
+  expect verdict_of("## main.py\n" + script.replace("import jobs", "missing")) == "ok"
+}
+
+test "the innermost chosen parser's default wins, whenever it was set" {
+  inner = "a.add_subparsers().add_parser('x').set_defaults(func=breaks)\n"
+  expect commands_of(
+    start + inner + "a.set_defaults(func=works); top.set_defaults(func=breaks)" + dispatch
+  ) == "cycle, a: ok, a x: cycle, b: cycle"
+}
+
+test "a dest holds the chosen name or None" {
+  parse = start + "args = top.parse_args({each("", "None", "sys.argv[1:]")})\n"
+  expect commands_of(parse + "if args.command == 'a': breaks()") == "ok, a: cycle, b: ok"
+  expect commands_of(parse + "if args.command != 'a': breaks()") == "cycle, a: ok, b: cycle"
+  expect commands_of(parse + "if {each("args.command is None", "not args.command")}: breaks()")
+    == "cycle, a: ok, b: ok"
+}
+
+test "a dest that's used twice holds the inner choice, as in Python" {
+  inner = "a.add_subparsers(dest='command').add_parser('x')\n"
+  expect commands_of(start + inner + "if not top.parse_args().command: breaks()")
+    == "cycle, a: cycle, a x: ok, b: ok"
+}
+
+test "a missing subcommand that's required is an exit, and so is the parser's error" {
+  expect commands_of(start + "sub.required = True\ntop.parse_args()\nbreaks()")
+    == "ok, a: cycle, b: cycle"
+  expect commands_of(
+    start + "a.add_subparsers(required=True).add_parser('x')\ntop.parse_args()\nbreaks()"
+  ) == "cycle, a: ok, a x: cycle, b: cycle"
+  expect commands_of(
+    start + "if not top.parse_args().command: top.{each("error", "exit")}('')\nbreaks()"
+  ) == "ok, a: cycle, b: cycle"
+}
+
+test "an option is unknown, whatever its default" {
+  owner = each("top", "a", "a.add_argument_group('').add_mutually_exclusive_group()")
+  names = each("'-f', '--full-run'", "'full_run'", "'-x', dest='full_run'", "input()")
+  code = "{owner}.add_argument({names})\na.set_defaults(full_run=False)\nb.set_defaults(full_run=False)\n"
+  use = "args = top.parse_args()\nif args.command and args.full_run: breaks()"
+  expect commands_of(start + code + use)
+    == "ok, a: may, b: {if owner == "top" { "may" } else { "ok" }}"
+}
+
+test "a subcommand that only may be added is there when it's chosen, unlike a default" {
+  expect commands_of(start + "if input(): sub.add_parser('x').set_defaults(func=breaks)" + dispatch)
+    == "ok, a: ok, b: ok, x: cycle"
+  expect commands_of(start + "if input(): a.set_defaults(func=breaks)" + dispatch)
+    == "ok, a: may, b: ok"
+}
+
+test "the result can be changed" {
+  change = "args = top.parse_args()\nif TEST: args.command = 'a'\nif args.command == 'a': breaks()"
+  expect commands_of(start + change.replace("TEST", "not args.command")) == "cycle, a: cycle, b: ok"
+  expect commands_of(start + change.replace("TEST", "input()")) == "may, a: cycle, b: may"
+}
+
+test "only a parser that reads the command line has its subcommands rehearsed" {
+  expect commands_of(start) == "ok"
+  expect commands_of(start + "breaks()\ntop.parse_args()") == "cycle"
+  expect commands_of(start + "argparse.ArgumentParser().parse_args()") == "ok"
+}
+
+test "a second parser doesn't end a command that the first has chosen" {
+  second = "top.parse_args()\nother = argparse.ArgumentParser()\nother.add_subparsers()\nother.parse_args()\n"
+  expect commands_of(start + second + "breaks()") == "cycle, a: cycle, b: cycle"
+}
+
+test "other orders of loading keep the command line" {
+  expect commands_of(
+    start + "if top.parse_args().command == 'a':\n  if input(): works()\n  breaks()"
+  ) == "ok, a: may, b: ok"
+}

@@ -1,0 +1,108 @@
+// argparse's parsers, which are only followed when each command line is rehearsed apart.
+part of rehearsal
+
+fn Rehearsal.new_parser(edit self) -> ParserId {
+  @parsers.push(Parser { menu: @menus.add_menu(), made_in_doubt: @doubt?.number })
+  @parsers.size - 1
+}
+
+fn Rehearsal.call_parser(edit self, parser: ParserId, method: Str, arguments: [Passed]) -> Value
+    fails Stop {
+  _ = @skip_call([])
+  match method {
+    "add_argument" => add_argument(edit @parsers[parser], arguments)
+    "add_argument_group" | "add_mutually_exclusive_group" => return :parser(parser)
+    "add_parser" => return :parser(@add_parser(parser, arguments))
+    "add_subparsers" => {
+      for name in ["dest", "required"] {
+        set_on_subparsers(edit @parsers[parser], name, keyword(arguments, name) else :nothing)
+      }
+
+      return :subparsers(parser)
+    }
+    "error" | "exit" => fail @raised(:outside(system_exit))
+    "parse_args" => return @parse(parser)
+    "set_defaults" => for argument in arguments {
+      :by_name(name) = argument.passing else continue
+      @parsers[parser].set_default(name, argument.value, @doubt?.number)
+    }
+    else => {}
+  }
+
+  :unknown
+}
+
+fn add_argument(edit parser: Parser, arguments: [Passed]) {
+  names = values_of(arguments.filter(argument => argument.passing is :by_position))
+  texts = names.filter_map(name => name.as_text())
+  dest = match keyword(arguments, "dest") {
+    some(given) => given.as_text()
+    none => if texts.size == names.size { dest_of(texts) } else { none }
+  }
+
+  if dest is some(name) { parser.options.add(name) }
+
+  // An action of the project's own may set any attribute.
+  if dest is none or keyword(arguments, "action") is some(:object(_)) {
+    parser.has_unnamed_options = true
+  }
+}
+
+// Each of these can be given to add_subparsers, or assigned to its result.
+fn set_on_subparsers(edit parser: Parser, name: Str, value: Value) {
+  earlier = parser.subparsers else Subparsers {}
+  match name {
+    "dest" if value is :text(dest) => parser.set_dest(dest)
+    "required" => parser.subparsers = Subparsers { ..earlier, is_required: value.is_true() == true }
+    else => {}
+  }
+}
+
+fn Rehearsal.add_parser(edit self, outer: ParserId, arguments: [Passed]) -> ParserId {
+  menu = @parsers[outer].menu
+  some(:text(name)) = argument(arguments, 0, "name") else return @new_parser()
+
+  // argparse refuses a name that it has, so this one is on the other side of a branch.
+  if @menus.find(menu, name)?.value is some(:parser(earlier)) { return earlier }
+
+  parser = @new_parser()
+  @menus.add(menu, name, Entry { value: :parser(parser), menu: @parsers[parser].menu })
+  parser
+}
+
+fn Rehearsal.parse(edit self, top: ParserId) -> Value fails Stop {
+  words = copy (@words else panic("there are only parsers if there's a command line"))
+  @menus.offer(@parsers[top].menu, words)
+
+  var chosen: List<Parser> = [@parsers[top]]
+  while chosen[chosen.size - 1].subparsers is some(subparsers) {
+    word = words.get(chosen.size - 1) else {
+      if subparsers.is_required { fail @raised(:outside(system_exit)) }
+      break
+    }
+
+    some(:parser(next)) = @menus.find(chosen[chosen.size - 1].menu, word)?.value else {
+      // If another parser has taken the words, this one reads what's left, which isn't known.
+      if @are_words_taken { return :unknown }
+      fail @raised(:outside(system_exit))
+    }
+
+    chosen.push(@parsers[next])
+  }
+
+  if chosen.size > words.size and not words.is_empty() { @are_words_taken = true }
+  @namespaces.push(Namespace.of(chosen, words, @doubt?.number))
+  :namespace(@namespaces.size - 1)
+}
+
+fn Rehearsal.namespace_attribute(edit self, namespace: NamespaceId, name: Str) -> Value {
+  copy (@namespaces[namespace].values.get(name) else return @unknown_step())
+}
+
+fn set_on_namespace(edit namespace: Namespace, name: Str, value: Value, doubt: Int?) {
+  namespace.values[name] = if namespace.made_in_doubt == doubt {
+    value
+  } else {
+    value.either(namespace.values.get(name) else Value.unknown)
+  }
+}
