@@ -89,3 +89,38 @@ test "other orders of loading keep the command line" {
     start + "if top.parse_args().command == 'a':\n  if input(): works()\n  breaks()"
   ) == "ok, a: may, b: ok"
 }
+
+test "subcommands that can't be listed are noted, and the others are rehearsed" {
+  code = each(
+    "sub.add_parser(input())",
+    "for name in os.listdir(): sub.add_parser(name)",
+    "a.add_subparsers().add_parser(*sys.argv)",
+    "import plugin; plugin.register(sub)",
+    "a._subparsers._group_actions[0].add_parser('x')",
+  )
+  expect commands_of(start + code + "\nb.set_defaults(func=breaks)" + dispatch)
+    == "ok (unlisted at 7), a: ok, b: cycle"
+}
+
+test "a recursive call that's given the subparsers is noted" {
+  code =
+    "def add(sub, depth):\n  if depth: add(sub.add_parser('x').add_subparsers(), 0)\nadd(sub, 1)"
+  expect commands_of(start + code + dispatch) == "ok (unlisted at 8), a: ok, b: ok, x: ok"
+}
+
+test "nothing is noted of a parser that doesn't read the command line" {
+  expect commands_of(start + "sub.add_parser(input())") == "ok"
+  other = "argparse.ArgumentParser().add_subparsers().add_parser(input()); print(sub)"
+  expect commands_of(start + other + dispatch) == "ok, a: ok, b: ok"
+}
+
+test "a default isn't relied on if code that isn't followed may have overridden it" {
+  code = each(
+    "import plugin; plugin.add_options(a)",
+    "sub.choices['a'].add_argument('--full')",
+    "sub.choices['a'].set_defaults(full=False)",
+  )
+  use = "\nargs = top.parse_args()\nif args.command == 'a' and args.full: breaks()"
+  expect commands_of(start + "a.set_defaults(full=True)" + use) == "ok, a: cycle, b: ok"
+  expect commands_of(start + "a.set_defaults(full=True)\n" + code + use) == "ok, a: may, b: ok"
+}

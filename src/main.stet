@@ -4,7 +4,7 @@ import io
 import system
 import ./disk { Checkout }
 import ./launch { Launch, Settings, entry_scripts }
-import ./outcome { Verdict }
+import ./outcome { Note, Outcome, Verdict }
 import ./project { Project }
 import ./rehearsal { rehearse }
 import ./report
@@ -38,15 +38,35 @@ fn exit_code(verdict: Verdict) -> u8 {
 
 // Reports on a script, and then on each of its subcommands. Returns their highest exit code.
 fn report_command_lines(project: Project, first: Launch, shows_order: Bool) -> u8 {
-  var pending: List<Launch> = [first], worst: u8 = 0
+  var opening = rehearse(project, first), later = ""
+  var worst = exit_code(opening.verdict), pending = next_launches(first, opening)
   while pending.pop() is some(launch) {
-    outcome = rehearse(project, launch)
-    io.write_stdout(report.describe(project, launch, outcome, shows_order))
+    var outcome = rehearse(project, launch)
+    move_unlisted(edit outcome.notes, edit opening.notes)
+    later.add(report.describe(project, launch, outcome, shows_order))
     worst = max(worst, exit_code(outcome.verdict))
-    for word in reverse outcome.subcommands { pending.push(launch.followed_by(word)) }
+    pending.append(next_launches(launch, outcome))
   }
 
+  io.write_stdout(report.describe(project, first, opening, shows_order) + later)
   worst
+}
+
+// The one to rehearse first comes last.
+fn next_launches(launch: Launch, outcome: Outcome) -> List<Launch> {
+  outcome.subcommands.reversed().map(word => launch.followed_by(word))
+}
+
+// Subcommands that can't be listed are noted just once, even if only a later command line shows
+// that.
+fn move_unlisted(edit notes: List<Note>, edit first_notes: List<Note>) {
+  for note in replace(edit notes, []) {
+    if note.remark is :unlisted_subcommands {
+      first_notes.push_unique(note)
+    } else {
+      notes.push(note)
+    }
+  }
 }
 
 fn run(options: Options) -> u8 {

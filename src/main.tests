@@ -458,3 +458,23 @@ test "each subcommand gets a whole report of its own" with scenarios {
     expect run_with_ops(files, "--commands --order work") == CommandResult { exit_code: 1, stdout }
   })
 }
+
+test "subcommands that can't be listed are noted in the first report alone" with scenarios {
+  with_tools(() => {
+    files = """
+      ## tool.py
+      import argparse
+      parser = argparse.ArgumentParser()
+      sub = parser.add_subparsers(dest="command")
+      db = sub.add_parser("db")
+      sub.add_parser(input())
+      if parser.parse_args().command == "db":
+          db.add_subparsers().add_parser(input())
+          parser.parse_args()
+      """
+    words = "only a real run can tell which subcommands this adds, so they weren't rehearsed."
+    expect run_with_ops(files, "--commands work") == CommandResult {
+      stdout: "tool.py: ok\n  Note: tool.py:5: {words}\n  Note: tool.py:7: {words}\ntool.py db: ok\n",
+    }
+  })
+}

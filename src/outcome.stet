@@ -98,6 +98,7 @@ pub type Remark =
   | computed_import
   | too_many_calls
   | too_many_orders
+  | unlisted_subcommands
 
 pub data Outcome {
   verdict: Verdict,

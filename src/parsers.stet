@@ -30,8 +30,9 @@ pub fn Parser.set_dest(edit self, dest: Str) {
 }
 
 // `chosen` begins with the parser that reads the command line, and each word leads to the next.
-pub fn Namespace.of(chosen: [Parser], words: [Text], doubt: Int?) -> Namespace {
-  may_hide_literals = chosen.any(parser => parser.has_unnamed_options)
+// What `stray` has been told may have been told to any of them.
+pub fn Namespace.of(chosen: [Parser], words: [Text], stray: Parser, doubt: Int?) -> Namespace {
+  may_hide_literals = stray.has_unnamed_options or chosen.any(parser => parser.has_unnamed_options)
   var values = Map<Text, Value>()
   for at, parser in chosen {
     dest = parser.subparsers?.dest
@@ -42,17 +43,16 @@ pub fn Namespace.of(chosen: [Parser], words: [Text], doubt: Int?) -> Namespace {
         default.value
       }
 
-      values[name] = if default.doubt is none or default.doubt == doubt {
-        value
-      } else {
-        :perhaps(value)
-      }
+      is_sure = (default.doubt is none or default.doubt == doubt) and not stray.defaults.has(name)
+      values[name] = if is_sure { value } else { :perhaps(value) }
     }
 
     if dest is some(name) and words.get(at) is some(word) { values[name] = :text(word) }
   }
 
-  values.retain((name, _) => not chosen.any(parser => parser.options.has(name)))
+  values.retain(
+    (name, _) => not stray.options.has(name) and not chosen.any(parser => parser.options.has(name))
+  )
   Namespace { values, made_in_doubt: doubt }
 }
 

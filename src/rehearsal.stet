@@ -2,10 +2,10 @@
 part rehearsal/imports, rehearsal/scopes, rehearsal/statements, rehearsal/expressions
 part rehearsal/calls, rehearsal/classes, rehearsal/doubt, rehearsal/errors, rehearsal/library
 part rehearsal/stars, rehearsal/dynamic, rehearsal/orders, rehearsal/suppression, rehearsal/caches
-part rehearsal/argparse
+part rehearsal/commands, rehearsal/argparse
 
 import ./launch { Launch }
-import ./menus { Entry, Menus }
+import ./menus { Entry, MenuId, Menus }
 import ./modules { Modules, Ticket }
 import ./names {
   Absent, ClassId, ClosureId, Descriptor, InstanceId, Names, NamespaceId, ParserId, Receiver,
@@ -62,6 +62,7 @@ type Rehearsal {
   lookalikes: Set<Text> = Set(),  // Outside modules that have been noted as perhaps the project's.
   menus: Menus = Menus.new(),
   parsers: List<Parser> = [],
+  stray_parser: ParserId? = none,  // It stands for any that the rehearsal has lost sight of.
   namespaces: List<Namespace> = [],
   are_words_taken: Bool = false,  // They have named subcommands of a parser or a group.
   risks: List<Risk> = [],
@@ -101,6 +102,7 @@ type Rehearsal {
     hand_over,
     import_again,
     keep_call,
+    let_go,
     lose_track,
     mark_open,
     maybe_caught,
@@ -110,6 +112,7 @@ type Rehearsal {
     new_parser,
     note,
     note_caught,
+    note_gap,
     note_library,
     note_other_part,
     open,
@@ -123,6 +126,7 @@ type Rehearsal {
     set_attribute,
     should_follow,
     standard_attribute,
+    stray_method,
     unknown_step,
     use_again,
     with_cache,
@@ -201,9 +205,13 @@ pub fn rehearse(project: Project, launch: Launch) -> Outcome {
     }
   }
 
+  // Subcommands only matter if their parser or group has read the command line.
+  gaps = rehearsal.menus.gaps_met
+  notes =
+    rehearsal.notes.filter(note => note.remark is not :unlisted_subcommands or gaps.has(note.place))
   Outcome {
     verdict,
-    notes: rehearsal.notes,
+    notes,
     modules: rehearsal.modules,
     subcommands: rehearsal.menus.offered.keys().sorted(),
   }

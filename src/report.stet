@@ -82,6 +82,8 @@ fn remark(about: Remark) -> Text {
     :unread_neighbors(module, script) => "{module} was taken for a library. Files beside {script} weren't read, so name their folder with --path."
     :computed_import => "only a real run can tell what this imports. {lost_track}"
     :too_many_orders => "its conditional imports allow more orders of loading than were rehearsed."
+    :unlisted_subcommands =>
+      "only a real run can tell which subcommands this adds, so they weren't rehearsed."
     :too_many_calls => "this function is called too often to follow. {lost_track}"
   }
 }

@@ -67,6 +67,12 @@ fn command_lines(project: Project, launch: Launch) -> Text {
   words = (launch.words else []).join(" ")
   var text = if words.is_empty() { "" } else { ", {words}: " }
   text.add(in_one_line(outcome.verdict).cut(':').0)
+  for note in outcome.notes {
+    if note.remark is :unlisted_subcommands and words.is_empty() {
+      text.add(" (unlisted at {note.place.line})")
+    }
+  }
+
   for word in outcome.subcommands { text.add(command_lines(project, launch.followed_by(word))) }
   text
 }

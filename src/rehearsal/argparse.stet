@@ -6,6 +6,17 @@ fn Rehearsal.new_parser(edit self) -> ParserId {
   @parsers.size - 1
 }
 
+// A method of an unknown value, such as an item of a list, which may be one of the parsers.
+fn Rehearsal.stray_method(edit self, name: Str) -> Value? {
+  if @parsers.is_empty() or name is not "add_argument" | "add_parser" | "set_defaults" {
+    return none
+  }
+
+  parser = @stray_parser else @new_parser()
+  @stray_parser = parser
+  :parser_method(parser, name)
+}
+
 fn Rehearsal.call_parser(edit self, parser: ParserId, method: Str, arguments: [Passed]) -> Value
     fails Stop {
   _ = @skip_call([])
@@ -60,7 +71,15 @@ fn set_on_subparsers(edit parser: Parser, name: Str, value: Value) {
 
 fn Rehearsal.add_parser(edit self, outer: ParserId, arguments: [Passed]) -> ParserId {
   menu = @parsers[outer].menu
-  some(:text(name)) = argument(arguments, 0, "name") else return @new_parser()
+  if outer == @stray_parser {
+    @note_gap(none)
+    return @new_parser()
+  }
+
+  some(:text(name)) = argument(arguments, 0, "name") else {
+    @note_gap(menu)
+    return @new_parser()
+  }
 
   // argparse refuses a name that it has, so this one is on the other side of a branch.
   if @menus.find(menu, name)?.value is some(:parser(earlier)) { return earlier }
@@ -91,7 +110,8 @@ fn Rehearsal.parse(edit self, top: ParserId) -> Value fails Stop {
   }
 
   if chosen.size > words.size and not words.is_empty() { @are_words_taken = true }
-  @namespaces.push(Namespace.of(chosen, words, @doubt?.number))
+  stray = @stray_parser.map(parser => @parsers[parser]) else Parser { menu: 0 }
+  @namespaces.push(Namespace.of(chosen, words, stray, @doubt?.number))
   :namespace(@namespaces.size - 1)
 }
 

@@ -159,7 +159,11 @@ fn Rehearsal.call(edit self, callee: Value, arguments: [Passed]) -> Value fails 
 
 // Code that isn't followed may call any of the project's functions, and so set their globals.
 fn Rehearsal.skip_call(edit self, arguments: [Passed]) -> Value fails Stop {
-  for argument in arguments { @maybe_resume(argument.value) }
+  for argument in arguments {
+    @maybe_resume(argument.value)
+    @let_go(argument.value)
+  }
+
   @hand_over(arguments)
 
   for closure in replace(edit @global_setters, []) {
@@ -246,6 +250,7 @@ fn Rehearsal.run_call(edit self, closure: ClosureId, scope: ScopeId) -> Value fa
     body,
     is_certain: @doubt is none,
   }) {
+    for value in @scopes[scope].names.values.values() { @let_go(value) }
     return @skip_call([])
   }
 

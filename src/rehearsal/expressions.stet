@@ -141,6 +141,6 @@ fn Rehearsal.attribute(edit self, owner: Value, name: Str) -> Value fails Stop {
     :namespace(namespace) => @namespace_attribute(namespace, name)
     :descriptor(:property, getter) if name is "setter" | "deleter" => :accessor_adder(getter)
     :super(after, receiver) => @member(receiver, name, after)
-    else => @unknown_step()
+    else => @stray_method(name) else @unknown_step()
   }
 }

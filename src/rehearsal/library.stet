@@ -25,6 +25,7 @@ type Behavior =
   | imports_module
   | imports_top_level
   | makes_parser
+  | only_reads  // It changes nothing that it's given.
   | unknown
 
 table behavior_of(path: Str) -> Behavior {
@@ -61,6 +62,7 @@ table behavior_of(path: Str) -> Behavior {
 // What's also known when each command line is rehearsed apart.
 table behavior_for_commands(path: Str) -> Behavior {
   "argparse.ArgumentParser" => :makes_parser
+  "builtins.print" or "builtins.repr" or "builtins.str" or "builtins.isinstance" => :only_reads
   else                      => behavior_of(path)
 }
 
@@ -119,6 +121,8 @@ fn Rehearsal.call_outside(edit self, path: Str, arguments: [Passed]) -> Value fa
       _ = @skip_call([])
       :parser(@new_parser())
     }
+    :only_reads =>
+      @skip_call(arguments.filter(argument => argument.value is :paused(_, _) | :text(_)))
     :caches | :consumes | :decorates | :reaches_modules | :unknown => @skip_call(arguments)
   }
 }
