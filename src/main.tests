@@ -478,3 +478,40 @@ test "subcommands that can't be listed are noted in the first report alone" with
     }
   })
 }
+
+test "a module whose name is joined from the subcommand is imported" with scenarios {
+  with_tools(() => {
+    files = """
+      ## ops/audit.py
+      def run(:
+      ## tool.py
+      import argparse, importlib, os
+      parser = argparse.ArgumentParser()
+      sub = parser.add_subparsers(dest="command", required=True)
+      sub.add_parser("jobs")
+      sub.add_parser("audit")
+      sub.add_parser("alerts")
+      sub.add_parser(os.environ.get("EXTRA", "extra"))
+      args = parser.parse_args()
+      importlib.import_module(f"ops.\{args.command}")
+      """
+    stdout = """
+      tool.py: ok
+        Note: tool.py:7: only a real run can tell which subcommands this adds, so they weren't rehearsed.
+      tool.py alerts: ok
+      tool.py audit: can't be rehearsed
+        tool.py:9  __main__  importlib.import_module(f"ops.\{args.command}")
+        Can't read ops/audit.py: line 1: invalid syntax
+      tool.py jobs: broken cycle
+        tool.py:9        __main__    importlib.import_module(f"ops.\{args.command}")
+        ops/jobs.py:1    ops.jobs    from ops import alerts
+        ops/alerts.py:2  ops.alerts  class PageOnCall(jobs.Job): pass
+        AttributeError: ops.jobs is half-loaded, and hasn't defined Job yet.
+        Defined so far: nothing
+        Job is defined at ops/jobs.py:2.
+
+      """
+    expect run_with_ops(files, "--commands work work/tool.py")
+      == CommandResult { exit_code: 2, stdout }
+  })
+}

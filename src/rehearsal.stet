@@ -64,7 +64,8 @@ type Rehearsal {
   parsers: List<Parser> = [],
   stray_parser: ParserId? = none,  // It stands for any that the rehearsal has lost sight of.
   namespaces: List<Namespace> = [],
-  are_words_taken: Bool = false,  // They have named subcommands of a parser or a group.
+  may_have_subcommands: Bool = false,  // A place for them has been made.
+  are_words_taken: Bool = false,       // They have named subcommands of a parser or a group.
   risks: List<Risk> = [],
   notes: List<Note> = [],
 }

@@ -555,28 +555,17 @@ class Translator:
     def choice(self, test, then, otherwise):
         return self.add(Expression.choice(Choice(test, then, otherwise)))
 
-    def text_operation(self, node):
-        """The usual ways for a module's __getattr__ to test a name, and to make a submodule's from it."""
-        match node:
-            case ast.Compare(item, [ast.In() | ast.NotIn() as operator], [table]):
-                texts = self.name_tables.get(table.id) if isinstance(table, ast.Name) else written_texts(table)
-                if texts:
-                    test = self.add(Expression.membership(self.expression(item), self.expression(table), texts))
-                    return test if isinstance(operator, ast.In) else self.add(Expression.negation(test))
-            case ast.BinOp(left, ast.Add(), right):
-                return self.add(Expression.joined([self.expression(left), self.expression(right)]))
-            case ast.JoinedStr(parts):
-                return self.add(Expression.joined([self.expression(part) for part in parts]))
-            case ast.FormattedValue(value, conversion=-1, format_spec=None):
-                return self.expression(value)
-        return None
+    def membership(self, item, table):
+        texts = self.name_tables.get(table.id) if isinstance(table, ast.Name) else written_texts(table)
+        written = texts if texts and self.scopes[-1].is_getattr else None
+        return self.add(Expression.membership(self.expression(item), self.expression(table), written))
+
+    def joined(self, nodes):
+        return self.add(Expression.joined([self.expression(node) for node in nodes], self.scopes[-1].is_getattr))
 
     def expression(self, node):
         if isinstance(node, ast.Compare) and self.scopes[-1].kind == "module":
             self.has_main_guard |= any(is_text(part) and part.value == "__main__" for part in ast.walk(node))
-
-        if self.scopes[-1].is_getattr and (worked_out := self.text_operation(node)) is not None:
-            return worked_out
 
         match node:
             case ast.Name(name):
@@ -617,6 +606,16 @@ class Translator:
                 return self.equality(left, right)
             case ast.Compare(left, [ast.NotEq() | ast.IsNot()], [right]):
                 return self.add(Expression.negation(self.equality(left, right)))
+            case ast.Compare(item, [ast.In()], [table]):
+                return self.membership(item, table)
+            case ast.Compare(item, [ast.NotIn()], [table]):
+                return self.add(Expression.negation(self.membership(item, table)))
+            case ast.BinOp(left, ast.Add(), right):
+                return self.joined([left, right])
+            case ast.JoinedStr(parts):
+                return self.joined(parts)
+            case ast.FormattedValue(value, conversion=-1, format_spec=None):
+                return self.expression(value)
             case ast.Compare(left, _, [right, *rest]) if rest:
                 return self.choice(self.other([left, right]), self.other(rest), None)
             case ast.IfExp(test, then, otherwise):

@@ -110,8 +110,9 @@ pub type Expression =
   | sequence(List<ExpressionId>)
   | negation(ExpressionId)
   | equality(ExpressionId, ExpressionId)
-  | membership(item: ExpressionId, collection: ExpressionId, written: List<Text>)
-  | joined(parts: List<ExpressionId>)  // By + or in an f-string.
+  // In a module's __getattr__, it has the collection's texts if the file doesn't change them.
+  | membership(item: ExpressionId, collection: ExpressionId, written: List<Text>?)
+  | joined(parts: List<ExpressionId>, is_in_getattr: Bool)  // By + or in an f-string.
   | choice(Choice)
   | binding(name: Text, value: ExpressionId)
   | other(parts: List<ExpressionId>)  // Evaluates its parts in order, and gives an unknown value.

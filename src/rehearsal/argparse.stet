@@ -29,6 +29,7 @@ fn Rehearsal.call_parser(edit self, parser: ParserId, method: Str, arguments: [P
         set_on_subparsers(edit @parsers[parser], name, keyword(arguments, name) else :nothing)
       }
 
+      @may_have_subcommands = true
       return :subparsers(parser)
     }
     "error" | "exit" => fail @raised(:outside(system_exit))

@@ -49,10 +49,14 @@ fn Rehearsal.evaluate(edit self, code: Source, expression: ExpressionId) -> Valu
     :equality(left, right) => as_value(@evaluate(code, left).equals(@evaluate(code, right)))
     // Another module could add to the collection, so this is only trusted to choose a submodule.
     :membership(item, collection, written) => match @evaluate_all(code, [item, collection]) {
-      [:text(text), _] if @asked_name is not none => :truth(written.has(text))
+      [:text(text), _] if @asked_name is not none and written is some(texts) =>
+        :truth(texts.has(text))
       else => @unknown_step()
     }
-    :joined(parts) => joined(@evaluate_all(code, parts)) else @unknown_step()
+    :joined(parts, is_in_getattr) => match joined(@evaluate_all(code, parts)) {
+      some(whole) if is_in_getattr or @may_have_subcommands => whole
+      else => @unknown_step()
+    }
     :choice(choice) => @choose(code, choice)
     :binding(name, bound) => {
       value = @evaluate(code, bound)
