@@ -117,8 +117,8 @@
   subscript or `get` of a dict that's written out. Any value that equals a subcommand's name or a known
   value of the result counts as the choice. Once a script has a place for subcommands, `+` and f-strings
   join known texts.
-- A dict or a list isn't followed once it has been changed, or if it's a module's and a function in a loaded
-  module may change one of that name. If it's passed to code that isn't followed, its handlers only may be called.
+- A dict or a list isn't followed once it has been changed. Its handlers only may be called if it's passed to
+  code that isn't followed, or if it's a module's and a function in a loaded module may change one of that name.
 - Calling a click command runs the bodies of the chosen groups and command, outermost first, with unknown
   arguments. Then it exits, unless `standalone_mode` may be off. One of click's own exceptions is an exit too.
   With no subcommand, a group's body runs only under `invoke_without_command=True`.

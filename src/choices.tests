@@ -27,3 +27,75 @@ test "a module's name can be joined from the choice" {
 test "a script with no subcommands has nothing more joined than without --commands" {
   expect commands_of("import importlib\nimportlib.import_module('jo' + 'bs')") == "ok"
 }
+
+test "`in` is decided for the choice" {
+  names = each("('jobs', 'x')", "['jobs']", "\{'jobs'}", "\{'jobs': 1}", "(JOBS,)")
+  before = "JOBS = 'jobs'\nNAMES = {names}"
+  expect choosing("if command in {each(names[..], "NAMES")}: breaks()", before) == only_jobs
+  expect choosing("if command not in NAMES: breaks()", before) == "cycle, alerts: cycle, jobs: ok"
+}
+
+test "`in` is left open by an unknown item, and for what isn't the choice" {
+  expect choosing("if command in ('jobs', input()): breaks()") == "may, alerts: may, jobs: cycle"
+  expect choosing("if {each("'x'", "sys.argv[1]")} in ('x', 'jobs'): breaks()")
+    == "may, alerts: may, jobs: may"
+}
+
+test "a tuple with the choice in it can be compared" {
+  expect choosing(
+    "if (command, 1) {each("== ('jobs', 1)", "in [('jobs', 1), ('alerts', 2)]")}: breaks()"
+  ) == only_jobs
+}
+
+const handlers = "H = \{'alerts': works, 'jobs': breaks}\n"
+
+test "a dict of handlers is followed by subscript or get" {
+  code = each(
+    "H[command](args)",
+    "H.get(command, works)(args)",
+    "handler = H.get(command)\nif handler is not None: handler(args)",
+    "H[command or 'alerts']()",
+    "dict(alerts=works, jobs=breaks)[command]()",
+    "\{'jobs': works, 'jobs': lambda: breaks()}[command]()",
+    "\{'jobs': \{'run': [breaks]}}[command]['run'][0]()",
+    "importlib.import_module(\{'jobs': 'jobs'}.get(command, 'alerts'))",
+    "if H.get(command) == breaks: breaks()",
+  )
+  expect choosing(code, handlers) == only_jobs
+}
+
+test "a dict that lacks the choice raises an error, which is no failure" {
+  expect choosing("H[command]\nbreaks()", handlers) == "ok, alerts: cycle, jobs: cycle"
+  expect choosing("try: H[command]\nexcept KeyError: breaks()", handlers)
+    == "cycle, alerts: ok, jobs: ok"
+}
+
+test "reading a dict doesn't change it" {
+  reading = each(
+    "print(H, len(H), sorted(H), ', '.join(H), H.keys(), \{**H}, H['jobs'])",
+    "top.add_argument('--like', choices=H)",
+    "for name, handler in H.items(): pass",
+    "def other():\n  H = \{}\n  H['jobs'] = works",
+  )
+  expect choosing("H[command]()", handlers + reading) == only_jobs
+}
+
+test "a dict that has been changed isn't followed" {
+  change = each(
+    "H['jobs'] = works",
+    "H.update(jobs=works)",
+    "del H['jobs']",
+    "same = H; same |= \{'jobs': works}",
+    "(lambda table: table.clear())(H)",
+    "\{'inner': H}['inner']['jobs'] = works",
+    "import other",
+  )
+  other = "\n## other.py\nimport __main__\n__main__.H['jobs'] = print"
+  expect choosing("H[command](){other}", handlers + change) == "ok, alerts: ok, jobs: ok"
+}
+
+test "a handler only may be called if code that isn't followed may have changed its dict" {
+  change =
+    each("import plugin; plugin.patch(H)", "def patch(_): H['jobs'] = works\nlist(map(patch, 'x'))")
+  expect choosing("H[command]()", handlers + change) == "ok, alerts: ok, jobs: may"
+}

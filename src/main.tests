@@ -515,3 +515,48 @@ test "a module whose name is joined from the subcommand is imported" with scenar
       == CommandResult { exit_code: 2, stdout }
   })
 }
+
+test "the choice decides a condition, and an option doesn't" with scenarios {
+  with_tools(() => {
+    files = """
+      ## tool.py
+      import argparse
+      parser = argparse.ArgumentParser()
+      sub = parser.add_subparsers(dest="command")
+      for name in ("deploy", "status"):
+          sub.add_parser(name)
+      report = sub.add_parser("report")
+      report.add_argument("--full", action="store_true")
+      report.set_defaults(full=False)
+      args = parser.parse_args()
+      if args.command in ("deploy", "status"):
+          import ops.alerts
+      elif args.command == "report":
+          if args.full:
+              import ops.jobs
+      else:
+          import ops.jobs
+      """
+    stdout = """
+      tool.py: broken cycle
+        tool.py:16       __main__    import ops.jobs
+        ops/jobs.py:1    ops.jobs    from ops import alerts
+        ops/alerts.py:2  ops.alerts  class PageOnCall(jobs.Job): pass
+        AttributeError: ops.jobs is half-loaded, and hasn't defined Job yet.
+        Defined so far: nothing
+        Job is defined at ops/jobs.py:2.
+      tool.py deploy: ok
+      tool.py report: may break
+        tool.py:14       __main__    import ops.jobs
+        ops/jobs.py:1    ops.jobs    from ops import alerts
+        ops/alerts.py:2  ops.alerts  class PageOnCall(jobs.Job): pass
+        AttributeError: ops.jobs is half-loaded, and hasn't defined Job yet.
+        Defined so far: nothing
+        Job is defined at ops/jobs.py:2.
+        Whether it happens depends on tool.py:13: if args.full:
+      tool.py status: ok
+
+      """
+    expect run_with_ops(files, "--commands work") == CommandResult { exit_code: 1, stdout }
+  })
+}

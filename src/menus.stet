@@ -32,6 +32,8 @@ pub fn Menus.add_gap(edit self, menu: MenuId?, take place: Place) {
   @gaps.push_unique(Gap { menu, place })
 }
 
+pub fn Menus.names(self, menu: MenuId) -> List<Text> { @entries[menu].keys() }
+
 pub fn Menus.find(self, menu: MenuId, name: Str) -> Entry? { copy (try @entries[menu].get(name)) }
 
 // Called when the parser or group that has this menu reads the command line.
@@ -50,7 +52,7 @@ pub fn Menus.offer(edit self, top: MenuId, words: [Text]) {
   }
 
   // A menu that's inside itself would give command lines without end.
-  if not passed.has(menu) { @offered.extend(@entries[menu].keys()) }
+  if not passed.has(menu) { @offered.extend(@names(menu)) }
 }
 
 fn Menus.reachable(self, top: MenuId) -> Set<MenuId> {

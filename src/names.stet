@@ -6,6 +6,7 @@ pub type ClassId = Int
 pub type InstanceId = Int
 pub type ParserId = Int
 pub type NamespaceId = Int
+pub type CollectionId = Int
 
 // What a method is bound to. An instance has no id if it may be one of several.
 pub type Receiver = class(ClassId) | instance(ClassId, InstanceId?)
@@ -50,7 +51,9 @@ pub type Value =
   | parser(ParserId)      // An argparse parser, or one of its groups of arguments.
   | subparsers(ParserId)  // What that parser's add_subparsers has returned.
   | parser_method(ParserId, name: Text)
-  | namespace(NamespaceId)  // What parse_args has returned.
+  | namespace(NamespaceId)    // What parse_args has returned.
+  | collection(CollectionId)  // One that's written out.
+  | getter(CollectionId)      // A dict's `get`.
 
 // Returns none if only a real run could tell.
 pub fn Value.is_true(self) -> Bool? {
@@ -72,6 +75,11 @@ pub fn Value.equals(self, other: Value) -> Bool? {
 
 pub fn Value.as_text(self) -> Text? {
   if self is :text(text) { text } else { none }
+}
+
+// Whether it's followed from place to place, so that what's done to it is seen.
+pub fn Value.is_tracked(self) -> Bool {
+  self is :parser(_) | :subparsers(_) | :namespace(_) | :collection(_)
 }
 
 pub fn Value.is_literal(self) -> Bool { self is :nothing | :truth(_) | :constant(_, _) | :text(_) }

@@ -2,14 +2,14 @@
 part rehearsal/imports, rehearsal/scopes, rehearsal/statements, rehearsal/expressions
 part rehearsal/calls, rehearsal/classes, rehearsal/doubt, rehearsal/errors, rehearsal/library
 part rehearsal/stars, rehearsal/dynamic, rehearsal/orders, rehearsal/suppression, rehearsal/caches
-part rehearsal/commands, rehearsal/argparse
+part rehearsal/commands, rehearsal/argparse, rehearsal/choices
 
 import ./launch { Launch }
 import ./menus { Entry, MenuId, Menus }
 import ./modules { Modules, Ticket }
 import ./names {
-  Absent, ClassId, ClosureId, Descriptor, InstanceId, Names, NamespaceId, ParserId, Receiver,
-  ScopeId, Value,
+  Absent, ClassId, ClosureId, CollectionId, Descriptor, InstanceId, Names, NamespaceId, ParserId,
+  Receiver, ScopeId, Value,
 }
 import ./outcome {
   ErrorKind, Finding, Frame, HalfLoaded, Note, Outcome, Place, Remark, Risk, Verdict,
@@ -40,6 +40,7 @@ type Rehearsal {
   times_followed: Map<Followed, Int> = Map(),
   global_setters: List<ClosureId> = [],
   late_attributes: Set<Text> = Set(),  // Those of each file that has been started.
+  late_changes: Set<Text> = Set(),     // Likewise, if commands are followed.
   // The variables that were given a literal since any code that isn't followed could change them.
   fresh_literals: Map<Text, ScopeId> = Map(),
   doubt: Doubt? = none,
@@ -64,6 +65,8 @@ type Rehearsal {
   parsers: List<Parser> = [],
   stray_parser: ParserId? = none,  // It stands for any that the rehearsal has lost sight of.
   namespaces: List<Namespace> = [],
+  collections: List<Collection> = [],
+  choices: Set<Value> = Set(),         // The values that count as the choice of a subcommand.
   may_have_subcommands: Bool = false,  // A place for them has been made.
   are_words_taken: Bool = false,       // They have named subcommands of a parser or a group.
   risks: List<Risk> = [],
@@ -80,14 +83,18 @@ type Rehearsal {
   // Nothing that catches an error gets past a file that can't be read. The exceptions are just the
   // methods that can't fail, and so can't load anything.
   claim every method except [
+    add_choice,
     add_parser,
     add_result,
     add_risk,
     add_scope,
+    call_getter,
     call_hasattr,
     call_setattr,
     call_suppress_init,
+    change,
     clear_cache,
+    collection_method,
     define,
     define_in,
     delete_in,
@@ -104,11 +111,14 @@ type Rehearsal {
     import_again,
     keep_call,
     let_go,
+    look_up_item,
     lose_track,
     mark_open,
     maybe_caught,
     move_to,
     namespace_attribute,
+    new_collection,
+    new_dict,
     new_exit_stack,
     new_parser,
     note,

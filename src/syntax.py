@@ -34,6 +34,10 @@ NAME_FIELDS = {
     ast.MatchAs: ["name"], ast.MatchStar: ["name"], ast.MatchMapping: ["rest"],
 }
 
+CHANGING_METHODS = {
+    "add", "append", "clear", "discard", "extend", "insert", "pop", "popitem", "remove", "setdefault", "update",
+}
+
 SITE_BUILTINS = {"copyright", "credits", "exit", "help", "license", "quit"}
 STARTUP_MODULES = {"abc", "codecs", "encodings", "genericpath", "io", "os", "posixpath", "site", "stat"}
 
@@ -78,6 +82,7 @@ def parse(contents):
         listed_names=listed_names(tree) if "__all__" in translator.definitions else [],
         shared_names=translator.shared_names,
         late_attributes=translator.late_attributes,
+        late_changes=translator.late_changes,
     )
 
 
@@ -209,6 +214,7 @@ class Scope:
         self.globals = set()
         self.nonlocals = set()
         self.assigned = []
+        self.changed = set()  # The variables whose items it may change.
         self.jumps = set()  # Whether the innermost loop has a "break" or a "return".
         self.is_getattr = False  # A module's, which is called with a name that's known.
         self.yields = False
@@ -229,6 +235,7 @@ class Translator:
         self.stars = []
         self.shared_names = set()
         self.late_attributes = set()
+        self.late_changes = set()
         self.scopes = [Scope("module")]
         self.evaluates_annotations = True
         self.last_chance = 0
@@ -249,6 +256,17 @@ class Translator:
         if scope.kind == "module" or name in scope.globals:
             self.definitions.setdefault(name, []).append(self.site(line))
         return name
+
+    def note_change(self, collection):
+        match collection:
+            case ast.Name(name):
+                self.scopes[-1].changed.add(name)
+            case ast.Attribute(owner, name) if self.is_late(owner):
+                self.late_changes.add(name)
+
+    def is_late(self, owner):
+        """Whether this may be a module that's changed by a function, which may not be followed."""
+        return self.scopes[-1].kind == "function" and getattr(owner, "id", None) not in ("self", "cls")
 
     # Statements
 
@@ -294,7 +312,7 @@ class Translator:
             case ast.Assign(targets, value):
                 return self.assign(targets, self.expression(value))
             case ast.AugAssign(target, operator, value):
-                actions = self.assign([target], self.other([target, value]))
+                actions = self.assign([target], self.change(target, value))
                 if isinstance(operator, ast.BitOr):  # On a dict, it may set any item.
                     actions.append(Action.assign([Target.item(self.other([]), self.other([]))], self.other([])))
                 return actions
@@ -427,7 +445,7 @@ class Translator:
                 case ast.Name(name):
                     whole.append(Target.variable(self.define(name, target.lineno)))
                 case ast.Attribute(owner, name):
-                    if self.scopes[-1].kind == "function" and getattr(owner, "id", None) not in ("self", "cls"):
+                    if self.is_late(owner):
                         self.late_attributes.add(name)
                     whole.append(Target.attribute(self.expression(owner), name))
                 case ast.Tuple(parts) | ast.List(parts):
@@ -435,6 +453,7 @@ class Translator:
                 case ast.Starred(part):
                     rest += self.assign([part], self.other([]))
                 case ast.Subscript(owner, key):
+                    self.note_change(owner)
                     whole.append(Target.item(self.expression(owner), self.expression(key)))
         return whole, rest
 
@@ -446,8 +465,8 @@ class Translator:
                 return [Action.delete_attribute(self.expression(owner), name)]
             case ast.Tuple(parts) | ast.List(parts):
                 return [action for part in parts for action in self.delete(part)]
-            case _:
-                return [Action.evaluate(self.expression(target))]
+            case ast.Subscript(owner, key):
+                return [Action.evaluate(self.change(owner, key))]
 
     # Functions and classes
 
@@ -483,13 +502,16 @@ class Translator:
     def finish_function(self, name, parameters, rest, annotations, nodes, is_lazy):
         body = self.block(nodes)
         scope = self.scopes.pop()
+        local_names = set(scope.assigned) - scope.globals - scope.nonlocals
+        if scope.kind == "function":
+            self.late_changes |= scope.changed - local_names
         function = Function(
             name=name,
             parameters=parameters,
             rest=rest,
             annotations=annotations,
             body=body,
-            locals=set(scope.assigned) - scope.globals - scope.nonlocals,
+            locals=local_names,
             globals=scope.globals,
             is_lazy=is_lazy or scope.yields,
             may_suppress=scope.has_handlers if scope.yields else scope.may_return_true,
@@ -549,6 +571,11 @@ class Translator:
     def other(self, nodes):
         return self.add(Expression.other([self.expression(node) for node in nodes if node is not None]))
 
+    def change(self, collection, operand):
+        self.note_change(collection)
+        changed = self.add(Expression.changed(self.expression(collection)))
+        return self.add(Expression.other([changed, self.expression(operand)]))
+
     def equality(self, left, right):
         return self.add(Expression.equality(self.expression(left), self.expression(right)))
 
@@ -571,6 +598,8 @@ class Translator:
             case ast.Name(name):
                 return self.add(Expression.variable(name, node.lineno))
             case ast.Attribute(owner, name):
+                if name in CHANGING_METHODS:
+                    self.note_change(owner)
                 return self.add(Expression.attribute(self.expression(owner), name, node.end_lineno))
             case ast.Call(callee, positional, keywords):
                 arguments = [self.argument(argument) for argument in [*positional, *keywords]]
@@ -599,7 +628,11 @@ class Translator:
             case ast.Constant(value):
                 return self.add(Expression.truth(bool(value)))
             case ast.List(items) | ast.Tuple(items) if not any(isinstance(item, ast.Starred) for item in items):
-                return self.add(Expression.sequence([self.expression(item) for item in items]))
+                return self.add(Expression.sequence([self.expression(item) for item in items], isinstance(node, ast.Tuple)))
+            case ast.Set(items):
+                return self.add(Expression.set([self.expression(item) for item in items]))
+            case ast.Subscript(owner, key):
+                return self.add(Expression.item(self.expression(owner), self.expression(key)))
             case ast.UnaryOp(ast.Not(), operand):
                 return self.add(Expression.negation(self.expression(operand)))
             case ast.Compare(left, [ast.Eq() | ast.Is()], [right]):
@@ -628,6 +661,8 @@ class Translator:
                 return value
             case ast.NamedExpr(ast.Name(name), value):
                 return self.binding(name, value, node.lineno)
+            case ast.Dict(keys, values) if None not in keys:
+                return self.add(Expression.dictionary([self.expression(part) for pair in zip(keys, values) for part in pair]))
             case ast.Dict(keys, values):
                 return self.other([part for pair in zip(keys, values) for part in pair])
             case _:

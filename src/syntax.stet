@@ -20,6 +20,7 @@ pub data Source {
   listed_names: List<ListedName>,  // Each text in a simple statement that has __all__ in it.
   shared_names: Set<Text>,  // The names that are declared global or nonlocal anywhere.
   late_attributes: Set<Text>,  // Those that a function assigns to, on anything but self or cls.
+  late_changes: Set<Text>,  // The globals and such attributes whose items a function may change.
 }
 
 // A line that may define a name in its module.
@@ -107,7 +108,11 @@ pub type Expression =
   | constant(spelling: Text, is_true: Bool)  // True, False or an integer of up to 63 bits.
   | truth(Bool)                              // Any other literal, of which only its truth is kept.
   | nothing
-  | sequence(List<ExpressionId>)
+  | sequence(List<ExpressionId>, is_tuple: Bool)
+  | set(List<ExpressionId>)
+  | dictionary(keys_and_values: List<ExpressionId>)  // Each key comes just before its value.
+  | item(owner: ExpressionId, key: ExpressionId)
+  | changed(ExpressionId)  // A value that's changed in place, by del or an operator such as +=.
   | negation(ExpressionId)
   | equality(ExpressionId, ExpressionId)
   // In a module's __getattr__, it has the collection's texts if the file doesn't change them.

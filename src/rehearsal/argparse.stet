@@ -112,7 +112,15 @@ fn Rehearsal.parse(edit self, top: ParserId) -> Value fails Stop {
 
   if chosen.size > words.size and not words.is_empty() { @are_words_taken = true }
   stray = @stray_parser.map(parser => @parsers[parser]) else Parser { menu: 0 }
-  @namespaces.push(Namespace.of(chosen, words, stray, @doubt?.number))
+  namespace = Namespace.of(chosen, words, stray, @doubt?.number)
+  for _, value in namespace.values { @add_choice(value) }
+
+  // Any of these may stand in for the choice, as in `args.command or "status"`.
+  for parser in chosen {
+    for name in @menus.names(parser.menu) { @add_choice(:text(name)) }
+  }
+
+  @namespaces.push(namespace)
   :namespace(@namespaces.size - 1)
 }
 

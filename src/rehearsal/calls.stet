@@ -151,6 +151,7 @@ fn Rehearsal.call(edit self, callee: Value, arguments: [Passed]) -> Value fails 
     }
     :suppress_init(receiver) => @call_suppress_init(preceded_by(:object(receiver), arguments))
     :exit_stack_method(stack, name) => @call_exit_stack(stack, name, arguments)
+    :getter(dict) => @call_getter(dict, arguments)
     :parser_method(parser, name) => @call_parser(parser, name, arguments)
     :outside(path) => @call_outside(path, arguments)
     else => @skip_call(arguments)
@@ -161,7 +162,7 @@ fn Rehearsal.call(edit self, callee: Value, arguments: [Passed]) -> Value fails 
 fn Rehearsal.skip_call(edit self, arguments: [Passed]) -> Value fails Stop {
   for argument in arguments {
     @maybe_resume(argument.value)
-    @let_go(argument.value)
+    if argument.passing is not :unpacked { @let_go(argument.value) }
   }
 
   @hand_over(arguments)

@@ -12,6 +12,7 @@ fn Rehearsal.let_go(edit self, value: Value) {
   match value {
     :parser(parser) => @parsers[parser].has_unnamed_options = true
     :subparsers(parser) => @note_gap(@parsers[parser].menu)
+    :collection(id) => @collections[id].let_go()
     else => {}
   }
 }

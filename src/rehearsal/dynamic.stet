@@ -17,7 +17,7 @@ fn Rehearsal.set_item(edit self, code: Source, owner: ExpressionId, key: Express
     and code.expressions[call.callee] is :variable(_, _)
     and @evaluate(code, call.callee) is :outside(path)
     and behavior_of(path) is :reaches_names
-  if not is_global { _ = @evaluate(code, owner) }
+  if not is_global { @change(@evaluate(code, owner)) }
   name = @evaluate(code, key)
   _ = @unknown_step()
   if not is_global { return @expire_literals(name) }

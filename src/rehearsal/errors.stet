@@ -2,7 +2,11 @@
 part of rehearsal
 
 type Exception { class: Value, cause: Cause }
-type Cause = missing(Finding) | own(stack: List<Frame>)
+
+type Cause =
+  | missing(Finding)
+  | own(stack: List<Frame>)
+  | no_handler  // A dict or argparse's result has nothing for this command line.
 
 // The outermost try or with that's being run, and that could catch an error.
 type Guard { place: Place, errors_before: Int }
@@ -70,6 +74,7 @@ fn Rehearsal.add_risk(
 fn Rehearsal.verdict_for(self, uncaught: Exception) -> Verdict {
   match uncaught.cause {
     :missing(finding) => :fails_at(finding)
+    :no_handler => :ok
     :own(_) if uncaught.class == :outside(system_exit) => :ok
     :own(stack) if @lost_track_at is not none => :may_raise(stack)
     :own(stack) => :raises(stack)
@@ -121,8 +126,7 @@ fn catches(handled: Value, class: Value) -> Bool? {
 fn is_error_kind(class: Value) -> Bool { ErrorKind.all.any(error => class == class_of(error)) }
 
 fn any_catches(handled: [Value], class: Value) -> Bool? {
-  answers = handled.map(each_class => catches(each_class, class))
-  if answers.has(true) { true } else if answers.has(none) { none } else { false }
+  is_any_true(handled.map(each_class => catches(each_class, class)))
 }
 
 fn Rehearsal.run_try(edit self, code: Source, attempt: Try) -> Flow fails Stop {
@@ -252,7 +256,7 @@ fn Rehearsal.handle(edit self, code: Source, handlers: [Handler], exception: Exc
 // Code that raises an error or exits hasn't dealt with a missing name, which is still the cause.
 fn Exception.replaced_by(self, next: Exception) -> Exception {
   class = if next.class is :unknown { @class } else { next.class }
-  cause = if @cause is :missing(_) and next.cause is :own(_) { @cause } else { next.cause }
+  cause = if @cause is :missing(_) and next.cause is not :missing(_) { @cause } else { next.cause }
   Exception { class, cause }
 }
 

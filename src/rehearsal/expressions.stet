@@ -46,11 +46,16 @@ fn Rehearsal.evaluate(edit self, code: Source, expression: ExpressionId) -> Valu
     :truth(truth) => :truth(truth)
     :nothing => :nothing
     :negation(operand) => as_value(@evaluate(code, operand).is_true().map(truth => not truth))
-    :equality(left, right) => as_value(@evaluate(code, left).equals(@evaluate(code, right)))
+    :equality(left, right) => {
+      first = @evaluate(code, left)
+      second = @evaluate(code, right)
+      as_value(@compare(first, second))
+    }
     // Another module could add to the collection, so this is only trusted to choose a submodule.
     :membership(item, collection, written) => match @evaluate_all(code, [item, collection]) {
       [:text(text), _] if @asked_name is not none and written is some(texts) =>
         :truth(texts.has(text))
+      [value, container] if @has_choice(container, value) is some(truth) => :truth(truth)
       else => @unknown_step()
     }
     :joined(parts, is_in_getattr) => match joined(@evaluate_all(code, parts)) {
@@ -63,7 +68,33 @@ fn Rehearsal.evaluate(edit self, code: Source, expression: ExpressionId) -> Valu
       @define(name, value)
       value
     }
-    :sequence(parts) => as_tuple(@evaluate_all(code, parts))
+    :sequence(parts, is_tuple) => {
+      items = @evaluate_all(code, parts)
+      classes = as_tuple(items)
+      if classes is :unknown {
+        @new_collection(if is_tuple { :tuple } else { :list }, items)
+      } else {
+        classes
+      }
+    }
+    :set(parts) => {
+      items = @evaluate_all(code, parts)
+      _ = @unknown_step()
+      @new_collection(:set, items)
+    }
+    :dictionary(parts) => {
+      items = @evaluate_all(code, parts)
+      _ = @unknown_step()
+      @new_dict(items)
+    }
+    :item(owner, key) => {
+      collection = @evaluate(code, owner)
+      @subscript(collection, @evaluate(code, key))
+    }
+    :changed(operand) => {
+      @change(@evaluate(code, operand))
+      :unknown
+    }
     :other(parts) => {
       _ = @evaluate_all(code, parts)
       @unknown_step()
@@ -143,6 +174,8 @@ fn Rehearsal.attribute(edit self, owner: Value, name: Str) -> Value fails Stop {
     :exit_stack(stack) => :exit_stack_method(stack, name)
     :parser(parser) | :subparsers(parser) => :parser_method(parser, name)
     :namespace(namespace) => @namespace_attribute(namespace, name)
+    :collection(id) => @collection_method(id, name)
+    :text(_) if name == "join" and @words is not none => :outside("builtins.str.join")
     :descriptor(:property, getter) if name is "setter" | "deleter" => :accessor_adder(getter)
     :super(after, receiver) => @member(receiver, name, after)
     else => @stray_method(name) else @unknown_step()

@@ -25,6 +25,7 @@ type Behavior =
   | imports_module
   | imports_top_level
   | makes_parser
+  | makes_dict
   | only_reads  // It changes nothing that it's given.
   | unknown
 
@@ -62,8 +63,14 @@ table behavior_of(path: Str) -> Behavior {
 // What's also known when each command line is rehearsed apart.
 table behavior_for_commands(path: Str) -> Behavior {
   "argparse.ArgumentParser" => :makes_parser
-  "builtins.print" or "builtins.repr" or "builtins.str" or "builtins.isinstance" => :only_reads
-  else                      => behavior_of(path)
+  "builtins.dict"           => :makes_dict
+  else                      => if behavior_of(path) is :unknown and only_reads(path) { :only_reads } else { behavior_of(path) }
+}
+
+fn only_reads(path: Str) -> Bool {
+  (module, some(name)) = path.cut('.') else return false
+  module is "json" | "logging" | "pprint"
+    or (module == "builtins" and (not name.has('.') or name == "str.join"))
 }
 
 // Any function that only decorates would do.
@@ -89,7 +96,11 @@ fn Rehearsal.call_outside(edit self, path: Str, arguments: [Passed]) -> Value fa
     }
     :makes_decorator => :outside(plain_decorator)
     :makes_dataclass => @call_dataclass(arguments)
-    :consumes if arguments.first()?.passing == :by_position => {
+    :makes_dict if arguments.all(argument => argument.passing is :by_name(_)) => {
+      _ = @skip_call(untracked(arguments))
+      @new_dict(arguments.flat_map(argument => name_and_value(argument)))
+    }
+    :consumes | :makes_dict if arguments.first()?.passing == :by_position => {
       _ = @resume(first)
       @skip_call([])
     }
@@ -121,9 +132,9 @@ fn Rehearsal.call_outside(edit self, path: Str, arguments: [Passed]) -> Value fa
       _ = @skip_call([])
       :parser(@new_parser())
     }
-    :only_reads =>
-      @skip_call(arguments.filter(argument => argument.value is :paused(_, _) | :text(_)))
-    :caches | :consumes | :decorates | :reaches_modules | :unknown => @skip_call(arguments)
+    :only_reads => @skip_call(untracked(arguments))
+    :caches | :consumes | :makes_dict | :decorates | :reaches_modules | :unknown =>
+      @skip_call(arguments)
   }
 }
 
@@ -143,4 +154,13 @@ fn Rehearsal.call_dataclass(edit self, arguments: [Passed]) -> Value fails Stop 
     }
     else => @skip_call(arguments)
   }
+}
+
+fn untracked(arguments: [Passed]) -> List<Passed> {
+  arguments.filter(argument => not argument.value.is_tracked())
+}
+
+fn name_and_value(argument: Passed) -> List<Value> {
+  :by_name(name) = argument.passing else panic("it's a keyword")
+  [:text(name), argument.value]
 }

@@ -171,7 +171,7 @@ fn Rehearsal.run_for(
   parts: Loop,
   line: Int,
 ) -> Flow fails Stop {
-  :sequence(listed) = code.expressions[items] else {
+  :sequence(listed, _) = code.expressions[items] else {
     @maybe_resume(@evaluate(code, items))
     return @finish_loop(code, targets, parts, line, Flow {})
   }
@@ -243,8 +243,10 @@ fn Rehearsal.set_attribute(edit self, owner: Value, name: Str, value: Value) {
     // Instances have no state here, so the attribute becomes unknown for the whole class.
     :object(receiver) => @define_in(@classes[receiver.class_id()].scope, name, :unknown)
     :subparsers(parser) => set_on_subparsers(edit @parsers[parser], name, value)
-    :namespace(namespace) =>
+    :namespace(namespace) => {
       set_on_namespace(edit @namespaces[namespace], name, value, @doubt?.number)
+      @add_choice(value)
+    }
     else => @expire_literals(:text(name))
   }
 }

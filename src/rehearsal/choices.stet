@@ -1,0 +1,180 @@
+// Follows the chosen subcommand through comparisons, and through collections that are written out.
+// These are only looked into for the choice, so other code is rehearsed as it is with no commands.
+part of rehearsal
+
+type Collection {
+  kind: CollectionKind,
+  items: List<Value>,  // A dict's are its keys.
+  scope: ScopeId,      // Where it was written.
+  state: CollectionState = :intact,
+}
+
+type CollectionKind = tuple | list | set | dict(values: List<Value>)
+type CollectionState = intact | may_have_changed | changed
+type Item = found(Value) | missing | unknown
+
+fn Rehearsal.new_collection(
+  edit self,
+  take kind: CollectionKind,
+  take items: List<Value>,
+) -> Value {
+  if @words is none or items.is_empty() { return :unknown }
+  @collections.push(Collection { kind, items, scope: @stack.last()?.scope else return :unknown })
+  :collection(@collections.size - 1)
+}
+
+fn Rehearsal.new_dict(edit self, keys_and_values: [Value]) -> Value {
+  var keys = List<Value>(), values = List<Value>()
+  for pair in keys_and_values.chunks(2) {
+    keys.push(pair[0])
+    values.push(pair[1])
+  }
+
+  @new_collection(:dict(values), keys)
+}
+
+fn Rehearsal.change(edit self, value: Value) {
+  if value is :collection(id) and @collections[id].kind is not :tuple {
+    @collections[id].state = :changed
+  }
+}
+
+fn Collection.let_go(edit self) {
+  if @state is :intact and @kind is not :tuple { @state = :may_have_changed }
+}
+
+fn Rehearsal.collection_method(edit self, id: CollectionId, name: Str) -> Value {
+  if name == "get" { return :getter(id) }
+  if name is not "copy" | "count" | "index" | "items" | "keys" | "values" {
+    @change(:collection(id))
+  }
+
+  @unknown_step()
+}
+
+// A function that isn't followed may change a module's collection by its name.
+fn Rehearsal.state_of(self, id: CollectionId) -> CollectionState {
+  collection = @collections[id]
+  scope = @scopes[collection.scope]
+  if collection.state is not :intact or collection.kind is :tuple or scope.kind is not :module(_) {
+    return collection.state
+  }
+
+  is_named = @late_changes.any(name => scope.names.values.get(name) == Value.collection(id))
+  if is_named { :may_have_changed } else { :intact }
+}
+
+fn Rehearsal.tuple_items(self, value: Value) -> List<Value>? {
+  :collection(id) = value else return none
+  if @collections[id].kind is :tuple { @collections[id].items } else { none }
+}
+
+fn Rehearsal.add_choice(edit self, value: Value) {
+  if value is not :unknown | :perhaps(_) { @choices.add(value) }
+}
+
+fn Rehearsal.is_choice(self, value: Value) -> Bool {
+  @choices.has(value)
+    or @tuple_items(value) is some(items) and items.any(item => @choices.has(item))
+}
+
+// Each of these returns none if only a real run could tell.
+fn Rehearsal.compare(self, first: Value, second: Value) -> Bool? {
+  if @is_choice(first) or @is_choice(second) {
+    @are_equal(first, second)
+  } else {
+    first.equals(second)
+  }
+}
+
+fn Rehearsal.are_equal(self, first: Value, second: Value) -> Bool? {
+  (some(left), some(right)) =
+    (@tuple_items(first), @tuple_items(second)) else return @are_plainly_equal(first, second)
+
+  if left.size != right.size { return false }
+  are_all_true(List.filled_by(left.size, at => @are_plainly_equal(left[at], right[at])))
+}
+
+fn Rehearsal.are_plainly_equal(self, first: Value, second: Value) -> Bool? {
+  if first is :collection(_) and second.is_literal()
+      or first.is_literal() and second is :collection(_) {
+    return false
+  }
+
+  @is_same_key(Cache { size: none }, first, second)
+}
+
+fn Rehearsal.has_choice(self, container: Value, item: Value) -> Bool? {
+  if not @is_choice(item) { return none }
+  if container is :text(whole) and item is :text(part) { return whole.contains(part) }
+
+  :collection(id) = container else return none
+  if @state_of(id) is not :intact { return none }
+  is_any_true(@collections[id].items.map(other => @are_equal(item, other)))
+}
+
+fn is_any_true(answers: [Bool?]) -> Bool? {
+  if answers.has(true) { true } else if answers.has(none) { none } else { false }
+}
+
+fn are_all_true(answers: [Bool?]) -> Bool? {
+  if answers.has(false) { false } else if answers.has(none) { none } else { true }
+}
+
+fn Rehearsal.find_item(self, collection: Collection, key: Value) -> Item {
+  :dict(values) = collection.kind else {
+    :constant(spelling, _) = key else return :unknown
+    return :found(collection.items.get(spelling.to_int() else return :unknown) else return :unknown)
+  }
+
+  // The last of two equal keys wins.
+  for at, other in reverse collection.items {
+    if (@are_equal(key, other) else return :unknown) { return :found(values[at]) }
+  }
+
+  :missing
+}
+
+// What the choice selects counts as the choice too.
+fn Rehearsal.look_up_item(edit self, id: CollectionId, key: Value) -> Item {
+  if key is :unknown { return :unknown }
+
+  is_chosen = @is_choice(key) or @choices.has(:collection(id))
+  item = @find_item(@collections[id], key)
+  if not is_chosen and not (item is :found(value) and value.is_tracked()) { return :unknown }
+
+  match (@state_of(id), item) {
+    (:intact, _) => {
+      if is_chosen and item is :found(value) { @add_choice(value) }
+      item
+    }
+    (:may_have_changed, :found(value)) => :found(:perhaps(value))
+    else => :unknown
+  }
+}
+
+fn Rehearsal.subscript(edit self, owner: Value, key: Value) -> Value fails Stop {
+  :collection(id) = owner else return @unknown_step()
+  match @look_up_item(id, key) {
+    :found(value) => value
+    :missing => fail no_handler("builtins.KeyError")
+    :unknown => @unknown_step()
+  }
+}
+
+fn Rehearsal.call_getter(edit self, id: CollectionId, arguments: [Passed]) -> Value {
+  if arguments.any(argument => argument.passing is not :by_position) { return @unknown_step() }
+  match @look_up_item(id, arguments.first()?.value else Value.unknown) {
+    :found(value) => value
+    :missing => {
+      default = arguments.get(1)?.value else Value.nothing
+      @add_choice(default)
+      default
+    }
+    :unknown => @unknown_step()
+  }
+}
+
+fn no_handler(class: Str) -> Stop {
+  :raised(Exception { class: :outside(class), cause: :no_handler })
+}
