@@ -99,3 +99,33 @@ test "a handler only may be called if code that isn't followed may have changed 
     each("import plugin; plugin.patch(H)", "def patch(_): H['jobs'] = works\nlist(map(patch, 'x'))")
   expect choosing("H[command]()", handlers + change) == "ok, alerts: ok, jobs: may"
 }
+
+test "a match takes the first case that the choice matches" {
+  code = each(
+    "match command:\n  case 'jobs' | 'x': breaks()\n  case 'jobs': works()",
+    "match command:\n  case None | 'alerts': works()\n  case _: breaks()",
+    "match command:\n  case name if name in ['jobs']: importlib.import_module(name)",
+    "match command:\n  case 'alerts' if False: breaks()\n  case ('jobs' as name): H[name]()",
+    "match input(), command:\n  case [_]: works()\n  case _, 'jobs': breaks()",
+    "import names\nmatch command:\n  case names.JOBS: breaks()\n## names.py\nJOBS = 'jobs'",
+  )
+  expect choosing(code, handlers) == only_jobs
+}
+
+test "a case that only may match leaves the later ones uncertain" {
+  expect choosing(
+    "match command:\n  case 'jobs' if args.full: pass\n  case 'jobs' | None: breaks()"
+  ) == "cycle, alerts: ok, jobs: may"
+  expect choosing("match command:\n  case str(): pass\n  case 'jobs': pass\n  case _: breaks()")
+    == "may, alerts: may, jobs: ok"
+  expect choosing("match 'other':\n  case 'other': breaks()") == "may, alerts: may, jobs: may"
+}
+
+test "a result, a parser and what the choice selects are followed out of a tuple" {
+  result = each("args, rest = top.parse_known_args()", "args = top.parse_known_args()[0]")
+  expect commands_of(start + result + "\nif args.command == 'jobs': breaks()") == only_jobs
+  expect choosing("handler, _ = \{'jobs': (breaks, 'help')}[command]\nhandler()") == only_jobs
+  expect choosing("", "def parts(): return top, sub\n_, same = parts()\nsame.add_parser('x')")
+    == "ok, alerts: ok, jobs: ok, x: ok"
+  expect choosing("handler, _ = breaks, 1\nhandler()") == "ok, alerts: ok, jobs: ok"
+}

@@ -560,3 +560,53 @@ test "the choice decides a condition, and an option doesn't" with scenarios {
     expect run_with_ops(files, "--commands work") == CommandResult { exit_code: 1, stdout }
   })
 }
+
+test "subcommands are found at every depth, and in any module" with scenarios {
+  with_tools(() => {
+    files = """
+      ## ops/db.py
+      def register(sub):
+          steps = sub.add_parser("db").add_subparsers(dest="step", required=True)
+          steps.add_parser("up")
+          steps.add_parser("down")
+      def up():
+          import ops.jobs
+      def down():
+          import ops.alerts
+      STEPS = \{"up": up, "down": down}
+      def run(args):
+          STEPS[args.step]()
+      ## ops/cli.py
+      import argparse
+      from ops import db
+      if __name__ == "__main__":
+          parser = argparse.ArgumentParser()
+          sub = parser.add_subparsers(dest="command", required=True)
+          sub.add_parser("version")
+          db.register(sub)
+          args, rest = parser.parse_known_args()
+          match args.command:
+              case "version":
+                  print(1)
+              case _:
+                  db.run(args)
+      """
+    stdout = """
+      ops/cli.py (python -m ops.cli): ok
+      ops/cli.py db (python -m ops.cli): ok
+      ops/cli.py db down (python -m ops.cli): ok
+      ops/cli.py db up (python -m ops.cli): broken cycle
+        ops/cli.py:13    __main__      db.run(args)
+        ops/db.py:11     ops.db.run()  STEPS[args.step]()
+        ops/db.py:6      ops.db.up()   import ops.jobs
+        ops/jobs.py:1    ops.jobs      from ops import alerts
+        ops/alerts.py:2  ops.alerts    class PageOnCall(jobs.Job): pass
+        AttributeError: ops.jobs is half-loaded, and hasn't defined Job yet.
+        Defined so far: nothing
+        Job is defined at ops/jobs.py:2.
+      ops/cli.py version (python -m ops.cli): ok
+
+      """
+    expect run_with_ops(files, "--commands work/ops") == CommandResult { exit_code: 1, stdout }
+  })
+}

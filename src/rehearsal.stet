@@ -2,7 +2,7 @@
 part rehearsal/imports, rehearsal/scopes, rehearsal/statements, rehearsal/expressions
 part rehearsal/calls, rehearsal/classes, rehearsal/doubt, rehearsal/errors, rehearsal/library
 part rehearsal/stars, rehearsal/dynamic, rehearsal/orders, rehearsal/suppression, rehearsal/caches
-part rehearsal/commands, rehearsal/argparse, rehearsal/choices
+part rehearsal/commands, rehearsal/argparse, rehearsal/choices, rehearsal/patterns
 
 import ./launch { Launch }
 import ./menus { Entry, MenuId, Menus }
@@ -17,8 +17,8 @@ import ./outcome {
 import ./parsers { Namespace, Parser, Subparsers, dest_of }
 import ./project { Location, Project, split_module }
 import ./syntax {
-  Argument, BlockId, Call, Choice, Class, ExpressionId, Function, Handler, ImportedName, Loop,
-  Origin, Parameter, Passing, Source, Statement, Target, Try, With,
+  Argument, BlockId, Call, Case, Choice, Class, ExpressionId, Function, Handler, ImportedName, Loop,
+  Origin, Parameter, Passing, PatternId, Source, Statement, Target, Try, With,
 }
 
 // Python's own default recursion limit.
@@ -37,6 +37,7 @@ type Rehearsal {
   suppress_arguments: Map<InstanceId, List<Value>> = Map(),  // For subclasses of suppress.
   exit_stacks: List<ExitStack> = [],
   stack: List<Activation> = [],
+  held: Value = :unknown,  // What the last `hold` action has evaluated.
   times_followed: Map<Followed, Int> = Map(),
   global_setters: List<ClosureId> = [],
   late_attributes: Set<Text> = Set(),  // Those of each file that has been started.

@@ -9,8 +9,9 @@ import tokenize
 import warnings
 
 from stet import (
-    Action, Argument, Call, Choice, Class, Expression, Function, Handler, Import, ImportedName, Interpreter,
-    InvalidSyntax, ListedName, Loop, Origin, Parameter, Passing, Site, Source, Star, Statement, Target, Try, With,
+    Action, Argument, Call, Case, Choice, Class, Expression, Function, Handler, Import, ImportedName, Interpreter,
+    InvalidSyntax, ListedName, Loop, Origin, Parameter, Passing, Pattern, Site, Source, Star, Statement, Target, Try,
+    With,
 )
 
 # Warnings about the user's code, such as a bad escape, aren't this tool's business.
@@ -72,6 +73,7 @@ def parse(contents):
         body=body,
         blocks=translator.blocks,
         expressions=translator.expressions,
+        patterns=translator.patterns,
         lines=[as_utf8(line) for line in lines],
         script_refusal=script_refusal(undeclared),
         definitions=translator.definitions,
@@ -169,6 +171,10 @@ def is_text(node):
     return isinstance(node, ast.Constant) and isinstance(node.value, str)
 
 
+def is_single_target(node):
+    return isinstance(node, (ast.Name, ast.Attribute, ast.Subscript))
+
+
 def evident_truth(test, is_main):
     """The truth of a test that the module's own state has no say in, or else None."""
     match test:
@@ -229,6 +235,7 @@ class Translator:
         self.name_tables = name_tables
         self.blocks = []
         self.expressions = []
+        self.patterns = []
         self.definitions = {}
         self.has_main_guard = False
         self.imports = []
@@ -309,6 +316,8 @@ class Translator:
                     ImportedName(alias.name, self.define(alias.asname or alias.name, node.lineno)) for alias in names
                 ]
                 return [Action.import_names(Origin(level, module or ""), imported)]
+            case ast.Assign([ast.Tuple(parts) | ast.List(parts)], value) if all(map(is_single_target, parts)):
+                return [Action.hold(self.expression(value)), Action.unpack(self.targets(parts)[0])]
             case ast.Assign(targets, value):
                 return self.assign(targets, self.expression(value))
             case ast.AugAssign(target, operator, value):
@@ -334,7 +343,7 @@ class Translator:
                 on_failure = self.block([], [Action.evaluate(self.other([message]))], node.lineno)
                 return [Action.branch(self.expression(test), self.block([]), on_failure)]
             case ast.Match(subject, cases):
-                return [Action.evaluate(self.expression(subject)), Action.one_of(self.match_cases(cases))]
+                return [Action.hold(self.expression(subject)), Action.one_of(self.match_cases(cases))]
             case ast.While(test):
                 return [Action.while_loop(self.expression(test), self.loop(node, [], 1))]
             case ast.For(target, items) | ast.AsyncFor(target, items):
@@ -416,10 +425,12 @@ class Translator:
         return Handler([self.expression(each) for each in classes if each], body, node.lineno)
 
     def match_cases(self, cases):
-        """Nothing is known of which case matches. An empty block stands for none of them."""
-        blocks, last = [self.match_case(case) for case in cases], cases[-1]
+        """An empty case stands for none of them."""
+        written, last = [self.match_case(case) for case in cases], cases[-1]
         is_complete = isinstance(last.pattern, ast.MatchAs) and not last.pattern.pattern and not last.guard
-        return blocks if is_complete else [*blocks, self.block([])]
+        if is_complete:
+            return written
+        return [*written, Case(self.add_pattern(Pattern.anything), None, self.block([]), 0, last.pattern.lineno)]
 
     def match_case(self, case):
         line = case.pattern.lineno
@@ -430,8 +441,29 @@ class Translator:
                     first.append(Action.evaluate(self.expression(value)))
                 case ast.MatchAs(name=str(name)) | ast.MatchStar(str(name)) | ast.MatchMapping(rest=str(name)):
                     first.append(Action.assign([Target.variable(self.define(name, line))], self.other([])))
-        first.append(Action.evaluate(self.other([case.guard])))
-        return self.block(case.body, first, line)
+        guard = case.guard and self.expression(case.guard)
+        first.append(Action.evaluate(self.add(Expression.other([] if guard is None else [guard]))))
+        return Case(self.pattern(case.pattern), guard, self.block(case.body, first, line), len(first), line)
+
+    def pattern(self, node):
+        match node:
+            case ast.MatchValue(value):
+                return self.add_pattern(Pattern.equal_to(self.expression(value)))
+            case ast.MatchSingleton(value):
+                return self.add_pattern(Pattern.equal_to(self.expression(ast.Constant(value))))
+            case ast.MatchAs(inner, name):
+                pattern = self.pattern(inner) if inner else self.add_pattern(Pattern.anything)
+                return self.add_pattern(Pattern.captured(pattern, name)) if name else pattern
+            case ast.MatchOr(parts):
+                return self.add_pattern(Pattern.alternatives([self.pattern(part) for part in parts]))
+            case ast.MatchSequence(parts) if not any(isinstance(part, ast.MatchStar) for part in parts):
+                return self.add_pattern(Pattern.sequence([self.pattern(part) for part in parts]))
+            case _:
+                return self.add_pattern(Pattern.other)
+
+    def add_pattern(self, pattern):
+        self.patterns.append(pattern)
+        return len(self.patterns) - 1
 
     def assign(self, targets, value):
         whole, unpacking = self.targets(targets)

@@ -5,11 +5,13 @@
 
 pub type ExpressionId = Int
 pub type BlockId = Int
+pub type PatternId = Int
 
 pub data Source {
   body: BlockId,
   blocks: List<List<Statement>>,
   expressions: List<Expression>,
+  patterns: List<Pattern>,
   lines: List<Text>,
   script_refusal: Text?,  // Why Python won't start it by its path, though it can be imported.
   definitions: Map<Text, List<Site>>,  // Where each of the module's names is defined.
@@ -48,13 +50,15 @@ pub data Statement { line: Int, action: Action }
 pub type Action =
   | evaluate(ExpressionId)
   | assign(targets: List<Target>, value: ExpressionId)
+  | hold(ExpressionId)  // Evaluates it for the next action, which is `unpack` or `one_of`.
+  | unpack(targets: List<Target>)
   | delete(Text)
   | delete_attribute(owner: ExpressionId, name: Text)
   | import_module(path: Text, alias: Text?)
   | import_names(origin: Origin, names: List<ImportedName>)
   | import_all(Origin)
   | branch(test: ExpressionId, then: BlockId, otherwise: BlockId)
-  | one_of(List<BlockId>)  // The cases of a match statement.
+  | one_of(List<Case>)  // The cases of a match statement, of which the last matches anything.
   | while_loop(test: ExpressionId, Loop)
   | for_loop(items: ExpressionId, targets: List<Target>, Loop)
   | attempt(Try)
@@ -63,6 +67,18 @@ pub type Action =
   | give_back(ExpressionId)  // A return statement.
   | leave_loop               // A break statement.
   | next_pass                // A continue statement.
+
+// Its block begins with `opening` statements, which stand for the pattern and the guard if it isn't
+// known whether those match.
+pub data Case { pattern: PatternId, guard: ExpressionId?, block: BlockId, opening: Int, line: Int }
+
+pub type Pattern =
+  | anything
+  | equal_to(ExpressionId)
+  | captured(PatternId, name: Text)
+  | alternatives(List<PatternId>)
+  | sequence(List<PatternId>)
+  | other
 
 pub data Loop {
   body: BlockId,

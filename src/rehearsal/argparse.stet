@@ -34,6 +34,10 @@ fn Rehearsal.call_parser(edit self, parser: ParserId, method: Str, arguments: [P
     }
     "error" | "exit" => fail @raised(:outside(system_exit))
     "parse_args" => return @parse(parser)
+    "parse_known_args" => {
+      namespace = @parse(parser)
+      return @new_collection(:tuple, [namespace, :unknown])
+    }
     "set_defaults" => for argument in arguments {
       :by_name(name) = argument.passing else continue
       @parsers[parser].set_default(name, argument.value, @doubt?.number)

@@ -115,6 +115,8 @@ fn Rehearsal.run(edit self, code: Source, statement: Statement) -> Flow fails St
       value = @evaluate(code, expression)
       for target in targets { @assign(code, target, value) }
     }
+    :hold(expression) => @held = @evaluate(code, expression)
+    :unpack(targets) => @unpack(code, copy @held, targets)
     :delete(name) => @delete_in(@owner_of(name), name)
     :delete_attribute(owner, name) => @delete_attribute(@evaluate(code, owner), name)
     :import_module(path, alias) => @run_import(path, alias)
@@ -124,11 +126,7 @@ fn Rehearsal.run(edit self, code: Source, statement: Statement) -> Flow fails St
       some(is_true) => @run_block(code, if is_true { then } else { otherwise })
       none => @run_either(code, then, otherwise, statement.line)
     }
-    :one_of(blocks) => {
-      var flow = Flow { never_goes_on: true }
-      for block in blocks { flow = flow.either(@maybe_run(code, block, statement.line)) }
-      return flow
-    }
+    :one_of(cases) => return @run_match(code, copy @held, cases, statement.line)
     :while_loop(test, loop_parts) => return @run_while(code, test, loop_parts, statement.line)
     :for_loop(items, targets, loop_parts) =>
       return @run_for(code, items, targets, loop_parts, statement.line)
