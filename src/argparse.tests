@@ -124,3 +124,71 @@ test "a default isn't relied on if code that isn't followed may have overridden 
   expect commands_of(start + "a.set_defaults(full=True)" + use) == "ok, a: cycle, b: ok"
   expect commands_of(start + "a.set_defaults(full=True)\n" + code + use) == "ok, a: may, b: ok"
 }
+
+test "a parser has its parents' options and defaults" {
+  parent = """
+    common = argparse.ArgumentParser(add_help=False)
+    common.add_argument('--full'); common.set_defaults(func=breaks)
+    sub.add_parser('x', parents=[common]).set_defaults(full=False)
+    """
+  expect commands_of(start + parent + dispatch) == "ok, a: ok, b: ok, x: cycle"
+  expect commands_of(start + parent + "\nif top.parse_args().full: breaks()")
+    == "ok, a: ok, b: ok, x: may"
+}
+
+test "a parser that's inside itself isn't listed without end" {
+  expect commands_of(start + "sub.add_parser('x', parents=[top])" + dispatch)
+    == "ok, a: ok, b: ok, x: ok"
+}
+
+test "a list that's written out isn't the command line" {
+  given = each("[]", "['a']", "args=('b', input())")
+  expect commands_of(start + "if top.parse_args({given}).command == 'a': breaks()") == "may"
+}
+
+test "a parser with no subcommands can read the command line first" {
+  first = "_, rest = argparse.ArgumentParser().parse_known_args()\n"
+  expect commands_of(start + first + "if top.parse_args(rest).command == 'a': breaks()")
+    == "ok, a: cycle, b: ok"
+}
+
+test "another subcommand's default is absent" {
+  parse = start + "a.set_defaults(func=breaks)\nargs = top.parse_args()\n"
+  guarded = each(
+    "if hasattr(args, 'func'): args.func(args)",
+    "func = getattr(args, 'func', None)\nif func is not None: func(**vars(args))",
+    "getattr(args, 'func', works)()",
+    "args.func\nbreaks()",
+  )
+  expect commands_of(parse + guarded) == "ok, a: cycle, b: ok"
+  expect commands_of(parse + "try: args.func\nexcept AttributeError: breaks()")
+    == "cycle, a: ok, b: cycle"
+  expect commands_of(parse + "import plugin; plugin.fill(args)\nargs.func\nbreaks()")
+    == "cycle, a: cycle, b: cycle"
+}
+
+test "the choice isn't relied on once any attribute may have been set" {
+  use = "\nif args.command == 'a': breaks()"
+  parse = start + "args = top.parse_args()\n"
+  change = each(
+    "setattr(args, input(), 1)",
+    "vars(args).update(os.environ)",
+    "args.__dict__['command'] = 'b'",
+  )
+  expect commands_of(parse + change + use) == "may, a: may, b: may"
+  expect commands_of(parse + "print(args, vars(args), vars(args).items())" + use)
+    == "ok, a: cycle, b: ok"
+}
+
+test "an outer default only may be used if something that isn't known may hide it" {
+  outer = start + "top.set_defaults(func=breaks); b.set_defaults(func=breaks)\n"
+  expect commands_of(outer + "a.set_defaults(**os.environ)" + dispatch) == "cycle, a: may, b: cycle"
+  expect commands_of(outer + "top.set_defaults(**os.environ)" + dispatch) == "may, a: may, b: cycle"
+  expect commands_of(outer + "top.parse_args(namespace=os).func()") == "ok, a: ok, b: cycle"
+}
+
+test "no attribute is taken to be absent from a parser that may have an unseen parent" {
+  code =
+    "a.set_defaults(level=1); sub.add_parser('x', **os.environ)\ntop.parse_args().level\nbreaks()"
+  expect commands_of(start + code) == "ok, a: cycle, b: ok, x: cycle"
+}

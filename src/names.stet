@@ -51,9 +51,10 @@ pub type Value =
   | parser(ParserId)      // An argparse parser, or one of its groups of arguments.
   | subparsers(ParserId)  // What that parser's add_subparsers has returned.
   | parser_method(ParserId, name: Text)
-  | namespace(NamespaceId)    // What parse_args has returned.
-  | collection(CollectionId)  // One that's written out.
-  | getter(CollectionId)      // A dict's `get`.
+  | namespace(NamespaceId)       // What parse_args has returned.
+  | namespace_dict(NamespaceId)  // Its vars().
+  | collection(CollectionId)     // One that's written out.
+  | getter(CollectionId)         // A dict's `get`.
 
 // Returns none if only a real run could tell.
 pub fn Value.is_true(self) -> Bool? {
@@ -79,7 +80,7 @@ pub fn Value.as_text(self) -> Text? {
 
 // Whether it's followed from place to place, so that what's done to it is seen.
 pub fn Value.is_tracked(self) -> Bool {
-  self is :parser(_) | :subparsers(_) | :namespace(_) | :collection(_)
+  self is :parser(_) | :subparsers(_) | :namespace(_) | :namespace_dict(_) | :collection(_)
 }
 
 pub fn Value.is_literal(self) -> Bool { self is :nothing | :truth(_) | :constant(_, _) | :text(_) }

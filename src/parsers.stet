@@ -9,6 +9,8 @@ pub data Parser {
   defaults: Map<Text, Default> = Map(),
   options: Set<Text> = Set(),  // The dest of each option and other argument.
   has_unnamed_options: Bool = false,
+  has_unnamed_defaults: Bool = false,
+  has_unpacked: Bool = false,  // A parent or a dest may have been among unpacked arguments.
 }
 
 pub data Subparsers { dest: Text? = none, is_required: Bool = false }
@@ -16,8 +18,33 @@ pub data Subparsers { dest: Text? = none, is_required: Bool = false }
 // It's surely set for the code that's in this doubt, or for any if that's none.
 pub data Default { value: Value, doubt: Int? }
 
-// The attributes of a result. Nothing is known of one that isn't listed.
-pub data Namespace { values: Map<Text, Value>, made_in_doubt: Int? }
+// The attributes of a result. Nothing is known of one that's in neither collection.
+pub data Namespace { values: Map<Text, Value>, absent: Set<Text> = Set(), made_in_doubt: Int? }
+
+pub fn Parser.inherit(edit self, parent: Parser) {
+  for name, default in parent.defaults { @defaults[name] = default }
+  @options.add_all(parent.options)
+  @has_unnamed_options = @has_unnamed_options or parent.has_unnamed_options
+  @has_unnamed_defaults = @has_unnamed_defaults or parent.has_unnamed_defaults
+  @has_unpacked = @has_unpacked or parent.has_unpacked
+  if parent.subparsers is not none { (@menu, @subparsers) = (parent.menu, parent.subparsers) }
+}
+
+pub fn Parser.may_set(self, name: Str) -> Bool {
+  @has_unnamed_options
+    or @has_unnamed_defaults
+    or @has_unpacked
+    or @options.has(name)
+    or @defaults.has(name)
+}
+
+// Any of its defaults may have been replaced, apart from its dest's.
+pub fn Parser.set_unnamed_defaults(edit self) {
+  @has_unnamed_defaults = true
+  for name, edit default in @defaults {
+    if @subparsers?.dest != name { default.value = :perhaps(default.value) }
+  }
+}
 
 pub fn Parser.set_default(edit self, name: Str, take value: Value, doubt: Int?) {
   @defaults[name] = Default { value, doubt: if doubt == @made_in_doubt { none } else { doubt } }
@@ -35,6 +62,12 @@ pub fn Namespace.of(chosen: [Parser], words: [Text], stray: Parser, doubt: Int?)
   may_hide_literals = stray.has_unnamed_options or chosen.any(parser => parser.has_unnamed_options)
   var values = Map<Text, Value>()
   for at, parser in chosen {
+    if parser.has_unnamed_defaults {
+      for name, edit value in values {
+        if not chosen.any(outer => outer.subparsers?.dest == name) { value = :perhaps(value) }
+      }
+    }
+
     dest = parser.subparsers?.dest
     for name, default in parser.defaults {
       value = if may_hide_literals and dest != name {
@@ -54,6 +87,27 @@ pub fn Namespace.of(chosen: [Parser], words: [Text], stray: Parser, doubt: Int?)
     (name, _) => not stray.options.has(name) and not chosen.any(parser => parser.options.has(name))
   )
   Namespace { values, made_in_doubt: doubt }
+}
+
+pub fn Namespace.set(edit self, name: Str, value: Value, doubt: Int?) {
+  @absent.swap_remove(name)
+  @values[name] = if @made_in_doubt == doubt {
+    value
+  } else {
+    value.either(@values.get(name) else Value.unknown)
+  }
+}
+
+// Any attribute may have been set. As with a module's names, that only drops the literals.
+pub fn Namespace.open(edit self) {
+  @absent.clear()
+  @values.retain((_, value) => not value.is_literal())
+}
+
+// Returns none if only a real run could tell.
+pub fn Namespace.has(self, name: Str) -> Bool? {
+  if @absent.has(name) { return false }
+  if @values.get(name) is none | some(:unknown | :perhaps(_)) { none } else { true }
 }
 
 // The attribute that `add_argument` fills if it's given these names, and no dest.

@@ -85,6 +85,8 @@ type Rehearsal {
   // methods that can't fail, and so can't load anything.
   claim every method except [
     add_choice,
+    add_namespace,
+    add_parents,
     add_parser,
     add_result,
     add_risk,
@@ -117,7 +119,6 @@ type Rehearsal {
     mark_open,
     maybe_caught,
     move_to,
-    namespace_attribute,
     new_collection,
     new_dict,
     new_exit_stack,

@@ -1,9 +1,22 @@
 // argparse's parsers, which are only followed when each command line is rehearsed apart.
 part of rehearsal
 
-fn Rehearsal.new_parser(edit self) -> ParserId {
+fn Rehearsal.new_parser(edit self, arguments: [Passed]) -> ParserId {
   @parsers.push(Parser { menu: @menus.add_menu(), made_in_doubt: @doubt?.number })
+  @add_parents(@parsers.size - 1, arguments)
   @parsers.size - 1
+}
+
+fn Rehearsal.add_parents(edit self, parser: ParserId, arguments: [Passed]) {
+  if has_unpacked(arguments) { @parsers[parser].has_unpacked = true }
+  given = keyword(arguments, "parents") else return
+  for parent in @written_items(given) else [Value.unknown] {
+    if parent is :parser(id) {
+      @parsers[parser].inherit(copy @parsers[id])
+    } else {
+      @parsers[parser].has_unnamed_options = true
+    }
+  }
 }
 
 // A method of an unknown value, such as an item of a list, which may be one of the parsers.
@@ -12,7 +25,7 @@ fn Rehearsal.stray_method(edit self, name: Str) -> Value? {
     return none
   }
 
-  parser = @stray_parser else @new_parser()
+  parser = @stray_parser else @new_parser([])
   @stray_parser = parser
   :parser_method(parser, name)
 }
@@ -33,14 +46,17 @@ fn Rehearsal.call_parser(edit self, parser: ParserId, method: Str, arguments: [P
       return :subparsers(parser)
     }
     "error" | "exit" => fail @raised(:outside(system_exit))
-    "parse_args" => return @parse(parser)
+    "parse_args" => return @parse(parser, arguments)
     "parse_known_args" => {
-      namespace = @parse(parser)
+      namespace = @parse(parser, arguments)
       return @new_collection(:tuple, [namespace, :unknown])
     }
     "set_defaults" => for argument in arguments {
-      :by_name(name) = argument.passing else continue
-      @parsers[parser].set_default(name, argument.value, @doubt?.number)
+      if argument.passing is :by_name(name) {
+        @parsers[parser].set_default(name, argument.value, @doubt?.number)
+      } else {
+        @parsers[parser].set_unnamed_defaults()
+      }
     }
     else => {}
   }
@@ -57,6 +73,7 @@ fn add_argument(edit parser: Parser, arguments: [Passed]) {
   }
 
   if dest is some(name) { parser.options.add(name) }
+  if has_unpacked(arguments) { parser.has_unpacked = true }
 
   // An action of the project's own may set any attribute.
   if dest is none or keyword(arguments, "action") is some(:object(_)) {
@@ -78,24 +95,24 @@ fn Rehearsal.add_parser(edit self, outer: ParserId, arguments: [Passed]) -> Pars
   menu = @parsers[outer].menu
   if outer == @stray_parser {
     @note_gap(none)
-    return @new_parser()
+    return @new_parser(arguments)
   }
 
   some(:text(name)) = argument(arguments, 0, "name") else {
     @note_gap(menu)
-    return @new_parser()
+    return @new_parser(arguments)
   }
 
   // argparse refuses a name that it has, so this one is on the other side of a branch.
   if @menus.find(menu, name)?.value is some(:parser(earlier)) { return earlier }
 
-  parser = @new_parser()
+  parser = @new_parser(arguments)
   @menus.add(menu, name, Entry { value: :parser(parser), menu: @parsers[parser].menu })
   parser
 }
 
-fn Rehearsal.parse(edit self, top: ParserId) -> Value fails Stop {
-  words = copy (@words else panic("there are only parsers if there's a command line"))
+fn Rehearsal.parse(edit self, top: ParserId, arguments: [Passed]) -> Value fails Stop {
+  words = @command_line(arguments) else return :unknown
   @menus.offer(@parsers[top].menu, words)
 
   var chosen: List<Parser> = [@parsers[top]]
@@ -115,8 +132,38 @@ fn Rehearsal.parse(edit self, top: ParserId) -> Value fails Stop {
   }
 
   if chosen.size > words.size and not words.is_empty() { @are_words_taken = true }
+  @add_namespace(chosen, words, argument(arguments, 1, "namespace") else :nothing)
+}
+
+// `earlier` is the namespace that the parser was given to fill, or None.
+fn Rehearsal.add_namespace(
+  edit self,
+  take chosen: List<Parser>,
+  words: [Text],
+  earlier: Value,
+) -> Value {
+  // What that has already hides the outermost parser's defaults.
+  if earlier is not :nothing {
+    chosen[0].defaults.clear()
+    chosen[0].has_unnamed_defaults = true
+  }
+
+  if earlier is :namespace(filled) {
+    @namespaces[filled] = Namespace { values: Map(), made_in_doubt: none }
+  }
+
   stray = @stray_parser.map(parser => @parsers[parser]) else Parser { menu: 0 }
-  namespace = Namespace.of(chosen, words, stray, @doubt?.number)
+  var namespace = Namespace.of(chosen, words, stray, @doubt?.number)
+
+  // Only what belongs to other subcommands is known to be absent.
+  for other in @parsers {
+    for name, _ in other.defaults {
+      if not stray.may_set(name) and not chosen.any(parser => parser.may_set(name)) {
+        namespace.absent.add(name)
+      }
+    }
+  }
+
   for _, value in namespace.values { @add_choice(value) }
 
   // Any of these may stand in for the choice, as in `args.command or "status"`.
@@ -128,14 +175,8 @@ fn Rehearsal.parse(edit self, top: ParserId) -> Value fails Stop {
   :namespace(@namespaces.size - 1)
 }
 
-fn Rehearsal.namespace_attribute(edit self, namespace: NamespaceId, name: Str) -> Value {
+fn Rehearsal.namespace_attribute(edit self, namespace: NamespaceId, name: Str) -> Value fails Stop {
+  if name == "__dict__" { return :namespace_dict(namespace) }
+  if @namespaces[namespace].absent.has(name) { fail no_handler("builtins.AttributeError") }
   copy (@namespaces[namespace].values.get(name) else return @unknown_step())
-}
-
-fn set_on_namespace(edit namespace: Namespace, name: Str, value: Value, doubt: Int?) {
-  namespace.values[name] = if namespace.made_in_doubt == doubt {
-    value
-  } else {
-    value.either(namespace.values.get(name) else Value.unknown)
-  }
 }

@@ -24,6 +24,10 @@ fn preceded_by(first: Value, arguments: [Passed]) -> List<Passed> {
   all
 }
 
+fn has_unpacked(arguments: [Passed]) -> Bool {
+  arguments.any(argument => argument.passing is :unpacked)
+}
+
 fn keyword(arguments: [Passed], name: Str) -> Value? {
   copy (try arguments.first_where(argument => argument.passing == :by_name(name))).value
 }

@@ -34,6 +34,7 @@ fn Rehearsal.new_dict(edit self, keys_and_values: [Value]) -> Value {
 }
 
 fn Rehearsal.change(edit self, value: Value) {
+  if value is :namespace_dict(namespace) { @namespaces[namespace].open() }
   if value is :collection(id) and @collections[id].kind is not :tuple {
     @collections[id].state = :changed
   }
@@ -43,11 +44,9 @@ fn Collection.let_go(edit self) {
   if @state is :intact and @kind is not :tuple { @state = :may_have_changed }
 }
 
-fn Rehearsal.collection_method(edit self, id: CollectionId, name: Str) -> Value {
-  if name == "get" { return :getter(id) }
-  if name is not "copy" | "count" | "index" | "items" | "keys" | "values" {
-    @change(:collection(id))
-  }
+fn Rehearsal.collection_method(edit self, owner: Value, name: Str) -> Value {
+  if name == "get" and owner is :collection(id) { return :getter(id) }
+  if name is not "copy" | "count" | "get" | "index" | "items" | "keys" | "values" { @change(owner) }
 
   @unknown_step()
 }
@@ -62,6 +61,15 @@ fn Rehearsal.state_of(self, id: CollectionId) -> CollectionState {
 
   is_named = @late_changes.any(name => scope.names.values.get(name) == Value.collection(id))
   if is_named { :may_have_changed } else { :intact }
+}
+
+// A dict's items are its keys.
+fn Rehearsal.written_items(self, value: Value) -> List<Value>? {
+  match value {
+    :collection(id) if @state_of(id) is :intact => @collections[id].items
+    :classes([]) => List<Value>()
+    else => none
+  }
 }
 
 fn Rehearsal.tuple_items(self, value: Value) -> List<Value>? {

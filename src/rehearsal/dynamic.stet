@@ -73,12 +73,24 @@ fn Rehearsal.call_getattr(edit self, arguments: [Passed]) -> Value fails Stop {
   if arguments is [owner, _] and owner.value is not :module(_) { @hand_over(arguments) }
   match values_of(arguments) {
     [owner, :text(name)] => @attribute(owner, name)
+    [:namespace(namespace), :text(name), default] => match @namespaces[namespace].has(name) {
+      some(true) => @namespace_attribute(namespace, name)
+      some(false) => {
+        @add_choice(default)
+        default
+      }
+      none => :perhaps(@namespace_attribute(namespace, name))
+    }
     else => @unknown_step()
   }
 }
 
 // A name that's there may be one that only may be defined, so the answer is never a sure yes.
 fn Rehearsal.call_hasattr(edit self, arguments: [Passed]) -> Value {
+  if values_of(arguments) is [:namespace(namespace), :text(attribute)] {
+    return as_value(@namespaces[namespace].has(attribute))
+  }
+
   [:module(module), :text(name)] = values_of(arguments) else return :unknown
   scope = @modules.started(module).scope
   names = @scopes[scope].names.values
@@ -96,6 +108,7 @@ fn Rehearsal.call_setattr(edit self, arguments: [Passed]) -> Value {
   match values_of(arguments) {
     [owner, :text(name), value] => @set_attribute(owner, name, value)
     [:module(module), ..] => @open(@modules.started(module).scope)
+    [:namespace(namespace), ..] => @namespaces[namespace].open()
     else => @expire_literals()
   }
 

@@ -115,6 +115,7 @@ fn Rehearsal.call_outside(edit self, path: Str, arguments: [Passed]) -> Value fa
       @delete_attribute(owner, name)
       :nothing
     }
+    :reaches_names if first is :namespace(namespace) => :namespace_dict(namespace)
     :reaches_names => {
       @expose(
         if first is :module(module) { @modules.started(module).scope } else { @module_scope() }
@@ -130,7 +131,7 @@ fn Rehearsal.call_outside(edit self, path: Str, arguments: [Passed]) -> Value fa
     :imports_top_level => @call_dunder_import(arguments)
     :makes_parser => {
       _ = @skip_call([])
-      :parser(@new_parser())
+      :parser(@new_parser(arguments))
     }
     :only_reads => @skip_call(untracked(arguments))
     :caches | :consumes | :makes_dict | :decorates | :reaches_modules | :unknown =>

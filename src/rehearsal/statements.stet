@@ -242,7 +242,7 @@ fn Rehearsal.set_attribute(edit self, owner: Value, name: Str, value: Value) {
     :object(receiver) => @define_in(@classes[receiver.class_id()].scope, name, :unknown)
     :subparsers(parser) => set_on_subparsers(edit @parsers[parser], name, value)
     :namespace(namespace) => {
-      set_on_namespace(edit @namespaces[namespace], name, value, @doubt?.number)
+      @namespaces[namespace].set(name, value, @doubt?.number)
       @add_choice(value)
     }
     else => @expire_literals(:text(name))
