@@ -610,3 +610,86 @@ test "subcommands are found at every depth, and in any module" with scenarios {
     expect run_with_ops(files, "--commands work/ops") == CommandResult { exit_code: 1, stdout }
   })
 }
+
+test "a click group's subcommands are rehearsed, with no frames of click's" with scenarios {
+  with_tools(() => {
+    files = """
+      ## tool.py
+      import click
+      @click.group()
+      def cli():
+          pass
+      @cli.command()
+      @click.option("--full", is_flag=True)
+      def run_nightly(full):
+          import ops.jobs
+      @click.group("db")
+      @click.pass_context
+      def database(ctx):
+          import ops.alerts
+      @database.command(name="up")
+      def migrate():
+          import ops.jobs
+      cli.add_command(database)
+      if __name__ == "__main__":
+          cli()
+          import ops.jobs
+      """
+    stdout = """
+      tool.py: ok
+      tool.py db: ok
+      tool.py db up: ok
+      tool.py run-nightly: broken cycle
+        tool.py:18       __main__                cli()
+        tool.py:8        __main__.run_nightly()  import ops.jobs
+        ops/jobs.py:1    ops.jobs                from ops import alerts
+        ops/alerts.py:2  ops.alerts              class PageOnCall(jobs.Job): pass
+        AttributeError: ops.jobs is half-loaded, and hasn't defined Job yet.
+        Defined so far: nothing
+        Job is defined at ops/jobs.py:2.
+
+      """
+    expect run_with_ops(files, "--commands work") == CommandResult { exit_code: 1, stdout }
+  })
+}
+
+test "a script that stops early, or has no subcommands, gets one report" with scenarios {
+  with_tools(() => {
+    files = """
+      ## early.py
+      import argparse
+      parser = argparse.ArgumentParser()
+      parser.add_subparsers().add_parser("deploy")
+      import ops.jobs
+      parser.parse_args()
+      ## plain.py
+      import ops.alerts
+      ## single.py
+      import click
+      @click.command()
+      def main():
+          import ops.jobs
+      main()
+      """
+    stdout = """
+      early.py: broken cycle
+        early.py:4       __main__    import ops.jobs
+        ops/jobs.py:1    ops.jobs    from ops import alerts
+        ops/alerts.py:2  ops.alerts  class PageOnCall(jobs.Job): pass
+        AttributeError: ops.jobs is half-loaded, and hasn't defined Job yet.
+        Defined so far: nothing
+        Job is defined at ops/jobs.py:2.
+      plain.py: ok
+      single.py: broken cycle
+        single.py:5      __main__         main()
+        single.py:4      __main__.main()  import ops.jobs
+        ops/jobs.py:1    ops.jobs         from ops import alerts
+        ops/alerts.py:2  ops.alerts       class PageOnCall(jobs.Job): pass
+        AttributeError: ops.jobs is half-loaded, and hasn't defined Job yet.
+        Defined so far: nothing
+        Job is defined at ops/jobs.py:2.
+
+      """
+    expect run_with_ops(files, "--commands work") == CommandResult { exit_code: 1, stdout }
+  })
+}

@@ -7,6 +7,7 @@ pub type InstanceId = Int
 pub type ParserId = Int
 pub type NamespaceId = Int
 pub type CollectionId = Int
+pub type CommandId = Int
 
 // What a method is bound to. An instance has no id if it may be one of several.
 pub type Receiver = class(ClassId) | instance(ClassId, InstanceId?)
@@ -53,8 +54,13 @@ pub type Value =
   | parser_method(ParserId, name: Text)
   | namespace(NamespaceId)       // What parse_args has returned.
   | namespace_dict(NamespaceId)  // Its vars().
-  | collection(CollectionId)     // One that's written out.
-  | getter(CollectionId)         // A dict's `get`.
+  | command(CommandId)           // A command or a group of click's.
+  | command_method(CommandId, name: Text)
+  | command_maker(Int)  // The decorator that click's `command` or `group` has returned.
+  | given_context(Value)  // A function that click passes one more argument to, before the others.
+  | renamer(Text?)  // What functools.wraps has returned, with the name of its function.
+  | collection(CollectionId)  // One that's written out.
+  | getter(CollectionId)  // A dict's `get`.
 
 // Returns none if only a real run could tell.
 pub fn Value.is_true(self) -> Bool? {
@@ -62,7 +68,13 @@ pub fn Value.is_true(self) -> Bool? {
     :nothing => false
     :truth(truth) | :constant(_, truth) => truth
     :text(text) => not text.is_empty()
-    :module(_) | :function(_) | :method(_, _) | :parser(_) | :subparsers(_) | :namespace(_) => true
+    :module(_)
+      | :function(_)
+      | :method(_, _)
+      | :parser(_)
+      | :subparsers(_)
+      | :namespace(_)
+      | :command(_) => true
     else => none
   }
 }
@@ -80,7 +92,21 @@ pub fn Value.as_text(self) -> Text? {
 
 // Whether it's followed from place to place, so that what's done to it is seen.
 pub fn Value.is_tracked(self) -> Bool {
-  self is :parser(_) | :subparsers(_) | :namespace(_) | :namespace_dict(_) | :collection(_)
+  self is :parser(_)
+    | :subparsers(_)
+    | :namespace(_)
+    | :namespace_dict(_)
+    | :command(_)
+    | :collection(_)
+}
+
+// The function that a call of it would run.
+pub fn Value.closure(self) -> ClosureId? {
+  match self {
+    :function(closure) | :method(closure, _) => closure
+    :given_context(inner) | :perhaps(inner) => inner.closure()
+    else => none
+  }
 }
 
 pub fn Value.is_literal(self) -> Bool { self is :nothing | :truth(_) | :constant(_, _) | :text(_) }

@@ -2,14 +2,15 @@
 part rehearsal/imports, rehearsal/scopes, rehearsal/statements, rehearsal/expressions
 part rehearsal/calls, rehearsal/classes, rehearsal/doubt, rehearsal/errors, rehearsal/library
 part rehearsal/stars, rehearsal/dynamic, rehearsal/orders, rehearsal/suppression, rehearsal/caches
-part rehearsal/commands, rehearsal/argparse, rehearsal/choices, rehearsal/patterns
+part rehearsal/commands, rehearsal/argparse, rehearsal/click, rehearsal/choices, rehearsal/patterns
 
+import unicode
 import ./launch { Launch }
 import ./menus { Entry, MenuId, Menus }
 import ./modules { Modules, Ticket }
 import ./names {
-  Absent, ClassId, ClosureId, CollectionId, Descriptor, InstanceId, Names, NamespaceId, ParserId,
-  Receiver, ScopeId, Value,
+  Absent, ClassId, ClosureId, CollectionId, CommandId, Descriptor, InstanceId, Names, NamespaceId,
+  ParserId, Receiver, ScopeId, Value,
 }
 import ./outcome {
   ErrorKind, Finding, Frame, HalfLoaded, Note, Outcome, Place, Remark, Risk, Verdict,
@@ -66,6 +67,8 @@ type Rehearsal {
   parsers: List<Parser> = [],
   stray_parser: ParserId? = none,  // It stands for any that the rehearsal has lost sight of.
   namespaces: List<Namespace> = [],
+  commands: List<Command> = [],
+  command_makers: List<CommandMaker> = [],
   collections: List<Collection> = [],
   choices: Set<Value> = Set(),         // The values that count as the choice of a subcommand.
   may_have_subcommands: Bool = false,  // A place for them has been made.
@@ -85,6 +88,8 @@ type Rehearsal {
   // methods that can't fail, and so can't load anything.
   claim every method except [
     add_choice,
+    add_command,
+    add_listed_commands,
     add_namespace,
     add_parents,
     add_parser,
@@ -98,6 +103,7 @@ type Rehearsal {
     change,
     clear_cache,
     collection_method,
+    decorate,
     define,
     define_in,
     delete_in,
@@ -120,6 +126,7 @@ type Rehearsal {
     maybe_caught,
     move_to,
     new_collection,
+    new_command,
     new_dict,
     new_exit_stack,
     new_parser,
@@ -132,6 +139,7 @@ type Rehearsal {
     outside_module,
     possible_error,
     reach_yield,
+    rename,
     revisit,
     risk_caught_cycle,
     risk_if_to_come,

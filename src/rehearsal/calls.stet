@@ -14,7 +14,11 @@ type Closure {
   scope: ScopeId,
   defaults: List<Value>,
   cache: Cache? = none,
+  naming: Naming = :own,
 }
+
+// Where a function's __name__ comes from. A name that has been set may not be known.
+type Naming = own | set_to(Text?)
 
 type Passed { passing: Passing, value: Value }
 
@@ -45,6 +49,20 @@ fn Rehearsal.function_of(self, closure: ClosureId) -> read Function {
   code = @code_of(@closures[closure].scope)
   :function(function) =
     code.expressions[@closures[closure].definition] else panic("it's a function")
+  function
+}
+
+fn Rehearsal.name_of(self, function: Value) -> Text? {
+  closure = try function.closure()
+  match @closures[closure].naming {
+    :own => @function_of(closure).name
+    :set_to(name) => name
+  }
+}
+
+// Returns the function.
+fn Rehearsal.rename(edit self, function: Value, take name: Text?) -> Value {
+  if function.closure() is some(closure) { @closures[closure].naming = :set_to(name) }
   function
 }
 
@@ -156,6 +174,13 @@ fn Rehearsal.call(edit self, callee: Value, arguments: [Passed]) -> Value fails 
     :suppress_init(receiver) => @call_suppress_init(preceded_by(:object(receiver), arguments))
     :exit_stack_method(stack, name) => @call_exit_stack(stack, name, arguments)
     :getter(dict) => @call_getter(dict, arguments)
+    :command(command) => @call_command(command, "__call__", arguments)
+    :command_method(command, name) => @call_command(command, name, arguments)
+    :command_maker(maker) => :command(
+      @new_command(copy @command_makers[maker], arguments.first()?.value else Value.unknown)
+    )
+    :given_context(function) => @call(function, preceded_by(:unknown, arguments))
+    :renamer(name) => @rename(arguments.first()?.value else Value.unknown, name)
     :parser_method(parser, name) => @call_parser(parser, name, arguments)
     :outside(path) => @call_outside(path, arguments)
     else => @skip_call(arguments)

@@ -7,7 +7,18 @@ type DefinedClass {
   scope: ScopeId,
   lineage: List<ClassId?>,  // The order of method lookup. A base that's not the project's is none.
   metaclass: ClassId?,
-  is_suppress: Bool,  // It inherits from contextlib.suppress.
+  library_bases: List<Text>,  // Its own, and those of its ancestors.
+}
+
+fn DefinedClass.is_suppress(self) -> Bool { @library_bases.has(suppress_class) }
+
+// The classes from libraries that a class is or inherits from.
+fn Rehearsal.library_classes(self, class: Value) -> List<Text> {
+  match class {
+    :outside(path) => [path]
+    :object(:class(own)) => @classes[own].library_bases
+    else => []
+  }
 }
 
 // These bases have no methods that would hide those of the project's classes.
@@ -24,9 +35,9 @@ fn Rehearsal.define_class(edit self, code: Source, class: Class) -> Value fails 
   id = @classes.size
   lineage = @lineage(id, arguments)
   metaclass = @metaclass(arguments, lineage[1..])
-  is_suppress = values_of(arguments).has(:outside(suppress_class))
-    or lineage[1..].any(ancestor => ancestor is some(own) and @classes[own].is_suppress)
-  @classes.push(DefinedClass { scope, lineage, metaclass, is_suppress })
+  bases = arguments.filter(argument => argument.passing is not :by_name(_))
+  library_bases = Set.of(bases.flat_map(base => @library_classes(base.value))).into_list()
+  @classes.push(DefinedClass { scope, lineage, metaclass, library_bases })
 
   keywords = arguments.filter(argument => argument.passing is not :by_position)
   if metaclass is some(meta) {
@@ -102,7 +113,7 @@ fn Rehearsal.find_member(self, class: ClassId, name: Str, after: ClassId? = none
   lineage = @classes[class].lineage
   start = if after is none { 0 } else { (lineage.find(after) else return :unknown) + 1 }
   for ancestor in lineage[start..] {
-    if ancestor is none and @classes[class].is_suppress and name == "__init__" {
+    if ancestor is none and @classes[class].is_suppress() and name == "__init__" {
       return :outside(suppress_init)
     }
 

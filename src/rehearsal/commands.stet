@@ -22,6 +22,7 @@ fn Rehearsal.let_go(edit self, value: Value) {
     :parser(parser) => @parsers[parser].has_unnamed_options = true
     :subparsers(parser) => @note_gap(@parsers[parser].menu)
     :namespace(namespace) | :namespace_dict(namespace) => @namespaces[namespace].absent.clear()
+    :command(command) if @commands[command].is_group => @note_gap(@commands[command].menu)
     :collection(id) => @collections[id].let_go()
     else => {}
   }

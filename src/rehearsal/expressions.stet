@@ -174,6 +174,7 @@ fn Rehearsal.attribute(edit self, owner: Value, name: Str) -> Value fails Stop {
     :exit_stack(stack) => :exit_stack_method(stack, name)
     :parser(parser) | :subparsers(parser) => :parser_method(parser, name)
     :namespace(namespace) => @namespace_attribute(namespace, name)
+    :command(command) => :command_method(command, name)
     :collection(_) | :namespace_dict(_) => @collection_method(owner, name)
     :text(_) if name == "join" and @words is not none => :outside("builtins.str.join")
     :descriptor(:property, getter) if name is "setter" | "deleter" => :accessor_adder(getter)

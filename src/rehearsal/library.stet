@@ -26,6 +26,9 @@ type Behavior =
   | imports_top_level
   | makes_parser
   | makes_dict
+  | makes_renamer
+  | renames
+  | in_click(name: Text)
   | only_reads  // It changes nothing that it's given.
   | unknown
 
@@ -61,10 +64,17 @@ table behavior_of(path: Str) -> Behavior {
 }
 
 // What's also known when each command line is rehearsed apart.
-table behavior_for_commands(path: Str) -> Behavior {
-  "argparse.ArgumentParser" => :makes_parser
-  "builtins.dict"           => :makes_dict
-  else                      => if behavior_of(path) is :unknown and only_reads(path) { :only_reads } else { behavior_of(path) }
+fn behavior_for_commands(path: Str) -> Behavior {
+  if click_name(path) is some(name) { return :in_click(name) }
+
+  match path {
+    "argparse.ArgumentParser" => :makes_parser
+    "builtins.dict" => :makes_dict
+    "functools.wraps" => :makes_renamer
+    "functools.update_wrapper" => :renames
+    _ if behavior_of(path) is :unknown and only_reads(path) => :only_reads
+    else => behavior_of(path)
+  }
 }
 
 fn only_reads(path: Str) -> Bool {
@@ -133,6 +143,9 @@ fn Rehearsal.call_outside(edit self, path: Str, arguments: [Passed]) -> Value fa
       _ = @skip_call([])
       :parser(@new_parser(arguments))
     }
+    :makes_renamer => :renamer(@name_of(first))
+    :renames => @rename(first, @name_of(argument(arguments, 1, "wrapped") else Value.unknown))
+    :in_click(name) => @call_click(name, arguments)
     :only_reads => @skip_call(untracked(arguments))
     :caches | :consumes | :makes_dict | :decorates | :reaches_modules | :unknown =>
       @skip_call(arguments)

@@ -240,6 +240,10 @@ fn Rehearsal.set_attribute(edit self, owner: Value, name: Str, value: Value) {
 
     // Instances have no state here, so the attribute becomes unknown for the whole class.
     :object(receiver) => @define_in(@classes[receiver.class_id()].scope, name, :unknown)
+    :function(_) if name == "__name__" => {
+      _ = @rename(owner, value.as_text())
+      @expire_literals(:text(name))
+    }
     :subparsers(parser) => set_on_subparsers(edit @parsers[parser], name, value)
     :namespace(namespace) => {
       @namespaces[namespace].set(name, value, @doubt?.number)

@@ -25,7 +25,7 @@ fn Rehearsal.suppressions(self, manager: Manager) -> List<Suppression> {
     :paused(_, scope) => @scopes[scope].suppressed_at_yield else []
     :object(:instance(class, instance)) => match @find_member(class, manager.exit) {
       some(:function(method)) => @suppressed_by_exit(method)
-      _ if @classes[class].is_suppress => @suppressed_by_instance(instance) else [:unknown]
+      _ if @classes[class].is_suppress() => @suppressed_by_instance(instance) else [:unknown]
       else => []
     }
 

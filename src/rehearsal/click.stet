@@ -1,0 +1,212 @@
+// click's commands and groups, which are only followed when each command line is rehearsed apart.
+part of rehearsal
+
+type Command {
+  name: Text?,
+  body: Value,
+  menu: MenuId,
+  made_in_doubt: Int?,
+  is_group: Bool,
+  runs_alone: Bool?,  // A group's invoke_without_command.
+}
+
+// What `command` or `group` was given, and the group whose method that was.
+type CommandMaker { arguments: List<Passed>, is_group: Bool, owner: CommandId? }
+
+// Such as "group", for click.group or click.decorators.group.
+fn click_name(path: Str) -> Str? {
+  (try path.strip_prefix("click.")).trim_prefix("core.").trim_prefix("decorators.")
+}
+
+fn is_group_class(path: Str) -> Bool { click_name(path) is some("Group" | "MultiCommand") }
+
+// It isn't in click. It stands for the decorator that `option` and the like return.
+const parameter_decorator = "click.add_parameter"
+
+fn Rehearsal.call_click(edit self, name: Str, arguments: [Passed]) -> Value fails Stop {
+  first = arguments.first()?.value else Value.unknown
+  _ = @skip_call(untracked(arguments))
+  match name {
+    "command" | "group" =>
+      @decorate(CommandMaker { arguments, is_group: name == "group", owner: none })
+    "Command" | "Group" => {
+      body = keyword(arguments, "callback") else Value.nothing
+      :command(
+        @new_command(CommandMaker { arguments, is_group: name == "Group", owner: none }, body)
+      )
+    }
+    "argument" | "option" | "confirmation_option" | "help_option" | "password_option"
+      | "version_option" => :outside(parameter_decorator)
+    "add_parameter" => first
+    "make_pass_decorator" | "pass_meta_key" => :outside("click.pass_context")
+    "pass_context" | "pass_obj" => :given_context(first)
+    else => :unknown
+  }
+}
+
+// It's given a function, or else options as in @cli.command("name"), and then the function.
+fn Rehearsal.decorate(edit self, take maker: CommandMaker) -> Value {
+  if maker.arguments is [Passed { passing: :by_position, value }] and value.closure() is not none {
+    return :command(@new_command(CommandMaker { ..maker, arguments: [] }, value))
+  }
+
+  // What isn't known may be the function, and then there's no second call.
+  if maker.owner is some(group) and argument(maker.arguments, 0, "name") is some(:unknown) {
+    @note_gap(@commands[group].menu)
+  }
+
+  @command_makers.push(maker)
+  :command_maker(@command_makers.size - 1)
+}
+
+fn Rehearsal.new_command(edit self, maker: CommandMaker, body: Value) -> CommandId {
+  arguments = maker.arguments
+  name = match argument(arguments, 0, "name") {
+    none if has_unpacked(arguments) => none
+    none | some(:nothing) => @name_of(body).map(function => command_name(function))
+    some(given) => given.as_text()
+  }
+
+  class = argument(arguments, 1, "cls") else Value.nothing
+  is_group = maker.is_group or @library_classes(class).any(path => is_group_class(path))
+  runs_alone: Bool? = match keyword(arguments, "invoke_without_command") {
+    some(given) => given.is_true()
+    none => if has_unpacked(arguments) { none } else { false }
+  }
+
+  id = @commands.size
+  menu = @menus.add_menu()
+  @commands.push(Command { name, body, menu, made_in_doubt: @doubt?.number, is_group, runs_alone })
+  if maker.owner is some(group) { @add_command(group, :command(id), :nothing) }
+  if is_group {
+    @may_have_subcommands = true
+    if class is not :nothing | :outside(_) { @note_gap(menu) }
+    @add_listed_commands(id, keyword(arguments, "commands") else return id)
+  }
+
+  id
+}
+
+// The name that click gives a function's command.
+fn command_name(function: Str) -> Text {
+  name = unicode.lower(function).replace("_", "-")
+  (before, some("command" | "cmd" | "group" | "grp")) = name.cut_last('-') else return name
+  before
+}
+
+fn Rehearsal.add_listed_commands(edit self, group: CommandId, listed: Value) {
+  items = @written_items(listed) else return @note_gap(@commands[group].menu)
+  if listed is :collection(id) and @collections[id].kind is :dict(commands) {
+    for at, command in copy commands { @add_command(group, command, items[at]) }
+  } else {
+    for command in items { @add_command(group, command, :nothing) }
+  }
+}
+
+fn Rehearsal.add_command(edit self, group: CommandId, command: Value, given_name: Value) {
+  menu = @commands[group].menu
+  id: CommandId? = if command is :command(own) | :perhaps(:command(own)) { own } else { none }
+  known = if given_name is :nothing {
+    @commands[id else return @note_gap(menu)].name
+  } else {
+    given_name.as_text()
+  }
+
+  name = known else return @note_gap(menu)
+
+  may_keep_earlier = @commands[group].made_in_doubt != @doubt?.number
+    and @menus.find(menu, name) is some(earlier)
+    and earlier.value != command
+  inner = if id is some(own) { @commands[own].menu } else { @menus.add_menu() }
+  @menus.add(menu, name, Entry {
+    value: if may_keep_earlier { :perhaps(command) } else { command },
+    menu: inner,
+  })
+}
+
+fn Rehearsal.call_command(edit self, command: CommandId, method: Str, arguments: [Passed]) -> Value
+    fails Stop {
+  _ = @skip_call(untracked(arguments))
+  match method {
+    "command" | "group" =>
+      return @decorate(CommandMaker { arguments, is_group: method == "group", owner: command })
+    "add_command" => {
+      unless_given: Value = if has_unpacked(arguments) { :unknown } else { :nothing }
+      added = argument(arguments, 0, "cmd") else Value.unknown
+      @add_command(command, added, argument(arguments, 1, "name") else unless_given)
+    }
+    "callback" => return @call(copy @commands[command].body, arguments)
+    "main" | "__call__" => @run_main(command, arguments)
+    else => {}
+  }
+
+  :unknown
+}
+
+// The words that a group goes by. If they're the command line, `top` is the menu that read it.
+type Invocation { words: List<Text>, top: MenuId?, commands_before: Int }
+
+fn Rehearsal.run_main(edit self, command: CommandId, arguments: [Passed]) fails Stop {
+  menu = @commands[command].menu
+  invocation = match @command_line(arguments) {
+    some(words) => Invocation { words, top: menu, commands_before: @commands.size }
+    none => {
+      written = @written_items(argument(arguments, 0, "args") else panic("it's written out"))
+      words = (written else panic("it's written out")).map(word => word.as_text() else "")
+      Invocation { words, top: none, commands_before: 0 }
+    }
+  }
+
+  if invocation.top is not none { @menus.offer(menu, invocation.words) }
+  exits = (keyword(arguments, "standalone_mode") else Value.truth(true)).is_true() == true
+  @invoke(:command(command), invocation, 0) catch stop {
+    (:raised(exception) | :dead_end(:raises(exception))) = stop else fail stop
+    classes = @library_classes(exception.class)
+    if exits and classes.any(path => path.starts_with("click.")) {
+      fail Stop.raised(Exception { ..exception, class: :outside(system_exit) })
+    }
+
+    if not classes.has("click.exceptions.Exit") { fail stop }
+  }
+
+  if exits { fail @raised(:outside(system_exit)) }
+}
+
+// Runs the command that the first `depth` words have led to, and the subcommands that follow.
+fn Rehearsal.invoke(edit self, chosen: Value, invocation: Invocation, depth: Int) fails Stop {
+  if chosen is :perhaps(inner) {
+    _ = @doubtfully(rehearsal => {
+      rehearsal.invoke(inner, invocation, depth)
+      Flow {}
+    })
+  }
+
+  :command(id) = chosen else {
+    _ = @skip_call([])
+    return
+  }
+
+  command = copy @commands[id]
+  word = invocation.words.get(depth)
+  if not command.is_group or (word is none and command.runs_alone != false) {
+    is_sure = not command.is_group or command.runs_alone == true
+    _ = @call(if is_sure { command.body } else { :perhaps(command.body) }, unknown_arguments())
+    return
+  }
+
+  // click finds the subcommand before it runs the group's body, and refuses a line that has none.
+  next = @menus.find(command.menu, word else "") else {
+    if invocation.top is none or (@are_words_taken and depth == 0) { return }
+    fail @raised(:outside(system_exit))
+  }
+
+  if invocation.top is not none { @are_words_taken = true }
+  _ = @call(command.body, unknown_arguments())
+
+  // The body may have added to a group below. If new groups could too, the list might never end.
+  if invocation.top is some(top) and id < invocation.commands_before {
+    @menus.offer(top, invocation.words)
+  }
+
+  @invoke(next.value, invocation, depth + 1)
+}
