@@ -117,6 +117,8 @@
   subscript or `get` of a dict that's written out. Any value that equals a subcommand's name or a known
   value of the result counts as the choice. Once a script has a place for subcommands, `+` and f-strings
   join known texts.
+- A parser, its subparsers or its result, a click command and a collection that's written out are followed
+  through an instance's attributes and out of a tuple. So are instances of a subclass of a parser or a group.
 - A dict or a list isn't followed once it has been changed. Its handlers only may be called if it's passed to
   code that isn't followed, or if it's a module's and a function in a loaded module may change one of that name.
 - Calling a click command runs the bodies of the chosen groups and command, outermost first, with unknown

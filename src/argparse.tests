@@ -192,3 +192,45 @@ test "no attribute is taken to be absent from a parser that may have an unseen p
     "a.set_defaults(level=1); sub.add_parser('x', **os.environ)\ntop.parse_args().level\nbreaks()"
   expect commands_of(start + code) == "ok, a: cycle, b: ok, x: cycle"
 }
+
+test "a parser, its result and a dict of handlers can be kept in an object" {
+  code = """
+    class Tool:
+      def __init__(self):
+        self.args = None
+        self.parser = argparse.ArgumentParser()
+        self.sub = self.parser.add_subparsers(dest='command')
+        self.handlers = \{'x': self.x}
+      def x(self): breaks()
+      def run(self):
+        self.args = self.parser.parse_args()
+        CHANGE
+        self.handlers[self.args.command]()
+    tool = Tool(); other = Tool()
+    tool.sub.add_parser('x'); other.sub.add_parser('y')
+    tool.run()
+    """
+  expect commands_of(start + code.replace("CHANGE", "pass")) == "ok, x: cycle"
+  expect commands_of(
+    start + code.replace("CHANGE", "pass").replace("tool = ", "if input(): exit()\nelse: tool = ")
+  ) == "ok, x: cycle"
+
+  change = each(
+    "self.handlers = None",
+    "self.handlers.clear()",
+    "if input(): self.handlers = \{'x': works}",
+  )
+  expect commands_of(start + code.replace("CHANGE", change)) == "ok, x: ok"
+}
+
+test "a subclass of the parser is followed" {
+  body = each(
+    "pass",
+    "def __init__(self): super().__init__(prog='x')",
+    "def parse_args(self, *args): return super().parse_args(*args)",
+  )
+  code = "class Own(argparse.ArgumentParser):\n  {body}\ntop = Own()\n"
+  expect commands_of(
+    start + code + "top.add_subparsers().add_parser('x').set_defaults(func=breaks)" + dispatch
+  ) == "ok, x: cycle"
+}

@@ -141,3 +141,10 @@ test "a group whose class is the project's own is noted" {
   expect commands_of(code.replace("BASE", "Command").replace("MAKER", "command"))
     == "ok, a: cycle, db: ok"
 }
+
+test "an instance of the project's own class of group is noted, and its commands are rehearsed" {
+  code = start + "class Own(click.Group): pass\nown = Own('own')\nown.command('a')(breaks)\n"
+  expect commands_of(code + "own()") == "ok (unlisted at 7), a: cycle"
+  expect commands_of(code + "cli.add_command(own)\ncli()")
+    == "ok (unlisted at 7), own: ok, own a: cycle"
+}

@@ -10,7 +10,8 @@ pub data Parser {
   options: Set<Text> = Set(),  // The dest of each option and other argument.
   has_unnamed_options: Bool = false,
   has_unnamed_defaults: Bool = false,
-  has_unpacked: Bool = false,  // A parent or a dest may have been among unpacked arguments.
+  has_own_class: Bool = false,  // Its subcommands' parsers are of a class of the project's.
+  has_unpacked: Bool = false,   // A parent or a dest may have been among unpacked arguments.
 }
 
 pub data Subparsers { dest: Text? = none, is_required: Bool = false }

@@ -69,6 +69,8 @@ type Rehearsal {
   namespaces: List<Namespace> = [],
   commands: List<Command> = [],
   command_makers: List<CommandMaker> = [],
+  library_parts: Map<InstanceId, Value> = Map(),
+  kept: Map<(InstanceId, Text), DoubtfulValue> = Map(),  // What instances' attributes were given.
   collections: List<Collection> = [],
   choices: Set<Value> = Set(),         // The values that count as the choice of a subcommand.
   may_have_subcommands: Bool = false,  // A place for them has been made.
@@ -89,6 +91,7 @@ type Rehearsal {
   claim every method except [
     add_choice,
     add_command,
+    add_library_part,
     add_listed_commands,
     add_namespace,
     add_parents,
@@ -118,6 +121,7 @@ type Rehearsal {
     forget_literal,
     hand_over,
     import_again,
+    keep,
     keep_call,
     let_go,
     look_up_item,

@@ -1,6 +1,8 @@
 // argparse's parsers, which are only followed when each command line is rehearsed apart.
 part of rehearsal
 
+const parser_class = "argparse.ArgumentParser"
+
 fn Rehearsal.new_parser(edit self, arguments: [Passed]) -> ParserId {
   @parsers.push(Parser { menu: @menus.add_menu(), made_in_doubt: @doubt?.number })
   @add_parents(@parsers.size - 1, arguments)
@@ -11,7 +13,7 @@ fn Rehearsal.add_parents(edit self, parser: ParserId, arguments: [Passed]) {
   if has_unpacked(arguments) { @parsers[parser].has_unpacked = true }
   given = keyword(arguments, "parents") else return
   for parent in @written_items(given) else [Value.unknown] {
-    if parent is :parser(id) {
+    if @library_part(parent) is :parser(id) {
       @parsers[parser].inherit(copy @parsers[id])
     } else {
       @parsers[parser].has_unnamed_options = true
@@ -34,6 +36,7 @@ fn Rehearsal.call_parser(edit self, parser: ParserId, method: Str, arguments: [P
     fails Stop {
   _ = @skip_call([])
   match method {
+    "__init__" => @add_parents(parser, arguments)
     "add_argument" => add_argument(edit @parsers[parser], arguments)
     "add_argument_group" | "add_mutually_exclusive_group" => return :parser(parser)
     "add_parser" => return :parser(@add_parser(parser, arguments))
@@ -42,6 +45,7 @@ fn Rehearsal.call_parser(edit self, parser: ParserId, method: Str, arguments: [P
         set_on_subparsers(edit @parsers[parser], name, keyword(arguments, name) else :nothing)
       }
 
+      if keyword(arguments, "parser_class") is not none { @parsers[parser].has_own_class = true }
       @may_have_subcommands = true
       return :subparsers(parser)
     }
@@ -107,6 +111,13 @@ fn Rehearsal.add_parser(edit self, outer: ParserId, arguments: [Passed]) -> Pars
   if @menus.find(menu, name)?.value is some(:parser(earlier)) { return earlier }
 
   parser = @new_parser(arguments)
+
+  // That class's __init__ isn't followed, and may add options.
+  if @parsers[outer].has_own_class {
+    @parsers[parser].has_own_class = true
+    @parsers[parser].has_unnamed_options = true
+  }
+
   @menus.add(menu, name, Entry { value: :parser(parser), menu: @parsers[parser].menu })
   parser
 }

@@ -137,6 +137,11 @@ fn Rehearsal.member(edit self, receiver: Receiver, name: Str, after: ClassId? = 
     fails Stop {
   is_instance = receiver is :instance(_, _)
   found = @find_member(receiver.class_id(), name, after) else Value.unknown
+  if found is :unknown | :perhaps(:unknown) and receiver is :instance(_, some(instance)) {
+    if @kept_value(instance, name) is some(value) { return value }
+    if @library_parts.get(instance) is some(part) { return @attribute(copy part, name) }
+  }
+
   match found {
     :function(closure) if name == "__init_subclass__" =>
       :method(closure, :class(receiver.class_id()))
@@ -161,6 +166,7 @@ fn Rehearsal.instantiate(edit self, class: ClassId, arguments: [Passed]) -> Valu
 
   @instance_count += 1
   instance = Value.object(:instance(class, @instance_count))
+  if @words is not none { @add_library_part(@instance_count, class, arguments) }
 
   // A class's own __new__ may return anything, so its __init__ only may run.
   if @find_hook(class, "__new__") is some(:function(hook)) {

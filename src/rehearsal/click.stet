@@ -103,7 +103,8 @@ fn Rehearsal.add_listed_commands(edit self, group: CommandId, listed: Value) {
   }
 }
 
-fn Rehearsal.add_command(edit self, group: CommandId, command: Value, given_name: Value) {
+fn Rehearsal.add_command(edit self, group: CommandId, added: Value, given_name: Value) {
+  command = @library_part(added)
   menu = @commands[group].menu
   id: CommandId? = if command is :command(own) | :perhaps(:command(own)) { own } else { none }
   known = if given_name is :nothing {

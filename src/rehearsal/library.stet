@@ -68,7 +68,7 @@ fn behavior_for_commands(path: Str) -> Behavior {
   if click_name(path) is some(name) { return :in_click(name) }
 
   match path {
-    "argparse.ArgumentParser" => :makes_parser
+    _ if path == parser_class => :makes_parser
     "builtins.dict" => :makes_dict
     "functools.wraps" => :makes_renamer
     "functools.update_wrapper" => :renames

@@ -239,7 +239,10 @@ fn Rehearsal.set_attribute(edit self, owner: Value, name: Str, value: Value) {
     :module(module) => @define_in(@modules.started(module).scope, name, value)
 
     // Instances have no state here, so the attribute becomes unknown for the whole class.
-    :object(receiver) => @define_in(@classes[receiver.class_id()].scope, name, :unknown)
+    :object(receiver) => {
+      @define_in(@classes[receiver.class_id()].scope, name, :unknown)
+      if @words is not none { @keep(receiver, name, value) }
+    }
     :function(_) if name == "__name__" => {
       _ = @rename(owner, value.as_text())
       @expire_literals(:text(name))
