@@ -1,7 +1,8 @@
 // Reads a project from a folder. No other module touches files.
 import io
-import ./launch { is_python_shebang }
+import ./launch { Installed, is_python_shebang }
 import ./project { Project, file_name_of, join }
+import ./syntax { Python }
 
 pub type Checkout {
   pub readonly project: Project,
@@ -53,6 +54,27 @@ pub fn Checkout.add_script(edit self, script: Path) -> Text {
   if not @project.files.has(path) { @project.add_source(path, io.read(script)) }
   if not @roots.any(root => path.starts_with(join(root, ""))) { @project.mark_alone(path) }
   path
+}
+
+// `root` is the folder that was read first.
+pub fn Checkout.installed(self, root: Path) -> Installed {
+  file = join(@roots[0], "pyproject.toml")
+  contents = read_if_present("{root}/pyproject.toml") catch e {
+    return :unreadable(file, "{e.reason}")
+  }
+
+  entries = Python.entry_points(contents else []) catch e { return :unreadable(file, e.message) }
+  :commands(file, entries)
+}
+
+// Reading a pipe could hang, and a link that leads nowhere isn't an absent file.
+fn read_if_present(on_disk: Path) -> List<u8>? {
+  stat = try io.stat_no_follow(on_disk)
+  if stat.kind is not :file and io.stat(on_disk)?.kind != :file {
+    fail io.error(on_disk, :not_file)
+  }
+
+  io.read(on_disk)
 }
 
 fn Checkout.path_of(self, on_disk: Path) -> Text {

@@ -1,12 +1,18 @@
 // How an entry script is started, which decides what's loaded before it and where imports look.
 import ./project { File, Project, file_name_of, folder_of }
+import ./syntax { EntryPoint }
 
 pub data Launch {
   script: Text,
-  module: Text?,  // Its dotted name, if it's started by `python -m`.
+  module: Text?,  // Its dotted name, if it's started by `python -m` or imported by a launcher.
   search_path: List<Text>,
   words: List<Text>? = none,  // The subcommands that are chosen, or none if no choice is followed.
+  entry_point: EntryPoint? = none,  // If it's a command that the project installs.
+  refusal: Text? = none,  // Why it can't be started. Then `script` just names what's at fault.
 }
+
+// What the named folder's pyproject.toml installs.
+pub type Installed = commands(file: Text, List<EntryPoint>) | unreadable(file: Text, reason: Text)
 
 pub data Settings {
   extra_folders: List<Text> = [],
@@ -29,6 +35,38 @@ pub fn Launch.of(project: Project, script: Str, settings: Settings = Settings {}
 
   module: Text? = if parts.size > 1 { parts.reversed().join(".") } else { none }
   Launch { script, module, search_path, words: if settings.follows_commands { [] } else { none } }
+}
+
+// Sorted by name.
+pub fn installed_launches(
+  project: Project,
+  installed: Installed,
+  settings: Settings,
+) -> List<Launch> {
+  match installed {
+    :commands(file, entries) => entries.sorted_by(entry => entry.name[..]).map(entry => Launch {
+      ..Launch.of_entry(project, file, entry, settings),
+      entry_point: entry,
+    })
+    :unreadable(file, reason) => [Launch.refused(file, reason)]
+  }
+}
+
+fn Launch.of_entry(project: Project, file: Str, entry: EntryPoint, settings: Settings) -> Launch {
+  target =
+    entry.target else return Launch.refused(file, "this entry isn't of the form module:function")
+
+  // The launcher itself is __main__.
+  script = project.locate(settings.extra_folders, target.module)?.file
+  if script is some(found) and target.module != "__main__" {
+    Launch { script: found, module: target.module, search_path: settings.extra_folders, words: [] }
+  } else {
+    Launch.refused(target.module, "it isn't in the project")
+  }
+}
+
+fn Launch.refused(culprit: Str, reason: Str) -> Launch {
+  Launch { script: culprit, module: none, search_path: [], refusal: reason }
 }
 
 pub fn Launch.followed_by(self, word: Str) -> Launch {

@@ -3,7 +3,7 @@ import cli
 import io
 import system
 import ./disk { Checkout }
-import ./launch { Launch, Settings, entry_scripts }
+import ./launch { Launch, Settings, entry_scripts, installed_launches }
 import ./outcome { Note, Outcome, Verdict }
 import ./project { Project }
 import ./rehearsal { rehearse }
@@ -16,7 +16,7 @@ data Options {
   path: List<cli.File>,     // another of the project's folders that imports are looked for in
   direct: Bool,             // start a script that's in a package by its path, and not by python -m
   order: Bool,              // also print the order in which modules start loading
-  commands: Bool,           // rehearse each subcommand apart
+  commands: Bool,           // rehearse each subcommand apart, and the commands that are installed
 }
 
 Options is cli.Cli {
@@ -90,8 +90,15 @@ fn run(options: Options) -> u8 {
   }
 
   project = checkout.project
-  if scripts.is_empty() { scripts = entry_scripts(project, settings) }
-  if scripts.is_empty() {
+  if options.scripts.is_empty() { scripts = entry_scripts(project, settings) }
+  var launches = scripts.map(script => Launch.of(project, script, settings))
+  if options.commands and options.scripts.is_empty() {
+    launches.append(
+      installed_launches(project, checkout.installed(options.folder.path()), settings)
+    )
+  }
+
+  if launches.is_empty() {
     return io.report(
       exit_trouble,
       "import-rehearsal: found no entry script, so name one after the folder",
@@ -99,8 +106,7 @@ fn run(options: Options) -> u8 {
   }
 
   var worst: u8 = 0
-  for script in scripts {
-    launch = Launch.of(project, script, settings)
+  for launch in launches {
     worst = max(worst, report_command_lines(project, launch, options.order))
   }
 

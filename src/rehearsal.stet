@@ -18,8 +18,8 @@ import ./outcome {
 import ./parsers { Namespace, Parser, Subparsers, dest_of }
 import ./project { Location, Project, split_module }
 import ./syntax {
-  Argument, BlockId, Call, Case, Choice, Class, ExpressionId, Function, Handler, ImportedName, Loop,
-  Origin, Parameter, Passing, PatternId, Source, Statement, Target, Try, With,
+  Argument, BlockId, Call, Case, Choice, Class, EntryTarget, ExpressionId, Function, Handler,
+  ImportedName, Loop, Origin, Parameter, Passing, PatternId, Source, Statement, Target, Try, With,
 }
 
 // Python's own default recursion limit.
@@ -174,9 +174,10 @@ spec fn is_readable(project: Project, file: Str) -> Bool {
 }
 
 spec fn is_refused(project: Project, launch: Launch) -> Bool {
-  launch.module is none
-    and project.files.get(launch.script) is some(:parsed(source))
-    and source.script_refusal is not none
+  launch.refusal is not none
+    or (launch.module is none
+      and project.files.get(launch.script) is some(:parsed(source))
+      and source.script_refusal is not none)
 }
 
 spec fn are_readable(project: Project, modules: Modules) -> Bool {
@@ -246,8 +247,11 @@ pub fn rehearse(project: Project, launch: Launch) -> Outcome {
 fn Rehearsal.start_script(edit self, launch: Launch) fails Stop {
   claim if not is_readable(old @project, launch.script) { fails :gave_up(_) }
   claim if is_refused(old @project, launch) { fails :gave_up(_) }
-  claim if succeeds or launch.module is none { fails :gave_up(_) or @modules.order.has("__main__") }
+  claim if (succeeds and launch.entry_point is none) or launch.module is none {
+    fails :gave_up(_) or @modules.order.has("__main__")
+  }
 
+  if launch.refusal is some(reason) { fail Stop.gave_up(:cannot_read([], launch.script, reason)) }
   if @project.files.get(launch.script) is some(:unreadable(reason)) {
     fail Stop.gave_up(:cannot_read([], launch.script, reason))
   }
@@ -256,10 +260,24 @@ fn Rehearsal.start_script(edit self, launch: Launch) fails Stop {
     fail Stop.gave_up(:cannot_read([], launch.script, reason))
   }
 
+  if launch.module is not none and launch.entry_point?.target is some(target) {
+    return @run_launcher(target)
+  }
+
   package = split_module(launch.module else "").0
   if not package.is_empty() { _ = @import_module(package) }
 
   @load("__main__", Location { file: launch.script, folders: [] }, package)
+}
+
+// An installed command's launcher imports the function and calls it, with nothing on the stack.
+fn Rehearsal.run_launcher(edit self, target: EntryTarget) fails Stop {
+  module = @import_module(target.module)
+  if module is :module(package) { @import_if_submodule(package, target.function) }
+
+  var function = @imported_value(module, target.function)
+  for name in target.attributes { function = @attribute(function, name) }
+  _ = @call(function, [])
 }
 
 // Runs `body` with a new frame on the stack.
@@ -287,7 +305,8 @@ fn Rehearsal.place_of(self, activation: Activation) -> Place {
   Place { file: @scopes[activation.scope].file, line: activation.line }
 }
 
-// Nothing is on the stack while `python -m` goes from one of the script's packages to the next.
+// Nothing is on the stack while `python -m` goes from one of the script's packages to the next,
+// or in an installed command's launcher.
 fn Rehearsal.here(self) -> Place {
   if @stack.last() is some(top) { @place_of(top) } else { Place { file: @script, line: 1 } }
 }

@@ -6,9 +6,7 @@ import ./project { Project }
 const lost_track = "What follows isn't certain."
 
 pub fn describe(project: Project, launch: Launch, outcome: Outcome, shows_order: Bool) -> Text {
-  command = if launch.module is some(module) { " (python -m {module})" } else { "" }
-  words = (launch.words else []).map(word => " {word}").join("")
-  var lines: List<Text> = ["{launch.script}{words}{command}: {headline(outcome.verdict)}"]
+  var lines: List<Text> = ["{command_line(launch)}: {headline(outcome.verdict)}"]
   for line in details(project, outcome.verdict) { lines.push("  {line}") }
   for note in outcome.notes {
     lines.push("  Note: {location(note.place)}: {remark(note.remark)}")
@@ -19,6 +17,14 @@ pub fn describe(project: Project, launch: Launch, outcome: Outcome, shows_order:
   }
 
   lines.map(line => printable(line) + "\n").join("")
+}
+
+fn command_line(launch: Launch) -> Text {
+  words = (launch.words else []).map(word => " {word}").join("")
+  if launch.entry_point is some(entry) { return "{entry.name}{words} ({entry.reference})" }
+
+  command = if launch.module is some(module) { " (python -m {module})" } else { "" }
+  "{launch.script}{words}{command}"
 }
 
 fn headline(verdict: Verdict) -> Str {

@@ -4,14 +4,16 @@ import builtins
 import collections
 import importlib.util
 import io
+import re
 import sys
 import tokenize
+import tomllib
 import warnings
 
 from stet import (
-    Action, Argument, Call, Case, Choice, Class, Expression, Function, Handler, Import, ImportedName, Interpreter,
-    InvalidSyntax, ListedName, Loop, Origin, Parameter, Passing, Pattern, Site, Source, Star, Statement, Target, Try,
-    With,
+    Action, Argument, Call, Case, Choice, Class, EntryPoint, EntryTarget, Expression, Function, Handler, Import,
+    ImportedName, Interpreter, InvalidSyntax, ListedName, Loop, Origin, Parameter, Passing, Pattern, Site, Source,
+    Star, Statement, Target, Try, With,
 )
 
 # Warnings about the user's code, such as a bad escape, aren't this tool's business.
@@ -86,6 +88,32 @@ def parse(contents):
         late_attributes=translator.late_attributes,
         late_changes=translator.late_changes,
     )
+
+
+def entry_points(pyproject):
+    sys.setrecursionlimit(PARSER_RECURSION_LIMIT)
+    try:
+        project = tomllib.loads(pyproject.decode()).get("project", {})
+    except (ValueError, RecursionError):
+        raise InvalidSyntax("it isn't valid TOML")
+
+    scripts = project.get("scripts", {}) if isinstance(project, dict) else None
+    if not isinstance(scripts, dict):
+        raise InvalidSyntax("its project.scripts isn't a table")
+    return [entry_point(name, reference) for name, reference in scripts.items()]
+
+
+def entry_point(name, reference):
+    """A reference may end with extras, as in "ops.cli:main [color]", which the launcher ignores."""
+    if not isinstance(reference, str):
+        return EntryPoint(name, "not a string", None)
+
+    target = None
+    if found := re.fullmatch(r"\s*([\w.]+)\s*:\s*([\w.]+)\s*(\[.*\]\s*)?", reference):
+        module, (function, *attributes) = found[1], found[2].split(".")
+        if all(part.isidentifier() for part in [*module.split("."), function, *attributes]):
+            target = EntryTarget(module, function, attributes)
+    return EntryPoint(name, reference, target)
 
 
 def message_of(error):

@@ -176,9 +176,16 @@ pub data Interpreter {
   standard_library: Set<Text>,
 }
 
+// An entry of [project.scripts]. If it's malformed, it has no target.
+pub data EntryPoint { name: Text, reference: Text, target: EntryTarget? }
+
+// For "ops.cli:App.run", the function is App, and the one attribute is run.
+pub data EntryTarget { module: Text, function: Text, attributes: List<Text> }
+
 pub data InvalidSyntax { message: Text }
 
 pub port Python {
   parse(contents: [u8]) readonly -> Source fails InvalidSyntax
+  entry_points(pyproject: [u8]) readonly -> List<EntryPoint> fails InvalidSyntax
   interpreter() readonly -> Interpreter
 }

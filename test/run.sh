@@ -47,6 +47,17 @@ for module in dangling folder loop to_pipe; do
   expect_exit 2 links links/main.py
 done
 
+# Nor is a pyproject.toml that can't be read taken for one that's absent.
+mkdir installs
+: > installs/run.py
+expect_exit 0 --commands installs
+for make in mkdir mkfifo 'ln -s nowhere' 'ln -s ../before' 'ln -s pyproject.toml'; do
+  $make installs/pyproject.toml
+  expect_exit 2 --commands installs
+  expect_text "pyproject.toml: can't be rehearsed"
+  rm -r installs/pyproject.toml
+done
+
 # A cycle through nearly as many modules as Python allows frames, with deep code at its far end.
 mkdir deep
 python3 - <<'PYTHON'

@@ -4,6 +4,7 @@ part of rehearsal
 // Code that reaches for sys.modules or a frame usually changes its own module, or the one that's
 // being loaded.
 fn Rehearsal.expose_running_modules(edit self) {
+  if @stack.is_empty() { return }
   @expose(@module_scope())
   loading =
     @stack.last_where(activation => @scopes[activation.scope].kind is :module(_)) else return

@@ -87,6 +87,9 @@ fn only_reads(path: Str) -> Bool {
 const plain_decorator = "typing.final"
 
 fn Rehearsal.call_outside(edit self, path: Str, arguments: [Passed]) -> Value fails Stop {
+  // A launcher has no module that these could act on.
+  if @stack.is_empty() { return @skip_call(arguments) }
+
   first = arguments.first()?.value else Value.unknown
   behavior = if @words is none { behavior_of(path) } else { behavior_for_commands(path) }
   match behavior {
