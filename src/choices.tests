@@ -70,6 +70,14 @@ test "a dict that lacks the choice raises an error, which is no failure" {
     == "cycle, alerts: ok, jobs: ok"
 }
 
+test "a lookup in a try is certain, even if the dict is written there" {
+  table = each("H", "\{'jobs': breaks}")
+  expect choosing(
+    "try: handler = {table}[command]\nexcept KeyError: pass\nelse: handler()",
+    handlers,
+  ) == only_jobs
+}
+
 test "reading a dict doesn't change it" {
   reading = each(
     "print(H, len(H), sorted(H), ', '.join(H), H.keys(), \{**H}, H['jobs'])",

@@ -120,6 +120,7 @@ type Rehearsal {
     forget,
     forget_literal,
     hand_over,
+    hash_keys,
     import_again,
     keep,
     keep_call,

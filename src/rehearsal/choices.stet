@@ -30,7 +30,13 @@ fn Rehearsal.new_dict(edit self, keys_and_values: [Value]) -> Value {
     values.push(pair[1])
   }
 
+  @hash_keys(keys)
   @new_collection(:dict(values), keys)
+}
+
+// Literals can't raise an error here, so a `try` that looks up a handler is still certain.
+fn Rehearsal.hash_keys(edit self, keys: [Value]) {
+  if not (@may_have_subcommands and keys.all(key => key.is_literal())) { _ = @unknown_step() }
 }
 
 fn Rehearsal.change(edit self, value: Value) {

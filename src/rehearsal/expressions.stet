@@ -79,14 +79,10 @@ fn Rehearsal.evaluate(edit self, code: Source, expression: ExpressionId) -> Valu
     }
     :set(parts) => {
       items = @evaluate_all(code, parts)
-      _ = @unknown_step()
+      @hash_keys(items)
       @new_collection(:set, items)
     }
-    :dictionary(parts) => {
-      items = @evaluate_all(code, parts)
-      _ = @unknown_step()
-      @new_dict(items)
-    }
+    :dictionary(parts) => @new_dict(@evaluate_all(code, parts))
     :item(owner, key) => {
       collection = @evaluate(code, owner)
       @subscript(collection, @evaluate(code, key))
