@@ -78,8 +78,11 @@ def check_family(family, snippets):
         write_case(f"{family}/{folder}", code)
 
     scripts = [f"{family}/{folder}/main.py" for folder in folders]
-    result = subprocess.run([os.environ["PROGRAM"], "--order", family, *scripts], capture_output=True, text=True)
+    command = [os.environ["PROGRAM"], "--order", family, *scripts]
+    result = subprocess.run(command, capture_output=True, text=True)
     assert not result.stderr, result.stderr
+    with_commands = subprocess.run([*command, "--commands"], capture_output=True, text=True)
+    assert with_commands.stdout == result.stdout, f"{family} has no subcommands, but --commands changes a report"
 
     kinds = collections.Counter()
     for folder, code, text in zip(folders, snippets, re.split(r"\n(?=\S)", result.stdout), strict=True):

@@ -83,3 +83,20 @@ for i in range(50):
 PYTHON
 expect_exit 0 wide
 [ "$(grep -c ': ok$' out)" = 50 ]
+
+# A tool with 1,000 subcommands, of which just the last enters a cycle from the side that breaks.
+mkdir tool
+python3 - <<'PYTHON'
+commands = "".join(f"sub.add_parser('c{i}')\n" for i in range(1000))
+modules = "".join(f"  'c{i}': 'alerts',\n" for i in range(999))
+open("tool/tool.py", "w").write(
+    "import argparse, importlib\nparser = argparse.ArgumentParser()\n"
+    f"sub = parser.add_subparsers(dest='command', required=True)\n{commands}MODULES = {{\n{modules}}}\n"
+    "importlib.import_module(MODULES.get(parser.parse_args().command, 'jobs'))\n"
+)
+open("tool/jobs.py", "w").write("import alerts\nJob = 1\n")
+open("tool/alerts.py", "w").write("import jobs\njobs.Job\n")
+PYTHON
+expect_exit 1 --commands tool tool/tool.py
+expect_text "tool.py c999: broken cycle"
+[ "$(grep -c ': ok$' out)" = 1000 ]
