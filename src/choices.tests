@@ -137,3 +137,8 @@ test "a result, a parser and what the choice selects are followed out of a tuple
     == "ok, alerts: ok, jobs: ok, x: ok"
   expect choosing("handler, _ = breaks, 1\nhandler()") == "ok, alerts: ok, jobs: ok"
 }
+
+test "the choice can decide a condition that begins with an option" {
+  expect choosing("if args.full and command == 'jobs': breaks()") == "ok, alerts: ok, jobs: may"
+  expect choosing("if args.full or command == 'jobs': breaks()") == "may, alerts: may, jobs: cycle"
+}

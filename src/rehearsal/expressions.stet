@@ -141,6 +141,13 @@ fn Rehearsal.choose(edit self, code: Source, choice: Choice) -> Value fails Stop
   (otherwise, second) =
     choice.otherwise.map(side => @maybe_evaluate(code, side)) else (test, Flow {})
   if first.either(second).sure_end() is some(end) { fail Stop.dead_end(end) }
+
+  // Whatever the option is, `args.full and args.command == "a"` is false for other subcommands.
+  if not @choices.is_empty() {
+    if choice.otherwise is none and then is :truth(false) { return then }
+    if choice.then is none and otherwise is :truth(true) { return otherwise }
+  }
+
   then.either(otherwise)
 }
 
