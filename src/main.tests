@@ -834,3 +834,21 @@ test "pyproject.toml is only read for --commands, and if no script is named" wit
     expect run_command("--commands work").exit_code == 2
   })
 }
+
+test "a risk can depend on the launcher's import of an extension module" with scenarios {
+  with_tools(() => {
+    files = """
+      ## pyproject.toml
+      project.scripts.fast = 'p.q.fast:main'
+      ## p/__init__.py
+      try: import p.q
+      except AttributeError: pass
+      ## p/q/__init__.py
+      import ops.jobs
+      ## p/q/fast.so
+
+      """
+    result = run_with_ops(files, "--commands work")
+    expect result.exit_code == 0 and result.stdout.starts_with("fast (p.q.fast:main): may break\n")
+  })
+}

@@ -118,6 +118,9 @@ fn location(place: Place) -> Text { "{place.file}:{place.line}" }
 fn code_at(project: Project, place: Place) -> Str {
   from project
 
+  // What a launcher does is put down to its module, which may have no source.
+  if project.files.get(place.file) is some(:compiled) { return "(an extension module)" }
+
   code = project.source(place.file) else panic("only parsed files are run")
   code.lines[place.line - 1].trim()
 }
