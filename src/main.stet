@@ -38,6 +38,11 @@ fn exit_code(verdict: Verdict) -> u8 {
 
 // Reports on a script, and then on each of its subcommands. Returns their highest exit code.
 fn report_command_lines(project: Project, first: Launch, shows_order: Bool) -> u8 {
+  // A subcommand that doesn't pass counts just as the script itself would.
+  claim if succeeds and result == 0 {
+    every rehearse returned outcome { outcome.verdict is :ok | :may_break(_) }
+  }
+
   var opening = rehearse(project, first), later = ""
   var worst = exit_code(opening.verdict), pending = next_launches(first, opening)
   while pending.pop() is some(launch) {

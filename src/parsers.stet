@@ -60,6 +60,13 @@ pub fn Parser.set_dest(edit self, dest: Str) {
 // `chosen` begins with the parser that reads the command line, and each word leads to the next.
 // What `stray` has been told may have been told to any of them.
 pub fn Namespace.of(chosen: [Parser], words: [Text], stray: Parser, doubt: Int?) -> Namespace {
+  // No default can stand in for an option that any of these parsers has.
+  claim every parser in chosen {
+    every name: Text {
+      if parser.options.has(name) { not result.values.has(name) }
+    }
+  }
+
   may_hide_literals = stray.has_unnamed_options or chosen.any(parser => parser.has_unnamed_options)
   var values = Map<Text, Value>()
   for at, parser in chosen {
