@@ -17,7 +17,7 @@
 8. Each command line is rehearsed from a fresh start. What only another subcommand would import or define
    never hides a cycle or causes a failure.
 9. Rules 1 to 7 hold of each command line's report, where the chosen command's functions count as called.
-10. Without `--commands`, no report depends on the rules for commands below.
+10. Without `--commands`, none of the rules for it below has any effect on a report.
 
 ## Other rules
 - For searching, the "own folder" of a script that's started by `python -m` is the one above its outermost
@@ -44,8 +44,8 @@
   `while True` has no `break` or `return`, the script ends there. It "fails" if it can only raise.
 - If only a handler for an unseen error gets the script past an exit, nothing later is certain. The same
   holds of a `break` that's written but wasn't reached.
-- Conditions are decided only from literals, variables that hold them, `__name__`, `TYPE_CHECKING`
-  and `hasattr` on a module. Both sides of any other are rehearsed, and what they define counts as
+- Conditions are decided only from literals, variables that hold them, `__name__`, `TYPE_CHECKING`,
+  `hasattr` on a module and the chosen subcommand. Both sides of any other are rehearsed, and what they define counts as
   defined.
 - If an import under such a condition loads a cycle that's imported again later, a script that's
   otherwise ok is rehearsed again without that code, and what breaks then "may break". At most 32
