@@ -1,10 +1,7 @@
 # Notes
 ## Open questions about the spec
-- **Does a command line fail if it has no handler?** `args.func` may have no default, or a dict of handlers
-  may lack the choice, as often happens with no subcommand. Python then raises an error. The rehearsal does
-  too, so what follows isn't run, but like any missing attribute of an object it's no failure.
-- **Which click 8?** Since 8.2, click drops a final `_command`, `_cmd`, `_group` or `_grp` from a function's
-  name, and before that it didn't. Reports use the newer names.
+- **Does `--exclude` leave out an installed command whose module is in that folder?** It does, since that
+  report would start at an excluded file. But pyproject.toml still installs the command, and nothing checks it.
 
 ## Rules that must always hold
 1. A cycle is called broken only if a name is needed before it's defined.
@@ -18,6 +15,8 @@
    never hides a cycle or causes a failure.
 9. Rules 1 to 7 hold of each command line's report, where the chosen command's functions count as called.
 10. Without `--commands`, none of the rules for it below has any effect on a report.
+11. A file in an excluded folder never gets a report of its own, unless I name it.
+12. Without `--exclude`, none of the rules for it below has any effect on a report.
 
 ## Other rules
 - For searching, the "own folder" of a script that's started by `python -m` is the one above its outermost
@@ -34,9 +33,9 @@
   plugin` is a broken cycle if plugin imports `winreg` and then breaks one with an error that isn't caught.
 - A script in a folder with a stray `__init__.py` is started by `python -m`. A neighbor that it imports
   gets a note, and `--direct` is never guessed.
-- If any file has an absolute `import` or `from` of src or something in it, wherever that statement is,
-  src isn't searched unless `--path` names it or it's the script's own folder. Each module that src would
-  have supplied is noted, at its first import.
+- If any file that isn't excluded has an absolute `import` or `from` of src or something in it, wherever that
+  statement is, src isn't searched unless `--path` names it or it's the script's own folder. Each module that
+  src would have supplied is noted, at its first import.
 - Only what's named is read. If a script's own folder wasn't, the rehearsal's first import that's neither
   found nor in the standard library is noted, and the verdict stands.
 - The rehearsal supposes that a script gets as far as it can: a `raise` or an exit under an unknown
@@ -100,7 +99,8 @@
 - As in Python, a module's comments may have bytes that aren't UTF-8. A script that's started by its
   path "can't be rehearsed" if they come before any declaration of its encoding.
 - A private method's frame has the name that Python looks it up by, such as `_Job__setup`.
-- When no script is named, a file that can't be read or parsed counts as one, unless it's an initializer.
+- When no script is named, a file that can't be read or parsed counts as one, unless it's an initializer
+  or is excluded.
 
 ## Rules for `--commands`
 - A script is rehearsed with no subcommand, and then with each one at every depth, sorted by name and each
@@ -111,6 +111,8 @@
 - An option or another argument of any chosen parser is unknown, whatever its default. If an option's name
   can't be worked out, or a parser is passed to code that isn't followed, no literal default is relied on.
 - A missing subcommand that's required, `parser.error` and `parser.exit` are exits, and no failures.
+- A command line with no handler is "ok", as when `args.func` has no default or a dict of handlers lacks the
+  choice. Python raises an error there, so what follows isn't rehearsed.
 - A subcommand that only may be added is taken to be there when it's chosen. A default that only may be set,
   or a click command that only may replace another, only may be called.
 - The choice is followed through `args.func`, `==`, `!=`, `in`, `is None`, `match`, `hasattr`, `getattr`, and a
@@ -121,6 +123,8 @@
   through an instance's attributes and out of a tuple. So are instances of a subclass of a parser or a group.
 - A dict or a list isn't followed once it has been changed. Its handlers only may be called if it's passed to
   code that isn't followed, or if it's a module's and a function in a loaded module may change one of that name.
+- click's commands have the names that 8.2 and later give them, without a function's final `_command`, `_cmd`,
+  `_group` or `_grp`.
 - Calling a click command runs the bodies of the chosen groups and command, outermost first, with unknown
   arguments. Then it exits, unless `standalone_mode` may be off. One of click's own exceptions is an exit too.
   With no subcommand, a group's body runs only under `invoke_without_command=True`.
@@ -133,3 +137,12 @@
   to search, and its function is called with no arguments. The launcher has no frame, and isn't in the load order.
 - An entry whose function is missing "fails, but not because of a cycle". One that's malformed, or whose module
   has no file in the project, "can't be rehearsed". So does a pyproject.toml that can't be read or parsed.
+
+## Rules for `--exclude`
+- It leaves out one folder, with everything below it. DIR is written and refused as for `--path`, so a link
+  stands for the folder that it leads to. A link to a file is excluded by where the link is.
+- An excluded file is still loaded by a script that imports it, so rules 1 to 7 hold as they do without
+  `--exclude`. Excluding a folder doesn't take it off the search path, or get it read if it otherwise wouldn't be.
+- What excluded files import has no say in which files count as scripts, or in whether src is searched. That
+  holds even of one that's named as a script, or that a script loads.
+- An installed command gets no report if its module's file is excluded.
