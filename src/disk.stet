@@ -14,19 +14,20 @@ pub data OutsideProject { path: Text }
 
 // If the folder is itself a package, the project's paths start above it, so that they have its
 // name. A folder that would be passed over is read if it has one of the `named` paths.
-pub fn Checkout.read(root: Path, named: [Path]) -> Checkout {
+pub fn Checkout.read(root: Path, named: [Path], excluded: [Path] = []) -> Checkout {
   absolute = io.real_path(root)
   package = if io.exists("{root}/__init__.py") { file_name_of(absolute) } else { "" }
   top = absolute.trim_suffix(package).trim_suffix("/") + "/"
 
-  var checkout = Checkout { project: Project.new(), top }
+  project = Project.new(excluded.map(folder => folder_path_of(top, folder)))
+  var checkout = Checkout { project, top }
   _ = checkout.add_folder(root, named)
   checkout
 }
 
 // Returns the folder's path in the project. It may be beside a package, or above it.
 pub fn Checkout.add_folder(edit self, folder: Path, named: [Path]) -> Text {
-  prefix = @path_of(folder)
+  prefix = path_of(@top, folder)
   @roots.push(prefix)
   wanted = named.map(path => io.real_path(path) + "/")
   entries = io.walk(folder, below => {
@@ -50,7 +51,7 @@ pub fn Checkout.add_folder(edit self, folder: Path, named: [Path]) -> Text {
 
 // Returns the script's path in the project. It may be beside a package, or have any name.
 pub fn Checkout.add_script(edit self, script: Path) -> Text {
-  path = @path_of(script)
+  path = path_of(@top, script)
   if not @project.files.has(path) { @project.add_source(path, io.read(script)) }
   if not @roots.any(root => path.starts_with(join(root, ""))) { @project.mark_alone(path) }
   path
@@ -77,10 +78,16 @@ fn read_if_present(on_disk: Path) -> List<u8>? {
   io.read(on_disk)
 }
 
-fn Checkout.path_of(self, on_disk: Path) -> Text {
+fn path_of(top: Str, on_disk: Path) -> Text {
   absolute = io.real_path(on_disk) + "/"
-  path = absolute.strip_prefix(@top) else fail OutsideProject { path: on_disk.display() }
+  path = absolute.strip_prefix(top) else fail OutsideProject { path: on_disk.display() }
   path.trim_suffix("/")
+}
+
+fn folder_path_of(top: Str, on_disk: Path) -> Text {
+  path = path_of(top, on_disk)
+  if io.stat(on_disk)?.kind != :folder { fail io.error(on_disk, :not_folder) }
+  path
 }
 
 fn holds_own_code(root: Path, folder: Str) -> Bool {

@@ -83,6 +83,7 @@ fn is_importable_package(project: Project, folder: Str) -> Bool {
 pub fn entry_scripts(project: Project, settings: Settings = Settings {}) -> List<Text> {
   var imported = Set<Text>()
   for path, file in project.files {
+    if project.is_excluded(path) { continue }
     :parsed(source) = file else continue
     search_path = Launch.of(project, path, settings).search_path
     for statement in source.imports {
@@ -102,7 +103,7 @@ pub fn entry_scripts(project: Project, settings: Settings = Settings {}) -> List
 
 fn is_entry_script(project: Project, path: Str, file: File, imported: Set<Text>) -> Bool {
   name = file_name_of(path).trim_suffix(".py")
-  if name == "__init__" { return false }
+  if name == "__init__" or project.is_excluded(path) { return false }
 
   match file {
     :compiled => false

@@ -14,13 +14,14 @@ data Options {
   folder: cli.File,         // the project, or one package
   scripts: List<cli.File>,  // the entry scripts to rehearse, if not all that are found
   path: List<cli.File>,     // another of the project's folders that imports are looked for in
+  exclude: List<cli.File>,  // a folder whose files get no reports, unless they're named as scripts
   direct: Bool,             // start a script that's in a package by its path, and not by python -m
   order: Bool,              // also print the order in which modules start loading
   commands: Bool,           // rehearse each subcommand apart, and the commands that are installed
 }
 
 Options is cli.Cli {
-  folder as "FOLDER", scripts as "SCRIPT", path as "--path DIR"
+  folder as "FOLDER", scripts as "SCRIPT", path as "--path DIR", exclude as "--exclude DIR"
 }
 
 const exit_failed: u8 = 1
@@ -84,7 +85,8 @@ fn run(options: Options) -> u8 {
   claim if succeeds and result == 0 { rehearse called }
 
   named = (options.scripts + options.path).map(file => file.path())
-  var checkout = Checkout.read(options.folder.path(), named)
+  excluded = options.exclude.map(folder => folder.path())
+  var checkout = Checkout.read(options.folder.path(), named, excluded)
   extra_folders = options.path.map(folder => checkout.add_folder(folder.path(), named))
   var scripts = options.scripts.map(script => checkout.add_script(script.path()))
 

@@ -852,3 +852,190 @@ test "a risk can depend on the launcher's import of an extension module" with sc
     expect result.exit_code == 0 and result.stdout.starts_with("fast (p.q.fast:main): may break\n")
   })
 }
+
+test "excluded folders get no reports, even for files that can't be parsed" with scenarios {
+  with_tools(() => {
+    files = [
+      ("deploy.py", "import ops.alerts\n"),
+      ("ops/__init__.py", ""),
+      ("ops/alerts.py", "LEVEL = 1\n"),
+      ("legacy/backup.py", "print \"backing up\"\n"),
+      ("vendor/rich/__init__.py", ""),
+      ("vendor/rich/__main__.py", "from rich.markdown import Markdown\n"),
+    ]
+    expect run_in(files, "--exclude work/legacy --exclude work/vendor work")
+      == CommandResult { stdout: "deploy.py: ok\n" }
+  })
+}
+
+// A cycle that `import ops.jobs` breaks.
+const ops_files = """
+  ## ops/__init__.py
+  ## ops/jobs.py
+  from ops import alerts
+  class Job: pass
+  ## ops/alerts.py
+  from ops import jobs
+  class Page(jobs.Job): pass
+
+  """
+
+test "--exclude names one folder, however it's written, and no pattern" with scenarios {
+  with_tools(() => {
+    files = """
+      ## old/run.py
+      import ops.jobs
+      ## old/deep/fix.py
+      def (
+      ## older/run.py
+      import ops.jobs
+      ## old.py
+      import ops
+      ## tools/old/run.py
+      import ops
+      """
+    stdout = """
+      old.py: ok
+      older/run.py: broken cycle
+        older/run.py:1   __main__    import ops.jobs
+        ops/jobs.py:1    ops.jobs    from ops import alerts
+        ops/alerts.py:2  ops.alerts  class Page(jobs.Job): pass
+        AttributeError: ops.jobs is half-loaded, and hasn't defined Job yet.
+        Defined so far: nothing
+        Job is defined at ops/jobs.py:2.
+      tools/old/run.py: ok
+
+      """
+    folder = each("work/old", "./work/old/", "work/older/../old")
+    expect run_with_ops(ops_files + files, "--exclude {folder} work")
+      == CommandResult { exit_code: 1, stdout }
+  })
+}
+
+test "a script that's named is rehearsed, though it's in an excluded folder" with scenarios {
+  with_tools(() => {
+    files = """
+      ## legacy/nightly.py
+      import ops.jobs
+      ## legacy/backup.py
+      print "backing up"
+      ## deploy.py
+      import ops
+      """
+    stdout = """
+      legacy/nightly.py: broken cycle
+        legacy/nightly.py:1  __main__    import ops.jobs
+        ops/jobs.py:1        ops.jobs    from ops import alerts
+        ops/alerts.py:2      ops.alerts  class Page(jobs.Job): pass
+        AttributeError: ops.jobs is half-loaded, and hasn't defined Job yet.
+        Defined so far: nothing
+        Job is defined at ops/jobs.py:2.
+
+      """
+    expect run_with_ops(ops_files + files, "--exclude work/legacy work work/legacy/nightly.py")
+      == CommandResult { exit_code: 1, stdout }
+  })
+}
+
+test "what excluded files import has no say in the scripts, or in whether src is searched"
+    with scenarios {
+  with_tools(() => {
+    files = ops_files.replace("## ", "## src/") + """
+      ## run.py
+      import ops.jobs
+      ## seed.py
+      ROWS = []
+      ## tests/test_ops.py
+      import src.ops
+      import seed
+      """
+    stdout = """
+      run.py: broken cycle
+        run.py:1             __main__    import ops.jobs
+        src/ops/jobs.py:1    ops.jobs    from ops import alerts
+        src/ops/alerts.py:2  ops.alerts  class Page(jobs.Job): pass
+        AttributeError: ops.jobs is half-loaded, and hasn't defined Job yet.
+        Defined so far: nothing
+        Job is defined at src/ops/jobs.py:2.
+      seed.py: ok
+
+      """
+    expect run_with_ops(files, "--exclude work/tests work", "src/")
+      == CommandResult { exit_code: 1, stdout }
+    expect run_command("--exclude work/tests work work/run.py work/seed.py").stdout == stdout
+  })
+}
+
+test "a script still loads the excluded files that it imports" with scenarios {
+  with_tools(() => {
+    (files, exit_code) = each(
+      ("## run.py\nimport ops.jobs\n", 1),
+      ("## run.py\nimport ops.retired\n## ops/retired.py\nprint 1\n", 2),
+    )
+    whole = run_with_ops(files, "--order work work/run.py")
+    expect whole.exit_code == exit_code
+    expect run_command("--order --exclude work/ops work") == whole
+  })
+}
+
+test "a folder can be both searched and excluded" with scenarios {
+  with_tools(() => {
+    files = "## run.py\nimport six\n## vendor/six.py\nif __name__ == '__main__': pass\n"
+    expect run_with_ops(files, "--order --direct --path work/vendor --exclude work/vendor work")
+      == CommandResult { stdout: "run.py: ok\n  Load order: __main__, six\n" }
+  })
+}
+
+test "excluding a folder doesn't get it read" with scenarios {
+  with_tools(() => {
+    write_file("tools/.old/helper.py", "def (\n")
+    write_file("tools/bin/helper.py", "def (\n")
+    write_file("tools/bin/run.py", "import helper\n")
+    write_file("tools/page.py", "import helper\n")
+    arguments = each("tools tools/page.py", "tools/ops tools/bin/run.py")
+    expect run_command("--exclude tools/.old --exclude tools/bin {arguments}")
+      == run_command(arguments)
+  })
+}
+
+test "a folder can be excluded from a package that's named by itself" with scenarios {
+  with_tools(() => {
+    write_file("tools/ops/__main__.py", "")
+    write_file("tools/ops/old/fix.py", "def (\n")
+    expect run_command("--exclude tools/ops/old tools/ops")
+      == CommandResult { stdout: "ops/__main__.py (python -m ops.__main__): ok\n" }
+  })
+}
+
+const no_entry_script = CommandResult {
+  exit_code: 2,
+  stderr: "import-rehearsal: found no entry script, so name one after the folder\n",
+}
+
+test "it's an error if every script is excluded" with scenarios {
+  with_tools(() => {
+    files = [("ops/__init__.py", ""), ("scripts/deploy.py", "import ops\n")]
+    expect run_in(files, "--exclude {each("work/scripts", "work")} work") == no_entry_script
+  })
+}
+
+test "--exclude refuses what --path does, in the same words" with scenarios {
+  with_tools(() => {
+    write_file("other/backup.py", "import os\n")
+    (folder, message) = each(
+      ("tools/legcy", "\"tools/legcy\": no such file or folder"),
+      ("tools/page.py", "\"tools/page.py\": it isn't a folder"),
+      ("other", "other isn't in the project"),
+      (".", ". isn't in the project"),
+    )
+    expect run_command("{each("--exclude", "--path")} {folder} tools{each("", " tools/page.py")}")
+      == CommandResult { exit_code: 2, stderr: "import-rehearsal: {message}\n" }
+  })
+}
+
+test "--help describes --exclude" with scenarios {
+  with_tools(() => {
+    expect run_command("--help").stdout
+      .contains("--exclude DIR  a folder whose files get no reports")
+  })
+}

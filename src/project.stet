@@ -14,14 +14,23 @@ pub type Project {
   // The folders that have a module or package of each name.
   holders: Map<Text, List<Text>> = Map(),
   pub readonly lone_scripts: Set<Text> = Set(),  // The files beside these weren't read.
-  imports_src: Bool = false,  // Some file takes src for a package, and not for a place to search.
+  // The files below these folders can be imported, but they aren't the user's to fix.
+  pub readonly excluded_folders: List<Text>,
+  // A file that isn't excluded takes src for a package, and not for a place to search.
+  imports_src: Bool = false,
   pub readonly interpreter: Interpreter,
 }
 
 // A plain module has only a file, a namespace package has only folders, and a package has both.
 pub data Location { file: Text?, folders: List<Text> }
 
-pub fn Project.new() -> Project { Project { interpreter: Python.interpreter() } }
+pub fn Project.new(excluded_folders: [Text] = []) -> Project {
+  Project { excluded_folders, interpreter: Python.interpreter() }
+}
+
+pub fn Project.is_excluded(self, path: Str) -> Bool {
+  @excluded_folders.any(folder => path.starts_with(join(folder, "")))
+}
 
 // Imports are also looked for here, after the standard library, as if the project were installed.
 fn Project.installed_folders(self) -> List<Text> {
@@ -33,7 +42,10 @@ fn is_from_src(statement: Import) -> Bool {
 }
 
 pub fn Project.add(edit self, path: Str, take file: File) {
-  if file is :parsed(source) and source.imports.any(is_from_src) { @imports_src = true }
+  if file is :parsed(source) and source.imports.any(is_from_src) and not @is_excluded(path) {
+    @imports_src = true
+  }
+
   @files[path] = file
 
   if path.strip_suffix(".py") is some(stem) { @add_holder(stem) }
