@@ -37,19 +37,21 @@ pub fn Launch.of(project: Project, script: Str, settings: Settings = Settings {}
   Launch { script, module, search_path, words: if settings.follows_commands { [] } else { none } }
 }
 
-// Sorted by name.
+// Sorted by name. Those that would report on an excluded file are left out.
 pub fn installed_launches(
   project: Project,
   installed: Installed,
   settings: Settings,
 ) -> List<Launch> {
-  match installed {
+  launches: List<Launch> = match installed {
     :commands(file, entries) => entries.sorted_by(entry => entry.name[..]).map(entry => Launch {
       ..Launch.of_entry(project, file, entry, settings),
       entry_point: entry,
     })
     :unreadable(file, reason) => [Launch.refused(file, reason)]
   }
+
+  launches.filter(launch => not project.is_excluded(launch.script))
 }
 
 fn Launch.of_entry(project: Project, file: Str, entry: EntryPoint, settings: Settings) -> Launch {

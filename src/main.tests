@@ -1039,3 +1039,72 @@ test "--help describes --exclude" with scenarios {
       .contains("--exclude DIR  a folder whose files get no reports")
   })
 }
+
+test "installed commands are still rehearsed beside an excluded folder" with scenarios {
+  with_tools(() => {
+    files = """
+      ## pyproject.toml
+      [project.scripts]
+      ops = "ops.cli:main"
+      ## ops/cli.py
+      import argparse
+      def up(args):
+          import ops.db
+      def main():
+          parser = argparse.ArgumentParser()
+          sub = parser.add_subparsers(required=True)
+          sub.add_parser("up").set_defaults(func=up)
+          args = parser.parse_args()
+          args.func(args)
+      ## ops/db.py
+      URL = "db"
+      ## ops/_vendor/__init__.py
+      ## ops/_vendor/demo.py
+      if __name__ == "__main__":
+          raise RuntimeError("demo")
+      """
+    stdout = """
+      ops (ops.cli:main): ok
+        Load order: ops, ops.cli
+      ops up (ops.cli:main): ok
+        Load order: ops, ops.cli, ops.db
+
+      """
+    expect run_with_ops(files, "--commands --order --exclude work/ops/_vendor work")
+      == CommandResult { stdout }
+  })
+}
+
+test "an installed command is left out only if its module's file is excluded" with scenarios {
+  with_tools(() => {
+    files = """
+      ## pyproject.toml
+      [project.scripts]
+      gone = "old:main"
+      kept = "cli:main"
+      retired = "old.cli:main"
+      ## cli.py
+      from old.shared import main
+      ## old/shared.py
+      def main(): pass
+      ## old/cli.py
+      print "retired"
+      """
+    stdout = """
+      cli.py: ok
+      gone (old:main): can't be rehearsed
+        Can't read old: it isn't in the project
+      kept (cli:main): ok
+
+      """
+    expect run_with_ops(files, "--commands --exclude work/old work")
+      == CommandResult { exit_code: 2, stdout }
+  })
+}
+
+test "an excluded pyproject.toml gets no report" with scenarios {
+  with_tools(() => {
+    files = "## pyproject.toml\n{each("[", "project.scripts.ops = 'malformed'")}"
+    expect run_with_ops(files, "--commands --exclude work work") == no_entry_script
+  })
+}
