@@ -146,3 +146,5 @@
 - What excluded files import has no say in which files count as scripts, or in whether src is searched. That
   holds even of one that's named as a script, or that a script loads.
 - An installed command gets no report if its module's file is excluded.
+- An excluded folder that can't be listed counts as a package that can't be read, so it only stops the scripts
+  that import it. It still stops the whole run if it's the named folder or src, or has a named script or a `--path`.

@@ -29,13 +29,7 @@ pub fn Checkout.read(root: Path, named: [Path], excluded: [Path] = []) -> Checko
 pub fn Checkout.add_folder(edit self, folder: Path, named: [Path]) -> Text {
   prefix = path_of(@top, folder)
   @roots.push(prefix)
-  wanted = named.map(path => io.real_path(path) + "/")
-  entries = io.walk(folder, below => {
-    holds_own_code(folder, below)
-      or wanted.any(path => path.starts_with("{@top}{join(prefix, below)}/"))
-  })
-
-  for entry in entries {
+  for entry in @walk(folder, prefix, named) {
     path = join(prefix, entry.name)
     if @project.files.has(path) { continue }
 
@@ -47,6 +41,39 @@ pub fn Checkout.add_folder(edit self, folder: Path, named: [Path]) -> Text {
   }
 
   prefix
+}
+
+// An excluded folder that can't be listed is kept as a package that can't be read. That won't do
+// for one that's searched, since its modules would be taken for libraries.
+fn Checkout.walk(edit self, folder: Path, prefix: Str, named: [Path]) -> List<io.WalkEntry> {
+  wanted = named.map(path => io.real_path(path) + "/")
+  var unlisted = List<(Text, Text)>()
+  entries = io.walk(
+    folder,
+    enter: below => {
+      path = join(prefix, below)
+      is_own = holds_own_code(folder, below) catch e {
+        if not @project.is_excluded("{path}/") { fail e }
+        true  // Listing it will show whether it can be read.
+      }
+
+      is_own or @has_any(path, wanted)
+    },
+    on_failure: (below, error) => {
+      path = join(prefix, below)
+      may_be_searched = path == "src" or @has_any(path, wanted)
+      if may_be_searched or not @project.is_excluded("{path}/") { fail error }
+      unlisted.push((path, "{error.reason}"))
+    },
+  )
+
+  for (path, reason) in unlisted { @project.add("{path}/__init__.py", :unreadable(reason)) }
+  entries
+}
+
+// `wanted` are absolute paths, each with a final slash.
+fn Checkout.has_any(self, folder: Str, wanted: [Text]) -> Bool {
+  wanted.any(path => path.starts_with("{@top}{folder}/"))
 }
 
 // Returns the script's path in the project. It may be beside a package, or have any name.

@@ -1108,3 +1108,36 @@ test "an excluded pyproject.toml gets no report" with scenarios {
     expect run_with_ops(files, "--commands --exclude work work") == no_entry_script
   })
 }
+
+test "an excluded folder that can't be listed only stops the scripts that import it"
+    with scenarios {
+  with_tools(() => {
+    write_file("tools/old/locked/a.py", "")
+    write_file("tools/page.py", "{each("import old.locked.a", "from old import locked")}\n")
+    main_host().edit_disk(disk => disk.denied = ["tools/old/locked/a.py"])
+
+    result = run_command("--exclude {each("tools/old", "tools/old/locked")} tools")
+    expect result.exit_code == 2 and result.stderr == ""
+    expect result.stdout.starts_with("deploy.py: ok\npage.py: can't be rehearsed\n")
+    expect result.stdout.ends_with("Can't read old/locked/__init__.py: access is denied\n")
+  })
+}
+
+test "no script is ok if a folder that's searched can't be listed, even if it's excluded"
+    with scenarios {
+  with_tools(() => {
+    (folder, arguments) = each(
+      ("tools", "tools"),
+      ("tools/src", "tools"),
+      ("tools/lib", "--path tools/lib tools"),
+      ("tools/bin", "tools tools/bin/run.py"),
+    )
+    write_file("{folder}/run.py", "import helper\n")
+    write_file("{folder}/helper.py", "")
+    main_host().edit_disk(disk => disk.denied = ["{folder}/helper.py"])
+    expect run_command("--exclude {folder} {arguments}") == CommandResult {
+      exit_code: 2,
+      stderr: "import-rehearsal: \"{folder}\": access is denied\n",
+    }
+  })
+}
