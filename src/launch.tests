@@ -179,3 +179,43 @@ test "a script is found however it tests for __main__" {
   expect entry_scripts(project_of("## p/__init__.py\n## p/cli.py\nif {guard}: pass"))
     == ["p/cli.py"]
 }
+
+table Spot | file: Text            | folders: [Str] {
+  top      | "run.py"              | [""]
+  namesake | "old.py"              | [""]
+  inside   | "old/util.py"         | ["", "old"]
+  below    | "old/deep/run.py"     | ["", "old", "old/deep"]
+  longer   | "older/tool.py"       | ["", "older"]
+  nested   | "tools/old/helper.py" | ["", "tools", "tools/old"]
+  in_src   | "src/core.py"         | ["", "src"]
+}
+
+table Code    | text: Str {
+  script      | "if __name__ == '__main__': import core"
+  damaged     | "def ("
+  uses_run    | "import run, old"
+  uses_others | "import tool, helper, core"
+  uses_old    | "from old import util"
+  uses_src    | "import src.core"
+}
+
+test "excluded files have no more say in the scripts and in src than empty ones would" (
+  contents: [Code; 7],
+) {
+  excluded: List<Text> = each(["old"], ["old/deep", "tools"], ["older", "tools/old", "src"], [""])
+  var files = "", emptied = "", left_out = Set<Text>()
+  for at, spot in Spot.all {
+    files.add("## {spot.file}\n{contents[at].text}\n")
+    emptied.add("## {spot.file}\n")
+    if excluded.any(folder => spot.folders.has(folder)) {
+      left_out.add(spot.file)
+    } else {
+      emptied.add("{contents[at].text}\n")
+    }
+  }
+
+  project = project_of(files, excluded)
+  model = project_of(emptied)
+  expect entry_scripts(project) == entry_scripts(model).filter(path => not left_out.has(path))
+  expect project.find_top_level([], "core") == model.find_top_level([], "core")
+}

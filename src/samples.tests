@@ -5,8 +5,8 @@ import ./project { Project }
 import ./rehearsal { rehearse }
 
 // In `files`, a line such as "## a.py" begins each file.
-pub fn project_of(files: Str) -> Project {
-  var project = Project.new()
+pub fn project_of(files: Str, excluded_folders: [Text] = []) -> Project {
+  var project = Project.new(excluded_folders)
   for file in files.split_text("## ") {
     (path, contents) = file.cut('\n')
     if not path.is_empty() { project.add_source(path, contents else "") }

@@ -58,6 +58,18 @@ for make in mkdir mkfifo 'ln -s nowhere' 'ln -s ../before' 'ln -s pyproject.toml
   rm -r installs/pyproject.toml
 done
 
+# A folder is excluded however it's named, and a link to a file counts by where the link is.
+mkdir -p mixed/old/deep
+echo 'import old.shared' > mixed/run.py
+echo 'print "retired"' > mixed/old/deep/fix.py
+ln -s ../run.py mixed/old/shared.py
+ln -s nowhere.py mixed/old/dangling.py
+ln -s old mixed/retired
+for folder in old ./old/ old/deep/.. retired "$PWD/mixed/old"; do
+  (cd mixed && "$PROGRAM" --exclude "$folder" .) > out
+  echo 'run.py: ok' | diff - out
+done
+
 # A cycle through nearly as many modules as Python allows frames, with deep code at its far end.
 mkdir deep
 python3 - <<'PYTHON'
@@ -83,6 +95,18 @@ for i in range(50):
 PYTHON
 expect_exit 0 wide
 [ "$(grep -c ': ok$' out)" = 50 ]
+
+# The same beside 1,000 excluded folders, whose files would each fail or hide a script.
+mv out expected
+python3 - <<'PYTHON'
+import os
+for i in range(1000):
+    os.mkdir(f"wide/old{i}")
+    open(f"wide/old{i}/fix.py", "w").write("print 'retired'\n")
+    open(f"wide/old{i}/run.py", "w").write(f"import run{i % 50}\nraise KeyError\n")
+PYTHON
+expect_exit 0 $(printf -- '--exclude %s ' wide/old*) wide
+diff expected out
 
 # A tool with 1,000 subcommands, of which just the last enters a cycle from the side that breaks.
 mkdir tool
