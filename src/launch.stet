@@ -43,6 +43,8 @@ pub fn installed_launches(
   installed: Installed,
   settings: Settings,
 ) -> List<Launch> {
+  claim every launch in result { not project.is_excluded(launch.script) }
+
   launches: List<Launch> = match installed {
     :commands(file, entries) => entries.sorted_by(entry => entry.name[..]).map(entry => Launch {
       ..Launch.of_entry(project, file, entry, settings),
@@ -83,6 +85,18 @@ fn is_importable_package(project: Project, folder: Str) -> Bool {
 
 // The files that look as if they're meant to be run, sorted by path.
 pub fn entry_scripts(project: Project, settings: Settings = Settings {}) -> List<Text> {
+  claim every script in result { not project.is_excluded(script) }
+
+  // Excluding a folder never hides a plain script elsewhere.
+  claim every path, file in project.files {
+    if file is :parsed(source)
+        and source.has_main_guard
+        and file_name_of(path).trim_suffix(".py") != "__init__"
+        and not project.is_excluded(path) {
+      result.has(path)
+    }
+  }
+
   var imported = Set<Text>()
   for path, file in project.files {
     if project.is_excluded(path) { continue }

@@ -84,6 +84,11 @@ fn run(options: Options) -> u8 {
   // Nor is it 0 if nothing was rehearsed.
   claim if succeeds and result == 0 { rehearse called }
 
+  // An excluded file is only started if it's named.
+  claim before report_command_lines(reported, first, _) {
+    if options.scripts.is_empty() { not reported.is_excluded(first.script) }
+  }
+
   named = (options.scripts + options.path).map(file => file.path())
   excluded = options.exclude.map(folder => folder.path())
   var checkout = Checkout.read(options.folder.path(), named, excluded)

@@ -29,6 +29,12 @@ pub fn Project.new(excluded_folders: [Text] = []) -> Project {
 }
 
 pub fn Project.is_excluded(self, path: Str) -> Bool {
+  // A folder's name only counts if it's whole, and starts at the project's top.
+  claim result == any folder in @excluded_folders {
+    folder.is_empty()
+      or (path.size > folder.size and path.starts_with(folder) and path[folder.size] == '/')
+  }
+
   @excluded_folders.any(folder => path.starts_with(join(folder, "")))
 }
 
