@@ -130,3 +130,163 @@ README.md or NOTES.md allows each of these, or leaves it open. Each was tried, a
 - `mock.patch.object` replaces the function that has the import, a stub is put in `sys.modules`, or `os.execv` or
   `ctx.exit()` comes first. Each is "broken cycle".
 - A package's module is only a .pyc file. That "fails", with "there's no module".
+
+## 2027-01-09, a second review, of commit 30d8177
+The code is as it was for the review above, so its bugs are still open. They aren't repeated here.
+
+### What was tried
+The built program was compared with real runs of Python 3.11 and click 8.4.
+- About 150 small projects written by hand: conditions, what unfollowed code may change, data folders, links,
+  encodings, ways to build a parser, and very long or deep code. Nine encodings were read rightly. A project's own
+  ast.py or sitecustomize.py wasn't run, even with `PYTHONPATH` set.
+- The standard libraries of Python 2.7, 3.11 and 3.13 as projects, with `--commands`. Nothing panicked. 3.11's showed bug 1.
+- 88 real packages, with a script for each module, up to 400 each. Each failure that was also run in Python was real.
+- 826 copies of 30 real packages, each with one file's imports shuffled, its `TYPE_CHECKING` block turned on or its
+  annotations evaluated. Python ran 604, and none of those was reported to fail. It blamed a cycle in 71: none was "ok",
+  and 63 were "broken cycle" with Python's exact stack.
+- 3,000 random conditions, with no list, set or dict comprehension. About 400 were decided, and one wrongly, after a `nonlocal` as in bug 2.
+
+Folders that can't be listed still weren't tried, since this review's user could read everything.
+
+### Bugs, worst first
+As above, the code is in main.py, the command is `tmp/main . main.py`, and `import a` breaks a cycle:
+
+    a.py:  import b
+           X = 1
+    b.py:  from a import X
+
+**1. A condition on a comprehension's result is decided as if that were None.**
+
+    import sys
+    hosts = [h.strip() for h in sys.argv[1:]]
+    if not hosts:
+        sys.exit("no hosts")
+    import a
+
+- Right: "broken cycle", as `python main.py web` shows, and as is printed for `hosts = list(h.strip() for h in …)`.
+  NOTES.md says that both sides of such a condition are rehearsed.
+- Seen: "ok", with no note, and exit code 0. Nothing after the `if` is checked, and `--commands` finds no subcommands there.
+- It goes wrong both ways, and for set and dict comprehensions too. After `hosts = [h for h in ("web", "db")]`:
+
+| Next line | Python | Seen |
+|-|-|-|
+| `if hosts: import a` | breaks the cycle | ok |
+| `if not hosts: import a` | exits with 0 | broken cycle |
+| `if not hosts: raise ValueError` | exits with 0 | fails, but not because of a cycle |
+
+With Python 3.11's standard library as the project, 705 of 973 reports stop at such a `raise`, in `functools.total_ordering`.
+
+**2. Code that isn't followed is taken to have changed nothing, so working scripts fail.**
+
+    def load():
+        import b
+    HOOKS = [load]
+    for hook in HOOKS:
+        hook()
+    import a
+
+- Right: "ok", or at worst "may break". Python exits with 0, since `load` enters the cycle from the side that works.
+- Seen: "broken cycle", and exit code 1, against rule 1. README.md only warns that "ok" says nothing of such code.
+  It's the same if `import b` is behind `self.db.open()`.
+- Names and values go wrong too, though NOTES.md says that a literal decides nothing once it may have been replaced,
+  and that a cycle only "may break" if an unfollowed function may have set the name. With `import cfg` at the top:
+
+| cfg.py | `load`'s body | Last line | Python | Seen |
+|-|-|-|-|-|
+| empty | `cfg.DB = 1` | `print(cfg.DB)` | exits with 0 | fails, but not because of a cycle |
+| `ON = False` | `setattr(cfg, "ON", True)` | `if cfg.ON: import a` | breaks the cycle | ok |
+
+- The first row is "broken cycle" if the module is half-loaded, and defines DB again further down. Other cases:
+  - `parse_args(namespace=cfg)` gives cfg an option's name, and using that "fails".
+  - With `ON = True` in cfg.py, `MODULES = [cfg]`, `for m in MODULES: m.ON = False` and `if cfg.ON: import a`
+    are "broken cycle".
+  - A function that a hook has replaced by None, through `global`, still counts as true, and is followed.
+
+**3. A package's folder of data files can't be imported.** ops/\_\_init\_\_.py is empty, ops/templates has only
+mail.html, and main.py has `from ops import templates`, as is done for `importlib.resources.files(templates)`.
+- Right: "ok". Python takes the folder for a namespace package, and exits with 0.
+- Seen: "fails, but not because of a cycle", with "ops has no name templates", and exit code 1. `import ops.templates`
+  gets "there's no module". It's "ok" once the folder has any .py file.
+
+**4. A link to a folder hides a module or a library of the same name.** main.py has `import logs`, logs.py is empty,
+var/logs has only x.txt, and then `ln -s var/logs logs`.
+- Right: "ok". The folder has no initializer, so Python loads logs.py, and exits with 0.
+- Seen: "can't be rehearsed", with "Can't read logs/\_\_init\_\_.py", and exit code 2, even with `--exclude logs`.
+  A link named docker does the same to `import docker`.
+
+**5. A script with no dot in its name is missed unless its shebang says "python".** The command is `tmp/main .`,
+main.py has `print(1)`, and the file deploy has:
+
+    #!/usr/bin/env -S uv run --script
+    if __name__ == "__main__":
+        import a
+
+- Right: `deploy: broken cycle`, as is printed if it's named. README.md says that each file that tests for `"__main__"`
+  is taken, and that a file counts if its name has no dot.
+- Seen: just `main.py: ok`, and exit code 0. It's the same with no shebang.
+
+**6. Some plain calls aren't followed, and README.md doesn't list them.** In each, the function that's called has
+`import a`, and Python breaks the cycle. The right answer is "broken cycle", since README.md says that the functions
+and methods that are called are followed. Each is "ok", with no note.
+- `getattr(jobs, "setup", None)()`, though it's followed without the default. With `--commands`, so is
+  `getattr(Cli(), "do_" + args.command, None)()`, and NOTES.md says that the choice is followed through `getattr`.
+- `App().run()`, if App has its own `__new__`, even one that only returns `super().__new__(cls)`.
+- `type(self).setup()`.
+- `Job().setup()`, where `class Job(threading.Thread, Base)` gets it from the project's Base. So too after `Generic[T]`.
+- `hasattr(job, "p")` for a property, or `hasattr(jobs, "x")` for a module's `__getattr__`.
+
+**7. `--commands` loses subcommands or their handlers in more ways, with no note.** In each, `python main.py sync`
+breaks the cycle. The right answer is "broken cycle" for `main.py sync`, or else the note on subcommands that can't be listed.
+- Seen: just `main.py: ok`, and exit code 0, for each of these:
+  - `from argparse import *`, and then `ArgumentParser()`
+  - `try: import rich_click as click`, with `except ImportError: import click`
+  - `cls.parser = argparse.ArgumentParser()` in a class method, or a parser in a dataclass's field
+  - `cli.commands["sync"] = sync`
+  - a parser or a group that's passed to a function under a decorator whose wrapper takes `*args`
+- Seen: `main.py sync: ok`, and exit code 0, for `args.func(args)` after
+  `args = p.parse_args() if len(sys.argv) > 1 else p.parse_args(["-h"])`, or after the same as an `if` statement.
+
+**8. A package whose modules each `import *` from it takes gigabytes.** main.py has `import ops`, and
+ops/\_\_init\_\_.py has `from .m0 import *` and so on for each module. Each module has `from ops import *` and ten
+one-line functions with names of their own. The verdict, "ok", is right.
+
+| Modules | Python runs it in | The rehearsal takes |
+|-|-|-|
+| 200 | 0.2 s | 1.3 s and 650 MB, or 34 s for 50 such scripts |
+| 400 | 0.5 s | 11 s and 5 GB |
+| 600 | 0.8 s | 39 s and 16 GB |
+
+README.md promises a fraction of a second for each script, and the largest of these has about 7,000 lines.
+
+**9. Some rare cases get the wrong verdict or line.** main.py has `import ops`, unless the row says otherwise.
+
+| Input | Python | Seen |
+|-|-|-|
+| ops has `__all__ = []` and `from .job import f`. ops/job.py defines f, and does `from . import __all__` and `__all__.append("f")`. main.py has `from ops import *` and `f()` | exits with 0 | fails, but not because of a cycle |
+| ops assigns `__path__` a list with its folder impl, and main.py has `import ops.x`, for ops/impl/x.py | exits with 0 | fails, but not because of a cycle |
+| ops has `try: import winreg`, `except ImportError as error: pass`, `from . import job` and `error = 1`. ops/job.py has `from ops import error` | breaks the cycle | ok |
+| ops has `from . import job` and `globals().update(V=1)`. ops/job.py has `from ops import V` | breaks the cycle | fails, but not because of a cycle |
+| main.py has `import jobs`, and then `(jobs` with `.go())` on the next line, where go has `import a` | the frame is at line 2 | line 3 |
+
+### For the owner to decide
+README.md or NOTES.md allows each of these, or leaves it open. Each was tried, and could hurt.
+
+**It only "may break", with exit code 0, though Python breaks every time:**
+- `try: import json; import a`, with `except ImportError: sys.exit(…)`. Without the `import json`, it's "broken cycle".
+- The import is in a `@contextmanager` function, before its `yield`. One after the `yield` is rehearsed before the
+  `with`'s body, so it can also turn a sure cycle there, or a script that works, into "may break".
+- The cycle is imported under a condition, and then again with none.
+- The test is `if __name__ in ("__main__", "__mp_main__")`.
+
+**It's "ok", with no note, though Python breaks:**
+- A method is under a decorator whose wrapper takes `*args`, as most do, and the import is behind its `self.setup()`.
+- The import is in a method of what a `@contextmanager` yields, or in click's `result_callback`.
+- With `--commands`, the handler comes through `set_defaults(**kw)`, `args, *_ = p.parse_known_args()` or
+  `parse_args(namespace=obj)`.
+- A chain of 300 modules each import the next. Python ends with RecursionError, well short of the rehearsal's 1,000 frames.
+
+**Others:**
+- Only the first "may break" is shown. Unchanged graphql-core and sympy give one to each script that imports them,
+  though they load, and that hides any later one.
+- scripts/docker.py gets no report if it has no `"__main__"` test, and another file imports the library docker.
+- A link to a folder outside the project prints advice to edit package.stet on stderr, even if nothing imports it.
