@@ -1,8 +1,4 @@
 # Notes
-## Open questions about the spec
-- **Does `--exclude` leave out an installed command whose module is in that folder?** It does, since that
-  report would start at an excluded file. But pyproject.toml still installs the command, and nothing checks it.
-
 ## Rules that must always hold
 1. A cycle is called broken only if a name is needed before it's defined.
 2. Each module starts loading at most once per rehearsal.
