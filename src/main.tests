@@ -408,11 +408,7 @@ fn run_with_ops(files: Str, arguments: Str, top: Str = "") -> CommandResult {
   write_file("work/{top}ops/__init__.py", "")
   write_file("work/{top}ops/jobs.py", "from ops import alerts\nclass Job: pass\n")
   write_file("work/{top}ops/alerts.py", "from ops import jobs\nclass PageOnCall(jobs.Job): pass\n")
-  for file in files.split_text("## ") {
-    (path, some(contents)) = file.cut('\n') else continue
-    write_file("work/{path}", contents)
-  }
-
+  write_files(files)
   run_command(arguments)
 }
 
@@ -1139,5 +1135,62 @@ test "no script is ok if a folder that's searched can't be listed, even if it's 
       exit_code: 2,
       stderr: "import-rehearsal: \"{folder}\": access is denied\n",
     }
+  })
+}
+
+// In `files`, a line such as "## run.py" begins each file. Beside them, `import a` breaks a cycle,
+// unless b has come first.
+fn run_with_cycle(files: Str, arguments: Str) -> CommandResult {
+  write_files("## a.py\nimport b\nX = 1\n## b.py\nfrom a import X\n{files}")
+  run_command(arguments)
+}
+
+fn write_files(files: Str) {
+  for file in files.split_text("## ") {
+    (path, some(contents)) = file.cut('\n') else continue
+    write_file("work/{path}", contents)
+  }
+}
+
+test "a condition on a comprehension is one that only a real run knows" with scenarios {
+  with_tools(() => {
+    files = """
+      ## check.py
+      hosts = \{h for h in ("web", "db")}
+      if not hosts:
+          raise ValueError("no hosts")
+      import b
+      ## ping.py
+      import sys
+      hosts = [h.strip() for h in sys.argv[1:]]
+      if not hosts:
+          sys.exit("no hosts")
+      import a
+      ## ports.py
+      import sys
+      ports = \{h: 22 for h in sys.argv[1:]}
+      if ports:
+          import a
+      """
+    stdout = """
+      check.py: ok
+      ping.py: broken cycle
+        ping.py:5  __main__  import a
+        a.py:1     a         import b
+        b.py:1     b         from a import X
+        ImportError: a is half-loaded, and hasn't defined X yet.
+        Defined so far: nothing
+        X is defined at a.py:2.
+      ports.py: may break
+        ports.py:4  __main__  import a
+        a.py:1      a         import b
+        b.py:1      b         from a import X
+        ImportError: a is half-loaded, and hasn't defined X yet.
+        Defined so far: nothing
+        X is defined at a.py:2.
+        Whether it happens depends on ports.py:3: if ports:
+
+      """
+    expect run_with_cycle(files, "work") == CommandResult { exit_code: 1, stdout }
   })
 }
