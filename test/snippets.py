@@ -284,6 +284,27 @@ def dead_end(random):
     return "\n".join([*header, *block(3, []), "a.LATE"])
 
 
+def condition(random):
+    """Any kind of expression, whose value decides whether the late name is used."""
+    def expression(depth):
+        if depth == 0:
+            return random.choice(["None", "0", "1", "''", "'p'", "1.5", "[]", "()", "a", "f", "C", "C()"])
+        items = random.choice(["()", "(1, 2)", "range(0)", "range(2)"])
+        return random.choice([
+            "[X for _ in ITEMS]", "{str(X) for _ in ITEMS}", "{k: X for k in ITEMS}", "(X for _ in ITEMS)",
+            "[k for k in ITEMS if X]", "[X]", "(X,)", "{1: X}", "{str(X)}", "[X][0]", "[*ITEMS]", "f'{a.EARLY}'",
+            "(not X)", "(X and X)", "(X or X)", "(X if X else X)", "(X == X)", "(X in ITEMS)", "f(X)", "(lambda: X)",
+            "(lambda: X)()", "C().same(X)", "bool(X)", "list(generate(X))", "generate(X)", "asyncio.run(wait(X))",
+        ]).replace("ITEMS", items).replace("X", expression(depth - 1), 1).replace("X", expression(0))
+
+    test = random.choice(["value", "not value", "value is None", "value is not None", "value == 'p'"])
+    return "\n".join([
+        UNSEEN, "import asyncio", "def f(x): return x", "def generate(x): yield x", "async def wait(x): return x",
+        "class C:", "    def same(self, x): return x",
+        f"value = {expression(random.randint(1, 2))}", f"if {test}: a.LATE",
+    ])
+
+
 def flag(random):
     """A flag that's given a second value in any way, and then decides whether the late name is used."""
     first, second = (random.choice(["True", "False", "None", "'text'"]) for _ in range(2))
@@ -455,5 +476,5 @@ def exports(random):
 FAMILIES = {
     hierarchy: 500, mixins: 500, wrapped: 500, cached: 900, signature: 300, manager: 300, swallower: 900,
     handler: 500, position: 600, passes: 300, dead_end: 800, flag: 300, reassigned: 600, override: 300,
-    supplier: 500, lazy_package: 900, deletion: 400, exports: 300,
+    supplier: 500, lazy_package: 900, deletion: 400, exports: 300, condition: 400,
 }
