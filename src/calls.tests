@@ -60,6 +60,10 @@ test "a comprehension runs at once, in its own scope" {
   expect in_cycle("[(y := x) for x in input()]\ny") == "ok"
 }
 
+test "a comprehension that can't raise an error leaves the rest of a try certain" {
+  expect in_cycle("try:\n  [x for x in (1, 2)]\n  a.LATE\nexcept KeyError: pass") == broken_at([4])
+}
+
 test "a half-loaded module's function may need that module's later names" {
   files = "## main.py\nimport a\n## a.py\ndef f(): X\nimport b\nX = 1\n## b.py\nimport a\na.f()"
   expect verdict_of(files) == "cycle: NameError a.X at main.py:1 a.py:2 b.py:2 a.py:1"

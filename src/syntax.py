@@ -596,8 +596,9 @@ class Translator:
         argument = self.expression(first_items)
         self.scopes.append(Scope("comprehension"))
         self.scopes[-1].assigned.append(".0")
-        function = self.finish_function("<comprehension>", [], None, [], body, isinstance(node, ast.GeneratorExp))
-        return self.call_with(function, argument, line)
+        is_lazy = isinstance(node, ast.GeneratorExp)
+        call = self.call_with(self.finish_function("<comprehension>", [], None, [], body, is_lazy), argument, line)
+        return call if is_lazy else self.add(Expression.comprehension(call))
 
     def binding(self, name, value, line):
         """In a comprehension, := defines the name outside it."""

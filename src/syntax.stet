@@ -127,6 +127,7 @@ pub type Expression =
   | sequence(List<ExpressionId>, is_tuple: Bool)
   | set(List<ExpressionId>)
   | dictionary(keys_and_values: List<ExpressionId>)  // Each key comes just before its value.
+  | comprehension(call: ExpressionId)                // The list, set or dict that this call fills.
   | item(owner: ExpressionId, key: ExpressionId)
   | changed(ExpressionId)  // A value that's changed in place, by del or an operator such as +=.
   | negation(ExpressionId)

@@ -83,6 +83,10 @@ fn Rehearsal.evaluate(edit self, code: Source, expression: ExpressionId) -> Valu
       @new_collection(:set, items)
     }
     :dictionary(parts) => @new_dict(@evaluate_all(code, parts))
+    :comprehension(call) => {
+      _ = @evaluate(code, call)
+      :unknown
+    }
     :item(owner, key) => {
       collection = @evaluate(code, owner)
       @subscript(collection, @evaluate(code, key))
