@@ -1194,3 +1194,68 @@ test "a condition on a comprehension is one that only a real run knows" with sce
     expect run_with_cycle(files, "work") == CommandResult { exit_code: 1, stdout }
   })
 }
+
+test "a cycle only may break after a call that may have loaded one of its modules" with scenarios {
+  with_tools(() => {
+    files = """
+      ## run.py
+      def load():
+          import b
+      HOOKS = [load]
+      for hook in HOOKS:
+          hook()
+      import a
+      """
+    stdout = """
+      run.py: may break
+        run.py:6  __main__  import a
+        a.py:1    a         import b
+        b.py:1    b         from a import X
+        ImportError: a is half-loaded, and hasn't defined X yet.
+        Defined so far: nothing
+        X is defined at a.py:2.
+        Whether it happens depends on run.py:5: hook()
+
+      """
+    expect run_with_cycle(files, "work work/run.py") == CommandResult { stdout }
+  })
+}
+
+test "a name that a kept function could supply isn't missing, and other cycles stay broken"
+    with scenarios {
+  with_tools(() => {
+    files = """
+      ## cfg.py
+      ## name.py
+      import cfg
+      def load():
+          cfg.DB = 1
+      HOOKS = [load]
+      for hook in HOOKS:
+          hook()
+      print(cfg.DB)
+      ## other.py
+      def unused():
+          import b
+      def load():
+          import json
+      HOOKS = [load]
+      for hook in HOOKS:
+          hook()
+      import a
+      """
+    stdout = """
+      name.py: ok
+      other.py: broken cycle
+        other.py:8  __main__  import a
+        a.py:1      a         import b
+        b.py:1      b         from a import X
+        ImportError: a is half-loaded, and hasn't defined X yet.
+        Defined so far: nothing
+        X is defined at a.py:2.
+
+      """
+    expect run_with_cycle(files, "work work/name.py work/other.py")
+      == CommandResult { exit_code: 1, stdout }
+  })
+}
