@@ -1,0 +1,192 @@
+#!/usr/bin/env python3
+"""Compares $PROGRAM with Python on scripts that keep a function in a list, a dict or an object.
+
+Usage: hooks.py [SEED [COUNT]]
+
+Each script keeps the function in some way, may call it from there, and then does something that
+the function may have had a say in. A script that works may not be said to fail, and one that breaks
+a cycle may not be "ok". If the function wasn't called, or had no say, the verdict has to be Python's.
+"""
+import collections
+import concurrent.futures
+import dataclasses  # Loaded once here, and not by each real run.
+import logging
+import os
+import random
+import re
+import subprocess
+import sys
+
+from against_python import Report, expect
+from projects import Launch
+from real_runs import really_run
+
+LEAST_CASES = 30  # Of each kind.
+
+FILES = {
+    "a.py": "import b\nX = 1",
+    "b.py": "from a import X",
+    "cfg.py": "ON = False\nSAFE = True\ndef handler(): pass",
+    "chain.py": "import link",
+    "link.py": "import b",
+    "idle.py": "import sys\ndef unused():\n    import b\nif __name__ == '__main__': unused()",
+    "front.py": "from idle import unused as start",
+    "setup.py": "import cfg\ncfg.DB = 1",
+    "ops/__init__.py": "",
+    "ops/job.py": "class Job:\n    def __init__(self): self.step()\n    def step(self):\n        import b",
+}
+
+HEADER = """\
+import cfg, collections, dataclasses, functools, importlib, logging, ops, sys, types
+def unused():
+    import b
+def wrapped(f):
+    def wrapper(*args): return f(*args)
+    return wrapper
+"""
+
+# How the script ends, with the bodies that have a say in that.
+ENDINGS = {
+    "import a": [
+        "import b", "import chain", "from b import X", "importlib.import_module('b')", "__import__('B'.lower())",
+        "unused()", "import idle; idle.unused()", "from front import start; start()", "from ops.job import Job; Job()",
+    ],
+    "cfg.DB": [
+        "cfg.DB = 1", "setattr(cfg, 'DB', 1)", "setattr(cfg, 'db'.upper(), 1)", "vars(cfg).update(DB=1)",
+        "import cfg as c; c.DB = 1", "m = cfg; m.DB = 1", "import setup", "sys.modules['cfg'].DB = 1",
+    ],
+    "from link import DB": ["import link; link.DB = 1"],
+    "DB": ["global DB; DB = 1", "globals()['DB'] = 1"],
+    "ops.job": ["import ops.job", "from ops import job", "importlib.import_module('ops.' + 'job')"],
+    "if cfg.ON: import a": ["setattr(cfg, 'ON', True)", "cfg.ON = True", "cfg.__dict__['ON'] = True"],
+    "if cfg.SAFE: import a": ["setattr(cfg, 'SAFE', False)", "for m in [cfg] * 2: setattr(m, 'SAFE', False)"],
+    "if cfg.handler: import a": ["cfg.handler = None"],
+}
+
+HARMLESS_BODIES = [
+    "pass", "import json", "import idle", "import front", "import ops.job as _", "cfg.OTHER = 1", "cfg.X = 1",
+    "setattr(cfg, 'OTHER', 1)", "logging.getLogger().debug('')", "X = DB = 1", "if False: import b",
+]
+
+# Each of these defines `load`.
+DEFINITIONS = [
+    "def load(*_):\n    BODY",
+    "def load(*_): helper()\ndef helper():\n    BODY",
+    "@wrapped\ndef load(*_):\n    BODY",
+    "def helper():\n    BODY\nload = lambda *_: helper()",
+    "def load(*_):\n    def inner():\n        BODY\n    inner()",
+    "class Helper:\n    def step(self):\n        BODY\ndef load(*_): Helper().step()",
+    "def helper():\n    BODY\nINNER = [helper]\ndef load(*_): INNER[0]()",
+]
+
+DB = "class Db:\n    def open(self): self.connect()\n    def connect(self): load()\n"
+HOOK = "@dataclasses.dataclass\nclass Hook:\n    run: object\n"
+
+# A way to keep it, and the ways to call it from there.
+FROM_LIST = ["for hook in H: hook()", "H[0]()", "[hook() for hook in H]", "next(iter(H))()", "first, *_ = H; first()"]
+FROM_DICT = ["H['db']()", "H.get('db')()", "H.pop('db')()", "for hook in H.values(): hook()"]
+KEEPERS = {
+    "H = [load]": FROM_LIST,
+    "H = load, print": FROM_LIST,
+    "H = [*[], load]": FROM_LIST,
+    "H = []; H.append(load)": FROM_LIST,
+    "H = []; H += [load]": FROM_LIST,
+    "H = [load for _ in 'x']": FROM_LIST,
+    "H = list(load for _ in 'x')": FROM_LIST,
+    "H = collections.deque(); H.append(load)": FROM_LIST,
+    "H = [functools.partial(load, 1)]": FROM_LIST,
+    "def pack(*hooks): return hooks\nH = pack(load)": FROM_LIST,
+    "def each(): yield load\nH = list(each())": FROM_LIST,
+    "H = {load}": ["H.pop()()"],
+    "H = {'db': load}": FROM_DICT,
+    "H = {**{}, 'db': load}": FROM_DICT,
+    "H = dict(db=load)": FROM_DICT,
+    "H = {}; H['db'] = load": FROM_DICT,
+    "H = {}; H.setdefault('db', load)": FROM_DICT,
+    "H = {name: load for name in ['db']}": FROM_DICT,
+    "def pack(**hooks): return hooks\nH = pack(db=load)": FROM_DICT,
+    "H = types.SimpleNamespace(run=load)": ["H.run()", "run = H.run; run()", "getattr(H, 'RUN'.lower())()"],
+    "class App: pass\nH = App(); H.run = load": ["H.run()"],
+    "class App: pass\nH = App(); setattr(H, 'RUN'.lower(), load)": ["H.run()"],
+    HOOK + "H = Hook(load)": ["H.run()"],
+    HOOK + "H = [Hook(run=load)]": ["H[0].run()"],
+    "H = collections.namedtuple('Hook', 'run')(load)": ["H.run()"],
+    DB + "H = [Db()]": ["for db in H: db.open()"],
+    DB + "H = [Db().open]": FROM_LIST,
+    DB + "H = {'db': Db}": ["H['db']().open()"],
+    DB + "class App:\n    def __init__(self): self.db = Db()\nH = App()": ["H.db.open()", "db = H.db; db.open()"],
+    DB + "class App: db = Db()": ["App.db.open()", "App().db.open()"],
+    "class Db:\n    def __enter__(self): load()\n    def __exit__(self, *_): pass\nH = [Db()]": ["with H[0]: pass"],
+}
+
+# These aren't calls through what the script has kept.
+OTHER_CALLS = [
+    "pass", "print(end='')", "logging.getLogger(__name__).debug('')", "sys.argv[0].strip().split()", "', '.join([])",
+    "rows = []; rows.append(1)", "collections.namedtuple('Point', 'x')(1)", "functools.singledispatch(id)(1)",
+    "class Plain:\n    def __init__(self): super().__init__()\nPlain()", "with open(__file__) as file: file.read()",
+]
+
+
+class Case:
+    def __init__(self, chance):
+        ending, keeper = chance.choice(list(ENDINGS)), chance.choice(list(KEEPERS))
+        has_say = chance.random() < 0.7
+        body = chance.choice(ENDINGS[ending] if has_say else [body for body in HARMLESS_BODIES if ending not in body])
+        is_called = chance.random() < 0.8 or "global " in body  # Any call that isn't followed may set a global.
+        call = chance.choice(KEEPERS[keeper] if is_called else OTHER_CALLS)
+        self.is_in_doubt = has_say and is_called
+
+        start = "\n".join([HEADER, chance.choice(DEFINITIONS).replace("BODY", body), keeper, chance.choice(OTHER_CALLS), ""])
+        self.call_line = start.count("\n") + 1
+        self.code = f"{start}{call}\n{ending}"
+        self.has_condition = ending.startswith("if ")
+
+    def write(self, folder):
+        os.makedirs(f"{folder}/ops")
+        for name, text in {**FILES, "main.py": self.code}.items():
+            with open(f"{folder}/{name}", "w") as file:
+                file.write(text + "\n")
+
+
+def check_case(folder, case, text):
+    """Returns the kind of case that it was."""
+    report, error = Report(text), really_run("cases", Launch(f"{folder}/main.py", None, [f"{folder}/"])).error
+    real = "ok" if not error else "broken cycle" if error.name == "X" else "fails, but not because of a cycle"
+    try:
+        if not case.is_in_doubt:
+            expect(report.verdict, real, "the verdict")
+            return f"no doubt: {real}"
+
+        assert real in ("ok", "broken cycle"), f"the case has a mistake: {error}"
+        expect(report.verdict, "may break" if "import a" in case.code.split("\n")[-1] else "ok", "the verdict")
+        if report.verdict == "may break" and not case.has_condition:
+            assert f"depends on {folder}/main.py:{case.call_line}: " in text, "it depends on the call"
+        return f"in doubt: {real}"
+    except AssertionError as reason:
+        print(f"{case.code.removeprefix(HEADER)}\n{text}\nWRONG: {reason}\n", flush=True)
+        return "wrong"
+
+
+def main(seed=0, count=1500):
+    chance = random.Random(seed)
+    cases = {f"case{number}": Case(chance) for number in range(count)}
+    for folder, case in cases.items():
+        case.write(f"cases/{folder}")
+
+    command = [os.environ["PROGRAM"], "--order", "cases", *(f"cases/{folder}/main.py" for folder in cases)]
+    result = subprocess.run(command, capture_output=True, text=True)
+    assert not result.stderr, result.stderr
+    with_commands = subprocess.run([*command, "--commands"], capture_output=True, text=True)
+    assert with_commands.stdout == result.stdout, "there are no subcommands, but --commands changes a report"
+
+    texts = re.split(r"\n(?=\S)", result.stdout)
+    expect(len(texts), count, "the number of reports")
+    with concurrent.futures.ProcessPoolExecutor(min(4, os.cpu_count())) as pool:
+        kinds = collections.Counter(pool.map(check_case, cases, cases.values(), texts, chunksize=50))
+
+    print(dict(sorted(kinds.items())))
+    assert not kinds["wrong"] and len(kinds) == 5 and min(kinds.values()) >= LEAST_CASES
+
+
+if __name__ == "__main__":
+    main(*map(int, sys.argv[1:]))
