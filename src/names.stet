@@ -26,6 +26,8 @@ pub type Descriptor = static_method | class_method | property
 
 pub type Value =
   | unknown
+  | member(name: Text)   // An attribute of which only the name is known.
+  | foreign(name: Text)  // What a library has made, and the last name that led to it.
   | nothing
   | truth(Bool)
   | constant(spelling: Text, is_true: Bool)  // True, False or an integer.
@@ -61,6 +63,8 @@ pub type Value =
   | renamer(Text?)  // What functools.wraps has returned, with the name of its function.
   | collection(CollectionId)  // One that's written out.
   | getter(CollectionId)  // A dict's `get`.
+
+pub fn Value.is_unknown(self) -> Bool { self is :unknown | :member(_) | :foreign(_) }
 
 // Returns none if only a real run could tell.
 pub fn Value.is_true(self) -> Bool? {
@@ -109,6 +113,15 @@ pub fn Value.closure(self) -> ClosureId? {
   }
 }
 
+// Whether it's something of the project's that can be run, or whose attributes can.
+pub fn Value.has_code(self) -> Bool {
+  match self {
+    :function(_) | :method(_, _) | :descriptor(_, _) | :object(_) | :module(_) => true
+    :given_context(inner) | :perhaps(inner) => inner.has_code()
+    else => false
+  }
+}
+
 pub fn Value.is_literal(self) -> Bool { self is :nothing | :truth(_) | :constant(_, _) | :text(_) }
 
 // Drops a literal, for places where code that isn't followed could have replaced it.
@@ -119,8 +132,12 @@ pub fn Value.unless_literal(self) -> Value {
 // What's known of a value that may be either of these.
 pub fn Value.either(self, other: Value) -> Value {
   if self == other { return self }
-  if @blurred() == other.blurred() { @blurred() } else { :unknown }
+  if @blurred() == other.blurred() { return @blurred() }
+  if @is_foreign() and other.is_foreign() { :foreign("") } else { :unknown }
 }
+
+// Whether it's known not to be the project's.
+fn Value.is_foreign(self) -> Bool { @is_literal() or self is :outside(_) | :foreign(_) }
 
 // Drops what tells it from others that act alike.
 fn Value.blurred(self) -> Value {
@@ -182,4 +199,9 @@ test "a name is there from its definition until it's deleted" {
   expect names.look_up("a") is :found(:module("m")) and names.look_up("b") is :absent(_)
   names.delete("a")
   expect names.look_up("a") is :absent(_)
+}
+
+test "a value is only known to be a library's if it is on both sides" {
+  expect Value.outside("json").either(each(Value.nothing, Value.foreign("load"))) is :foreign(_)
+  expect Value.outside("json").either(each(Value.function(0), Value.member("load"))) is :unknown
 }

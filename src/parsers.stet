@@ -115,7 +115,8 @@ pub fn Namespace.open(edit self) {
 // Returns none if only a real run could tell.
 pub fn Namespace.has(self, name: Str) -> Bool? {
   if @absent.has(name) { return false }
-  if @values.get(name) is none | some(:unknown | :perhaps(_)) { none } else { true }
+  value = try @values.get(name)
+  if value.is_unknown() or value is :perhaps(_) { none } else { true }
 }
 
 // The attribute that `add_argument` fills if it's given these names, and no dest.

@@ -117,6 +117,7 @@ type Rehearsal {
     expire_literals,
     expose,
     expose_running_modules,
+    foreign_step,
     forget,
     forget_literal,
     hand_over,
@@ -153,6 +154,8 @@ type Rehearsal {
     should_follow,
     standard_attribute,
     stray_method,
+    unknown_attribute,
+    unknown_member,
     unknown_step,
     use_again,
     with_cache,

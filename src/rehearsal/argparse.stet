@@ -189,5 +189,5 @@ fn Rehearsal.add_namespace(
 fn Rehearsal.namespace_attribute(edit self, namespace: NamespaceId, name: Str) -> Value fails Stop {
   if name == "__dict__" { return :namespace_dict(namespace) }
   if @namespaces[namespace].absent.has(name) { fail no_handler("builtins.AttributeError") }
-  copy (@namespaces[namespace].values.get(name) else return @unknown_step())
+  copy (@namespaces[namespace].values.get(name) else return @unknown_member(name))
 }

@@ -183,6 +183,7 @@ fn Rehearsal.call(edit self, callee: Value, arguments: [Passed]) -> Value fails 
     :renamer(name) => @rename(arguments.first()?.value else Value.unknown, name)
     :parser_method(parser, name) => @call_parser(parser, name, arguments)
     :outside(path) => @call_outside(path, arguments)
+    :member(name) | :foreign(name) => @call_library(name, arguments)
     else => @skip_call(arguments)
   }
 }

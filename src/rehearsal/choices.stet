@@ -54,7 +54,7 @@ fn Rehearsal.collection_method(edit self, owner: Value, name: Str) -> Value {
   if name == "get" and owner is :collection(id) { return :getter(id) }
   if name is not "copy" | "count" | "get" | "index" | "items" | "keys" | "values" { @change(owner) }
 
-  @unknown_step()
+  @unknown_member(name)
 }
 
 // A function that isn't followed may change a module's collection by its name.
@@ -84,7 +84,7 @@ fn Rehearsal.tuple_items(self, value: Value) -> List<Value>? {
 }
 
 fn Rehearsal.add_choice(edit self, value: Value) {
-  if value is not :unknown | :perhaps(_) { @choices.add(value) }
+  if not value.is_unknown() and value is not :perhaps(_) { @choices.add(value) }
 }
 
 fn Rehearsal.is_choice(self, value: Value) -> Bool {
@@ -151,7 +151,7 @@ fn Rehearsal.find_item(self, collection: Collection, key: Value) -> Item {
 
 // What the choice selects counts as the choice too.
 fn Rehearsal.look_up_item(edit self, id: CollectionId, key: Value) -> Item {
-  if key is :unknown { return :unknown }
+  if key.is_unknown() { return :unknown }
 
   is_chosen = @is_choice(key) or @choices.has(:collection(id))
   item = @find_item(@collections[id], key)

@@ -137,7 +137,8 @@ fn Rehearsal.member(edit self, receiver: Receiver, name: Str, after: ClassId? = 
     fails Stop {
   is_instance = receiver is :instance(_, _)
   found = @find_member(receiver.class_id(), name, after) else Value.unknown
-  if found is :unknown | :perhaps(:unknown) and receiver is :instance(_, some(instance)) {
+  is_unknown = (if found is :perhaps(inner) { inner } else { found }).is_unknown()
+  if is_unknown and receiver is :instance(_, some(instance)) {
     if @kept_value(instance, name) is some(value) { return value }
     if @library_parts.get(instance) is some(part) { return @attribute(copy part, name) }
   }
@@ -152,8 +153,11 @@ fn Rehearsal.member(edit self, receiver: Receiver, name: Str, after: ClassId? = 
     :perhaps(:function(closure)) if is_instance => :perhaps(:method(closure, receiver))
     :post_init_caller(none) if is_instance => :post_init_caller(receiver)
     :outside(path) if is_instance and path == suppress_init => :suppress_init(receiver)
-    :object(:instance(_, _)) => :unknown  // It may be a descriptor of the project's own.
-    :unknown => @unknown_step()
+    :object(:instance(_, _)) => :member(name)  // It may be a descriptor of the project's own.
+    :foreign(_) => @foreign_step(name)
+    :unknown if after is not none => @foreign_step(name)
+    :unknown | :member(_) => @unknown_member(name)
+    :perhaps(_) if is_unknown => :perhaps(:member(name))
     else => found
   }
 }

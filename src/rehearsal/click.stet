@@ -51,7 +51,7 @@ fn Rehearsal.decorate(edit self, take maker: CommandMaker) -> Value {
   }
 
   // What isn't known may be the function, and then there's no second call.
-  if maker.owner is some(group) and argument(maker.arguments, 0, "name") is some(:unknown) {
+  if maker.owner is some(group) and argument(maker.arguments, 0, "name")?.is_unknown() == true {
     @note_gap(@commands[group].menu)
   }
 

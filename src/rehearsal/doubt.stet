@@ -112,3 +112,13 @@ fn Rehearsal.unknown_step(edit self) -> Value {
   @unknown_steps += 1
   :unknown
 }
+
+fn Rehearsal.unknown_member(edit self, name: Str) -> Value {
+  @unknown_steps += 1
+  :member(name)
+}
+
+fn Rehearsal.foreign_step(edit self, name: Str) -> Value {
+  @unknown_steps += 1
+  :foreign(name)
+}

@@ -222,7 +222,7 @@ fn Rehearsal.maybe_handle(
 // As with a bare raise, an exception whose class isn't known is taken for the same one again.
 fn is_caught(risk: Risk, handled: [Value]) -> Bool {
   any_catches(handled, class_of(risk.finding.error)) == true
-    and risk.replacements.all(class => class is :unknown or any_catches(handled, class) == true)
+    and risk.replacements.all(class => class.is_unknown() or any_catches(handled, class) == true)
 }
 
 fn Rehearsal.drop_caught(edit self, edit risks: List<Risk>, handled: [Value]) {
@@ -255,7 +255,7 @@ fn Rehearsal.handle(edit self, code: Source, handlers: [Handler], exception: Exc
 
 // Code that raises an error or exits hasn't dealt with a missing name, which is still the cause.
 fn Exception.replaced_by(self, next: Exception) -> Exception {
-  class = if next.class is :unknown { @class } else { next.class }
+  class = if next.class.is_unknown() { @class } else { next.class }
   cause = if @cause is :missing(_) and next.cause is not :missing(_) { @cause } else { next.cause }
   Exception { class, cause }
 }

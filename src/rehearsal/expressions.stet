@@ -186,6 +186,14 @@ fn Rehearsal.attribute(edit self, owner: Value, name: Str) -> Value fails Stop {
     :text(_) if name == "join" and @words is not none => :outside("builtins.str.join")
     :descriptor(:property, getter) if name is "setter" | "deleter" => :accessor_adder(getter)
     :super(after, receiver) => @member(receiver, name, after)
-    else => @stray_method(name) else @unknown_step()
+    else => @stray_method(name) else @unknown_attribute(owner, name)
+  }
+}
+
+fn Rehearsal.unknown_attribute(edit self, owner: Value, name: Str) -> Value {
+  if owner.is_literal() or owner is :foreign(_) {
+    @foreign_step(name)
+  } else {
+    @unknown_member(name)
   }
 }

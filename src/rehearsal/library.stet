@@ -149,10 +149,24 @@ fn Rehearsal.call_outside(edit self, path: Str, arguments: [Passed]) -> Value fa
     :makes_renamer => :renamer(@name_of(first))
     :renames => @rename(first, @name_of(argument(arguments, 1, "wrapped") else Value.unknown))
     :in_click(name) => @call_click(name, arguments)
-    :only_reads => @skip_call(untracked(arguments))
+    :only_reads => @call_library(split_module(path).1, untracked(arguments))
     :caches | :consumes | :makes_dict | :decorates | :reaches_modules | :unknown =>
-      @skip_call(arguments)
+      @call_library(split_module(path).1, arguments)
   }
+}
+
+// The functions and methods that may return an item of a collection, or what they're given.
+const item_givers: List<Text> = [
+  "cast", "choice", "copy", "deepcopy", "get", "get_nowait", "heappop", "max", "min", "next",
+  "partial", "pop", "popleft", "setdefault",
+]
+
+// `name` is the last part of the name of a library's function or method.
+fn Rehearsal.call_library(edit self, name: Str, arguments: [Passed]) -> Value fails Stop {
+  _ = @skip_call(arguments)
+  is_given_code =
+    arguments.any(argument => argument.passing is :by_position and argument.value.has_code())
+  if is_given_code or item_givers.has(name) { :unknown } else { :foreign(name) }
 }
 
 // It's given a class, or options such as init=False, or both.

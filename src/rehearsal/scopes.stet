@@ -216,11 +216,11 @@ fn Rehearsal.global(edit self, scope: ScopeId, name: Str, error: ErrorKind) -> V
   }
 
   if module_attributes.has(name) { return @standard_attribute(scope, name) }
-  if @is_compiled(scope) { return @unknown_step() }
+  if @is_compiled(scope) { return @foreign_step(name) }
 
   finding = @diagnose(scope, absent, error)
   if not finding.problem.is_cycle() and @may_have_unseen(scope, name, error) {
-    return @unknown_step()
+    return @unknown_member(name)
   }
 
   if @unseen_definition(scope, name) is some(place) {
@@ -229,7 +229,7 @@ fn Rehearsal.global(edit self, scope: ScopeId, name: Str, error: ErrorKind) -> V
     @report(finding)
   }
 
-  :unknown
+  :member(name)
 }
 
 // A line that may have defined the name without the rehearsal's seeing it.
