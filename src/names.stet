@@ -140,7 +140,7 @@ pub fn Value.either(self, other: Value) -> Value {
 fn Value.is_foreign(self) -> Bool { @is_literal() or self is :outside(_) | :foreign(_) }
 
 // Drops what tells it from others that act alike.
-fn Value.blurred(self) -> Value {
+pub fn Value.blurred(self) -> Value {
   match self {
     :object(receiver) => :object(receiver.blurred())
     :method(closure, receiver) => :method(closure, receiver.blurred())

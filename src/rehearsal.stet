@@ -3,6 +3,7 @@ part rehearsal/imports, rehearsal/scopes, rehearsal/statements, rehearsal/expres
 part rehearsal/calls, rehearsal/classes, rehearsal/doubt, rehearsal/errors, rehearsal/library
 part rehearsal/stars, rehearsal/dynamic, rehearsal/orders, rehearsal/suppression, rehearsal/caches
 part rehearsal/commands, rehearsal/argparse, rehearsal/click, rehearsal/choices, rehearsal/patterns
+part rehearsal/hooks, rehearsal/survey
 
 import unicode
 import ./launch { Launch }
@@ -75,6 +76,7 @@ type Rehearsal {
   choices: Set<Value> = Set(),         // The values that count as the choice of a subcommand.
   may_have_subcommands: Bool = false,  // A place for them has been made.
   are_words_taken: Bool = false,       // They have named subcommands of a parser or a group.
+  hooks: Hooks = Hooks {},
   risks: List<Risk> = [],
   notes: List<Note> = [],
 }
@@ -124,7 +126,12 @@ type Rehearsal {
     hash_keys,
     import_again,
     keep,
+    keep_arguments,
     keep_call,
+    keep_dict_values,
+    keep_extra_arguments,
+    keep_hook,
+    keep_hooks,
     let_go,
     look_up_item,
     lose_track,
@@ -145,6 +152,7 @@ type Rehearsal {
     outside_module,
     possible_error,
     reach_yield,
+    release_handlers,
     rename,
     revisit,
     risk_caught_cycle,
@@ -154,7 +162,9 @@ type Rehearsal {
     should_follow,
     standard_attribute,
     stray_method,
+    suppose,
     unknown_attribute,
+    unknown_item,
     unknown_member,
     unknown_step,
     use_again,

@@ -49,6 +49,7 @@ def interpreter():
     return Interpreter(
         builtins=set(dir(builtins)) | SITE_BUILTINS,
         module_methods={name for name in dir(type(sys)) if callable(getattr(sys, name, None))},
+        plain_methods={name for kind in (str, bytes, list, dict, set, io.TextIOWrapper) for name in dir(kind)},
         preloaded=set(sys.builtin_module_names) | STARTUP_MODULES,
         standard_library=set(sys.stdlib_module_names),
     )
@@ -86,6 +87,7 @@ def parse(contents):
         listed_names=listed_names(tree) if "__all__" in translator.definitions else [],
         shared_names=translator.shared_names,
         late_attributes=translator.late_attributes,
+        idle_blocks=translator.idle_blocks,
         late_changes=translator.late_changes,
     )
 
@@ -271,6 +273,7 @@ class Translator:
         self.shared_names = set()
         self.late_attributes = set()
         self.late_changes = set()
+        self.idle_blocks = set()
         self.scopes = [Scope("module")]
         self.evaluates_annotations = True
         self.last_chance = 0
@@ -317,6 +320,7 @@ class Translator:
         outer = self.cases_of_main
         self.cases_of_main = {is_main for is_main in outer if evident_truth(test, is_main) in (truth, None)}
         block = self.block(nodes)
+        self.idle_blocks.update((block, is_main) for is_main in outer - self.cases_of_main)
         self.cases_of_main = outer
         return block
 
@@ -532,7 +536,7 @@ class Translator:
 
     def definition(self, node, value):
         for decorator in reversed(node.decorator_list):
-            value = self.call_with(self.expression(decorator), value, decorator.lineno)
+            value = self.call_with(self.expression(decorator), value, decorator.lineno, is_decorator=True)
         return [Action.assign([Target.variable(self.define(node.name, node.lineno))], value)]
 
     def function(self, node, name, body):
@@ -586,7 +590,7 @@ class Translator:
             isinstance(item, ast.Constant) for item in first_items.elts
         )
 
-        body = [ast.Expr(result, lineno=line) for result in results]
+        body = [ast.Expr(ast.List(results), lineno=line)]
         for clause in reversed(node.generators):
             for test in reversed(clause.ifs):
                 body = [ast.If(test, body, [], lineno=line)]
@@ -605,8 +609,8 @@ class Translator:
         scope = next(scope for scope in reversed(self.scopes) if scope.kind != "comprehension")
         return self.add(Expression.binding(self.define(name, line, scope), self.expression(value)))
 
-    def call_with(self, callee, argument, line):
-        return self.add(Expression.call(Call(callee, [Argument(Passing.by_position, argument)], line)))
+    def call_with(self, callee, argument, line, is_decorator=False):
+        return self.add(Expression.call(Call(callee, [Argument(Passing.by_position, argument)], line, is_decorator)))
 
     def argument(self, node):
         match node:
@@ -631,6 +635,11 @@ class Translator:
 
     def other(self, nodes):
         return self.add(Expression.other([self.expression(node) for node in nodes if node is not None]))
+
+    def loosely_kept(self, nodes):
+        """An unknown value that holds these, among others."""
+        items = self.add(Expression.sequence([self.expression(node) for node in nodes if node is not None], False))
+        return self.add(Expression.other([items]))
 
     def change(self, collection, operand):
         self.note_change(collection)
@@ -665,7 +674,7 @@ class Translator:
             case ast.Call(callee, positional, keywords):
                 arguments = [self.argument(argument) for argument in [*positional, *keywords]]
                 line = callee.end_lineno if isinstance(callee, ast.Attribute) else node.lineno
-                return self.add(Expression.call(Call(self.expression(callee), arguments, line)))
+                return self.add(Expression.call(Call(self.expression(callee), arguments, line, False)))
             case ast.Lambda(_, value):
                 return self.function(node, "<lambda>", [ast.Return(value, lineno=value.lineno)])
             case ast.ListComp(item) | ast.SetComp(item) | ast.GeneratorExp(item):
@@ -674,7 +683,7 @@ class Translator:
                 return self.comprehension(node, [key, value])
             case ast.Yield(value):
                 self.scopes[-1].yields = True
-                return self.add(Expression.yielded(self.other([value])))
+                return self.add(Expression.yielded(self.loosely_kept([value])))
             case ast.YieldFrom(value):
                 self.scopes[-1].yields = True
                 return self.add(Expression.yielded_from(self.expression(value)))
@@ -690,6 +699,8 @@ class Translator:
                 return self.add(Expression.truth(bool(value)))
             case ast.List(items) | ast.Tuple(items) if not any(isinstance(item, ast.Starred) for item in items):
                 return self.add(Expression.sequence([self.expression(item) for item in items], isinstance(node, ast.Tuple)))
+            case ast.List(items) | ast.Tuple(items):
+                return self.loosely_kept(items)
             case ast.Set(items):
                 return self.add(Expression.set([self.expression(item) for item in items]))
             case ast.Subscript(owner, key):
@@ -725,6 +736,6 @@ class Translator:
             case ast.Dict(keys, values) if None not in keys:
                 return self.add(Expression.dictionary([self.expression(part) for pair in zip(keys, values) for part in pair]))
             case ast.Dict(keys, values):
-                return self.other([part for pair in zip(keys, values) for part in pair])
+                return self.loosely_kept([part for pair in zip(keys, values) for part in pair])
             case _:
                 return self.other([child for child in ast.iter_child_nodes(node) if isinstance(child, ast.expr)])

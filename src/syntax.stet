@@ -22,6 +22,7 @@ pub data Source {
   listed_names: List<ListedName>,  // Each text in a simple statement that has __all__ in it.
   shared_names: Set<Text>,  // The names that are declared global or nonlocal anywhere.
   late_attributes: Set<Text>,  // Those that a function assigns to, on anything but self or cls.
+  idle_blocks: Set<(BlockId, Bool)>,  // Each with whether it's as __main__ that it never runs.
   late_changes: Set<Text>,  // The globals and such attributes whose items a function may change.
 }
 
@@ -67,6 +68,34 @@ pub type Action =
   | give_back(ExpressionId)  // A return statement.
   | leave_loop               // A break statement.
   | next_pass                // A continue statement.
+
+// Those that it evaluates, apart from its targets' and its blocks'.
+pub fn Action.expressions(self) -> List<ExpressionId> {
+  match self {
+    :evaluate(part)
+      | :assign(_, part)
+      | :hold(part)
+      | :give_back(part)
+      | :branch(part, _, _)
+      | :while_loop(part, _)
+      | :for_loop(part, _, _) => [part]
+    :within(parts) => [parts.context]
+    :raise(exception, cause) => [exception, cause].filter_map(part => part)
+    else => []
+  }
+}
+
+pub fn Action.blocks(self) -> List<BlockId> {
+  match self {
+    :branch(_, then, otherwise) => [then, otherwise]
+    :one_of(cases) => cases.map(case => case.block)
+    :while_loop(_, parts) | :for_loop(_, _, parts) => [parts.body, parts.otherwise]
+    :attempt(parts) =>
+      parts.handlers.map(handler => handler.body) + [parts.body, parts.otherwise, parts.finally]
+    :within(parts) => [parts.body]
+    else => []
+  }
+}
 
 // Its block begins with `opening` statements, which stand for the pattern and the guard if it isn't
 // known whether those match.
@@ -139,10 +168,33 @@ pub type Expression =
   | binding(name: Text, value: ExpressionId)
   | other(parts: List<ExpressionId>)  // Evaluates its parts in order, and gives an unknown value.
 
+// The expressions inside it, unless it's an attribute or a call.
+pub fn Expression.parts(self) -> List<ExpressionId> {
+  match self {
+    :awaited(part)
+      | :yielded(part)
+      | :yielded_from(part)
+      | :comprehension(part)
+      | :changed(part)
+      | :negation(part)
+      | :binding(_, part) => [part]
+    :item(first, second) | :equality(first, second) | :membership(first, second, _) => [
+      first,
+      second,
+    ]
+    :sequence(parts, _) | :set(parts) | :dictionary(parts) | :joined(parts, _) | :other(parts) =>
+      parts
+    :choice(choice) => [some(choice.test), choice.then, choice.otherwise].filter_map(part => part)
+    :function(function) => function.parameters.filter_map(parameter => parameter.default)
+    :class(class) => class.arguments.map(argument => argument.value)
+    else => []
+  }
+}
+
 // `a if test else b`. A side that's none gives the test's own value, as in `and` and `or`.
 pub data Choice { test: ExpressionId, then: ExpressionId?, otherwise: ExpressionId? }
 
-pub data Call { callee: ExpressionId, arguments: List<Argument>, line: Int }
+pub data Call { callee: ExpressionId, arguments: List<Argument>, line: Int, is_decorator: Bool }
 pub data Argument { passing: Passing, value: ExpressionId }
 pub type Passing = by_position | by_name(Text) | unpacked
 
@@ -173,7 +225,8 @@ pub data Class {
 pub data Interpreter {
   builtins: Set<Text>,
   module_methods: Set<Text>,
-  preloaded: Set<Text>,  // Modules that a project's file of the same name can't hide.
+  plain_methods: Set<Text>,  // Those of texts, collections and files.
+  preloaded: Set<Text>,      // Modules that a project's file of the same name can't hide.
   standard_library: Set<Text>,
 }
 

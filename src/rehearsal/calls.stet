@@ -139,6 +139,13 @@ fn Rehearsal.evaluate_call(edit self, code: Source, call: Call) -> Value fails S
   callee = @evaluate(code, call.callee)
   arguments = @evaluate_arguments(code, call.arguments)
   @move_to(call.line)
+
+  // A decorator that isn't known is more likely to be a library's, as in @app.get("/").
+  if call.is_decorator and callee is :unknown {
+    @keep_arguments(arguments, no_name)
+    return @skip_call(arguments)
+  }
+
   @call(callee, arguments)
 }
 
@@ -183,6 +190,8 @@ fn Rehearsal.call(edit self, callee: Value, arguments: [Passed]) -> Value fails 
     :renamer(name) => @rename(arguments.first()?.value else Value.unknown, name)
     :parser_method(parser, name) => @call_parser(parser, name, arguments)
     :outside(path) => @call_outside(path, arguments)
+    :unknown => @call_through(no_name, arguments)
+    :member(name) if @may_be_hook(name) => @call_through(name, arguments)
     :member(name) | :foreign(name) => @call_library(name, arguments)
     else => @skip_call(arguments)
   }
@@ -218,6 +227,7 @@ fn Rehearsal.call_body(edit self, closure: ClosureId, arguments: [Passed]) -> Va
   name = @function_of(closure).name
   scope = @add_scope(@closures[closure].scope, "{name}()", :call(closure))
   @scopes[scope].names = bind(@function_of(closure), @closures[closure].defaults, arguments)
+  @keep_extra_arguments(closure, arguments)
 
   if @function_of(closure).is_lazy { :paused(closure, scope) } else { @run_call(closure, scope) }
 }
@@ -269,6 +279,24 @@ fn bind(function: Function, defaults: [Value], arguments: [Passed]) -> Names {
   }
 
   names
+}
+
+// Those that fill none of its named parameters.
+fn extra_arguments(function: Function, arguments: [Passed]) -> List<Passed> {
+  named = function.parameters.count(parameter => parameter.is_positional)
+  var extra = List<Passed>()
+  for at, argument in arguments {
+    is_extra = match argument.passing {
+      :by_position => at >= named
+      :by_name(name) =>
+        not function.parameters.any(parameter => parameter.takes_keyword and parameter.name == name)
+      :unpacked => false
+    }
+
+    if is_extra { extra.push(argument) }
+  }
+
+  extra
 }
 
 // This is the only function that runs a function's body.

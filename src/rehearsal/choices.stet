@@ -31,7 +31,9 @@ fn Rehearsal.new_dict(edit self, keys_and_values: [Value]) -> Value {
   }
 
   @hash_keys(keys)
-  @new_collection(:dict(values), keys)
+  dict = @new_collection(:dict(values), keys)
+  @keep_dict_values(dict, keys, values)
+  dict
 }
 
 // Literals can't raise an error here, so a `try` that looks up a handler is still certain.
@@ -52,6 +54,7 @@ fn Collection.let_go(edit self) {
 
 fn Rehearsal.collection_method(edit self, owner: Value, name: Str) -> Value {
   if name == "get" and owner is :collection(id) { return :getter(id) }
+  if name != "keys" and owner is :collection(id) { @release_handlers(id) }
   if name is not "copy" | "count" | "get" | "index" | "items" | "keys" | "values" { @change(owner) }
 
   @unknown_member(name)
@@ -172,7 +175,7 @@ fn Rehearsal.subscript(edit self, owner: Value, key: Value) -> Value fails Stop 
   match @look_up_item(id, key) {
     :found(value) => value
     :missing => fail no_handler("builtins.KeyError")
-    :unknown => @unknown_step()
+    :unknown => @unknown_item(id)
   }
 }
 
@@ -185,8 +188,13 @@ fn Rehearsal.call_getter(edit self, id: CollectionId, arguments: [Passed]) -> Va
       @add_choice(default)
       default
     }
-    :unknown => @unknown_step()
+    :unknown => @unknown_item(id)
   }
+}
+
+fn Rehearsal.unknown_item(edit self, id: CollectionId) -> Value {
+  @release_handlers(id)
+  @unknown_step()
 }
 
 fn no_handler(class: Str) -> Stop {

@@ -39,6 +39,11 @@ fn Rehearsal.define_class(edit self, code: Source, class: Class) -> Value fails 
   library_bases = Set.of(bases.flat_map(base => @library_classes(base.value))).into_list()
   @classes.push(DefinedClass { scope, lineage, metaclass, library_bases })
 
+  // A call through an instance that's a class's member isn't followed.
+  for name, value in copy @scopes[scope].names.values {
+    if value is :object(:instance(_, _)) | :unknown | :member(_) { @keep_hook(value, name) }
+  }
+
   keywords = arguments.filter(argument => argument.passing is not :by_position)
   if metaclass is some(meta) {
     @call_hook(meta, "__new__", :object(:class(meta)), unknown_arguments())
@@ -172,6 +177,11 @@ fn Rehearsal.instantiate(edit self, class: ClassId, arguments: [Passed]) -> Valu
   instance = Value.object(:instance(class, @instance_count))
   if @words is not none { @add_library_part(@instance_count, class, arguments) }
 
+  // An __init__ that isn't followed, such as a dataclass's, may keep what it's given.
+  if @find_member(class, "__init__") is not some(:function(_)) {
+    @keep_arguments(arguments, any_name)
+  }
+
   // A class's own __new__ may return anything, so its __init__ only may run.
   if @find_hook(class, "__new__") is some(:function(hook)) {
     _ = @call_function(hook, preceded_by(:object(:class(class)), arguments))
@@ -199,7 +209,8 @@ fn Rehearsal.write_init(edit self, class: ClassId) {
 fn Rehearsal.call_hook(edit self, class: ClassId, name: Str, first: Value, arguments: [Passed])
     fails Stop {
   hook = @find_hook(class, name) else return
-  _ = @call(hook, preceded_by(first, arguments))
+  given = preceded_by(first, arguments)
+  _ = if hook.is_unknown() { @skip_call(given) } else { @call(hook, given) }
 }
 
 // Without arguments, super() takes the running method's class and its first parameter.

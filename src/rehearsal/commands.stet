@@ -23,7 +23,10 @@ fn Rehearsal.let_go(edit self, value: Value) {
     :subparsers(parser) => @note_gap(@parsers[parser].menu)
     :namespace(namespace) | :namespace_dict(namespace) => @namespaces[namespace].absent.clear()
     :command(command) if @commands[command].is_group => @note_gap(@commands[command].menu)
-    :collection(id) => @collections[id].let_go()
+    :collection(id) => {
+      @collections[id].let_go()
+      @release_handlers(id)
+    }
     else => {}
   }
 }

@@ -106,6 +106,10 @@ fn Rehearsal.call_hasattr(edit self, arguments: [Passed]) -> Value {
 }
 
 fn Rehearsal.call_setattr(edit self, arguments: [Passed]) -> Value {
+  if arguments is [_, name, given] and name.value is not :text(_) {
+    @keep_hook(given.value, any_name)
+  }
+
   match values_of(arguments) {
     [owner, :text(name), value] => @set_attribute(owner, name, value)
     [:module(module), ..] => @open(@modules.started(module).scope)
@@ -117,15 +121,20 @@ fn Rehearsal.call_setattr(edit self, arguments: [Passed]) -> Value {
 }
 
 fn Rehearsal.call_import_module(edit self, arguments: [Passed]) -> Value fails Stop {
-  name: Text? = match values_of(arguments) {
+  if imported_name(arguments) is some(module) { return @import_module(module) }
+  @lose_track(:computed_import)
+  :unknown
+}
+
+// The module that `import_module` is asked for, if that's known.
+fn imported_name(arguments: [Passed]) -> Text? {
+  name = try match values_of(arguments) {
     [:text(path), :text(package)] => absolute_name(package, origin_of(path))
     [:text(path), ..] => absolute_name("", origin_of(path))
     else => none
   }
 
-  if name is some(known) and not known.is_empty() { return @import_module(known) }
-  @lose_track(:computed_import)
-  :unknown
+  if name.is_empty() { none } else { name }
 }
 
 fn origin_of(dotted: Str) -> Origin {

@@ -70,6 +70,7 @@ fn Rehearsal.evaluate(edit self, code: Source, expression: ExpressionId) -> Valu
     }
     :sequence(parts, is_tuple) => {
       items = @evaluate_all(code, parts)
+      @keep_hooks(items)
       classes = as_tuple(items)
       if classes is :unknown {
         @new_collection(if is_tuple { :tuple } else { :list }, items)
@@ -79,6 +80,7 @@ fn Rehearsal.evaluate(edit self, code: Source, expression: ExpressionId) -> Valu
     }
     :set(parts) => {
       items = @evaluate_all(code, parts)
+      @keep_hooks(items)
       @hash_keys(items)
       @new_collection(:set, items)
     }
@@ -191,7 +193,7 @@ fn Rehearsal.attribute(edit self, owner: Value, name: Str) -> Value fails Stop {
 }
 
 fn Rehearsal.unknown_attribute(edit self, owner: Value, name: Str) -> Value {
-  if owner.is_literal() or owner is :foreign(_) {
+  if owner.is_literal() or (owner is :foreign(_) and not @hooks.attributes.has(name)) {
     @foreign_step(name)
   } else {
     @unknown_member(name)

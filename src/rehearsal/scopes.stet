@@ -25,6 +25,16 @@ type Scope {
 }
   claim if @kind is :module(_) { @title == @module }
 
+// The value that it was given last, even if that was in doubt.
+fn Scope.latest_value(self, name: Str) -> Value? {
+  value = try @names.values.get(name)
+  if value.is_unknown() and @latest_in_doubt.get(name) is some(latest) {
+    latest.value
+  } else {
+    value
+  }
+}
+
 type ScopeKind =
   | module(package: Text)  // The package is where its relative imports start.
   | class(parent: ScopeId, globals: Set<Text>)
@@ -68,7 +78,7 @@ fn Rehearsal.enclosing_owner(self, scope: ScopeId, name: Str) -> ScopeId {
     :call(closure) => {
       function = @function_of(closure)
       if function.locals.has(name) { return scope }
-      if function.globals.has(name) { return @module_scope() }
+      if function.globals.has(name) { return @modules.started(@scopes[scope].module).scope }
       @enclosing_owner(@closures[closure].scope, name)
     }
   }
@@ -77,6 +87,7 @@ fn Rehearsal.enclosing_owner(self, scope: ScopeId, name: Str) -> ScopeId {
 fn Rehearsal.define(edit self, name: Str, value: Value) { @define_in(@owner_of(name), name, value) }
 
 fn Rehearsal.define_in(edit self, scope: ScopeId, name: Str, value: Value) {
+  @hooks.survey.note_definition(@scopes[scope].title, name)
   if @is_certain_for(scope) {
     @scopes[scope].names.define(name, value)
   } else {
@@ -223,7 +234,7 @@ fn Rehearsal.global(edit self, scope: ScopeId, name: Str, error: ErrorKind) -> V
     return @unknown_member(name)
   }
 
-  if @unseen_definition(scope, name) is some(place) {
+  if (@first_hook_call(scope, finding) else @unseen_definition(scope, name)) is some(place) {
     @add_risk(finding, @doubt?.place else place)
   } else {
     @report(finding)

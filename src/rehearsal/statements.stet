@@ -175,12 +175,18 @@ fn Rehearsal.run_for(
   }
 
   values = @evaluate_all(code, listed)
-  if parts.has_too_many_passes { return @finish_loop(code, targets, parts, line, Flow {}) }
+  if parts.has_too_many_passes {
+    @keep_hooks(values)
+    return @finish_loop(code, targets, parts, line, Flow {})
+  }
 
   for value in values {
     for target in targets { @assign(code, target, value) }
     pass = @run_block(code, parts.body)
-    if pass.may_break or pass.may_return { return @finish_loop(code, targets, parts, line, pass) }
+    if pass.may_break or pass.may_return {
+      @keep_hooks(values)
+      return @finish_loop(code, targets, parts, line, pass)
+    }
   }
 
   @run_block(code, parts.otherwise)
@@ -230,11 +236,15 @@ fn Rehearsal.assign(edit self, code: Source, target: Target, value: Value) fails
   match target {
     :variable(name) => @define(name, value)
     :attribute(owner, name) => @set_attribute(@evaluate(code, owner), name, value)
-    :item(owner, key) => @set_item(code, owner, key)
+    :item(owner, key) => {
+      @keep_hook(value)
+      @set_item(code, owner, key)
+    }
   }
 }
 
 fn Rehearsal.set_attribute(edit self, owner: Value, name: Str, value: Value) {
+  if owner is not :module(_) { @keep_hook(value, name) }
   match owner {
     :module(module) => @define_in(@modules.started(module).scope, name, value)
 

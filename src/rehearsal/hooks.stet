@@ -1,0 +1,161 @@
+// Functions and objects that are kept in a list, a dict or an object, where they're lost sight of.
+// A later call through one may have run them, so nothing is certain that they could have changed.
+part of rehearsal
+
+// What's kept is filed under each name that it could be called by. These two are no attribute's.
+const no_name = ""    // It has everything, for a call such as `hook()` or `HOOKS["db"]()`.
+const any_name = "*"  // It has the functions that are in an attribute whose name isn't known.
+
+// The functions and methods that put their arguments in a collection, or in a callable.
+const item_keepers: List<Text> = [
+  "add", "append", "appendleft", "defaultdict", "heappush", "insert", "partial", "put",
+  "put_nowait", "setdefault",
+]
+
+// These make a class that keeps its arguments in fields.
+const field_keepers: List<Text> = ["make_dataclass", "namedtuple", "NamedTuple"]
+
+type Hooks {
+  attributes: Set<Text> = Set(),  // The names that something has been kept under.
+  methods: Set<Text> = Set(),     // Those of the members of the objects that have been kept.
+  kept: Set<Value> = Set(),
+  withheld: Map<CollectionId, List<Value>> = Map(),  // The values of each dict of handlers.
+  effects: Map<Effect, Place> = Map(),  // With the first call that may have had each, in order.
+  survey: Survey = Survey {},
+}
+
+fn Rehearsal.keep_hook(edit self, value: Value, attribute: Str = no_name) {
+  // What isn't known may be something that was kept earlier, under another name.
+  if not value.has_code() and value is not :unknown | :member(_) { return }
+
+  hook = value.blurred()
+  if attribute != no_name and (attribute != any_name or @is_callable(hook)) {
+    @hooks.attributes.add(attribute)
+    @hooks.survey.file(attribute, :kept(hook))
+  }
+
+  if not hook.has_code() or not @hooks.kept.add(hook) { return }
+  @hooks.survey.file(no_name, :kept(hook))
+  for name, _ in @members_of(hook) {
+    if name == "__init__" { continue }
+    @hooks.methods.add(name)
+    @hooks.survey.file(name, :kept(hook))
+  }
+}
+
+fn Rehearsal.is_callable(self, value: Value) -> Bool {
+  match value {
+    :object(:class(_)) => true
+    :object(:instance(class, _)) => @find_member(class, "__call__") is some(:function(_))
+    else => value.closure() is not none
+  }
+}
+
+fn Rehearsal.keep_hooks(edit self, values: [Value]) {
+  for value in values { @keep_hook(value) }
+}
+
+// A keyword may name an attribute. Those that are passed by position are kept under `attribute`.
+fn Rehearsal.keep_arguments(edit self, arguments: [Passed], attribute: Str? = none) {
+  for argument in arguments {
+    if not argument.value.has_code() { continue }
+    if argument.passing is :by_name(name) {
+      @keep_hook(argument.value, name)
+    } else if argument.passing is :by_position and attribute is some(name) {
+      @keep_hook(argument.value, name)
+    }
+  }
+}
+
+// What goes into a function's *args or **kwargs is kept in a tuple or a dict.
+fn Rehearsal.keep_extra_arguments(edit self, closure: ClosureId, arguments: [Passed]) {
+  if not arguments.any(argument => argument.value.has_code()) { return }
+  @keep_arguments(extra_arguments(@function_of(closure), arguments), no_name)
+}
+
+// A dict that has the chosen subcommand holds the handlers of the others too. They only count as
+// kept once it's used in a way that isn't followed.
+fn Rehearsal.keep_dict_values(edit self, dict: Value, keys: [Value], values: [Value]) {
+  @keep_hooks(keys)
+  if dict is :collection(id)
+      and @words is some(words)
+      and words.any(word => keys.has(:text(word))) {
+    @hooks.withheld[id] = values
+  } else {
+    @keep_hooks(values)
+  }
+}
+
+fn Rehearsal.release_handlers(edit self, id: CollectionId) {
+  @keep_hooks(@hooks.withheld.swap_remove(id) else return)
+}
+
+// The attributes of a class or a module that may hold code. An instance has its class's.
+fn Rehearsal.members_of(self, owner: Value) -> Map<Text, Lead> {
+  var members = Map<Text, Lead>()
+  if owner is :module(module) {
+    file = @project.locate(@search_path, module)?.file else @script
+    for name, _ in (@project.source(file) else return members).definitions {
+      members[name] = :global(module, name)
+    }
+  }
+
+  :object(receiver) = owner else return members
+  for ancestor in @classes[receiver.class_id()].lineage {
+    for name, value in @scopes[@classes[ancestor else continue].scope].names.values {
+      if value.has_code() { _ = members.get_or_insert(name, :seen(value)) }
+    }
+  }
+
+  members
+}
+
+// Calls a value that may have come out of a list, a dict or an object, where it had this name.
+fn Rehearsal.call_through(edit self, name: Str, arguments: [Passed]) -> Value fails Stop {
+  if not @hooks.kept.is_empty() {
+    var survey = replace(edit @hooks.survey, Survey {})
+    survey.use_attribute(self, name)
+    for argument in arguments { survey.see(argument.value) }
+    effects = survey.finish(self)
+    @hooks.survey = survey
+    for effect in effects { @suppose(effect) }
+  }
+
+  @skip_call(arguments)
+}
+
+fn Rehearsal.may_be_hook(self, name: Str) -> Bool {
+  @hooks.attributes.has(name)
+    or @hooks.methods.has(name)
+    or (@hooks.attributes.has(any_name) and not @project.interpreter.plain_methods.has(name))
+}
+
+fn Rehearsal.suppose(edit self, effect: Effect) {
+  _ = @hooks.effects.get_or_insert(effect, @here())
+}
+
+// The first call that may have kept this cycle from breaking, by loading one of its modules.
+fn Rehearsal.first_hook_call(self, scope: ScopeId, finding: Finding) -> Place? {
+  (owner, name) = try finding.problem.half_loaded_name()
+  half_loaded = if finding.problem is :too_early(_, _) { owner } else { "{owner}.{name}" }
+
+  var cycle = Set.of([half_loaded]), is_inside = false
+  if finding.problem is :too_early(_, _) { cycle.add(@scopes[scope].module) }
+  for activation in @stack {
+    running = @scopes[activation.scope]
+    if running.kind is not :module(_) { continue }
+    is_inside = is_inside or running.module == half_loaded
+    if is_inside { cycle.add(running.module) }
+  }
+
+  for effect, place in @hooks.effects {
+    has_say = match effect {
+      :loads(module) => cycle.has(module)
+      :loads_any(since) => cycle.any(module => @modules.started(module).scope >= since)
+    }
+
+    if has_say { return place }
+  }
+
+  none
+}

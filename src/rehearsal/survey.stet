@@ -1,0 +1,335 @@
+// Finds what code that may have run could have done, without rehearsing it. A survey only reads the
+// rehearsal, so it can't load a module or fail.
+//
+// It takes each statement once, whatever the conditions. A function that's mentioned counts as
+// called, and so does a method whose name is used, if its class has been seen.
+part of rehearsal
+
+type Effect =
+  | loads(module: Text)        // One that hadn't been started.
+  | loads_any(since: ScopeId)  // Any module from this scope on.
+
+// A block to survey, and where its variables are.
+type Body {
+  module: Text,
+  file: Text,
+  package: Text,
+  block: BlockId,
+  scope: ScopeId? = none,  // The one around its functions, if the module has been started.
+  functions: List<ExpressionId> = [],  // Those that it's inside, whose locals have no known values.
+  class: Text? = none,
+}
+
+// Something that may have been used.
+type Lead =
+  | kept(Value)  // It may have been called, and so may any of its methods.
+  | seen(Value)  // The same, but just the methods whose names are used.
+  | global(module: Text, name: Text)
+  | method(name: Text, Body)  // One of a class that the rehearsal hasn't come to.
+  | body(Body)
+
+type Survey {
+  // The leads that wait for a name to be used. A variable's begins with its owner, as in "ops:run".
+  waiting: Map<Text, List<Lead>> = Map(),
+  used: Set<Text> = Set(),
+  due: List<Lead> = [],
+  done: Set<Lead> = Set(),
+  current: Lead = :seen(:unknown),
+  // By the title of a variable's scope, and its name.
+  readers: Map<(Text, Text), Set<Lead>> = Map(),
+  // What surveyed imports have bound, by module and name.
+  imported: Map<(Text, Text), Value> = Map(),
+  effects: List<Effect> = [],
+}
+
+fn Survey.file(edit self, name: Str, take lead: Lead) {
+  if @used.has(name) { @due.push(lead) } else { @waiting.get_or_insert(name, []).push(lead) }
+}
+
+fn Survey.use_name(edit self, name: Str) {
+  if @used.add(name) { @due.append(@waiting.swap_remove(name) else return) }
+}
+
+fn Survey.use_attribute(edit self, rehearsal: Rehearsal, name: Str) {
+  @use_name(name)
+  if not rehearsal.project.interpreter.plain_methods.has(name) { @use_name(any_name) }
+}
+
+fn Survey.see(edit self, value: Value) {
+  if value.has_code() or value is :collection(_) { @due.push(:seen(value.blurred())) }
+}
+
+fn Survey.watch(edit self, owner: Str, name: Str) {
+  @readers.get_or_insert((copy owner, copy name), Set()).add(@current)
+}
+
+// What has used a variable is surveyed again after the next call, if that has a new value.
+fn Survey.note_definition(edit self, owner: Str, name: Str) {
+  if @readers.is_empty() { return }
+  for reader in @readers.swap_remove((copy owner, copy name)) else return {
+    if @done.swap_remove(reader) { @due.push(reader) }
+  }
+}
+
+// Follows the leads that are due, and returns the effects that they show.
+fn Survey.finish(edit self, rehearsal: Rehearsal) -> List<Effect> {
+  while @due.pop() is some(lead) {
+    if not @done.add(lead) { continue }
+    @current = copy lead
+    match lead {
+      :kept(:unknown) => @use_name(no_name)
+      :kept(:member(name)) => @use_name(name)
+      :kept(value) => {
+        @see(value)
+        @due.append(rehearsal.members_of(value).values())
+      }
+      :seen(value) => @look_into(rehearsal, value)
+      :global(module, name) => @see(@global(rehearsal, module, name))
+      :method(name, body) => @file(name, :body(body))
+      :body(body) => {
+        code = rehearsal.project.source(body.file) else panic("only parsed files have bodies")
+        @block(rehearsal, code, body, body.block)
+      }
+    }
+  }
+
+  replace(edit @effects, [])
+}
+
+fn Survey.look_into(edit self, rehearsal: Rehearsal, value: Value) {
+  match value {
+    :function(closure) | :descriptor(_, closure) => {
+      @due.push(:body(rehearsal.body_of(closure)))
+      for default in rehearsal.closures[closure].defaults { @see(default) }
+    }
+    :method(closure, receiver) => {
+      @see(:function(closure))
+      @see(:object(receiver))
+    }
+    :given_context(inner) | :perhaps(inner) => @see(inner)
+    :collection(id) => for handler in rehearsal.hooks.withheld.get(id) else return { @see(handler) }
+    else => for name, member in rehearsal.members_of(value) {
+      if is_special(name) { @due.push(member) } else { @file(name, member) }
+    }
+  }
+}
+
+// Python calls such a method without its being named.
+fn is_special(name: Str) -> Bool { name.starts_with("__") }
+
+fn Rehearsal.body_of(self, closure: ClosureId) -> Body {
+  scope = @closures[closure].scope
+  module = @scopes[scope].module
+  :module(package) =
+    @scopes[@modules.started(module).scope].kind else panic("it's a module's scope")
+  Body {
+    module,
+    file: @scopes[scope].file,
+    package,
+    block: @function_of(closure).body,
+    scope,
+    functions: [@closures[closure].definition],
+  }
+}
+
+fn Body.has_local(self, code: Source, name: Str) -> Bool {
+  @functions.any(id => code.expressions[id] is :function(function) and function.locals.has(name))
+}
+
+fn Survey.block(edit self, rehearsal: Rehearsal, code: Source, body: Body, block: BlockId) {
+  if code.idle_blocks.has((block, body.module == "__main__")) { return }
+
+  for statement in code.blocks[block] {
+    for part in statement.action.expressions() { @see(@value(rehearsal, code, body, part)) }
+    match statement.action {
+      :import_module(path, alias) => {
+        module = @load(rehearsal, path)
+        top = path.cut('.').0
+        @imported[(body.module, alias else top)] = if alias is none {
+          @load(rehearsal, top)
+        } else {
+          module
+        }
+      }
+      :import_names(origin, names) => @import_names(rehearsal, body, origin, names)
+      :import_all(origin) => {
+        file = rehearsal.project.locate(
+          rehearsal.search_path,
+          absolute_name(body.package, origin) else "",
+        )?.file
+        names = rehearsal.project.source(file else "")?.definitions.keys() else []
+        @import_names(rehearsal, body, origin, names.map(name => ImportedName {
+          name,
+          alias: name,
+        }))
+      }
+      else => {}
+    }
+
+    for inner in statement.action.blocks() { @block(rehearsal, code, body, inner) }
+  }
+}
+
+// Returns the module, which the rehearsal may not have started.
+fn Survey.load(edit self, rehearsal: Rehearsal, module: Str) -> Value {
+  if rehearsal.modules.by_name.has(module) { return :module(module) }
+
+  parent = split_module(module).0
+  if not parent.is_empty() { _ = @load(rehearsal, parent) }
+  location = rehearsal.project.locate(rehearsal.search_path, module) else return :outside(module)
+  @effects.push(:loads(module))
+  if location.file is some(file) and rehearsal.project.source(file) is some(code) {
+    package = if location.folders.is_empty() { parent } else { module }
+    @due.push(:body(Body { module, file, package, block: code.body }))
+  }
+
+  :module(module)
+}
+
+fn Survey.import_names(
+  edit self,
+  rehearsal: Rehearsal,
+  body: Body,
+  origin: Origin,
+  names: [ImportedName],
+) {
+  source = absolute_name(body.package, origin) else return
+  is_own = @load(rehearsal, source) is :module(_)
+  for item in names {
+    value = if is_own {
+      @peek(rehearsal, source, item.name)
+    } else {
+      Value.outside("{source}.{item.name}")
+    }
+
+    if value is :module(module) { _ = @load(rehearsal, module) }
+    if is_own and value is not :module(_) {
+      @file("{body.module}:{item.alias}", :global(source, item.name))
+    }
+
+    @imported[(body.module, item.alias)] = value
+  }
+}
+
+fn Survey.peek(self, rehearsal: Rehearsal, module: Str, name: Str) -> Value {
+  if rehearsal.modules.by_name.get(module) is some(started)
+      and rehearsal.scopes[started.scope].latest_value(name) is some(value) {
+    return value
+  }
+
+  if @imported.get((copy module, copy name)) is some(value) { return value }
+  submodule = "{module}.{name}"
+  if rehearsal.project.locate(rehearsal.search_path, submodule) is none {
+    :foreign(name)
+  } else {
+    :module(submodule)
+  }
+}
+
+fn Survey.global(edit self, rehearsal: Rehearsal, module: Str, name: Str) -> Value {
+  @watch(module, name)
+  @use_name("{module}:{name}")
+  @peek(rehearsal, module, name)
+}
+
+fn Survey.variable(edit self, rehearsal: Rehearsal, code: Source, body: Body, name: Str) -> Value {
+  if name == "__name__" { return :text(body.module) }
+  if body.has_local(code, name) {
+    @use_name("{body.module}:{name}")
+    return copy (@imported.get((body.module, copy name)) else Value.unknown)
+  }
+
+  if body.scope is some(scope) {
+    owner = rehearsal.scopes[rehearsal.enclosing_owner(scope, name)]
+    if owner.kind is :call(_) {
+      @watch(owner.title, name)
+      return owner.latest_value(name) else :unknown
+    }
+  }
+
+  value = @global(rehearsal, body.module, name)
+  is_builtin = rehearsal.project.interpreter.builtins.has(name) and not code.definitions.has(name)
+  if is_builtin and not value.has_code() { :outside("builtins.{name}") } else { value }
+}
+
+// The caller decides whether the value itself counts as seen.
+fn Survey.value(
+  edit self,
+  rehearsal: Rehearsal,
+  code: Source,
+  body: Body,
+  expression: ExpressionId,
+) -> Value {
+  for part in code.expressions[expression].parts() { @see(@value(rehearsal, code, body, part)) }
+  match code.expressions[expression] {
+    :variable(name, _) => @variable(rehearsal, code, body, name)
+    :attribute(owner, name, _) => @attribute(rehearsal, @value(rehearsal, code, body, owner), name)
+    :call(call) => {
+      callee = @value(rehearsal, code, body, call.callee)
+      arguments = call.arguments.map(argument => Passed {
+        passing: argument.passing,
+        value: @value(rehearsal, code, body, argument.value),
+      })
+
+      @call(rehearsal, callee, arguments)
+    }
+    :function(function) => {
+      @define_function(body, expression, function)
+      :foreign(function.name)
+    }
+    :class(class) => {
+      @block(rehearsal, code, Body { ..body, class: class.name }, class.body)
+      :foreign(class.name)
+    }
+    :text(text) => :text(text)
+    else => :unknown
+  }
+}
+
+fn Survey.define_function(edit self, outer: Body, definition: ExpressionId, function: Function) {
+  name = function.name
+  var body = Body { ..outer, block: function.body, class: none }
+  body.functions.push(definition)
+  if name.starts_with("<") { return @due.push(:body(body)) }  // A lambda or a comprehension.
+
+  is_named = outer.class is not none and not is_special(name)
+  @file(
+    "{outer.module}:{outer.class else name}",
+    if is_named { :method(name, body) } else { :body(body) },
+  )
+}
+
+fn Survey.attribute(edit self, rehearsal: Rehearsal, owner: Value, name: Str) -> Value {
+  match owner {
+    :module(module) => @global(rehearsal, module, name)
+    :outside(path) => :outside("{path}.{name}")
+    else => {
+      @see(owner)
+      @use_attribute(rehearsal, name)
+      :member(name)
+    }
+  }
+}
+
+fn Survey.call(edit self, rehearsal: Rehearsal, callee: Value, arguments: [Passed]) -> Value {
+  behavior = if callee is :outside(path) { behavior_of(path) } else { Behavior.unknown }
+  values = values_of(arguments)
+  match (behavior, values) {
+    (:imports_module, _) if imported_name(arguments) is some(module) =>
+      return @load(rehearsal, module)
+    (:imports_top_level, [:text(module)]) => return @load(rehearsal, module)
+    (:imports_module | :imports_top_level, _) => @effects.push(:loads_any(rehearsal.scopes.size))
+    (:gets_attribute, [owner, :text(name), ..]) => return @attribute(rehearsal, owner, name)
+    (:gets_attribute, [owner, ..]) if owner.has_code() => @due.push(:kept(owner.blurred()))
+    else => {}
+  }
+
+  if callee is :unknown { @use_name(no_name) }
+  @see(callee)
+  for value in values { @see(value) }
+  if callee is :outside(name) and not item_givers.has(split_module(name).1) {
+    :foreign(name)
+  } else {
+    :unknown
+  }
+}
