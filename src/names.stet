@@ -129,6 +129,11 @@ pub fn Value.unless_literal(self) -> Value {
   if @is_literal() { :unknown } else { self }
 }
 
+// Keeps it from deciding a condition, for a variable that may have been given any other value.
+pub fn Value.unsettled(take self) -> Value {
+  if self is :function(_) | :method(_, _) | :module(_) { :perhaps(self) } else { @unless_literal() }
+}
+
 // What's known of a value that may be either of these.
 pub fn Value.either(self, other: Value) -> Value {
   if self == other { return self }

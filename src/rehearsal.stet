@@ -101,6 +101,8 @@ type Rehearsal {
     add_result,
     add_risk,
     add_scope,
+    apply_change,
+    apply_early_changes,
     call_getter,
     call_hasattr,
     call_setattr,
@@ -167,6 +169,7 @@ type Rehearsal {
     unknown_item,
     unknown_member,
     unknown_step,
+    unsettle,
     use_again,
     with_cache,
     write_init,

@@ -85,6 +85,14 @@ pub fn Action.expressions(self) -> List<ExpressionId> {
   }
 }
 
+pub fn Action.targets(self) -> List<Target> {
+  match self {
+    :assign(targets, _) | :unpack(targets) | :for_loop(_, targets, _) => targets
+    :within(parts) => parts.targets
+    else => []
+  }
+}
+
 pub fn Action.blocks(self) -> List<BlockId> {
   match self {
     :branch(_, then, otherwise) => [then, otherwise]
@@ -168,7 +176,7 @@ pub type Expression =
   | binding(name: Text, value: ExpressionId)
   | other(parts: List<ExpressionId>)  // Evaluates its parts in order, and gives an unknown value.
 
-// The expressions inside it, unless it's an attribute or a call.
+// The expressions inside it, unless it's an attribute, an item or a call.
 pub fn Expression.parts(self) -> List<ExpressionId> {
   match self {
     :awaited(part)
@@ -178,10 +186,7 @@ pub fn Expression.parts(self) -> List<ExpressionId> {
       | :changed(part)
       | :negation(part)
       | :binding(_, part) => [part]
-    :item(first, second) | :equality(first, second) | :membership(first, second, _) => [
-      first,
-      second,
-    ]
+    :equality(first, second) | :membership(first, second, _) => [first, second]
     :sequence(parts, _) | :set(parts) | :dictionary(parts) | :joined(parts, _) | :other(parts) =>
       parts
     :choice(choice) => [some(choice.test), choice.then, choice.otherwise].filter_map(part => part)

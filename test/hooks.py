@@ -87,7 +87,7 @@ FROM_LIST = ["for hook in H: hook()", "H[0]()", "[hook() for hook in H]", "next(
 FROM_DICT = ["H['db']()", "H.get('db')()", "H.pop('db')()", "for hook in H.values(): hook()"]
 KEEPERS = {
     "H = [load]": FROM_LIST,
-    "H = load, print": FROM_LIST,
+    "H = load, dict": FROM_LIST,
     "H = [*[], load]": FROM_LIST,
     "H = []; H.append(load)": FROM_LIST,
     "H = []; H += [load]": FROM_LIST,
@@ -132,7 +132,9 @@ class Case:
         ending, keeper = chance.choice(list(ENDINGS)), chance.choice(list(KEEPERS))
         has_say = chance.random() < 0.7
         body = chance.choice(ENDINGS[ending] if has_say else [body for body in HARMLESS_BODIES if ending not in body])
-        is_called = chance.random() < 0.8 or "global " in body  # Any call that isn't followed may set a global.
+
+        # NOTES.md lets any call that isn't followed do these, wherever the function is.
+        is_called = chance.random() < 0.8 or body in ("global DB; DB = 1", "cfg.ON = True")
         call = chance.choice(KEEPERS[keeper] if is_called else OTHER_CALLS)
         self.is_in_doubt = has_say and is_called
 

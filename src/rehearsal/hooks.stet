@@ -21,6 +21,8 @@ type Hooks {
   kept: Set<Value> = Set(),
   withheld: Map<CollectionId, List<Value>> = Map(),  // The values of each dict of handlers.
   effects: Map<Effect, Place> = Map(),  // With the first call that may have had each, in order.
+  // Those of modules that haven't been started.
+  early_changes: Map<Text, Map<Change, Place>> = Map(),
   survey: Survey = Survey {},
 }
 
@@ -131,10 +133,58 @@ fn Rehearsal.may_be_hook(self, name: Str) -> Bool {
 }
 
 fn Rehearsal.suppose(edit self, effect: Effect) {
-  _ = @hooks.effects.get_or_insert(effect, @here())
+  place = copy @hooks.effects.get_or_insert(effect, @here())
+  match effect {
+    :changes(module, change) => if @modules.by_name.get(module)?.scope is some(scope) {
+      @apply_change(scope, change, place)
+    } else {
+      @hooks.early_changes.get_or_insert(module, Map())[change] = place
+    }
+    :rebinds(scope, name) => @unsettle(scope, name)
+    :loads(_) | :loads_any(_) => {}
+  }
 }
 
-// The first call that may have kept this cycle from breaking, by loading one of its modules.
+// Called once a module has loaded, since a real run may have loaded it earlier, and then changed
+// it.
+fn Rehearsal.apply_early_changes(edit self, scope: ScopeId) {
+  for change, place in @hooks.early_changes.swap_remove(@scopes[scope].module) else return {
+    @apply_change(scope, change, place)
+  }
+}
+
+fn Rehearsal.apply_change(edit self, scope: ScopeId, change: Change, place: Place) {
+  match change {
+    :sets(name) | :adds_submodule(name) => _ = @scopes[scope].maybe_set.get_or_insert(name, place)
+    :sets_any => {
+      @expose(scope)
+      @expire_literals()
+    }
+  }
+
+  if change is :sets(name) { @unsettle(scope, name) }
+}
+
+// The variable may have been given another value.
+fn Rehearsal.unsettle(edit self, scope: ScopeId, name: Str) {
+  if name == "TYPE_CHECKING" { return }
+
+  edit owner = @scopes[scope]
+  if edit owner.latest_in_doubt.get(name) is some(latest) {
+    latest.value = latest.value.unsettled()
+  }
+
+  if owner.names.values.get(name) is some(value) { owner.names.define(name, value.unsettled()) }
+}
+
+// After a call that may have imported anything, a package may have any of its submodules.
+fn Rehearsal.may_have_submodule(self, scope: ScopeId, name: Str) -> Bool {
+  @find_submodule(@scopes[scope].module, name) is not none
+    and @hooks.effects.any((effect, _) => effect is :loads_any(_))
+}
+
+// The first call that may have kept this cycle from breaking, by loading one of its modules or
+// setting the name.
 fn Rehearsal.first_hook_call(self, scope: ScopeId, finding: Finding) -> Place? {
   (owner, name) = try finding.problem.half_loaded_name()
   half_loaded = if finding.problem is :too_early(_, _) { owner } else { "{owner}.{name}" }
@@ -152,6 +202,10 @@ fn Rehearsal.first_hook_call(self, scope: ScopeId, finding: Finding) -> Place? {
     has_say = match effect {
       :loads(module) => cycle.has(module)
       :loads_any(since) => cycle.any(module => @modules.started(module).scope >= since)
+      :changes(module, :sets_any) => module == @scopes[scope].module
+      :changes(module, :sets(set) | :adds_submodule(set)) =>
+        module == @scopes[scope].module and set == name
+      :rebinds(_, _) => false
     }
 
     if has_say { return place }

@@ -168,6 +168,7 @@ fn Rehearsal.load(edit self, name: Str, location: Location, parent: Str) fails S
   }
 
   @modules.finish(take ticket, :loaded)
+  @apply_early_changes(scope)
   if @doubt is not none or @possible_errors > errors_before { @unsure_loads.add(name) }
 
   // A real run may load it later, or again, when its `import *` would bring more names.

@@ -253,6 +253,7 @@ fn Rehearsal.may_have_unseen(self, scope: ScopeId, name: Str, error: ErrorKind) 
   // A plain folder may only share its name with a library, or be one part of a namespace package.
   if @scopes[scope].file.is_empty() { return true }
   if error is :name_error and @may_have_more_builtins { return true }
+  if @may_have_submodule(scope, name) { return true }
 
   // A module that only may have been loaded may really be loaded later, and take other branches.
   @scopes[scope].made_in_doubt is not none and @definition(scope, name, 1) is not none

@@ -8,6 +8,10 @@ part of rehearsal
 type Effect =
   | loads(module: Text)        // One that hadn't been started.
   | loads_any(since: ScopeId)  // Any module from this scope on.
+  | changes(module: Text, Change)
+  | rebinds(ScopeId, name: Text)  // A call's variable, through nonlocal.
+
+type Change = sets(name: Text) | adds_submodule(name: Text) | sets_any
 
 // A block to survey, and where its variables are.
 type Body {
@@ -39,6 +43,9 @@ type Survey {
   readers: Map<(Text, Text), Set<Lead>> = Map(),
   // What surveyed imports have bound, by module and name.
   imported: Map<(Text, Text), Value> = Map(),
+  // What's done to a value that isn't known may be done to any module that has been passed around.
+  loose_modules: Set<Text> = Set(),
+  loose_changes: Set<Change> = Set(),
   effects: List<Effect> = [],
 }
 
@@ -108,9 +115,15 @@ fn Survey.look_into(edit self, rehearsal: Rehearsal, value: Value) {
     }
     :given_context(inner) | :perhaps(inner) => @see(inner)
     :collection(id) => for handler in rehearsal.hooks.withheld.get(id) else return { @see(handler) }
-    else => for name, member in rehearsal.members_of(value) {
-      if is_special(name) { @due.push(member) } else { @file(name, member) }
+    :module(module) => {
+      @loose_modules.add(module)
+      for change in @loose_changes { @effects.push(:changes(module, change)) }
     }
+    else => {}
+  }
+
+  for name, member in rehearsal.members_of(value) {
+    if is_special(name) { @due.push(member) } else { @file(name, member) }
   }
 }
 
@@ -141,6 +154,7 @@ fn Survey.block(edit self, rehearsal: Rehearsal, code: Source, body: Body, block
 
   for statement in code.blocks[block] {
     for part in statement.action.expressions() { @see(@value(rehearsal, code, body, part)) }
+    for target in statement.action.targets() { @assign(rehearsal, code, body, target) }
     match statement.action {
       :import_module(path, alias) => {
         module = @load(rehearsal, path)
@@ -150,8 +164,13 @@ fn Survey.block(edit self, rehearsal: Rehearsal, code: Source, body: Body, block
         } else {
           module
         }
+
+        @assign(rehearsal, code, body, :variable(alias else top))
       }
-      :import_names(origin, names) => @import_names(rehearsal, body, origin, names)
+      :import_names(origin, names) => {
+        @import_names(rehearsal, body, origin, names)
+        for item in names { @assign(rehearsal, code, body, :variable(item.alias)) }
+      }
       :import_all(origin) => {
         file = rehearsal.project.locate(
           rehearsal.search_path,
@@ -174,10 +193,11 @@ fn Survey.block(edit self, rehearsal: Rehearsal, code: Source, body: Body, block
 fn Survey.load(edit self, rehearsal: Rehearsal, module: Str) -> Value {
   if rehearsal.modules.by_name.has(module) { return :module(module) }
 
-  parent = split_module(module).0
+  (parent, own_name) = split_module(module)
   if not parent.is_empty() { _ = @load(rehearsal, parent) }
   location = rehearsal.project.locate(rehearsal.search_path, module) else return :outside(module)
   @effects.push(:loads(module))
+  if not parent.is_empty() { @effects.push(:changes(parent, :adds_submodule(own_name))) }
   if location.file is some(file) and rehearsal.project.source(file) is some(code) {
     package = if location.folders.is_empty() { parent } else { module }
     @due.push(:body(Body { module, file, package, block: code.body }))
@@ -271,17 +291,27 @@ fn Survey.value(
         value: @value(rehearsal, code, body, argument.value),
       })
 
-      @call(rehearsal, callee, arguments)
+      @call(rehearsal, body.module, callee, arguments)
     }
     :function(function) => {
       @define_function(body, expression, function)
       :foreign(function.name)
     }
     :class(class) => {
-      @block(rehearsal, code, Body { ..body, class: class.name }, class.body)
+      @block(rehearsal, code, Body { ..copy body, class: class.name }, class.body)
       :foreign(class.name)
     }
     :text(text) => :text(text)
+    :item(owner, key) => match (
+      @value(rehearsal, code, body, owner),
+      @value(rehearsal, code, body, key),
+    ) {
+      (:outside("sys.modules"), :text(module)) => @load(rehearsal, module)
+      (collection, _) => {
+        @see(collection)
+        :unknown
+      }
+    }
     else => :unknown
   }
 }
@@ -301,7 +331,10 @@ fn Survey.define_function(edit self, outer: Body, definition: ExpressionId, func
 
 fn Survey.attribute(edit self, rehearsal: Rehearsal, owner: Value, name: Str) -> Value {
   match owner {
-    :module(module) => @global(rehearsal, module, name)
+    :module(module) => {
+      if name == "__dict__" { @change(owner, :sets_any) }
+      @global(rehearsal, module, name)
+    }
     :outside(path) => :outside("{path}.{name}")
     else => {
       @see(owner)
@@ -311,7 +344,13 @@ fn Survey.attribute(edit self, rehearsal: Rehearsal, owner: Value, name: Str) ->
   }
 }
 
-fn Survey.call(edit self, rehearsal: Rehearsal, callee: Value, arguments: [Passed]) -> Value {
+fn Survey.call(
+  edit self,
+  rehearsal: Rehearsal,
+  caller: Str,
+  callee: Value,
+  arguments: [Passed],
+) -> Value {
   behavior = if callee is :outside(path) { behavior_of(path) } else { Behavior.unknown }
   values = values_of(arguments)
   match (behavior, values) {
@@ -321,6 +360,15 @@ fn Survey.call(edit self, rehearsal: Rehearsal, callee: Value, arguments: [Passe
     (:imports_module | :imports_top_level, _) => @effects.push(:loads_any(rehearsal.scopes.size))
     (:gets_attribute, [owner, :text(name), ..]) => return @attribute(rehearsal, owner, name)
     (:gets_attribute, [owner, ..]) if owner.has_code() => @due.push(:kept(owner.blurred()))
+    (:sets_attribute, [owner, name, value]) => {
+      @change(owner, if name is :text(known) { :sets(known) } else { :sets_any })
+      @see(value)
+      return :nothing
+    }
+    (:reaches_names, [:module(module)]) => @change(:module(module), :sets_any)
+    (:reaches_names, []) if callee is :outside("builtins.globals") =>
+      @change(:module(caller), :sets_any)
+    (:runs_text, _) => @change(:module(caller), :sets_any)
     else => {}
   }
 
@@ -331,5 +379,44 @@ fn Survey.call(edit self, rehearsal: Rehearsal, callee: Value, arguments: [Passe
     :foreign(name)
   } else {
     :unknown
+  }
+}
+
+fn Survey.assign(edit self, rehearsal: Rehearsal, code: Source, body: Body, target: Target) {
+  match target {
+    :variable(name) => {
+      if body.functions.is_empty() or body.class is not none or body.has_local(code, name) {
+        return
+      }
+
+      owner = body.scope.map(scope => rehearsal.enclosing_owner(scope, name))
+      if owner is some(scope) and rehearsal.scopes[scope].kind is :call(_) {
+        @watch(rehearsal.scopes[scope].title, name)
+        @effects.push(:rebinds(scope, name))
+      } else {
+        @change(:module(body.module), :sets(name))
+      }
+    }
+    :attribute(owner, name) => if code.expressions[owner] is not :variable("self" | "cls", _) {
+      @change(@value(rehearsal, code, body, owner), :sets(name))
+    }
+    :item(owner, key) => for part in [owner, key] { @see(@value(rehearsal, code, body, part)) }
+  }
+}
+
+fn Survey.change(edit self, owner: Value, change: Change) {
+  modules: List<Text> = match owner {
+    :module(module) => [module]
+    :unknown | :member(_) | :perhaps(_) => {
+      @see(owner)
+      @loose_changes.add(change)
+      @loose_modules.keys()
+    }
+    else => return
+  }
+
+  for module in modules {
+    if change is :sets(name) { @watch(module, name) }
+    @effects.push(:changes(module, change))
   }
 }
