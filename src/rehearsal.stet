@@ -139,6 +139,7 @@ type Rehearsal {
     lose_track,
     mark_open,
     maybe_caught,
+    merge,
     move_to,
     new_collection,
     new_command,

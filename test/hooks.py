@@ -97,6 +97,8 @@ KEEPERS = {
     "H = [functools.partial(load, 1)]": FROM_LIST,
     "def pack(*hooks): return hooks\nH = pack(load)": FROM_LIST,
     "def each(): yield load\nH = list(each())": FROM_LIST,
+    "H = [load if sys.argv else None]": FROM_LIST,
+    "hook = None\nif sys.argv: hook = load\nH = [hook]": FROM_LIST,
     "H = {load}": ["H.pop()()"],
     "H = {'db': load}": FROM_DICT,
     "H = {**{}, 'db': load}": FROM_DICT,
@@ -113,8 +115,10 @@ KEEPERS = {
     "H = collections.namedtuple('Hook', 'run')(load)": ["H.run()"],
     DB + "H = [Db()]": ["for db in H: db.open()"],
     DB + "H = [Db().open]": FROM_LIST,
+    DB + "dbs = [Db()]; H = [dbs[0].open]": FROM_LIST,
+    DB + "def connect():\n    if sys.argv: return Db()\nH = [connect()]": ["H[0].open()", "getattr(H[0], 'open', None)()"],
     DB + "H = {'db': Db}": ["H['db']().open()"],
-    DB + "class App:\n    def __init__(self): self.db = Db()\nH = App()": ["H.db.open()", "db = H.db; db.open()"],
+    DB + "class App:\n    def __init__(self): self.db = Db()\nH = App()": ["H.db.open()", "getattr(H.db, 'OPEN'.lower())()", "db = H.db; db.open()"],
     DB + "class App: db = Db()": ["App.db.open()", "App().db.open()"],
     "class Db:\n    def __enter__(self): load()\n    def __exit__(self, *_): pass\nH = [Db()]": ["with H[0]: pass"],
 }

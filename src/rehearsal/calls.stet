@@ -351,6 +351,7 @@ fn Rehearsal.should_follow(edit self, closure: ClosureId, followed: Followed) ->
 }
 
 fn Rehearsal.add_result(edit self, scope: ScopeId, value: Value) {
-  edit result = @scopes[scope].result
-  result = if result is some(earlier) { earlier.either(value) } else { value }
+  earlier = copy (@scopes[scope].result else value)
+  result = @merge(earlier, value)
+  @scopes[scope].result = result
 }

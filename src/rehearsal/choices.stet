@@ -171,6 +171,9 @@ fn Rehearsal.look_up_item(edit self, id: CollectionId, key: Value) -> Item {
 }
 
 fn Rehearsal.subscript(edit self, owner: Value, key: Value) -> Value fails Stop {
+  // As in `Stack[int]`.
+  if owner is :object(:class(_)) { return @foreign_step("") }
+
   :collection(id) = owner else return @unknown_step()
   match @look_up_item(id, key) {
     :found(value) => value

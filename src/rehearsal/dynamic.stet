@@ -82,7 +82,9 @@ fn Rehearsal.call_getattr(edit self, arguments: [Passed]) -> Value fails Stop {
       }
       none => :perhaps(@namespace_attribute(namespace, name))
     }
-    else => @unknown_step()
+    [:outside(_), _] => @foreign_step("")
+    [_, :text(name), default] if not default.has_code() => @unknown_member(name)
+    else => @unknown_member(computed_name)
   }
 }
 

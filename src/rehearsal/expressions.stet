@@ -154,7 +154,7 @@ fn Rehearsal.choose(edit self, code: Source, choice: Choice) -> Value fails Stop
     if choice.then is none and otherwise is :truth(true) { return otherwise }
   }
 
-  then.either(otherwise)
+  @merge(then, otherwise)
 }
 
 fn Rehearsal.attribute(edit self, owner: Value, name: Str) -> Value fails Stop {

@@ -2,9 +2,10 @@
 // A later call through one may have run them, so nothing is certain that they could have changed.
 part of rehearsal
 
-// What's kept is filed under each name that it could be called by. These two are no attribute's.
-const no_name = ""    // It has everything, for a call such as `hook()` or `HOOKS["db"]()`.
-const any_name = "*"  // It has the functions that are in an attribute whose name isn't known.
+// What's kept is filed under each name that it could be called by. These are no attribute's.
+const no_name = ""  // For a call such as `hook()` or `HOOKS["db"]()`, which may be of anything.
+const any_name = "*"  // For a function that's in an attribute whose name isn't known.
+const computed_name = "?"  // For what getattr gives for a name that isn't known.
 
 // The functions and methods that put their arguments in a collection, or in a callable.
 const item_keepers: List<Text> = [
@@ -33,15 +34,17 @@ fn Rehearsal.keep_hook(edit self, value: Value, attribute: Str = no_name) {
   hook = value.blurred()
   if attribute != no_name and (attribute != any_name or @is_callable(hook)) {
     @hooks.attributes.add(attribute)
-    @hooks.survey.file(attribute, :kept(hook))
+    @hooks.survey.file(attribute, :seen(hook))
   }
 
-  if not hook.has_code() or not @hooks.kept.add(hook) { return }
-  @hooks.survey.file(no_name, :kept(hook))
+  if hook is :unknown or not @hooks.kept.add(hook) { return }
+  @hooks.survey.file(no_name, :seen(hook))
+  @hooks.survey.file(computed_name, :whole(hook))
   for name, _ in @members_of(hook) {
     if name == "__init__" { continue }
     @hooks.methods.add(name)
-    @hooks.survey.file(name, :kept(hook))
+    @hooks.survey.file(name, :seen(hook))
+    @hooks.survey.file("{name}()", :whole(hook))
   }
 }
 
@@ -51,6 +54,13 @@ fn Rehearsal.is_callable(self, value: Value) -> Bool {
     :object(:instance(class, _)) => @find_member(class, "__call__") is some(:function(_))
     else => value.closure() is not none
   }
+}
+
+// Returns what's known of a value that may be either of these. One that's lost counts as kept.
+fn Rehearsal.merge(edit self, first: Value, second: Value) -> Value {
+  merged = first.either(second)
+  if merged is :unknown { @keep_hooks([first, second]) }
+  merged
 }
 
 fn Rehearsal.keep_hooks(edit self, values: [Value]) {
@@ -117,6 +127,9 @@ fn Rehearsal.call_through(edit self, name: Str, arguments: [Passed]) -> Value fa
   if not @hooks.kept.is_empty() {
     var survey = replace(edit @hooks.survey, Survey {})
     survey.use_attribute(self, name)
+
+    // A call of one of an object's own methods stands for them all.
+    if not @project.interpreter.plain_methods.has(name) { survey.use_name("{name}()") }
     for argument in arguments { survey.see(argument.value) }
     effects = survey.finish(self)
     @hooks.survey = survey
@@ -127,7 +140,8 @@ fn Rehearsal.call_through(edit self, name: Str, arguments: [Passed]) -> Value fa
 }
 
 fn Rehearsal.may_be_hook(self, name: Str) -> Bool {
-  @hooks.attributes.has(name)
+  name == computed_name
+    or @hooks.attributes.has(name)
     or @hooks.methods.has(name)
     or (@hooks.attributes.has(any_name) and not @project.interpreter.plain_methods.has(name))
 }

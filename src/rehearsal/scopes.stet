@@ -87,13 +87,18 @@ fn Rehearsal.enclosing_owner(self, scope: ScopeId, name: Str) -> ScopeId {
 fn Rehearsal.define(edit self, name: Str, value: Value) { @define_in(@owner_of(name), name, value) }
 
 fn Rehearsal.define_in(edit self, scope: ScopeId, name: Str, value: Value) {
-  @hooks.survey.note_definition(@scopes[scope].title, name)
+  is_global = @scopes[scope].kind is :module(_)
+  @hooks.survey.note_definition(
+    if is_global { :global(@scopes[scope].module, name) } else { :local(scope, name) }
+  )
+
   if @is_certain_for(scope) {
     @scopes[scope].names.define(name, value)
   } else {
     // If this doesn't run, the name keeps what it had, which may not have been seen.
     may_be_unseen = name != "TYPE_CHECKING"
       and (@scopes[scope].opened_at is not none or @may_have_changed(scope, name))
+    if @scopes[scope].names.values.get(name) is some(earlier) { _ = @merge(copy earlier, value) }
     known = if may_be_unseen { value.unless_literal() } else { value }
     @scopes[scope].names.maybe_define(
       name,

@@ -26,11 +26,13 @@ type Body {
 
 // Something that may have been used.
 type Lead =
-  | kept(Value)  // It may have been called, and so may any of its methods.
-  | seen(Value)  // The same, but just the methods whose names are used.
+  | seen(Value)   // It may have been called, and so may its methods whose names are used.
+  | whole(Value)  // Any of its methods may have been.
   | global(module: Text, name: Text)
   | method(name: Text, Body)  // One of a class that the rehearsal hasn't come to.
   | body(Body)
+
+type Variable = global(module: Text, name: Text) | local(ScopeId, name: Text)
 
 type Survey {
   // The leads that wait for a name to be used. A variable's begins with its owner, as in "ops:run".
@@ -39,8 +41,7 @@ type Survey {
   due: List<Lead> = [],
   done: Set<Lead> = Set(),
   current: Lead = :seen(:unknown),
-  // By the title of a variable's scope, and its name.
-  readers: Map<(Text, Text), Set<Lead>> = Map(),
+  readers: Map<Variable, Set<Lead>> = Map(),
   // What surveyed imports have bound, by module and name.
   imported: Map<(Text, Text), Value> = Map(),
   // What's done to a value that isn't known may be done to any module that has been passed around.
@@ -66,14 +67,13 @@ fn Survey.see(edit self, value: Value) {
   if value.has_code() or value is :collection(_) { @due.push(:seen(value.blurred())) }
 }
 
-fn Survey.watch(edit self, owner: Str, name: Str) {
-  @readers.get_or_insert((copy owner, copy name), Set()).add(@current)
+fn Survey.watch(edit self, variable: Variable) {
+  @readers.get_or_insert(variable, Set()).add(@current)
 }
 
 // What has used a variable is surveyed again after the next call, if that has a new value.
-fn Survey.note_definition(edit self, owner: Str, name: Str) {
-  if @readers.is_empty() { return }
-  for reader in @readers.swap_remove((copy owner, copy name)) else return {
+fn Survey.note_definition(edit self, variable: Variable) {
+  for reader in @readers.swap_remove(variable) else return {
     if @done.swap_remove(reader) { @due.push(reader) }
   }
 }
@@ -84,9 +84,7 @@ fn Survey.finish(edit self, rehearsal: Rehearsal) -> List<Effect> {
     if not @done.add(lead) { continue }
     @current = copy lead
     match lead {
-      :kept(:unknown) => @use_name(no_name)
-      :kept(:member(name)) => @use_name(name)
-      :kept(value) => {
+      :whole(value) => {
         @see(value)
         @due.append(rehearsal.members_of(value).values())
       }
@@ -109,6 +107,8 @@ fn Survey.look_into(edit self, rehearsal: Rehearsal, value: Value) {
       @due.push(:body(rehearsal.body_of(closure)))
       for default in rehearsal.closures[closure].defaults { @see(default) }
     }
+    :unknown => @use_name(no_name)
+    :member(name) => @use_name(name)
     :method(closure, receiver) => {
       @see(:function(closure))
       @see(:object(receiver))
@@ -247,7 +247,7 @@ fn Survey.peek(self, rehearsal: Rehearsal, module: Str, name: Str) -> Value {
 }
 
 fn Survey.global(edit self, rehearsal: Rehearsal, module: Str, name: Str) -> Value {
-  @watch(module, name)
+  if rehearsal.modules.by_name.has(module) { @watch(:global(module, name)) }
   @use_name("{module}:{name}")
   @peek(rehearsal, module, name)
 }
@@ -260,10 +260,10 @@ fn Survey.variable(edit self, rehearsal: Rehearsal, code: Source, body: Body, na
   }
 
   if body.scope is some(scope) {
-    owner = rehearsal.scopes[rehearsal.enclosing_owner(scope, name)]
-    if owner.kind is :call(_) {
-      @watch(owner.title, name)
-      return owner.latest_value(name) else :unknown
+    owner = rehearsal.enclosing_owner(scope, name)
+    if rehearsal.scopes[owner].kind is :call(_) {
+      @watch(:local(owner, name))
+      return rehearsal.scopes[owner].latest_value(name) else :unknown
     }
   }
 
@@ -359,7 +359,8 @@ fn Survey.call(
     (:imports_top_level, [:text(module)]) => return @load(rehearsal, module)
     (:imports_module | :imports_top_level, _) => @effects.push(:loads_any(rehearsal.scopes.size))
     (:gets_attribute, [owner, :text(name), ..]) => return @attribute(rehearsal, owner, name)
-    (:gets_attribute, [owner, ..]) if owner.has_code() => @due.push(:kept(owner.blurred()))
+    (:gets_attribute, [owner, ..]) if owner.has_code() => @due.push(:whole(owner.blurred()))
+    (:gets_attribute, _) => @use_name(computed_name)
     (:sets_attribute, [owner, name, value]) => {
       @change(owner, if name is :text(known) { :sets(known) } else { :sets_any })
       @see(value)
@@ -391,7 +392,7 @@ fn Survey.assign(edit self, rehearsal: Rehearsal, code: Source, body: Body, targ
 
       owner = body.scope.map(scope => rehearsal.enclosing_owner(scope, name))
       if owner is some(scope) and rehearsal.scopes[scope].kind is :call(_) {
-        @watch(rehearsal.scopes[scope].title, name)
+        @watch(:local(scope, name))
         @effects.push(:rebinds(scope, name))
       } else {
         @change(:module(body.module), :sets(name))
@@ -416,7 +417,7 @@ fn Survey.change(edit self, owner: Value, change: Change) {
   }
 
   for module in modules {
-    if change is :sets(name) { @watch(module, name) }
+    if change is :sets(name) { @watch(:global(module, name)) }
     @effects.push(:changes(module, change))
   }
 }
