@@ -1259,3 +1259,34 @@ test "a name that a kept function could supply isn't missing, and other cycles s
       == CommandResult { exit_code: 1, stdout }
   })
 }
+
+test "a parser reads the command line from a list that has been filled" with scenarios {
+  with_tools(() => {
+    files = """
+      ## main.py
+      import argparse, sys
+      def sync(args):
+          import a
+      p = argparse.ArgumentParser()
+      p.add_subparsers(required=True).add_parser("sync").set_defaults(func=sync)
+      argv = []
+      argv.extend(sys.argv[1:])
+      args = p.parse_args(argv)
+      args.func(args)
+      """
+    stdout = """
+      main.py: ok
+      main.py sync: broken cycle
+        main.py:9  __main__         args.func(args)
+        main.py:3  __main__.sync()  import a
+        a.py:1     a                import b
+        b.py:1     b                from a import X
+        ImportError: a is half-loaded, and hasn't defined X yet.
+        Defined so far: nothing
+        X is defined at a.py:2.
+
+      """
+    expect run_with_cycle(files, "--commands work work/main.py")
+      == CommandResult { exit_code: 1, stdout }
+  })
+}
