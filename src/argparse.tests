@@ -234,3 +234,28 @@ test "a subclass of the parser is followed" {
     start + code + "top.add_subparsers().add_parser('x').set_defaults(func=breaks)" + dispatch
   ) == "ok, x: cycle"
 }
+
+test "a list that may have been filled is the command line" {
+  fill = each(
+    "argv.extend(sys.argv[1:])",
+    "argv += sys.argv[1:]",
+    "argv[:] = sys.argv[1:]",
+    "os.fill(argv)",
+  )
+  use = "\nif top.parse_args(argv).command == 'a': breaks()"
+  expect commands_of(start + "argv = []; {fill}" + use) == "ok, a: cycle, b: ok"
+  expect commands_of(start + "argv = []" + use) == "may"
+}
+
+test "asking for help is an exit, and the result of any other list may be used" {
+  reading = each(
+    "args = top.parse_args() if input() else top.parse_args(LIST)",
+    "args, _ = top.parse_known_args(LIST) if input() else top.parse_known_args()",
+    "if input(): args = top.parse_args()\nelse: args = top.parse_args(LIST)",
+  )
+  code = start + "a.set_defaults(func=breaks)\n{reading}\nargs.func(args)"
+  expect commands_of(code.replace("LIST", "['-h']")) == "ok, a: cycle, b: ok"
+  expect commands_of(code.replace("LIST", "['b']")) == "ok, a: may, b: ok"
+  expect commands_of(code.replace("LIST", "['-h']").replace("Parser()", "Parser(add_help=False)"))
+    == "ok, a: may, b: ok"
+}

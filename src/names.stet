@@ -99,6 +99,7 @@ pub fn Value.is_tracked(self) -> Bool {
   self is :parser(_)
     | :subparsers(_)
     | :namespace(_)
+    | :perhaps(:namespace(_))
     | :namespace_dict(_)
     | :command(_)
     | :collection(_)
@@ -138,6 +139,10 @@ pub fn Value.unsettled(take self) -> Value {
 pub fn Value.either(self, other: Value) -> Value {
   if self == other { return self }
   if @blurred() == other.blurred() { return @blurred() }
+
+  // argparse's result may still lead to the chosen handler.
+  if self is :namespace(id) | :perhaps(:namespace(id)) { return :perhaps(:namespace(id)) }
+  if other is :namespace(id) | :perhaps(:namespace(id)) { return :perhaps(:namespace(id)) }
   if @is_foreign() and other.is_foreign() { :foreign("") } else { :unknown }
 }
 

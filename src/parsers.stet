@@ -8,6 +8,7 @@ pub data Parser {
   subparsers: Subparsers? = none,
   defaults: Map<Text, Default> = Map(),
   options: Set<Text> = Set(),  // The dest of each option and other argument.
+  has_help: Bool = true,
   has_unnamed_options: Bool = false,
   has_unnamed_defaults: Bool = false,
   has_own_class: Bool = false,  // Its subcommands' parsers are of a class of the project's.

@@ -153,6 +153,7 @@ type Rehearsal {
     note_other_part,
     open,
     outside_module,
+    possible_attribute,
     possible_error,
     reach_yield,
     release_handlers,

@@ -11,6 +11,10 @@ fn Rehearsal.new_parser(edit self, arguments: [Passed]) -> ParserId {
 
 fn Rehearsal.add_parents(edit self, parser: ParserId, arguments: [Passed]) {
   if has_unpacked(arguments) { @parsers[parser].has_unpacked = true }
+  if keyword(arguments, "add_help") is some(option) and option.is_true() != true {
+    @parsers[parser].has_help = false
+  }
+
   given = keyword(arguments, "parents") else return
   for parent in @written_items(given) else [Value.unknown] {
     if @library_part(parent) is :parser(id) {
@@ -123,7 +127,15 @@ fn Rehearsal.add_parser(edit self, outer: ParserId, arguments: [Passed]) -> Pars
 }
 
 fn Rehearsal.parse(edit self, top: ParserId, arguments: [Passed]) -> Value fails Stop {
-  words = @command_line(arguments) else return :unknown
+  words = @command_line(arguments) else {
+    written = @written_items(argument(arguments, 0, "args") else panic("it's written out"))
+    if @parsers[top].has_help and written is some([:text("-h" | "--help"), ..]) {
+      fail @raised(:outside(system_exit))
+    }
+
+    return :unknown
+  }
+
   @menus.offer(@parsers[top].menu, words)
 
   var chosen: List<Parser> = [@parsers[top]]
@@ -190,4 +202,17 @@ fn Rehearsal.namespace_attribute(edit self, namespace: NamespaceId, name: Str) -
   if name == "__dict__" { return :namespace_dict(namespace) }
   if @namespaces[namespace].absent.has(name) { fail no_handler("builtins.AttributeError") }
   copy (@namespaces[namespace].values.get(name) else return @unknown_member(name))
+}
+
+// An attribute of what may be this result, or may be another.
+fn Rehearsal.possible_attribute(edit self, namespace: NamespaceId, name: Str) -> Value {
+  unknown = @unknown_member(name)
+  :perhaps(@namespaces[namespace].values.get(name) else return unknown)
+}
+
+// The result that's in this tuple, if it's one such as parse_known_args returns.
+fn Rehearsal.known_args(self, pair: Value) -> NamespaceId? {
+  [:namespace(namespace) | :perhaps(:namespace(namespace)), _] =
+    try @tuple_items(pair) else return none
+  namespace
 }

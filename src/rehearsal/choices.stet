@@ -18,7 +18,7 @@ fn Rehearsal.new_collection(
   take kind: CollectionKind,
   take items: List<Value>,
 ) -> Value {
-  if @words is none or items.is_empty() { return :unknown }
+  if @words is none or (items.is_empty() and kind is not :list) { return :unknown }
   @collections.push(Collection { kind, items, scope: @stack.last()?.scope else return :unknown })
   :collection(@collections.size - 1)
 }
@@ -154,6 +154,15 @@ fn Rehearsal.find_item(self, collection: Collection, key: Value) -> Item {
 
 // What the choice selects counts as the choice too.
 fn Rehearsal.look_up_item(edit self, id: CollectionId, key: Value) -> Item {
+  if key is :perhaps(inner) {
+    @release_handlers(id)
+    return if @look_up_item(id, inner) is :found(value) {
+      :found(:perhaps(value))
+    } else {
+      :unknown
+    }
+  }
+
   if key.is_unknown() { return :unknown }
 
   is_chosen = @is_choice(key) or @choices.has(:collection(id))

@@ -72,7 +72,9 @@ fn Rehearsal.evaluate(edit self, code: Source, expression: ExpressionId) -> Valu
       items = @evaluate_all(code, parts)
       @keep_hooks(items)
       classes = as_tuple(items)
-      if classes is :unknown {
+
+      // An empty list may be filled later.
+      if classes is :unknown or (items.is_empty() and not is_tuple and @words is not none) {
         @new_collection(if is_tuple { :tuple } else { :list }, items)
       } else {
         classes
@@ -154,6 +156,8 @@ fn Rehearsal.choose(edit self, code: Source, choice: Choice) -> Value fails Stop
     if choice.then is none and otherwise is :truth(true) { return otherwise }
   }
 
+  if then.is_tracked() and second.sure_end() is not none { return then }
+  if otherwise.is_tracked() and first.sure_end() is not none { return otherwise }
   @merge(then, otherwise)
 }
 
@@ -183,6 +187,7 @@ fn Rehearsal.attribute(edit self, owner: Value, name: Str) -> Value fails Stop {
     :exit_stack(stack) => :exit_stack_method(stack, name)
     :parser(parser) | :subparsers(parser) => :parser_method(parser, name)
     :namespace(namespace) => @namespace_attribute(namespace, name)
+    :perhaps(:namespace(namespace)) => @possible_attribute(namespace, name)
     :command(command) => :command_method(command, name)
     :collection(_) | :namespace_dict(_) => @collection_method(owner, name)
     :text(_) if name == "join" and @words is not none => :outside("builtins.str.join")
