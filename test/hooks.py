@@ -111,6 +111,7 @@ KEEPERS = {
     "class App: pass\nH = App(); H.run = load": ["H.run()"],
     "class App: pass\nH = App(); setattr(H, 'RUN'.lower(), load)": ["H.run()"],
     HOOK + "H = Hook(load)": ["H.run()"],
+    HOOK.replace("object", "object = dataclasses.field()") + "H = Hook(run=load)": ["H.run()"],
     HOOK + "H = [Hook(run=load)]": ["H[0].run()"],
     "H = collections.namedtuple('Hook', 'run')(load)": ["H.run()"],
     DB + "H = [Db()]": ["for db in H: db.open()"],

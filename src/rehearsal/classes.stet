@@ -159,9 +159,8 @@ fn Rehearsal.member(edit self, receiver: Receiver, name: Str, after: ClassId? = 
     :post_init_caller(none) if is_instance => :post_init_caller(receiver)
     :outside(path) if is_instance and path == suppress_init => :suppress_init(receiver)
     :object(:instance(_, _)) => :member(name)  // It may be a descriptor of the project's own.
-    :foreign(_) => @foreign_step(name)
     :unknown if after is not none => @foreign_step(name)
-    :unknown | :member(_) => @unknown_member(name)
+    :unknown | :member(_) | :foreign(_) => @unknown_member(name)
     :perhaps(_) if is_unknown => :perhaps(:member(name))
     else => found
   }
