@@ -259,3 +259,28 @@ test "asking for help is an exit, and the result of any other list may be used" 
   expect commands_of(code.replace("LIST", "['-h']").replace("Parser()", "Parser(add_help=False)"))
     == "ok, a: may, b: ok"
 }
+
+test "argparse can be imported by a star, or beside a library that stands in for it" {
+  importing = each(
+    "from argparse import *",
+    "try: from other import ArgumentParser\nexcept ImportError: from argparse import ArgumentParser",
+    "try: from argparse import ArgumentParser\nexcept ImportError: ArgumentParser = None",
+  )
+  code = "{importing}\n" + start.replace("argparse.", "") + "a.set_defaults(func=breaks)"
+  expect commands_of(code + dispatch) == "ok, a: cycle, b: ok"
+}
+
+test "a parser and its result are followed through a class's attribute and a wrapper's arguments" {
+  code = """
+    def logged(f): return lambda *args, **kwargs: f(*args, **kwargs)
+    class Tool:
+      @classmethod
+      def build(cls): cls.parser = top
+    Tool.build()
+    logged(lambda _, parser: parser.set_defaults(func=breaks))(1, a)
+    args = logged(logged(lambda parser: parser.parse_args()))(PASSED)
+    logged(lambda args: args.func())(args)
+    """
+  expect commands_of(start + code.replace("PASSED", each("Tool.parser", "parser=Tool().parser")))
+    == "ok, a: cycle, b: ok"
+}

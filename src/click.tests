@@ -148,3 +148,9 @@ test "an instance of the project's own class of group is noted, and its commands
   expect commands_of(code + "cli.add_command(own)\ncli()")
     == "ok (unlisted at 7), own: ok, own a: cycle"
 }
+
+test "click can be imported in place of rich_click" {
+  importing = "try: import rich_click as click\nexcept ImportError: import click\n"
+  expect commands_of(importing + start.replace("import click, ", "import ") + command_a + "cli()")
+    == "ok, a: cycle"
+}

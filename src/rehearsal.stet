@@ -153,6 +153,7 @@ type Rehearsal {
     note_other_part,
     open,
     outside_module,
+    pass_on_extras,
     possible_attribute,
     possible_error,
     reach_yield,

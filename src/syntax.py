@@ -560,7 +560,7 @@ class Translator:
         self.scopes.append(Scope("function"))
         self.scopes[-1].is_getattr = name == "__getattr__" and len(self.scopes) == 2
         self.scopes[-1].assigned += [each.arg for each in declared]
-        rest = signature.vararg and signature.vararg.arg
+        rest = [each and each.arg for each in (signature.vararg, signature.kwarg)]
         return self.finish_function(name, parameters, rest, evaluated, body, isinstance(node, ast.AsyncFunctionDef))
 
     def finish_function(self, name, parameters, rest, annotations, nodes, is_lazy):
@@ -572,7 +572,8 @@ class Translator:
         function = Function(
             name=name,
             parameters=parameters,
-            rest=rest,
+            rest=rest[0],
+            rest_by_name=rest[1],
             annotations=annotations,
             body=body,
             locals=local_names,
@@ -601,7 +602,7 @@ class Translator:
         self.scopes.append(Scope("comprehension"))
         self.scopes[-1].assigned.append(".0")
         is_lazy = isinstance(node, ast.GeneratorExp)
-        call = self.call_with(self.finish_function("<comprehension>", [], None, [], body, is_lazy), argument, line)
+        call = self.call_with(self.finish_function("<comprehension>", [], [None, None], [], body, is_lazy), argument, line)
         return call if is_lazy else self.add(Expression.comprehension(call))
 
     def binding(self, name, value, line):

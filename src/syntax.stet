@@ -208,6 +208,7 @@ pub data Function {
   name: Text,
   parameters: List<Parameter>,  // These leave out *args and **kwargs, which are just locals.
   rest: Text?,                  // The name of its *args.
+  rest_by_name: Text?,          // That of its **kwargs.
   annotations: List<ExpressionId>,
   body: BlockId,
   locals: Set<Text>,

@@ -129,10 +129,12 @@ fn Rehearsal.after_signature(
 
 fn Rehearsal.evaluate_arguments(edit self, code: Source, arguments: [Argument]) -> List<Passed>
     fails Stop {
-  arguments.map(argument => Passed {
+  passed = arguments.map(argument => Passed {
     passing: argument.passing,
     value: @evaluate(code, argument.value),
   })
+
+  if has_unpacked(passed) { passed.flat_map(argument => @spread(argument)) } else { passed }
 }
 
 fn Rehearsal.evaluate_call(edit self, code: Source, call: Call) -> Value fails Stop {
@@ -228,6 +230,7 @@ fn Rehearsal.call_body(edit self, closure: ClosureId, arguments: [Passed]) -> Va
   scope = @add_scope(@closures[closure].scope, "{name}()", :call(closure))
   @scopes[scope].names = bind(@function_of(closure), @closures[closure].defaults, arguments)
   @keep_extra_arguments(closure, arguments)
+  if @words is not none { @pass_on_extras(closure, scope, arguments) }
 
   if @function_of(closure).is_lazy { :paused(closure, scope) } else { @run_call(closure, scope) }
 }

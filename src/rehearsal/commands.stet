@@ -85,3 +85,89 @@ fn Rehearsal.kept_value(self, instance: InstanceId, name: Str) -> Value? {
   kept = try @kept.get((instance, name))
   if @library_part(kept.value).is_tracked() { kept.value } else { none }
 }
+
+// Whether it's a parser, a group or the like, and not just a collection that might hold one.
+fn Rehearsal.is_about_commands(self, value: Value) -> Bool {
+  value is not :collection(_) and @library_part(value).is_tracked()
+}
+
+// Of the names that an `import *` of this library gives, those that are followed.
+fn starred_names(library: Str) -> List<Text> {
+  match library {
+    "argparse" => ["ArgumentParser"]
+    "click" => [
+      "Command", "CommandCollection", "Group", "argument", "command", "confirmation_option",
+      "group", "help_option", "make_pass_decorator", "option", "pass_context", "pass_obj",
+      "password_option", "version_option",
+    ]
+    else => []
+  }
+}
+
+fn is_command_library(value: Value) -> Bool {
+  value is :outside(path) and path.cut('.').0 is "argparse" | "click"
+}
+
+// If a variable may be argparse's or click's, or else another library's or None, it's taken for
+// theirs. The other is likely to stand in for it, as rich_click does.
+fn Rehearsal.fallback(self, scope: ScopeId, name: Str, value: Value) -> Value? {
+  if @words is none { return none }
+
+  earlier = try @scopes[scope].names.values.get(name)
+  if stands_in_for(earlier, value) { return value }
+  if stands_in_for(value, earlier) { earlier } else { none }
+}
+
+fn stands_in_for(other: Value, library: Value) -> Bool {
+  is_command_library(library)
+    and not is_command_library(other)
+    and other is :outside(_) | :foreign(_) | :nothing
+}
+
+// A wrapper's *args and **kwargs hold the parsers and the like that it's given, and nothing else.
+fn Rehearsal.pass_on_extras(edit self, closure: ClosureId, scope: ScopeId, arguments: [Passed]) {
+  if not arguments.any(argument => @is_about_commands(argument.value)) { return }
+
+  function = copy @function_of(closure)
+  sure = arguments.find_where(argument => argument.passing is :unpacked) else arguments.size
+  items = values_of(
+    extra_arguments(function, arguments[..sure])
+      .filter(argument => argument.passing is :by_position)
+  )
+  if function.rest is some(name) and items.any(item => @is_about_commands(item)) {
+    rest = @new_collection(:tuple, items.map(item => @if_about_commands(item)))
+    @scopes[scope].names.define(name, rest)
+  }
+
+  named = extra_arguments(function, arguments)
+    .filter(argument => argument.passing is :by_name(_) and @is_about_commands(argument.value))
+  if function.rest_by_name is some(name) and not named.is_empty() {
+    rest = @new_dict(named.flat_map(argument => name_and_value(argument)))
+    @scopes[scope].names.define(name, rest)
+  }
+}
+
+fn Rehearsal.if_about_commands(self, value: Value) -> Value {
+  if @is_about_commands(value) { value } else { :unknown }
+}
+
+// Takes the parsers and the like out of an argument that's unpacked, which may have more items.
+fn Rehearsal.spread(self, argument: Passed) -> List<Passed> {
+  var all = List<Passed>()
+  if argument is Passed { passing: :unpacked, value: :collection(id) }
+      and @state_of(id) is :intact {
+    items = @collections[id].items
+    if @collections[id].kind is :dict(values) {
+      for at, value in values {
+        if items[at] is :text(name) and @is_about_commands(value) {
+          all.push(Passed { passing: :by_name(name), value })
+        }
+      }
+    } else if @collections[id].kind is not :set and items.any(item => @is_about_commands(item)) {
+      all = items.map(item => Passed { passing: :by_position, value: @if_about_commands(item) })
+    }
+  }
+
+  all.push(argument)
+  all
+}

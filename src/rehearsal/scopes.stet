@@ -94,6 +94,9 @@ fn Rehearsal.define_in(edit self, scope: ScopeId, name: Str, value: Value) {
 
   if @is_certain_for(scope) {
     @scopes[scope].names.define(name, value)
+  } else if @fallback(scope, name, value) is some(library) {
+    @scopes[scope].names.define(name, library)
+    @scopes[scope].latest_in_doubt[name] = DoubtfulValue { value, doubt: @doubt?.number }
   } else {
     // If this doesn't run, the name keeps what it had, which may not have been seen.
     may_be_unseen = name != "TYPE_CHECKING"

@@ -9,7 +9,16 @@ type RestOfModule { module: Str, file: Str, package: Str, line_reached: Int }
 
 fn Rehearsal.run_import_all(edit self, origin: Origin) fails Stop {
   scope = @module_scope()
-  :module(module) = @import_origin(origin) else return @open(scope)
+  imported = @import_origin(origin)
+  :module(module) = imported else {
+    @open(scope)
+    if imported is :outside(library) and @words is not none {
+      for name in starred_names(library) { @define(name, :outside("{library}.{name}")) }
+    }
+
+    return
+  }
+
   source = @modules.started(module).scope
   names = @scopes[source].names
 

@@ -250,7 +250,12 @@ fn Rehearsal.set_attribute(edit self, owner: Value, name: Str, value: Value) {
 
     // Instances have no state here, so the attribute becomes unknown for the whole class.
     :object(receiver) => {
-      @define_in(@classes[receiver.class_id()].scope, name, :unknown)
+      is_followed = receiver is :class(_) and @is_about_commands(value)
+      @define_in(
+        @classes[receiver.class_id()].scope,
+        name,
+        if is_followed { value } else { :unknown },
+      )
       if @words is not none { @keep(receiver, name, value) }
     }
     :function(_) if name == "__name__" => {
