@@ -284,3 +284,11 @@ test "a parser and its result are followed through a class's attribute and a wra
   expect commands_of(start + code.replace("PASSED", each("Tool.parser", "parser=Tool().parser")))
     == "ok, a: cycle, b: ok"
 }
+
+test "a parser that's lost sight of is noted if it may read a subcommand" {
+  lost = "tops = \{}; tops[1] = top\n"
+  expect commands_of(start + lost + "tops[1].parse_args()") == "ok (unlisted at 8)"
+  expect commands_of(start + lost + "tops[1].parse_args(['a'])") == "ok"
+  expect commands_of(start + lost + "tops[1].parse_known_args()" + dispatch) == "ok, a: ok, b: ok"
+  expect commands_of("import argparse\n[argparse.ArgumentParser()].pop().parse_args()") == "ok"
+}

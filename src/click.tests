@@ -154,3 +154,29 @@ test "click can be imported in place of rich_click" {
   expect commands_of(importing + start.replace("import click, ", "import ") + command_a + "cli()")
     == "ok, a: cycle"
 }
+
+test "a command can be put in a group's dict of commands" {
+  expect commands_of(start + "cli.commands['b'] = click.command()(breaks)\ncli()") == "ok, b: cycle"
+}
+
+test "a collection of groups is noted, and so is a group that's called after it was lost sight of" {
+  code = each(
+    "click.CommandCollection(sources=[cli])()",
+    "click.command(cls=click.CommandCollection, sources=[cli])(works)()",
+    "groups = \{}; groups[1] = cli\ngroups[1]()",
+  )
+  expect commands_of(start + command_a + code) == "ok (unlisted at 8)"
+  expect commands_of(start + command_a + "groups = [cli]\ngroups.sort()") == "ok"
+}
+
+test "names that only look like a group's aren't noted" {
+  code = """
+    import click
+    class Shell:
+      def __init__(self): self.commands = \{}; self.commands['x'] = print
+    Shell().run()
+    for match in input(): match.group(1)
+    click.command()(lambda: None)()
+    """
+  expect commands_of(code) == "ok"
+}

@@ -14,7 +14,9 @@ pub type Menus {
   gaps: List<Gap> = [],
   entries: List<Map<Text, Entry>> = [],
   pub readonly offered: Set<Text> = Set(),  // The words that could come next on the command line.
-  pub readonly gaps_met: List<Place> = [],  // Those in or below a menu that has been offered.
+  is_taken: Bool = false,  // The command line has been read by what it's meant for.
+  lost_reading: Place? = none,  // The first line where one that was lost sight of may have read it.
+  gaps_met: List<Place> = [],  // Those in or below a menu that has been offered.
 }
 
 pub fn Menus.new() -> Menus { Menus {} }
@@ -32,6 +34,20 @@ pub fn Menus.add_gap(edit self, menu: MenuId?, take place: Place) {
   @gaps.push_unique(Gap { menu, place })
 }
 
+pub fn Menus.take_command_line(edit self) { @is_taken = true }
+
+// Returns whether it's the first.
+pub fn Menus.add_lost_reading(edit self, take place: Place) -> Bool {
+  if @lost_reading is not none { return false }
+  @lost_reading = place
+  true
+}
+
+// Whether this line has kept subcommands of the command line from being listed.
+pub fn Menus.hides_subcommands(self, place: Place) -> Bool {
+  @gaps_met.has(place) or (@lost_reading == place and not @is_taken)
+}
+
 pub fn Menus.names(self, menu: MenuId) -> List<Text> { @entries[menu].keys() }
 
 pub fn Menus.find(self, menu: MenuId, name: Str) -> Entry? { copy (try @entries[menu].get(name)) }
@@ -44,6 +60,9 @@ pub fn Menus.offer(edit self, top: MenuId, words: [Text]) {
       @gaps_met.push_unique(gap.place)
     }
   }
+
+  // A parser that has no subcommands may only be reading a few options first.
+  if not @entries[top].is_empty() or not @gaps_met.is_empty() { @take_command_line() }
 
   var menu = top, passed = Set<MenuId>()
   for word in words {

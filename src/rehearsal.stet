@@ -73,9 +73,11 @@ type Rehearsal {
   library_parts: Map<InstanceId, Value> = Map(),
   kept: Map<(InstanceId, Text), DoubtfulValue> = Map(),  // What instances' attributes were given.
   collections: List<Collection> = [],
-  choices: Set<Value> = Set(),         // The values that count as the choice of a subcommand.
+  choices: Set<Value> = Set(),  // The values that count as the choice of a subcommand.
   may_have_subcommands: Bool = false,  // A place for them has been made.
-  are_words_taken: Bool = false,       // They have named subcommands of a parser or a group.
+  has_click: Bool = false,  // It has been imported.
+  group_lost_at: Place? = none,  // Where one of click's was first put where it may not be followed.
+  are_words_taken: Bool = false,  // They have named subcommands of a parser or a group.
   hooks: Hooks = Hooks {},
   risks: List<Risk> = [],
   notes: List<Note> = [],
@@ -136,6 +138,7 @@ type Rehearsal {
     keep_hooks,
     let_go,
     look_up_item,
+    lose_group,
     lose_track,
     mark_open,
     maybe_caught,
@@ -150,7 +153,10 @@ type Rehearsal {
     note_caught,
     note_gap,
     note_library,
+    note_new_commands,
     note_other_part,
+    note_stray_call,
+    note_stray_commands,
     open,
     outside_module,
     pass_on_extras,
@@ -252,9 +258,10 @@ pub fn rehearse(project: Project, launch: Launch) -> Outcome {
   }
 
   // Subcommands only matter if their parser or group has read the command line.
-  gaps = rehearsal.menus.gaps_met
-  notes =
-    rehearsal.notes.filter(note => note.remark is not :unlisted_subcommands or gaps.has(note.place))
+  notes = rehearsal.notes.filter(
+    note => note.remark is not :unlisted_subcommands
+      or rehearsal.menus.hides_subcommands(note.place)
+  )
   Outcome {
     verdict,
     notes,

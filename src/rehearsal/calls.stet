@@ -152,6 +152,7 @@ fn Rehearsal.evaluate_call(edit self, code: Source, call: Call) -> Value fails S
 }
 
 fn Rehearsal.call(edit self, callee: Value, arguments: [Passed]) -> Value fails Stop {
+  if @words is not none and callee.is_unknown() { @note_stray_call(callee, arguments) }
   match callee {
     :function(closure) => @call_function(closure, arguments)
     :method(closure, receiver) => @call_function(closure, preceded_by(:object(receiver), arguments))

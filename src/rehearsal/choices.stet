@@ -7,6 +7,7 @@ type Collection {
   items: List<Value>,  // A dict's are its keys.
   scope: ScopeId,      // Where it was written.
   state: CollectionState = :intact,
+  menu: MenuId? = none,  // That of the click group that has this dict as its commands.
 }
 
 type CollectionKind = tuple | list | set | dict(values: List<Value>)
@@ -42,6 +43,7 @@ fn Rehearsal.hash_keys(edit self, keys: [Value]) {
 }
 
 fn Rehearsal.change(edit self, value: Value) {
+  @note_new_commands(value)
   if value is :namespace_dict(namespace) { @namespaces[namespace].open() }
   if value is :collection(id) and @collections[id].kind is not :tuple {
     @collections[id].state = :changed

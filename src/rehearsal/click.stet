@@ -18,7 +18,9 @@ fn click_name(path: Str) -> Str? {
   (try path.strip_prefix("click.")).trim_prefix("core.").trim_prefix("decorators.")
 }
 
-fn is_group_class(path: Str) -> Bool { click_name(path) is some("Group" | "MultiCommand") }
+fn is_group_class(path: Str) -> Bool {
+  click_name(path) is some("CommandCollection" | "Group" | "MultiCommand")
+}
 
 // It isn't in click. It stands for the decorator that `option` and the like return.
 const parameter_decorator = "click.add_parameter"
@@ -29,11 +31,12 @@ fn Rehearsal.call_click(edit self, name: Str, arguments: [Passed]) -> Value fail
   match name {
     "command" | "group" =>
       @decorate(CommandMaker { arguments, is_group: name == "group", owner: none })
-    "Command" | "Group" => {
+    "Command" | "CommandCollection" | "Group" => {
       body = keyword(arguments, "callback") else Value.nothing
-      :command(
-        @new_command(CommandMaker { arguments, is_group: name == "Group", owner: none }, body)
-      )
+      command =
+        @new_command(CommandMaker { arguments, is_group: name != "Command", owner: none }, body)
+      if name == "CommandCollection" { @note_gap(@commands[command].menu) }
+      :command(command)
     }
     "argument" | "option" | "confirmation_option" | "help_option" | "password_option"
       | "version_option" => :outside(parameter_decorator)
@@ -80,7 +83,9 @@ fn Rehearsal.new_command(edit self, maker: CommandMaker, body: Value) -> Command
   if maker.owner is some(group) { @add_command(group, :command(id), :nothing) }
   if is_group {
     @may_have_subcommands = true
-    if class is not :nothing | :outside(_) { @note_gap(menu) }
+    is_plain =
+      class is :nothing or class is :outside(path) and click_name(path) != "CommandCollection"
+    if not is_plain { @note_gap(menu) }
     @add_listed_commands(id, keyword(arguments, "commands") else return id)
   }
 
@@ -97,6 +102,7 @@ fn command_name(function: Str) -> Text {
 fn Rehearsal.add_listed_commands(edit self, group: CommandId, listed: Value) {
   items = @written_items(listed) else return @note_gap(@commands[group].menu)
   if listed is :collection(id) and @collections[id].kind is :dict(commands) {
+    @collections[id].menu = @commands[group].menu
     for at, command in copy commands { @add_command(group, command, items[at]) }
   } else {
     for command in items { @add_command(group, command, :nothing) }
@@ -123,6 +129,35 @@ fn Rehearsal.add_command(edit self, group: CommandId, added: Value, given_name: 
     value: if may_keep_earlier { :perhaps(command) } else { command },
     menu: inner,
   })
+}
+
+fn Rehearsal.is_group(self, value: Value) -> Bool {
+  not @commands.is_empty()
+    and @library_part(value) is :command(id) | :perhaps(:command(id))
+    and @commands[id].is_group
+}
+
+// This line may give commands to a group that was lost sight of, or whose making wasn't followed.
+fn Rehearsal.note_stray_commands(edit self) {
+  if @commands.any(command => command.is_group) {
+    if @group_lost_at is not none { @note_gap(none) }
+  } else if @has_click {
+    @lose_group()
+  }
+}
+
+fn Rehearsal.lose_group(edit self) {
+  if @group_lost_at is none { @group_lost_at = @here() }
+}
+
+// Called where a value's items may be changed, in case it's a group's dict of commands.
+fn Rehearsal.note_new_commands(edit self, dict: Value) {
+  match dict {
+    :command_method(group, "commands") => @note_gap(@commands[group].menu)
+    :collection(id) => if @collections[id].menu is some(menu) { @note_gap(menu) }
+    :member("commands") => @note_stray_commands()
+    else => {}
+  }
 }
 
 fn Rehearsal.call_command(edit self, command: CommandId, method: Str, arguments: [Passed]) -> Value
@@ -158,7 +193,11 @@ fn Rehearsal.run_main(edit self, command: CommandId, arguments: [Passed]) fails 
     }
   }
 
-  if invocation.top is not none { @menus.offer(menu, invocation.words) }
+  if invocation.top is not none {
+    @menus.offer(menu, invocation.words)
+    @menus.take_command_line()
+  }
+
   exits = (keyword(arguments, "standalone_mode") else Value.truth(true)).is_true() == true
   @invoke(:command(command), invocation, 0) catch stop {
     (:raised(exception) | :dead_end(:raises(exception))) = stop else fail stop

@@ -16,13 +16,50 @@ fn Rehearsal.note_gap(edit self, menu: MenuId?) {
   @note(:unlisted_subcommands)
 }
 
+// Called for a call of something unknown, which may be a parser or a group that was lost sight of.
+fn Rehearsal.note_stray_call(edit self, callee: Value, arguments: [Passed]) {
+  name = if callee is :member(own) | :foreign(own) { own[..] } else { no_name }
+  may_be_own = callee is not :foreign(_)
+  if name is "add_command" | "command" | "group"
+      and arguments.first() is some(first)
+      and (first.value is :command(_)
+        or (first.passing is :by_position and first.value.has_code())) {
+    return @note_stray_commands()
+  }
+
+  place = if name.starts_with("parse_") and name.ends_with("_args") {
+    if @command_line(arguments) is none { return }
+    if not @may_have_subcommands and not (may_be_own and @mentions_subparsers()) { return }
+    @here()
+  } else {
+    if not may_be_own or @project.interpreter.plain_methods.has(name) { return }
+    @group_lost_at else return
+  }
+
+  if @menus.add_lost_reading(place) {
+    @notes.push_unique(Note { place, remark: :unlisted_subcommands })
+  }
+}
+
+// The code that makes a parser may not have been followed, as with a dataclass's default_factory.
+fn Rehearsal.mentions_subparsers(self) -> Bool {
+  @modules.by_name.any((_, module) => {
+    @project.source(module.location.file else "") is some(code)
+      and code.expressions.any(expression => expression is :attribute(_, "add_subparsers", _))
+  })
+}
+
 // Called for a value that's given to code that isn't followed, and which may add to it.
 fn Rehearsal.let_go(edit self, value: Value) {
+  @note_new_commands(value)
   match value {
     :parser(parser) => @parsers[parser].has_unnamed_options = true
     :subparsers(parser) => @note_gap(@parsers[parser].menu)
     :namespace(namespace) | :namespace_dict(namespace) => @namespaces[namespace].absent.clear()
-    :command(command) if @commands[command].is_group => @note_gap(@commands[command].menu)
+    :command(command) if @commands[command].is_group => {
+      @lose_group()
+      @note_gap(@commands[command].menu)
+    }
     :collection(id) => {
       @collections[id].let_go()
       @release_handlers(id)

@@ -12,14 +12,18 @@ fn Rehearsal.expose_running_modules(edit self) {
 }
 
 // `globals()[key] = value` keeps no way to change other names later.
-fn Rehearsal.set_item(edit self, code: Source, owner: ExpressionId, key: ExpressionId) fails Stop {
+fn Rehearsal.set_item(edit self, code: Source, owner: ExpressionId, key: ExpressionId, value: Value)
+    fails Stop {
   is_global = code.expressions[owner] is :call(call)
     and call.arguments.is_empty()
     and code.expressions[call.callee] is :variable(_, _)
     and @evaluate(code, call.callee) is :outside(path)
     and behavior_of(path) is :reaches_names
-  if not is_global { @change(@evaluate(code, owner)) }
+  collection = if is_global { Value.unknown } else { @evaluate(code, owner) }
+  if collection is not :command_method(_, "commands") { @change(collection) }
   name = @evaluate(code, key)
+  if collection is :command_method(group, "commands") { @add_command(group, value, name) }
+  @keep_hook(value)
   _ = @unknown_step()
   if not is_global { return @expire_literals(name) }
 

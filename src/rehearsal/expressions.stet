@@ -198,6 +198,7 @@ fn Rehearsal.attribute(edit self, owner: Value, name: Str) -> Value fails Stop {
 }
 
 fn Rehearsal.unknown_attribute(edit self, owner: Value, name: Str) -> Value {
+  if name is "setdefault" | "update" { @note_new_commands(owner) }
   if owner.is_literal() or (owner is :foreign(_) and not @hooks.attributes.has(name)) {
     @foreign_step(name)
   } else {

@@ -28,6 +28,8 @@ type Hooks {
 }
 
 fn Rehearsal.keep_hook(edit self, value: Value, attribute: Str = no_name) {
+  if @is_group(value) { @lose_group() }
+
   // What isn't known may be something that was kept earlier, under another name.
   if not value.has_code() and value is not :unknown | :member(_) { return }
 

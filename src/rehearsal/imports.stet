@@ -87,6 +87,7 @@ fn Rehearsal.may_break_again(self, caught: CaughtCycle, name: Str) -> Bool {
 // It may not be installed.
 fn Rehearsal.outside_module(edit self, name: Str) -> Value {
   if name is "builtins" | "gettext" { @may_have_more_builtins = true }
+  if name == "click" and @words is not none { @has_click = true }
   _ = @unknown_step()
   :outside(name)
 }

@@ -236,10 +236,7 @@ fn Rehearsal.assign(edit self, code: Source, target: Target, value: Value) fails
   match target {
     :variable(name) => @define(name, value)
     :attribute(owner, name) => @set_attribute(@evaluate(code, owner), name, value)
-    :item(owner, key) => {
-      @keep_hook(value)
-      @set_item(code, owner, key)
-    }
+    :item(owner, key) => @set_item(code, owner, key, value)
   }
 }
 
@@ -262,12 +259,16 @@ fn Rehearsal.set_attribute(edit self, owner: Value, name: Str, value: Value) {
       _ = @rename(owner, value.as_text())
       @expire_literals(:text(name))
     }
+    :command(group) if name == "commands" => @add_listed_commands(group, value)
     :subparsers(parser) => set_on_subparsers(edit @parsers[parser], name, value)
     :namespace(namespace) => {
       @namespaces[namespace].set(name, value, @doubt?.number)
       @add_choice(value)
     }
-    else => @expire_literals(:text(name))
+    else => {
+      if name == "commands" and owner.is_unknown() { @note_stray_commands() }
+      @expire_literals(:text(name))
+    }
   }
 }
 
