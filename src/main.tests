@@ -1290,3 +1290,57 @@ test "a parser reads the command line from a list that has been filled" with sce
       == CommandResult { exit_code: 1, stdout }
   })
 }
+
+test "a package's folder of data files can be imported" with scenarios {
+  with_tools(() => {
+    write_files("""
+      ## run.py
+      import ops.static.css
+      ## ops/__init__.py
+      from . import job
+      templates = None
+      ## ops/job.py
+      from ops import templates
+      ## ops/templates/mail.html
+      <p>Hello</p>
+      ## ops/static/css/site.css
+      p \{}
+      """)
+    stdout = """
+      run.py: ok
+        Load order: __main__, ops, ops.job, ops.templates, ops.static, ops.static.css
+
+      """
+    expect run_command("--order work work/run.py") == CommandResult { stdout }
+  })
+}
+
+test "a folder of data files hides neither a module nor a library" with scenarios {
+  with_tools(() => {
+    write_files("""
+      ## run.py
+      from click import echo
+      from ops.sql import QUERY
+      from ops import templates
+      ## typo.py
+      import ops.tempaltes
+      ## click/notes.txt
+      notes
+      ## ops/__init__.py
+      ## ops/sql.py
+      QUERY = 1
+      ## ops/sql/up.sql
+      select 1;
+      ## ops/templates/mail.html
+      <p>Hello</p>
+      """)
+    stdout = """
+      run.py: ok
+      typo.py: fails, but not because of a cycle
+        typo.py:1  __main__  import ops.tempaltes
+        ModuleNotFoundError: there's no module ops.tempaltes.
+
+      """
+    expect run_command("work work/run.py work/typo.py") == CommandResult { exit_code: 1, stdout }
+  })
+}
