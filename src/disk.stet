@@ -36,6 +36,7 @@ pub fn Checkout.add_folder(edit self, folder: Path, named: [Path]) -> Text {
     match entry.stat.kind {
       :file => add_file(edit @project, path, entry.path)
       :link => add_link(edit @project, path, entry.path)
+      :folder => @project.add_folder(path)
       else => {}
     }
   }

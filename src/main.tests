@@ -1344,3 +1344,13 @@ test "a folder of data files hides neither a module nor a library" with scenario
     expect run_command("work work/run.py work/typo.py") == CommandResult { exit_code: 1, stdout }
   })
 }
+
+test "a cycle is blamed for a folder of data that its package has still to import" with scenarios {
+  with_tools(() => {
+    write_files(
+      "## ops/__init__.py\nimport ops.job, ops.sql\n## ops/sql/up.sql\n## run.py\nimport ops"
+    )
+    write_file("work/ops/job.py", "import ops\nops.sql")
+    expect run_command("work work/run.py").stdout.starts_with("run.py: broken cycle\n")
+  })
+}

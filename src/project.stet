@@ -10,7 +10,8 @@ pub type File =
 
 pub type Project {
   pub readonly files: Map<Text, File> = Map(),
-  pub readonly folders: Set<Text> = Set(),
+  folders: Set<Text> = Set(),
+  code_folders: Set<Text> = Set(),  // Those that have one of the files, at any depth.
   // The folders that have a module or package of each name.
   holders: Map<Text, List<Text>> = Map(),
   pub readonly lone_scripts: Set<Text> = Set(),  // The files beside these weren't read.
@@ -23,6 +24,11 @@ pub type Project {
 
 // A plain module has only a file, a namespace package has only folders, and a package has both.
 pub data Location { file: Text?, folders: List<Text> }
+
+// Its file, or else its folders, each with a final slash.
+fn Location.paths(self) -> List<Text> {
+  if @file is some(file) { [file] } else { @folders.map(folder => "{folder}/") }
+}
 
 pub fn Project.new(excluded_folders: [Text] = []) -> Project {
   Project { excluded_folders, interpreter: Python.interpreter() }
@@ -58,9 +64,17 @@ pub fn Project.add(edit self, path: Str, take file: File) {
 
   var folder = folder_of(path)
   while not folder.is_empty() {
-    if @folders.add(folder) { @add_holder(folder) }
+    @add_folder(folder)
+    if @code_folders.add(folder) { @add_holder(folder) }
     folder = folder_of(folder)
   }
+}
+
+pub fn Project.add_folder(edit self, path: Str) { @folders.add(path) }
+
+// Whether it's a namespace package that has nothing in it but data.
+pub fn Project.is_data(self, location: Location) -> Bool {
+  location.file is none and not location.folders.any(folder => @code_folders.has(folder))
 }
 
 fn Project.add_holder(edit self, module_path: Str) {
@@ -91,7 +105,7 @@ pub fn Project.find_top_level(self, search_path: [Text], name: Str) -> Location?
   if @interpreter.preloaded.has(name) { return none }
 
   if not @interpreter.standard_library.has(name) {
-    return @find(search_path + @installed_folders(), name)
+    return @find_code(search_path + @installed_folders(), name)
   }
 
   // A folder with no initializer only counts if nothing later on Python's own path has the name.
@@ -103,7 +117,13 @@ pub fn Project.find_top_level(self, search_path: [Text], name: Str) -> Location?
 pub fn Project.find_in_skipped_src(self, search_path: [Text], module: Str) -> Location? {
   if not @imports_src or search_path.has("src") or @is_standard(module) { return none }
   (package, name) = split_module("src.{module}")
-  @find([package.replace(".", "/")], name)
+  @find_code([package.replace(".", "/")], name)
+}
+
+// Outside a package, a folder of data is more likely to share its name with a library.
+fn Project.find_code(self, folders: [Text], name: Str) -> Location? {
+  location = try @find(folders, name)
+  if @is_data(location) { none } else { location }
 }
 
 pub fn Project.is_standard(self, module: Str) -> Bool {
@@ -120,7 +140,7 @@ pub fn Project.possible_homes(self, name: Str, importer: Str) -> List<Text> {
   )
 }
 
-// The files that an import in `importer` may load by itself.
+// The files and namespace packages that an import in `importer` may load by itself.
 pub fn Project.files_named(
   self,
   search_path: [Text],
@@ -139,7 +159,7 @@ pub fn Project.files_named(
 
   for part in parts {
     location = @find(folders, part) else return files
-    if location.file is some(file) { files.push(file) }
+    files.append(location.paths())
     folders = location.folders
   }
 
@@ -150,7 +170,7 @@ pub fn Project.files_named(
     names = exports
   }
 
-  files + names.filter_map(name => @find(folders, name)?.file)
+  files + names.flat_map(name => @find(folders, name)?.paths() else [])
 }
 
 // Each file that a chain of imports leads to from these, whatever function or condition they're

@@ -109,9 +109,18 @@ fn Rehearsal.note_library(edit self, name: Str) {
   }
 }
 
-// Only a namespace package may have other parts in folders that weren't searched.
+// Only a namespace package may have other parts in folders that weren't searched. A folder of data
+// is taken to have none, unless its own package may.
+fn Rehearsal.may_have_other_parts(self, package: Str) -> Bool {
+  location = @modules.started(package).location
+  if not @project.is_data(location) { return location.file is none }
+
+  parent = split_module(package).0
+  @may_have_other_parts(parent) or @scopes[@modules.started(parent).scope].opened_at is not none
+}
+
 fn Rehearsal.note_other_part(edit self, package: Str, submodule: Str) {
-  if @modules.started(package).location.file is none { @note_library(submodule) }
+  if @may_have_other_parts(package) { @note_library(submodule) }
 }
 
 fn Rehearsal.find_submodule(self, package: Str, name: Str) -> Location? {
@@ -122,7 +131,7 @@ fn Rehearsal.missing_module(edit self, name: Str) -> Value fails Stop {
   // Other parts of a namespace package may be installed elsewhere, and code may add modules too.
   package = split_module(name).0
   parent = @modules.started(package)
-  if parent.location.file is not none and @scopes[parent.scope].opened_at is none {
+  if not @may_have_other_parts(package) and @scopes[parent.scope].opened_at is none {
     @report(Finding(@frames(), :module_not_found, :no_module(name)))
   }
 

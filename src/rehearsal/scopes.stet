@@ -259,7 +259,7 @@ fn Rehearsal.unseen_definition(self, scope: ScopeId, name: Str) -> Place? {
 // Whether a real run may find a name that the rehearsal lacks.
 fn Rehearsal.may_have_unseen(self, scope: ScopeId, name: Str, error: ErrorKind) -> Bool {
   // A plain folder may only share its name with a library, or be one part of a namespace package.
-  if @scopes[scope].file.is_empty() { return true }
+  if @may_have_other_parts(@scopes[scope].module) { return true }
   if error is :name_error and @may_have_more_builtins { return true }
   if @may_have_submodule(scope, name) { return true }
 
