@@ -1354,3 +1354,72 @@ test "a cycle is blamed for a folder of data that its package has still to impor
     expect run_command("work work/run.py").stdout.starts_with("run.py: broken cycle\n")
   })
 }
+
+test "a file with no dot is a script if uv runs it, or if it tests for __main__" with scenarios {
+  with_tools(() => {
+    files = """
+      ## Makefile
+      all:
+      \tpython3 backup
+      ## VERSION
+      1.2
+      ## backup
+      if __name__ == "__main__":
+          import b
+      ## deploy
+      #!/usr/bin/env -S uv run --script
+      if __name__ == "__main__":
+          import a
+      ## status
+      #!/usr/bin/env -S uv run --script
+      import b
+      ## wrap
+      #!/bin/sh
+      python3 - <<EOF
+      if __name__ == "__main__":
+          import a
+      EOF
+      """
+    stdout = """
+      backup: ok
+      deploy: broken cycle
+        deploy:3  __main__  import a
+        a.py:1    a         import b
+        b.py:1    b         from a import X
+        ImportError: a is half-loaded, and hasn't defined X yet.
+        Defined so far: nothing
+        X is defined at a.py:2.
+      status: ok
+
+      """
+    expect run_with_cycle(files, "work") == CommandResult { exit_code: 1, stdout }
+  })
+}
+
+test "a test for __main__ counts inside a function too" with scenarios {
+  with_tools(() => {
+    files = """
+      ## main.py
+      print(1)
+      ## ops/__init__.py
+      ## ops/job.py
+      def init():
+          if __name__ == "__main__":
+              import a
+      init()
+      """
+    stdout = """
+      main.py: ok
+      ops/job.py (python -m ops.job): broken cycle
+        ops/job.py:4  __main__         init()
+        ops/job.py:3  __main__.init()  import a
+        a.py:1        a                import b
+        b.py:1        b                from a import X
+        ImportError: a is half-loaded, and hasn't defined X yet.
+        Defined so far: nothing
+        X is defined at a.py:2.
+
+      """
+    expect run_with_cycle(files, "work") == CommandResult { exit_code: 1, stdout }
+  })
+}
