@@ -1423,3 +1423,47 @@ test "a test for __main__ counts inside a function too" with scenarios {
     expect run_with_cycle(files, "work") == CommandResult { exit_code: 1, stdout }
   })
 }
+
+table Shebang     | line: Str                           | is_python: Bool {
+  absent          | ""                                  | false
+  python          | "#!/usr/bin/python3 -u"             | true
+  uv              | "#!/usr/bin/env -S uv run --script" | true
+  uv_by_path      | "#!/opt/bin/uv run"                 | true
+  uv_with_options | "#!/usr/bin/env -S uv --quiet  run" | true
+  shell           | "#!/bin/sh"                         | false
+  other_runner    | "#!/usr/bin/env -S luv run"         | false
+}
+
+table Contents | text: Str                                     | is_valid: Bool        | has_test: Bool {
+  plain        | "x = 1"                                       | true                  | false
+  mention      | "x = '__main__'  # __name__ == '__main__'"    | true                  | false
+  at_top       | "if __name__ == '__main__': pass"             | true                  | true
+  in_function  | "def f():\n  if __name__ == '__main__': pass" | true                  | true
+  in_class     | "class C: x = '__main__' == __name__"         | true                  | true
+  in_lambda    | "f = lambda: [__name__ in ['__main__'] for _ in 'x']" | true          | true
+  in_match     | "match __name__:\n  case '__main__': pass"    | true                  | true
+  shell        | "python3 <<EOF\nif __name__ == '__main__': pass\nEOF\nexit 0" | false | true
+}
+
+test "a package's file is a script just if its shebang or its test for __main__ says so"
+    with scenarios {
+  with_tools(() => {
+    var expected = List<Text>()
+    for shebang in Shebang.all {
+      for contents in Contents.all {
+        for extension in ["", ".py", ".txt"] {
+          path = "ops/{shebang.name}_{contents.name}{extension}"
+          write_file("work/{path}", "{shebang.line}\n{contents.text}\n")
+          is_script = shebang.is_python
+            or (if contents.is_valid { contents.has_test } else { extension == ".py" })
+          if is_script and extension != ".txt" { expected.push(path) }
+        }
+      }
+    }
+
+    write_file("work/ops/__init__.py", "")
+    headlines =
+      run_command("--direct work").stdout.lines().filter(line => not line.starts_with(" "))
+    expect headlines.map(line => copy line.cut(':').0) == expected.sorted()
+  })
+}
