@@ -2,7 +2,7 @@
 import io
 import ./launch { Installed, is_python_shebang }
 import ./project { Project, file_name_of, join }
-import ./syntax { Python }
+import ./syntax { Python, Source }
 
 pub type Checkout {
   pub readonly project: Project,
@@ -148,6 +148,9 @@ fn add_file(edit project: Project, path: Str, on_disk: Path) {
   if name.ends_with(".py") or (not name.has('.') and has_python_shebang(on_disk)) {
     contents = io.read(on_disk) catch e { return project.add(path, :unreadable("{e.reason}")) }
     project.add_source(path, contents)
+  } else if not name.has('.') {
+    source = guarded_source(on_disk) else return
+    project.add(path, :parsed(source))
   } else if name.ends_with(".so") or name.ends_with(".pyd") {
     // The name may have a tag, as in fast.cpython-311-x86_64-linux-gnu.so.
     project.add("{path.trim_suffix(name)}{name.cut('.').0}.so", :compiled)
@@ -165,4 +168,29 @@ fn has_python_shebang(on_disk: Path) -> Bool {
   }
 
   is_python_shebang(start.cut('\n').0)
+}
+
+// Returns none unless the file is valid Python that tests for "__main__".
+fn guarded_source(on_disk: Path) -> Source? {
+  if not (may_test_for_main(on_disk) catch _ { false }) { return none }
+
+  source = Python.parse(io.read(on_disk)) catch _ { return none }
+  if source.has_main_guard { source } else { none }
+}
+
+type NotText {}
+
+// It may be a large program or log, so it's looked through a piece at a time.
+fn may_test_for_main(on_disk: Path) -> Bool {
+  endings = ["__main__'", "__main__\""]
+  var window = List<u8>(), is_found = false
+  io.open(on_disk).read_with(chunk => {
+    if chunk.has(0) { fail NotText {} }
+    window = concat([window.last_items(endings[0].size), chunk])
+    is_found = is_found or endings.any(ending => window.contains(ending))
+  }) catch NotText(_) {
+    return false
+  }
+
+  is_found
 }

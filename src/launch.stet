@@ -131,7 +131,13 @@ fn is_entry_script(project: Project, path: Str, file: File, imported: Set<Text>)
   }
 }
 
-pub fn is_python_shebang(line: [u8]) -> Bool { line.starts_with("#!") and line.contains("python") }
+pub fn is_python_shebang(line: [u8]) -> Bool {
+  command = (line.strip_prefix("#!") else return false).utf8_lossy()
+  words = command.words().map(word => file_name_of(word.trim_prefix("-S").trim_chars(quotes)))
+  command.contains("python") or words.find("uv") is some(at) and words[at..].has("run")
+}
+
+const quotes = ascii_set("'\"")
 
 fn is_in_package(project: Project, path: Str) -> Bool {
   folder = folder_of(path)

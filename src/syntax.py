@@ -302,6 +302,9 @@ class Translator:
             case ast.Attribute(owner, name) if self.is_late(owner):
                 self.late_changes.add(name)
 
+    def note_main_guard(self, test):
+        self.has_main_guard |= any(is_text(part) and part.value == "__main__" for part in ast.walk(test))
+
     def is_late(self, owner):
         """Whether this may be a module that's changed by a function, which may not be followed."""
         return self.scopes[-1].kind == "function" and getattr(owner, "id", None) not in ("self", "cls")
@@ -465,6 +468,7 @@ class Translator:
         return [*written, Case(self.add_pattern(Pattern.anything), None, self.block([]), 0, last.pattern.lineno)]
 
     def match_case(self, case):
+        self.note_main_guard(case.pattern)
         line = case.pattern.lineno
         first = []
         for part in ast.walk(case.pattern):
@@ -662,8 +666,8 @@ class Translator:
         return self.add(Expression.joined([self.expression(node) for node in nodes], self.scopes[-1].is_getattr))
 
     def expression(self, node):
-        if isinstance(node, ast.Compare) and self.scopes[-1].kind == "module":
-            self.has_main_guard |= any(is_text(part) and part.value == "__main__" for part in ast.walk(node))
+        if isinstance(node, ast.Compare):
+            self.note_main_guard(node)
 
         match node:
             case ast.Name(name):

@@ -70,6 +70,17 @@ for folder in old ./old/ old/deep/.. retired "$PWD/mixed/old"; do
   echo 'run.py: ok' | diff - out
 done
 
+# Large files with no dot in their names are no scripts, unless they're Python that tests for __main__.
+mkdir dotless
+python3 - <<'PYTHON'
+open("dotless/program", "wb").write(b"\0'__main__'" * 5_000_000)
+open("dotless/log", "w").write("12:00 '__main__' has started\n" * 2_000_000)
+for name, padding in ("first", 65_510), ("second", 65_515), ("third", 1_048_552):
+    open(f"dotless/{name}", "w").write("#" * padding + "\nif __name__ == '__main__': pass\n")
+PYTHON
+expect_exit 0 dotless
+printf '%s: ok\n' first second third | diff - out
+
 # A cycle through nearly as many modules as Python allows frames, with deep code at its far end.
 mkdir deep
 python3 - <<'PYTHON'
