@@ -174,6 +174,7 @@ type Rehearsal {
     standard_attribute,
     stray_method,
     suppose,
+    suppose_called,
     unknown_attribute,
     unknown_item,
     unknown_member,

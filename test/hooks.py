@@ -120,6 +120,9 @@ KEEPERS = {
     DB + "def connect():\n    if sys.argv: return Db()\nH = [connect()]": ["H[0].open()", "getattr(H[0], 'open', None)()"],
     DB + "H = {'db': Db}": ["H['db']().open()"],
     DB + "class App:\n    def __init__(self): self.db = Db()\nH = App()": ["H.db.open()", "getattr(H.db, 'OPEN'.lower())()", "db = H.db; db.open()"],
+    DB + "    def __new__(cls): return super().__new__(cls)\nH = [Db()]": ["H[0].open()"],
+    DB + "    @property\n    def rows(self): self.connect(); return []\nH = [Db()]": ["H[0].rows.clear()"],
+    DB + "    def __getattr__(self, _): return self.connect\nH = [Db()]": ["H[0].anything()"],
     DB + "class App: db = Db()": ["App.db.open()", "App().db.open()"],
     "class Db:\n    def __enter__(self): load()\n    def __exit__(self, *_): pass\nH = [Db()]": ["with H[0]: pass"],
 }

@@ -189,6 +189,7 @@ fn Rehearsal.instantiate(edit self, class: ClassId, arguments: [Passed]) -> Valu
       Flow {}
     })
 
+    @keep_hook(instance)
     return :unknown
   }
 

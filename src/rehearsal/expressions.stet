@@ -202,6 +202,7 @@ fn Rehearsal.unknown_attribute(edit self, owner: Value, name: Str) -> Value {
   if owner.is_literal() or (owner is :foreign(_) and not @hooks.attributes.has(name)) {
     @foreign_step(name)
   } else {
+    if @hooks.properties.has(name) { @suppose_called(name, []) }
     @unknown_member(name)
   }
 }

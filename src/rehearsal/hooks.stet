@@ -19,6 +19,7 @@ const field_keepers: List<Text> = ["make_dataclass", "namedtuple", "NamedTuple"]
 type Hooks {
   attributes: Set<Text> = Set(),  // The names that something has been kept under.
   methods: Set<Text> = Set(),     // Those of the members of the objects that have been kept.
+  properties: Set<Text> = Set(),  // The methods that are called just by being read.
   kept: Set<Value> = Set(),
   withheld: Map<CollectionId, List<Value>> = Map(),  // The values of each dict of handlers.
   effects: Map<Effect, Place> = Map(),  // With the first call that may have had each, in order.
@@ -42,8 +43,14 @@ fn Rehearsal.keep_hook(edit self, value: Value, attribute: Str = no_name) {
   if hook is :unknown or not @hooks.kept.add(hook) { return }
   @hooks.survey.file(no_name, :seen(hook))
   @hooks.survey.file(computed_name, :whole(hook))
-  for name, _ in @members_of(hook) {
+  for name, member in @members_of(hook) {
     if name == "__init__" { continue }
+    if name == "__getattr__" {
+      @hooks.attributes.add(any_name)
+      @hooks.survey.file(any_name, :seen(hook))
+    }
+
+    if member is :seen(:descriptor(:property, _)) { @hooks.properties.add(name) }
     @hooks.methods.add(name)
     @hooks.survey.file(name, :seen(hook))
     @hooks.survey.file("{name}()", :whole(hook))
@@ -130,19 +137,23 @@ fn Rehearsal.members_of(self, owner: Value) -> Map<Text, Lead> {
 
 // Calls a value that may have come out of a list, a dict or an object, where it had this name.
 fn Rehearsal.call_through(edit self, name: Str, arguments: [Passed]) -> Value fails Stop {
-  if not @hooks.kept.is_empty() {
-    var survey = replace(edit @hooks.survey, Survey {})
-    survey.use_attribute(self, name)
-
-    // A call of one of an object's own methods stands for them all.
-    if not @project.interpreter.plain_methods.has(name) { survey.use_name("{name}()") }
-    for argument in arguments { survey.see(argument.value) }
-    effects = survey.finish(self)
-    @hooks.survey = survey
-    for effect in effects { @suppose(effect) }
-  }
-
+  @suppose_called(name, values_of(arguments))
   @skip_call(arguments)
+}
+
+fn Rehearsal.suppose_called(edit self, name: Str, arguments: [Value]) {
+  if @hooks.kept.is_empty() { return }
+
+  var survey = replace(edit @hooks.survey, Survey {})
+  survey.use_attribute(self, name)
+  for argument in arguments { survey.see(argument) }
+
+  // A call of one of an object's own methods stands for them all.
+  if not @project.interpreter.plain_methods.has(name) { survey.use_name("{name}()") }
+
+  effects = survey.finish(self)
+  @hooks.survey = survey
+  for effect in effects { @suppose(effect) }
 }
 
 fn Rehearsal.may_be_hook(self, name: Str) -> Bool {
