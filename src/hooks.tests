@@ -121,6 +121,7 @@ test "another subcommand's handler hides no cycle, unless its dict is lost sight
     H[top.parse_args().command]()
     """
   expect commands_of(script.replace("USE", "pass")) == "ok, first: ok, second: cycle"
+  expect commands_of(script.replace("USE", "second()")) == "cycle"
   expect commands_of(
     script.replace(
       "USE",

@@ -42,8 +42,9 @@ type Rehearsal {
   held: Value = :unknown,  // What the last `hold` action has evaluated.
   times_followed: Map<Followed, Int> = Map(),
   global_setters: List<ClosureId> = [],
-  late_attributes: Set<Text> = Set(),  // Those of each file that has been started.
-  late_changes: Set<Text> = Set(),     // Likewise, if commands are followed.
+  late_attributes: Set<Text> = Set(),   // Those of each file that has been started.
+  late_changes: Set<Text> = Set(),      // Likewise, if commands are followed.
+  subcommand_names: Set<Text> = Set(),  // Likewise.
   // The variables that were given a literal since any code that isn't followed could change them.
   fresh_literals: Map<Text, ScopeId> = Map(),
   doubt: Doubt? = none,

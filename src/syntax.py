@@ -87,6 +87,7 @@ def parse(contents):
         listed_names=listed_names(tree) if "__all__" in translator.definitions else [],
         shared_names=translator.shared_names,
         late_attributes=translator.late_attributes,
+        subcommand_names=translator.subcommand_names,
         idle_blocks=translator.idle_blocks,
         late_changes=translator.late_changes,
     )
@@ -273,6 +274,7 @@ class Translator:
         self.shared_names = set()
         self.late_attributes = set()
         self.late_changes = set()
+        self.subcommand_names = set()
         self.idle_blocks = set()
         self.scopes = [Scope("module")]
         self.evaluates_annotations = True
@@ -677,6 +679,8 @@ class Translator:
                     self.note_change(owner)
                 return self.add(Expression.attribute(self.expression(owner), name, node.end_lineno))
             case ast.Call(callee, positional, keywords):
+                if getattr(callee, "attr", None) == "add_parser":
+                    self.subcommand_names.update(as_utf8(name.value) for name in positional if is_text(name))
                 arguments = [self.argument(argument) for argument in [*positional, *keywords]]
                 line = callee.end_lineno if isinstance(callee, ast.Attribute) else node.lineno
                 return self.add(Expression.call(Call(self.expression(callee), arguments, line, False)))

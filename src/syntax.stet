@@ -22,6 +22,7 @@ pub data Source {
   listed_names: List<ListedName>,  // Each text in a simple statement that has __all__ in it.
   shared_names: Set<Text>,  // The names that are declared global or nonlocal anywhere.
   late_attributes: Set<Text>,  // Those that a function assigns to, on anything but self or cls.
+  subcommand_names: Set<Text>,  // The texts that are written in its calls of add_parser.
   idle_blocks: Set<(BlockId, Bool)>,  // Each with whether it's as __main__ that it never runs.
   late_changes: Set<Text>,  // The globals and such attributes whose items a function may change.
 }

@@ -30,6 +30,13 @@ type Hooks {
 
 fn Rehearsal.keep_hook(edit self, value: Value, attribute: Str = no_name) {
   if @is_group(value) { @lose_group() }
+  if value is :collection(id) and @hooks.withheld.has(id) {
+    if attribute == no_name {
+      @release_handlers(id)
+    } else {
+      @hooks.survey.file(attribute, :seen(value))
+    }
+  }
 
   // What isn't known may be something that was kept earlier, under another name.
   if not value.has_code() and value is not :unknown | :member(_) { return }
@@ -98,13 +105,13 @@ fn Rehearsal.keep_extra_arguments(edit self, closure: ClosureId, arguments: [Pas
   @keep_arguments(extra_arguments(@function_of(closure), arguments), no_name)
 }
 
-// A dict that has the chosen subcommand holds the handlers of the others too. They only count as
-// kept once it's used in a way that isn't followed.
+// A dict that has a subcommand for a key holds handlers that this command line doesn't choose. They
+// only count as kept once it's used in a way that isn't followed.
 fn Rehearsal.keep_dict_values(edit self, dict: Value, keys: [Value], values: [Value]) {
   @keep_hooks(keys)
   if dict is :collection(id)
       and @words is some(words)
-      and words.any(word => keys.has(:text(word))) {
+      and keys.any(key => key is :text(name) and (words.has(name) or @subcommand_names.has(name))) {
     @hooks.withheld[id] = values
   } else {
     @keep_hooks(values)
@@ -119,7 +126,12 @@ fn Rehearsal.release_handlers(edit self, id: CollectionId) {
 fn Rehearsal.members_of(self, owner: Value) -> Map<Text, Lead> {
   var members = Map<Text, Lead>()
   if owner is :module(module) {
-    file = @project.locate(@search_path, module)?.file else @script
+    file = if module == "__main__" {
+      @script
+    } else {
+      @project.locate(@search_path, module)?.file else ""
+    }
+
     for name, _ in (@project.source(file) else return members).definitions {
       members[name] = :global(module, name)
     }

@@ -196,7 +196,11 @@ fn Rehearsal.run_module(edit self, ticket: Ticket, scope: ScopeId) fails Stop {
   match project.files.get(file) else panic("a module's file is in the project") {
     :parsed(code) => {
       @late_attributes.add_all(code.late_attributes)
-      if @words is not none { @late_changes.add_all(code.late_changes) }
+      if @words is not none {
+        @late_changes.add_all(code.late_changes)
+        @subcommand_names.add_all(code.subcommand_names)
+      }
+
       @in_frame(scope, rehearsal => { _ = rehearsal.run_body(code, code.body) })
     }
     :unreadable(reason) => fail Stop.gave_up(:cannot_read(@frames(), file, reason))
