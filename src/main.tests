@@ -1439,6 +1439,8 @@ table Contents | text: Str                                     | is_valid: Bool 
   mention      | "x = '__main__'  # __name__ == '__main__'"    | true                  | false
   at_top       | "if __name__ == '__main__': pass"             | true                  | true
   in_function  | "def f():\n  if __name__ == '__main__': pass" | true                  | true
+  of_parameter | "def f(name): return name == '__main__'"      | true                  | true
+  of_another   | "def f(cls): return cls.__module__ == '__main__'" | true              | false
   in_class     | "class C: x = '__main__' == __name__"         | true                  | true
   in_lambda    | "f = lambda: [__name__ in ['__main__'] for _ in 'x']" | true          | true
   in_match     | "match __name__:\n  case '__main__': pass"    | true                  | true

@@ -202,6 +202,12 @@ def is_text(node):
     return isinstance(node, ast.Constant) and isinstance(node.value, str)
 
 
+def is_about_another(test):
+    """Whether it asks where some object is from, as in `cls.__module__ == "__main__"`."""
+    has_attribute = any(isinstance(part, ast.Attribute) for part in ast.iter_child_nodes(test))
+    return has_attribute and not any(getattr(part, "id", None) == "__name__" for part in ast.walk(test))
+
+
 def is_single_target(node):
     return isinstance(node, (ast.Name, ast.Attribute, ast.Subscript))
 
@@ -305,7 +311,8 @@ class Translator:
                 self.late_changes.add(name)
 
     def note_main_guard(self, test):
-        self.has_main_guard |= any(is_text(part) and part.value == "__main__" for part in ast.walk(test))
+        if any(is_text(part) and part.value == "__main__" for part in ast.walk(test)):
+            self.has_main_guard |= self.scopes[-1].kind == "module" or not is_about_another(test)
 
     def is_late(self, owner):
         """Whether this may be a module that's changed by a function, which may not be followed."""
