@@ -28,6 +28,8 @@ def logged(f):
     @functools.wraps(f)
     def wrapper(*args, **kwargs): return f(*args, **kwargs)
     return wrapper
+@dataclasses.dataclass
+class Holder: parser: object
 """
 
 # Each of these gives the result of make() to fill(), and then to run().
@@ -62,7 +64,10 @@ CLICK_IMPORTS = [
     ("try: from click import Command, CommandCollection, Group\nexcept ImportError: Group = None", ""),
 ]
 
-ARGPARSE_FILLS = ["top.add_subparsers(dest='command').add_parser('sync').set_defaults(func=sync)"]
+ARGPARSE_FILLS = [
+    "top.add_subparsers(dest='command').add_parser('sync').set_defaults(func=sync)",
+    "Holder(top.add_subparsers(dest='command').add_parser('sync')).parser.set_defaults(func=sync)",
+]
 ARGPARSE_RUNS = [f"{reading}\n    {use}" for reading in [
     "args = top.parse_args()",
     "argv = []; argv.extend(sys.argv[1:]); args = top.parse_args(argv)",

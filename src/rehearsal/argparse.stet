@@ -60,6 +60,9 @@ fn Rehearsal.call_parser(edit self, parser: ParserId, method: Str, arguments: [P
       return @new_collection(:tuple, [namespace, :unknown])
     }
     "set_defaults" => for argument in arguments {
+      // It isn't known which subcommand gets this handler.
+      if parser == @stray_parser and argument.value.has_code() { @note_gap(none) }
+
       if argument.passing is :by_name(name) {
         @parsers[parser].set_default(name, argument.value, @doubt?.number)
       } else {
