@@ -40,8 +40,8 @@
 - If only a handler for an unseen error gets the script past an exit, nothing later is certain. The same
   holds of a `break` that's written but wasn't reached.
 - Conditions are decided only from literals, variables that hold them, `__name__`, `TYPE_CHECKING`,
-  `hasattr` on a module and the chosen subcommand. Both sides of any other are rehearsed, and what they define counts as
-  defined.
+  `hasattr` on a module and the chosen subcommand. Both sides of any other are rehearsed, as for a comprehension's
+  result, and what they define counts as defined.
 - If an import under such a condition loads a cycle that's imported again later, a script that's
   otherwise ok is rehearsed again without that code, and what breaks then "may break". At most 32
   other orders are tried, and a note says if there were more. `--order` shows the first.
@@ -95,15 +95,33 @@
 - As in Python, a module's comments may have bytes that aren't UTF-8. A script that's started by its
   path "can't be rehearsed" if they come before any declaration of its encoding.
 - A private method's frame has the name that Python looks it up by, such as `_Job__setup`.
+- Any folder in a package is a namespace package, unless a module has its name. One with no code has no names but its
+  own folders. Outside a package, a folder with no code isn't a module, so it hides no library.
+- In a function, comparing just another object's attribute with `"__main__"`, such as `cls.__module__`, doesn't make a script.
 - When no script is named, a file that can't be read or parsed counts as one, unless it's an initializer
   or is excluded.
+
+## Rules for kept functions
+- A function, class, instance or module is kept once it's put in a collection or an object's attribute, yielded, passed
+  in `*args` or `**kwargs`, or given to an `__init__` that isn't followed. So is one that's passed to a library by
+  keyword, or that an unknown condition may have replaced.
+- A call with no name, such as `hook()` or `HOOKS[key]()`, may run whatever is kept. `x.name()` only counts if something
+  was kept under that name, or a kept object has such a member, and then any of that object's methods may have run.
+  So does reading a kept object's property. A call of what a library has made, such as `log.info()`, doesn't count.
+- What may have run could do all that's written in it, whatever its conditions. That goes for the functions that it
+  mentions, the methods that it names and the bodies of the modules that it imports too. None of that is in the load
+  order, or causes a failure.
+- A cycle's modules are those that are loading, from the half-loaded one on. A call can't load one that had started.
+- A cycle depends on the first call that may have had a say in it. A value that's assigned after a call is relied on
+  until the next one.
 
 ## Rules for `--commands`
 - A script is rehearsed with no subcommand, and then with each one at every depth, sorted by name and each
   followed by its own. Each report is whole, and counts toward the exit code. argparse's aliases get none.
   A script that stops before it reads its command line gets one report.
 - argparse's subcommands are those of the parser that reads the command line. One that's given a list that's
-  written out doesn't read it. Each `dest` holds the chosen name or None, and the innermost `set_defaults` wins.
+  written out doesn't read it, unless the list may have changed since. If such a list begins with `-h` or `--help`,
+  that's an exit. Each `dest` holds the chosen name or None, and the innermost `set_defaults` wins.
 - An option or another argument of any chosen parser is unknown, whatever its default. If an option's name
   can't be worked out, or a parser is passed to code that isn't followed, no literal default is relied on.
 - A missing subcommand that's required, `parser.error` and `parser.exit` are exits, and no failures.
@@ -116,7 +134,11 @@
   value of the result counts as the choice. Once a script has a place for subcommands, `+` and f-strings
   join known texts.
 - A parser, its subparsers or its result, a click command and a collection that's written out are followed
-  through an instance's attributes and out of a tuple. So are instances of a subclass of a parser or a group.
+  through an instance's attributes and out of a tuple. So are instances of a subclass of a parser or a group. All but
+  the collection are also followed through a class's attributes, `*args` and `**kwargs`.
+- If a value only may be argparse's result, its handler only may be called.
+- A variable that may be argparse's or click's, or else None or another library's such as rich_click, is taken for theirs.
+- A dict that has a subcommand for a key doesn't count as keeping its handlers, until it's used in a way that isn't followed.
 - A dict or a list isn't followed once it has been changed. Its handlers only may be called if it's passed to
   code that isn't followed, or if it's a module's and a function in a loaded module may change one of that name.
 - click's commands have the names that 8.2 and later give them, without a function's final `_command`, `_cmd`,
@@ -126,7 +148,9 @@
   With no subcommand, a group's body runs only under `invoke_without_command=True`.
 - Subcommands that can't be listed are noted in the script's first report, and the verdict stands. That's
   where a name can't be worked out, a group's class is the project's own, or a group or the result of
-  `add_subparsers` is passed to code that isn't followed.
+  `add_subparsers` is passed to code that isn't followed. It's also where a group's `commands` is changed, other than by
+  assigning to it or to one of its items, and where a parser or a group that was lost sight of is given a subcommand or
+  a handler. One that may read the command line is noted too, unless another with subcommands does read it.
 - A parser or a group that's inside itself gets a report there, but its subcommands aren't listed again.
 - If no script is named, the entries of `[project.scripts]` in the named folder's pyproject.toml come after
   the scripts, sorted by name. Each one's module is imported under its own name, with no script's folder

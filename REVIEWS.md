@@ -1,4 +1,7 @@
 # Reviews
+Since these reviews, bugs 2 and 4 of the first have been fixed, and so have bugs 1, 3, 5 and 7 of the second. So has
+its bug 2, apart from `parse_args(namespace=cfg)` and the loop over `MODULES`. The rest are open.
+
 ## 2027-01-09, of commit 5bce74d
 ### What was tried
 The built program was compared with real runs of Python 3.11 and click 8.4.
