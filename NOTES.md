@@ -10,9 +10,7 @@
 8. Each command line is rehearsed from a fresh start. What only another subcommand would import or define
    never hides a cycle or causes a failure.
 9. Rules 1 to 7 hold of each command line's report, where the chosen command's functions count as called.
-10. Without `--commands`, none of the rules for it below has any effect on a report.
-11. A file in an excluded folder never gets a report of its own, unless I name it.
-12. Without `--exclude`, none of the rules for it below has any effect on a report.
+10. A file in an excluded folder never gets a report of its own, unless I name it.
 
 ## Other rules
 - For searching, the "own folder" of a script that's started by `python -m` is the one above its outermost
