@@ -4,14 +4,20 @@ import ./outcome { Finding, Frame, Outcome, Verdict }
 import ./project { Project }
 import ./rehearsal { rehearse }
 
-// In `files`, a line such as "## a.py" begins each file.
-pub fn project_of(files: Str, excluded_folders: [Text] = []) -> Project {
-  var project = Project.new(excluded_folders)
+// Returns each file's path and contents. In `files`, a line such as "## a.py" begins each file.
+pub fn split_files(files: Str) -> List<(Text, Text)> {
+  var all = List<(Text, Text)>()
   for file in files.split_text("## ") {
     (path, contents) = file.cut('\n')
-    if not path.is_empty() { project.add_source(path, contents else "") }
+    if not path.is_empty() { all.push((path, contents else "")) }
   }
 
+  all
+}
+
+pub fn project_of(files: Str, excluded_folders: [Text] = []) -> Project {
+  var project = Project.new(excluded_folders)
+  for (path, contents) in split_files(files) { project.add_source(path, contents) }
   project
 }
 
