@@ -1,7 +1,7 @@
 // The verdicts, the exit codes and the arguments. Like those in end_to_end/, these tests run the
 // real main on a simulated machine.
 import server/scenarios { CommandResult, main_host, run_command, write_file }
-import ./end_to_end/runs { break_cycle, in_project, two_scripts }
+import ./end_to_end/runs { break_cycle, in_project, module_cycle, run_in, two_scripts }
 
 test "each script gets success or its stack" with scenarios {
   in_project(two_scripts, () => {
@@ -31,6 +31,68 @@ test "a risk names what it depends on, and doesn't change the exit code" with sc
     expect result.exit_code == 0 and result.stdout.starts_with("page.py: may break\n  page.py:3 ")
     expect result.stdout.ends_with("  Whether it happens depends on page.py:2: if sys.argv[1:]:\n")
   })
+}
+
+test "a caught error and a computed import are noted, and an uncaught exception fails"
+    with scenarios {
+  files = """
+    ## caught.py
+    try:
+        import a
+    except ImportError:
+        a = None
+    ## computed.py
+    import importlib, sys
+    importlib.import_module(sys.argv[1])
+    import a
+    ## retired.py
+    def main():
+        raise RuntimeError("retired")
+    main()
+    import a
+    """
+  stdout = """
+    caught.py: ok
+      Note: caught.py:3: this catches the error from using a.X too early.
+    computed.py: may break
+      computed.py:3  __main__  import a
+      a.py:1         a         import b
+      b.py:1         b         from a import X
+      ImportError: a is half-loaded, and hasn't defined X yet.
+      Defined so far: nothing
+      X is defined at a.py:2.
+      Whether it happens depends on computed.py:2: importlib.import_module(sys.argv[1])
+      Note: computed.py:2: only a real run can tell what this imports. What follows isn't certain.
+    retired.py: fails, but not because of a cycle
+      retired.py:3  __main__         main()
+      retired.py:2  __main__.main()  raise RuntimeError("retired")
+      Nothing catches this exception.
+
+    """
+  expect run_in(module_cycle + files, "work") == CommandResult { exit_code: 1, stdout }
+}
+
+test "--order shows the first order of loading, though it's another that may break" with scenarios {
+  files = """
+    ## run.py
+    import os
+    if os.environ.get("WARM"):
+        import b
+    import a
+    """
+  stdout = """
+    run.py: may break
+      run.py:4  __main__  import a
+      a.py:1    a         import b
+      b.py:1    b         from a import X
+      ImportError: a is half-loaded, and hasn't defined X yet.
+      Defined so far: nothing
+      X is defined at a.py:2.
+      Whether it happens depends on run.py:2: if os.environ.get("WARM"):
+      Load order: __main__, b, a
+
+    """
+  expect run_in(module_cycle + files, "--order work work/run.py") == CommandResult { stdout }
 }
 
 test "a file that doesn't parse is never ok" with scenarios {

@@ -2,6 +2,95 @@
 import server/scenarios { CommandResult }
 import ./runs { module_cycle, run_in }
 
+test "a decorator and a default argument are needed as their function is defined" with scenarios {
+  files = """
+    ## ops/__init__.py
+    ## ops/jobs.py
+    from ops import alerts
+    def retry(f):
+        return f
+    ## ops/alerts.py
+    from ops import jobs
+    @jobs.retry
+    def page():
+        pass
+    ## ops/db.py
+    HOST = "db"
+    from ops import pool
+    PORT = 5432
+    ## ops/pool.py
+    from ops import db
+    def size():
+        return db.PORT
+    def connect(host=db.HOST, port=db.PORT):
+        pass
+    ## decorator.py
+    import ops.jobs
+    ## default.py
+    import ops.db
+    ## works.py
+    import ops.alerts, ops.pool
+    """
+  stdout = """
+    decorator.py: broken cycle
+      decorator.py:1   __main__    import ops.jobs
+      ops/jobs.py:1    ops.jobs    from ops import alerts
+      ops/alerts.py:2  ops.alerts  @jobs.retry
+      AttributeError: ops.jobs is half-loaded, and hasn't defined retry yet.
+      Defined so far: nothing
+      retry is defined at ops/jobs.py:2.
+    default.py: broken cycle
+      default.py:1   __main__  import ops.db
+      ops/db.py:2    ops.db    from ops import pool
+      ops/pool.py:4  ops.pool  def connect(host=db.HOST, port=db.PORT):
+      AttributeError: ops.db is half-loaded, and hasn't defined PORT yet.
+      Defined so far: HOST
+      PORT is defined at ops/db.py:3.
+    works.py: ok
+
+    """
+  expect run_in(files, "work") == CommandResult { exit_code: 1, stdout }
+}
+
+test "a name can be missed by import *, or be a submodule that's still loading" with scenarios {
+  files = """
+    ## star.py
+    import conf, hosts
+    hosts.first()
+    ## conf.py
+    USER = "ops"
+    import hosts
+    PORT = 22
+    ## hosts.py
+    from conf import *
+    def first():
+        return USER, PORT
+    ## sub.py
+    import ops.jobs
+    ## ops/__init__.py
+    ## ops/jobs.py
+    import ops.alerts
+    ## ops/alerts.py
+    import ops.jobs
+    QUEUE = ops.jobs
+    """
+  stdout = """
+    star.py: broken cycle
+      star.py:2   __main__       hosts.first()
+      hosts.py:3  hosts.first()  return USER, PORT
+      NameError: conf was half-loaded at the import * in hosts.py:1, and hadn't defined PORT yet.
+      Defined so far: USER
+      PORT is defined at conf.py:3.
+    sub.py: broken cycle
+      sub.py:1         __main__    import ops.jobs
+      ops/jobs.py:1    ops.jobs    import ops.alerts
+      ops/alerts.py:2  ops.alerts  QUEUE = ops.jobs
+      AttributeError: ops.jobs is half-loaded, so ops has no attribute jobs yet.
+
+    """
+  expect run_in(files, "work work/star.py work/sub.py") == CommandResult { exit_code: 1, stdout }
+}
+
 test "a name that another module has deleted is missing" with scenarios {
   files = """
     ## run.py
@@ -202,4 +291,81 @@ test "a name that a kept function could supply isn't missing, and other cycles s
     """
   expect run_in(module_cycle + files, "work work/name.py work/other.py")
     == CommandResult { exit_code: 1, stdout }
+}
+
+test "a method of a kept object may have run, but a library's isn't one of those" with scenarios {
+  files = """
+    ## app.py
+    import logging
+    class Db:
+        def open(self):
+            import b
+    class App:
+        def __init__(self):
+            self.db = Db()
+            self.log = logging.getLogger()
+    ## logs.py
+    from app import App
+    App().log.info("start")
+    import a
+    ## opens.py
+    from app import App
+    App().db.open()
+    import a
+    """
+  stdout = """
+    logs.py: broken cycle
+      logs.py:3  __main__  import a
+      a.py:1     a         import b
+      b.py:1     b         from a import X
+      ImportError: a is half-loaded, and hasn't defined X yet.
+      Defined so far: nothing
+      X is defined at a.py:2.
+    opens.py: may break
+      opens.py:3  __main__  import a
+      a.py:1      a         import b
+      b.py:1      b         from a import X
+      ImportError: a is half-loaded, and hasn't defined X yet.
+      Defined so far: nothing
+      X is defined at a.py:2.
+      Whether it happens depends on opens.py:2: App().db.open()
+
+    """
+  expect run_in(module_cycle + files, "work") == CommandResult { exit_code: 1, stdout }
+}
+
+test "a cached function isn't run again, and an ExitStack only may swallow an error"
+    with scenarios {
+  files = """
+    ## cached.py
+    import functools
+    @functools.cache
+    def load(name):
+        if READY:
+            import a
+    READY = False
+    load("db")
+    READY = True
+    load("db")
+    ## quiet.py
+    import os
+    from contextlib import ExitStack, suppress
+    with ExitStack() as stack:
+        if os.environ.get("QUIET"):
+            stack.enter_context(suppress(ImportError))
+        import a
+    """
+  stdout = """
+    cached.py: ok
+    quiet.py: may break
+      quiet.py:6  __main__  import a
+      a.py:1      a         import b
+      b.py:1      b         from a import X
+      ImportError: a is half-loaded, and hasn't defined X yet.
+      Defined so far: nothing
+      X is defined at a.py:2.
+      Whether it happens depends on quiet.py:3: with ExitStack() as stack:
+
+    """
+  expect run_in(module_cycle + files, "work") == CommandResult { stdout }
 }

@@ -21,6 +21,40 @@ test "--path adds a folder, and an extension module has any name" with scenarios
   })
 }
 
+test "--direct searches the script's own folder first, and then --path" with scenarios {
+  files = """
+    ## ops/__init__.py
+    ## ops/run.py
+    import helper
+    ## ops/helper.py
+    import util
+    ## lib/util.py
+    import a
+    ## lib/helper.py
+    def (
+    ## lib/a.py
+    import b
+    X = 1
+    ## lib/b.py
+    from a import X
+    """
+  stdout = """
+    ops/run.py: broken cycle
+      ops/run.py:1     __main__  import helper
+      ops/helper.py:1  helper    import util
+      lib/util.py:1    util      import a
+      lib/a.py:1       a         import b
+      lib/b.py:1       b         from a import X
+      ImportError: a is half-loaded, and hasn't defined X yet.
+      Defined so far: nothing
+      X is defined at lib/a.py:2.
+      Load order: __main__, helper, util, a, b
+
+    """
+  expect run_in(files, "--direct --order --path work/lib work work/ops/run.py")
+    == CommandResult { exit_code: 1, stdout }
+}
+
 test "a --path that's beside the named package is read" with scenarios {
   in_project(two_scripts, () => {
     write_file("work/lib/util.py", "def (\n")

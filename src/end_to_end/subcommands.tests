@@ -239,6 +239,53 @@ test "a parser reads the command line from a list that has been filled" with sce
     == CommandResult { exit_code: 1, stdout }
 }
 
+test "a parser is followed through an instance, and a default may be set in doubt" with scenarios {
+  files = """
+    ## tool.py
+    import argparse, os
+    def load(args):
+        import a
+    class Tool:
+        def __init__(self):
+            self.parser = argparse.ArgumentParser()
+            self.sub = self.parser.add_subparsers(required=True)
+        def run(self):
+            args = self.parser.parse_args()
+            args.func(args)
+    tool = Tool()
+    tool.sub.add_parser("sync").set_defaults(func=load)
+    check = tool.sub.add_parser("check")
+    check.set_defaults(func=print)
+    if os.environ.get("DEEP"):
+        check.set_defaults(func=load)
+    tool.run()
+    """
+  stdout = """
+    tool.py: ok
+    tool.py check: may break
+      tool.py:17  __main__             tool.run()
+      tool.py:10  __main__.Tool.run()  args.func(args)
+      tool.py:3   __main__.load()      import a
+      a.py:1      a                    import b
+      b.py:1      b                    from a import X
+      ImportError: a is half-loaded, and hasn't defined X yet.
+      Defined so far: nothing
+      X is defined at a.py:2.
+      Whether it happens depends on tool.py:10: args.func(args)
+    tool.py sync: broken cycle
+      tool.py:17  __main__             tool.run()
+      tool.py:10  __main__.Tool.run()  args.func(args)
+      tool.py:3   __main__.load()      import a
+      a.py:1      a                    import b
+      b.py:1      b                    from a import X
+      ImportError: a is half-loaded, and hasn't defined X yet.
+      Defined so far: nothing
+      X is defined at a.py:2.
+
+    """
+  expect run_in(module_cycle + files, "--commands work") == CommandResult { exit_code: 1, stdout }
+}
+
 test "subcommands that can't be listed are noted in the first report alone" with scenarios {
   files = """
     ## tool.py
