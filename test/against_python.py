@@ -8,14 +8,12 @@ caught errors and the load order all have to be Python's. The other projects imp
 have unknown conditions, so each script is really run once for each way that those can go.
 """
 import collections
-import concurrent.futures
 import itertools
-import os
 import re
-import subprocess
 import sys
 
 from blame import Judge
+from harness import expect, map_in_parallel, run_program, write_files
 from projects import SCRIPTS_PER_PROJECT, Style, Writer
 from real_runs import every_run, really_run
 
@@ -40,29 +38,6 @@ LEAST_SHARES = {
     "with switches: may break, with a real stack": 0.03,
     "with switches: broken cycle, with a real stack": 0.05,
 }
-
-
-class Report:
-    """What $PROGRAM printed for one script."""
-
-    def __init__(self, text):
-        self.text = text
-        headline, *lines, order = [line.strip() for line in text.strip().split("\n")]
-        self.launch, _, self.verdict = headline.partition(": ")
-        self.is_failure = self.verdict not in ("ok", "may break")
-        self.order = order.removeprefix("Load order: ").split(", ")
-        self.caught = set(re.findall(r"this catches the error from using (\S+) too early", text))
-        self.stack, self.explanation = [], []
-        for line in lines:
-            if frame := re.fullmatch(r"(\S+\.py:\d+) +(\S+) +(.*)", line):
-                self.stack.append(frame.groups())
-            elif not line.startswith(("Note: ", "Whether it happens depends on ")):
-                self.explanation.append(line)
-        self.places = [place for place, _, _ in self.stack]
-
-
-def expect(actual, expected, what):
-    assert actual == expected, f"{what} should be {expected}"
 
 
 def check_stack(judge, report, error):
@@ -165,21 +140,16 @@ def check_project(seed):
     """Returns the kinds of case that the project's scripts were, and prints each wrong report."""
     folder, style = f"case{seed}", STYLES[seed % len(STYLES)]
     project = Writer(seed, style).project()
-    for path, text in project.files.items():
-        os.makedirs(os.path.dirname(f"{folder}/{path}"), exist_ok=True)
-        with open(f"{folder}/{path}", "w") as file:
-            file.write(text)
+    write_files(folder, project.files)
 
     options = ["--order", *["--direct"] * project.is_direct]
     options += [word for extra in project.extra_folders for word in ("--path", f"{folder}/{extra}")]
     scripts = [f"{folder}/{launch.script}" for launch in project.launches]
-    result = subprocess.run([os.environ["PROGRAM"], *options, folder, *scripts], capture_output=True, text=True)
-    assert not result.stderr, f"{folder}: {result.stderr}"
-    reports = [Report(text) for text in re.split(r"\n(?=\S)", result.stdout)]
-    expect(result.returncode, max(EXIT_CODES[report.verdict] for report in reports), f"{folder}'s exit code")
+    output = run_program(*options, folder, *scripts)
+    expect(output.exit_code, max(EXIT_CODES[report.verdict] for report in output.reports), f"{folder}'s exit code")
 
     kinds = []
-    for launch, report in zip(project.launches, reports, strict=True):
+    for launch, report in zip(project.launches, output.reports, strict=True):
         try:
             expect(report.launch, launch.script + (f" (python -m {launch.module})" if launch.module else ""), "the launch")
             assert len(set(report.order)) == len(report.order), "a module started twice"
@@ -195,9 +165,8 @@ def check_project(seed):
 
 
 def main(first_seed=0, count=1600):
-    with concurrent.futures.ProcessPoolExecutor(min(4, os.cpu_count())) as pool:
-        checked = pool.map(check_project, range(first_seed, first_seed + count))
-        kinds = collections.Counter(kind for project in checked for kind in project)
+    checked = map_in_parallel(check_project, range(first_seed, first_seed + count))
+    kinds = collections.Counter(kind for project in checked for kind in project)
 
     print(dict(sorted(kinds.items())))
     assert not kinds["wrong"]

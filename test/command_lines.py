@@ -8,21 +8,17 @@ verdict, stack and load order. Tools that use click are only tried if it's insta
 """
 import argparse  # Loaded once here, and not by each real run.
 import collections
-import concurrent.futures
 import contextlib
 import importlib
 import importlib.util
 import io
-import multiprocessing
 import os
 import random
-import re
 import runpy
-import subprocess
 import sys
 import traceback
 
-from against_python import Report, expect
+from harness import expect, in_fork, map_in_parallel, run_program, write_files
 from projects import indented
 
 NAMES = ["up", "db", "sync", "run_all", "Zap", "db_cmd"]
@@ -118,7 +114,7 @@ def click_tool(chance, top):
     return [*lines, "main = c0"]
 
 
-def write_project(folder, chance, tool):
+def files_of(chance, tool):
     files = {"ops/__init__.py": "", "pyproject.toml": "[project.scripts]\nops = 'ops.cli:main'"}
     files["ops/cli.py"] = "\n".join(tool)
     files["tool.py"] = f"from ops.cli import main\nmain()\n{some_import(chance)}"
@@ -126,29 +122,10 @@ def write_project(folder, chance, tool):
     for number in range(CYCLES):
         files[f"ops/jobs{number}.py"] = f"from ops import alerts{number}\nclass Job: pass"
         files[f"ops/alerts{number}.py"] = f"from ops import jobs{number}\nclass Page(jobs{number}.Job): pass"
-    os.makedirs(f"{folder}/ops")
-    for path, text in files.items():
-        with open(f"{folder}/{path}", "w") as file:
-            file.write(text + "\n")
+    return files
 
 
-def in_fork(function, *arguments):
-    receiving, sending = multiprocessing.Pipe(False)
-    child = os.fork()
-    if child == 0:
-        try:
-            sending.send(function(*arguments))
-        except BaseException:
-            traceback.print_exc()
-        finally:
-            os._exit(0)
-    sending.close()
-    result = receiving.recv()
-    os.waitpid(child, 0)
-    return result
-
-
-def really_run(folder, program, words):
+def watch_command_line(folder, program, words):
     """Returns the stack of a broken cycle, the load order, and the words that the library would take next."""
     top, order, offered = os.path.abspath(folder) + "/", [], []
     sys.path[0], sys.argv, sys.dont_write_bytecode = top, [program, *words], True
@@ -184,7 +161,7 @@ def really_run(folder, program, words):
 
 
 def real_reports(folder, program, words=()):
-    stack, order, offered = in_fork(really_run, folder, program, words)
+    stack, order, offered = in_fork(watch_command_line, folder, program, words)
     launch = " ".join([program, *words]) + " (ops.cli:main)" * (program == "ops")
     yield launch, "broken cycle" if stack else "ok", stack, order
     for word in offered:
@@ -193,16 +170,16 @@ def real_reports(folder, program, words=()):
 
 def check_tool(seed, write_tool):
     chance, folder = random.Random(seed), f"{write_tool.__name__}{seed}"
-    write_project(folder, chance, write_tool(chance, Command(chance, iter(range(1000)))))
-    result = subprocess.run([os.environ["PROGRAM"], "--commands", "--order", folder], capture_output=True, text=True)
-    assert not result.stderr and "Note: " not in result.stdout, f"{folder}: {result}"
+    write_files(folder, files_of(chance, write_tool(chance, Command(chance, iter(range(1000))))))
+    output = run_program("--commands", "--order", folder)
+    assert "Note: " not in output.text, f"{folder}: {output.text}"
 
-    reports = [Report(text) for text in re.split(r"\n(?=\S)", result.stdout)]
+    reports = output.reports
     real = [*real_reports(folder, "tool.py"), *real_reports(folder, "ops")]
     expect([report.launch for report in reports], [each[0] for each in real], f"{folder}'s command lines")
     for report, expected in zip(reports, real):
         expect((report.launch, report.verdict, report.places, report.order), expected, f"{folder}/{report.text}\n")
-    expect(result.returncode, int(any(report.is_failure for report in reports)), f"{folder}'s exit code")
+    expect(output.exit_code, int(any(report.is_failure for report in reports)), f"{folder}'s exit code")
     return [report.verdict for report in reports]
 
 
@@ -213,9 +190,8 @@ def main(first_seed=0, count=150):
         writers.append(click_tool)
 
     for write_tool in writers:
-        with concurrent.futures.ProcessPoolExecutor(min(4, os.cpu_count())) as pool:
-            checked = pool.map(check_tool, range(first_seed, first_seed + count), [write_tool] * count)
-            kinds = collections.Counter(verdict for tool in checked for verdict in tool)
+        checked = map_in_parallel(check_tool, range(first_seed, first_seed + count), [write_tool] * count)
+        kinds = collections.Counter(verdict for tool in checked for verdict in tool)
         print(write_tool.__name__, dict(sorted(kinds.items())))
         assert min(kinds["ok"], kinds["broken cycle"]) >= LEAST_REPORTS
 

@@ -2,13 +2,9 @@
 """Compares $PROGRAM with Python on every mix of a folder and a module that share a name in a package."""
 import collections
 import itertools
-import os
-import re
-import subprocess
 import sys
 
-from against_python import Report
-from command_lines import in_fork
+from harness import in_fork, run_program, write_files
 
 # What the folder ops/x has. A name that ends with a slash is an empty folder.
 FOLDERS = [[], ["x/"], ["x/mail.html"], ["x/inner/"], ["x/inner/site.css"], ["x/inner.py"], ["x/__init__.py"]]
@@ -22,17 +18,12 @@ USES = [
 ]
 
 
-def write_case(folder, paths, end, use):
+def files_of(paths, end, use):
     files = {f"ops/{path}": "NAME = 1" for path in paths}
-    files |= {"main.py": "import ops", "ops/__init__.py": f"import ops.job\n{end}", "ops/job.py": use, "shadowed/notes.txt": ""}
-    for path, text in files.items():
-        os.makedirs(os.path.dirname(f"{folder}/{path}"), exist_ok=True)
-        if not path.endswith("/"):
-            with open(f"{folder}/{path}", "w") as file:
-                file.write(text + "\n")
+    return files | {"main.py": "import ops", "ops/__init__.py": f"import ops.job\n{end}", "ops/job.py": use, "shadowed/notes.txt": ""}
 
 
-def really_run(folder):
+def loaded_modules(folder):
     """Returns the project's modules that were loaded, or None if it failed."""
     sys.path[:1], sys.dont_write_bytecode = [folder, "installed"], True
     try:
@@ -46,16 +37,13 @@ def main():
     cases = {}
     for number, (folder, module, end, use) in enumerate(itertools.product(FOLDERS, MODULES, ENDS, USES)):
         cases[f"cases/case{number}"] = folder + module, end, use
-        write_case(f"cases/case{number}", folder + module, end, use)
-    os.mkdir("installed")
-    with open("installed/shadowed.py", "w") as file:
-        file.write("NAME = 1\n")
+        write_files(f"cases/case{number}", files_of(folder + module, end, use))
+    write_files("installed", {"shadowed.py": "NAME = 1"})
 
-    command = [os.environ["PROGRAM"], "--order", "cases", *(f"{folder}/main.py" for folder in cases)]
-    reports = map(Report, re.split(r"\n(?=\S)", subprocess.run(command, capture_output=True, text=True).stdout))
+    reports = run_program("--order", "cases", *(f"{folder}/main.py" for folder in cases)).reports
     kinds = collections.Counter()
     for (folder, case), report in zip(cases.items(), reports, strict=True):
-        loaded = in_fork(really_run, folder)
+        loaded = in_fork(loaded_modules, folder)
         if loaded:
             is_right = report.verdict == "ok" and set(report.order) == {"__main__", *loaded}
         else:

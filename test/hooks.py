@@ -8,16 +8,12 @@ the function may have had a say in. A script that works may not be said to fail,
 a cycle may not be "ok". If the function wasn't called, or had no say, the verdict has to be Python's.
 """
 import collections
-import concurrent.futures
 import dataclasses  # Loaded once here, and not by each real run.
 import logging
-import os
 import random
-import re
-import subprocess
 import sys
 
-from against_python import Report, expect
+from harness import expect, map_in_parallel, run_with_and_without_commands, write_files
 from projects import Launch
 from real_runs import really_run
 
@@ -151,16 +147,10 @@ class Case:
         self.code = f"{start}{call}\n{ending}"
         self.has_condition = ending.startswith("if ")
 
-    def write(self, folder):
-        os.makedirs(f"{folder}/ops")
-        for name, text in {**FILES, "main.py": self.code}.items():
-            with open(f"{folder}/{name}", "w") as file:
-                file.write(text + "\n")
 
-
-def check_case(folder, case, text):
+def check_case(folder, case, report):
     """Returns the kind of case that it was."""
-    report, error = Report(text), really_run("cases", Launch(f"{folder}/main.py", None, [f"{folder}/"])).error
+    error = really_run("cases", Launch(f"{folder}/main.py", None, [f"{folder}/"])).error
     real = "ok" if not error else "broken cycle" if error.name == "X" else "fails, but not because of a cycle"
     try:
         if not case.is_in_doubt:
@@ -170,10 +160,10 @@ def check_case(folder, case, text):
         assert real in ("ok", "broken cycle"), f"the case has a mistake: {error}"
         expect(report.verdict, "may break" if "import a" in case.code.split("\n")[-1] else "ok", "the verdict")
         if report.verdict == "may break" and not case.has_condition:
-            assert f"depends on {folder}/main.py:{case.call_line}: " in text, "it depends on the call"
+            assert f"depends on {folder}/main.py:{case.call_line}: " in report.text, "it depends on the call"
         return f"in doubt: {real}"
     except AssertionError as reason:
-        print(f"{case.code.removeprefix(HEADER)}\n{text}\nWRONG: {reason}\n", flush=True)
+        print(f"{case.code.removeprefix(HEADER)}\n{report.text}\nWRONG: {reason}\n", flush=True)
         return "wrong"
 
 
@@ -181,18 +171,12 @@ def main(seed=0, count=1500):
     chance = random.Random(seed)
     cases = {f"case{number}": Case(chance) for number in range(count)}
     for folder, case in cases.items():
-        case.write(f"cases/{folder}")
+        write_files(f"cases/{folder}", FILES | {"main.py": case.code})
 
-    command = [os.environ["PROGRAM"], "--order", "cases", *(f"cases/{folder}/main.py" for folder in cases)]
-    result = subprocess.run(command, capture_output=True, text=True)
-    assert not result.stderr, result.stderr
-    with_commands = subprocess.run([*command, "--commands"], capture_output=True, text=True)
-    assert with_commands.stdout == result.stdout, "there are no subcommands, but --commands changes a report"
-
-    texts = re.split(r"\n(?=\S)", result.stdout)
-    expect(len(texts), count, "the number of reports")
-    with concurrent.futures.ProcessPoolExecutor(min(4, os.cpu_count())) as pool:
-        kinds = collections.Counter(pool.map(check_case, cases, cases.values(), texts, chunksize=50))
+    scripts = [f"cases/{folder}/main.py" for folder in cases]
+    reports = run_with_and_without_commands("--order", "cases", *scripts).reports
+    expect(len(reports), count, "the number of reports")
+    kinds = collections.Counter(map_in_parallel(check_case, cases, cases.values(), reports, chunksize=50))
 
     print(dict(sorted(kinds.items())))
     assert not kinds["wrong"] and len(kinds) == 5 and min(kinds.values()) >= LEAST_CASES

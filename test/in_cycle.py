@@ -8,14 +8,10 @@ with Python's own stack, wherever the code has no unknown condition, and isn't m
 """
 import asyncio  # Loaded once here, and not by each real run.
 import collections
-import concurrent.futures
-import os
 import random
-import re
-import subprocess
 import sys
 
-from against_python import Report, expect
+from harness import expect, map_in_parallel, run_with_and_without_commands, write_files
 from projects import SWITCH, Launch
 from real_runs import every_run
 from snippets import ENDS, FAMILIES, IN_A, IN_M, IN_P, UNSEEN
@@ -23,17 +19,14 @@ from snippets import ENDS, FAMILIES, IN_A, IN_M, IN_P, UNSEEN
 LEAST_CASES = 5  # Each family needs this many that break, and this many that can work.
 
 
-def write_case(folder, code):
+def files_of(code):
     code, has_package, in_p = code.partition(IN_P)
     in_b, _, in_a = code.partition(IN_A)
     files = {"main.py": "import a", "a.py": f"EARLY = 1{in_a}\nimport b\nLATE = 1", "b.py": f"import a, os\n{in_b}"}
     if has_package:
         in_p, _, in_m = in_p.partition(IN_M)
         files |= {"p/__init__.py": f"import os{in_p}", "p/m.py": f"import a{in_m}", "p/other.py": "VALUE = 1"}
-    for name, text in files.items():
-        os.makedirs(os.path.dirname(f"{folder}/{name}"), exist_ok=True)
-        with open(f"{folder}/{name}", "w") as file:
-            file.write(text + "\n")
+    return files
 
 
 def stack_at_late_name(run):
@@ -75,22 +68,18 @@ def check_case(family, folder, code, report):
 def check_family(family, snippets):
     folders = [f"case{number}" for number in range(len(snippets))]
     for folder, code in zip(folders, snippets):
-        write_case(f"{family}/{folder}", code)
+        write_files(f"{family}/{folder}", files_of(code))
 
     scripts = [f"{family}/{folder}/main.py" for folder in folders]
-    command = [os.environ["PROGRAM"], "--order", family, *scripts]
-    result = subprocess.run(command, capture_output=True, text=True)
-    assert not result.stderr, result.stderr
-    with_commands = subprocess.run([*command, "--commands"], capture_output=True, text=True)
-    assert with_commands.stdout == result.stdout, f"{family} has no subcommands, but --commands changes a report"
+    reports = run_with_and_without_commands("--order", family, *scripts).reports
 
     kinds = collections.Counter()
-    for folder, code, text in zip(folders, snippets, re.split(r"\n(?=\S)", result.stdout), strict=True):
+    for folder, code, report in zip(folders, snippets, reports, strict=True):
         try:
-            kinds[check_case(family, folder, code, Report(text))] += 1
+            kinds[check_case(family, folder, code, report)] += 1
         except AssertionError as reason:
             kinds["wrong"] += 1
-            print(f"{code}\n{text}\nWRONG: {reason}\n")
+            print(f"{code}\n{report.text}\nWRONG: {reason}\n")
 
     print(family, dict(sorted(kinds.items())))
     return not kinds["wrong"] and min(kinds["breaks"], kinds["works"]) >= LEAST_CASES
@@ -102,9 +91,7 @@ def main(seed=0, scale=1):
         chance = random.Random(seed)
         families[generate.__name__] = sorted({generate(chance) for _ in range(count * scale)})
 
-    with concurrent.futures.ProcessPoolExecutor(min(4, os.cpu_count())) as pool:
-        passed = list(pool.map(check_family, families, families.values()))
-    assert all(passed)
+    assert all(map_in_parallel(check_family, families, families.values()))
 
 
 if __name__ == "__main__":

@@ -8,17 +8,13 @@ rehearsed. Tools that use click are only tried if it's installed.
 """
 import argparse  # Loaded once here, and not by each real run.
 import collections
-import concurrent.futures
 import importlib
 import importlib.util
 import itertools
-import os
-import re
 import runpy
-import subprocess
 import sys
 
-from command_lines import in_fork
+from harness import in_fork, map_in_parallel, run_program, write_files
 
 FILES = {"jobs.py": "import alerts\nclass Job: pass", "alerts.py": "import jobs\njobs.Job"}
 
@@ -126,26 +122,20 @@ def main():
         codes += tools(CLICK_IMPORTS, "Group", CLICK_FILLS, CLICK_RUNS)
 
     scripts = {f"tool{number}.py": code for number, code in enumerate(codes)}
-    os.mkdir("tools")
-    for name, text in (FILES | scripts).items():
-        with open(f"tools/{name}", "w") as file:
-            file.write(text + "\n")
+    write_files("tools", FILES | scripts)
+    assert all(map_in_parallel(is_broken, scripts, chunksize=50)), "a tool has a mistake"
 
-    with concurrent.futures.ProcessPoolExecutor(min(4, os.cpu_count())) as pool:
-        assert all(pool.map(is_broken, scripts, chunksize=50)), "a tool has a mistake"
-
-    result = subprocess.run([os.environ["PROGRAM"], "--commands", "tools"], capture_output=True, text=True)
-    assert not result.stderr, result.stderr
-    reports = dict(text.split(": ", 1) for text in re.split(r"\n(?=\S)", result.stdout))
+    reports = {report.launch: report for report in run_program("--commands", "tools").reports}
 
     kinds = collections.Counter()
     for script, code in scripts.items():
-        verdict = reports.get(f"{script} sync", "").split("\n")[0]
-        is_noted = "so they weren't rehearsed" in reports[script]
+        first, chosen = reports[script], reports.get(f"{script} sync")
+        verdict = chosen.verdict if chosen else "no report"
+        is_noted = "so they weren't rehearsed" in first.text
         kind = verdict if verdict in ("broken cycle", "may break") else "noted" if is_noted else "wrong"
-        if kind == "wrong" or not reports[script].startswith(("ok", "may break")):
+        if kind == "wrong" or first.is_failure:
             kind = "wrong"
-            print(f"{code.removeprefix(HEADER)}\n{script}: {reports[script]}\nWRONG: sync got {verdict or 'no report'}\n")
+            print(f"{code.removeprefix(HEADER)}\n{first.text}\nWRONG: sync got {verdict}\n")
         kinds[kind] += 1
 
     print(dict(sorted(kinds.items())))

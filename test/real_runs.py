@@ -2,13 +2,14 @@
 import builtins
 import dataclasses
 import os
-import pickle
 import re
 import runpy
 import sys
 import traceback
 import types
 import warnings
+
+from harness import in_fork
 
 
 @dataclasses.dataclass
@@ -160,21 +161,7 @@ def run_in_this_process(folder, launch, answers):
 
 
 def really_run(folder, launch, answers=()):
-    reading, writing = os.pipe()
-    child = os.fork()
-    if child == 0:
-        try:
-            with open(writing, "wb") as pipe:
-                pickle.dump(run_in_this_process(os.path.abspath(folder) + "/", launch, answers), pipe)
-        except BaseException:
-            traceback.print_exc()
-        finally:
-            os._exit(0)
-    os.close(writing)
-    with open(reading, "rb") as pipe:
-        run = pickle.load(pipe)
-    os.waitpid(child, 0)
-    return run
+    return in_fork(run_in_this_process, os.path.abspath(folder) + "/", launch, answers)
 
 
 def every_run(folder, launch, fixed=()):

@@ -1,14 +1,11 @@
 #!/usr/bin/env python3
 """Compares $PROGRAM with Python on files that have bytes which aren't UTF-8, however they're loaded."""
 import collections
-import concurrent.futures
 import itertools
-import os
-import re
 import subprocess
 import sys
 
-from against_python import Report
+from harness import map_in_parallel, run_program, write_files
 
 HEADERS = [
     b"", b"\xef\xbb\xbf", b"# caf\xe9\n", b"# coding: utf-8\n", b"# coding: utf8\n", b"# coding: latin-1 \xe9\n",
@@ -22,13 +19,6 @@ NEWLINES = [b"\n", b"\r\n"]
 LAUNCHES = [("main.py", [], ["main.py"]), ("p/m.py", [], ["-m", "p.m"]), ("p/m.py", ["--direct"], ["p/m.py"])]
 
 
-def write_case(folder, contents):
-    os.makedirs(f"{folder}/p")
-    for name, text in {"main.py": b"import p.m", "p/__init__.py": b"", "p/m.py": contents}.items():
-        with open(f"{folder}/{name}", "wb") as file:
-            file.write(text)
-
-
 def reaches_last_line(folder, arguments):
     run = subprocess.run([sys.executable, "-BS", *arguments], cwd=folder, capture_output=True)
     return b"NameError: name 'LAST'" in run.stderr
@@ -39,14 +29,12 @@ def main():
     cases = {}
     for number, (header, body, newline) in enumerate(itertools.product(HEADERS, BODIES, NEWLINES)):
         cases[f"case{number}"] = (header + body + b"\nLAST\n").replace(b"\n", newline)
-        write_case(f"case{number}", cases[f"case{number}"])
+        write_files(f"case{number}", {"main.py": b"import p.m", "p/__init__.py": b"", "p/m.py": cases[f"case{number}"]})
 
     kinds = collections.Counter()
     for script, options, arguments in LAUNCHES:
-        command = [os.environ["PROGRAM"], "--order", *options, ".", *(f"{folder}/{script}" for folder in cases)]
-        reports = map(Report, re.split(r"\n(?=\S)", subprocess.run(command, capture_output=True, text=True).stdout))
-        with concurrent.futures.ThreadPoolExecutor(4) as pool:
-            loads = pool.map(reaches_last_line, cases, itertools.repeat(arguments))
+        reports = run_program("--order", *options, ".", *(f"{folder}/{script}" for folder in cases)).reports
+        loads = map_in_parallel(reaches_last_line, cases, itertools.repeat(arguments))
 
         for contents, report, is_loaded in zip(cases.values(), reports, loads, strict=True):
             if is_loaded:
