@@ -80,6 +80,7 @@ type Rehearsal {
   group_lost_at: Place? = none,  // Where one of click's was first put where it may not be followed.
   are_words_taken: Bool = false,  // They have named subcommands of a parser or a group.
   hooks: Hooks = Hooks {},
+  obstacle: Obstacle? = none,  // Why it has given up.
   risks: List<Risk> = [],
   notes: List<Note> = [],
 }
@@ -91,102 +92,14 @@ type Rehearsal {
     every name in old @modules.order { @modules.order.has(name) }
   }
 
-  // Nothing that catches an error gets past a file that can't be read. The exceptions are just the
-  // methods that can't fail, and so can't load anything.
-  claim every method except [
-    add_choice,
-    add_command,
-    add_library_part,
-    add_listed_commands,
-    add_namespace,
-    add_parents,
-    add_parser,
-    add_result,
-    add_risk,
-    add_scope,
-    apply_change,
-    apply_early_changes,
-    call_getter,
-    call_hasattr,
-    call_setattr,
-    call_suppress_init,
-    change,
-    clear_cache,
-    collection_method,
-    decorate,
-    define,
-    define_in,
-    delete_in,
-    doubt_the_rest,
-    drop_caught,
-    empty_out,
-    enter_on,
-    expire_literals,
-    expose,
-    expose_running_modules,
-    foreign_step,
-    forget,
-    forget_literal,
-    hand_over,
-    hash_keys,
-    import_again,
-    keep,
-    keep_arguments,
-    keep_call,
-    keep_dict_values,
-    keep_extra_arguments,
-    keep_hook,
-    keep_hooks,
-    let_go,
-    look_up_item,
-    lose_group,
-    lose_track,
-    mark_open,
-    maybe_caught,
-    merge,
-    move_to,
-    new_collection,
-    new_command,
-    new_dict,
-    new_exit_stack,
-    new_parser,
-    note,
-    note_caught,
-    note_gap,
-    note_library,
-    note_new_commands,
-    note_other_part,
-    note_stray_call,
-    note_stray_commands,
-    open,
-    outside_module,
-    pass_on_extras,
-    possible_attribute,
-    possible_error,
-    reach_yield,
-    release_handlers,
-    rename,
-    revisit,
-    risk_caught_cycle,
-    risk_if_to_come,
-    risk_listed_names,
-    set_attribute,
-    should_follow,
-    standard_attribute,
-    stray_method,
-    suppose,
-    suppose_called,
-    unknown_attribute,
-    unknown_item,
-    unknown_member,
-    unknown_step,
-    unsettle,
-    use_again,
-    with_cache,
-    write_init,
-  ] {
+  // Nothing that catches an error gets past a file that can't be read. Starting one always leaves
+  // an obstacle, which no step removes.
+  claim every method {
+    if old @obstacle is not none { @obstacle is not none }
+  }
+  claim every method {
     if are_readable(old @project, old @modules) {
-      fails :gave_up(_) or are_readable(@project, @modules)
+      @obstacle is not none or are_readable(@project, @modules)
     }
   }
 
@@ -217,8 +130,8 @@ spec fn are_readable(project: Project, modules: Modules) -> Bool {
 // A body that's being run, and the line that it has reached.
 type Activation { scope: ScopeId, line: Int = 1 }
 
-// Why the rehearsal left a body early.
-type Stop = raised(Exception) | dead_end(DeadEnd) | gave_up(Obstacle)
+// Why the rehearsal left a body early. Only `give_up` makes the last of these.
+type Stop = raised(Exception) | dead_end(DeadEnd) | gave_up
 type Obstacle = Verdict where it is :cannot_read(_, _, _) | :too_deep
 
 pub fn rehearse(project: Project, launch: Launch) -> Outcome {
@@ -243,13 +156,12 @@ pub fn rehearse(project: Project, launch: Launch) -> Outcome {
 
   var verdict = Verdict.ok
   rehearsal.start_script(launch) catch stop {
-    verdict = match stop {
-      :raised(exception) | :dead_end(:raises(exception)) => rehearsal.verdict_for(exception)
-      :dead_end(:exits | :endless(_)) => :ok
-      :gave_up(reason) => reason
+    if stop is :raised(exception) | :dead_end(:raises(exception)) {
+      verdict = rehearsal.verdict_for(exception)
     }
   }
 
+  if rehearsal.obstacle is some(obstacle) { verdict = obstacle }
   if verdict is :ok and rehearsal.risks.first() is some(risk) { verdict = :may_break(risk) }
   if verdict is :ok {
     match try_other_orders(project, launch, rehearsal) {
@@ -274,19 +186,21 @@ pub fn rehearse(project: Project, launch: Launch) -> Outcome {
 
 // The script runs as __main__, so importing it by its own name loads it as another module.
 fn Rehearsal.start_script(edit self, launch: Launch) fails Stop {
-  claim if not is_readable(old @project, launch.script) { fails :gave_up(_) }
-  claim if is_refused(old @project, launch) { fails :gave_up(_) }
-  claim if (succeeds and launch.entry_point is none) or launch.module is none {
-    fails :gave_up(_) or @modules.order.has("__main__")
+  claim if not is_readable(old @project, launch.script) or is_refused(old @project, launch) {
+    fails :gave_up and @obstacle is not none
   }
 
-  if launch.refusal is some(reason) { fail Stop.gave_up(:cannot_read([], launch.script, reason)) }
+  claim if (succeeds and launch.entry_point is none) or launch.module is none {
+    @obstacle is not none or @modules.order.has("__main__")
+  }
+
+  if launch.refusal is some(reason) { fail @give_up(:cannot_read([], launch.script, reason)) }
   if @project.files.get(launch.script) is some(:unreadable(reason)) {
-    fail Stop.gave_up(:cannot_read([], launch.script, reason))
+    fail @give_up(:cannot_read([], launch.script, reason))
   }
 
   if launch.module is none and @project.source(launch.script)?.script_refusal is some(reason) {
-    fail Stop.gave_up(:cannot_read([], launch.script, reason))
+    fail @give_up(:cannot_read([], launch.script, reason))
   }
 
   if launch.module is not none and launch.entry_point?.target is some(target) {
@@ -309,9 +223,15 @@ fn Rehearsal.run_launcher(edit self, target: EntryTarget) fails Stop {
   _ = @call(function, [])
 }
 
+// Returns the Stop to fail with.
+fn Rehearsal.give_up(edit self, take obstacle: Obstacle) -> Stop {
+  @obstacle = obstacle
+  :gave_up
+}
+
 // Runs `body` with a new frame on the stack.
 fn Rehearsal.in_frame(edit self, scope: ScopeId, body: fn(edit Rehearsal) fails Stop) fails Stop {
-  if @stack.size >= max_frames { fail Stop.gave_up(:too_deep) }
+  if @stack.size >= max_frames { fail @give_up(:too_deep) }
 
   @stack.push(Activation { scope })
   body(edit self) catch stop {

@@ -35,7 +35,7 @@ fn Rehearsal.doubtfully(edit self, body: fn(edit Rehearsal) -> Flow fails Stop) 
         )
       }
       :dead_end(end) => Flow.ending(end)
-      :gave_up(_) => {
+      :gave_up => {
         @doubt = outer
         fail stop
       }

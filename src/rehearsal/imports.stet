@@ -171,7 +171,7 @@ fn Rehearsal.load(edit self, name: Str, location: Location, parent: Str) fails S
     match stop {
       :raised(exception) | :dead_end(:raises(exception)) => @failed_loads[name] = exception
       :dead_end(_) => @failed_loads[name] = Exception { class: :unknown, cause: :own(@frames()) }
-      :gave_up(_) => {}
+      :gave_up => {}
     }
 
     fail stop
@@ -188,7 +188,7 @@ fn Rehearsal.load(edit self, name: Str, location: Location, parent: Str) fails S
 fn Rehearsal.run_module(edit self, ticket: Ticket, scope: ScopeId) fails Stop {
   claim if (old @modules).started(ticket.name).location.file is some(file)
       and not is_readable(old @project, file) {
-    fails :gave_up(_)
+    fails :gave_up and @obstacle is not none
   }
 
   project = @project
@@ -203,7 +203,7 @@ fn Rehearsal.run_module(edit self, ticket: Ticket, scope: ScopeId) fails Stop {
 
       @in_frame(scope, rehearsal => { _ = rehearsal.run_body(code, code.body) })
     }
-    :unreadable(reason) => fail Stop.gave_up(:cannot_read(@frames(), file, reason))
+    :unreadable(reason) => fail @give_up(:cannot_read(@frames(), file, reason))
     :compiled => {}
   }
 }
