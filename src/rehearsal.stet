@@ -3,7 +3,7 @@ part rehearsal/imports, rehearsal/scopes, rehearsal/statements, rehearsal/expres
 part rehearsal/calls, rehearsal/classes, rehearsal/doubt, rehearsal/errors, rehearsal/library
 part rehearsal/stars, rehearsal/dynamic, rehearsal/orders, rehearsal/suppression, rehearsal/caches
 part rehearsal/commands, rehearsal/argparse, rehearsal/click, rehearsal/choices, rehearsal/patterns
-part rehearsal/hooks, rehearsal/survey
+part rehearsal/kept, rehearsal/survey
 
 import unicode
 import ./launch { Launch }
@@ -72,14 +72,14 @@ type Rehearsal {
   commands: List<Command> = [],
   command_makers: List<CommandMaker> = [],
   library_parts: Map<InstanceId, Value> = Map(),
-  kept: Map<(InstanceId, Text), DoubtfulValue> = Map(),  // What instances' attributes were given.
+  instance_attributes: Map<(InstanceId, Text), DoubtfulValue> = Map(),
   collections: List<Collection> = [],
   choices: Set<Value> = Set(),  // The values that count as the choice of a subcommand.
   may_have_subcommands: Bool = false,  // A place for them has been made.
   has_click: Bool = false,  // It has been imported.
   group_lost_at: Place? = none,  // Where one of click's was first put where it may not be followed.
   are_words_taken: Bool = false,  // They have named subcommands of a parser or a group.
-  hooks: Hooks = Hooks {},
+  kept: Kept = Kept {},
   obstacle: Obstacle? = none,  // Why it has given up.
   risks: List<Risk> = [],
   notes: List<Note> = [],

@@ -36,7 +36,7 @@ fn Rehearsal.call_lru_cache(edit self, arguments: [Passed]) -> Value fails Stop 
 }
 
 fn Rehearsal.call_cached(edit self, closure: ClosureId, arguments: [Passed]) -> Value fails Stop {
-  var kept: Value? = none
+  var cached: Value? = none
   for at, earlier in reverse @closures[closure].own_cache().calls {
     is_same = @is_same_call(@closures[closure].own_cache(), earlier.arguments, arguments)
     if is_same == false { continue }
@@ -48,12 +48,12 @@ fn Rehearsal.call_cached(edit self, closure: ClosureId, arguments: [Passed]) -> 
       return result
     }
 
-    kept = earlier.result.either(kept else earlier.result)
+    cached = earlier.result.either(cached else earlier.result)
   }
 
   (steps, first_risk) = (@unknown_steps, @risks.size)
   var result = Value.unknown
-  if kept is some(value) {
+  if cached is some(value) {
     _ = @doubtfully(rehearsal => {
       result = rehearsal.call_body(closure, arguments).either(value)
       Flow {}
@@ -62,14 +62,14 @@ fn Rehearsal.call_cached(edit self, closure: ClosureId, arguments: [Passed]) -> 
     result = @call_body(closure, arguments)
   }
 
-  // A call that ends in an error isn't kept, and a handler may hide that it did.
+  // A call that ends in an error isn't cached, and a handler may hide that it did.
   if @risks[first_risk..].any(risk => risk.depends_on == @doubt?.place) { return result }
   is_sure = @guard is none or @unknown_steps == steps
   doubt = if @is_certain_for(@closures[closure].scope) { none } else { @doubt?.number }
-  @keep_call(
+  @cache_call(
     closure,
     CachedCall { arguments, result, is_sure, doubt },
-    may_be_kept: kept is not none,
+    may_be_cached: cached is not none,
   )
   result
 }
@@ -82,9 +82,9 @@ fn Rehearsal.use_again(edit self, closure: ClosureId, at: Int) {
   if is_certain { cache.calls.push(cache.calls.remove(at)) } else { cache.is_exact = false }
 }
 
-fn Rehearsal.keep_call(edit self, closure: ClosureId, take call: CachedCall, may_be_kept: Bool) {
+fn Rehearsal.cache_call(edit self, closure: ClosureId, take call: CachedCall, may_be_cached: Bool) {
   edit cache = @closures[closure].own_cache()
-  if may_be_kept or not call.is_sure or call.doubt is not none { cache.is_exact = false }
+  if may_be_cached or not call.is_sure or call.doubt is not none { cache.is_exact = false }
   cache.calls.push(call)
   if cache.size is some(size) and cache.calls.size > size {
     if cache.is_exact { _ = cache.calls.remove(0) } else { cache.doubt_calls() }

@@ -168,8 +168,12 @@ fn Rehearsal.call(edit self, callee: Value, arguments: [Passed]) -> Value fails 
     }
     :accessor_adder(getter) => :descriptor(:property, getter)
     :post_init_caller(some(receiver)) => {
-      hook = @member(receiver, "__post_init__")
-      if hook is :post_init_caller(_) { @skip_call([]) } else { @call(hook, unknown_arguments()) }
+      method = @member(receiver, "__post_init__")
+      if method is :post_init_caller(_) {
+        @skip_call([])
+      } else {
+        @call(method, unknown_arguments())
+      }
     }
     :post_init_caller(none) if arguments.first()?.value is some(:object(receiver)) =>
       @call(:post_init_caller(receiver), [])
@@ -194,7 +198,7 @@ fn Rehearsal.call(edit self, callee: Value, arguments: [Passed]) -> Value fails 
     :parser_method(parser, name) => @call_parser(parser, name, arguments)
     :outside(path) => @call_outside(path, arguments)
     :unknown => @call_through(no_name, arguments)
-    :member(name) if @may_be_hook(name) => @call_through(name, arguments)
+    :member(name) if @may_be_kept(name) => @call_through(name, arguments)
     :member(name) | :foreign(name) => @call_library(name, arguments)
     else => @skip_call(arguments)
   }

@@ -1,4 +1,4 @@
-// Classes: their bodies, the hooks that run as they're defined, and their methods.
+// Classes: their bodies, the special methods that run as they're defined, and their methods.
 //
 // A missing attribute of a class or an instance is never reported, since those aren't half-loaded.
 part of rehearsal
@@ -41,20 +41,20 @@ fn Rehearsal.define_class(edit self, code: Source, class: Class) -> Value fails 
 
   // A call through an instance that's a class's member isn't followed.
   for name, value in copy @scopes[scope].names.values {
-    if value is :object(:instance(_, _)) | :unknown | :member(_) { @keep_hook(value, name) }
+    if value is :object(:instance(_, _)) | :unknown | :member(_) { @keep(value, name) }
   }
 
   keywords = arguments.filter(argument => argument.passing is not :by_position)
   if metaclass is some(meta) {
-    @call_hook(meta, "__new__", :object(:class(meta)), unknown_arguments())
+    @call_special_method(meta, "__new__", :object(:class(meta)), unknown_arguments())
   }
 
-  if @find_hook(id, "__init_subclass__", after: id) is some(:function(hook)) {
-    _ = @call_function(hook, preceded_by(:object(:class(id)), keywords))
+  if @find_special_method(id, "__init_subclass__", after: id) is some(:function(method)) {
+    _ = @call_function(method, preceded_by(:object(:class(id)), keywords))
   }
 
   if metaclass is some(meta) {
-    @call_hook(meta, "__init__", :object(:class(id)), unknown_arguments())
+    @call_special_method(meta, "__init__", :object(:class(id)), unknown_arguments())
   }
 
   :object(:class(id))
@@ -130,7 +130,12 @@ fn Rehearsal.find_member(self, class: ClassId, name: Str, after: ClassId? = none
 }
 
 // Python makes __new__ static and __init_subclass__ a class method, whether or not they say so.
-fn Rehearsal.find_hook(self, class: ClassId, name: Str, after: ClassId? = none) -> Value? {
+fn Rehearsal.find_special_method(
+  self,
+  class: ClassId,
+  name: Str,
+  after: ClassId? = none,
+) -> Value? {
   match try @find_member(class, name, after) {
     :descriptor(:static_method, closure) if name == "__new__" => :function(closure)
     :descriptor(:class_method, closure) if name == "__init_subclass__" => :function(closure)
@@ -144,7 +149,7 @@ fn Rehearsal.member(edit self, receiver: Receiver, name: Str, after: ClassId? = 
   found = @find_member(receiver.class_id(), name, after) else Value.unknown
   is_unknown = (if found is :perhaps(inner) { inner } else { found }).is_unknown()
   if is_unknown and receiver is :instance(_, some(instance)) {
-    if @kept_value(instance, name) is some(value) { return value }
+    if @instance_attribute(instance, name) is some(value) { return value }
     if @library_parts.get(instance) is some(part) { return @attribute(copy part, name) }
   }
 
@@ -168,8 +173,8 @@ fn Rehearsal.member(edit self, receiver: Receiver, name: Str, after: ClassId? = 
 
 fn Rehearsal.instantiate(edit self, class: ClassId, arguments: [Passed]) -> Value fails Stop {
   if @classes[class].metaclass is some(meta)
-      and @find_member(meta, "__call__") is some(:function(hook)) {
-    return @call_function(hook, preceded_by(:object(:class(class)), arguments))
+      and @find_member(meta, "__call__") is some(:function(method)) {
+    return @call_function(method, preceded_by(:object(:class(class)), arguments))
   }
 
   @instance_count += 1
@@ -182,18 +187,18 @@ fn Rehearsal.instantiate(edit self, class: ClassId, arguments: [Passed]) -> Valu
   }
 
   // A class's own __new__ may return anything, so its __init__ only may run.
-  if @find_hook(class, "__new__") is some(:function(hook)) {
-    _ = @call_function(hook, preceded_by(:object(:class(class)), arguments))
+  if @find_special_method(class, "__new__") is some(:function(method)) {
+    _ = @call_function(method, preceded_by(:object(:class(class)), arguments))
     _ = @doubtfully(rehearsal => {
-      rehearsal.call_hook(class, "__init__", instance, arguments)
+      rehearsal.call_special_method(class, "__init__", instance, arguments)
       Flow {}
     })
 
-    @keep_hook(instance)
+    @keep(instance)
     return :unknown
   }
 
-  @call_hook(class, "__init__", instance, arguments)
+  @call_special_method(class, "__init__", instance, arguments)
   instance
 }
 
@@ -206,11 +211,16 @@ fn Rehearsal.write_init(edit self, class: ClassId) {
   @define_in(scope, "__init__", if has_post_init { :post_init_caller(none) } else { :unknown })
 }
 
-fn Rehearsal.call_hook(edit self, class: ClassId, name: Str, first: Value, arguments: [Passed])
-    fails Stop {
-  hook = @find_hook(class, name) else return
+fn Rehearsal.call_special_method(
+  edit self,
+  class: ClassId,
+  name: Str,
+  first: Value,
+  arguments: [Passed],
+) fails Stop {
+  method = @find_special_method(class, name) else return
   given = preceded_by(first, arguments)
-  _ = if hook.is_unknown() { @skip_call(given) } else { @call(hook, given) }
+  _ = if method.is_unknown() { @skip_call(given) } else { @call(method, given) }
 }
 
 // Without arguments, super() takes the running method's class and its first parameter.

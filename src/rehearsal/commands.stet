@@ -99,9 +99,10 @@ fn Rehearsal.library_part(self, value: Value) -> Value {
   copy (@library_parts.get(instance) else value)
 }
 
-fn Rehearsal.keep(edit self, receiver: Receiver, name: Str, value: Value) {
+// With an instance that may be one of several, the attribute becomes unknown for all that have it.
+fn Rehearsal.set_instance_attribute(edit self, receiver: Receiver, name: Str, value: Value) {
   :instance(_, some(instance)) = receiver else {
-    for key, edit earlier in @kept {
+    for key, edit earlier in @instance_attributes {
       if key.1 == name { earlier.value = :unknown }
     }
 
@@ -109,18 +110,19 @@ fn Rehearsal.keep(edit self, receiver: Receiver, name: Str, value: Value) {
   }
 
   doubt = @doubt?.number
-  edit kept = @kept.get_or_insert((instance, name), DoubtfulValue { value, doubt })
-  if doubt is none or kept.doubt == doubt {
-    kept = DoubtfulValue { value, doubt }
+  edit attribute =
+    @instance_attributes.get_or_insert((instance, name), DoubtfulValue { value, doubt })
+  if doubt is none or attribute.doubt == doubt {
+    attribute = DoubtfulValue { value, doubt }
   } else {
-    kept.value = value.either(kept.value)
+    attribute.value = value.either(attribute.value)
   }
 }
 
-// Instances have no state here, apart from the parsers, results and the like that they're given.
-fn Rehearsal.kept_value(self, instance: InstanceId, name: Str) -> Value? {
-  kept = try @kept.get((instance, name))
-  if @library_part(kept.value).is_tracked() { kept.value } else { none }
+// Of what an instance has been given, only parsers, results and the like are followed.
+fn Rehearsal.instance_attribute(self, instance: InstanceId, name: Str) -> Value? {
+  attribute = try @instance_attributes.get((instance, name))
+  if @library_part(attribute.value).is_tracked() { attribute.value } else { none }
 }
 
 // Whether it's a parser, a group or the like, and not just a collection that might hold one.

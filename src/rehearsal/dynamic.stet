@@ -23,7 +23,7 @@ fn Rehearsal.set_item(edit self, code: Source, owner: ExpressionId, key: Express
   if collection is not :command_method(_, "commands") { @change(collection) }
   name = @evaluate(code, key)
   if collection is :command_method(group, "commands") { @add_command(group, value, name) }
-  @keep_hook(value)
+  @keep(value)
   _ = @unknown_step()
   if not is_global { return @expire_literals(name) }
 
@@ -35,8 +35,8 @@ fn Rehearsal.set_item(edit self, code: Source, owner: ExpressionId, key: Express
 
 // Returns none if the module has no __getattr__, or if that refuses the name.
 fn Rehearsal.ask_getattr(edit self, scope: ScopeId, name: Str) -> Value? fails Stop {
-  hook = try @scopes[scope].names.values.get("__getattr__")
-  @call(hook, preceded_by(:text(name), [])) catch stop {
+  module_getattr = try @scopes[scope].names.values.get("__getattr__")
+  @call(module_getattr, preceded_by(:text(name), [])) catch stop {
     (:raised(exception) | :dead_end(:raises(exception))) = stop else fail stop
     if exception.class != class_of(:attribute_error) { fail stop }
     return none
@@ -48,10 +48,10 @@ type Answer = given(Value) | refused | unsure
 // Python asks a package's __getattr__ for a name before it takes that for a submodule's.
 fn Rehearsal.ask_for_submodule(edit self, package: Str, name: Str) -> Answer fails Stop {
   scope = @modules.started(package).scope
-  hook = @scopes[scope].names.values.get("__getattr__") else return :refused
+  module_getattr = @scopes[scope].names.values.get("__getattr__") else return :refused
 
-  // A hook that imports from its own package counts on being refused.
-  if hook is :function(closure) and @running_calls().has(closure) { return :refused }
+  // A __getattr__ that imports from its own package counts on being refused.
+  if module_getattr is :function(closure) and @running_calls().has(closure) { return :refused }
 
   (errors, raises) = (@possible_errors, @possible_raises.size)
   outer = replace(edit @asked_name, name)
@@ -63,8 +63,8 @@ fn Rehearsal.ask_for_submodule(edit self, package: Str, name: Str) -> Answer fai
   @asked_name = outer
   value = answer else return :refused
   may_refuse = @possible_errors > errors or @possible_raises.size > raises
-  may_lack_hook = @scopes[scope].latest_in_doubt.has("__getattr__")
-  if may_refuse or may_lack_hook { :unsure } else { :given(value) }
+  may_lack_getattr = @scopes[scope].latest_in_doubt.has("__getattr__")
+  if may_refuse or may_lack_getattr { :unsure } else { :given(value) }
 }
 
 // Code that isn't followed may refuse the name that a __getattr__ passes on to it.
@@ -113,9 +113,7 @@ fn Rehearsal.call_hasattr(edit self, arguments: [Passed]) -> Value {
 }
 
 fn Rehearsal.call_setattr(edit self, arguments: [Passed]) -> Value {
-  if arguments is [_, name, given] and name.value is not :text(_) {
-    @keep_hook(given.value, any_name)
-  }
+  if arguments is [_, name, given] and name.value is not :text(_) { @keep(given.value, any_name) }
 
   match values_of(arguments) {
     [owner, :text(name), value] => @set_attribute(owner, name, value)

@@ -70,7 +70,7 @@ fn Rehearsal.evaluate(edit self, code: Source, expression: ExpressionId) -> Valu
     }
     :sequence(parts, is_tuple) => {
       items = @evaluate_all(code, parts)
-      @keep_hooks(items)
+      @keep_all(items)
       classes = as_tuple(items)
 
       // An empty list may be filled later.
@@ -82,7 +82,7 @@ fn Rehearsal.evaluate(edit self, code: Source, expression: ExpressionId) -> Valu
     }
     :set(parts) => {
       items = @evaluate_all(code, parts)
-      @keep_hooks(items)
+      @keep_all(items)
       @hash_keys(items)
       @new_collection(:set, items)
     }
@@ -199,10 +199,10 @@ fn Rehearsal.attribute(edit self, owner: Value, name: Str) -> Value fails Stop {
 
 fn Rehearsal.unknown_attribute(edit self, owner: Value, name: Str) -> Value {
   if name is "setdefault" | "update" { @note_new_commands(owner) }
-  if owner.is_literal() or (owner is :foreign(_) and not @hooks.attributes.has(name)) {
+  if owner.is_literal() or (owner is :foreign(_) and not @kept.attributes.has(name)) {
     @foreign_step(name)
   } else {
-    if @hooks.properties.has(name) { @suppose_called(name, []) }
+    if @kept.properties.has(name) { @suppose_called(name, []) }
     @unknown_member(name)
   }
 }

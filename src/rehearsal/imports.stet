@@ -270,7 +270,7 @@ fn Rehearsal.import_if_submodule(edit self, package: Str, name: Str) fails Stop 
   match @ask_for_submodule(package, name) {
     :given(_) => {}
     :refused => {
-      // If the hook's own load of it failed, Python tries again. The first try is reported.
+      // If the __getattr__'s own load of it failed, Python tries again. The first try is reported.
       if not was_started and @failed_loads.get(submodule) is some(failure) {
         fail Stop.raised(failure)
       }

@@ -88,7 +88,7 @@ fn Rehearsal.define(edit self, name: Str, value: Value) { @define_in(@owner_of(n
 
 fn Rehearsal.define_in(edit self, scope: ScopeId, name: Str, value: Value) {
   is_global = @scopes[scope].kind is :module(_)
-  @hooks.survey.note_definition(
+  @kept.survey.note_definition(
     if is_global { :global(@scopes[scope].module, name) } else { :local(scope, name) }
   )
 
@@ -242,7 +242,7 @@ fn Rehearsal.global(edit self, scope: ScopeId, name: Str, error: ErrorKind) -> V
     return @unknown_member(name)
   }
 
-  if (@first_hook_call(scope, finding) else @unseen_definition(scope, name)) is some(place) {
+  if (@first_kept_call(scope, finding) else @unseen_definition(scope, name)) is some(place) {
     @add_risk(finding, @doubt?.place else place)
   } else {
     @report(finding)

@@ -176,7 +176,7 @@ fn Rehearsal.run_for(
 
   values = @evaluate_all(code, listed)
   if parts.has_too_many_passes {
-    @keep_hooks(values)
+    @keep_all(values)
     return @finish_loop(code, targets, parts, line, Flow {})
   }
 
@@ -184,7 +184,7 @@ fn Rehearsal.run_for(
     for target in targets { @assign(code, target, value) }
     pass = @run_block(code, parts.body)
     if pass.may_break or pass.may_return {
-      @keep_hooks(values)
+      @keep_all(values)
       return @finish_loop(code, targets, parts, line, pass)
     }
   }
@@ -241,11 +241,12 @@ fn Rehearsal.assign(edit self, code: Source, target: Target, value: Value) fails
 }
 
 fn Rehearsal.set_attribute(edit self, owner: Value, name: Str, value: Value) {
-  if owner is not :module(_) { @keep_hook(value, name) }
+  if owner is not :module(_) { @keep(value, name) }
   match owner {
     :module(module) => @define_in(@modules.started(module).scope, name, value)
 
-    // Instances have no state here, so the attribute becomes unknown for the whole class.
+    // The attribute becomes unknown for the whole class. What --commands follows is the exception,
+    // which the class or the instance remembers.
     :object(receiver) => {
       is_followed = receiver is :class(_) and @is_about_commands(value)
       @define_in(
@@ -253,7 +254,7 @@ fn Rehearsal.set_attribute(edit self, owner: Value, name: Str, value: Value) {
         name,
         if is_followed { value } else { :unknown },
       )
-      if @words is not none { @keep(receiver, name, value) }
+      if @words is not none { @set_instance_attribute(receiver, name, value) }
     }
     :function(_) if name == "__name__" => {
       _ = @rename(owner, value.as_text())

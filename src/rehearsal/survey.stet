@@ -114,7 +114,7 @@ fn Survey.look_into(edit self, rehearsal: Rehearsal, value: Value) {
       @see(:object(receiver))
     }
     :given_context(inner) | :perhaps(inner) => @see(inner)
-    :collection(id) => for handler in rehearsal.hooks.withheld.get(id) else return { @see(handler) }
+    :collection(id) => for handler in rehearsal.kept.withheld.get(id) else return { @see(handler) }
     :module(module) => {
       @loose_modules.add(module)
       for change in @loose_changes { @effects.push(:changes(module, change)) }

@@ -16,11 +16,11 @@ const item_keepers: List<Text> = [
 // These make a class that keeps its arguments in fields.
 const field_keepers: List<Text> = ["make_dataclass", "namedtuple", "NamedTuple"]
 
-type Hooks {
+type Kept {
   attributes: Set<Text> = Set(),  // The names that something has been kept under.
-  methods: Set<Text> = Set(),     // Those of the members of the objects that have been kept.
+  methods: Set<Text> = Set(),  // Those of the members of the objects that have been kept.
   properties: Set<Text> = Set(),  // The methods that are called just by being read.
-  kept: Set<Value> = Set(),
+  values: Set<Value> = Set(),  // All that has been kept.
   withheld: Map<CollectionId, List<Value>> = Map(),  // The values of each dict of handlers.
   effects: Map<Effect, Place> = Map(),  // With the first call that may have had each, in order.
   // Those of modules that haven't been started.
@@ -28,39 +28,39 @@ type Hooks {
   survey: Survey = Survey {},
 }
 
-fn Rehearsal.keep_hook(edit self, value: Value, attribute: Str = no_name) {
+fn Rehearsal.keep(edit self, value: Value, attribute: Str = no_name) {
   if @is_group(value) { @lose_group() }
-  if value is :collection(id) and @hooks.withheld.has(id) {
+  if value is :collection(id) and @kept.withheld.has(id) {
     if attribute == no_name {
       @release_handlers(id)
     } else {
-      @hooks.survey.file(attribute, :seen(value))
+      @kept.survey.file(attribute, :seen(value))
     }
   }
 
   // What isn't known may be something that was kept earlier, under another name.
   if not value.has_code() and value is not :unknown | :member(_) { return }
 
-  hook = value.blurred()
-  if attribute != no_name and (attribute != any_name or @is_callable(hook)) {
-    @hooks.attributes.add(attribute)
-    @hooks.survey.file(attribute, :seen(hook))
+  blurred = value.blurred()
+  if attribute != no_name and (attribute != any_name or @is_callable(blurred)) {
+    @kept.attributes.add(attribute)
+    @kept.survey.file(attribute, :seen(blurred))
   }
 
-  if hook is :unknown or not @hooks.kept.add(hook) { return }
-  @hooks.survey.file(no_name, :seen(hook))
-  @hooks.survey.file(computed_name, :whole(hook))
-  for name, member in @members_of(hook) {
+  if blurred is :unknown or not @kept.values.add(blurred) { return }
+  @kept.survey.file(no_name, :seen(blurred))
+  @kept.survey.file(computed_name, :whole(blurred))
+  for name, member in @members_of(blurred) {
     if name == "__init__" { continue }
     if name == "__getattr__" {
-      @hooks.attributes.add(any_name)
-      @hooks.survey.file(any_name, :seen(hook))
+      @kept.attributes.add(any_name)
+      @kept.survey.file(any_name, :seen(blurred))
     }
 
-    if member is :seen(:descriptor(:property, _)) { @hooks.properties.add(name) }
-    @hooks.methods.add(name)
-    @hooks.survey.file(name, :seen(hook))
-    @hooks.survey.file("{name}()", :whole(hook))
+    if member is :seen(:descriptor(:property, _)) { @kept.properties.add(name) }
+    @kept.methods.add(name)
+    @kept.survey.file(name, :seen(blurred))
+    @kept.survey.file("{name}()", :whole(blurred))
   }
 }
 
@@ -79,12 +79,12 @@ fn Rehearsal.merge(edit self, first: Value, second: Value) -> Value {
   }
 
   merged = first.either(second)
-  if merged is :unknown { @keep_hooks([first, second]) }
+  if merged is :unknown { @keep_all([first, second]) }
   merged
 }
 
-fn Rehearsal.keep_hooks(edit self, values: [Value]) {
-  for value in values { @keep_hook(value) }
+fn Rehearsal.keep_all(edit self, values: [Value]) {
+  for value in values { @keep(value) }
 }
 
 // A keyword may name an attribute. Those that are passed by position are kept under `attribute`.
@@ -92,9 +92,9 @@ fn Rehearsal.keep_arguments(edit self, arguments: [Passed], attribute: Str? = no
   for argument in arguments {
     if not argument.value.has_code() { continue }
     if argument.passing is :by_name(name) {
-      @keep_hook(argument.value, name)
+      @keep(argument.value, name)
     } else if argument.passing is :by_position and attribute is some(name) {
-      @keep_hook(argument.value, name)
+      @keep(argument.value, name)
     }
   }
 }
@@ -108,18 +108,18 @@ fn Rehearsal.keep_extra_arguments(edit self, closure: ClosureId, arguments: [Pas
 // A dict that has a subcommand for a key holds handlers that this command line doesn't choose. They
 // only count as kept once it's used in a way that isn't followed.
 fn Rehearsal.keep_dict_values(edit self, dict: Value, keys: [Value], values: [Value]) {
-  @keep_hooks(keys)
+  @keep_all(keys)
   if dict is :collection(id)
       and @words is some(words)
       and keys.any(key => key is :text(name) and (words.has(name) or @subcommand_names.has(name))) {
-    @hooks.withheld[id] = values
+    @kept.withheld[id] = values
   } else {
-    @keep_hooks(values)
+    @keep_all(values)
   }
 }
 
 fn Rehearsal.release_handlers(edit self, id: CollectionId) {
-  @keep_hooks(@hooks.withheld.swap_remove(id) else return)
+  @keep_all(@kept.withheld.swap_remove(id) else return)
 }
 
 // The attributes of a class or a module that may hold code. An instance has its class's.
@@ -154,9 +154,9 @@ fn Rehearsal.call_through(edit self, name: Str, arguments: [Passed]) -> Value fa
 }
 
 fn Rehearsal.suppose_called(edit self, name: Str, arguments: [Value]) {
-  if @hooks.kept.is_empty() { return }
+  if @kept.values.is_empty() { return }
 
-  var survey = replace(edit @hooks.survey, Survey {})
+  var survey = replace(edit @kept.survey, Survey {})
   survey.use_attribute(self, name)
   for argument in arguments { survey.see(argument) }
 
@@ -164,24 +164,24 @@ fn Rehearsal.suppose_called(edit self, name: Str, arguments: [Value]) {
   if not @project.interpreter.plain_methods.has(name) { survey.use_name("{name}()") }
 
   effects = survey.finish(self)
-  @hooks.survey = survey
+  @kept.survey = survey
   for effect in effects { @suppose(effect) }
 }
 
-fn Rehearsal.may_be_hook(self, name: Str) -> Bool {
+fn Rehearsal.may_be_kept(self, name: Str) -> Bool {
   name == computed_name
-    or @hooks.attributes.has(name)
-    or @hooks.methods.has(name)
-    or (@hooks.attributes.has(any_name) and not @project.interpreter.plain_methods.has(name))
+    or @kept.attributes.has(name)
+    or @kept.methods.has(name)
+    or (@kept.attributes.has(any_name) and not @project.interpreter.plain_methods.has(name))
 }
 
 fn Rehearsal.suppose(edit self, effect: Effect) {
-  place = copy @hooks.effects.get_or_insert(effect, @here())
+  place = copy @kept.effects.get_or_insert(effect, @here())
   match effect {
     :changes(module, change) => if @modules.by_name.get(module)?.scope is some(scope) {
       @apply_change(scope, change, place)
     } else {
-      @hooks.early_changes.get_or_insert(module, Map())[change] = place
+      @kept.early_changes.get_or_insert(module, Map())[change] = place
     }
     :rebinds(scope, name) => @unsettle(scope, name)
     :loads(_) | :loads_any(_) => {}
@@ -191,7 +191,7 @@ fn Rehearsal.suppose(edit self, effect: Effect) {
 // Called once a module has loaded, since a real run may have loaded it earlier, and then changed
 // it.
 fn Rehearsal.apply_early_changes(edit self, scope: ScopeId) {
-  for change, place in @hooks.early_changes.swap_remove(@scopes[scope].module) else return {
+  for change, place in @kept.early_changes.swap_remove(@scopes[scope].module) else return {
     @apply_change(scope, change, place)
   }
 }
@@ -223,12 +223,12 @@ fn Rehearsal.unsettle(edit self, scope: ScopeId, name: Str) {
 // After a call that may have imported anything, a package may have any of its submodules.
 fn Rehearsal.may_have_submodule(self, scope: ScopeId, name: Str) -> Bool {
   @find_submodule(@scopes[scope].module, name) is not none
-    and @hooks.effects.any((effect, _) => effect is :loads_any(_))
+    and @kept.effects.any((effect, _) => effect is :loads_any(_))
 }
 
 // The first call that may have kept this cycle from breaking, by loading one of its modules or
 // setting the name.
-fn Rehearsal.first_hook_call(self, scope: ScopeId, finding: Finding) -> Place? {
+fn Rehearsal.first_kept_call(self, scope: ScopeId, finding: Finding) -> Place? {
   (owner, name) = try finding.problem.half_loaded_name()
   half_loaded = if finding.problem is :too_early(_, _) { owner } else { "{owner}.{name}" }
 
@@ -241,7 +241,7 @@ fn Rehearsal.first_hook_call(self, scope: ScopeId, finding: Finding) -> Place? {
     if is_inside { cycle.add(running.module) }
   }
 
-  for effect, place in @hooks.effects {
+  for effect, place in @kept.effects {
     has_say = match effect {
       :loads(module) => cycle.has(module)
       :loads_any(since) => cycle.any(module => @modules.started(module).scope >= since)

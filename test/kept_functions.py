@@ -1,7 +1,7 @@
 #!/usr/bin/env python3
 """Compares $PROGRAM with Python on scripts that keep a function in a list, a dict or an object.
 
-Usage: hooks.py [SEED [COUNT]]
+Usage: kept_functions.py [SEED [COUNT]]
 
 Each script keeps the function in some way, may call it from there, and then does something that
 the function may have had a say in. A script that works may not be said to fail, and one that breaks
