@@ -66,6 +66,12 @@ test "a function can be called by a new name, or through its module" {
     == "may at 8"
 }
 
+test "an attribute that's called * counts as one whose name isn't known" {
+  code = "setattr(Db, NAME, load)\nDb().other()\nimport a"
+  expect verdict_after(code.replace("NAME", each("input()", "'*'"))) == "may at 7"
+  expect verdict_after(code.replace("NAME", "'run'")) == "cycle"
+}
+
 test "a function is looked at again once its variables have changed" {
   expect verdict_after("H = [lambda: idle()]\nH[0]()\nidle = load\nH[0]()\nimport a") == "may at 9"
 

@@ -144,7 +144,7 @@ fn Rehearsal.evaluate_call(edit self, code: Source, call: Call) -> Value fails S
 
   // A decorator that isn't known is more likely to be a library's, as in @app.get("/").
   if call.is_decorator and callee is :unknown {
-    @keep_arguments(arguments, no_name)
+    @keep_arguments(arguments, :bare_call)
     return @skip_call(arguments)
   }
 
@@ -197,8 +197,9 @@ fn Rehearsal.call(edit self, callee: Value, arguments: [Passed]) -> Value fails 
     :renamer(name) => @rename(arguments.first()?.value else Value.unknown, name)
     :parser_method(parser, name) => @call_parser(parser, name, arguments)
     :outside(path) => @call_outside(path, arguments)
-    :unknown => @call_through(no_name, arguments)
-    :member(name) if @may_be_kept(name) => @call_through(name, arguments)
+    :unknown => @call_through(:bare_call, arguments)
+    :member(name) if @may_be_kept(Use.of_attribute(name)) =>
+      @call_through(Use.of_attribute(name), arguments)
     :member(name) | :foreign(name) => @call_library(name, arguments)
     else => @skip_call(arguments)
   }

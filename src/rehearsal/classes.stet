@@ -41,7 +41,9 @@ fn Rehearsal.define_class(edit self, code: Source, class: Class) -> Value fails 
 
   // A call through an instance that's a class's member isn't followed.
   for name, value in copy @scopes[scope].names.values {
-    if value is :object(:instance(_, _)) | :unknown | :member(_) { @keep(value, name) }
+    if value is :object(:instance(_, _)) | :unknown | :member(_) {
+      @keep(value, Use.of_attribute(name))
+    }
   }
 
   keywords = arguments.filter(argument => argument.passing is not :by_position)
@@ -183,7 +185,7 @@ fn Rehearsal.instantiate(edit self, class: ClassId, arguments: [Passed]) -> Valu
 
   // An __init__ that isn't followed, such as a dataclass's, may keep what it's given.
   if @find_member(class, "__init__") is not some(:function(_)) {
-    @keep_arguments(arguments, any_name)
+    @keep_arguments(arguments, :any_attribute)
   }
 
   // A class's own __new__ may return anything, so its __init__ only may run.

@@ -18,7 +18,7 @@ fn Rehearsal.note_gap(edit self, menu: MenuId?) {
 
 // Called for a call of something unknown, which may be a parser or a group that was lost sight of.
 fn Rehearsal.note_stray_call(edit self, callee: Value, arguments: [Passed]) {
-  name = if callee is :member(own) | :foreign(own) { own[..] } else { no_name }
+  name = if callee is :member(own) | :foreign(own) { own[..] } else { "" }
   may_be_own = callee is not :foreign(_)
   if name is "add_command" | "command" | "group"
       and arguments.first() is some(first)

@@ -113,7 +113,9 @@ fn Rehearsal.call_hasattr(edit self, arguments: [Passed]) -> Value {
 }
 
 fn Rehearsal.call_setattr(edit self, arguments: [Passed]) -> Value {
-  if arguments is [_, name, given] and name.value is not :text(_) { @keep(given.value, any_name) }
+  if arguments is [_, name, given] and name.value is not :text(_) {
+    @keep(given.value, :any_attribute)
+  }
 
   match values_of(arguments) {
     [owner, :text(name), value] => @set_attribute(owner, name, value)

@@ -199,10 +199,11 @@ fn Rehearsal.attribute(edit self, owner: Value, name: Str) -> Value fails Stop {
 
 fn Rehearsal.unknown_attribute(edit self, owner: Value, name: Str) -> Value {
   if name is "setdefault" | "update" { @note_new_commands(owner) }
-  if owner.is_literal() or (owner is :foreign(_) and not @kept.attributes.has(name)) {
+  if owner.is_literal()
+      or (owner is :foreign(_) and not @kept.attributes.has(Use.of_attribute(name))) {
     @foreign_step(name)
   } else {
-    if @kept.properties.has(name) { @suppose_called(name, []) }
+    if @kept.properties.has(name) { @suppose_called(:attribute(name), []) }
     @unknown_member(name)
   }
 }

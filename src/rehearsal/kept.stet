@@ -2,10 +2,27 @@
 // A later call through one may have run them, so nothing is certain that they could have changed.
 part of rehearsal
 
-// What's kept is filed under each name that it could be called by. These are no attribute's.
-const no_name = ""  // For a call such as `hook()` or `HOOKS["db"]()`, which may be of anything.
-const any_name = "*"  // For a function that's in an attribute whose name isn't known.
-const computed_name = "?"  // For what getattr gives for a name that isn't known.
+// A way in which later code may come to something. What's kept is filed under each that could.
+type Use =
+  | bare_call  // Such as `hook()` or `HOOKS["db"]()`, which may be of anything.
+  | attribute(name: Text)
+  | any_attribute            // It comes to what was put in an attribute whose name isn't known.
+  | computed_attribute       // A getattr of a name that isn't known, which may be of anything.
+  | method_call(name: Text)  // It stands for a call of any method of an object that has this one.
+  | variable(module: Text, name: Text)
+
+// The name of the member that getattr gives, if it isn't known which one it was asked for.
+const computed_name = "?"
+
+// An identifier is just an attribute. But getattr and setattr take any text, and the reports depend
+// on these few counting as another use.
+fn Use.of_attribute(name: Str) -> Use {
+  if name == computed_name { return :computed_attribute }
+  if name == "" { return :bare_call }
+  if name == "*" { return :any_attribute }
+  if name.strip_suffix("()") is some(method) { return :method_call(method) }
+  if name.cut(':') is (module, some(global)) { :variable(module, global) } else { :attribute(name) }
+}
 
 // The functions and methods that put their arguments in a collection, or in a callable.
 const item_keepers: List<Text> = [
@@ -17,8 +34,8 @@ const item_keepers: List<Text> = [
 const field_keepers: List<Text> = ["make_dataclass", "namedtuple", "NamedTuple"]
 
 type Kept {
-  attributes: Set<Text> = Set(),  // The names that something has been kept under.
-  methods: Set<Text> = Set(),  // Those of the members of the objects that have been kept.
+  attributes: Set<Use> = Set(),  // Those that something has been kept in.
+  methods: Set<Text> = Set(),  // The names of the members of the objects that have been kept.
   properties: Set<Text> = Set(),  // The methods that are called just by being read.
   values: Set<Value> = Set(),  // All that has been kept.
   withheld: Map<CollectionId, List<Value>> = Map(),  // The values of each dict of handlers.
@@ -28,39 +45,35 @@ type Kept {
   survey: Survey = Survey {},
 }
 
-fn Rehearsal.keep(edit self, value: Value, attribute: Str = no_name) {
+fn Rehearsal.keep(edit self, value: Value, use: Use = :bare_call) {
   if @is_group(value) { @lose_group() }
   if value is :collection(id) and @kept.withheld.has(id) {
-    if attribute == no_name {
-      @release_handlers(id)
-    } else {
-      @kept.survey.file(attribute, :seen(value))
-    }
+    if use is :bare_call { @release_handlers(id) } else { @kept.survey.file(use, :seen(value)) }
   }
 
   // What isn't known may be something that was kept earlier, under another name.
   if not value.has_code() and value is not :unknown | :member(_) { return }
 
   blurred = value.blurred()
-  if attribute != no_name and (attribute != any_name or @is_callable(blurred)) {
-    @kept.attributes.add(attribute)
-    @kept.survey.file(attribute, :seen(blurred))
+  if use is not :bare_call and (use is not :any_attribute or @is_callable(blurred)) {
+    @kept.attributes.add(use)
+    @kept.survey.file(use, :seen(blurred))
   }
 
   if blurred is :unknown or not @kept.values.add(blurred) { return }
-  @kept.survey.file(no_name, :seen(blurred))
-  @kept.survey.file(computed_name, :whole(blurred))
+  @kept.survey.file(:bare_call, :seen(blurred))
+  @kept.survey.file(:computed_attribute, :whole(blurred))
   for name, member in @members_of(blurred) {
     if name == "__init__" { continue }
     if name == "__getattr__" {
-      @kept.attributes.add(any_name)
-      @kept.survey.file(any_name, :seen(blurred))
+      @kept.attributes.add(:any_attribute)
+      @kept.survey.file(:any_attribute, :seen(blurred))
     }
 
     if member is :seen(:descriptor(:property, _)) { @kept.properties.add(name) }
     @kept.methods.add(name)
-    @kept.survey.file(name, :seen(blurred))
-    @kept.survey.file("{name}()", :whole(blurred))
+    @kept.survey.file(Use.of_attribute(name), :seen(blurred))
+    @kept.survey.file(:method_call(name), :whole(blurred))
   }
 }
 
@@ -87,14 +100,14 @@ fn Rehearsal.keep_all(edit self, values: [Value]) {
   for value in values { @keep(value) }
 }
 
-// A keyword may name an attribute. Those that are passed by position are kept under `attribute`.
-fn Rehearsal.keep_arguments(edit self, arguments: [Passed], attribute: Str? = none) {
+// A keyword may name an attribute. Those that are passed by position are kept for `use`.
+fn Rehearsal.keep_arguments(edit self, arguments: [Passed], use: Use? = none) {
   for argument in arguments {
     if not argument.value.has_code() { continue }
     if argument.passing is :by_name(name) {
-      @keep(argument.value, name)
-    } else if argument.passing is :by_position and attribute is some(name) {
-      @keep(argument.value, name)
+      @keep(argument.value, Use.of_attribute(name))
+    } else if argument.passing is :by_position and use is some(by_position) {
+      @keep(argument.value, by_position)
     }
   }
 }
@@ -102,7 +115,7 @@ fn Rehearsal.keep_arguments(edit self, arguments: [Passed], attribute: Str? = no
 // What goes into a function's *args or **kwargs is kept in a tuple or a dict.
 fn Rehearsal.keep_extra_arguments(edit self, closure: ClosureId, arguments: [Passed]) {
   if not arguments.any(argument => argument.value.has_code()) { return }
-  @keep_arguments(extra_arguments(@function_of(closure), arguments), no_name)
+  @keep_arguments(extra_arguments(@function_of(closure), arguments), :bare_call)
 }
 
 // A dict that has a subcommand for a key holds handlers that this command line doesn't choose. They
@@ -147,32 +160,36 @@ fn Rehearsal.members_of(self, owner: Value) -> Map<Text, Lead> {
   members
 }
 
-// Calls a value that may have come out of a list, a dict or an object, where it had this name.
-fn Rehearsal.call_through(edit self, name: Str, arguments: [Passed]) -> Value fails Stop {
-  @suppose_called(name, values_of(arguments))
+// Calls a value that may have come out of a list, a dict or an object.
+fn Rehearsal.call_through(edit self, use: Use, arguments: [Passed]) -> Value fails Stop {
+  @suppose_called(use, values_of(arguments))
   @skip_call(arguments)
 }
 
-fn Rehearsal.suppose_called(edit self, name: Str, arguments: [Value]) {
+fn Rehearsal.suppose_called(edit self, use: Use, arguments: [Value]) {
   if @kept.values.is_empty() { return }
 
   var survey = replace(edit @kept.survey, Survey {})
-  survey.use_attribute(self, name)
+  survey.use_member(self, use)
   for argument in arguments { survey.see(argument) }
 
-  // A call of one of an object's own methods stands for them all.
-  if not @project.interpreter.plain_methods.has(name) { survey.use_name("{name}()") }
+  if use is :attribute(name) and not @is_plain_method(use) { survey.mark_used(:method_call(name)) }
 
   effects = survey.finish(self)
   @kept.survey = survey
   for effect in effects { @suppose(effect) }
 }
 
-fn Rehearsal.may_be_kept(self, name: Str) -> Bool {
-  name == computed_name
-    or @kept.attributes.has(name)
-    or @kept.methods.has(name)
-    or (@kept.attributes.has(any_name) and not @project.interpreter.plain_methods.has(name))
+fn Rehearsal.may_be_kept(self, use: Use) -> Bool {
+  use is :computed_attribute
+    or @kept.attributes.has(use)
+    or (use is :attribute(name) and @kept.methods.has(name))
+    or (@kept.attributes.has(:any_attribute) and not @is_plain_method(use))
+}
+
+// Such as `append`, which is more likely to be a list's than something of the project's.
+fn Rehearsal.is_plain_method(self, use: Use) -> Bool {
+  use is :attribute(name) and @project.interpreter.plain_methods.has(name)
 }
 
 fn Rehearsal.suppose(edit self, effect: Effect) {

@@ -164,7 +164,7 @@ const item_givers: List<Text> = [
 // `name` is the last part of the name of a library's function or method.
 fn Rehearsal.call_library(edit self, name: Str, arguments: [Passed]) -> Value fails Stop {
   if item_keepers.has(name) { @keep_all(values_of(arguments)) }
-  @keep_arguments(arguments, if field_keepers.has(name) { any_name } else { none })
+  @keep_arguments(arguments, if field_keepers.has(name) { :any_attribute } else { none })
   _ = @skip_call(arguments)
   is_given_code =
     arguments.any(argument => argument.passing is :by_position and argument.value.has_code())

@@ -241,7 +241,7 @@ fn Rehearsal.assign(edit self, code: Source, target: Target, value: Value) fails
 }
 
 fn Rehearsal.set_attribute(edit self, owner: Value, name: Str, value: Value) {
-  if owner is not :module(_) { @keep(value, name) }
+  if owner is not :module(_) { @keep(value, Use.of_attribute(name)) }
   match owner {
     :module(module) => @define_in(@modules.started(module).scope, name, value)
 

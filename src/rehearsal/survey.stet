@@ -35,9 +35,8 @@ type Lead =
 type Variable = global(module: Text, name: Text) | local(ScopeId, name: Text)
 
 type Survey {
-  // The leads that wait for a name to be used. A variable's begins with its owner, as in "ops:run".
-  waiting: Map<Text, List<Lead>> = Map(),
-  used: Set<Text> = Set(),
+  waiting: Map<Use, List<Lead>> = Map(),  // The leads that become due if this use is made.
+  used: Set<Use> = Set(),
   due: List<Lead> = [],
   done: Set<Lead> = Set(),
   current: Lead = :seen(:unknown),
@@ -50,17 +49,18 @@ type Survey {
   effects: List<Effect> = [],
 }
 
-fn Survey.file(edit self, name: Str, take lead: Lead) {
-  if @used.has(name) { @due.push(lead) } else { @waiting.get_or_insert(name, []).push(lead) }
+fn Survey.file(edit self, use: Use, take lead: Lead) {
+  if @used.has(use) { @due.push(lead) } else { @waiting.get_or_insert(use, []).push(lead) }
 }
 
-fn Survey.use_name(edit self, name: Str) {
-  if @used.add(name) { @due.append(@waiting.swap_remove(name) else return) }
+fn Survey.mark_used(edit self, use: Use) {
+  if @used.add(use) { @due.append(@waiting.swap_remove(use) else return) }
 }
 
-fn Survey.use_attribute(edit self, rehearsal: Rehearsal, name: Str) {
-  @use_name(name)
-  if not rehearsal.project.interpreter.plain_methods.has(name) { @use_name(any_name) }
+// What was put in an attribute whose name isn't known may be this member.
+fn Survey.use_member(edit self, rehearsal: Rehearsal, use: Use) {
+  @mark_used(use)
+  if not rehearsal.is_plain_method(use) { @mark_used(:any_attribute) }
 }
 
 fn Survey.see(edit self, value: Value) {
@@ -90,7 +90,7 @@ fn Survey.finish(edit self, rehearsal: Rehearsal) -> List<Effect> {
       }
       :seen(value) => @look_into(rehearsal, value)
       :global(module, name) => @see(@global(rehearsal, module, name))
-      :method(name, body) => @file(name, :body(body))
+      :method(name, body) => @file(:attribute(name), :body(body))
       :body(body) => {
         code = rehearsal.project.source(body.file) else panic("only parsed files have bodies")
         @block(rehearsal, code, body, body.block)
@@ -107,8 +107,8 @@ fn Survey.look_into(edit self, rehearsal: Rehearsal, value: Value) {
       @due.push(:body(rehearsal.body_of(closure)))
       for default in rehearsal.closures[closure].defaults { @see(default) }
     }
-    :unknown => @use_name(no_name)
-    :member(name) => @use_name(name)
+    :unknown => @mark_used(:bare_call)
+    :member(name) => @mark_used(Use.of_attribute(name))
     :method(closure, receiver) => {
       @see(:function(closure))
       @see(:object(receiver))
@@ -123,7 +123,7 @@ fn Survey.look_into(edit self, rehearsal: Rehearsal, value: Value) {
   }
 
   for name, member in rehearsal.members_of(value) {
-    if is_special(name) { @due.push(member) } else { @file(name, member) }
+    if is_special(name) { @due.push(member) } else { @file(Use.of_attribute(name), member) }
   }
 }
 
@@ -224,7 +224,7 @@ fn Survey.import_names(
 
     if value is :module(module) { _ = @load(rehearsal, module) }
     if is_own and value is not :module(_) {
-      @file("{body.module}:{item.alias}", :global(source, item.name))
+      @file(:variable(body.module, item.alias), :global(source, item.name))
     }
 
     @imported[(body.module, item.alias)] = value
@@ -248,14 +248,14 @@ fn Survey.peek(self, rehearsal: Rehearsal, module: Str, name: Str) -> Value {
 
 fn Survey.global(edit self, rehearsal: Rehearsal, module: Str, name: Str) -> Value {
   if rehearsal.modules.by_name.has(module) { @watch(:global(module, name)) }
-  @use_name("{module}:{name}")
+  @mark_used(:variable(module, name))
   @peek(rehearsal, module, name)
 }
 
 fn Survey.variable(edit self, rehearsal: Rehearsal, code: Source, body: Body, name: Str) -> Value {
   if name == "__name__" { return :text(body.module) }
   if body.has_local(code, name) {
-    @use_name("{body.module}:{name}")
+    @mark_used(:variable(body.module, name))
     return copy (@imported.get((body.module, copy name)) else Value.unknown)
   }
 
@@ -324,7 +324,7 @@ fn Survey.define_function(edit self, outer: Body, definition: ExpressionId, func
 
   is_named = outer.class is not none and not is_special(name)
   @file(
-    "{outer.module}:{outer.class else name}",
+    :variable(outer.module, outer.class else name),
     if is_named { :method(name, body) } else { :body(body) },
   )
 }
@@ -338,7 +338,7 @@ fn Survey.attribute(edit self, rehearsal: Rehearsal, owner: Value, name: Str) ->
     :outside(path) => :outside("{path}.{name}")
     else => {
       @see(owner)
-      @use_attribute(rehearsal, name)
+      @use_member(rehearsal, Use.of_attribute(name))
       :member(name)
     }
   }
@@ -360,7 +360,7 @@ fn Survey.call(
     (:imports_module | :imports_top_level, _) => @effects.push(:loads_any(rehearsal.scopes.size))
     (:gets_attribute, [owner, :text(name), ..]) => return @attribute(rehearsal, owner, name)
     (:gets_attribute, [owner, ..]) if owner.has_code() => @due.push(:whole(owner.blurred()))
-    (:gets_attribute, _) => @use_name(computed_name)
+    (:gets_attribute, _) => @mark_used(:computed_attribute)
     (:sets_attribute, [owner, name, value]) => {
       @change(owner, if name is :text(known) { :sets(known) } else { :sets_any })
       @see(value)
@@ -373,7 +373,7 @@ fn Survey.call(
     else => {}
   }
 
-  if callee is :unknown { @use_name(no_name) }
+  if callee is :unknown { @mark_used(:bare_call) }
   @see(callee)
   for value in values { @see(value) }
   if callee is :outside(name) and not item_givers.has(split_module(name).1) {
