@@ -1,12 +1,13 @@
 // What argparse's parsers have been told, and the result that they give for a command line.
 import ./menus { MenuId }
 import ./names { Value }
+import ./stretches { Assignment, Stretch }
 
 pub data Parser {
   menu: MenuId,
-  made_in_doubt: Int? = none,
+  made_in: Stretch = :sure,
   subparsers: Subparsers? = none,
-  defaults: Map<Text, Default> = Map(),
+  defaults: Map<Text, Assignment> = Map(),
   options: Set<Text> = Set(),  // The dest of each option and other argument.
   has_help: Bool = true,
   has_unnamed_options: Bool = false,
@@ -17,11 +18,8 @@ pub data Parser {
 
 pub data Subparsers { dest: Text? = none, is_required: Bool = false }
 
-// It's surely set for the code that's in this doubt, or for any if that's none.
-pub data Default { value: Value, doubt: Int? }
-
 // The attributes of a result. Nothing is known of one that's in neither collection.
-pub data Namespace { values: Map<Text, Value>, absent: Set<Text> = Set(), made_in_doubt: Int? }
+pub data Namespace { values: Map<Text, Value>, absent: Set<Text> = Set(), made_in: Stretch }
 
 pub fn Parser.inherit(edit self, parent: Parser) {
   for name, default in parent.defaults { @defaults[name] = default }
@@ -48,19 +46,19 @@ pub fn Parser.set_unnamed_defaults(edit self) {
   }
 }
 
-pub fn Parser.set_default(edit self, name: Str, take value: Value, doubt: Int?) {
-  @defaults[name] = Default { value, doubt: if doubt == @made_in_doubt { none } else { doubt } }
+pub fn Parser.set_default(edit self, name: Str, take value: Value, now: Stretch) {
+  @defaults[name] = Assignment { value, made_in: now.given(@made_in) }
 }
 
 // As in argparse, this hides a default that was set before it.
 pub fn Parser.set_dest(edit self, dest: Str) {
   @subparsers = Subparsers { ..(@subparsers else Subparsers {}), dest }
-  @defaults[dest] = Default { value: :nothing, doubt: none }
+  @defaults[dest] = Assignment { value: :nothing, made_in: :sure }
 }
 
 // `chosen` begins with the parser that reads the command line, and each word leads to the next.
 // What `stray` has been told may have been told to any of them.
-pub fn Namespace.of(chosen: [Parser], words: [Text], stray: Parser, doubt: Int?) -> Namespace {
+pub fn Namespace.of(chosen: [Parser], words: [Text], stray: Parser, now: Stretch) -> Namespace {
   // No default can stand in for an option that any of these parsers has.
   claim every parser in chosen {
     every name: Text {
@@ -85,7 +83,7 @@ pub fn Namespace.of(chosen: [Parser], words: [Text], stray: Parser, doubt: Int?)
         default.value
       }
 
-      is_sure = (default.doubt is none or default.doubt == doubt) and not stray.defaults.has(name)
+      is_sure = default.made_in.runs_whenever(now) and not stray.defaults.has(name)
       values[name] = if is_sure { value } else { :perhaps(value) }
     }
 
@@ -95,12 +93,12 @@ pub fn Namespace.of(chosen: [Parser], words: [Text], stray: Parser, doubt: Int?)
   values.retain(
     (name, _) => not stray.options.has(name) and not chosen.any(parser => parser.options.has(name))
   )
-  Namespace { values, made_in_doubt: doubt }
+  Namespace { values, made_in: now }
 }
 
-pub fn Namespace.set(edit self, name: Str, value: Value, doubt: Int?) {
+pub fn Namespace.set(edit self, name: Str, value: Value, now: Stretch) {
   @absent.swap_remove(name)
-  @values[name] = if @made_in_doubt == doubt {
+  @values[name] = if now.is_certain_given(@made_in) {
     value
   } else {
     value.either(@values.get(name) else Value.unknown)

@@ -18,6 +18,7 @@ import ./outcome {
 }
 import ./parsers { Namespace, Parser, Subparsers, dest_of }
 import ./project { Location, Project, split_module }
+import ./stretches { Assignment, Stretch }
 import ./syntax {
   Argument, BlockId, Call, Case, Choice, Class, EntryTarget, ExpressionId, Function, Handler,
   ImportedName, Loop, Origin, Parameter, Passing, PatternId, Source, Statement, Target, Try, With,
@@ -72,7 +73,7 @@ type Rehearsal {
   commands: List<Command> = [],
   command_makers: List<CommandMaker> = [],
   library_parts: Map<InstanceId, Value> = Map(),
-  instance_attributes: Map<(InstanceId, Text), DoubtfulValue> = Map(),
+  instance_attributes: Map<(InstanceId, Text), Assignment> = Map(),
   collections: List<Collection> = [],
   choices: Set<Value> = Set(),  // The values that count as the choice of a subcommand.
   may_have_subcommands: Bool = false,  // A place for them has been made.

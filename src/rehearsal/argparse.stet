@@ -4,7 +4,7 @@ part of rehearsal
 const parser_class = "argparse.ArgumentParser"
 
 fn Rehearsal.new_parser(edit self, arguments: [Passed]) -> ParserId {
-  @parsers.push(Parser { menu: @menus.add_menu(), made_in_doubt: @doubt?.number })
+  @parsers.push(Parser { menu: @menus.add_menu(), made_in: @stretch() })
   @add_parents(@parsers.size - 1, arguments)
   @parsers.size - 1
 }
@@ -64,7 +64,7 @@ fn Rehearsal.call_parser(edit self, parser: ParserId, method: Str, arguments: [P
       if parser == @stray_parser and argument.value.has_code() { @note_gap(none) }
 
       if argument.passing is :by_name(name) {
-        @parsers[parser].set_default(name, argument.value, @doubt?.number)
+        @parsers[parser].set_default(name, argument.value, @stretch())
       } else {
         @parsers[parser].set_unnamed_defaults()
       }
@@ -175,11 +175,11 @@ fn Rehearsal.add_namespace(
   }
 
   if earlier is :namespace(filled) {
-    @namespaces[filled] = Namespace { values: Map(), made_in_doubt: none }
+    @namespaces[filled] = Namespace { values: Map(), made_in: :sure }
   }
 
   stray = @stray_parser.map(parser => @parsers[parser]) else Parser { menu: 0 }
-  var namespace = Namespace.of(chosen, words, stray, @doubt?.number)
+  var namespace = Namespace.of(chosen, words, stray, @stretch())
 
   // Only what belongs to other subcommands is known to be absent.
   for other in @parsers {

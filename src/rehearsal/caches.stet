@@ -10,8 +10,8 @@ type Cache {
   calls: List<CachedCall> = [],  // The one that was used last comes last.
 }
 
-// It's surely in the cache for the code that's in this doubt, or for any if that's none.
-type CachedCall { arguments: List<Passed>, result: Value, is_sure: Bool, doubt: Int? }
+// Unless it's sure, the call may have ended in an error, or been dropped since.
+type CachedCall { arguments: List<Passed>, result: Value, is_sure: Bool, made_in: Stretch }
 
 // Returns a function like this one, with a cache of its own.
 fn Rehearsal.with_cache(edit self, function: Value, take cache: Cache) -> Value {
@@ -40,9 +40,7 @@ fn Rehearsal.call_cached(edit self, closure: ClosureId, arguments: [Passed]) -> 
   for at, earlier in reverse @closures[closure].own_cache().calls {
     is_same = @is_same_call(@closures[closure].own_cache(), earlier.arguments, arguments)
     if is_same == false { continue }
-    if is_same == true
-        and earlier.is_sure
-        and (earlier.doubt is none or earlier.doubt == @doubt?.number) {
+    if is_same == true and earlier.is_sure and earlier.made_in.runs_whenever(@stretch()) {
       result = copy earlier.result
       @use_again(closure, at)
       return result
@@ -65,10 +63,10 @@ fn Rehearsal.call_cached(edit self, closure: ClosureId, arguments: [Passed]) -> 
   // A call that ends in an error isn't cached, and a handler may hide that it did.
   if @risks[first_risk..].any(risk => risk.depends_on == @doubt?.place) { return result }
   is_sure = @guard is none or @unknown_steps == steps
-  doubt = if @is_certain_for(@closures[closure].scope) { none } else { @doubt?.number }
+  made_in = @stretch().given(@scopes[@closures[closure].scope].made_in)
   @cache_call(
     closure,
-    CachedCall { arguments, result, is_sure, doubt },
+    CachedCall { arguments, result, is_sure, made_in },
     may_be_cached: cached is not none,
   )
   result
@@ -84,7 +82,7 @@ fn Rehearsal.use_again(edit self, closure: ClosureId, at: Int) {
 
 fn Rehearsal.cache_call(edit self, closure: ClosureId, take call: CachedCall, may_be_cached: Bool) {
   edit cache = @closures[closure].own_cache()
-  if may_be_cached or not call.is_sure or call.doubt is not none { cache.is_exact = false }
+  if may_be_cached or not call.is_sure or call.made_in is not :sure { cache.is_exact = false }
   cache.calls.push(call)
   if cache.size is some(size) and cache.calls.size > size {
     if cache.is_exact { _ = cache.calls.remove(0) } else { cache.doubt_calls() }

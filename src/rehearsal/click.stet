@@ -5,7 +5,7 @@ type Command {
   name: Text?,
   body: Value,
   menu: MenuId,
-  made_in_doubt: Int?,
+  made_in: Stretch,
   is_group: Bool,
   runs_alone: Bool?,  // A group's invoke_without_command.
 }
@@ -79,7 +79,7 @@ fn Rehearsal.new_command(edit self, maker: CommandMaker, body: Value) -> Command
 
   id = @commands.size
   menu = @menus.add_menu()
-  @commands.push(Command { name, body, menu, made_in_doubt: @doubt?.number, is_group, runs_alone })
+  @commands.push(Command { name, body, menu, made_in: @stretch(), is_group, runs_alone })
   if maker.owner is some(group) { @add_command(group, :command(id), :nothing) }
   if is_group {
     @may_have_subcommands = true
@@ -121,7 +121,7 @@ fn Rehearsal.add_command(edit self, group: CommandId, added: Value, given_name: 
 
   name = known else return @note_gap(menu)
 
-  may_keep_earlier = @commands[group].made_in_doubt != @doubt?.number
+  may_keep_earlier = not @stretch().is_certain_given(@commands[group].made_in)
     and @menus.find(menu, name) is some(earlier)
     and earlier.value != command
   inner = if id is some(own) { @commands[own].menu } else { @menus.add_menu() }

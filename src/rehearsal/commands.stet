@@ -109,11 +109,10 @@ fn Rehearsal.set_instance_attribute(edit self, receiver: Receiver, name: Str, va
     return
   }
 
-  doubt = @doubt?.number
-  edit attribute =
-    @instance_attributes.get_or_insert((instance, name), DoubtfulValue { value, doubt })
-  if doubt is none or attribute.doubt == doubt {
-    attribute = DoubtfulValue { value, doubt }
+  latest = @assignment_of(value)
+  edit attribute = @instance_attributes.get_or_insert((instance, name), latest)
+  if latest.made_in.runs_whenever(attribute.made_in) {
+    attribute = latest
   } else {
     attribute.value = value.either(attribute.value)
   }

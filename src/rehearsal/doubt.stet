@@ -4,11 +4,8 @@
 // that it lacks is only a risk, and the values that it overwrites become unknown outside it.
 part of rehearsal
 
-// Each stretch of doubtful code has its own number.
+// The stretch of doubtful code that's being run, and the line that it depends on.
 type Doubt { number: Int, place: Place, may_have_exited: Bool = false }
-
-// A value that doubtful code has given a name. The rest of that stretch can rely on it.
-type DoubtfulValue { value: Value, doubt: Int? }
 
 fn Rehearsal.doubtfully(edit self, body: fn(edit Rehearsal) -> Flow fails Stop) -> Flow fails Stop {
   @doubt_count += 1
@@ -85,9 +82,18 @@ fn Rehearsal.maybe_evaluate(edit self, code: Source, expression: ExpressionId) -
   (value, flow)
 }
 
+// The one that the running code is in.
+fn Rehearsal.stretch(self) -> Stretch {
+  if @doubt is some(doubt) { :doubtful(doubt.number) } else { :sure }
+}
+
+fn Rehearsal.assignment_of(self, take value: Value) -> Assignment {
+  Assignment { value, made_in: @stretch() }
+}
+
 // Whether the running code is sure to run, given that this scope exists at all.
 fn Rehearsal.is_certain_for(self, scope: ScopeId) -> Bool {
-  @scopes[scope].made_in_doubt == @doubt?.number
+  @stretch().is_certain_given(@scopes[scope].made_in)
 }
 
 // Modules may have been loaded that the rehearsal doesn't know of, so no later failure is certain.

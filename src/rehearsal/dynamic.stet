@@ -108,7 +108,7 @@ fn Rehearsal.call_hasattr(edit self, arguments: [Passed]) -> Value {
     or @project.interpreter.module_methods.has(name)
   is_unseen =
     @unseen_definition(scope, name) is not none or @is_compiled(scope) or @lost_track_at is not none
-  may_run_later = @scopes[@module_scope()].made_in_doubt is not none
+  may_run_later = @scopes[@module_scope()].made_in is not :sure
   if may_have or is_unseen or may_run_later { :unknown } else { :truth(false) }
 }
 

@@ -154,7 +154,7 @@ fn Rehearsal.load(edit self, name: Str, location: Location, parent: Str) fails S
     title: name,
     file: location.file else "",
     kind: :module(package),
-    made_in_doubt: @doubt?.number,
+    made_in: @stretch(),
   })
 
   // This is where run_module will look.

@@ -12,14 +12,14 @@ type Scope {
   title: Text,
   file: Text,  // It's empty for a namespace package, which has no code.
   kind: ScopeKind,
-  made_in_doubt: Int?,
+  made_in: Stretch,
   names: Names = Names.new(),
   result: Value? = none,  // What a call has returned.
   opened_at: Place? = none,  // Since then, it may have names that the rehearsal didn't see.
   is_exposed: Bool = false,  // Code may have kept a way to change its names at any time.
   maybe_set: Map<Text, Place> = Map(),  // Globals that it may have, by the code at this place.
   early_stars: List<EarlyStar> = [],
-  latest_in_doubt: Map<Text, DoubtfulValue> = Map(),
+  latest_in_doubt: Map<Text, Assignment> = Map(),  // The rest of that stretch can rely on it.
   managers: List<Manager> = [],  // Those of the with statements that its code is inside.
   suppressed_at_yield: List<Value>? = none,
 }
@@ -46,7 +46,7 @@ fn Rehearsal.add_scope(edit self, parent: ScopeId, name: Str, take kind: ScopeKi
   module = @scopes[parent].module
   file = @scopes[parent].file
   owner = if @scopes[parent].kind is :class(_, _) { @scopes[parent].title } else { module }
-  @scopes.push(Scope { module, title: "{owner}.{name}", file, kind, made_in_doubt: @doubt?.number })
+  @scopes.push(Scope { module, title: "{owner}.{name}", file, kind, made_in: @stretch() })
 
   @scopes.size - 1
 }
@@ -96,7 +96,7 @@ fn Rehearsal.define_in(edit self, scope: ScopeId, name: Str, value: Value) {
     @scopes[scope].names.define(name, value)
   } else if @fallback(scope, name, value) is some(library) {
     @scopes[scope].names.define(name, library)
-    @scopes[scope].latest_in_doubt[name] = DoubtfulValue { value, doubt: @doubt?.number }
+    @scopes[scope].latest_in_doubt[name] = @assignment_of(value)
   } else {
     // If this doesn't run, the name keeps what it had, which may not have been seen.
     may_be_unseen = name != "TYPE_CHECKING"
@@ -107,7 +107,7 @@ fn Rehearsal.define_in(edit self, scope: ScopeId, name: Str, value: Value) {
       name,
       if @may_hide(scope, name) { :perhaps(value) } else { known },
     )
-    @scopes[scope].latest_in_doubt[name] = DoubtfulValue { value, doubt: @doubt?.number }
+    @scopes[scope].latest_in_doubt[name] = @assignment_of(value)
   }
 
   if value.is_literal() and @scopes[scope].kind is :module(_) { @fresh_literals[name] = scope }
@@ -149,7 +149,8 @@ fn Rehearsal.variable(edit self, name: Str) -> Value fails Stop {
     owner = @enclosing_owner(parent, name)
   }
 
-  if @scopes[owner].latest_in_doubt.get(name) is some(latest) and latest.doubt == @doubt?.number {
+  if @scopes[owner].latest_in_doubt.get(name) is some(latest)
+      and @stretch().is_certain_given(latest.made_in) {
     return @as_known(owner, name, latest.value)
   }
 
@@ -264,7 +265,7 @@ fn Rehearsal.may_have_unseen(self, scope: ScopeId, name: Str, error: ErrorKind) 
   if @may_have_submodule(scope, name) { return true }
 
   // A module that only may have been loaded may really be loaded later, and take other branches.
-  @scopes[scope].made_in_doubt is not none and @definition(scope, name, 1) is not none
+  @scopes[scope].made_in is not :sure and @definition(scope, name, 1) is not none
 }
 
 fn Rehearsal.standard_attribute(edit self, scope: ScopeId, name: Str) -> Value {

@@ -25,7 +25,7 @@ fn Rehearsal.run_import_all(edit self, origin: Origin) fails Stop {
   if @scopes[source].opened_at is not none or @is_compiled(source) { @open(scope) }
   if @stack.first_where(activation => activation.scope == source)?.line is some(line_reached) {
     // A module that only may be loaded now may really be loaded later, and get more names.
-    if @scopes[scope].made_in_doubt is not none { @open(scope) }
+    if @scopes[scope].made_in is not :sure { @open(scope) }
     star = EarlyStar { module, place: @here(), defined_so_far: names.values.keys(), line_reached }
     @scopes[scope].early_stars.push(star)
   }

@@ -263,7 +263,7 @@ fn Rehearsal.set_attribute(edit self, owner: Value, name: Str, value: Value) {
     :command(group) if name == "commands" => @add_listed_commands(group, value)
     :subparsers(parser) => set_on_subparsers(edit @parsers[parser], name, value)
     :namespace(namespace) => {
-      @namespaces[namespace].set(name, value, @doubt?.number)
+      @namespaces[namespace].set(name, value, @stretch())
       @add_choice(value)
     }
     else => {

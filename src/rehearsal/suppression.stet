@@ -11,7 +11,7 @@ type Manager { value: Value, exit: Text }
 // The risks that came before `first_risk` were too early to be swallowed.
 type Suppression { classes: List<Value>, first_risk: Int = 0 }
 
-type ExitStack { made_in_doubt: Int?, entered: List<Suppression> = [] }
+type ExitStack { made_in: Stretch, entered: List<Suppression> = [] }
 
 fn Rehearsal.suppressed_by(self, manager: Manager) -> List<Value> {
   @suppressions(manager).flat_map(suppression => suppression.classes)
@@ -75,7 +75,7 @@ fn one_or_other(earlier: List<Value>?, classes: List<Value>) -> List<Value> {
 }
 
 fn Rehearsal.new_exit_stack(edit self, take entered: List<Suppression> = []) -> Value {
-  @exit_stacks.push(ExitStack { made_in_doubt: @doubt?.number, entered })
+  @exit_stacks.push(ExitStack { made_in: @stretch(), entered })
   :exit_stack(@exit_stacks.size - 1)
 }
 
@@ -97,7 +97,7 @@ fn Rehearsal.enter_on(edit self, stack: Int, arguments: [Passed], exit: Str) {
   classes = @suppressed_by(Manager { value: (arguments.first() else return).value, exit })
   if classes.is_empty() { return }
 
-  is_certain = @exit_stacks[stack].made_in_doubt == @doubt?.number
+  is_certain = @stretch().is_certain_given(@exit_stacks[stack].made_in)
   @exit_stacks[stack].entered.push(Suppression {
     classes: if is_certain { classes } else { [:maybe_classes(classes)] },
     first_risk: @risks.size,
@@ -107,7 +107,7 @@ fn Rehearsal.enter_on(edit self, stack: Int, arguments: [Passed], exit: Str) {
 // Returns what it had.
 fn Rehearsal.empty_out(edit self, stack: Int) -> List<Suppression> {
   entered = replace(edit @exit_stacks[stack].entered, [])
-  if @exit_stacks[stack].made_in_doubt != @doubt?.number {
+  if not @stretch().is_certain_given(@exit_stacks[stack].made_in) {
     @exit_stacks[stack].entered = entered.map(each_one => Suppression {
       ..each_one,
       classes: [:maybe_classes(each_one.classes)],
