@@ -50,14 +50,10 @@ fn Rehearsal.call_cached(edit self, closure: ClosureId, arguments: [Passed]) -> 
   }
 
   (steps, first_risk) = (@unknown_steps, @risks.size)
-  var result = Value.unknown
-  if cached is some(value) {
-    _ = @doubtfully(rehearsal => {
-      result = rehearsal.call_body(closure, arguments).either(value)
-      Flow {}
-    })
+  result = if cached is some(value) {
+    @maybe_get(rehearsal => rehearsal.call_body(closure, arguments).either(value)).0
   } else {
-    result = @call_body(closure, arguments)
+    @call_body(closure, arguments)
   }
 
   // A call that ends in an error isn't cached, and a handler may hide that it did.

@@ -159,11 +159,7 @@ fn Rehearsal.call(edit self, callee: Value, arguments: [Passed]) -> Value fails 
     :object(:class(class)) => @instantiate(class, arguments)
     :object(instance) => @call(@member(instance, "__call__"), arguments)
     :perhaps(inner) => {
-      _ = @doubtfully(rehearsal => {
-        _ = rehearsal.call(inner, arguments)
-        Flow {}
-      })
-
+      @maybe_do(rehearsal => { _ = rehearsal.call(inner, arguments) })
       @skip_call(arguments)
     }
     :accessor_adder(getter) => :descriptor(:property, getter)
@@ -253,10 +249,7 @@ fn Rehearsal.resume(edit self, value: Value) -> Value fails Stop {
 
 fn Rehearsal.maybe_resume(edit self, value: Value) fails Stop {
   if value is not :paused(_, _) { return }
-  _ = @doubtfully(rehearsal => {
-    _ = rehearsal.resume(value)
-    Flow {}
-  })
+  @maybe_do(rehearsal => { _ = rehearsal.resume(value) })
 }
 
 fn bind(function: Function, defaults: [Value], arguments: [Passed]) -> Names {

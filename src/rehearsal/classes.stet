@@ -191,11 +191,7 @@ fn Rehearsal.instantiate(edit self, class: ClassId, arguments: [Passed]) -> Valu
   // A class's own __new__ may return anything, so its __init__ only may run.
   if @find_special_method(class, "__new__") is some(:function(method)) {
     _ = @call_function(method, preceded_by(:object(:class(class)), arguments))
-    _ = @doubtfully(rehearsal => {
-      rehearsal.call_special_method(class, "__init__", instance, arguments)
-      Flow {}
-    })
-
+    @maybe_do(rehearsal => rehearsal.call_special_method(class, "__init__", instance, arguments))
     @keep(instance)
     return :unknown
   }

@@ -215,10 +215,7 @@ fn Rehearsal.run_main(edit self, command: CommandId, arguments: [Passed]) fails 
 // Runs the command that the first `depth` words have led to, and the subcommands that follow.
 fn Rehearsal.invoke(edit self, chosen: Value, invocation: Invocation, depth: Int) fails Stop {
   if chosen is :perhaps(inner) {
-    _ = @doubtfully(rehearsal => {
-      rehearsal.invoke(inner, invocation, depth)
-      Flow {}
-    })
+    @maybe_do(rehearsal => rehearsal.invoke(inner, invocation, depth))
   }
 
   :command(id) = chosen else {

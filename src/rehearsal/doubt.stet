@@ -73,13 +73,27 @@ fn Rehearsal.maybe_run(edit self, code: Source, block: BlockId, line: Int) -> Fl
 
 fn Rehearsal.maybe_evaluate(edit self, code: Source, expression: ExpressionId) -> (Value, Flow)
     fails Stop {
+  @maybe_get(rehearsal => rehearsal.evaluate(code, expression))
+}
+
+// Takes a step that may not happen. Its value is unknown if it doesn't get to its end.
+fn Rehearsal.maybe_get(edit self, step: fn(edit Rehearsal) -> Value fails Stop) -> (Value, Flow)
+    fails Stop {
   var value = Value.unknown
   flow = @doubtfully(rehearsal => {
-    value = rehearsal.evaluate(code, expression)
+    value = step(edit rehearsal)
     Flow {}
   })
 
   (value, flow)
+}
+
+// The same, for a step that's only taken for what it does.
+fn Rehearsal.maybe_do(edit self, step: fn(edit Rehearsal) fails Stop) fails Stop {
+  _ = @doubtfully(rehearsal => {
+    step(edit rehearsal)
+    Flow {}
+  })
 }
 
 // The one that the running code is in.

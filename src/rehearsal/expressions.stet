@@ -172,12 +172,8 @@ fn Rehearsal.attribute(edit self, owner: Value, name: Str) -> Value fails Stop {
       :outside(member)
     }
     :perhaps(:module(module)) => {
-      var value = Value.unknown
-      _ = @doubtfully(rehearsal => {
-        value = rehearsal.module_attribute(module, name, :attribute_error)
-        Flow {}
-      })
-
+      (value, _) =
+        @maybe_get(rehearsal => rehearsal.module_attribute(module, name, :attribute_error))
       _ = @unknown_step()
       :perhaps(value)
     }

@@ -279,10 +279,7 @@ fn Rehearsal.import_if_submodule(edit self, package: Str, name: Str) fails Stop 
     }
     :unsure => {
       is_new = not @modules.by_name.has(submodule)
-      _ = @doubtfully(rehearsal => {
-        rehearsal.import_submodule(submodule)
-        Flow {}
-      })
+      @maybe_do(rehearsal => rehearsal.import_submodule(submodule))
 
       // It isn't started if this order of loading leaves it out.
       if is_new and @modules.by_name.has(submodule) {
