@@ -30,7 +30,7 @@ fn Rehearsal.set_item(edit self, code: Source, owner: ExpressionId, key: Express
   scope = @module_scope()
   :text(known) = name else return @open(scope)
   @mark_open(scope)
-  @forget_literal(scope, known)
+  @scopes[scope].forget_literal(known)
 }
 
 // Returns none if the module has no __getattr__, or if that refuses the name.

@@ -200,7 +200,7 @@ fn Rehearsal.suppose(edit self, effect: Effect) {
     } else {
       @kept.early_changes.get_or_insert(module, Map())[change] = place
     }
-    :rebinds(scope, name) => @unsettle(scope, name)
+    :rebinds(scope, name) => @scopes[scope].unsettle(name)
     :loads(_) | :loads_any(_) => {}
   }
 }
@@ -222,19 +222,7 @@ fn Rehearsal.apply_change(edit self, scope: ScopeId, change: Change, place: Plac
     }
   }
 
-  if change is :sets(name) { @unsettle(scope, name) }
-}
-
-// The variable may have been given another value.
-fn Rehearsal.unsettle(edit self, scope: ScopeId, name: Str) {
-  if name == "TYPE_CHECKING" { return }
-
-  edit owner = @scopes[scope]
-  if edit owner.latest_in_doubt.get(name) is some(latest) {
-    latest.value = latest.value.unsettled()
-  }
-
-  if owner.names.values.get(name) is some(value) { owner.names.define(name, value.unsettled()) }
+  if change is :sets(name) { @scopes[scope].unsettle(name) }
 }
 
 // After a call that may have imported anything, a package may have any of its submodules.

@@ -35,6 +35,18 @@ fn Scope.latest_value(self, name: Str) -> Value? {
   }
 }
 
+// Leaves less known of a variable that may have been given another value.
+fn Scope.weaken(edit self, name: Str, weaker: fn(Value) -> Value) {
+  if name == "TYPE_CHECKING" { return }
+  if edit @latest_in_doubt.get(name) is some(latest) { latest.value = weaker(latest.value) }
+  if @names.values.get(name) is some(value) { @names.define(name, weaker(value)) }
+}
+
+fn Scope.forget_literal(edit self, name: Str) { @weaken(name, value => value.unless_literal()) }
+
+// This also keeps a function or a module from deciding a condition.
+fn Scope.unsettle(edit self, name: Str) { @weaken(name, value => value.unsettled()) }
+
 type ScopeKind =
   | module(package: Text)  // The package is where its relative imports start.
   | class(parent: ScopeId, globals: Set<Text>)
@@ -186,19 +198,6 @@ fn Rehearsal.expire_literals(edit self, name: Value = :unknown) {
   }
 }
 
-fn Rehearsal.forget_literal(edit self, scope: ScopeId, name: Str) {
-  if name == "TYPE_CHECKING" { return }
-
-  edit owner = @scopes[scope]
-  if edit owner.latest_in_doubt.get(name) is some(latest) {
-    latest.value = latest.value.unless_literal()
-  }
-
-  if owner.names.values.get(name) is some(value) {
-    owner.names.define(name, value.unless_literal())
-  }
-}
-
 fn Rehearsal.module_attribute(edit self, module: Str, name: Str, error: ErrorKind) -> Value
     fails Stop {
   scope = @modules.started(module).scope
@@ -286,7 +285,7 @@ fn Rehearsal.is_compiled(self, scope: ScopeId) -> Bool {
 // Any of a module's names may have been set just now.
 fn Rehearsal.open(edit self, scope: ScopeId) {
   @mark_open(scope)
-  for name in @scopes[scope].names.values.keys() { @forget_literal(scope, name) }
+  for name in @scopes[scope].names.values.keys() { @scopes[scope].forget_literal(name) }
 }
 
 // Any of them may be set from now on, by code that isn't followed.
