@@ -55,10 +55,7 @@ fn Rehearsal.call_parser(edit self, parser: ParserId, method: Str, arguments: [P
     }
     "error" | "exit" => fail @raised(:outside(system_exit))
     "parse_args" => return @parse(parser, arguments)
-    "parse_known_args" => {
-      namespace = @parse(parser, arguments)
-      return @new_collection(:tuple, [namespace, :unknown])
-    }
+    "parse_known_args" => return @new_known_args(@parse(parser, arguments))
     "set_defaults" => for argument in arguments {
       // It isn't known which subcommand gets this handler.
       if parser == @stray_parser and argument.value.has_code() { @note_gap(none) }
@@ -211,6 +208,11 @@ fn Rehearsal.namespace_attribute(edit self, namespace: NamespaceId, name: Str) -
 fn Rehearsal.possible_attribute(edit self, namespace: NamespaceId, name: Str) -> Value {
   unknown = @unknown_member(name)
   :perhaps(@namespaces[namespace].values.get(name) else return unknown)
+}
+
+// What parse_known_args returns, which is its result and the words that it didn't know.
+fn Rehearsal.new_known_args(edit self, take result: Value) -> Value {
+  @new_collection(:tuple, [result, :unknown])
 }
 
 // The result that's in this tuple, if it's one such as parse_known_args returns.

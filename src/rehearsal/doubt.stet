@@ -96,6 +96,33 @@ fn Rehearsal.maybe_do(edit self, step: fn(edit Rehearsal) fails Stop) fails Stop
   })
 }
 
+// What's left of two values, if it isn't known which of them a real run has.
+type Overlap =
+  | value(Value)
+  | known_args(NamespaceId)  // One is the pair that parse_known_args has returned with this result.
+  | lost
+
+fn Rehearsal.overlap(self, first: Value, second: Value) -> Overlap {
+  if first != second and (@known_args(first) else @known_args(second)) is some(namespace) {
+    return :known_args(namespace)
+  }
+
+  common = first.either(second)
+  if common is :unknown { :lost } else { :value(common) }
+}
+
+// Returns what's known of a value that may be either of these. One that's lost counts as kept.
+fn Rehearsal.merge(edit self, first: Value, second: Value) -> Value {
+  match take @overlap(first, second) {
+    :value(common) => common
+    :known_args(namespace) => @new_known_args(:perhaps(:namespace(namespace)))
+    :lost => {
+      @keep_all([first, second])
+      :unknown
+    }
+  }
+}
+
 // The one that the running code is in.
 fn Rehearsal.stretch(self) -> Stretch {
   if @doubt is some(doubt) { :doubtful(doubt.number) } else { :sure }

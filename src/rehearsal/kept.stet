@@ -85,17 +85,6 @@ fn Rehearsal.is_callable(self, value: Value) -> Bool {
   }
 }
 
-// Returns what's known of a value that may be either of these. One that's lost counts as kept.
-fn Rehearsal.merge(edit self, first: Value, second: Value) -> Value {
-  if first != second and (@known_args(first) else @known_args(second)) is some(namespace) {
-    return @new_collection(:tuple, [:perhaps(:namespace(namespace)), :unknown])
-  }
-
-  merged = first.either(second)
-  if merged is :unknown { @keep_all([first, second]) }
-  merged
-}
-
 fn Rehearsal.keep_all(edit self, values: [Value]) {
   for value in values { @keep(value) }
 }

@@ -113,7 +113,11 @@ fn Rehearsal.define_in(edit self, scope: ScopeId, name: Str, value: Value) {
     // If this doesn't run, the name keeps what it had, which may not have been seen.
     may_be_unseen = name != "TYPE_CHECKING"
       and (@scopes[scope].opened_at is not none or @may_have_changed(scope, name))
-    if @scopes[scope].names.values.get(name) is some(earlier) { _ = @merge(copy earlier, value) }
+    if @scopes[scope].names.values.get(name) is some(earlier)
+        and @overlap(earlier, value) is :lost {
+      @keep_all([copy earlier, value])
+    }
+
     known = if may_be_unseen { value.unless_literal() } else { value }
     @scopes[scope].names.maybe_define(
       name,
