@@ -3,7 +3,7 @@ part rehearsal/imports, rehearsal/scopes, rehearsal/statements, rehearsal/expres
 part rehearsal/calls, rehearsal/classes, rehearsal/doubt, rehearsal/errors, rehearsal/library
 part rehearsal/stars, rehearsal/dynamic, rehearsal/orders, rehearsal/suppression, rehearsal/caches
 part rehearsal/commands, rehearsal/argparse, rehearsal/click, rehearsal/choices, rehearsal/patterns
-part rehearsal/kept, rehearsal/survey
+part rehearsal/kept, rehearsal/survey, rehearsal/equality
 
 import unicode
 import ./launch { Launch }

@@ -5,7 +5,7 @@ const default_cache_size = 128
 
 type Cache {
   size: Int?,  // The calls that it surely has room for, or none if there's no limit.
-  is_per_instance: Bool = false,  // It's a property's, so __eq__ has no say.
+  matching: Matching = :by_equality,  // A property's cache goes by its instance's identity.
   is_exact: Bool = true,  // It's known just which calls it has, and in which order.
   calls: List<CachedCall> = [],  // The one that was used last comes last.
 }
@@ -110,42 +110,11 @@ fn Rehearsal.is_same_call(self, cache: Cache, first: [Passed], second: [Passed])
   var is_known = true
   for at, argument in first {
     if argument.passing != second[at].passing { return false }
-    match @is_same_key(cache, argument.value, second[at].value) {
+    match @are_same(argument.value, second[at].value, cache.matching) {
       some(is_same) => if not is_same { return false }
       none => is_known = false
     }
   }
 
   if is_known { true } else { none }
-}
-
-fn Rehearsal.is_same_key(self, cache: Cache, first: Value, second: Value) -> Bool? {
-  if first.is_true() is some(truth) and second.is_true() == (not truth) { return false }
-  if is_definite(first) and first == second { return true }
-  if @equals_only_itself(cache, first) and @equals_only_itself(cache, second) {
-    false
-  } else {
-    none
-  }
-}
-
-// Whether it stands for just one value.
-fn is_definite(value: Value) -> Bool {
-  value is :nothing
-    | :constant(_, _)
-    | :text(_)
-    | :module(_)
-    | :outside(_)
-    | :function(_)
-    | :object(:class(_) | :instance(_, some(_)))
-}
-
-fn Rehearsal.equals_only_itself(self, cache: Cache, value: Value) -> Bool {
-  match value {
-    :constant("True" | "False", _) => false  // They're equal to 1 and 0.
-    :outside(_) => false
-    :object(:instance(class, some(_))) =>
-      cache.is_per_instance or @find_member(class, "__eq__") is none
-    else => is_definite(value)
-  }
 }

@@ -120,7 +120,7 @@ fn Rehearsal.are_plainly_equal(self, first: Value, second: Value) -> Bool? {
     return false
   }
 
-  @is_same_key(Cache { size: none }, first, second)
+  @are_same(first, second, :by_equality)
 }
 
 fn Rehearsal.has_choice(self, container: Value, item: Value) -> Bool? {

@@ -103,7 +103,7 @@ fn Rehearsal.call_outside(edit self, path: Str, arguments: [Passed]) -> Value fa
     :decorates if first is :function(_) | :object(_) => first
     :caches if first is :function(_) | :object(_) => @with_cache(first, Cache { size: none })
     :caches_some => @call_lru_cache(arguments)
-    :caches_property => match @with_cache(first, Cache { size: none, is_per_instance: true }) {
+    :caches_property => match @with_cache(first, Cache { size: none, matching: :by_identity }) {
       :function(closure) => :descriptor(:property, closure)
       else => :unknown
     }
