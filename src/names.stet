@@ -36,7 +36,7 @@ pub type Value =
   | outside(Text)  // A builtin or something from another library, such as "os.path".
   | function(ClosureId)
   | paused(ClosureId, ScopeId)  // A generator or a coroutine, with its arguments bound.
-  | classes(List<Value>)        // A tuple of what may be exception classes.
+  | classes(List<Value>)        // A tuple or a list of what may be exception classes.
   | maybe_classes(List<Value>)  // Exception classes that only may be caught.
   | suppressor(classes: List<Value>)
   | exit_stack(Int)
@@ -61,7 +61,8 @@ pub type Value =
   | command_maker(Int)  // The decorator that click's `command` or `group` has returned.
   | given_context(Value)  // A function that click passes one more argument to, before the others.
   | renamer(Text?)  // What functools.wraps has returned, with the name of its function.
-  | collection(CollectionId)  // One that's written out.
+  | empty  // An empty tuple, or an empty list whose changes aren't followed.
+  | collection(CollectionId)  // One that's written out, and that's followed from there.
   | getter(CollectionId)  // A dict's `get`.
 
 pub fn Value.is_unknown(self) -> Bool { self is :unknown | :member(_) | :foreign(_) }

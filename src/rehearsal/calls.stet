@@ -277,7 +277,7 @@ fn bind(function: Function, defaults: [Value], arguments: [Passed]) -> Names {
 
   named = function.parameters.count(parameter => parameter.is_positional)
   if function.rest is some(rest) and unpacked is none and named < positional.size {
-    names.define(rest, as_tuple(values_of(positional[named..])))
+    names.define(rest, as_classes(values_of(positional[named..])) else :unknown)
   }
 
   names

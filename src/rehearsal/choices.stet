@@ -78,7 +78,7 @@ fn Rehearsal.state_of(self, id: CollectionId) -> CollectionState {
 fn Rehearsal.written_items(self, value: Value) -> List<Value>? {
   match value {
     :collection(id) if @state_of(id) is :intact => @collections[id].items
-    :classes([]) => List<Value>()
+    :empty => List<Value>()
     else => none
   }
 }

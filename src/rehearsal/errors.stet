@@ -104,6 +104,7 @@ fn Rehearsal.make_exception(edit self, code: Source, exception: ExpressionId) ->
 
 // Whether `except handled` catches an exception of this class, or none if that isn't known.
 fn catches(handled: Value, class: Value) -> Bool? {
+  if handled is :empty { return false }
   if handled is :classes(several) { return any_catches(several, class) }
   if handled is :maybe_classes(several) {
     return if any_catches(several, class) == false { false } else { none }

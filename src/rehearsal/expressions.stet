@@ -71,14 +71,7 @@ fn Rehearsal.evaluate(edit self, code: Source, expression: ExpressionId) -> Valu
     :sequence(parts, is_tuple) => {
       items = @evaluate_all(code, parts)
       @keep_all(items)
-      classes = as_tuple(items)
-
-      // An empty list may be filled later.
-      if classes is :unknown or (items.is_empty() and not is_tuple and @words is not none) {
-        @new_collection(if is_tuple { :tuple } else { :list }, items)
-      } else {
-        classes
-      }
+      @new_sequence(if is_tuple { :tuple } else { :list }, items)
     }
     :set(parts) => {
       items = @evaluate_all(code, parts)
@@ -117,11 +110,18 @@ fn as_value(truth: Bool?) -> Value {
   if truth is some(known) { :truth(known) } else { :unknown }
 }
 
-fn as_tuple(take items: List<Value>) -> Value {
+fn Rehearsal.new_sequence(edit self, take kind: CollectionKind, take items: List<Value>) -> Value {
+  if not items.is_empty() { return as_classes(items) else @new_collection(kind, items) }
+
+  // A list may be filled later.
+  if kind is :list and @words is not none { @new_collection(:list, []) } else { :empty }
+}
+
+fn as_classes(items: [Value]) -> Value? {
   if items.all(item => item is :outside(_) | :object(:class(_))) {
-    :classes(items)
+    :classes(copy items)
   } else {
-    :unknown
+    none
   }
 }
 
