@@ -24,6 +24,12 @@ fn Receiver.blurred(self) -> Receiver {
 
 pub type Descriptor = static_method | class_method | property
 
+// A library's decorator that returns the function that it's given, and a function that makes one.
+pub table Decorator | maker: Str {
+  plain             | "functools.wraps"
+  parameter         | "click.option"
+}
+
 pub type Value =
   | unknown
   | member(name: Text)   // An attribute of which only the name is known.
@@ -34,6 +40,7 @@ pub type Value =
   | text(Text)
   | module(Text)   // One of the project's, by its dotted name.
   | outside(Text)  // A builtin or something from another library, such as "os.path".
+  | decorator(Decorator)
   | function(ClosureId)
   | paused(ClosureId, ScopeId)  // A generator or a coroutine, with its arguments bound.
   | classes(List<Value>)        // A tuple or a list of what may be exception classes.
@@ -66,6 +73,18 @@ pub type Value =
   | getter(CollectionId)  // A dict's `get`.
 
 pub fn Value.is_unknown(self) -> Bool { self is :unknown | :member(_) | :foreign(_) }
+
+// Whether it's one known thing of a library's, or a builtin.
+pub fn Value.is_outside(self) -> Bool { self is :outside(_) | :decorator(_) }
+
+// Where such a value comes from. A decorator has no name there, so it goes by its maker's.
+pub fn Value.outside_path(self) -> Str? {
+  match self {
+    :outside(path) => path[..]
+    :decorator(decorator) => decorator.maker
+    else => none
+  }
+}
 
 // Returns none if only a real run could tell.
 pub fn Value.is_true(self) -> Bool? {
@@ -148,7 +167,7 @@ pub fn Value.either(self, other: Value) -> Value {
 }
 
 // Whether it's known not to be the project's.
-fn Value.is_foreign(self) -> Bool { @is_literal() or self is :outside(_) | :foreign(_) }
+fn Value.is_foreign(self) -> Bool { @is_literal() or @is_outside() or self is :foreign(_) }
 
 // Drops what tells it from others that act alike.
 pub fn Value.blurred(self) -> Value {

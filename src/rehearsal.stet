@@ -10,8 +10,8 @@ import ./launch { Launch }
 import ./menus { Entry, MenuId, Menus }
 import ./modules { Modules, Ticket }
 import ./names {
-  Absent, ClassId, ClosureId, CollectionId, CommandId, Descriptor, InstanceId, Names, NamespaceId,
-  ParserId, Receiver, ScopeId, Value,
+  Absent, ClassId, ClosureId, CollectionId, CommandId, Decorator, Descriptor, InstanceId, Names,
+  NamespaceId, ParserId, Receiver, ScopeId, Value,
 }
 import ./outcome {
   ErrorKind, Finding, Frame, HalfLoaded, Note, Outcome, Place, Remark, Risk, Verdict,

@@ -193,6 +193,7 @@ fn Rehearsal.call(edit self, callee: Value, arguments: [Passed]) -> Value fails 
     :renamer(name) => @rename(arguments.first()?.value else Value.unknown, name)
     :parser_method(parser, name) => @call_parser(parser, name, arguments)
     :outside(path) => @call_outside(path, arguments)
+    :decorator(decorator) => @call_decorator(decorator, arguments)
     :unknown => @call_through(:bare_call, arguments)
     :member(name) if @may_be_kept(Use.of_attribute(name)) =>
       @call_through(Use.of_attribute(name), arguments)

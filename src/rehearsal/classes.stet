@@ -14,11 +14,8 @@ fn DefinedClass.is_suppress(self) -> Bool { @library_bases.has(suppress_class) }
 
 // The classes from libraries that a class is or inherits from.
 fn Rehearsal.library_classes(self, class: Value) -> List<Text> {
-  match class {
-    :outside(path) => [path]
-    :object(:class(own)) => @classes[own].library_bases
-    else => []
-  }
+  if class.outside_path() is some(path) { return [path] }
+  if class is :object(:class(own)) { @classes[own].library_bases } else { [] }
 }
 
 // These bases have no methods that would hide those of the project's classes.

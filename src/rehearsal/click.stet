@@ -22,9 +22,6 @@ fn is_group_class(path: Str) -> Bool {
   click_name(path) is some("CommandCollection" | "Group" | "MultiCommand")
 }
 
-// It isn't in click. It stands for the decorator that `option` and the like return.
-const parameter_decorator = "click.add_parameter"
-
 fn Rehearsal.call_click(edit self, name: Str, arguments: [Passed]) -> Value fails Stop {
   first = arguments.first()?.value else Value.unknown
   _ = @skip_call(untracked(arguments))
@@ -39,8 +36,7 @@ fn Rehearsal.call_click(edit self, name: Str, arguments: [Passed]) -> Value fail
       :command(command)
     }
     "argument" | "option" | "confirmation_option" | "help_option" | "password_option"
-      | "version_option" => :outside(parameter_decorator)
-    "add_parameter" => first
+      | "version_option" => :decorator(:parameter)
     "make_pass_decorator" | "pass_meta_key" => :outside("click.pass_context")
     "pass_context" | "pass_obj" => :given_context(first)
     else => :unknown
@@ -83,8 +79,8 @@ fn Rehearsal.new_command(edit self, maker: CommandMaker, body: Value) -> Command
   if maker.owner is some(group) { @add_command(group, :command(id), :nothing) }
   if is_group {
     @may_have_subcommands = true
-    is_plain =
-      class is :nothing or class is :outside(path) and click_name(path) != "CommandCollection"
+    is_plain = class is :nothing
+      or class.outside_path() is some(path) and click_name(path) != "CommandCollection"
     if not is_plain { @note_gap(menu) }
     @add_listed_commands(id, keyword(arguments, "commands") else return id)
   }

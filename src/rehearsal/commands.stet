@@ -143,7 +143,7 @@ fn starred_names(library: Str) -> List<Text> {
 }
 
 fn is_command_library(value: Value) -> Bool {
-  value is :outside(path) and path.cut('.').0 is "argparse" | "click"
+  value.outside_path() is some(path) and path.cut('.').0 is "argparse" | "click"
 }
 
 // If a variable may be argparse's or click's, or else another library's or None, it's taken for
@@ -159,7 +159,7 @@ fn Rehearsal.fallback(self, scope: ScopeId, name: Str, value: Value) -> Value? {
 fn stands_in_for(other: Value, library: Value) -> Bool {
   is_command_library(library)
     and not is_command_library(other)
-    and other is :outside(_) | :foreign(_) | :nothing
+    and (other.is_outside() or other is :foreign(_) | :nothing)
 }
 
 // A wrapper's *args and **kwargs hold the parsers and the like that it's given, and nothing else.

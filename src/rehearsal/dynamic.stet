@@ -87,7 +87,7 @@ fn Rehearsal.call_getattr(edit self, arguments: [Passed]) -> Value fails Stop {
       none => :perhaps(@namespace_attribute(namespace, name))
     }
     [:perhaps(:namespace(namespace)), :text(name), _] => @possible_attribute(namespace, name)
-    [:outside(_), _] => @foreign_step("")
+    [owner, _] if owner.is_outside() => @foreign_step("")
     [_, :text(name), default] if not default.has_code() => @unknown_member(name)
     else => @unknown_member(computed_name)
   }

@@ -22,6 +22,7 @@ fn is_definite(value: Value) -> Bool {
     | :text(_)
     | :module(_)
     | :outside(_)
+    | :decorator(_)
     | :function(_)
     | :object(:class(_) | :instance(_, some(_)))
 }
@@ -29,7 +30,7 @@ fn is_definite(value: Value) -> Bool {
 fn Rehearsal.matches_only_itself(self, value: Value, matching: Matching) -> Bool {
   match value {
     :constant("True" | "False", _) => false  // They're equal to 1 and 0.
-    :outside(_) => false
+    :outside(_) | :decorator(_) => false
     :object(:instance(class, some(_))) =>
       matching is :by_identity or @find_member(class, "__eq__") is none
     else => is_definite(value)

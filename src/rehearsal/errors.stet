@@ -95,7 +95,7 @@ fn Rehearsal.make_exception(edit self, code: Source, exception: ExpressionId) ->
 
   callee = @evaluate(code, call.callee)
   arguments = @evaluate_arguments(code, call.arguments)
-  if callee is :outside(_) { return callee }
+  if callee.is_outside() { return callee }
 
   @move_to(call.line)
   _ = @call(callee, arguments)
@@ -111,7 +111,7 @@ fn catches(handled: Value, class: Value) -> Bool? {
   }
 
   if handled is :outside("builtins.BaseException") { return true }
-  if handled is not :outside(_) | :object(:class(_)) { return none }
+  if not may_be_class(handled) { return none }
   if class == :outside(system_exit) { return handled == class }
   if handled == class or handled is :outside("builtins.Exception") { return true }
   if class == class_of(:module_not_found) and handled == class_of(:import_error) { return true }

@@ -118,12 +118,10 @@ fn Rehearsal.new_sequence(edit self, take kind: CollectionKind, take items: List
 }
 
 fn as_classes(items: [Value]) -> Value? {
-  if items.all(item => item is :outside(_) | :object(:class(_))) {
-    :classes(copy items)
-  } else {
-    none
-  }
+  if items.all(may_be_class) { :classes(copy items) } else { none }
 }
+
+fn may_be_class(value: Value) -> Bool { value.is_outside() or value is :object(:class(_)) }
 
 // A longer text can't name a module on Linux, and code could double one until memory ran out.
 const max_path_bytes = 4096
@@ -165,12 +163,8 @@ fn Rehearsal.attribute(edit self, owner: Value, name: Str) -> Value fails Stop {
   match owner {
     :module(module) => @module_attribute(module, name, :attribute_error)
     :outside("typing" | "typing_extensions") if name == "TYPE_CHECKING" => :truth(false)
-    :outside(path) => {
-      member = "{path}.{name}"
-      if behavior_of(member) is :reaches_modules { @expose_running_modules() }
-      _ = @unknown_step()
-      :outside(member)
-    }
+    :outside(path) => @outside_attribute(path, name)
+    :decorator(decorator) => @outside_attribute(decorator.maker, name)
     :perhaps(:module(module)) => {
       (value, _) =
         @maybe_get(rehearsal => rehearsal.module_attribute(module, name, :attribute_error))
@@ -191,6 +185,14 @@ fn Rehearsal.attribute(edit self, owner: Value, name: Str) -> Value fails Stop {
     :super(after, receiver) => @member(receiver, name, after)
     else => @stray_method(name) else @unknown_attribute(owner, name)
   }
+}
+
+fn Rehearsal.outside_attribute(edit self, owner: Str, name: Str) -> Value {
+  path = "{owner}.{name}"
+  behavior = behavior_of(path)
+  if behavior is :reaches_modules { @expose_running_modules() }
+  _ = @unknown_step()
+  if behavior is :is_decorator(decorator) { :decorator(decorator) } else { :outside(path) }
 }
 
 fn Rehearsal.unknown_attribute(edit self, owner: Value, name: Str) -> Value {

@@ -5,7 +5,8 @@ type Behavior =
   | exits
   | finds_super
   | makes(Descriptor)
-  | decorates  // What it returns acts like the function or class that it's given.
+  | decorates                // What it returns acts like the function or class that it's given.
+  | is_decorator(Decorator)  // It can't be told from one that has been made.
   | caches
   | caches_some
   | caches_property
@@ -41,7 +42,8 @@ table behavior_of(path: Str) -> Behavior {
   "functools.cached_property"    => :caches_property
   "functools.cache"              => :caches
   "functools.lru_cache"          => :caches_some
-  "abc.abstractmethod" or "typing.final" or "functools.total_ordering" => :decorates
+  "typing.final"                 => :is_decorator(:plain)
+  "abc.abstractmethod" or "functools.total_ordering" => :decorates
   "contextlib.contextmanager" or "contextlib.asynccontextmanager" => :decorates
   "functools.wraps"              => :makes_decorator
   "dataclasses.dataclass"        => :makes_dataclass
@@ -83,9 +85,6 @@ fn only_reads(path: Str) -> Bool {
     or (module == "builtins" and (not name.has('.') or name == "str.join"))
 }
 
-// Any function that only decorates would do.
-const plain_decorator = "typing.final"
-
 fn Rehearsal.call_outside(edit self, path: Str, arguments: [Passed]) -> Value fails Stop {
   // A launcher has no module that these could act on.
   if @stack.is_empty() { return @skip_call(arguments) }
@@ -101,13 +100,14 @@ fn Rehearsal.call_outside(edit self, path: Str, arguments: [Passed]) -> Value fa
       :unknown
     }
     :decorates if first is :function(_) | :object(_) => first
+    :is_decorator(decorator) => @call_decorator(decorator, arguments)
     :caches if first is :function(_) | :object(_) => @with_cache(first, Cache { size: none })
     :caches_some => @call_lru_cache(arguments)
     :caches_property => match @with_cache(first, Cache { size: none, matching: :by_identity }) {
       :function(closure) => :descriptor(:property, closure)
       else => :unknown
     }
-    :makes_decorator => :outside(plain_decorator)
+    :makes_decorator => :decorator(:plain)
     :makes_dataclass => @call_dataclass(arguments)
     :makes_dict if arguments.all(argument => argument.passing is :by_name(_)) => {
       _ = @skip_call(untracked(arguments))
@@ -155,6 +155,18 @@ fn Rehearsal.call_outside(edit self, path: Str, arguments: [Passed]) -> Value fa
   }
 }
 
+fn Rehearsal.call_decorator(edit self, decorator: Decorator, arguments: [Passed]) -> Value
+    fails Stop {
+  first = arguments.first()?.value else Value.unknown
+  match decorator {
+    :plain => if first is :function(_) | :object(_) { first } else { @call_library("", arguments) }
+    :parameter => {
+      _ = @skip_call(untracked(arguments))
+      first
+    }
+  }
+}
+
 // The functions and methods that may return an item of a collection, or what they're given.
 const item_givers: List<Text> = [
   "cast", "choice", "copy", "deepcopy", "get", "get_nowait", "heappop", "max", "min", "next",
@@ -179,7 +191,7 @@ fn Rehearsal.call_dataclass(edit self, arguments: [Passed]) -> Value fails Stop 
   }
 
   match values_of(arguments.filter(argument => argument.passing is not :by_name(_))) {
-    [] => :outside(if writes_init { "dataclasses.dataclass" } else { plain_decorator })
+    [] => if writes_init { :outside("dataclasses.dataclass") } else { :decorator(:plain) }
     [:object(:class(class))] => {
       if writes_init { @write_init(class) }
       @define_in(@classes[class].scope, "__eq__", :unknown)

@@ -330,18 +330,15 @@ fn Survey.define_function(edit self, outer: Body, definition: ExpressionId, func
 }
 
 fn Survey.attribute(edit self, rehearsal: Rehearsal, owner: Value, name: Str) -> Value {
-  match owner {
-    :module(module) => {
-      if name == "__dict__" { @change(owner, :sets_any) }
-      @global(rehearsal, module, name)
-    }
-    :outside(path) => :outside("{path}.{name}")
-    else => {
-      @see(owner)
-      @use_member(rehearsal, Use.of_attribute(name))
-      :member(name)
-    }
+  if owner.outside_path() is some(path) { return :outside("{path}.{name}") }
+  if owner is :module(module) {
+    if name == "__dict__" { @change(owner, :sets_any) }
+    return @global(rehearsal, module, name)
   }
+
+  @see(owner)
+  @use_member(rehearsal, Use.of_attribute(name))
+  :member(name)
 }
 
 fn Survey.call(
@@ -376,7 +373,7 @@ fn Survey.call(
   if callee is :unknown { @mark_used(:bare_call) }
   @see(callee)
   for value in values { @see(value) }
-  if callee is :outside(name) and not item_givers.has(split_module(name).1) {
+  if callee.outside_path() is some(name) and not item_givers.has(split_module(name).1) {
     :foreign(name)
   } else {
     :unknown
