@@ -13,33 +13,64 @@ type Command {
 // What `command` or `group` was given, and the group whose method that was.
 type CommandMaker { arguments: List<Passed>, is_group: Bool, owner: CommandId? }
 
-// Such as "group", for click.group or click.decorators.group.
-fn click_name(path: Str) -> Str? {
-  (try path.strip_prefix("click.")).trim_prefix("core.").trim_prefix("decorators.")
+type ClickRole =
+  | command_class
+  | group_class
+  | collection_class  // A group whose subcommands are those of other groups.
+  | group_base        // It's only of use as a base class.
+  | makes_command
+  | makes_group
+  | makes_parameter
+  | makes_context_passer
+  | passes_context
+  | other
+
+// The names in click that are followed. `from click import *` defines those that are exported, in
+// this order.
+table ClickName       | spelling: Str         | role: ClickRole       | is_exported: Bool {
+  command_class       | "Command"             | :command_class        | true
+  command_collection  | "CommandCollection"   | :collection_class     | true
+  group_class         | "Group"               | :group_class          | true
+  multi_command       | "MultiCommand"        | :group_base           | false
+  argument            | "argument"            | :makes_parameter      | true
+  command             | "command"             | :makes_command        | true
+  confirmation_option | "confirmation_option" | :makes_parameter      | true
+  group               | "group"               | :makes_group          | true
+  help_option         | "help_option"         | :makes_parameter      | true
+  make_pass_decorator | "make_pass_decorator" | :makes_context_passer | true
+  option              | "option"              | :makes_parameter      | true
+  pass_context        | "pass_context"        | :passes_context       | true
+  pass_meta_key       | "pass_meta_key"       | :makes_context_passer | false
+  pass_obj            | "pass_obj"            | :passes_context       | true
+  password_option     | "password_option"     | :makes_parameter      | true
+  version_option      | "version_option"      | :makes_parameter      | true
+}
+
+// Returns none if the path isn't in click. click.group and click.decorators.group are the same.
+fn click_role(path: Str) -> ClickRole? {
+  name = (try path.strip_prefix("click.")).trim_prefix("core.").trim_prefix("decorators.")
+  ClickName.all.first_where(known => known.spelling == name)?.role else ClickRole.other
 }
 
 fn is_group_class(path: Str) -> Bool {
-  click_name(path) is some("CommandCollection" | "Group" | "MultiCommand")
+  click_role(path) is some(:group_class | :collection_class | :group_base)
 }
 
-fn Rehearsal.call_click(edit self, name: Str, arguments: [Passed]) -> Value fails Stop {
-  first = arguments.first()?.value else Value.unknown
+fn Rehearsal.call_click(edit self, role: ClickRole, arguments: [Passed]) -> Value fails Stop {
   _ = @skip_call(untracked(arguments))
-  match name {
-    "command" | "group" =>
-      @decorate(CommandMaker { arguments, is_group: name == "group", owner: none })
-    "Command" | "CommandCollection" | "Group" => {
-      body = keyword(arguments, "callback") else Value.nothing
-      command =
-        @new_command(CommandMaker { arguments, is_group: name != "Command", owner: none }, body)
-      if name == "CommandCollection" { @note_gap(@commands[command].menu) }
+  match role {
+    :makes_command | :makes_group =>
+      @decorate(CommandMaker { arguments, is_group: role is :makes_group, owner: none })
+    :command_class | :group_class | :collection_class => {
+      maker = CommandMaker { arguments, is_group: role is not :command_class, owner: none }
+      command = @new_command(maker, keyword(arguments, "callback") else Value.nothing)
+      if role is :collection_class { @note_gap(@commands[command].menu) }
       :command(command)
     }
-    "argument" | "option" | "confirmation_option" | "help_option" | "password_option"
-      | "version_option" => :decorator(:parameter)
-    "make_pass_decorator" | "pass_meta_key" => :outside("click.pass_context")
-    "pass_context" | "pass_obj" => :given_context(first)
-    else => :unknown
+    :makes_parameter => :decorator(:parameter)
+    :makes_context_passer => :outside("click.pass_context")
+    :passes_context => :given_context(arguments.first()?.value else Value.unknown)
+    :group_base | :other => :unknown
   }
 }
 
@@ -80,7 +111,7 @@ fn Rehearsal.new_command(edit self, maker: CommandMaker, body: Value) -> Command
   if is_group {
     @may_have_subcommands = true
     is_plain = class is :nothing
-      or class.outside_path() is some(path) and click_name(path) != "CommandCollection"
+      or class.outside_path() is some(path) and click_role(path) is not some(:collection_class)
     if not is_plain { @note_gap(menu) }
     @add_listed_commands(id, keyword(arguments, "commands") else return id)
   }

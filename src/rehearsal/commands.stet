@@ -133,11 +133,7 @@ fn Rehearsal.is_about_commands(self, value: Value) -> Bool {
 fn starred_names(library: Str) -> List<Text> {
   match library {
     "argparse" => ["ArgumentParser"]
-    "click" => [
-      "Command", "CommandCollection", "Group", "argument", "command", "confirmation_option",
-      "group", "help_option", "make_pass_decorator", "option", "pass_context", "pass_obj",
-      "password_option", "version_option",
-    ]
+    "click" => ClickName.all.filter(name => name.is_exported).map(name => copy name.spelling)
     else => []
   }
 }

@@ -29,7 +29,7 @@ type Behavior =
   | makes_dict
   | makes_renamer
   | renames
-  | in_click(name: Text)
+  | in_click(ClickRole)
   | only_reads  // It changes nothing that it's given.
   | unknown
 
@@ -67,7 +67,7 @@ table behavior_of(path: Str) -> Behavior {
 
 // What's also known when each command line is rehearsed apart.
 fn behavior_for_commands(path: Str) -> Behavior {
-  if click_name(path) is some(name) { return :in_click(name) }
+  if click_role(path) is some(role) { return :in_click(role) }
 
   match path {
     _ if path == parser_class => :makes_parser
@@ -148,7 +148,7 @@ fn Rehearsal.call_outside(edit self, path: Str, arguments: [Passed]) -> Value fa
     }
     :makes_renamer => :renamer(@name_of(first))
     :renames => @rename(first, @name_of(argument(arguments, 1, "wrapped") else Value.unknown))
-    :in_click(name) => @call_click(name, arguments)
+    :in_click(role) => @call_click(role, arguments)
     :only_reads => @call_library(split_module(path).1, untracked(arguments))
     :caches | :consumes | :makes_dict | :decorates | :reaches_modules | :unknown =>
       @call_library(split_module(path).1, arguments)
