@@ -2,7 +2,12 @@
 part rehearsal/imports, rehearsal/scopes, rehearsal/statements, rehearsal/expressions
 part rehearsal/calls, rehearsal/classes, rehearsal/doubt, rehearsal/errors, rehearsal/library
 part rehearsal/stars, rehearsal/dynamic, rehearsal/orders, rehearsal/suppression, rehearsal/caches
-part rehearsal/commands, rehearsal/argparse, rehearsal/click, rehearsal/choices, rehearsal/patterns
+part rehearsal/tool
+part rehearsal/commands
+part rehearsal/argparse
+part rehearsal/click
+part rehearsal/choices
+part rehearsal/patterns
 part rehearsal/kept, rehearsal/survey, rehearsal/equality
 
 import unicode
@@ -31,7 +36,6 @@ type Rehearsal {
   project: read Project,
   script: Text,
   search_path: List<Text>,
-  words: List<Text>?,
   modules: Modules = Modules.new(),
   scopes: List<Scope> = [],
   closures: List<Closure> = [],
@@ -43,9 +47,7 @@ type Rehearsal {
   held: Value = :unknown,  // What the last `hold` action has evaluated.
   times_followed: Map<Followed, Int> = Map(),
   global_setters: List<ClosureId> = [],
-  late_attributes: Set<Text> = Set(),   // Those of each file that has been started.
-  late_changes: Set<Text> = Set(),      // Likewise, if commands are followed.
-  subcommand_names: Set<Text> = Set(),  // Likewise.
+  late_attributes: Set<Text> = Set(),  // Those of each file that has been started.
   // The variables that were given a literal since any code that isn't followed could change them.
   fresh_literals: Map<Text, ScopeId> = Map(),
   doubt: Doubt? = none,
@@ -66,21 +68,8 @@ type Rehearsal {
   failed_loads: Map<Text, Exception> = Map(),
   caught_cycles: List<CaughtCycle> = [],
   lookalikes: Set<Text> = Set(),  // Outside modules that have been noted as perhaps the project's.
-  menus: Menus = Menus.new(),
-  parsers: List<Parser> = [],
-  stray_parser: ParserId? = none,  // It stands for any that the rehearsal has lost sight of.
-  namespaces: List<Namespace> = [],
-  commands: List<Command> = [],
-  command_makers: List<CommandMaker> = [],
-  library_parts: Map<InstanceId, Value> = Map(),
-  instance_attributes: Map<(InstanceId, Text), Assignment> = Map(),
-  collections: List<Collection> = [],
-  choices: Set<Value> = Set(),  // The values that count as the choice of a subcommand.
-  may_have_subcommands: Bool = false,  // A place for them has been made.
-  has_click: Bool = false,  // It has been imported.
-  group_lost_at: Place? = none,  // Where one of click's was first put where it may not be followed.
-  are_words_taken: Bool = false,  // They have named subcommands of a parser or a group.
   kept: Kept = Kept {},
+  tool: Tool,
   obstacle: Obstacle? = none,  // Why it has given up.
   risks: List<Risk> = [],
   notes: List<Note> = [],
@@ -135,6 +124,18 @@ type Activation { scope: ScopeId, line: Int = 1 }
 type Stop = raised(Exception) | dead_end(DeadEnd) | gave_up
 type Obstacle = Verdict where it is :cannot_read(_, _, _) | :too_deep
 
+fn Rehearsal.new(project: Project, launch: Launch, take omitted: List<Int> = []) -> Rehearsal {
+  from project
+
+  Rehearsal {
+    project,
+    script: launch.script,
+    search_path: launch.search_path,
+    omitted,
+    tool: Tool.new(launch),
+  }
+}
+
 pub fn rehearse(project: Project, launch: Launch) -> Outcome {
   // A script doesn't pass if it, or any module that has started loading, can't be read or parsed.
   claim if result.verdict is :ok | :may_break(_) {
@@ -148,13 +149,7 @@ pub fn rehearse(project: Project, launch: Launch) -> Outcome {
     result.modules.order.has("__main__")
   }
 
-  var rehearsal = Rehearsal {
-    project,
-    script: launch.script,
-    search_path: launch.search_path,
-    words: launch.words,
-  }
-
+  var rehearsal = Rehearsal.new(project, launch)
   var verdict = Verdict.ok
   rehearsal.start_script(launch) catch stop {
     if stop is :raised(exception) | :dead_end(:raises(exception)) {
@@ -175,13 +170,13 @@ pub fn rehearse(project: Project, launch: Launch) -> Outcome {
   // Subcommands only matter if their parser or group has read the command line.
   notes = rehearsal.notes.filter(
     note => note.remark is not :unlisted_subcommands
-      or rehearsal.menus.hides_subcommands(note.place)
+      or rehearsal.tool.menus.hides_subcommands(note.place)
   )
   Outcome {
     verdict,
     notes,
     modules: rehearsal.modules,
-    subcommands: rehearsal.menus.offered.keys().sorted(),
+    subcommands: rehearsal.tool.menus.offered.keys().sorted(),
   }
 }
 

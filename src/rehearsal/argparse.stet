@@ -4,35 +4,35 @@ part of rehearsal
 const parser_class = "argparse.ArgumentParser"
 
 fn Rehearsal.new_parser(edit self, arguments: [Passed]) -> ParserId {
-  @parsers.push(Parser { menu: @menus.add_menu(), made_in: @stretch() })
-  @add_parents(@parsers.size - 1, arguments)
-  @parsers.size - 1
+  @tool.parsers.push(Parser { menu: @tool.menus.add_menu(), made_in: @stretch() })
+  @add_parents(@tool.parsers.size - 1, arguments)
+  @tool.parsers.size - 1
 }
 
 fn Rehearsal.add_parents(edit self, parser: ParserId, arguments: [Passed]) {
-  if has_unpacked(arguments) { @parsers[parser].has_unpacked = true }
+  if has_unpacked(arguments) { @tool.parsers[parser].has_unpacked = true }
   if keyword(arguments, "add_help") is some(option) and option.is_true() != true {
-    @parsers[parser].has_help = false
+    @tool.parsers[parser].has_help = false
   }
 
   given = keyword(arguments, "parents") else return
   for parent in @written_items(given) else [Value.unknown] {
     if @library_part(parent) is :parser(id) {
-      @parsers[parser].inherit(copy @parsers[id])
+      @tool.parsers[parser].inherit(copy @tool.parsers[id])
     } else {
-      @parsers[parser].has_unnamed_options = true
+      @tool.parsers[parser].has_unnamed_options = true
     }
   }
 }
 
 // A method of an unknown value, such as an item of a list, which may be one of the parsers.
 fn Rehearsal.stray_method(edit self, name: Str) -> Value? {
-  if @parsers.is_empty() or name is not "add_argument" | "add_parser" | "set_defaults" {
+  if @tool.parsers.is_empty() or name is not "add_argument" | "add_parser" | "set_defaults" {
     return none
   }
 
-  parser = @stray_parser else @new_parser([])
-  @stray_parser = parser
+  parser = @tool.stray_parser else @new_parser([])
+  @tool.stray_parser = parser
   :parser_method(parser, name)
 }
 
@@ -41,16 +41,19 @@ fn Rehearsal.call_parser(edit self, parser: ParserId, method: Str, arguments: [P
   _ = @skip_call([])
   match method {
     "__init__" => @add_parents(parser, arguments)
-    "add_argument" => add_argument(edit @parsers[parser], arguments)
+    "add_argument" => add_argument(edit @tool.parsers[parser], arguments)
     "add_argument_group" | "add_mutually_exclusive_group" => return :parser(parser)
     "add_parser" => return :parser(@add_parser(parser, arguments))
     "add_subparsers" => {
       for name in ["dest", "required"] {
-        set_on_subparsers(edit @parsers[parser], name, keyword(arguments, name) else :nothing)
+        set_on_subparsers(edit @tool.parsers[parser], name, keyword(arguments, name) else :nothing)
       }
 
-      if keyword(arguments, "parser_class") is not none { @parsers[parser].has_own_class = true }
-      @may_have_subcommands = true
+      if keyword(arguments, "parser_class") is not none {
+        @tool.parsers[parser].has_own_class = true
+      }
+
+      @tool.may_have_subcommands = true
       return :subparsers(parser)
     }
     "error" | "exit" => fail @raised(:outside(system_exit))
@@ -58,12 +61,12 @@ fn Rehearsal.call_parser(edit self, parser: ParserId, method: Str, arguments: [P
     "parse_known_args" => return @new_known_args(@parse(parser, arguments))
     "set_defaults" => for argument in arguments {
       // It isn't known which subcommand gets this handler.
-      if parser == @stray_parser and argument.value.has_code() { @note_gap(none) }
+      if parser == @tool.stray_parser and argument.value.has_code() { @note_gap(none) }
 
       if argument.passing is :by_name(name) {
-        @parsers[parser].set_default(name, argument.value, @stretch())
+        @tool.parsers[parser].set_default(name, argument.value, @stretch())
       } else {
-        @parsers[parser].set_unnamed_defaults()
+        @tool.parsers[parser].set_unnamed_defaults()
       }
     }
     else => {}
@@ -100,8 +103,8 @@ fn set_on_subparsers(edit parser: Parser, name: Str, value: Value) {
 }
 
 fn Rehearsal.add_parser(edit self, outer: ParserId, arguments: [Passed]) -> ParserId {
-  menu = @parsers[outer].menu
-  if outer == @stray_parser {
+  menu = @tool.parsers[outer].menu
+  if outer == @tool.stray_parser {
     @note_gap(none)
     return @new_parser(arguments)
   }
@@ -112,49 +115,49 @@ fn Rehearsal.add_parser(edit self, outer: ParserId, arguments: [Passed]) -> Pars
   }
 
   // argparse refuses a name that it has, so this one is on the other side of a branch.
-  if @menus.find(menu, name)?.value is some(:parser(earlier)) { return earlier }
+  if @tool.menus.find(menu, name)?.value is some(:parser(earlier)) { return earlier }
 
   parser = @new_parser(arguments)
 
   // That class's __init__ isn't followed, and may add options.
-  if @parsers[outer].has_own_class {
-    @parsers[parser].has_own_class = true
-    @parsers[parser].has_unnamed_options = true
+  if @tool.parsers[outer].has_own_class {
+    @tool.parsers[parser].has_own_class = true
+    @tool.parsers[parser].has_unnamed_options = true
   }
 
-  @menus.add(menu, name, Entry { value: :parser(parser), menu: @parsers[parser].menu })
+  @tool.menus.add(menu, name, Entry { value: :parser(parser), menu: @tool.parsers[parser].menu })
   parser
 }
 
 fn Rehearsal.parse(edit self, top: ParserId, arguments: [Passed]) -> Value fails Stop {
   words = @command_line(arguments) else {
     written = @written_items(argument(arguments, 0, "args") else panic("it's written out"))
-    if @parsers[top].has_help and written is some([:text("-h" | "--help"), ..]) {
+    if @tool.parsers[top].has_help and written is some([:text("-h" | "--help"), ..]) {
       fail @raised(:outside(system_exit))
     }
 
     return :unknown
   }
 
-  @menus.offer(@parsers[top].menu, words)
+  @tool.menus.offer(@tool.parsers[top].menu, words)
 
-  var chosen: List<Parser> = [@parsers[top]]
+  var chosen: List<Parser> = [@tool.parsers[top]]
   while chosen[chosen.size - 1].subparsers is some(subparsers) {
     word = words.get(chosen.size - 1) else {
       if subparsers.is_required { fail @raised(:outside(system_exit)) }
       break
     }
 
-    some(:parser(next)) = @menus.find(chosen[chosen.size - 1].menu, word)?.value else {
+    some(:parser(next)) = @tool.menus.find(chosen[chosen.size - 1].menu, word)?.value else {
       // If another parser has taken the words, this one reads what's left, which isn't known.
-      if @are_words_taken { return :unknown }
+      if @tool.are_words_taken { return :unknown }
       fail @raised(:outside(system_exit))
     }
 
-    chosen.push(@parsers[next])
+    chosen.push(@tool.parsers[next])
   }
 
-  if chosen.size > words.size and not words.is_empty() { @are_words_taken = true }
+  if chosen.size > words.size and not words.is_empty() { @tool.are_words_taken = true }
   @add_namespace(chosen, words, argument(arguments, 1, "namespace") else :nothing)
 }
 
@@ -172,14 +175,14 @@ fn Rehearsal.add_namespace(
   }
 
   if earlier is :namespace(filled) {
-    @namespaces[filled] = Namespace { values: Map(), made_in: :sure }
+    @tool.namespaces[filled] = Namespace { values: Map(), made_in: :sure }
   }
 
-  stray = @stray_parser.map(parser => @parsers[parser]) else Parser { menu: 0 }
+  stray = @tool.stray_parser.map(parser => @tool.parsers[parser]) else Parser { menu: 0 }
   var namespace = Namespace.of(chosen, words, stray, @stretch())
 
   // Only what belongs to other subcommands is known to be absent.
-  for other in @parsers {
+  for other in @tool.parsers {
     for name, _ in other.defaults {
       if not stray.may_set(name) and not chosen.any(parser => parser.may_set(name)) {
         namespace.absent.add(name)
@@ -191,23 +194,23 @@ fn Rehearsal.add_namespace(
 
   // Any of these may stand in for the choice, as in `args.command or "status"`.
   for parser in chosen {
-    for name in @menus.names(parser.menu) { @add_choice(:text(name)) }
+    for name in @tool.menus.names(parser.menu) { @add_choice(:text(name)) }
   }
 
-  @namespaces.push(namespace)
-  :namespace(@namespaces.size - 1)
+  @tool.namespaces.push(namespace)
+  :namespace(@tool.namespaces.size - 1)
 }
 
 fn Rehearsal.namespace_attribute(edit self, namespace: NamespaceId, name: Str) -> Value fails Stop {
   if name == "__dict__" { return :namespace_dict(namespace) }
-  if @namespaces[namespace].absent.has(name) { fail no_handler("builtins.AttributeError") }
-  copy (@namespaces[namespace].values.get(name) else return @unknown_member(name))
+  if @tool.namespaces[namespace].absent.has(name) { fail no_handler("builtins.AttributeError") }
+  copy (@tool.namespaces[namespace].values.get(name) else return @unknown_member(name))
 }
 
 // An attribute of what may be this result, or may be another.
 fn Rehearsal.possible_attribute(edit self, namespace: NamespaceId, name: Str) -> Value {
   unknown = @unknown_member(name)
-  :perhaps(@namespaces[namespace].values.get(name) else return unknown)
+  :perhaps(@tool.namespaces[namespace].values.get(name) else return unknown)
 }
 
 // What parse_known_args returns, which is its result and the words that it didn't know.

@@ -19,9 +19,14 @@ fn Rehearsal.new_collection(
   take kind: CollectionKind,
   take items: List<Value>,
 ) -> Value {
-  if @words is none or (items.is_empty() and kind is not :list) { return :unknown }
-  @collections.push(Collection { kind, items, scope: @stack.last()?.scope else return :unknown })
-  :collection(@collections.size - 1)
+  if not @tool.is_followed or (items.is_empty() and kind is not :list) { return :unknown }
+  @tool.collections.push(Collection {
+    kind,
+    items,
+    scope: @stack.last()?.scope else return :unknown,
+  })
+
+  :collection(@tool.collections.size - 1)
 }
 
 fn Rehearsal.new_dict(edit self, keys_and_values: [Value]) -> Value {
@@ -39,14 +44,14 @@ fn Rehearsal.new_dict(edit self, keys_and_values: [Value]) -> Value {
 
 // Literals can't raise an error here, so a `try` that looks up a handler is still certain.
 fn Rehearsal.hash_keys(edit self, keys: [Value]) {
-  if not (@may_have_subcommands and keys.all(key => key.is_literal())) { _ = @unknown_step() }
+  if not (@tool.may_have_subcommands and keys.all(key => key.is_literal())) { _ = @unknown_step() }
 }
 
 fn Rehearsal.change(edit self, value: Value) {
   @note_new_commands(value)
-  if value is :namespace_dict(namespace) { @namespaces[namespace].open() }
-  if value is :collection(id) and @collections[id].kind is not :tuple {
-    @collections[id].state = :changed
+  if value is :namespace_dict(namespace) { @tool.namespaces[namespace].open() }
+  if value is :collection(id) and @tool.collections[id].kind is not :tuple {
+    @tool.collections[id].state = :changed
   }
 }
 
@@ -64,20 +69,20 @@ fn Rehearsal.collection_method(edit self, owner: Value, name: Str) -> Value {
 
 // A function that isn't followed may change a module's collection by its name.
 fn Rehearsal.state_of(self, id: CollectionId) -> CollectionState {
-  collection = @collections[id]
+  collection = @tool.collections[id]
   scope = @scopes[collection.scope]
   if collection.state is not :intact or collection.kind is :tuple or scope.kind is not :module(_) {
     return collection.state
   }
 
-  is_named = @late_changes.any(name => scope.names.values.get(name) == Value.collection(id))
+  is_named = @tool.late_changes.any(name => scope.names.values.get(name) == Value.collection(id))
   if is_named { :may_have_changed } else { :intact }
 }
 
 // A dict's items are its keys.
 fn Rehearsal.written_items(self, value: Value) -> List<Value>? {
   match value {
-    :collection(id) if @state_of(id) is :intact => @collections[id].items
+    :collection(id) if @state_of(id) is :intact => @tool.collections[id].items
     :empty => List<Value>()
     else => none
   }
@@ -85,16 +90,16 @@ fn Rehearsal.written_items(self, value: Value) -> List<Value>? {
 
 fn Rehearsal.tuple_items(self, value: Value) -> List<Value>? {
   :collection(id) = value else return none
-  if @collections[id].kind is :tuple { @collections[id].items } else { none }
+  if @tool.collections[id].kind is :tuple { @tool.collections[id].items } else { none }
 }
 
 fn Rehearsal.add_choice(edit self, value: Value) {
-  if not value.is_unknown() and value is not :perhaps(_) { @choices.add(value) }
+  if not value.is_unknown() and value is not :perhaps(_) { @tool.choices.add(value) }
 }
 
 fn Rehearsal.is_choice(self, value: Value) -> Bool {
-  @choices.has(value)
-    or @tuple_items(value) is some(items) and items.any(item => @choices.has(item))
+  @tool.choices.has(value)
+    or @tuple_items(value) is some(items) and items.any(item => @tool.choices.has(item))
 }
 
 // Each of these returns none if only a real run could tell.
@@ -129,7 +134,7 @@ fn Rehearsal.has_choice(self, container: Value, item: Value) -> Bool? {
 
   :collection(id) = container else return none
   if @state_of(id) is not :intact { return none }
-  is_any_true(@collections[id].items.map(other => @are_equal(item, other)))
+  is_any_true(@tool.collections[id].items.map(other => @are_equal(item, other)))
 }
 
 fn is_any_true(answers: [Bool?]) -> Bool? {
@@ -167,8 +172,8 @@ fn Rehearsal.look_up_item(edit self, id: CollectionId, key: Value) -> Item {
 
   if key.is_unknown() { return :unknown }
 
-  is_chosen = @is_choice(key) or @choices.has(:collection(id))
-  item = @find_item(@collections[id], key)
+  is_chosen = @is_choice(key) or @tool.choices.has(:collection(id))
+  item = @find_item(@tool.collections[id], key)
   if not is_chosen and not (item is :found(value) and value.is_tracked()) { return :unknown }
 
   match (@state_of(id), item) {

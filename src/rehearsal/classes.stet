@@ -149,7 +149,7 @@ fn Rehearsal.member(edit self, receiver: Receiver, name: Str, after: ClassId? = 
   is_unknown = (if found is :perhaps(inner) { inner } else { found }).is_unknown()
   if is_unknown and receiver is :instance(_, some(instance)) {
     if @instance_attribute(instance, name) is some(value) { return value }
-    if @library_parts.get(instance) is some(part) { return @attribute(copy part, name) }
+    if @tool.library_parts.get(instance) is some(part) { return @attribute(copy part, name) }
   }
 
   match found {
@@ -178,7 +178,7 @@ fn Rehearsal.instantiate(edit self, class: ClassId, arguments: [Passed]) -> Valu
 
   @instance_count += 1
   instance = Value.object(:instance(class, @instance_count))
-  if @words is not none { @add_library_part(@instance_count, class, arguments) }
+  if @tool.is_followed { @add_library_part(@instance_count, class, arguments) }
 
   // An __init__ that isn't followed, such as a dataclass's, may keep what it's given.
   if @find_member(class, "__init__") is not some(:function(_)) {

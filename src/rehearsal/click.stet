@@ -64,7 +64,7 @@ fn Rehearsal.call_click(edit self, role: ClickRole, arguments: [Passed]) -> Valu
     :command_class | :group_class | :collection_class => {
       maker = CommandMaker { arguments, is_group: role is not :command_class, owner: none }
       command = @new_command(maker, keyword(arguments, "callback") else Value.nothing)
-      if role is :collection_class { @note_gap(@commands[command].menu) }
+      if role is :collection_class { @note_gap(@tool.commands[command].menu) }
       :command(command)
     }
     :makes_parameter => :decorator(:parameter)
@@ -82,11 +82,11 @@ fn Rehearsal.decorate(edit self, take maker: CommandMaker) -> Value {
 
   // What isn't known may be the function, and then there's no second call.
   if maker.owner is some(group) and argument(maker.arguments, 0, "name")?.is_unknown() == true {
-    @note_gap(@commands[group].menu)
+    @note_gap(@tool.commands[group].menu)
   }
 
-  @command_makers.push(maker)
-  :command_maker(@command_makers.size - 1)
+  @tool.command_makers.push(maker)
+  :command_maker(@tool.command_makers.size - 1)
 }
 
 fn Rehearsal.new_command(edit self, maker: CommandMaker, body: Value) -> CommandId {
@@ -104,12 +104,12 @@ fn Rehearsal.new_command(edit self, maker: CommandMaker, body: Value) -> Command
     none => if has_unpacked(arguments) { none } else { false }
   }
 
-  id = @commands.size
-  menu = @menus.add_menu()
-  @commands.push(Command { name, body, menu, made_in: @stretch(), is_group, runs_alone })
+  id = @tool.commands.size
+  menu = @tool.menus.add_menu()
+  @tool.commands.push(Command { name, body, menu, made_in: @stretch(), is_group, runs_alone })
   if maker.owner is some(group) { @add_command(group, :command(id), :nothing) }
   if is_group {
-    @may_have_subcommands = true
+    @tool.may_have_subcommands = true
     is_plain = class is :nothing
       or class.outside_path() is some(path) and click_role(path) is not some(:collection_class)
     if not is_plain { @note_gap(menu) }
@@ -127,9 +127,9 @@ fn command_name(function: Str) -> Text {
 }
 
 fn Rehearsal.add_listed_commands(edit self, group: CommandId, listed: Value) {
-  items = @written_items(listed) else return @note_gap(@commands[group].menu)
-  if listed is :collection(id) and @collections[id].kind is :dict(commands) {
-    @collections[id].menu = @commands[group].menu
+  items = @written_items(listed) else return @note_gap(@tool.commands[group].menu)
+  if listed is :collection(id) and @tool.collections[id].kind is :dict(commands) {
+    @tool.collections[id].menu = @tool.commands[group].menu
     for at, command in copy commands { @add_command(group, command, items[at]) }
   } else {
     for command in items { @add_command(group, command, :nothing) }
@@ -138,50 +138,50 @@ fn Rehearsal.add_listed_commands(edit self, group: CommandId, listed: Value) {
 
 fn Rehearsal.add_command(edit self, group: CommandId, added: Value, given_name: Value) {
   command = @library_part(added)
-  menu = @commands[group].menu
+  menu = @tool.commands[group].menu
   id: CommandId? = if command is :command(own) | :perhaps(:command(own)) { own } else { none }
   known = if given_name is :nothing {
-    @commands[id else return @note_gap(menu)].name
+    @tool.commands[id else return @note_gap(menu)].name
   } else {
     given_name.as_text()
   }
 
   name = known else return @note_gap(menu)
 
-  may_keep_earlier = not @stretch().is_certain_given(@commands[group].made_in)
-    and @menus.find(menu, name) is some(earlier)
+  may_keep_earlier = not @stretch().is_certain_given(@tool.commands[group].made_in)
+    and @tool.menus.find(menu, name) is some(earlier)
     and earlier.value != command
-  inner = if id is some(own) { @commands[own].menu } else { @menus.add_menu() }
-  @menus.add(menu, name, Entry {
+  inner = if id is some(own) { @tool.commands[own].menu } else { @tool.menus.add_menu() }
+  @tool.menus.add(menu, name, Entry {
     value: if may_keep_earlier { :perhaps(command) } else { command },
     menu: inner,
   })
 }
 
 fn Rehearsal.is_group(self, value: Value) -> Bool {
-  not @commands.is_empty()
+  not @tool.commands.is_empty()
     and @library_part(value) is :command(id) | :perhaps(:command(id))
-    and @commands[id].is_group
+    and @tool.commands[id].is_group
 }
 
 // This line may give commands to a group that was lost sight of, or whose making wasn't followed.
 fn Rehearsal.note_stray_commands(edit self) {
-  if @commands.any(command => command.is_group) {
-    if @group_lost_at is not none { @note_gap(none) }
-  } else if @has_click {
+  if @tool.commands.any(command => command.is_group) {
+    if @tool.group_lost_at is not none { @note_gap(none) }
+  } else if @tool.has_click {
     @lose_group()
   }
 }
 
 fn Rehearsal.lose_group(edit self) {
-  if @group_lost_at is none { @group_lost_at = @here() }
+  if @tool.group_lost_at is none { @tool.group_lost_at = @here() }
 }
 
 // Called where a value's items may be changed, in case it's a group's dict of commands.
 fn Rehearsal.note_new_commands(edit self, dict: Value) {
   match dict {
-    :command_method(group, "commands") => @note_gap(@commands[group].menu)
-    :collection(id) => if @collections[id].menu is some(menu) { @note_gap(menu) }
+    :command_method(group, "commands") => @note_gap(@tool.commands[group].menu)
+    :collection(id) => if @tool.collections[id].menu is some(menu) { @note_gap(menu) }
     :member("commands") => @note_stray_commands()
     else => {}
   }
@@ -198,7 +198,7 @@ fn Rehearsal.call_command(edit self, command: CommandId, method: Str, arguments:
       added = argument(arguments, 0, "cmd") else Value.unknown
       @add_command(command, added, argument(arguments, 1, "name") else unless_given)
     }
-    "callback" => return @call(copy @commands[command].body, arguments)
+    "callback" => return @call(copy @tool.commands[command].body, arguments)
     "main" | "__call__" => @run_main(command, arguments)
     else => {}
   }
@@ -210,9 +210,9 @@ fn Rehearsal.call_command(edit self, command: CommandId, method: Str, arguments:
 type Invocation { words: List<Text>, top: MenuId?, commands_before: Int }
 
 fn Rehearsal.run_main(edit self, command: CommandId, arguments: [Passed]) fails Stop {
-  menu = @commands[command].menu
+  menu = @tool.commands[command].menu
   invocation = match @command_line(arguments) {
-    some(words) => Invocation { words, top: menu, commands_before: @commands.size }
+    some(words) => Invocation { words, top: menu, commands_before: @tool.commands.size }
     none => {
       written = @written_items(argument(arguments, 0, "args") else panic("it's written out"))
       words = (written else panic("it's written out")).map(word => word.as_text() else "")
@@ -221,8 +221,8 @@ fn Rehearsal.run_main(edit self, command: CommandId, arguments: [Passed]) fails 
   }
 
   if invocation.top is not none {
-    @menus.offer(menu, invocation.words)
-    @menus.take_command_line()
+    @tool.menus.offer(menu, invocation.words)
+    @tool.menus.take_command_line()
   }
 
   exits = (keyword(arguments, "standalone_mode") else Value.truth(true)).is_true() == true
@@ -250,7 +250,7 @@ fn Rehearsal.invoke(edit self, chosen: Value, invocation: Invocation, depth: Int
     return
   }
 
-  command = copy @commands[id]
+  command = copy @tool.commands[id]
   word = invocation.words.get(depth)
   if not command.is_group or (word is none and command.runs_alone != false) {
     is_sure = not command.is_group or command.runs_alone == true
@@ -259,17 +259,17 @@ fn Rehearsal.invoke(edit self, chosen: Value, invocation: Invocation, depth: Int
   }
 
   // click finds the subcommand before it runs the group's body, and refuses a line that has none.
-  next = @menus.find(command.menu, word else "") else {
-    if invocation.top is none or (@are_words_taken and depth == 0) { return }
+  next = @tool.menus.find(command.menu, word else "") else {
+    if invocation.top is none or (@tool.are_words_taken and depth == 0) { return }
     fail @raised(:outside(system_exit))
   }
 
-  if invocation.top is not none { @are_words_taken = true }
+  if invocation.top is not none { @tool.are_words_taken = true }
   _ = @call(command.body, unknown_arguments())
 
   // The body may have added to a group below. If new groups could too, the list might never end.
   if invocation.top is some(top) and id < invocation.commands_before {
-    @menus.offer(top, invocation.words)
+    @tool.menus.offer(top, invocation.words)
   }
 
   @invoke(next.value, invocation, depth + 1)

@@ -7,12 +7,12 @@ fn Rehearsal.command_line(self, arguments: [Passed]) -> List<Text>? {
     return none
   }
 
-  @words
+  @tool.words
 }
 
 // This line may add subcommands that can't be listed.
 fn Rehearsal.note_gap(edit self, menu: MenuId?) {
-  @menus.add_gap(menu, @here())
+  @tool.menus.add_gap(menu, @here())
   @note(:unlisted_subcommands)
 }
 
@@ -29,14 +29,14 @@ fn Rehearsal.note_stray_call(edit self, callee: Value, arguments: [Passed]) {
 
   place = if name.starts_with("parse_") and name.ends_with("_args") {
     if @command_line(arguments) is none { return }
-    if not @may_have_subcommands and not (may_be_own and @mentions_subparsers()) { return }
+    if not @tool.may_have_subcommands and not (may_be_own and @mentions_subparsers()) { return }
     @here()
   } else {
     if not may_be_own or @project.interpreter.plain_methods.has(name) { return }
-    @group_lost_at else return
+    @tool.group_lost_at else return
   }
 
-  if @menus.add_lost_reading(place) {
+  if @tool.menus.add_lost_reading(place) {
     @notes.push_unique(Note { place, remark: :unlisted_subcommands })
   }
 }
@@ -53,15 +53,15 @@ fn Rehearsal.mentions_subparsers(self) -> Bool {
 fn Rehearsal.let_go(edit self, value: Value) {
   @note_new_commands(value)
   match value {
-    :parser(parser) => @parsers[parser].has_unnamed_options = true
-    :subparsers(parser) => @note_gap(@parsers[parser].menu)
-    :namespace(namespace) | :namespace_dict(namespace) => @namespaces[namespace].absent.clear()
-    :command(command) if @commands[command].is_group => {
+    :parser(parser) => @tool.parsers[parser].has_unnamed_options = true
+    :subparsers(parser) => @note_gap(@tool.parsers[parser].menu)
+    :namespace(namespace) | :namespace_dict(namespace) => @tool.namespaces[namespace].absent.clear()
+    :command(command) if @tool.commands[command].is_group => {
       @lose_group()
-      @note_gap(@commands[command].menu)
+      @note_gap(@tool.commands[command].menu)
     }
     :collection(id) => {
-      @collections[id].let_go()
+      @tool.collections[id].let_go()
       @release_handlers(id)
     }
     else => {}
@@ -84,25 +84,25 @@ fn Rehearsal.add_library_part(
 
   if @classes[class].library_bases.has(parser_class) {
     parser = @new_parser(given)
-    @parsers[parser].has_own_class = true
-    @library_parts[instance] = :parser(parser)
+    @tool.parsers[parser].has_own_class = true
+    @tool.library_parts[instance] = :parser(parser)
   } else if @classes[class].library_bases.any(path => is_group_class(path)) {
     maker = CommandMaker { arguments: given, is_group: true, owner: none }
     group = @new_command(maker, keyword(given, "callback") else Value.nothing)
-    @note_gap(@commands[group].menu)
-    @library_parts[instance] = :command(group)
+    @note_gap(@tool.commands[group].menu)
+    @tool.library_parts[instance] = :command(group)
   }
 }
 
 fn Rehearsal.library_part(self, value: Value) -> Value {
   :object(:instance(_, some(instance))) = value else return value
-  copy (@library_parts.get(instance) else value)
+  copy (@tool.library_parts.get(instance) else value)
 }
 
 // With an instance that may be one of several, the attribute becomes unknown for all that have it.
 fn Rehearsal.set_instance_attribute(edit self, receiver: Receiver, name: Str, value: Value) {
   :instance(_, some(instance)) = receiver else {
-    for key, edit earlier in @instance_attributes {
+    for key, edit earlier in @tool.instance_attributes {
       if key.1 == name { earlier.value = :unknown }
     }
 
@@ -110,7 +110,7 @@ fn Rehearsal.set_instance_attribute(edit self, receiver: Receiver, name: Str, va
   }
 
   latest = @assignment_of(value)
-  edit attribute = @instance_attributes.get_or_insert((instance, name), latest)
+  edit attribute = @tool.instance_attributes.get_or_insert((instance, name), latest)
   if latest.made_in.runs_whenever(attribute.made_in) {
     attribute = latest
   } else {
@@ -120,7 +120,7 @@ fn Rehearsal.set_instance_attribute(edit self, receiver: Receiver, name: Str, va
 
 // Of what an instance has been given, only parsers, results and the like are followed.
 fn Rehearsal.instance_attribute(self, instance: InstanceId, name: Str) -> Value? {
-  attribute = try @instance_attributes.get((instance, name))
+  attribute = try @tool.instance_attributes.get((instance, name))
   if @library_part(attribute.value).is_tracked() { attribute.value } else { none }
 }
 
@@ -145,7 +145,7 @@ fn is_command_library(value: Value) -> Bool {
 // If a variable may be argparse's or click's, or else another library's or None, it's taken for
 // theirs. The other is likely to stand in for it, as rich_click does.
 fn Rehearsal.fallback(self, scope: ScopeId, name: Str, value: Value) -> Value? {
-  if @words is none { return none }
+  if not @tool.is_followed { return none }
 
   earlier = try @scopes[scope].names.values.get(name)
   if stands_in_for(earlier, value) { return value }
@@ -190,14 +190,15 @@ fn Rehearsal.spread(self, argument: Passed) -> List<Passed> {
   var all = List<Passed>()
   if argument is Passed { passing: :unpacked, value: :collection(id) }
       and @state_of(id) is :intact {
-    items = @collections[id].items
-    if @collections[id].kind is :dict(values) {
+    items = @tool.collections[id].items
+    if @tool.collections[id].kind is :dict(values) {
       for at, value in values {
         if items[at] is :text(name) and @is_about_commands(value) {
           all.push(Passed { passing: :by_name(name), value })
         }
       }
-    } else if @collections[id].kind is not :set and items.any(item => @is_about_commands(item)) {
+    } else if @tool.collections[id].kind is not :set
+        and items.any(item => @is_about_commands(item)) {
       all = items.map(item => Passed { passing: :by_position, value: @if_about_commands(item) })
     }
   }

@@ -78,7 +78,7 @@ fn Rehearsal.call_getattr(edit self, arguments: [Passed]) -> Value fails Stop {
   if arguments is [owner, _] and owner.value is not :module(_) { @hand_over(arguments) }
   match values_of(arguments) {
     [owner, :text(name)] => @attribute(owner, name)
-    [:namespace(namespace), :text(name), default] => match @namespaces[namespace].has(name) {
+    [:namespace(namespace), :text(name), default] => match @tool.namespaces[namespace].has(name) {
       some(true) => @namespace_attribute(namespace, name)
       some(false) => {
         @add_choice(default)
@@ -96,7 +96,7 @@ fn Rehearsal.call_getattr(edit self, arguments: [Passed]) -> Value fails Stop {
 // A name that's there may be one that only may be defined, so the answer is never a sure yes.
 fn Rehearsal.call_hasattr(edit self, arguments: [Passed]) -> Value {
   if values_of(arguments) is [:namespace(namespace), :text(attribute)] {
-    return as_value(@namespaces[namespace].has(attribute))
+    return as_value(@tool.namespaces[namespace].has(attribute))
   }
 
   [:module(module), :text(name)] = values_of(arguments) else return :unknown
@@ -120,7 +120,7 @@ fn Rehearsal.call_setattr(edit self, arguments: [Passed]) -> Value {
   match values_of(arguments) {
     [owner, :text(name), value] => @set_attribute(owner, name, value)
     [:module(module), ..] => @open(@modules.started(module).scope)
-    [:namespace(namespace), ..] => @namespaces[namespace].open()
+    [:namespace(namespace), ..] => @tool.namespaces[namespace].open()
     else => @expire_literals()
   }
 

@@ -59,7 +59,7 @@ fn Rehearsal.evaluate(edit self, code: Source, expression: ExpressionId) -> Valu
       else => @unknown_step()
     }
     :joined(parts, is_in_getattr) => match joined(@evaluate_all(code, parts)) {
-      some(whole) if is_in_getattr or @may_have_subcommands => whole
+      some(whole) if is_in_getattr or @tool.may_have_subcommands => whole
       else => @unknown_step()
     }
     :choice(choice) => @choose(code, choice)
@@ -114,7 +114,7 @@ fn Rehearsal.new_sequence(edit self, take kind: CollectionKind, take items: List
   if not items.is_empty() { return as_classes(items) else @new_collection(kind, items) }
 
   // A list may be filled later.
-  if kind is :list and @words is not none { @new_collection(:list, []) } else { :empty }
+  if kind is :list and @tool.is_followed { @new_collection(:list, []) } else { :empty }
 }
 
 fn as_classes(items: [Value]) -> Value? {
@@ -149,7 +149,7 @@ fn Rehearsal.choose(edit self, code: Source, choice: Choice) -> Value fails Stop
   if first.either(second).sure_end() is some(end) { fail Stop.dead_end(end) }
 
   // Whatever the option is, `args.full and args.command == "a"` is false for other subcommands.
-  if not @choices.is_empty() {
+  if not @tool.choices.is_empty() {
     if choice.otherwise is none and then is :truth(false) { return then }
     if choice.then is none and otherwise is :truth(true) { return otherwise }
   }
@@ -180,7 +180,7 @@ fn Rehearsal.attribute(edit self, owner: Value, name: Str) -> Value fails Stop {
     :perhaps(:namespace(namespace)) => @possible_attribute(namespace, name)
     :command(command) => :command_method(command, name)
     :collection(_) | :namespace_dict(_) => @collection_method(owner, name)
-    :text(_) if name == "join" and @words is not none => :outside("builtins.str.join")
+    :text(_) if name == "join" and @tool.is_followed => :outside("builtins.str.join")
     :descriptor(:property, getter) if name is "setter" | "deleter" => :accessor_adder(getter)
     :super(after, receiver) => @member(receiver, name, after)
     else => @stray_method(name) else @unknown_attribute(owner, name)

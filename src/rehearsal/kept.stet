@@ -111,9 +111,7 @@ fn Rehearsal.keep_extra_arguments(edit self, closure: ClosureId, arguments: [Pas
 // only count as kept once it's used in a way that isn't followed.
 fn Rehearsal.keep_dict_values(edit self, dict: Value, keys: [Value], values: [Value]) {
   @keep_all(keys)
-  if dict is :collection(id)
-      and @words is some(words)
-      and keys.any(key => key is :text(name) and (words.has(name) or @subcommand_names.has(name))) {
+  if dict is :collection(id) and keys.any(key => key is :text(name) and @tool.is_subcommand(name)) {
     @kept.withheld[id] = values
   } else {
     @keep_all(values)

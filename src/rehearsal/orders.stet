@@ -40,13 +40,7 @@ fn try_other_orders(project: Project, launch: Launch, first: Rehearsal) -> Other
   while tried < omissions.size {
     if tried == max_other_orders { return :too_many }
 
-    var other = Rehearsal {
-      project,
-      script: launch.script,
-      search_path: launch.search_path,
-      words: launch.words,
-      omitted: omissions[tried],
-    }
+    var other = Rehearsal.new(project, launch, omissions[tried])
 
     // However it ends, each cycle that breaks after an omission is among its risks.
     other.start_script(launch) catch _ {}

@@ -4,7 +4,7 @@ part of rehearsal
 fn Rehearsal.unpack(edit self, code: Source, whole: Value, targets: [Target]) fails Stop {
   _ = @unknown_step()
   for at, target in targets {
-    item = if whole is :collection(id) and @collections[id].kind is :tuple {
+    item = if whole is :collection(id) and @tool.collections[id].kind is :tuple {
       @look_up_item(id, :constant("{at}", at != 0))
     } else {
       Item.unknown

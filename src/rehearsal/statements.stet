@@ -254,16 +254,16 @@ fn Rehearsal.set_attribute(edit self, owner: Value, name: Str, value: Value) {
         name,
         if is_followed { value } else { :unknown },
       )
-      if @words is not none { @set_instance_attribute(receiver, name, value) }
+      if @tool.is_followed { @set_instance_attribute(receiver, name, value) }
     }
     :function(_) if name == "__name__" => {
       _ = @rename(owner, value.as_text())
       @expire_literals(:text(name))
     }
     :command(group) if name == "commands" => @add_listed_commands(group, value)
-    :subparsers(parser) => set_on_subparsers(edit @parsers[parser], name, value)
+    :subparsers(parser) => set_on_subparsers(edit @tool.parsers[parser], name, value)
     :namespace(namespace) => {
-      @namespaces[namespace].set(name, value, @stretch())
+      @tool.namespaces[namespace].set(name, value, @stretch())
       @add_choice(value)
     }
     else => {
