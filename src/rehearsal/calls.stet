@@ -152,7 +152,7 @@ fn Rehearsal.evaluate_call(edit self, code: Source, call: Call) -> Value fails S
 }
 
 fn Rehearsal.call(edit self, callee: Value, arguments: [Passed]) -> Value fails Stop {
-  if @tool.is_followed and callee.is_unknown() { @note_stray_call(callee, arguments) }
+  if callee.is_unknown() { @note_stray_call(callee, arguments) }
   match callee {
     :function(closure) => @call_function(closure, arguments)
     :method(closure, receiver) => @call_function(closure, preceded_by(:object(receiver), arguments))
@@ -233,7 +233,7 @@ fn Rehearsal.call_body(edit self, closure: ClosureId, arguments: [Passed]) -> Va
   scope = @add_scope(@closures[closure].scope, "{name}()", :call(closure))
   @scopes[scope].names = bind(@function_of(closure), @closures[closure].defaults, arguments)
   @keep_extra_arguments(closure, arguments)
-  if @tool.is_followed { @pass_on_extras(closure, scope, arguments) }
+  @pass_on_extras(closure, scope, arguments)
 
   if @function_of(closure).is_lazy { :paused(closure, scope) } else { @run_call(closure, scope) }
 }

@@ -19,14 +19,10 @@ fn Rehearsal.new_collection(
   take kind: CollectionKind,
   take items: List<Value>,
 ) -> Value {
-  if not @tool.is_followed or (items.is_empty() and kind is not :list) { return :unknown }
-  @tool.collections.push(Collection {
-    kind,
-    items,
-    scope: @stack.last()?.scope else return :unknown,
-  })
+  if items.is_empty() { return :unknown }
 
-  :collection(@tool.collections.size - 1)
+  scope = @stack.last()?.scope else return :unknown
+  @tool.add_collection(Collection { kind, items, scope }) else :unknown
 }
 
 fn Rehearsal.new_dict(edit self, keys_and_values: [Value]) -> Value {

@@ -178,7 +178,7 @@ fn Rehearsal.instantiate(edit self, class: ClassId, arguments: [Passed]) -> Valu
 
   @instance_count += 1
   instance = Value.object(:instance(class, @instance_count))
-  if @tool.is_followed { @add_library_part(@instance_count, class, arguments) }
+  @add_library_part(@instance_count, class, arguments)
 
   // An __init__ that isn't followed, such as a dataclass's, may keep what it's given.
   if @find_member(class, "__init__") is not some(:function(_)) {

@@ -18,6 +18,8 @@ fn Rehearsal.note_gap(edit self, menu: MenuId?) {
 
 // Called for a call of something unknown, which may be a parser or a group that was lost sight of.
 fn Rehearsal.note_stray_call(edit self, callee: Value, arguments: [Passed]) {
+  if not @tool.is_followed { return }
+
   name = if callee is :member(own) | :foreign(own) { own[..] } else { "" }
   may_be_own = callee is not :foreign(_)
   if name is "add_command" | "command" | "group"
@@ -75,6 +77,8 @@ fn Rehearsal.add_library_part(
   class: ClassId,
   arguments: [Passed],
 ) {
+  if not @tool.is_followed { return }
+
   has_own_init = @find_member(class, "__init__") is some(:function(_))
   given = if has_own_init {
     arguments.filter(argument => argument.passing is :by_name(_))
@@ -99,25 +103,6 @@ fn Rehearsal.library_part(self, value: Value) -> Value {
   copy (@tool.library_parts.get(instance) else value)
 }
 
-// With an instance that may be one of several, the attribute becomes unknown for all that have it.
-fn Rehearsal.set_instance_attribute(edit self, receiver: Receiver, name: Str, value: Value) {
-  :instance(_, some(instance)) = receiver else {
-    for key, edit earlier in @tool.instance_attributes {
-      if key.1 == name { earlier.value = :unknown }
-    }
-
-    return
-  }
-
-  latest = @assignment_of(value)
-  edit attribute = @tool.instance_attributes.get_or_insert((instance, name), latest)
-  if latest.made_in.runs_whenever(attribute.made_in) {
-    attribute = latest
-  } else {
-    attribute.value = value.either(attribute.value)
-  }
-}
-
 // Of what an instance has been given, only parsers, results and the like are followed.
 fn Rehearsal.instance_attribute(self, instance: InstanceId, name: Str) -> Value? {
   attribute = try @tool.instance_attributes.get((instance, name))
@@ -126,16 +111,8 @@ fn Rehearsal.instance_attribute(self, instance: InstanceId, name: Str) -> Value?
 
 // Whether it's a parser, a group or the like, and not just a collection that might hold one.
 fn Rehearsal.is_about_commands(self, value: Value) -> Bool {
-  value is not :collection(_) and @library_part(value).is_tracked()
-}
-
-// Of the names that an `import *` of this library gives, those that are followed.
-fn starred_names(library: Str) -> List<Text> {
-  match library {
-    "argparse" => ["ArgumentParser"]
-    "click" => ClickName.all.filter(name => name.is_exported).map(name => copy name.spelling)
-    else => []
-  }
+  if value is :object(:instance(_, some(instance))) { return @tool.library_parts.has(instance) }
+  value is not :collection(_) and value.is_tracked()
 }
 
 fn is_command_library(value: Value) -> Bool {

@@ -112,9 +112,10 @@ fn as_value(truth: Bool?) -> Value {
 
 fn Rehearsal.new_sequence(edit self, take kind: CollectionKind, take items: List<Value>) -> Value {
   if not items.is_empty() { return as_classes(items) else @new_collection(kind, items) }
+  if kind is :tuple { return :empty }
 
   // A list may be filled later.
-  if kind is :list and @tool.is_followed { @new_collection(:list, []) } else { :empty }
+  @tool.add_collection(Collection { kind, items, scope: @current_scope() }) else :empty
 }
 
 fn as_classes(items: [Value]) -> Value? {
@@ -180,7 +181,7 @@ fn Rehearsal.attribute(edit self, owner: Value, name: Str) -> Value fails Stop {
     :perhaps(:namespace(namespace)) => @possible_attribute(namespace, name)
     :command(command) => :command_method(command, name)
     :collection(_) | :namespace_dict(_) => @collection_method(owner, name)
-    :text(_) if name == "join" and @tool.is_followed => :outside("builtins.str.join")
+    :text(_) if @tool.text_method(name) is some(method) => method
     :descriptor(:property, getter) if name is "setter" | "deleter" => :accessor_adder(getter)
     :super(after, receiver) => @member(receiver, name, after)
     else => @stray_method(name) else @unknown_attribute(owner, name)

@@ -87,7 +87,7 @@ fn Rehearsal.may_break_again(self, caught: CaughtCycle, name: Str) -> Bool {
 // It may not be installed.
 fn Rehearsal.outside_module(edit self, name: Str) -> Value {
   if name is "builtins" | "gettext" { @may_have_more_builtins = true }
-  if name == "click" and @tool.is_followed { @tool.has_click = true }
+  if name == "click" { @tool.has_click = true }
   _ = @unknown_step()
   :outside(name)
 }
@@ -196,11 +196,7 @@ fn Rehearsal.run_module(edit self, ticket: Ticket, scope: ScopeId) fails Stop {
   match project.files.get(file) else panic("a module's file is in the project") {
     :parsed(code) => {
       @late_attributes.add_all(code.late_attributes)
-      if @tool.is_followed {
-        @tool.late_changes.add_all(code.late_changes)
-        @tool.subcommand_names.add_all(code.subcommand_names)
-      }
-
+      @tool.start_file(code)
       @in_frame(scope, rehearsal => { _ = rehearsal.run_body(code, code.body) })
     }
     :unreadable(reason) => fail @give_up(:cannot_read(@frames(), file, reason))

@@ -90,8 +90,7 @@ fn Rehearsal.call_outside(edit self, path: Str, arguments: [Passed]) -> Value fa
   if @stack.is_empty() { return @skip_call(arguments) }
 
   first = arguments.first()?.value else Value.unknown
-  behavior = if not @tool.is_followed { behavior_of(path) } else { behavior_for_commands(path) }
-  match behavior {
+  match @tool.behavior_of(path) {
     :exits => fail @raised(:outside(system_exit))
     :finds_super => @super(arguments) else :unknown
     :makes(descriptor) => if first is :function(closure) {

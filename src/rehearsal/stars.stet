@@ -12,8 +12,8 @@ fn Rehearsal.run_import_all(edit self, origin: Origin) fails Stop {
   imported = @import_origin(origin)
   :module(module) = imported else {
     @open(scope)
-    if imported is :outside(library) and @tool.is_followed {
-      for name in starred_names(library) { @define(name, :outside("{library}.{name}")) }
+    if imported is :outside(library) {
+      for name in @tool.starred_names(library) { @define(name, :outside("{library}.{name}")) }
     }
 
     return

@@ -254,7 +254,7 @@ fn Rehearsal.set_attribute(edit self, owner: Value, name: Str, value: Value) {
         name,
         if is_followed { value } else { :unknown },
       )
-      if @tool.is_followed { @set_instance_attribute(receiver, name, value) }
+      @tool.set_instance_attribute(receiver, name, @assignment_of(value))
     }
     :function(_) if name == "__name__" => {
       _ = @rename(owner, value.as_text())
