@@ -33,43 +33,33 @@ import ./syntax {
 const max_frames = 1000
 
 type Rehearsal {
+  // What's being rehearsed.
   project: read Project,
   script: Text,
   search_path: List<Text>,
+
+  // Where it has got to.
   modules: Modules = Modules.new(),
+  stack: List<Activation> = [],
+  held: Value = :unknown,  // What the last `hold` action has evaluated.
+  times_followed: Map<Followed, Int> = Map(),
+
+  // What the code has made, which values refer to by number.
   scopes: List<Scope> = [],
   closures: List<Closure> = [],
   classes: List<DefinedClass> = [],
   instance_count: Int = 0,
-  suppress_arguments: Map<InstanceId, List<Value>> = Map(),  // For subclasses of suppress.
-  exit_stacks: List<ExitStack> = [],
-  stack: List<Activation> = [],
-  held: Value = :unknown,  // What the last `hold` action has evaluated.
-  times_followed: Map<Followed, Int> = Map(),
-  global_setters: List<ClosureId> = [],
-  late_attributes: Set<Text> = Set(),  // Those of each file that has been started.
-  // The variables that were given a literal since any code that isn't followed could change them.
-  fresh_literals: Map<Text, ScopeId> = Map(),
-  doubt: Doubt? = none,
-  doubt_count: Int = 0,
-  omitted: List<Int> = [],  // The stretches of doubtful code that are taken not to run.
-  detours: List<Detour> = [],
-  cycles_closed: Int = 0,  // How often a half-loaded module has been imported from outside it.
-  lost_track_at: Place? = none,
-  may_have_more_builtins: Bool = false,
-  unknown_steps: Int = 0,  // How many steps so far could have raised an error that wasn't seen.
-  // How many of those steps may have been a failed import or a missing name.
-  possible_errors: Int = 0,
-  possible_raises: List<Value> = [],  // The class of each exception that has ended doubtful code.
-  guard: Guard? = none,
-  asked_name: Text? = none,  // The submodule that a package's __getattr__ is being asked for.
-  // Modules that a real run may not have loaded, or not to their end.
-  unsure_loads: Set<Text> = Set(),
-  failed_loads: Map<Text, Exception> = Map(),
-  caught_cycles: List<CaughtCycle> = [],
-  lookalikes: Set<Text> = Set(),  // Outside modules that have been noted as perhaps the project's.
+
+  // Each of these is declared in the part that's about it.
+  certainty: Certainty = Certainty {},
+  imports: Imports = Imports {},
   kept: Kept = Kept {},
+  orders: Orders,
+  suppressors: Suppressors = Suppressors {},
   tool: Tool,
+  unfollowed: Unfollowed = Unfollowed {},
+
+  // What it has found.
   obstacle: Obstacle? = none,  // Why it has given up.
   risks: List<Risk> = [],
   notes: List<Note> = [],
@@ -131,7 +121,7 @@ fn Rehearsal.new(project: Project, launch: Launch, take omitted: List<Int> = [])
     project,
     script: launch.script,
     search_path: launch.search_path,
-    omitted,
+    orders: Orders { omitted },
     tool: Tool.new(launch),
   }
 }

@@ -49,7 +49,7 @@ fn Rehearsal.call_cached(edit self, closure: ClosureId, arguments: [Passed]) -> 
     cached = earlier.result.either(cached else earlier.result)
   }
 
-  (steps, first_risk) = (@unknown_steps, @risks.size)
+  (steps, first_risk) = (@certainty.unknown_steps, @risks.size)
   result = if cached is some(value) {
     @maybe_get(rehearsal => rehearsal.call_body(closure, arguments).either(value)).0
   } else {
@@ -57,8 +57,8 @@ fn Rehearsal.call_cached(edit self, closure: ClosureId, arguments: [Passed]) -> 
   }
 
   // A call that ends in an error isn't cached, and a handler may hide that it did.
-  if @risks[first_risk..].any(risk => risk.depends_on == @doubt?.place) { return result }
-  is_sure = @guard is none or @unknown_steps == steps
+  if @risks[first_risk..].any(risk => risk.depends_on == @certainty.doubt?.place) { return result }
+  is_sure = @certainty.guard is none or @certainty.unknown_steps == steps
   made_in = @stretch().given(@scopes[@closures[closure].scope].made_in)
   @cache_call(
     closure,

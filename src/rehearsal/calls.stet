@@ -85,14 +85,14 @@ fn Rehearsal.define_function(
     succeeds and identical(self, Rehearsal {
       ..signature,
       closures: @closures,
-      global_setters: @global_setters,
+      unfollowed: Unfollowed { ..signature.unfollowed, global_setters: @unfollowed.global_setters },
     })
   }
 
   defaults = @evaluate_signature(code, function.parameters, function.annotations)
   closure = @closures.size
   @closures.push(Closure { definition, scope: @current_scope(), defaults })
-  if not function.globals.is_empty() { @global_setters.push(closure) }
+  if not function.globals.is_empty() { @unfollowed.global_setters.push(closure) }
   :function(closure)
 }
 
@@ -211,7 +211,7 @@ fn Rehearsal.skip_call(edit self, arguments: [Passed]) -> Value fails Stop {
 
   @hand_over(arguments)
 
-  for closure in replace(edit @global_setters, []) {
+  for closure in replace(edit @unfollowed.global_setters, []) {
     module = @modules.started(@scopes[@closures[closure].scope].module).scope
     for name in @function_of(closure).globals.keys() { @scopes[module].maybe_set[name] = @here() }
   }
@@ -310,7 +310,7 @@ fn Rehearsal.run_call(edit self, closure: ClosureId, scope: ScopeId) -> Value fa
   if not @should_follow(closure, Followed {
     file: @scopes[scope].file,
     body,
-    is_certain: @doubt is none,
+    is_certain: @certainty.doubt is none,
   }) {
     for value in @scopes[scope].names.values.values() { @let_go(value) }
     return @skip_call([])

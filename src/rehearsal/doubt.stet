@@ -4,45 +4,57 @@
 // that it lacks is only a risk, and the values that it overwrites become unknown outside it.
 part of rehearsal
 
+// What may keep a real run from getting to the running code.
+type Certainty {
+  doubt: Doubt? = none,
+  doubt_count: Int = 0,
+  lost_track_at: Place? = none,
+  guard: Guard? = none,
+  unknown_steps: Int = 0,  // How many steps so far could have raised an error that wasn't seen.
+  // How many of those steps may have been a failed import or a missing name.
+  possible_errors: Int = 0,
+  possible_raises: List<Value> = [],  // The class of each exception that has ended doubtful code.
+}
+
 // The stretch of doubtful code that's being run, and the line that it depends on.
 type Doubt { number: Int, place: Place, may_have_exited: Bool = false }
 
 fn Rehearsal.doubtfully(edit self, body: fn(edit Rehearsal) -> Flow fails Stop) -> Flow fails Stop {
-  @doubt_count += 1
-  number = @doubt_count
-  if @omitted.has(number) {
-    @unknown_steps += 1
-    if @lost_track_at is none { @lost_track_at = @here() }
+  @certainty.doubt_count += 1
+  number = @certainty.doubt_count
+  if @orders.omitted.has(number) {
+    @certainty.unknown_steps += 1
+    if @certainty.lost_track_at is none { @certainty.lost_track_at = @here() }
     return Flow {}
   }
 
-  outer = @doubt
+  outer = @certainty.doubt
   first_scope = @scopes.size
-  cycles_before = @cycles_closed
-  @doubt = Doubt { number, place: @here() }
+  cycles_before = @orders.cycles_closed
+  @certainty.doubt = Doubt { number, place: @here() }
 
   var flow = body(edit self) catch stop {
     match stop {
       // An exception ends the doubtful code, and the script only goes on if that wasn't run.
       :raised(exception) => {
-        @unknown_steps += 1
-        @possible_raises.push(exception.class)
+        @certainty.unknown_steps += 1
+        @certainty.possible_raises.push(exception.class)
         Flow.ending(
           if exception.class == :outside(system_exit) { :exits } else { :raises(exception) }
         )
       }
       :dead_end(end) => Flow.ending(end)
       :gave_up => {
-        @doubt = outer
+        @certainty.doubt = outer
         fail stop
       }
     }
   }
 
-  flow.may_have_exited = @doubt?.may_have_exited == true and flow.sure_end() is none
-  @doubt = outer
-  if @cycles_closed > cycles_before {
-    @detours.push(Detour { doubt: number, first_scope, end_scope: @scopes.size })
+  flow.may_have_exited = @certainty.doubt?.may_have_exited == true and flow.sure_end() is none
+  @certainty.doubt = outer
+  if @orders.cycles_closed > cycles_before {
+    @orders.detours.push(Detour { doubt: number, first_scope, end_scope: @scopes.size })
   }
 
   flow
@@ -56,7 +68,7 @@ fn Rehearsal.run_either(
   otherwise: BlockId,
   line: Int,
 ) -> Flow fails Stop {
-  is_omitted = @omitted.has(@doubt_count + 1)
+  is_omitted = @orders.omitted.has(@certainty.doubt_count + 1)
   first = @maybe_run(code, then, line)
   if is_omitted {
     @run_block(code, otherwise)
@@ -125,7 +137,7 @@ fn Rehearsal.merge(edit self, first: Value, second: Value) -> Value {
 
 // The one that the running code is in.
 fn Rehearsal.stretch(self) -> Stretch {
-  if @doubt is some(doubt) { :doubtful(doubt.number) } else { :sure }
+  if @certainty.doubt is some(doubt) { :doubtful(doubt.number) } else { :sure }
 }
 
 fn Rehearsal.assignment_of(self, take value: Value) -> Assignment {
@@ -140,32 +152,32 @@ fn Rehearsal.is_certain_for(self, scope: ScopeId) -> Bool {
 // Modules may have been loaded that the rehearsal doesn't know of, so no later failure is certain.
 fn Rehearsal.lose_track(edit self, take remark: Remark) {
   @note(remark)
-  @unknown_steps += 1
-  if @lost_track_at is none { @lost_track_at = @here() }
+  @certainty.unknown_steps += 1
+  if @certainty.lost_track_at is none { @certainty.lost_track_at = @here() }
 }
 
 // Called where the script exits unless something happens that the rehearsal didn't see.
 fn Rehearsal.doubt_the_rest(edit self, line: Int) {
   @move_to(line)
-  if edit @doubt is some(doubt) {
+  if edit @certainty.doubt is some(doubt) {
     doubt.may_have_exited = true
-  } else if @lost_track_at is none {
-    @lost_track_at = @here()
+  } else if @certainty.lost_track_at is none {
+    @certainty.lost_track_at = @here()
   }
 }
 
 // Counts a step whose result isn't known, and which may raise an error.
 fn Rehearsal.unknown_step(edit self) -> Value {
-  @unknown_steps += 1
+  @certainty.unknown_steps += 1
   :unknown
 }
 
 fn Rehearsal.unknown_member(edit self, name: Str) -> Value {
-  @unknown_steps += 1
+  @certainty.unknown_steps += 1
   :member(name)
 }
 
 fn Rehearsal.foreign_step(edit self, name: Str) -> Value {
-  @unknown_steps += 1
+  @certainty.unknown_steps += 1
   :foreign(name)
 }

@@ -53,23 +53,25 @@ fn Rehearsal.ask_for_submodule(edit self, package: Str, name: Str) -> Answer fai
   // A __getattr__ that imports from its own package counts on being refused.
   if module_getattr is :function(closure) and @running_calls().has(closure) { return :refused }
 
-  (errors, raises) = (@possible_errors, @possible_raises.size)
-  outer = replace(edit @asked_name, name)
+  (errors, raises) = (@certainty.possible_errors, @certainty.possible_raises.size)
+  outer = replace(edit @imports.asked_name, name)
   answer = @ask_getattr(scope, name) catch stop {
-    @asked_name = outer
+    @imports.asked_name = outer
     fail stop
   }
 
-  @asked_name = outer
+  @imports.asked_name = outer
   value = answer else return :refused
-  may_refuse = @possible_errors > errors or @possible_raises.size > raises
+  may_refuse = @certainty.possible_errors > errors or @certainty.possible_raises.size > raises
   may_lack_getattr = @scopes[scope].latest_in_doubt.has("__getattr__")
   if may_refuse or may_lack_getattr { :unsure } else { :given(value) }
 }
 
 // Code that isn't followed may refuse the name that a __getattr__ passes on to it.
 fn Rehearsal.hand_over(edit self, arguments: [Passed]) {
-  if @asked_name is some(name) and values_of(arguments).has(:text(name)) { @possible_error() }
+  if @imports.asked_name is some(name) and values_of(arguments).has(:text(name)) {
+    @possible_error()
+  }
 }
 
 fn values_of(arguments: [Passed]) -> List<Value> { arguments.map(argument => argument.value) }
@@ -106,8 +108,9 @@ fn Rehearsal.call_hasattr(edit self, arguments: [Passed]) -> Value {
     or names.has("__getattr__")
     or module_attributes.has(name)
     or @project.interpreter.module_methods.has(name)
-  is_unseen =
-    @unseen_definition(scope, name) is not none or @is_compiled(scope) or @lost_track_at is not none
+  is_unseen = @unseen_definition(scope, name) is not none
+    or @is_compiled(scope)
+    or @certainty.lost_track_at is not none
   may_run_later = @scopes[@module_scope()].made_in is not :sure
   if may_have or is_unseen or may_run_later { :unknown } else { :truth(false) }
 }

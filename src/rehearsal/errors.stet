@@ -22,7 +22,9 @@ fn class_of(error: ErrorKind) -> Value { :outside("builtins.{error.python_name}"
 // on.
 fn Rehearsal.report(edit self, take finding: Finding) fails Stop {
   claim fails == ((old self).uncertainty() is none)
-  claim if fails { old @doubt is none and old @lost_track_at is none }
+  claim if fails {
+    old @certainty.doubt is none and old @certainty.lost_track_at is none
+  }
 
   if @uncertainty() is some(place) { return @add_risk(finding, place) }
   fail Stop.raised(Exception { class: class_of(finding.error), cause: :missing(finding) })
@@ -30,15 +32,15 @@ fn Rehearsal.report(edit self, take finding: Finding) fails Stop {
 
 // The line that may keep a real run from getting here, or that may have changed what it finds.
 fn Rehearsal.uncertainty(self) -> Place? {
-  if (@doubt?.place else @lost_track_at) is some(place) { return place }
+  if (@certainty.doubt?.place else @certainty.lost_track_at) is some(place) { return place }
 
-  guard = try @guard
-  if @possible_errors > guard.errors_before { guard.place } else { none }
+  guard = try @certainty.guard
+  if @certainty.possible_errors > guard.errors_before { guard.place } else { none }
 }
 
 fn Rehearsal.possible_error(edit self) {
-  @unknown_steps += 1
-  @possible_errors += 1
+  @certainty.unknown_steps += 1
+  @certainty.possible_errors += 1
 }
 
 fn Rehearsal.run_guarded(
@@ -47,17 +49,17 @@ fn Rehearsal.run_guarded(
   statements: [Statement],
   manager: read Manager? = none,
 ) -> Flow fails Stop {
-  outer = @guard
+  outer = @certainty.guard
   if outer is none {
-    @guard = Guard { place: @here(), errors_before: @possible_errors }
+    @certainty.guard = Guard { place: @here(), errors_before: @certainty.possible_errors }
   }
 
   flow = @run_statements(code, statements, is_guarded: true, manager: manager) catch stop {
-    @guard = outer
+    @certainty.guard = outer
     fail stop
   }
 
-  @guard = outer
+  @certainty.guard = outer
   flow
 }
 
@@ -76,7 +78,7 @@ fn Rehearsal.verdict_for(self, uncaught: Exception) -> Verdict {
     :missing(finding) => :fails_at(finding)
     :no_handler => :ok
     :own(_) if uncaught.class == :outside(system_exit) => :ok
-    :own(stack) if @lost_track_at is not none => :may_raise(stack)
+    :own(stack) if @certainty.lost_track_at is not none => :may_raise(stack)
     :own(stack) => :raises(stack)
   }
 }
@@ -148,13 +150,13 @@ fn Rehearsal.run_with_handlers(edit self, code: Source, attempt: Try) -> Flow fa
   if attempt.handlers.is_empty() { return @run_block(code, attempt.body) }
 
   line = @here().line
-  steps = @unknown_steps
+  steps = @certainty.unknown_steps
   first_risk = @risks.size
   body = @run_guarded(code, code.blocks[attempt.body]) catch :raised(exception) {
     return @handle(code, attempt.handlers, exception)
   }
 
-  if @unknown_steps == steps {
+  if @certainty.unknown_steps == steps {
     if body.never_goes_on { return body }
     if not body.may_leave() { return @run_block(code, attempt.otherwise) }
     return body.followed_by(@maybe_run(code, attempt.otherwise, line))
@@ -201,7 +203,7 @@ fn Rehearsal.maybe_handle(
   edit risks: List<Risk>,
 ) -> (List<Value>, Flow) fails Stop {
   @move_to(handler.line)
-  first_raise = @possible_raises.size
+  first_raise = @certainty.possible_raises.size
   var handled = List<Value>()
   flow = @doubtfully(rehearsal => {
     handled = rehearsal.handled_classes(code, handler)
@@ -209,11 +211,13 @@ fn Rehearsal.maybe_handle(
   })
 
   @move_to(handler.line)
-  if @possible_raises.size == first_raise {
+  if @certainty.possible_raises.size == first_raise {
     @drop_caught(edit risks, handled)
   } else {
     for edit risk in risks {
-      if is_caught(risk, handled) { risk.replacements.extend(@possible_raises[first_raise..]) }
+      if is_caught(risk, handled) {
+        risk.replacements.extend(@certainty.possible_raises[first_raise..])
+      }
     }
   }
 
@@ -263,16 +267,16 @@ fn Exception.replaced_by(self, next: Exception) -> Exception {
 
 fn Rehearsal.run_handler(edit self, code: Source, handler: Handler, caught: Exception) -> Flow
     fails Stop {
-  first_raise = @possible_raises.size
+  first_raise = @certainty.possible_raises.size
   flow = @run_block(code, handler.body) catch :raised(next) {
     fail Stop.raised(caught.replaced_by(next))
   }
 
   @move_to(handler.line)
-  if @possible_raises.size == first_raise {
+  if @certainty.possible_raises.size == first_raise {
     @note_caught(caught.cause)
   } else if caught.cause is :missing(finding) {
-    @add_risk(finding, @here(), copy @possible_raises[first_raise..])
+    @add_risk(finding, @here(), copy @certainty.possible_raises[first_raise..])
   }
 
   match flow.sure_end() {
@@ -288,17 +292,17 @@ fn Rehearsal.note_caught(edit self, cause: Cause) {
   (module, name) = finding.problem.half_loaded_name() else return
   @note(:caught(module, name))
 
-  if @caught_cycles.any(caught => caught.finding == finding) { return }
+  if @imports.caught_cycles.any(caught => caught.finding == finding) { return }
   titles = finding.stack.map(frame => frame.title)
   ended = titles.filter(title => @modules.by_name.has(title) and not @modules.is_loading(title))
   if not ended.is_empty() {
-    @caught_cycles.push(CaughtCycle { finding, cut_short: Set.of(ended) })
+    @imports.caught_cycles.push(CaughtCycle { finding, cut_short: Set.of(ended) })
   }
 }
 
 // The script only goes on if the exception is caught, so the rehearsal supposes that it is.
 fn Rehearsal.maybe_caught(edit self, exception: Exception) {
-  @unknown_steps += 1
+  @certainty.unknown_steps += 1
   if exception.cause is :missing(finding) { @add_risk(finding, @here()) }
 }
 
@@ -321,7 +325,7 @@ fn Rehearsal.run_with(edit self, code: Source, parts: With) -> Flow fails Stop {
   manager = Manager { value, exit }
   scope = @current_scope()
   @scopes[scope].managers.push(manager)
-  steps = @unknown_steps
+  steps = @certainty.unknown_steps
   first_risk = @risks.size
   flow = @run_managed(code, code.blocks[parts.body], manager) catch :raised(exception) {
     @move_to(line)
@@ -352,7 +356,7 @@ fn Rehearsal.run_with(edit self, code: Source, parts: With) -> Flow fails Stop {
 
   handled = @suppressed_by(manager)
   _ = @call_manager(value, exit, parts.is_async)
-  if handled.is_empty() or @unknown_steps == steps { return flow }
+  if handled.is_empty() or @certainty.unknown_steps == steps { return flow }
 
   Flow { ..flow.either(Flow {}), may_have_exited: needs_unseen_error(flow, handled) }
 }

@@ -53,7 +53,7 @@ fn Rehearsal.evaluate(edit self, code: Source, expression: ExpressionId) -> Valu
     }
     // Another module could add to the collection, so this is only trusted to choose a submodule.
     :membership(item, collection, written) => match @evaluate_all(code, [item, collection]) {
-      [:text(text), _] if @asked_name is not none and written is some(texts) =>
+      [:text(text), _] if @imports.asked_name is not none and written is some(texts) =>
         :truth(texts.has(text))
       [value, container] if @has_choice(container, value) is some(truth) => :truth(truth)
       else => @unknown_step()

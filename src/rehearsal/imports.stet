@@ -1,6 +1,16 @@
 // Python's import system: what's loaded, in which order, and which names an import binds.
 part of rehearsal
 
+// What earlier imports have left for later ones, apart from the modules themselves.
+type Imports {
+  // Modules that a real run may not have loaded, or not to their end.
+  unsure_loads: Set<Text> = Set(),
+  failed_loads: Map<Text, Exception> = Map(),
+  caught_cycles: List<CaughtCycle> = [],
+  lookalikes: Set<Text> = Set(),  // Outside modules that have been noted as perhaps the project's.
+  asked_name: Text? = none,       // The submodule that a package's __getattr__ is being asked for.
+}
+
 // Loads a module's packages and then the module, unless they've been started already.
 fn Rehearsal.import_module(edit self, name: Str) -> Value fails Stop {
   // A module of the project's isn't skipped, or taken for a library.
@@ -12,9 +22,9 @@ fn Rehearsal.import_module(edit self, name: Str) -> Value fails Stop {
     result is :module(_)
   }
 
-  if @failed_loads.has(name) { @import_again(name) }
+  if @imports.failed_loads.has(name) { @import_again(name) }
   @risk_caught_cycle(name)
-  if @unsure_loads.has(name) { @possible_error() }
+  if @imports.unsure_loads.has(name) { @possible_error() }
   if @modules.by_name.has(name) {
     @revisit(name)
     return :module(name)
@@ -54,7 +64,7 @@ fn Rehearsal.import_module(edit self, name: Str) -> Value fails Stop {
 
 // Python would load a module again after a failure, but a rehearsal starts each one only once.
 fn Rehearsal.import_again(edit self, name: Str) {
-  failure = @failed_loads.swap_remove(name) else return
+  failure = @imports.failed_loads.swap_remove(name) else return
   @lose_track(:loaded_again(name))
   @open(@modules.started(name).scope)
 
@@ -67,13 +77,14 @@ fn Rehearsal.import_again(edit self, name: Str) {
 
 // Importing a module may bring back a cycle's error, with no handler for it this time.
 fn Rehearsal.risk_caught_cycle(edit self, name: Str) {
-  caught = @caught_cycles.first_where(each_one => @may_break_again(each_one, name)) else return
+  caught =
+    @imports.caught_cycles.first_where(each_one => @may_break_again(each_one, name)) else return
   @add_risk(caught.finding, @here())
 }
 
 fn Rehearsal.may_break_again(self, caught: CaughtCycle, name: Str) -> Bool {
   // If a real run hasn't loaded the module yet, it imports its packages too.
-  is_unsure = @unsure_loads.has(name)
+  is_unsure = @imports.unsure_loads.has(name)
   if not caught.cut_short.any(cut => cut == name or (is_unsure and name.starts_with("{cut}."))) {
     return false
   }
@@ -86,7 +97,7 @@ fn Rehearsal.may_break_again(self, caught: CaughtCycle, name: Str) -> Bool {
 
 // It may not be installed.
 fn Rehearsal.outside_module(edit self, name: Str) -> Value {
-  if name is "builtins" | "gettext" { @may_have_more_builtins = true }
+  if name is "builtins" | "gettext" { @unfollowed.may_have_more_builtins = true }
   if name == "click" { @tool.has_click = true }
   _ = @unknown_step()
   :outside(name)
@@ -100,7 +111,9 @@ fn Rehearsal.note_library(edit self, name: Str) {
     @project.possible_homes(name, @script)
   }
 
-  if homes.first() is some(folder) and @lookalikes.add(name) { @note(:off_the_path(name, folder)) }
+  if homes.first() is some(folder) and @imports.lookalikes.add(name) {
+    @note(:off_the_path(name, folder))
+  }
 
   if @project.lone_scripts.has(@script)
       and not @project.is_standard(name)
@@ -165,12 +178,15 @@ fn Rehearsal.load(edit self, name: Str, location: Location, parent: Str) fails S
     or not are_readable(old @project, old @modules)
     or (location.file is some(file) and not is_readable(@project, file))
 
-  errors_before = @possible_errors
+  errors_before = @certainty.possible_errors
   @run_module(ticket, scope) catch stop {
     @modules.finish(take ticket, :failed)
     match stop {
-      :raised(exception) | :dead_end(:raises(exception)) => @failed_loads[name] = exception
-      :dead_end(_) => @failed_loads[name] = Exception { class: :unknown, cause: :own(@frames()) }
+      :raised(exception) | :dead_end(:raises(exception)) => @imports.failed_loads[name] = exception
+      :dead_end(_) => @imports.failed_loads[name] = Exception {
+        class: :unknown,
+        cause: :own(@frames()),
+      }
       :gave_up => {}
     }
 
@@ -179,7 +195,9 @@ fn Rehearsal.load(edit self, name: Str, location: Location, parent: Str) fails S
 
   @modules.finish(take ticket, :loaded)
   @apply_early_changes(scope)
-  if @doubt is not none or @possible_errors > errors_before { @unsure_loads.add(name) }
+  if @certainty.doubt is not none or @certainty.possible_errors > errors_before {
+    @imports.unsure_loads.add(name)
+  }
 
   // A real run may load it later, or again, when its `import *` would bring more names.
   if @uncertainty() is not none and not @scopes[scope].early_stars.is_empty() { @open(scope) }
@@ -195,7 +213,7 @@ fn Rehearsal.run_module(edit self, ticket: Ticket, scope: ScopeId) fails Stop {
   file = copy (@modules.started(ticket.name).location.file else return)
   match project.files.get(file) else panic("a module's file is in the project") {
     :parsed(code) => {
-      @late_attributes.add_all(code.late_attributes)
+      @unfollowed.late_attributes.add_all(code.late_attributes)
       @tool.start_file(code)
       @in_frame(scope, rehearsal => { _ = rehearsal.run_body(code, code.body) })
     }
@@ -267,7 +285,7 @@ fn Rehearsal.import_if_submodule(edit self, package: Str, name: Str) fails Stop 
     :given(_) => {}
     :refused => {
       // If the __getattr__'s own load of it failed, Python tries again. The first try is reported.
-      if not was_started and @failed_loads.get(submodule) is some(failure) {
+      if not was_started and @imports.failed_loads.get(submodule) is some(failure) {
         fail Stop.raised(failure)
       }
 
@@ -296,7 +314,7 @@ fn Rehearsal.import_submodule(edit self, name: Str) fails Stop {
 fn Rehearsal.imported_value(edit self, source: Value, name: Str) -> Value fails Stop {
   :module(module) = source else return @attribute(source, name)
   submodule = "{module}.{name}"
-  is_started = @modules.by_name.has(submodule) and not @failed_loads.has(submodule)
+  is_started = @modules.by_name.has(submodule) and not @imports.failed_loads.has(submodule)
   if is_started and not @names_of(module).values.has(name) {
     return match @ask_for_submodule(module, name) {
       :given(value) => value

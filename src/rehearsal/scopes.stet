@@ -52,6 +52,16 @@ type ScopeKind =
   | class(parent: ScopeId, globals: Set<Text>)
   | call(ClosureId)
 
+// What code that isn't followed could do to the names in a scope.
+type Unfollowed {
+  // The functions with `global` that it hasn't yet had a chance to call.
+  global_setters: List<ClosureId> = [],
+  late_attributes: Set<Text> = Set(),  // Those of each file that has been started.
+  // The variables that were given a literal since any such code could change them.
+  fresh_literals: Map<Text, ScopeId> = Map(),
+  may_have_more_builtins: Bool = false,
+}
+
 fn Rehearsal.add_scope(edit self, parent: ScopeId, name: Str, take kind: ScopeKind) -> ScopeId {
   proved require kind is not :module(_)
 
@@ -126,7 +136,9 @@ fn Rehearsal.define_in(edit self, scope: ScopeId, name: Str, value: Value) {
     @scopes[scope].latest_in_doubt[name] = @assignment_of(value)
   }
 
-  if value.is_literal() and @scopes[scope].kind is :module(_) { @fresh_literals[name] = scope }
+  if value.is_literal() and @scopes[scope].kind is :module(_) {
+    @unfollowed.fresh_literals[name] = scope
+  }
 }
 
 // Whether the name may mean something else if this scope lacks it.
@@ -144,7 +156,7 @@ fn Rehearsal.delete_in(edit self, scope: ScopeId, name: Str) {
     if @scopes[scope].kind is not :module(_) or not @scopes[scope].names.values.has(name) { return }
     running = @stack.first_where(activation => activation.scope == scope) else return
     if @definition(scope, name, running.line) is none { return }
-    @scopes[scope].maybe_set[name] = @doubt?.place else @here()
+    @scopes[scope].maybe_set[name] = @certainty.doubt?.place else @here()
   }
 
   @scopes[scope].names.delete(name)
@@ -186,9 +198,9 @@ fn Rehearsal.as_known(self, scope: ScopeId, name: Str, value: Value) -> Value {
 // Whether code that the rehearsal didn't follow may have given a variable another value.
 fn Rehearsal.may_have_changed(self, scope: ScopeId, name: Str) -> Bool {
   if name == "TYPE_CHECKING" { return false }
-  is_reachable =
-    @scopes[scope].is_exposed or (@scopes[scope].kind is :module(_) and @late_attributes.has(name))
-  if is_reachable and @fresh_literals.get(name) != scope { return true }
+  is_reachable = @scopes[scope].is_exposed
+    or (@scopes[scope].kind is :module(_) and @unfollowed.late_attributes.has(name))
+  if is_reachable and @unfollowed.fresh_literals.get(name) != scope { return true }
   @project.source(@scopes[scope].file) is some(code) and code.shared_names.has(name)
 }
 
@@ -196,9 +208,9 @@ fn Rehearsal.may_have_changed(self, scope: ScopeId, name: Str) -> Bool {
 // reach.
 fn Rehearsal.expire_literals(edit self, name: Value = :unknown) {
   if name is :text(known) {
-    _ = @fresh_literals.swap_remove(known)
+    _ = @unfollowed.fresh_literals.swap_remove(known)
   } else {
-    @fresh_literals = Map()
+    @unfollowed.fresh_literals = Map()
   }
 }
 
@@ -208,11 +220,11 @@ fn Rehearsal.module_attribute(edit self, module: Str, name: Str, error: ErrorKin
   is_present = @scopes[scope].names.values.has(name) or module_attributes.has(name)
   if not is_present and @project.interpreter.module_methods.has(name) { return @unknown_step() }
 
-  steps = @unknown_steps
+  steps = @certainty.unknown_steps
   if not is_present and @ask_getattr(scope, name) is some(value) {
     // A __getattr__ that may refuse a name is unlikely to know one that its module goes on to
     // define.
-    if @unknown_steps != steps { @risk_if_to_come(scope, name, error) }
+    if @certainty.unknown_steps != steps { @risk_if_to_come(scope, name, error) }
     return value
   }
 
@@ -247,7 +259,7 @@ fn Rehearsal.global(edit self, scope: ScopeId, name: Str, error: ErrorKind) -> V
   }
 
   if (@first_kept_call(scope, finding) else @unseen_definition(scope, name)) is some(place) {
-    @add_risk(finding, @doubt?.place else place)
+    @add_risk(finding, @certainty.doubt?.place else place)
   } else {
     @report(finding)
   }
@@ -264,7 +276,7 @@ fn Rehearsal.unseen_definition(self, scope: ScopeId, name: Str) -> Place? {
 fn Rehearsal.may_have_unseen(self, scope: ScopeId, name: Str, error: ErrorKind) -> Bool {
   // A plain folder may only share its name with a library, or be one part of a namespace package.
   if @may_have_other_parts(@scopes[scope].module) { return true }
-  if error is :name_error and @may_have_more_builtins { return true }
+  if error is :name_error and @unfollowed.may_have_more_builtins { return true }
   if @may_have_submodule(scope, name) { return true }
 
   // A module that only may have been loaded may really be loaded later, and take other branches.

@@ -84,7 +84,7 @@ fn Rehearsal.run_statements(
   is_guarded: Bool = false,
   manager: read Manager? = none,  // That of the with statement whose body they are.
 ) -> Flow fails Stop {
-  steps = @unknown_steps
+  steps = @certainty.unknown_steps
   entered = manager.map(within => @suppressions(within).size)
   for at, statement in statements {
     flow = @run(code, statement) catch :dead_end(end) { Flow.ending(end) }
@@ -96,7 +96,7 @@ fn Rehearsal.run_statements(
       return @run_managed(code, statements[at + 1..], within)
     }
 
-    if flow.may_leave() or (is_guarded and @unknown_steps != steps) {
+    if flow.may_leave() or (is_guarded and @certainty.unknown_steps != steps) {
       @move_to(statement.line)
       return flow.followed_by(
         @doubtfully(rehearsal => rehearsal.run_statements(code, statements[at + 1..]))
@@ -209,7 +209,7 @@ fn Rehearsal.finish_loop(
   @expire_literals()
 
   @move_to(line)
-  first_raise = @possible_raises.size
+  first_raise = @certainty.possible_raises.size
   passes = last_pass.either(@doubtfully(rehearsal => {
     for target in targets { rehearsal.assign(code, target, :unknown) }
     rehearsal.run_block(code, parts.body)
@@ -217,7 +217,7 @@ fn Rehearsal.finish_loop(
 
   end = if parts.is_endless {
     _ = @unknown_step()  // It can be interrupted.
-    may_exit = @possible_raises[first_raise..].has(:outside(system_exit))
+    may_exit = @certainty.possible_raises[first_raise..].has(:outside(system_exit))
     Flow.ending(:endless(may_exit))
   } else {
     @maybe_run(code, parts.otherwise, line)

@@ -5,6 +5,12 @@ part of rehearsal
 const suppress_class = "contextlib.suppress"
 const suppress_init = "contextlib.suppress.__init__"
 
+// The context managers that remember what they've been told to swallow.
+type Suppressors {
+  suppress_arguments: Map<InstanceId, List<Value>> = Map(),  // For subclasses of suppress.
+  exit_stacks: List<ExitStack> = [],
+}
+
 // A with statement's object, and the name of the method that leaves it.
 type Manager { value: Value, exit: Text }
 
@@ -19,7 +25,7 @@ fn Rehearsal.suppressed_by(self, manager: Manager) -> List<Value> {
 
 fn Rehearsal.suppressions(self, manager: Manager) -> List<Suppression> {
   classes: List<Value> = match manager.value {
-    :exit_stack(stack) => return @exit_stacks[stack].entered
+    :exit_stack(stack) => return @suppressors.exit_stacks[stack].entered
     :suppressor(listed) => listed
     :paused(generator, _) if @function_of(generator).may_suppress => [:unknown]
     :paused(_, scope) => @scopes[scope].suppressed_at_yield else []
@@ -42,13 +48,14 @@ fn Rehearsal.suppressed_by_exit(self, exit: ClosureId) -> List<Value> {
 }
 
 fn Rehearsal.suppressed_by_instance(self, instance: InstanceId?) -> List<Value>? {
-  copy (try @suppress_arguments.get(try instance))
+  copy (try @suppressors.suppress_arguments.get(try instance))
 }
 
 fn Rehearsal.call_suppress_init(edit self, arguments: [Passed]) -> Value {
   if arguments.first()?.value is some(:object(:instance(_, some(instance)))) {
     classes = values_of(arguments[1..])
-    @suppress_arguments[instance] = one_or_other(@suppressed_by_instance(instance), classes)
+    @suppressors.suppress_arguments[instance] =
+      one_or_other(@suppressed_by_instance(instance), classes)
   }
 
   :nothing
@@ -75,8 +82,8 @@ fn one_or_other(earlier: List<Value>?, classes: List<Value>) -> List<Value> {
 }
 
 fn Rehearsal.new_exit_stack(edit self, take entered: List<Suppression> = []) -> Value {
-  @exit_stacks.push(ExitStack { made_in: @stretch(), entered })
-  :exit_stack(@exit_stacks.size - 1)
+  @suppressors.exit_stacks.push(ExitStack { made_in: @stretch(), entered })
+  :exit_stack(@suppressors.exit_stacks.size - 1)
 }
 
 fn Rehearsal.call_exit_stack(edit self, stack: Int, method: Str, arguments: [Passed]) -> Value
@@ -97,8 +104,8 @@ fn Rehearsal.enter_on(edit self, stack: Int, arguments: [Passed], exit: Str) {
   classes = @suppressed_by(Manager { value: (arguments.first() else return).value, exit })
   if classes.is_empty() { return }
 
-  is_certain = @stretch().is_certain_given(@exit_stacks[stack].made_in)
-  @exit_stacks[stack].entered.push(Suppression {
+  is_certain = @stretch().is_certain_given(@suppressors.exit_stacks[stack].made_in)
+  @suppressors.exit_stacks[stack].entered.push(Suppression {
     classes: if is_certain { classes } else { [:maybe_classes(classes)] },
     first_risk: @risks.size,
   })
@@ -106,9 +113,9 @@ fn Rehearsal.enter_on(edit self, stack: Int, arguments: [Passed], exit: Str) {
 
 // Returns what it had.
 fn Rehearsal.empty_out(edit self, stack: Int) -> List<Suppression> {
-  entered = replace(edit @exit_stacks[stack].entered, [])
-  if not @stretch().is_certain_given(@exit_stacks[stack].made_in) {
-    @exit_stacks[stack].entered = entered.map(each_one => Suppression {
+  entered = replace(edit @suppressors.exit_stacks[stack].entered, [])
+  if not @stretch().is_certain_given(@suppressors.exit_stacks[stack].made_in) {
+    @suppressors.exit_stacks[stack].entered = entered.map(each_one => Suppression {
       ..each_one,
       classes: [:maybe_classes(each_one.classes)],
     })
