@@ -15,11 +15,22 @@ expect_text() {
   grep -qF -- "$1" out || { echo "expected '$1', but got:"; tail out; exit 1; }
 }
 
-# The README's example prints what the README says.
+# Prints the README's indented block that begins with this line.
 project=$(dirname "$0")/..
+readme_block() {
+  awk -v first="    $1" '$0 == first { found = 1 } found && $0 == "" { exit } found { print substr($0, 5) }' "$project/README.md"
+}
+
+# The README's examples print what it says, and its mended file mends them.
 cp -r "$project/example" example
-expect_exit 1 example
-sed -n '/^    deploy.py: /,/^$/s/^    //p' "$project/README.md" | diff - out
+for arguments in 'example' '--commands example example/manage.py'; do
+  expect_exit 1 $arguments
+  readme_block "\$ tmp/main $arguments" | sed 1d | diff - out
+done
+readme_block 'class Job:' > example/ops/jobs.py
+expect_exit 0 --commands example
+printf '%s: ok\n' deploy.py manage.py 'manage.py alert' 'manage.py nightly' nightly.py | diff - out
+python3 -B example/nightly.py > /dev/null
 
 # None of the project's code is run, and no file is changed.
 mkdir risky
