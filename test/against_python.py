@@ -91,7 +91,7 @@ def check_with_switches(judge, report, runs):
     if report.is_failure:
         assert all(run.error for run in runs), "it can work"
 
-    # A rehearsal doesn't load a module twice, and NOTES.md promises no more of runs that do.
+    # A rehearsal doesn't load a module twice, and README.md promises no more of runs that do.
     if report.verdict == "ok":
         loaded_once = [run for run in runs if len(set(run.started)) == len(run.started)]
         assert all(judge.verdict(run.error) != "broken cycle" for run in loaded_once), "a cycle can break"
