@@ -66,8 +66,8 @@ These are the finer rules, which neither SPEC.md nor README.md gives.
   only may be the same, or may have been dropped, it only may be run. A call from code that isn't followed doesn't fill the
   cache.
 - Recursion isn't followed, and one call from a module's body follows each function at most 100 times. If that skips a call
-  that's sure to happen, the rehearsal loses track. At 1,000 frames, which is Python's recursion limit, it ends as "can't be
-  rehearsed".
+  that's sure to happen, the rehearsal loses track, with a note. At 1,000 frames, which is Python's recursion limit, it ends
+  as "can't be rehearsed".
 
 ### Exits and exceptions
 - A script is supposed to get as far as it can: a `raise` or an exit under an unknown condition doesn't happen, unless

@@ -2,13 +2,9 @@
 part rehearsal/imports, rehearsal/scopes, rehearsal/statements, rehearsal/expressions
 part rehearsal/calls, rehearsal/classes, rehearsal/doubt, rehearsal/errors, rehearsal/library
 part rehearsal/stars, rehearsal/dynamic, rehearsal/orders, rehearsal/suppression, rehearsal/caches
-part rehearsal/tool
-part rehearsal/commands
-part rehearsal/argparse
-part rehearsal/click
-part rehearsal/choices
-part rehearsal/patterns
 part rehearsal/kept, rehearsal/survey, rehearsal/equality
+part rehearsal/tool, rehearsal/commands, rehearsal/argparse, rehearsal/click, rehearsal/choices
+part rehearsal/patterns
 
 import unicode
 import ./launch { Launch }
@@ -172,10 +168,8 @@ pub fn rehearse(project: Project, launch: Launch) -> Outcome {
 
 // The script runs as __main__, so importing it by its own name loads it as another module.
 fn Rehearsal.start_script(edit self, launch: Launch) fails Stop {
-  claim if not is_readable(old @project, launch.script) or is_refused(old @project, launch) {
-    fails :gave_up and @obstacle is not none
-  }
-
+  claim if not is_readable(old @project, launch.script) { fails :gave_up and @obstacle is not none }
+  claim if is_refused(old @project, launch) { fails :gave_up and @obstacle is not none }
   claim if (succeeds and launch.entry_point is none) or launch.module is none {
     @obstacle is not none or @modules.order.has("__main__")
   }

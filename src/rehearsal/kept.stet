@@ -14,8 +14,8 @@ type Use =
 // The name of the member that getattr gives, if it isn't known which one it was asked for.
 const computed_name = "?"
 
-// An identifier is just an attribute. But getattr and setattr take any text, and the reports depend
-// on these few counting as another use.
+// An identifier is just an attribute. But getattr and setattr take any text, and these few
+// spellings are taken for another use. Dropping them would change the reports on such code.
 fn Use.of_attribute(name: Str) -> Use {
   if name == computed_name { return :computed_attribute }
   if name == "" { return :bare_call }

@@ -248,11 +248,11 @@ fn Rehearsal.set_attribute(edit self, owner: Value, name: Str, value: Value) {
     // The attribute becomes unknown for the whole class. What --commands follows is the exception,
     // which the class or the instance remembers.
     :object(receiver) => {
-      is_followed = receiver is :class(_) and @is_about_commands(value)
+      is_remembered = receiver is :class(_) and @is_about_commands(value)
       @define_in(
         @classes[receiver.class_id()].scope,
         name,
-        if is_followed { value } else { :unknown },
+        if is_remembered { value } else { :unknown },
       )
       @tool.set_instance_attribute(receiver, name, @assignment_of(value))
     }

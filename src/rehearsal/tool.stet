@@ -1,6 +1,6 @@
 // All that --commands adds to a rehearsal's state, which is what it knows of the script as a tool
-// with subcommands. The rest of the rehearsal takes the same steps with or without --commands, and
-// only the functions here and in commands.stet ask which it is.
+// with subcommands. Only the functions here and in commands.stet ask whether that option was given,
+// so the rest of the rehearsal calls them either way.
 part of rehearsal
 
 type Tool {
